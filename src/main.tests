@@ -1,0 +1,59 @@
+// These tests run the real main on a fake terminal. Time is simulated, so waiting takes no time.
+import sockets { FakeSignals }
+import system { FakeDisk, FakeEnv, FakeLog, FakeStdin, FakeStdout }
+import unix { FakeTerminal }
+
+fn disk_with_plans() -> FakeDisk {
+  var disk = FakeDisk.new()
+  disk.files["current.csv"] = copy "id,name,days,predecessors\na,Dig,5,\n".bytes
+  disk
+}
+
+with Env = FakeEnv { arguments: ["current.csv"] },
+  Fs, Disk, FileInfo, FileControl = disk_with_plans(),
+  Log = FakeLog.new(),
+  Signals = FakeSignals.new(),
+  Stdin = FakeStdin { input: [], stays_open: true },
+  Stdout, Console = FakeStdout.new(),
+  Terminal = FakeTerminal.new()
+
+test "q quits, and the terminal is put back" {
+  // If the q were lost, the program would rightly keep running.
+  run_as_written()
+  Stdin.after(1s, "q")
+  expect main() == 0 and Terminal.mode is :normal
+  expect Stdout.out.contains("Dig")
+}
+
+test "Ctrl-C isn't a success" {
+  run_as_written()
+  Stdin.after(1s, "\x03")
+  expect main() == 130
+}
+
+test "the terminal is put back after SIGTERM" {
+  run_as_written()  // If the signal were lost, the program would rightly keep running.
+  Signals.after(1s, :term)
+  _ = main()
+  expect Terminal.mode is :normal and Signals.exit_signal == :term
+}
+
+test "it says so if there's no terminal" {
+  run_as_written()  // A file that can't be read would rightly be reported first.
+  Terminal.attached = false
+  expect main() == 1 and Log.lines.any(line => line.contains("can't use the terminal"))
+}
+
+test "a missing file is named" {
+  run_as_written()
+  _ = Fs.files.swap_remove("current.csv")
+  expect main() == 1
+  expect Log.lines == ["slippage: current.csv: no such file or folder"]
+}
+
+test "a mistake is reported with its file and line" {
+  run_as_written()
+  Fs.files["current.csv"] = copy "id,name,days,predecessors\na,Dig,5,z\n".bytes
+  expect main() == 1
+  expect Log.lines == ["slippage: current.csv:2: the predecessor z isn't in this list"]
+}

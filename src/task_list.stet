@@ -1,0 +1,107 @@
+// Reads one plan's tasks from CSV.
+import csv
+import unicode
+
+// Dates have four-digit years, so a task of more than 10,000 years could never be given one.
+const max_days = 3_652_425
+
+pub type Days = Int where 0 <= it <= max_days
+
+pub data Task {
+  id: Text,
+  name: Text,
+  phases: List<Text>,  // The phases that it's in, the outermost first.
+  days: Days,          // A milestone has none.
+  after: List<Size>,   // The positions of its predecessors in the list.
+}
+
+// A mistake in one of the user's files.
+pub data Mistake { line: Int, message: Text }
+
+// A task whose predecessors haven't been looked up yet, since they may be further down the file.
+type Row { line: Int, task: Task, predecessors: List<Text> }
+
+const required_columns = ["id", "name", "days", "predecessors"]
+const id_separators = ascii_set(" \t\r\n,;")
+
+pub fn parse(text: Str) -> List<Task> {
+  rows = read_rows(text) catch csv.ParseError(e) {
+    fail Mistake { line: e.line, message: "{e.kind.message()}" }
+  }
+
+  if rows.is_empty() { fail Mistake { line: 1, message: "there are no tasks" } }
+
+  var positions = Map<Text, Size>()
+  for position, row in rows {
+    if positions.get(row.task.id) is some(first) {
+      message = "the id {row.task.id} is already used on line {rows[first].line}"
+      fail Mistake { line: row.line, message }
+    }
+
+    positions[row.task.id] = position
+  }
+
+  rows.map(row => Task { ..row.task, after: look_up_predecessors(row, positions) })
+}
+
+fn look_up_predecessors(row: Row, positions: Map<Text, Size>) -> List<Size> {
+  var found = Set<Size>()
+  for id in row.predecessors {
+    position = positions.get(id)
+      else fail Mistake { line: row.line, message: "the predecessor {id} isn't in this list" }
+    found.add(position)
+  }
+
+  found.keys()
+}
+
+fn read_rows(text: Str) -> List<Row> {
+  // Only the heading decides the separator, since a list of predecessors may hold another one.
+  (heading, _) = text.trim_start().cut('\n')
+  var reader = csv.named_reader(text, csv.guess_separator(heading))
+  reader.rename_columns(name => name.trim().lower_ascii())
+  for column in required_columns {
+    if not reader.names.any(name => name == column) {
+      fail Mistake { line: reader.line, message: "there is no column called {column}" }
+    }
+  }
+
+  var rows = List<Row>()
+  while reader.next() {
+    // A spreadsheet saves an empty row as a line of separators.
+    if not reader.row.all(cell => cell.is_blank()) { rows.push(read_row(reader)) }
+  }
+
+  rows
+}
+
+fn read_row(reader: csv.Reader) -> Row {
+  line = reader.line
+  id = cell(reader, "id")
+  if id.is_empty() or id.find_in(id_separators) is not none {
+    fail Mistake { line, message: "an id has to be one word, with no comma or semicolon" }
+  }
+
+  days = parse_days(cell(reader, "days"))
+    else fail Mistake { line, message: "days has to be a whole number from 0 to {max_days}" }
+
+  name = if cell(reader, "name").is_empty() { id } else { cell(reader, "name") }
+  phases = nonempty_parts(cell(reader, "phase"), ">")
+  predecessors = nonempty_parts(cell(reader, "predecessors"), id_separators)
+  Row { line, task: Task { id, name, phases, days, after: [] }, predecessors }
+}
+
+// Only the phase column can be missing, and then every task is outside any phase.
+fn cell(reader: csv.Reader, column: Str) -> Str { unicode.trim(reader.get(column) else "") }
+
+fn parse_days(text: Str) -> Days? { Days.of(try text.to_int()) }
+
+fn nonempty_parts(text: Str, separators: AsciiSet) -> List<Text> {
+  var parts = List<Text>()
+  for part in text.split_in(separators) {
+    trimmed = unicode.trim(part)
+    if not trimmed.is_empty() { parts.push(trimmed) }
+  }
+
+  parts
+}
