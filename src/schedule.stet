@@ -1,0 +1,122 @@
+// Works out when each task of one plan starts and ends.
+//
+// A time is the number of working days since the project began, so a first task of three days runs
+// from 0 to 3, and the next one starts at 3.
+import graph { Graph }
+import ./task_list { Task }
+
+// `turn` is the number of tasks that were given their times before this one.
+pub data Timing { start: Size, end: Size, turn: Size }
+
+// `timings` has an item for each task, which is none if a circle of predecessors holds it up.
+// `order` has the tasks that do have times, each after its predecessors.
+pub data Schedule { timings: List<Timing?>, order: List<Size> }
+
+// The task takes its days, and starts just when the last of its predecessors ends.
+spec fn follows_predecessors(task: Task, timing: Timing, timings: [Timing?]) -> Bool {
+  timing.end == timing.start + task.days
+    and every earlier in task.after {
+      timings.get(earlier) is some(some(before))
+        and before.end <= timing.start
+        and before.turn < timing.turn
+    }
+    and (timing.start == 0 or any earlier in task.after {
+      timings.get(earlier) is some(some(before)) and before.end == timing.start
+    })
+}
+
+pub spec fn Schedule.is_earliest_for(self, tasks: [Task]) -> Bool {
+  @timings.size == tasks.size
+    and every at in 0..tasks.size {
+      if @timings[at] is some(timing) {
+        follows_predecessors(tasks[at], timing, @timings) and @order.get(timing.turn) == at
+      }
+    }
+    and every turn, at in @order {
+      @timings.get(at) is some(some(timing)) and timing.turn == turn
+    }
+}
+
+spec fn waits_for_undated(task: Task, timings: [Timing?]) -> Bool {
+  any earlier in task.after { timings.get(earlier) is some(none) }
+}
+
+// Each task leads to its predecessors.
+pub fn links(tasks: [Task]) -> Graph {
+  Graph.of(tasks, (edit edges, task) => for earlier in task.after { edges.add(earlier) })
+}
+
+pub fn Schedule.of(tasks: [Task]) -> Schedule {
+  claim result.is_earliest_for(tasks)
+
+  // A task only goes without times if one of its predecessors does, which leads back to a circle.
+  claim every at in 0..tasks.size {
+    if result.timings[at] is none { waits_for_undated(tasks[at], result.timings) }
+  }
+
+  var schedule = Schedule { timings: List.filled(tasks.size, none), order: [] }
+  for at in links(tasks).strongly_connected_components().order {
+    invariant schedule.is_earliest_for(tasks)
+
+    if schedule.timings[at] is none { schedule.place(tasks, at) }
+  }
+
+  for at, task in tasks {
+    if schedule.timings[at] is none and ready_time(task, schedule.timings) is not none {
+      panic("the components' order puts predecessors first")
+    }
+  }
+
+  schedule
+}
+
+// Gives a task its times, if all of its predecessors have theirs.
+fn Schedule.place(edit self, tasks: [Task], at: Size) {
+  proved require @is_earliest_for(tasks) and @timings.get(at) is some(none)
+  claim @is_earliest_for(tasks)
+
+  start = ready_time(tasks[at], @timings) else return
+  @timings[at] = Timing { start, end: start + tasks[at].days, turn: @order.size }
+  @order.push(at)
+}
+
+// Returns when the last of the task's predecessors ends, or none if that isn't known.
+fn ready_time(task: Task, timings: [Timing?]) -> Size? {
+  claim (result is none) == waits_for_undated(task, timings)
+  claim if result is some(time) {
+    every earlier in task.after {
+      timings.get(earlier) is some(some(before)) and before.end <= time
+    }
+      and (time == 0 or any earlier in task.after {
+        timings.get(earlier) is some(some(before)) and before.end == time
+      })
+  }
+
+  var time: Size = 0
+  for earlier in task.after {
+    before = try timings[earlier]
+    time = max(time, before.end)
+  }
+
+  time
+}
+
+// Whether each of these tasks waits for another of them. That's so of a circle of predecessors, and
+// of a circle together with whatever waits for it.
+spec fn is_deadlocked(tasks: [Task], group: [Size]) -> Bool {
+  every at in group {
+    at < tasks.size and any earlier in tasks[at].after { group.has(earlier) }
+  }
+}
+
+pub proof fn circles_have_no_dates(tasks: [Task], schedule: Schedule, group: [Size], at: Size) {
+  require schedule.is_earliest_for(tasks), is_deadlocked(tasks, group), group.has(at)
+  claim schedule.timings[at] is none
+  decreases schedule.timings[at]?.turn else 0
+
+  if schedule.timings[at] is not none {
+    prove every earlier in tasks[at].after { not group.has(earlier) } by {
+      if group.has(earlier) { circles_have_no_dates(tasks, schedule, group, earlier) }
+    }
+  }
+}
