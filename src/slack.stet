@@ -1,0 +1,128 @@
+// Works out the finish, and how long each task can be delayed without moving it.
+import ./schedule { Schedule, Timing }
+import ./task_list { Task }
+
+// `days` has each task's slack.
+pub data Slack { finish: Size, days: List<Int> }
+
+spec fn timing_of(schedule: Schedule, at: Int) -> Timing {
+  (schedule.timings.get(at) else none) else Timing { start: 0, end: 0, turn: 0 }
+}
+
+// The time from the end of one task to the start of another, if each task is put off by its delay.
+spec fn gap(schedule: Schedule, delays: [Int], earlier: Int, later: Int) -> Int {
+  (timing_of(schedule, later).start + (delays.get(later) else 0))
+    - (timing_of(schedule, earlier).end + (delays.get(earlier) else 0))
+}
+
+// Whether, with these delays, no task would start before its predecessors end. Only the tasks from
+// `first_turn` on are looked at.
+spec fn keeps_links(tasks: [Task], schedule: Schedule, delays: [Int], first_turn: Int) -> Bool {
+  every at in 0..tasks.size {
+    if timing_of(schedule, at).turn >= first_turn {
+      every earlier in tasks[at].after { gap(schedule, delays, earlier, at) >= 0 }
+    }
+  }
+}
+
+spec fn ends_by(finish: Int, schedule: Schedule, delays: [Int]) -> Bool {
+  delays.size == schedule.timings.size and every at in 0..delays.size {
+    delays[at] >= 0 and timing_of(schedule, at).end + delays[at] <= finish
+  }
+}
+
+// Whether the tasks could be put off by these delays without moving the finish.
+pub spec fn can_absorb(tasks: [Task], schedule: Schedule, finish: Int, delays: [Int]) -> Bool {
+  ends_by(finish, schedule, delays) and keeps_links(tasks, schedule, delays, 0)
+}
+
+// Whether, with these delays, every task would end at the finish, or just as a task that waits for
+// it starts. That task has to be one from `first_turn` on.
+spec fn is_tight(
+  tasks: [Task],
+  schedule: Schedule,
+  finish: Int,
+  delays: [Int],
+  first_turn: Int,
+) -> Bool {
+  every at in 0..delays.size {
+    timing_of(schedule, at).end + delays[at] == finish or any later in 0..tasks.size {
+      timing_of(schedule, later).turn >= first_turn
+        and tasks[later].after.has(at)
+        and gap(schedule, delays, at, later) == 0
+    }
+  }
+}
+
+// Returns none if any task has no times. The finish is then unknown, and so is all slack.
+pub fn Slack.of(tasks: [Task], schedule: Schedule) -> Slack? {
+  proved require schedule.is_earliest_for(tasks)
+  claim (result is none) == any timing in schedule.timings { timing is none }
+
+  // The finish is when the last task ends, and delaying a task by its slack needn't move it.
+  claim if result is some(slack) {
+    slack.finish == 0 or any at in 0..tasks.size { timing_of(schedule, at).end == slack.finish }
+  }
+
+  claim if result is some(slack) { can_absorb(tasks, schedule, slack.finish, slack.days) }
+  claim if result is some(slack) { is_tight(tasks, schedule, slack.finish, slack.days, 0) }
+
+  var timings = List<Timing>(), finish: Size = 0
+  for done, found in schedule.timings {
+    invariant timings.size == done
+    invariant every at in 0..done {
+      schedule.timings[at] == timings[at] and timings[at].end <= finish
+    }
+
+    invariant finish == 0 or any at in 0..done { timings[at].end == finish }
+
+    timing = try found
+    timings.push(timing)
+    finish = max(finish, timing.end)
+  }
+
+  var days: List<Int> = timings.map(timing => finish - timing.end)
+  for turn, at in reverse schedule.order {
+    invariant ends_by(finish, schedule, days)
+    invariant keeps_links(tasks, schedule, days, turn)
+    invariant is_tight(tasks, schedule, finish, days, turn)
+
+    latest_start = timings[at].start + days[at]
+    spec before = days
+    for done, earlier in tasks[at].after {
+      invariant days.size == before.size and every other in 0..days.size {
+        days[other]
+          == if tasks[at].after[..done].has(other) {
+            min(before[other], latest_start - timings[other].end)
+          } else {
+            before[other]
+          }
+      }
+
+      days[earlier] = min(days[earlier], latest_start - timings[earlier].end)
+    }
+  }
+
+  Slack { finish, days }
+}
+
+// Delaying a task by more than its slack always delays the finish, however the other tasks are
+// moved. In particular, a task with no slack can't be delayed by even a day.
+pub proof fn no_delay_beyond_slack(
+  tasks: [Task],
+  schedule: Schedule,
+  slack: Slack,
+  delays: [Int],
+  at: Size,
+) {
+  require schedule.is_earliest_for(tasks), Slack.of(tasks, schedule) == slack
+  require can_absorb(tasks, schedule, slack.finish, delays), at < tasks.size
+  claim delays[at] <= slack.days[at]
+  decreases schedule.order.size - timing_of(schedule, at).turn
+
+  prove every later in 0..tasks.size {
+    if tasks[later].after.has(at) { delays[later] <= slack.days[later] }
+  } by {
+    if tasks[later].after.has(at) { no_delay_beyond_slack(tasks, schedule, slack, delays, later) }
+  }
+}
