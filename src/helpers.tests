@@ -1,4 +1,6 @@
 // Small plans for tests.
+import ./calendar
+import ./comparison { Comparison }
 import ./task_list { Task }
 
 // With so few values, generated plans are full of ties, milestones and circles.
@@ -37,4 +39,18 @@ pub fn plan(text: Str) -> List<Task> {
   }
 
   task_list.parse(rows) catch e { panic("{e.message}") }
+}
+
+// The project starts on Monday 4 January 2027, and has the next Monday off.
+pub fn compare_tasks(original: [Task], current: [Task]) -> Comparison {
+  days = calendar.parse("start 2027-01-04\nholiday 2027-01-11") catch e { panic("{e.message}") }
+  Comparison.of(original, current, days) catch _ { panic("the plans are short") }
+}
+
+pub fn compare(original: Str, current: Str) -> Comparison {
+  compare_tasks(plan(original), plan(current))
+}
+
+pub fn position_of(comparison: Comparison, id: Str) -> Size {
+  comparison.entries.find_where(entry => entry.id == id) else panic("there is no {id}")
 }

@@ -1,21 +1,27 @@
-// slippage CURRENT
+// slippage ORIGINAL CURRENT CALENDAR
 //
-// Reads a plan, and shows it on the terminal until the user quits.
+// Reads two plans and their calendar, and shows them on the terminal until the user quits.
 import cli
 import io
 import screen_io { ScreenIo }
 import system
 import terminal
 import extra/term_ui as ui
-import ./task_list { Mistake, Task }
+import ./calendar
+import ./comparison { Comparison }
+import ./task_list { Mistake }
 import ./view
 
-// Shows a project's tasks.
+// Charts a project's current plan against its original one, and traces what moved a milestone.
 data Options {
-  current: cli.File,  // the current task list, as CSV
+  original: cli.File,  // the original task list, as CSV
+  current: cli.File,   // the current task list, as CSV
+  calendar: cli.File,  // the start date and the holidays
 }
 
-Options is cli.Cli { current as "CURRENT" }
+Options is cli.Cli {
+  original as "ORIGINAL", current as "CURRENT", calendar as "CALENDAR"
+}
 
 // How long the program has to finish after a signal such as SIGTERM.
 const time_to_stop = 5s
@@ -32,10 +38,22 @@ fn read_file<T: Owned>(file: cli.File, parse: fn(Str) -> T fails Mistake) -> T {
   }
 }
 
+fn load(options: Options) -> Comparison {
+  original = read_file(options.original, task_list.parse)
+  current = read_file(options.current, task_list.parse)
+  Comparison.of(
+    original,
+    current,
+    read_file(options.calendar, calendar.parse),
+  ) catch comparison.OutOfDates(_) {
+    fail Refusal { message: "a plan runs past the year 9999" }
+  }
+}
+
 // Takes over the terminal, runs the view until it ends, and then puts the terminal back.
-fn run_on_screen(edit tasks: List<Task>) -> ui.Ending {
+fn run_on_screen(edit both: Comparison) -> ui.Ending {
   (ending, received) = terminal.full_screen(time_to_stop, screen => with ScreenIo = screen.io() {
-    ui.run(edit tasks, (edit draft, edit provider) => with ui.View = edit provider {
+    ui.run(edit both, (edit draft, edit provider) => with ui.View = edit provider {
       view.show(draft)
     })
   })
@@ -47,11 +65,9 @@ fn run_on_screen(edit tasks: List<Task>) -> ui.Ending {
 
 fn main() -> u8 {
   options = cli.read<Options>("slippage") catch e { return cli.report(e) }
-  var tasks = read_file(options.current, task_list.parse) catch e {
-    return io.report(1, "slippage: {e.message}")
-  }
+  var both = load(options) catch e { return io.report(1, "slippage: {e.message}") }
 
-  ending = run_on_screen(edit tasks) catch e {
+  ending = run_on_screen(edit both) catch e {
     return io.report(1, "slippage: can't use the terminal: {e}")
   }
 

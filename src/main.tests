@@ -5,11 +5,13 @@ import unix { FakeTerminal }
 
 fn disk_with_plans() -> FakeDisk {
   var disk = FakeDisk.new()
+  disk.files["calendar.txt"] = copy "start 2027-01-04".bytes
+  disk.files["original.csv"] = copy "id,name,days,predecessors\na,Dig,3,\n".bytes
   disk.files["current.csv"] = copy "id,name,days,predecessors\na,Dig,5,\n".bytes
   disk
 }
 
-with Env = FakeEnv { arguments: ["current.csv"] },
+with Env = FakeEnv { arguments: ["original.csv", "current.csv", "calendar.txt"] },
   Fs, Disk, FileInfo, FileControl = disk_with_plans(),
   Log = FakeLog.new(),
   Signals = FakeSignals.new(),
@@ -56,4 +58,10 @@ test "a mistake is reported with its file and line" {
   Fs.files["current.csv"] = copy "id,name,days,predecessors\na,Dig,5,z\n".bytes
   expect main() == 1
   expect Log.lines == ["slippage: current.csv:2: the predecessor z isn't in this list"]
+}
+
+test "a plan that runs out of dates is refused" {
+  run_as_written()
+  Fs.files["calendar.txt"] = copy "start 9999-12-30".bytes
+  expect main() == 1 and Log.lines == ["slippage: a plan runs past the year 9999"]
 }

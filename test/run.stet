@@ -27,7 +27,9 @@ fn main() {
   }
 
   io.save("plan.csv", "id,name,days,predecessors\na,Dig,3,\n")
-  :started(child) = exec.start("{program} plan.csv", options) else panic("it didn't start")
+  io.save("calendar.txt", "start 2027-01-04")
+  :started(child) =
+    exec.start("{program} plan.csv plan.csv calendar.txt", options) else panic("it didn't start")
   terminal = Exec.stream(child, :input) else panic("it has no terminal")
   var screen = tui.Pane.new(80, 24, 0)
   wait_for(terminal, edit screen, "Dig")
