@@ -15,7 +15,7 @@ pub data Version {
   span: Span?,        // This is none if a circle holds it up.
   circle: Size?,      // The position of that circle among its plan's circles.
   slack: Int?,        // This is none if the plan has any circle, and so no finish.
-}
+} where if span is some(known) { known.end == known.start + days }
 
 // A new task has no original version, and a removed one has no current version.
 pub data Entry { id: Text, name: Text, phases: List<Text>, original: Version?, current: Version? }

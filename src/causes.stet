@@ -1,0 +1,133 @@
+// Walks back from a task through the tasks that determine its date, and shares its slip among them.
+import ./comparison { Entry }
+
+// One task on the walk. Days that were lost are positive, and days that were gained are negative.
+// `own` is the change in its duration, or all of that if it's new. `waiting` is the change in how
+// long it waits once the next task on the walk has ended, since now it doesn't wait at all.
+pub data Step { entry: Size, own: Int, waiting: Int }
+
+pub fn Step.days_lost(self) -> Int { @own + @waiting }
+
+// Why a task's waiting changed. A position is that of the task that it originally waited for.
+pub type Reason =
+  | new_link         // It waits for work that it originally didn't have to.
+  | slack(Size)      // The path that now determines its date had that many days to spare.
+  | overtaken(Size)  // That task ends earlier than it did, and no longer holds it up.
+  | dropped(Size)    // That task is no longer a predecessor.
+
+// In the current plan, `earlier` is a predecessor of `later` and ends just as that starts.
+spec fn determines(entries: [Entry], earlier: Int, later: Int) -> Bool {
+  entries.get(later)?.current is some(version)
+    and version.after.has(earlier)
+    and version.span is some(span)
+    and entries.get(earlier)?.current?.span?.end == span.start
+}
+
+// Each task is determined by the next, and the last starts when the project does.
+spec fn is_unbroken(entries: [Entry], chain: [Size]) -> Bool {
+  chain.size > 0
+    and entries.get(chain[chain.size - 1])?.current?.span?.start == 0
+    and every i in 1..chain.size { determines(entries, chain[i], chain[i - 1]) }
+}
+
+// Returns the predecessors that determine a task's start, of which there are several at a tie. The
+// one that originally ended last comes first, as that's the one whose lateness mattered first.
+pub fn drivers(entries: [Entry], at: Size) -> List<Size> {
+  claim every driver in result { determines(entries, driver, at) }
+
+  version = entries[at].current else return []
+  span = version.span else return []
+  tied = version.after.filter(earlier => entries[earlier].current?.span?.end == span.start)
+
+  // A milestone ties with the work that leads to it, but the walk reaches that work through it.
+  behind = Set.of(tied.flat_map(earlier => entries[earlier].current?.after else []))
+  tied
+    .filter(earlier => not behind.has(earlier))
+    .sorted_by(earlier => -(entries[earlier].original?.span?.end else -1))
+}
+
+// Returns the steps from `target` back to the start of the project, or none if it has no date.
+// `turns` says how often the user has asked for the next branch at each task's tie.
+pub fn walk_back(entries: [Entry], target: Size, turns: Map<Size, Int>) -> List<Step>? {
+  claim (result is none) == (entries[target].current?.span is none)
+  claim if result is some(steps) {
+    steps.size > 0
+      and steps[0].entry == target
+      and is_unbroken(entries, steps.map(step => step.entry))
+  }
+
+  // The days that the steps gained and lost add up to how far the target moved.
+  claim if result is some(steps)
+      and entries[target].current?.span is some(now)
+      and entries[target].original?.span is some(was) {
+    steps.sum(step => step.own + step.waiting) == now.end - was.end
+  }
+
+  _ = try entries[target].current?.span
+  var chain: List<Size> = [target], at = target
+  loop {
+    invariant chain.size > 0 and chain[0] == target and chain[chain.size - 1] == at
+    invariant every i in 1..chain.size { determines(entries, chain[i], chain[i - 1]) }
+
+    choices = drivers(entries, at)
+    if choices.is_empty() { break }
+    at = choices[(turns.get(at) else 0).floor_mod(choices.size)]
+    chain.push(at)
+  }
+
+  if entries[at].current?.span?.start != 0 { panic("only a predecessor can hold a task up") }
+  share_out(entries, chain)
+}
+
+fn share_out(entries: [Entry], chain: [Size]) -> List<Step> {
+  proved require is_unbroken(entries, chain)
+  claim result.map(step => step.entry) == chain
+  claim if entries[chain[0]].current?.span is some(now)
+      and entries[chain[0]].original?.span is some(was) {
+    result.sum(step => step.own + step.waiting) == now.end - was.end
+  }
+
+  // `was_reached` is when the work so far ended in the original plan.
+  var steps = List<Step>(), was_reached: Int = 0
+  for left, at in reverse chain {
+    invariant steps.size == chain.size - left
+    invariant every i in 0..steps.size { steps[i].entry == chain[chain.size - 1 - i] }
+    invariant left < chain.size or was_reached == 0
+    invariant if left < chain.size {
+      entries[chain[left]].current?.span is some(span)
+        and steps.sum(step => step.own + step.waiting) == span.end - was_reached
+    }
+
+    invariant if left < chain.size and entries[chain[left]].original?.span is some(span) {
+      was_reached == span.end
+    }
+
+    entry = entries[at]
+    now = entry.current else panic("a task on the walk is in the current plan")
+    was_days = entry.original?.days else 0
+
+    // A task that had no dates can't have been waiting.
+    was_start = entry.original?.span?.start else was_reached
+    steps.push(Step { entry: at, own: now.days - was_days, waiting: was_reached - was_start })
+    was_reached = was_start + was_days
+  }
+
+  steps.reversed()
+}
+
+// Returns none if the step's waiting hasn't changed.
+pub fn reason_for_waiting(entries: [Entry], step: Step) -> Reason? {
+  if step.waiting == 0 { return none }
+  if step.waiting > 0 { return :new_link }
+
+  entry = entries[step.entry]
+  (some(was), some(now)) = (entry.original, entry.current) else panic("only an old task waited")
+  awaited = was.after.filter(at => entries[at].original?.span?.end == was.span?.start)
+  still_after = Set.of(now.after)
+  kept = awaited.filter(at => still_after.has(at))
+  if kept.first_where(at => entries[at].slip() is some(slip) and slip >= 0) is some(at) {
+    return :slack(at)
+  }
+
+  if kept.first() is some(at) { :overtaken(at) } else { :dropped(awaited[0]) }
+}
