@@ -1,0 +1,119 @@
+// What the user is looking at, and how she can change that. This module draws nothing.
+import ./calendar { Day }
+import ./comparison { Comparison }
+import ./outline { Dates, Folds, Row }
+import ./timeline { Timeline }
+
+pub type App {
+  pub readonly both: Frozen<Comparison>,
+  pub readonly rows: Frozen<List<Row>>,
+  pub readonly timeline: Timeline,
+  pub readonly folds: Folds = Folds {},
+  // The row that she chose. Zooming out may fold it away, and zooming in then returns to it.
+  chosen: Size = 0,
+  top: Size = 0,        // How many of the listed rows are above the screen.
+  page_size: Size = 1,  // How many rows the screen has room for.
+}
+
+pub fn App.new(take both: Comparison) -> App {
+  rows = outline.rows_of(both)
+  App { timeline: whole_project(both, 0), both: Frozen.of(both), rows: Frozen.of(rows) }
+}
+
+fn whole_project(both: Comparison, width: Size) -> Timeline {
+  days = both.working_days
+  Timeline.fitted(days[0], days[days.size - 1], width)
+}
+
+// The rows that can be scrolled through, from top to bottom.
+pub fn App.listed(self) -> List<Size> { @folds.visible(@rows) }
+
+pub fn App.selected(self) -> Size { @folds.stand_in(@rows, @chosen) }
+
+fn App.place_in(self, listed: [Size]) -> Size {
+  listed.find(@selected()) else panic("the selected row is listed")
+}
+
+pub fn App.on_screen(self) -> List<Size> { copy @listed()[@top..].first_items(@page_size) }
+
+// The selected row's number, and how many are listed.
+pub fn App.position(self) -> (Size, Size) {
+  listed = @listed()
+  (@place_in(listed) + 1, listed.size)
+}
+
+// Takes the room that the screen has for bars, and scrolls so that the selected row is on it.
+pub fn App.lay_out(edit self, width: Size, page_size: Size) {
+  is_first = @timeline.width == 0
+  @timeline.resize(width)
+  if is_first { @show_overview() }
+
+  @page_size = max(page_size, 1)
+  listed = @listed()
+  place = @place_in(listed)
+  last_top = max(listed.size - @page_size, 0)
+  @top = min(@top, last_top).clamp(max(place + 1 - @page_size, 0), place)
+}
+
+// Fits the whole project in the window, and lets the zoom decide the folds again.
+pub fn App.show_overview(edit self) {
+  @timeline = whole_project(@both, @timeline.width)
+  @folds = Folds { open_depth: @timeline.zoom.open_depth }
+}
+
+// Moves the selection down, or up if `count` is negative, and stops at the ends.
+pub fn App.move_by(edit self, count: Int) {
+  listed = @listed()
+  @select(listed[(@place_in(listed) + count).clamp(0, listed.size - 1)])
+}
+
+pub fn App.move_by_pages(edit self, count: Int) { @move_by(count * @page_size) }
+
+pub fn App.move_to_top(edit self) { @move_by(-@rows.size) }
+
+pub fn App.move_to_bottom(edit self) { @move_by(@rows.size) }
+
+fn App.select(edit self, row: Size) {
+  @chosen = row
+  @folds.uncover(@rows, row)
+  if @selected_dates() is some(dates) { @timeline.bring_into_view(dates.first, dates.last) }
+}
+
+fn App.selected_dates(self) -> Dates? {
+  row = @rows[@selected()]
+  row.current.dates() else row.original.dates()
+}
+
+// Selects the next milestone down the chart, or up it if `direction` is -1, and goes round at the
+// ends. The finish is one, so there's always one to find.
+pub fn App.go_to_milestone(edit self, direction: Int) {
+  var at = @selected()
+  loop {
+    at = (at + direction).floor_mod(@rows.size)
+    if @rows[at].entry is some(entry) and @both.entries[entry].is_milestone() { break }
+  }
+
+  @select(at)
+}
+
+// Pans a quarter of the window to the right, or to the left if `direction` is -1.
+pub fn App.pan(edit self, direction: Int) { @timeline.pan(direction * @timeline.width.ceil_div(4)) }
+
+pub fn App.zoom_out_by(edit self, levels: Int) {
+  anchor: Day? = @selected_dates()?.last
+  @timeline.zoom_by(levels, anchor)
+  @folds.open_depth = @timeline.zoom.open_depth
+}
+
+// Folds or opens the selected phase. On a task, it folds the phase that the task is in.
+pub fn App.toggle_fold(edit self) {
+  at = @selected()
+  phase = (if @rows[at].is_phase() { some(at) } else { @rows[at].parent }) else return
+  @folds.chosen[phase] = not @folds.is_folded(@rows, phase)
+}
+
+pub fn App.fold_all(edit self, is_folded: Bool) {
+  for at, row in @rows {
+    if row.is_phase() { @folds.chosen[at] = is_folded }
+  }
+}

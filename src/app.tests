@@ -1,0 +1,73 @@
+import ./helpers { compare }
+
+// This takes a month, so in 40 columns it starts at the zoom of weeks.
+const house =
+  "Plan>draw 5; Plan>agreed 0 draw; Build>Shell>walls 10 agreed; Build>done 0 walls; sign 5 done"
+
+fn opened() -> App {
+  var app = App.new(compare(house, house))
+  app.lay_out(40, 3)
+  app
+}
+
+fn App.selected_name(self) -> Text { @rows[@selected()].name }
+
+fn App.names(self, rows: [Size]) -> Text { rows.map(at => copy @rows[at].name).join(" ") }
+
+test "it opens on the finish, with the whole project in view" {
+  app = opened()
+  expect app.selected_name() == "Project finish" and app.timeline.zoom is :weeks
+  expect app.position() == (1, 9)
+}
+
+test "the list scrolls with the selection, and stops at its ends" {
+  var app = opened()
+  app.move_by_pages(1)
+  app.lay_out(40, 3)
+  expect app.names(app.on_screen()) == "Plan DRAW AGREED"
+  app.move_to_bottom()
+  app.move_by(1)
+  app.lay_out(40, 3)
+  expect app.names(app.on_screen()) == "WALLS DONE SIGN" and app.selected_name() == "SIGN"
+  app.move_to_top()
+  expect app.position() == (1, 9)
+}
+
+test "zooming out folds phases, and zooming in returns to the task" {
+  var app = opened()
+  app.move_by(6)
+  app.zoom_out_by(2)
+  expect app.selected_name() == "Shell"
+  app.zoom_out_by(1)
+  expect app.names(app.listed()) == "Project finish Plan Build SIGN"
+  app.zoom_out_by(-2)
+  expect app.selected_name() == "WALLS"
+}
+
+test "her own folds outlast a zoom, until she asks for the overview" {
+  var app = opened()
+  app.move_by(2)
+  app.toggle_fold()
+  app.zoom_out_by(-1)
+  expect app.names(app.listed()) == "Project finish Plan Build Shell WALLS DONE SIGN"
+  app.fold_all(false)
+  app.zoom_out_by(4)
+  expect app.listed().size == 9
+  app.fold_all(true)
+  expect app.listed().size == 4
+  app.show_overview()
+  expect app.listed().size == 9 and app.timeline.zoom is :weeks
+}
+
+test "going to a milestone opens its phase and pans to it" {
+  var app = opened(), visited = List<Text>()
+  app.zoom_out_by(-1)
+  app.fold_all(true)
+  for direction in [1, 1, 1, -1] {
+    app.go_to_milestone(direction)
+    visited.push(app.selected_name())
+    expect app.selected_dates() is some(dates) and app.timeline.shows(dates.last)
+  }
+
+  expect visited == ["AGREED", "DONE", "Project finish", "DONE"]
+}
