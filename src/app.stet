@@ -110,6 +110,7 @@ pub fn App.toggle_fold(edit self) {
   at = @selected()
   phase = (if @rows[at].is_phase() { some(at) } else { @rows[at].parent }) else return
   @folds.chosen[phase] = not @folds.is_folded(@rows, phase)
+  @chosen = phase
 }
 
 pub fn App.fold_all(edit self, is_folded: Bool) {

@@ -7,6 +7,7 @@ import screen_io { ScreenIo }
 import system
 import terminal
 import extra/term_ui as ui
+import ./app { App }
 import ./calendar
 import ./comparison { Comparison }
 import ./task_list { Mistake }
@@ -51,11 +52,13 @@ fn load(options: Options) -> Comparison {
 }
 
 // Takes over the terminal, runs the view until it ends, and then puts the terminal back.
-fn run_on_screen(edit both: Comparison) -> ui.Ending {
+fn run_on_screen(edit state: App) -> ui.Ending {
   (ending, received) = terminal.full_screen(time_to_stop, screen => with ScreenIo = screen.io() {
-    ui.run(edit both, (edit draft, edit provider) => with ui.View = edit provider {
-      view.show(draft)
-    })
+    ui.run(
+      edit state,
+      ui.Options { uses_mouse: false },
+      (edit draft, edit provider) => with ui.View = edit provider { view.show(edit draft) },
+    )
   })
 
   // If a signal stopped the program, it exits by that signal once main has returned.
@@ -65,9 +68,10 @@ fn run_on_screen(edit both: Comparison) -> ui.Ending {
 
 fn main() -> u8 {
   options = cli.read<Options>("slippage") catch e { return cli.report(e) }
-  var both = load(options) catch e { return io.report(1, "slippage: {e.message}") }
+  both = load(options) catch e { return io.report(1, "slippage: {e.message}") }
 
-  ending = run_on_screen(edit both) catch e {
+  var state = App.new(both)
+  ending = run_on_screen(edit state) catch e {
     return io.report(1, "slippage: can't use the terminal: {e}")
   }
 

@@ -1,9 +1,48 @@
-// What the screen shows, and what each key does.
+// How the screen is laid out, and what each key does.
 import extra/term_ui as ui
-import ./comparison { Comparison }
+import ./app { App }
+import ./chart
+import ./names
 
-pub fn show(both: Comparison) {
-  ui.scroll_list("tasks", both.entries.size, at => ui.label(both.entries[at].name))
-  if ui.is_pressed(:char('q'), help: "quit") { ui.quit() }
+// This runs again after every key, so the state only changes in a handler, or in a way that can be
+// repeated.
+pub fn show(edit app: App) {
+  chart_area(edit app)
   ui.key_help()
+  chart_keys(edit app)
+  if is_typed('q', "quit") { ui.quit() }
+}
+
+fn chart_area(edit app: App) {
+  ui.with_size((columns, lines) => {
+    names_width = min(columns * 2 / 5, 48)
+    page_size = max(lines - chart.axis_lines, 0) / chart.row_lines
+    app.lay_out(max(columns - names_width - 1, 0), page_size)
+    ui.row(height: :fill, () => {
+      ui.canvas(width: :fixed(names_width), (edit frame) => names.paint(edit frame, app))
+      ui.separator()
+      ui.canvas((edit frame) => chart.paint(edit frame, app))
+    })
+  })
+}
+
+fn is_typed(key: Char, help: Str = "") -> Bool { ui.is_pressed(:char(key), help: help) }
+
+fn chart_keys(edit app: App) {
+  if ui.is_pressed(:down) or is_typed('j') { app.move_by(1) }
+  if ui.is_pressed(:up) or is_typed('k') { app.move_by(-1) }
+  if ui.is_pressed(:page_down) { app.move_by_pages(1) }
+  if ui.is_pressed(:page_up) { app.move_by_pages(-1) }
+  if ui.is_pressed(:home) { app.move_to_top() }
+  if ui.is_pressed(:end) { app.move_to_bottom() }
+  if ui.is_pressed(:right) or is_typed('l') { app.pan(1) }
+  if ui.is_pressed(:left) or is_typed('h') { app.pan(-1) }
+  if is_typed('+', "in") or is_typed('=') { app.zoom_out_by(-1) }
+  if is_typed('-', "out") { app.zoom_out_by(1) }
+  if is_typed('m', "milestone") { app.go_to_milestone(1) }
+  if is_typed('M') { app.go_to_milestone(-1) }
+  if is_typed(' ', "fold") or ui.is_pressed(:enter) { app.toggle_fold() }
+  if is_typed('c') { app.fold_all(true) }
+  if is_typed('e') { app.fold_all(false) }
+  if is_typed('f') { app.show_overview() }
 }

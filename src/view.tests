@@ -1,0 +1,71 @@
+// A Session runs the view with no terminal.
+import extra/tui { Frame }
+import ./helpers { compare }
+
+const original =
+  "Plan>draw 3; Plan>agreed 0 draw; Build>walls 5 agreed; Build>fence 2; Build>shed 1"
+
+const current =
+  "Plan>draw 6; Plan>agreed 0 draw; Build>walls 4 agreed; Build>fence 2; Build>gate 1 fence"
+
+fn render(edit session: ui.Session, edit state: App) -> Frame {
+  session.render((edit provider) => with ui.View = edit provider { show(edit state) })
+}
+
+fn screen(was: Str, now: Str, keys: Str, size: (Int, Int) = (80, 30)) -> Text {
+  var state = App.new(compare(was, now)), session = ui.Session.new(size)
+  session.send_keys(keys)
+  render(edit session, edit state).text()
+}
+
+// The two lines of the row whose name holds this text.
+fn row_in(text: Str, name: Str) -> List<Text> {
+  lines = text.lines()
+  at = lines.find_where(line => line.cut_text("│").0.contains(name) and line.contains("│"))
+    else return []
+  [lines[at], lines[at + 1]]
+}
+
+test "the original is a shadow beneath the current bar, and both thin on days off" {
+  expect row_in(screen(original, current, ""), "WALLS") == [
+    "    WALLS                    +2 │··     ··· ▄▄▄▁▁▄    ··     ··     ··     ··",
+    "    4 days, critical            │··   ▀▀▔▔▔▀▀▀ ··     ··     ··     ··     ··",
+  ]
+}
+
+test "a milestone has both of its dates, under the right days of the axis" {
+  text = screen(original, current, "+")
+  expect row_in(text, "Row 1")[0].ends_with("│4  5  6  7  8  9  10 11 12 13 14 15 16 17 18 19")
+  expect row_in(text, "AGREED") == [
+    "    AGREED                   +3 │               ·········  ◆ 12 Jan  ······",
+    "    milestone, critical         │        ◇ 6 Jan·········            ······",
+  ]
+}
+
+test "a new task has no shadow, and a removed one has only that" {
+  text = screen(original, current, "")
+  expect row_in(text, "GATE") == [
+    "    GATE                    new │··  ▄  ···    ··     ··     ··     ··     ··",
+    "    1 day, slack 7              │··     ···    ··     ··     ··     ··     ··",
+  ]
+  expect row_in(text, "SHED") == [
+    "    SHED                        │··     ···    ··     ··     ··     ··     ··",
+    "    removed                     │··▀    ···    ··     ··     ··     ··     ··",
+  ]
+}
+
+test "zoomed out to years, phases are folded and keep their milestones" {
+  text = screen(original, current, "---")
+  expect text.contains("2027         2028") and not text.contains("WALLS")
+  expect row_in(text, "▸ Plan")[0].contains("◆") and row_in(text, "▸ Plan")[1].contains("◇")
+}
+
+test "an arrow points to a bar that's out of sight" {
+  expect row_in(screen(original, current, "+llll", (50, 30)), "FENCE")[0].contains("│◂")
+  expect row_in(screen(original, current, "+hhhh", (40, 30)), "WALLS")[0].ends_with("▸")
+}
+
+test "a task on a circle has a shadow, but no bar" {
+  lines = row_in(screen("loop 2", "loop 2 loop", ""), "LOOP")
+  expect lines[0].contains("? │ no dates: circular predecessors") and lines[1].contains("▀▀▀")
+}
