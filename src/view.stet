@@ -2,12 +2,17 @@
 import extra/term_ui as ui
 import ./app { App }
 import ./chart
+import ./details
 import ./names
 
 // This runs again after every key, so the state only changes in a handler, or in a way that can be
 // repeated.
 pub fn show(edit app: App) {
+  ui.label(details.headline(app.rows[0]), style: chart.strong)
+  if details.circle_warning(app.both) is some(text) { ui.label(text, style: chart.warning) }
   chart_area(edit app)
+  ui.separator()
+  for line in details.of_row(app.both, app.rows[app.selected()]) { ui.label(line) }
   ui.key_help()
   chart_keys(edit app)
   if is_typed('q', "quit") { ui.quit() }

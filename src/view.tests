@@ -69,3 +69,14 @@ test "a task on a circle has a shadow, but no bar" {
   lines = row_in(screen("loop 2", "loop 2 loop", ""), "LOOP")
   expect lines[0].contains("? │ no dates: circular predecessors") and lines[1].contains("▀▀▀")
 }
+
+test "the finish is above the chart, and the selected row's dates are below it" {
+  text = screen(original, current, "jj")
+  lines = text.lines()
+  expect lines[0] == "Project finish: Mon 18 Jan 2027, 2 working days late (was Thu 14 Jan 2027)"
+  expect lines[26] == "DRAW [draw] · 3 working days late · critical"
+}
+
+test "a circle is named on the first screen" {
+  expect screen("a 1", "a 1 a", "").contains("Circle, in the current plan: a waits for itself")
+}

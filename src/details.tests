@@ -1,0 +1,59 @@
+import ./helpers { compare }
+import ./outline { rows_of }
+
+fn finish_line(original: Str, current: Str) -> Text {
+  headline(rows_of(compare(original, current))[0])
+}
+
+fn details(original: Str, current: Str, name: Str) -> List<Text> {
+  both = compare(original, current)
+  of_row(both, rows_of(both).first_where(row => row.name == name) else panic("no such row"))
+}
+
+test "the headline counts working days, and not the weekend or the holiday between" {
+  expect finish_line("a 5", "a 6")
+    == "Project finish: Tue 12 Jan 2027, 1 working day late (was Fri 8 Jan 2027)"
+  expect finish_line("a 7", "a 5")
+    == "Project finish: Fri 8 Jan 2027, 2 working days early (was Wed 13 Jan 2027)"
+  expect finish_line("a 5", "a 5") == "Project finish: Fri 8 Jan 2027, as planned"
+}
+
+test "the headline invents no date for a plan with a circle" {
+  expect finish_line("a 5", "a 5; b 1 b") == "Project finish has no date"
+  expect finish_line("a 5 a", "a 5")
+    == "Project finish: Fri 8 Jan 2027, with no original date to compare"
+}
+
+test "a task shows its slip, its slack and both versions" {
+  expect details("a 1; b 1; long 9", "a 1; b 2 a; long 9", "B") == [
+    "B [b] · 2 working days late · 6 days of slack",
+    "Now  Tue 5 Jan 2027 to Wed 6 Jan 2027, 2 days, after a",
+    "Was  Mon 4 Jan 2027, 1 day",
+  ]
+  expect details("a 1", "b 1", "A")
+    == ["A [a]", "Now  not in the plan", "Was  Mon 4 Jan 2027, 1 day"]
+}
+
+test "a milestone before any work is told from one after the first day" {
+  expect details("m 0", "a 1; m 0 a", "M") == [
+    "M [m] · 1 working day late · critical",
+    "Now  Mon 4 Jan 2027, after a",
+    "Was  at the start of Mon 4 Jan 2027",
+  ]
+}
+
+test "a task that a circle holds up names it, and the others' slack is unknown" {
+  (original, current) = ("X>m 0", "a 1 b; b 1 a; X>m 0 b; free 9")
+  expect details(original, current, "M")[1]
+    == "Now  no dates, since a waits for b, which waits for a"
+  expect details(original, current, "X")[1] == "Now  no dates, because of circular predecessors"
+  expect details(original, current, "FREE")[0] == "FREE [free] · slack unknown"
+}
+
+test "the warning says which plan has a circle" {
+  expect circle_warning(compare("a 1", "a 1")) is none
+  expect circle_warning(compare("a 1 a", "a 1"))
+    == "Circle, in the original plan: a waits for itself"
+  expect circle_warning(compare("a 1 a", "b 1 b"))
+    == "Circle 1 of 2, in the current plan: b waits for itself"
+}
