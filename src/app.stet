@@ -1,14 +1,24 @@
 // What the user is looking at, and how she can change that. This module draws nothing.
 import ./calendar { Day }
+import ./causes { Step }
 import ./comparison { Comparison }
 import ./outline { Dates, Folds, Row }
 import ./timeline { Timeline }
+
+// A walk back through what determines a date. `rows` has the row for each of `steps`, and `turns`
+// has her choices at ties.
+pub data Walk { steps: List<Step>, rows: List<Size>, turns: Map<Size, Int> }
+
+// The selected row has no date in the current plan.
+pub data NothingToExplain {}
 
 pub type App {
   pub readonly both: Frozen<Comparison>,
   pub readonly rows: Frozen<List<Row>>,
   pub readonly timeline: Timeline,
   pub readonly folds: Folds = Folds {},
+  // While there is a walk, its rows are listed in place of the phases and their tasks.
+  pub readonly walk: Walk? = none,
   // The row that she chose. Zooming out may fold it away, and zooming in then returns to it.
   chosen: Size = 0,
   top: Size = 0,        // How many of the listed rows are above the screen.
@@ -26,9 +36,13 @@ fn whole_project(both: Comparison, width: Size) -> Timeline {
 }
 
 // The rows that can be scrolled through, from top to bottom.
-pub fn App.listed(self) -> List<Size> { @folds.visible(@rows) }
+pub fn App.listed(self) -> List<Size> {
+  if @walk is some(walk) { walk.rows } else { @folds.visible(@rows) }
+}
 
-pub fn App.selected(self) -> Size { @folds.stand_in(@rows, @chosen) }
+pub fn App.selected(self) -> Size {
+  if @walk is none { @folds.stand_in(@rows, @chosen) } else { @chosen }
+}
 
 fn App.place_in(self, listed: [Size]) -> Size {
   listed.find(@selected()) else panic("the selected row is listed")
@@ -75,7 +89,11 @@ pub fn App.move_to_bottom(edit self) { @move_by(@rows.size) }
 
 fn App.select(edit self, row: Size) {
   @chosen = row
-  @folds.uncover(@rows, row)
+  if @walk is none { @folds.uncover(@rows, row) }
+  @follow_selection()
+}
+
+fn App.follow_selection(edit self) {
   if @selected_dates() is some(dates) { @timeline.bring_into_view(dates.first, dates.last) }
 }
 
@@ -117,4 +135,55 @@ pub fn App.fold_all(edit self, is_folded: Bool) {
   for at, row in @rows {
     if row.is_phase() { @folds.chosen[at] = is_folded }
   }
+}
+
+// Starts a walk back from the selected task. From a phase, it starts at the task that ends last.
+pub fn App.start_walk(edit self) {
+  at = @selected()
+  dates = @rows[at].current.dates() else fail NothingToExplain {}
+  last = @rows[at..@rows[at].next].last_where(
+    row => not row.is_phase() and row.current.dates()?.end == dates.end
+  )
+  walk = @walk_from(last?.entry else panic("a phase ends when one of its tasks does"), Map())
+  @walk = walk
+  @select(walk.rows[0])
+}
+
+fn App.walk_from(self, target: Size, take turns: Map<Size, Int>) -> Walk {
+  steps = causes.walk_back(@both.entries, target, turns) else panic("the target has a date")
+  var row_of = Map<Size, Size>()
+  for at, row in @rows {
+    if row.entry is some(entry) { row_of[entry] = at }
+  }
+
+  rows = steps.map(step => row_of.get(step.entry) else panic("every entry has a row"))
+  Walk { steps, rows, turns }
+}
+
+// The step that a row stands for, if there's a walk and the row is on it.
+pub fn App.step_at(self, row: Size) -> Step? {
+  walk = try @walk
+  walk.steps[try walk.rows.find(row)]
+}
+
+// Goes back to the next task that gained or lost days, if there is one.
+pub fn App.skip_to_change(edit self) {
+  walk = @walk else return
+  further = walk.steps[@place_in(walk.rows) + 1..]
+  @move_by((further.find_where(step => step.own != 0 or step.waiting != 0) else return) + 1)
+}
+
+// If several predecessors tie for the selected task's date, goes on through the next of them.
+pub fn App.take_other_branch(edit self) {
+  walk = @walk else return
+  var turns = copy walk.turns
+  turns.increment(walk.steps[@place_in(walk.rows)].entry)
+  @walk = @walk_from(walk.steps[0].entry, turns)
+}
+
+// Returns to the chart, either at the selected task or at the one that the walk started from.
+pub fn App.end_walk(edit self, stays_on_task: Bool) {
+  walk = @walk.take() else return
+  if stays_on_task { @folds.uncover(@rows, @chosen) } else { @chosen = walk.rows[0] }
+  @follow_selection()
 }

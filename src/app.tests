@@ -71,3 +71,50 @@ test "going to a milestone opens its phase and pans to it" {
 
   expect visited == ["AGREED", "DONE", "Project finish", "DONE"]
 }
+
+fn walking(original: Str, current: Str, from_row: Int) -> App {
+  var app = App.new(compare(original, current))
+  app.lay_out(40, 3)
+  app.move_by(from_row)
+  app.start_walk() catch _ { panic("the row has a date") }
+  app
+}
+
+test "a walk lists what determines the date, whatever is folded" {
+  var app = opened()
+  app.fold_all(true)
+  app.start_walk()
+  expect app.names(app.listed()) == "Project finish SIGN DONE WALLS AGREED DRAW"
+  app.move_by(3)
+  stays_on_task = each(true, false)
+  app.end_walk(stays_on_task)
+  expect (app.selected_name(), app.listed().size)
+    == if stays_on_task { ("WALLS", 7) } else { ("Project finish", 4) }
+}
+
+test "a walk from a phase starts at its last task" {
+  app = walking(house, house, 4)
+  expect app.names(app.listed()) == "DONE WALLS AGREED DRAW" and app.selected_name() == "DONE"
+}
+
+test "she can skip to each task that changed" {
+  var app = walking(house, house.replace("walls 10", "walls 12"), 0)
+  for _ in 0..2 {
+    app.skip_to_change()
+    expect app.selected_name() == "WALLS"
+  }
+}
+
+test "she can follow each branch of a tie in turn" {
+  var app = walking("a 2; b 1; m 0 a b", "a 2; b 2; m 0 a b", 3)
+  for expected in ["M B", "M A"] {
+    app.take_other_branch()
+    expect app.names(app.listed()) == expected and app.selected_name() == "M"
+  }
+}
+
+test "there is no walk from a row with no date" {
+  var app = App.new(compare("gone 1", "a 1 a"))
+  app.move_by(each(0, 1, 2))
+  expect app.start_walk() fails NothingToExplain {}
+}
