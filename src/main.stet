@@ -52,7 +52,7 @@ fn load(options: Options) -> Comparison {
 }
 
 // Takes over the terminal, runs the view until it ends, and then puts the terminal back.
-fn run_on_screen(edit state: App) -> ui.Ending {
+fn run_on_screen(edit state: view.Screen) -> ui.Ending {
   (ending, received) = terminal.full_screen(time_to_stop, screen => with ScreenIo = screen.io() {
     ui.run(
       edit state,
@@ -70,7 +70,7 @@ fn main() -> u8 {
   options = cli.read<Options>("slippage") catch e { return cli.report(e) }
   both = load(options) catch e { return io.report(1, "slippage: {e.message}") }
 
-  var state = App.new(both)
+  var state = view.Screen { app: App.new(both) }
   ending = run_on_screen(edit state) catch e {
     return io.report(1, "slippage: can't use the terminal: {e}")
   }

@@ -2,14 +2,16 @@
 import extra/tui { Frame, Style }
 import ./app { App }
 import ./chart { axis_lines, faint, row_lines, strong }
+import ./explanations
 import ./outline { Row }
 import ./wording
 
 pub fn paint(edit frame: Frame, app: App) {
   (number, count) = app.position()
   frame.put(1, 0, "Zoom: {app.timeline.zoom.name}", faint)
-  frame.put(1, 1, "Row {number} of {count}", faint)
-  put_right(edit frame, 1, "Slip", faint)
+  (noun, heading) = if app.walk is none { ("Row", "Slip") } else { ("Step", "Days lost") }
+  frame.put(1, 1, "{noun} {number} of {count}", faint)
+  put_right(edit frame, 1, heading, faint)
   for place, at in app.on_screen() {
     paint_row(edit frame, app, at, axis_lines + place * row_lines)
   }
@@ -17,8 +19,14 @@ pub fn paint(edit frame: Frame, app: App) {
 
 fn paint_row(edit frame: Frame, app: App, at: Size, line: Int) {
   row = app.rows[at]
-  indent = min(2 * row.depth, frame.columns / 3)
-  (figure, figure_style) = slip_figure(row)
+  step = app.step_at(at)
+  indent = if step is none { min(2 * row.depth, frame.columns / 3) } else { 0 }
+  (figure, figure_style) = if step is some(own) {
+    days_figure(own.days_lost())
+  } else {
+    slip_figure(row)
+  }
+
   name = tui.truncate(row.name, max(frame.columns - indent - figure.size - 4, 0))
   style = Style { bold: row.is_phase() or at == 0, reverse: at == app.selected() }
 
@@ -40,25 +48,18 @@ fn fold_mark(app: App, at: Size) -> Str {
 fn slip_figure(row: Row) -> (Text, Style) {
   if row.original is :absent { return ("new", chart.warning) }
   if row.current is :absent { return ("", faint) }
-  if row.slip() is some(slip) {
-    (wording.signed(slip), days_style(slip))
-  } else {
-    ("?", chart.warning)
-  }
+  if row.slip() is some(slip) { days_figure(slip) } else { ("?", chart.warning) }
 }
 
 // Red stands for critical, so lost days are yellow.
-fn days_style(lost: Int) -> Style {
-  if lost > 0 {
-    Style { ..strong, color: :yellow }
-  } else if lost < 0 {
-    Style { ..strong, color: :green }
-  } else {
-    faint
-  }
+fn days_figure(lost: Int) -> (Text, Style) {
+  if lost == 0 { return ("0", faint) }
+  (wording.signed(lost), Style { ..strong, color: if lost > 0 { :yellow } else { :green } })
 }
 
 fn note_for(app: App, at: Size) -> Text {
+  if app.step_at(at) is some(step) { return explanations.brief(app.both.entries, step) }
+
   row = app.rows[at]
   if row.entry is some(entry) { return wording.standing(app.both.entries[entry]) }
   if row.current is :absent { return "removed" }

@@ -3,19 +3,50 @@ import extra/term_ui as ui
 import ./app { App }
 import ./chart
 import ./details
+import ./explanations
 import ./names
+
+// `notice` takes the place of the line of keys, until the next key is pressed.
+pub data Screen { app: App, notice: Text? = none }
 
 // This runs again after every key, so the state only changes in a handler, or in a way that can be
 // repeated.
-pub fn show(edit app: App) {
-  ui.label(details.headline(app.rows[0]), style: chart.strong)
-  if details.circle_warning(app.both) is some(text) { ui.label(text, style: chart.warning) }
-  chart_area(edit app)
+pub fn show(edit screen: Screen) {
+  ui.intercept_keys(_ => {
+    screen.notice = none
+    false
+  })
+
+  heading(screen.app)
+  chart_area(edit screen.app)
   ui.separator()
-  for line in details.of_row(app.both, app.rows[app.selected()]) { ui.label(line) }
-  ui.key_help()
-  chart_keys(edit app)
+  selection(screen.app)
+  if screen.notice is some(text) { ui.label(text, style: chart.warning) } else { ui.key_help() }
+
+  if screen.app.walk is none { chart_keys(edit screen) } else { walk_keys(edit screen.app) }
+  moving_keys(edit screen.app)
   if is_typed('q', "quit") { ui.quit() }
+}
+
+fn heading(app: App) {
+  if app.walk is some(walk) {
+    ui.label(details.headline(app.rows[walk.rows[0]]), style: chart.strong)
+    ui.label(explanations.summary(app.both.entries, walk.steps))
+  } else {
+    ui.label(details.headline(app.rows[0]), style: chart.strong)
+    if details.circle_warning(app.both) is some(text) { ui.label(text, style: chart.warning) }
+  }
+}
+
+fn selection(app: App) {
+  for line in details.of_row(app.both, app.rows[app.selected()]) { ui.label(line) }
+  if app.walk is some(walk) {
+    (number, _) = app.position()
+    explanation = explanations.in_full(app.both.entries, walk.steps, number - 1)
+
+    // The height is fixed so that the chart doesn't jump from one step to the next.
+    ui.column(height: :fixed(2), () => ui.text(explanation, style: chart.strong))
+  }
 }
 
 fn chart_area(edit app: App) {
@@ -33,7 +64,31 @@ fn chart_area(edit app: App) {
 
 fn is_typed(key: Char, help: Str = "") -> Bool { ui.is_pressed(:char(key), help: help) }
 
-fn chart_keys(edit app: App) {
+fn chart_keys(edit screen: Screen) {
+  edit app = screen.app
+  if is_typed('w', "why") {
+    app.start_walk() catch _ {
+      screen.notice = "This has no date in the current plan, so there is none to explain."
+    }
+  }
+
+  if is_typed('m', "milestone") { app.go_to_milestone(1) }
+  if is_typed('M') { app.go_to_milestone(-1) }
+  if is_typed(' ', "fold") or ui.is_pressed(:enter) { app.toggle_fold() }
+  if is_typed('c') { app.fold_all(true) }
+  if is_typed('e') { app.fold_all(false) }
+  if is_typed('f') { app.show_overview() }
+}
+
+fn walk_keys(edit app: App) {
+  if is_typed('w', "step back") { app.move_by(1) }
+  if is_typed('n', "next change") { app.skip_to_change() }
+  if is_typed('t') { app.take_other_branch() }
+  if ui.is_pressed(:enter) { app.end_walk(stays_on_task: true) }
+  if ui.is_pressed(:escape, help: "chart") { app.end_walk(stays_on_task: false) }
+}
+
+fn moving_keys(edit app: App) {
   if ui.is_pressed(:down) or is_typed('j') { app.move_by(1) }
   if ui.is_pressed(:up) or is_typed('k') { app.move_by(-1) }
   if ui.is_pressed(:page_down) { app.move_by_pages(1) }
@@ -42,12 +97,6 @@ fn chart_keys(edit app: App) {
   if ui.is_pressed(:end) { app.move_to_bottom() }
   if ui.is_pressed(:right) or is_typed('l') { app.pan(1) }
   if ui.is_pressed(:left) or is_typed('h') { app.pan(-1) }
-  if is_typed('+', "in") or is_typed('=') { app.zoom_out_by(-1) }
+  if is_typed('+', "zoom in") or is_typed('=') { app.zoom_out_by(-1) }
   if is_typed('-', "out") { app.zoom_out_by(1) }
-  if is_typed('m', "milestone") { app.go_to_milestone(1) }
-  if is_typed('M') { app.go_to_milestone(-1) }
-  if is_typed(' ', "fold") or ui.is_pressed(:enter) { app.toggle_fold() }
-  if is_typed('c') { app.fold_all(true) }
-  if is_typed('e') { app.fold_all(false) }
-  if is_typed('f') { app.show_overview() }
 }

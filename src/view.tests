@@ -8,12 +8,12 @@ const original =
 const current =
   "Plan>draw 6; Plan>agreed 0 draw; Build>walls 4 agreed; Build>fence 2; Build>gate 1 fence"
 
-fn render(edit session: ui.Session, edit state: App) -> Frame {
+fn render(edit session: ui.Session, edit state: Screen) -> Frame {
   session.render((edit provider) => with ui.View = edit provider { show(edit state) })
 }
 
 fn screen(was: Str, now: Str, keys: Str, size: (Int, Int) = (80, 30)) -> Text {
-  var state = App.new(compare(was, now)), session = ui.Session.new(size)
+  var state = Screen { app: App.new(compare(was, now)) }, session = ui.Session.new(size)
   session.send_keys(keys)
   render(edit session, edit state).text()
 }
@@ -79,4 +79,33 @@ test "the finish is above the chart, and the selected row's dates are below it" 
 
 test "a circle is named on the first screen" {
   expect screen("a 1", "a 1 a", "").contains("Circle, in the current plan: a waits for itself")
+}
+
+test "w walks back from a milestone, showing what each task gained or lost" {
+  text = screen(original, current, "www")
+  lines = text.lines()
+  expect lines[1] == "Lost 3, gained 1: +3 DRAW, -1 WALLS"
+  expect lines[3..12].map(line => Text(line.cut_text("│").0.trim())) == [
+    "Step 3 of 4          Days lost",
+    "Project finish              0",
+    "unchanged",
+    "WALLS                      -1",
+    "-1 shorter",
+    "AGREED                      0",
+    "unchanged",
+    "DRAW                       +3",
+    "+3 longer",
+  ]
+  expect screen(original, current, "wnn").contains("Lost 3 days by taking 6 instead of 3.")
+  expect screen(original, current, "mw").starts_with("AGREED: Tue 12 Jan 2027, 3 working days late")
+}
+
+test "Escape leaves the walk where it began, and Enter at the selected task" {
+  expect screen(original, current, "ww\x1b") == screen(original, current, "")
+  expect screen(original, current, "ww\r") == screen(original, current, "jjjjj")
+}
+
+test "w says when there is no date to explain, until the next key" {
+  expect screen("a 1", "a 1 a", "w").contains("there is none to explain")
+  expect not screen("a 1", "a 1 a", "wj").contains("there is none to explain")
 }

@@ -1,0 +1,89 @@
+// Puts the steps of a walk into words.
+import ./causes { Step, drivers, reason_for_waiting }
+import ./comparison { Entry }
+import ./wording { days, signed }
+
+// A few words to go under the step's name, such as "+5 longer, -3 slack".
+pub fn brief(entries: [Entry], step: Step) -> Text {
+  var parts = List<Text>()
+  if entries[step.entry].original is none {
+    parts.push("{signed(step.own)} new task")
+  } else if step.own != 0 {
+    parts.push("{signed(step.own)} {if step.own > 0 { "longer" } else { "shorter" }}")
+  }
+
+  if reason_for_waiting(entries, step) is some(reason) {
+    parts.push("{signed(step.waiting)} {label(reason)}")
+  }
+
+  if parts.is_empty() { parts.push("unchanged") }
+  if drivers(entries, step.entry).size > 1 { parts.push("tie") }
+  parts.join(", ")
+}
+
+table label(reason: causes.Reason) -> Str {
+  :new_link     => "new link"
+  :slack(_)     => "slack used"
+  :overtaken(_) => "path shortened"
+  :dropped(_)   => "link dropped"
+}
+
+// Sentences on the step at `place`, and on any tie there.
+pub fn in_full(entries: [Entry], steps: [Step], place: Size) -> Text {
+  step = steps[place]
+  var sentences = [
+    own_sentence(entries[step.entry], step),
+    waiting_sentence(entries, step),
+  ].filter_map(found => found)
+  if sentences.is_empty() { sentences.push("It gained and lost nothing itself.") }
+
+  if steps.get(place + 1) is some(next) {
+    others = drivers(entries, step.entry).filter(driver => driver != next.entry)
+    if not others.is_empty() {
+      names = others.map(driver => copy entries[driver].name).join(", ")
+      sentences.push("Press t for what ties with {entries[next.entry].name}: {names}.")
+    }
+  }
+
+  sentences.join(" ")
+}
+
+fn own_sentence(entry: Entry, step: Step) -> Text? {
+  if step.own == 0 { return none }
+  was = entry.original else return "{change(step.own)} as a new task."
+  "{change(step.own)} by taking {was.days + step.own} instead of {was.days}."
+}
+
+fn waiting_sentence(entries: [Entry], step: Step) -> Text? {
+  why: Text = match try reason_for_waiting(entries, step) {
+    :new_link => "by waiting for work that it originally didn't"
+    :slack(at) => "from slack, since it originally waited for {entries[at].name}"
+    :overtaken(at) => "since {entries[at].name} ends earlier and no longer holds it up"
+    :dropped(at) if entries[at].current is none => "since {entries[at].name} was removed"
+    :dropped(at) => "since {entries[at].name} is no longer its predecessor"
+  }
+
+  "{change(step.waiting)} {why}."
+}
+
+fn change(lost: Int) -> Text {
+  if lost > 0 { "Lost {days(lost)}" } else { "Gained {days(-lost)}" }
+}
+
+// The totals, and then every cause, the largest first.
+pub fn summary(entries: [Entry], steps: [Step]) -> Text {
+  var shares = List<(Int, Text)>()
+  for step in steps {
+    name = entries[step.entry].name
+    if step.own != 0 { shares.push((step.own, name)) }
+    if reason_for_waiting(entries, step) is some(reason) {
+      shares.push((step.waiting, "{label(reason)} at {name}"))
+    }
+  }
+
+  if shares.is_empty() { return "Nothing on the way gained or lost a day" }
+  lost = shares.sum(share => max(share.0, 0))
+  gained = shares.sum(share => max(-share.0, 0))
+  shares.sort_by(share => -share.0.abs())
+  "Lost {lost}, gained {gained}: {shares.map(((count, cause)) => "{signed(count)} {cause}").join(", ")}"
+}

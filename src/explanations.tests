@@ -1,0 +1,40 @@
+import ./helpers { compare, position_of }
+
+// The brief and the full words for the first step back from m, and the summary of the walk.
+fn words_for(original: Str, current: Str) -> (Text, Text, Text) {
+  both = compare(original, current)
+  steps = causes.walk_back(both.entries, position_of(both, "m"), Map()) else panic("m has a date")
+  (brief(both.entries, steps[0]), in_full(both.entries, steps, 0), summary(both.entries, steps))
+}
+
+test "a task's own change and its waiting are told apart" {
+  expect words_for("a 10; b 4; m 1 a b", "a 10; b 13; m 3 a b")
+    == (
+      "+2 longer, -6 slack used",
+      "Lost 2 days by taking 3 instead of 1. Gained 6 days from slack, since it originally waited for A.",
+      "Lost 11, gained 6: +9 B, -6 slack used at M, +2 M",
+    )
+}
+
+test "each kind of change has its words" {
+  expect words_for("m 3", "m 2").1 == "Gained 1 day by taking 2 instead of 3."
+  expect words_for("a 1", "m 2")
+    == ("+2 new task", "Lost 2 days as a new task.", "Lost 2, gained 0: +2 M")
+  expect words_for("a 2; m 0", "a 2; m 0 a").1
+    == "Lost 2 days by waiting for work that it originally didn't."
+  expect words_for("a 2; m 0 a", "m 0").1 == "Gained 2 days since A was removed."
+  expect words_for("a 2; m 0 a", "a 2; m 0").1
+    == "Gained 2 days since A is no longer its predecessor."
+  expect words_for("a 4; b 2; m 0 a b", "a 1; b 2; m 0 a b").1
+    == "Gained 2 days since A ends earlier and no longer holds it up."
+}
+
+test "a tie names the other branches" {
+  tied = "a 2; b 2; c 2; m 0 a b c"
+  expect words_for(tied, tied)
+    == (
+      "unchanged, tie",
+      "It gained and lost nothing itself. Press t for what ties with A: B, C.",
+      "Nothing on the way gained or lost a day",
+    )
+}
