@@ -5,9 +5,12 @@ import ./chart
 import ./details
 import ./explanations
 import ./names
+import ./pages
+
+pub type Page = help | circles
 
 // `notice` takes the place of the line of keys, until the next key is pressed.
-pub data Screen { app: App, notice: Text? = none }
+pub data Screen { app: App, page: Page? = none, notice: Text? = none }
 
 // This runs again after every key, so the state only changes in a handler, or in a way that can be
 // repeated.
@@ -17,6 +20,21 @@ pub fn show(edit screen: Screen) {
     false
   })
 
+  if screen.page is some(page) { page_screen(edit screen, page) } else { chart_screen(edit screen) }
+  if is_typed('q', "quit") { ui.quit() }
+}
+
+fn page_screen(edit screen: Screen, page: Page) {
+  match page {
+    :help => pages.help()
+    :circles => pages.circles(screen.app.both)
+  }
+
+  ui.key_help()
+  if ui.is_pressed(:escape, help: "back") or is_typed('?') or is_typed('o') { screen.page = none }
+}
+
+fn chart_screen(edit screen: Screen) {
   heading(screen.app)
   chart_area(edit screen.app)
   ui.separator()
@@ -25,7 +43,9 @@ pub fn show(edit screen: Screen) {
 
   if screen.app.walk is none { chart_keys(edit screen) } else { walk_keys(edit screen.app) }
   moving_keys(edit screen.app)
-  if is_typed('q', "quit") { ui.quit() }
+  has_circles = details.circle_warning(screen.app.both) is not none
+  if is_typed('o', if has_circles { "circles" } else { "" }) { screen.page = :circles }
+  if is_typed('?', "help") { screen.page = :help }
 }
 
 fn heading(app: App) {
@@ -97,6 +117,6 @@ fn moving_keys(edit app: App) {
   if ui.is_pressed(:end) { app.move_to_bottom() }
   if ui.is_pressed(:right) or is_typed('l') { app.pan(1) }
   if ui.is_pressed(:left) or is_typed('h') { app.pan(-1) }
-  if is_typed('+', "zoom in") or is_typed('=') { app.zoom_out_by(-1) }
+  if is_typed('+', "in") or is_typed('=') { app.zoom_out_by(-1) }
   if is_typed('-', "out") { app.zoom_out_by(1) }
 }

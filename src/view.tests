@@ -1,6 +1,7 @@
 // A Session runs the view with no terminal.
 import extra/tui { Frame }
-import ./helpers { compare }
+import ./task_list { Task }
+import ./helpers { Sketch, compare, compare_tasks, sound_plan, tangled_plan }
 
 const original =
   "Plan>draw 3; Plan>agreed 0 draw; Build>walls 5 agreed; Build>fence 2; Build>shed 1"
@@ -108,4 +109,51 @@ test "Escape leaves the walk where it began, and Enter at the selected task" {
 test "w says when there is no date to explain, until the next key" {
   expect screen("a 1", "a 1 a", "w").contains("there is none to explain")
   expect not screen("a 1", "a 1 a", "wj").contains("there is none to explain")
+}
+
+test "o names every circle of both plans in full" {
+  expect screen("x 1 x", "a 1 b; b 1 a; c 1 c", "o").starts_with("""
+    Current plan: 2 circles of predecessors
+    • a waits for b, which waits for a
+    • c waits for itself
+
+    Original plan: 1 circle of predecessors
+    • x waits for itself
+    """)
+}
+
+test "? shows the keys, and then returns to the chart as it was" {
+  expect screen(original, current, "?").contains("follow the next branch of a tie")
+  expect screen(original, current, "jj?j?") == screen(original, current, "jj")
+}
+
+// Spreads the tasks over nested phases, and makes some of them long.
+fn spread_out(take tasks: List<Task>) -> List<Task> {
+  for at, edit task in tasks {
+    task.phases = List.filled_by(at % 3, depth => "Phase {(at + depth) % 2}")
+    task.days = task.days.pow(5)
+  }
+
+  tasks
+}
+
+data Visit { was: List<Sketch>, now: List<Sketch>, is_tangled: Bool, choices: List<u8> }
+
+test "whatever the plans, the keys and the size, the selected row stays on screen" (
+  visit: Visit,
+  columns: u8,
+  lines: u8,
+) {
+  (was, now) = (visit.was.first_items(8), visit.now.first_items(8))
+  tasks = if visit.is_tangled { tangled_plan(now) } else { sound_plan(now) }
+  both = compare_tasks(spread_out(sound_plan(was)), spread_out(tasks))
+  var state = Screen { app: App.new(both) }, session = ui.Session.new((80, 24))
+  _ = render(edit session, edit state)
+  for count, choice in visit.choices.first_items(30) {
+    if count == 5 { session.resize((Int(columns) / 2, Int(lines) / 8)) }
+    events = session.active_events().filter(event => event is not :key(:char('q'), _))
+    session.send_event(events[choice % events.size])
+    _ = render(edit session, edit state)
+    expect state.app.on_screen().has(state.app.selected())
+  }
 }
