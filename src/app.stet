@@ -48,6 +48,7 @@ fn App.place_in(self, listed: [Size]) -> Size {
   listed.find(@selected()) else panic("the selected row is listed")
 }
 
+// This is as of the last `lay_out`, so call that first.
 pub fn App.on_screen(self) -> List<Size> { copy @listed()[@top..].first_items(@page_size) }
 
 // The selected row's number, and how many are listed.
@@ -65,8 +66,11 @@ pub fn App.lay_out(edit self, width: Size, page_size: Size) {
   @page_size = max(page_size, 1)
   listed = @listed()
   place = @place_in(listed)
-  last_top = max(listed.size - @page_size, 0)
-  @top = min(@top, last_top).clamp(max(place + 1 - @page_size, 0), place)
+
+  // A row or two stay in sight beyond the selection, so that she can see what comes next.
+  margin = min((@page_size - 1) / 3, 2)
+  wanted = @top.clamp(place + margin + 1 - @page_size, place - margin)
+  @top = wanted.clamp(0, max(listed.size - @page_size, 0))
 }
 
 // Fits the whole project in the window, and lets the zoom decide the folds again.
@@ -81,7 +85,10 @@ pub fn App.move_by(edit self, count: Int) {
   @select(listed[(@place_in(listed) + count).clamp(0, listed.size - 1)])
 }
 
-pub fn App.move_by_pages(edit self, count: Int) { @move_by(count * @page_size) }
+pub fn App.move_by_pages(edit self, count: Int) {
+  @top = max(@top + count * @page_size, 0)
+  @move_by(count * @page_size)
+}
 
 pub fn App.move_to_top(edit self) { @move_by(-@rows.size) }
 

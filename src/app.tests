@@ -24,7 +24,7 @@ test "the list scrolls with the selection, and stops at its ends" {
   var app = opened()
   app.move_by_pages(1)
   app.lay_out(40, 3)
-  expect app.names(app.on_screen()) == "Plan DRAW AGREED"
+  expect app.names(app.on_screen()) == "AGREED Build Shell"
   app.move_to_bottom()
   app.move_by(1)
   app.lay_out(40, 3)
@@ -117,4 +117,11 @@ test "there is no walk from a row with no date" {
   var app = App.new(compare("gone 1", "a 1 a"))
   app.move_by(each(0, 1, 2))
   expect app.start_walk() fails NothingToExplain {}
+}
+
+test "the row after the selection stays in sight" {
+  var app = opened()
+  app.move_by(3)
+  app.lay_out(40, 4)
+  expect app.selected_name() == "AGREED" and app.names(app.on_screen()) == "Plan DRAW AGREED Build"
 }
