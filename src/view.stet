@@ -51,7 +51,8 @@ fn chart_screen(edit screen: Screen) {
 fn heading(app: App) {
   if app.walk is some(walk) {
     ui.label(details.headline(app.rows[walk.rows[0]]), style: chart.strong)
-    ui.label(explanations.summary(app.both.entries, walk.steps))
+    summary = explanations.summary(app.both.entries, walk.steps)
+    ui.column(height: :at_most(2), () => ui.text(summary))
   } else {
     ui.label(details.headline(app.rows[0]), style: chart.strong)
     if details.circle_warning(app.both) is some(text) { ui.label(text, style: chart.warning) }

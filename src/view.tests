@@ -157,3 +157,8 @@ test "whatever the plans, the keys and the size, the selected row stays on scree
     expect state.app.on_screen().has(state.app.selected())
   }
 }
+
+test "a long summary of the causes goes on to a second line" {
+  text = screen(original, current, "w", (30, 30))
+  expect text.contains("\nLost 3, gained 1: +3 DRAW, -1\nWALLS\n")
+}
