@@ -1,6 +1,5 @@
 // Types into the built program, PROGRAM, on a terminal of its own, and checks what it draws.
-//
-// Keep this to starting, a key or two and quitting. Test whole screens with a ui.Session.
+// Whole screens are tested in src/view.tests.
 import exec
 import io
 import net
@@ -8,15 +7,18 @@ import settings
 import tasks
 import extra/tui
 
+const example: [(Str, [u8])] = embed "../example/"
+
 // Plays the program's output on `screen`, which is a terminal emulator, until that shows `text`.
 fn wait_for(terminal: net.Conn, edit screen: tui.Pane, text: Str) {
   while not screen.frame(0).text().contains(text) {
-    output = tasks.limit_waits(10s, () => terminal.next()) catch _ { none }
+    output = tasks.limit_waits(30s, () => terminal.next()) catch _ { none }
     _ = screen.push(output else panic("it didn't show {text}, but {screen.frame(0).text()}"))
   }
 }
 
-fn main() {
+// Runs the program on the files in this folder. Each step has keys to type, and text to wait for.
+fn play(steps: [(Str, Str)]) {
   program = settings.program("PROGRAM") else panic("PROGRAM isn't set")
   options = exec.Start {
     input: :terminal,
@@ -26,16 +28,45 @@ fn main() {
     input_permit: exec.any_input(),
   }
 
-  io.save("plan.csv", "id,name,days,predecessors\na,Dig,3,\n")
-  io.save("calendar.txt", "start 2027-01-04")
-  :started(child) =
-    exec.start("{program} plan.csv plan.csv calendar.txt", options) else panic("it didn't start")
+  started = exec.start("{program} original.csv current.csv calendar.txt", options)
+  :started(child) = started else panic("it didn't start")
   terminal = Exec.stream(child, :input) else panic("it has no terminal")
   var screen = tui.Pane.new(80, 24, 0)
-  wait_for(terminal, edit screen, "Dig")
+  for (keys, text) in steps {
+    terminal.add(keys.bytes)
+    wait_for(terminal, edit screen, text)
+  }
+
   terminal.add("q".bytes)
 
   // Read to the end, since it can't end while the terminal's buffer is full.
-  while tasks.limit_waits(10s, () => terminal.next()) is not none {}
+  while tasks.limit_waits(30s, () => terminal.next()) is not none {}
   if not exec.wait_for_end(child) is :exited(0) { panic("it didn't end cleanly") }
+}
+
+// 50,000 tasks of one day in a row, far more than the spec's hundreds.
+fn long_plan(first_task: Str) -> Text {
+  var text = "phase,id,name,days,predecessors\n{first_task}\n"
+  for n in 1..50_000 {
+    text.add("Phase {n / 1000} > Part {n / 50},t{n},Task {n},1,t{n - 1}\n")
+  }
+
+  text
+}
+
+fn main() {
+  for (name, contents) in example { io.save("./{name}", contents) }
+  play([
+    ("", "Project finish: Tue 25 May 2027, 20 working days late (was Mon 26 Apr 2027)"),
+    ("w", "Lost 37, gained 17: +22 Planning permission"),
+    ("n", "Gained 4 days by taking 16 instead of 20."),
+    ("\r++++", "Zoom: days"),
+  ])
+
+  io.save("original.csv", long_plan(",t0,Kickoff,1,"))
+  io.save("current.csv", long_plan(",t0,Kickoff,8,"))
+  play([("", "7 working days late"), ("wn", "Step 50001 of 50001"), ("\re", "Row 2 of 51051")])
+
+  io.save("current.csv", long_plan(",t0,Kickoff,8,t49999"))
+  play([("", "Project finish has no date"), ("o", "t0 waits for t49999, which waits for t49998")])
 }
