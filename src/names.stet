@@ -64,7 +64,9 @@ fn note_for(app: App, at: Size) -> Text {
   if row.entry is some(entry) { return wording.standing(app.both.entries[entry]) }
   if row.current is :absent { return "removed" }
 
-  tasks = app.rows[at..row.next].filter_map(inner => inner.entry)
+  tasks = app.rows[at..row.next]
+    .filter(inner => inner.current is not :absent)
+    .filter_map(inner => inner.entry)
   critical = tasks.count(entry => app.both.entries[entry].is_critical())
   count = tasks.size.with_noun("task", "tasks")
   if critical == 0 { count } else { "{count}, {critical} critical" }

@@ -162,3 +162,7 @@ test "a long summary of the causes goes on to a second line" {
   text = screen(original, current, "w", (30, 30))
   expect text.contains("\nLost 3, gained 1: +3 DRAW, -1\nWALLS\n")
 }
+
+test "a phase's count of tasks leaves out the removed ones" {
+  expect row_in(screen(original, current, ""), "Build")[1].starts_with("  3 tasks, 1 critical")
+}
