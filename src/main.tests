@@ -27,6 +27,12 @@ test "q quits, and the terminal is put back" {
   expect Stdout.out.contains("Dig")
 }
 
+test "no file is changed" {
+  run_as_written()
+  Stdin.after(1s, "jwn\rq")
+  expect main() == 0 and Fs.changes_tried == 0
+}
+
 test "Ctrl-C isn't a success" {
   run_as_written()
   Stdin.after(1s, "\x03")

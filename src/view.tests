@@ -166,3 +166,16 @@ test "a long summary of the causes goes on to a second line" {
 test "a phase's count of tasks leaves out the removed ones" {
   expect row_in(screen(original, current, ""), "Build")[1].starts_with("  3 tasks, 1 critical")
 }
+
+test "only a critical task's bar is red" {
+  var state = Screen { app: App.new(compare(original, current)) }
+  var session = ui.Session.new((80, 30))
+  frame = render(edit session, edit state)
+  text = frame.text()
+  var red = List<Str>()
+  for at, runs in frame.runs() {
+    if runs.any(run => run.style.color is :red) { red.extend(text.lines()[at].words().list()[..1]) }
+  }
+
+  expect red == ["Project", "DRAW", "AGREED", "WALLS"]
+}
