@@ -19,3 +19,22 @@
 5. A walk back from a milestone visits only tasks that determine its date, and the days that they
    gained and lost add up to exactly how far it moved.
 6. The viewer never changes a file.
+
+## Other rules
+- A milestone falls on the last day of the work that leads to it. With no work before it, it's "at
+  the start of" the first working day, which is one day earlier than the end of that same day.
+- The project's finish is the first row, and can be walked back from like any milestone. A walk can
+  also start from a task, or from a phase, where it takes the task that ends last.
+- Slack is measured against the finish of the current plan. If that plan has a circle anywhere, the
+  finish and all slack are unknown, and no task is called critical.
+- A phase's bar and shadow span the rows that are under it now. It has no dates in a plan where one
+  of those has none. A removed task is listed after the others of its original phase.
+- A step of a walk shows the change in the task's own duration, which is all of it for a new task,
+  and the change in its waiting: slack used, a new link, a dropped link or a shortened path.
+- At a tie, a walk first follows the predecessor that originally ended last.
+- The zoom of quarters folds inner phases, and that of years folds all. A phase that she folds or
+  opens, or that opens to show a row she went to, stays that way until she presses `f`.
+- Circles that share a task are named together, as one ring and a list of the other tasks.
+- An id is one word, and its case matters. Predecessors are separated by spaces, commas or
+  semicolons, and one that isn't in its list is a mistake. An empty name shows as the id.
+- A list with no tasks is refused, and so is a plan that would run past the year 9999.
