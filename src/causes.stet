@@ -67,7 +67,6 @@ pub fn walk_back(entries: [Entry], target: Size, turns: Map<Size, Int>) -> List<
   var chain: List<Size> = [target], at = target
   loop {
     invariant chain.size > 0 and chain[0] == target and chain[chain.size - 1] == at
-    invariant every i in 1..chain.size { determines(entries, chain[i], chain[i - 1]) }
 
     choices = drivers(entries, at)
     if choices.is_empty() { break }

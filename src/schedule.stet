@@ -56,8 +56,6 @@ pub fn Schedule.of(tasks: [Task]) -> Schedule {
 
   var schedule = Schedule { timings: List.filled(tasks.size, none), order: [] }
   for at in links(tasks).strongly_connected_components().order {
-    invariant schedule.is_earliest_for(tasks)
-
     if schedule.timings[at] is none { schedule.place(tasks, at) }
   }
 

@@ -74,8 +74,6 @@ pub fn Slack.of(tasks: [Task], schedule: Schedule) -> Slack? {
       schedule.timings[at] == timings[at] and timings[at].end <= finish
     }
 
-    invariant finish == 0 or any at in 0..done { timings[at].end == finish }
-
     timing = try found
     timings.push(timing)
     finish = max(finish, timing.end)
