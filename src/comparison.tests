@@ -1,5 +1,6 @@
 import time { Date }
 import ./helpers { compare, plan, position_of }
+import ./projects { Recipe, Stint, find }
 
 fn current_dates(both: Comparison, id: Str) -> Text {
   span = both.entries[position_of(both, id)].current?.span else return "none"
@@ -46,4 +47,48 @@ test "a plan that runs past the year 9999 is refused" {
   days = calendar.parse("start 9999-12-30")
   expect Comparison.of(plan("a 3"), plan("a 1"), days) fails OutOfDates {}
   expect Comparison.of(plan("a 1"), plan("a 3"), days) fails OutOfDates {}
+}
+
+fn stint_of(both: Comparison, version: Version?) -> Stint? {
+  span = try version?.span
+  (first, last) = both.dates(span)
+  Stint { start: span.start, end: span.end, first, last }
+}
+
+test "each entry has its own task's links and dates, in any order and calendar" (recipe: Recipe) {
+  project = recipe.project()
+  both = project.compared()
+  ids = Set.of((project.original + project.current).map(item => copy item.id))
+  expect both.entries.map(entry => copy entry.id).sorted() == [""] + ids.keys().sorted()
+
+  is_current = each(false, true)
+  items = if is_current { project.current } else { project.original }
+  lived = project.live(items)
+  for entry in both.entries {
+    version = if is_current { entry.current } else { entry.original }
+    expect stint_of(both, version) == lived.get(entry.id)
+    expect version is none or (version?.circle is none) == lived.has(entry.id)
+
+    after = version.map(known => known.after.map(at => copy both.entries[at].id))
+    if entry.id == "" {
+      expect after == items.map(item => copy item.id)
+    } else {
+      expect after == find(items, entry.id)?.after
+      expect version.map(known => Int(known.days)) == find(items, entry.id)?.days
+    }
+  }
+}
+
+test "an entry is critical just if a day more would move the finish" (recipe: Recipe) {
+  project = recipe.project()
+  both = project.compared()
+  for entry in both.entries[..both.finish()] {
+    expect entry.is_critical() == (project.knock_on(entry.id, 1, "") == 1)
+    if entry.current?.slack is some(slack) {
+      expect project.knock_on(entry.id, slack, "") == 0
+      expect project.knock_on(entry.id, slack + 1, "") == 1
+    } else {
+      expect entry.current is none or not project.live(project.current).has("")
+    }
+  }
 }

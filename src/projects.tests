@@ -1,0 +1,164 @@
+// Generated projects, and a slow model of their dates that shares no code with the program.
+//
+// The two lists are shuffled apart, so a predecessor can be anywhere, and each project has its own
+// calendar. The program gets them as the text of its three files.
+import random
+import time { Date }
+import ./calendar
+import ./comparison { Comparison }
+import ./task_list
+
+// A line of a task list.
+pub data Item { id: Text, phases: List<Text>, days: Int, after: List<Text> }
+
+// `start` and the ends of each holiday are day numbers.
+pub data Project {
+  original: List<Item>,
+  current: List<Item>,
+  start: Int,
+  holidays: List<(Int, Int)>,
+}
+
+pub type TaskCount = Int where 1 <= it <= 9
+pub data Recipe { seed: u64, task_count: TaskCount }
+
+// Around a new year, a leap day, day 0 and the first date that can be written.
+const starts: [Str; 4] = ["2026-12-14", "2028-02-14", "1969-12-15", "0001-01-01"]
+
+// A task takes up to `longest` days. With few, a plan is full of ties.
+pub fn Recipe.project(self, longest: Size = 4) -> Project {
+  var rng = random.new(@seed)
+  original = List.filled_by(@task_count, at => random_item(edit rng, at, longest))
+
+  // Most tasks carry over, some with a change. A few are removed, and a few are new.
+  var current = List<Item>()
+  for at, item in original {
+    other = random_item(edit rng, at, longest)
+    current.push(match rng.below(8) {
+      0 | 1 | 2 => Item { ..item, days: other.days }
+      3 => Item { ..item, after: other.after }
+      4 => other
+      else => item
+    })
+  }
+
+  near = Date.parse(starts[rng.below(starts.size)]) else panic("it's a date")
+  start = near.day_number() + rng.below(21)
+  holidays = List.filled_by(rng.below(5), _ => {
+    first = start + rng.below(3 * longest)
+    (first, first + if rng.below(3) == 0 { rng.below(10) } else { 0 })
+  })
+
+  Project {
+    original: as_filed(edit rng, original),
+    current: as_filed(edit rng, current),
+    start,
+    holidays,
+  }
+}
+
+// It only waits for tasks with lower numbers.
+fn random_item(edit rng: random.Rng, number: Size, longest: Size) -> Item {
+  Item {
+    id: "t{number}",
+    phases: List.filled_by(rng.below(4), _ => "P{rng.below(2)}"),
+    days: if rng.below(5) == 0 { 0 } else { 1 + rng.below(longest) },
+    after: List.filled_by(if number == 0 { 0 } else { rng.below(4) }, _ => "t{rng.below(number)}"),
+  }
+}
+
+// Shuffles the tasks and leaves some out. Now and then, it adds a link that may close a circle.
+fn as_filed(edit rng: random.Rng, take items: List<Item>) -> List<Item> {
+  rng.shuffle(edit items)
+  items.truncate(max(items.size - rng.below(3), 1))
+  ids = items.map(item => copy item.id)
+  for edit item in items {
+    if rng.below(25) == 0 { item.after.push(ids[rng.below(ids.size)]) }
+    item.after = Set.of(item.after.filter(id => ids.has(id))).keys()
+  }
+
+  items
+}
+
+pub fn date_of(day: Int) -> Date { Date.from_day_number(day) }
+
+// A task's name is its id in capitals.
+fn as_csv(items: [Item]) -> Text {
+  var text = "phase,id,name,days,predecessors\n"
+  for Item { id, phases, days, after } in items {
+    text.add("{phases.join(" > ")},{id},{id.upper_ascii()},{days},{after.join(" ")}\n")
+  }
+
+  text
+}
+
+// What the program makes of the project's files.
+pub fn Project.compared(self) -> Comparison {
+  var days = "start {date_of(@start)}\n"
+  for (first, last) in @holidays {
+    days.add("holiday {date_of(first)}{if last > first { " to {date_of(last)}" } else { "" }}\n")
+  }
+
+  Comparison.of(
+    task_list.parse(as_csv(@original)),
+    task_list.parse(as_csv(@current)),
+    calendar.parse(days),
+  ) catch _ {
+    panic("the files have no mistakes")
+  }
+}
+
+pub fn Project.is_day_off(self, day: Int) -> Bool {
+  date_of(day).weekday() >= 6 or @holidays.any(((first, last)) => first <= day <= last)
+}
+
+fn Project.working_day_from(self, day: Int) -> Int {
+  if @is_day_off(day) { @working_day_from(day + 1) } else { day }
+}
+
+// `start` and `end` count the days that the project had worked. `first` and `last` are dates.
+pub data Stint { start: Int, end: Int, first: Int, last: Int }
+
+// Lives through a plan a date at a time, and returns each task that got done, by its id. If they
+// all did, the finish is there too, with the empty id.
+pub fn Project.live(self, items: [Item]) -> Map<Text, Stint> {
+  var done = Map<Text, Stint>(), under_way = Map<Text, Stint>()
+  var worked = 0, today = @working_day_from(@start), last_worked = today
+  loop {
+    now = Stint { start: worked, end: worked, first: last_worked, last: last_worked }
+    while items.first_where(item => can_start(item, done, under_way)) is some(item) {
+      if item.days == 0 {
+        done[item.id] = now
+      } else {
+        under_way[item.id] = Stint { ..now, first: today }
+      }
+    }
+
+    if done.size == items.size { done[""] = now }
+    if under_way.is_empty() { return done }
+
+    worked += 1
+    for item in items {
+      if under_way.get(item.id) is some(stint) and worked - stint.start == item.days {
+        done[item.id] = Stint { ..stint, end: worked, last: today }
+      }
+    }
+
+    under_way.retain((id, _) => not done.has(id))
+    last_worked = today
+    today = @working_day_from(today + 1)
+  }
+}
+
+fn can_start(item: Item, done: Map<Text, Stint>, under_way: Map<Text, Stint>) -> Bool {
+  not done.has(item.id) and not under_way.has(item.id) and item.after.all(id => done.has(id))
+}
+
+pub fn find(items: [Item], id: Str) -> read Item? { items.first_where(item => item.id == id) }
+
+// How many working days later `target` ends in the current plan if `id` takes `extra` days more.
+// This is none if `target` has no date.
+pub fn Project.knock_on(self, id: Str, extra: Int, target: Str) -> Int? {
+  longer = @current.map(item => Item { ..item, days: item.days + extra * Int(item.id == id) })
+  (try @live(longer).get(target)).end - (try @live(@current).get(target)).end
+}
