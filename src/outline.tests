@@ -1,4 +1,5 @@
 import ./helpers { compare }
+import ./projects { Recipe, begins }
 
 const nested = "X>In>a 1; Y>b 2; c 1; X>d 3 a; X>In>e 1 d; Y>In>f 1"
 
@@ -40,4 +41,24 @@ test "a phase has no dates if one of its tasks has none" {
   rows = rows_of(compare("X>In>a 2; X>In>b 1; Y>c 1", "X>In>a 2; X>In>b 1 b; Y>c 1"))
   expect rows.filter(row => row.current is :undated).map(row => copy row.name)
     == ["Project finish", "X", "In", "B"]
+}
+
+fn path_of(rows: [Row], at: Size) -> List<Text> {
+  (if rows[at].parent is some(phase) { path_of(rows, phase) } else { [] }) + [copy rows[at].name]
+}
+
+test "each task and phase has one row, with its own dates in both plans" (recipe: Recipe) {
+  project = recipe.project()
+  rows = rows_of(project.compared())
+  paths = List.filled_by(rows.size, at => path_of(rows, at))
+  expect paths.sorted() == project.paths().sorted()
+
+  for at, row in rows {
+    expect row.original == project.extent(project.original, paths[at])
+    expect row.current == project.extent(project.current, paths[at])
+    expect row.depth == paths[at].size - 1
+
+    // A phase's rows come straight after it.
+    for other, path in paths { expect (at <= other < row.next) == begins(path, paths[at]) }
+  }
 }

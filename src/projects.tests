@@ -6,6 +6,7 @@ import random
 import time { Date }
 import ./calendar
 import ./comparison { Comparison }
+import ./outline { Dates, Extent }
 import ./task_list
 
 // A line of a task list.
@@ -161,4 +162,42 @@ pub fn find(items: [Item], id: Str) -> read Item? { items.first_where(item => it
 pub fn Project.knock_on(self, id: Str, extra: Int, target: Str) -> Int? {
   longer = @current.map(item => Item { ..item, days: item.days + extra * Int(item.id == id) })
   (try @live(longer).get(target)).end - (try @live(@current).get(target)).end
+}
+
+// A path is the names of a row's phases, and then its own. A task is listed where it is now, and a
+// removed one where it was.
+fn Project.path_of(self, id: Str) -> List<Text> {
+  item = (find(@current, id) else find(@original, id)) else panic("there is no {id}")
+  item.phases + [id.upper_ascii()]
+}
+
+const finish_path: List<Text> = ["Project finish"]
+
+// The path of every row that the chart should have.
+pub fn Project.paths(self) -> List<List<Text>> {
+  var paths = Set.of([finish_path])
+  for item in @original + @current {
+    path = @path_of(item.id)
+    for size in 1..=path.size { paths.add(copy path[..size]) }
+  }
+
+  paths.keys()
+}
+
+pub fn begins(path: [Text], outer: [Text]) -> Bool { path.first_items(outer.size) == outer }
+
+// The ids of those of these tasks that a row stands for.
+pub fn Project.ids_under(self, items: [Item], path: [Text]) -> List<Text> {
+  if path == finish_path { return [""] }
+  items.map(item => copy item.id).filter(id => begins(@path_of(id), path))
+}
+
+// Where a row should lie in one of the plans.
+pub fn Project.extent(self, items: [Item], path: [Text]) -> Extent {
+  (ids, lived) = (@ids_under(items, path), @live(items))
+  if not ids.all(id => lived.has(id)) { return :undated }
+  stints = ids.filter_map(id => lived.get(id))
+  earliest = stints.min_by(stint => stint.first) else return :absent
+  latest = stints.max_by(stint => stint.end) else return :absent
+  :dated(Dates { first: earliest.first, last: latest.last, end: latest.end })
 }
