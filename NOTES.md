@@ -31,7 +31,11 @@
   of those has none. A removed task is listed after the others of its original phase.
 - A step of a walk shows the change in the task's own duration, which is all of it for a new task,
   and the change in its waiting: slack used, a new link, a dropped link or a shortened path.
-- At a tie, a walk first follows the predecessor that originally ended last.
+- A change in waiting gets one reason, even if several changes share in it. Less waiting is a dropped
+  link if nothing that originally held the task up is still its predecessor. Otherwise it's a
+  shortened path if the task now starts earlier, and slack used if it doesn't.
+- At a tie, a walk first follows the predecessor that originally ended last. The work that leads to
+  a tied milestone is reached through that milestone, and isn't a branch of its own.
 - The zoom of quarters folds inner phases, and that of years folds all. A phase that she folds or
   opens, or that opens to show a row she went to, stays that way until she presses `f`.
 - Circles that share a task are named together, as one ring and a list of the other tasks.

@@ -12,7 +12,8 @@ pub fn Step.days_lost(self) -> Int { @own + @waiting }
 pub type Reason =
   | new_link         // It waits for work that it originally didn't have to.
   | slack(Size)      // The path that now determines its date had that many days to spare.
-  | overtaken(Size)  // That task ends earlier than it did, and no longer holds it up.
+  | overtaken(Size)  // It starts earlier, as that task ends earlier and no longer holds it up.
+  | shortened(Size)  // It starts earlier, as that task ends earlier, but that still ties for last.
   | dropped(Size)    // That task is no longer a predecessor.
 
 // In the current plan, `earlier` is a predecessor of `later` and ends just as that starts.
@@ -121,12 +122,12 @@ pub fn reason_for_waiting(entries: [Entry], step: Step) -> Reason? {
 
   entry = entries[step.entry]
   (some(was), some(now)) = (entry.original, entry.current) else panic("only an old task waited")
-  awaited = was.after.filter(at => entries[at].original?.span?.end == was.span?.start)
+  (some(before), some(span)) = (was.span, now.span) else panic("only a task with dates waited")
+  awaited = was.after.filter(at => entries[at].original?.span?.end == before.start)
   still_after = Set.of(now.after)
-  kept = awaited.filter(at => still_after.has(at))
-  if kept.first_where(at => entries[at].slip() is some(slip) and slip >= 0) is some(at) {
-    return :slack(at)
-  }
+  kept = awaited.first_where(at => still_after.has(at)) else return :dropped(awaited[0])
 
-  if kept.first() is some(at) { :overtaken(at) } else { :dropped(awaited[0]) }
+  // If it starts no earlier, then it made no difference whether `kept` ends earlier.
+  if span.start >= before.start { return :slack(kept) }
+  if entries[kept].current?.span?.end == span.start { :shortened(kept) } else { :overtaken(kept) }
 }

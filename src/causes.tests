@@ -1,5 +1,6 @@
 import ./comparison { Comparison }
 import ./helpers { Sketch, compare, compare_tasks, position_of, sound_plan }
+import ./projects { Item, Project, Recipe, find }
 
 fn step_text(both: Comparison, step: Step) -> Text {
   reason = match reason_for_waiting(both.entries, step) {
@@ -7,6 +8,7 @@ fn step_text(both: Comparison, step: Step) -> Text {
     some(:new_link) => " new link {step.waiting}"
     some(:slack(at)) => " slack behind {both.entries[at].id} {step.waiting}"
     some(:overtaken(at)) => " overtook {both.entries[at].id} {step.waiting}"
+    some(:shortened(at)) => " shortened {both.entries[at].id} {step.waiting}"
     some(:dropped(at)) => " dropped {both.entries[at].id} {step.waiting}"
   }
 
@@ -44,6 +46,17 @@ test "a dropped link or a removed task gains days" {
 
 test "a path that got shorter hands over to the next longest" {
   expect why("a 10; b 8; m 0 a b", "a 5; b 8; m 0 a b") == "m 0 overtook a -2, b 0"
+}
+
+test "a shorter path gets no credit if the task starts no earlier" {
+  expect why("a 10; b 4; m 0 a b", "a 9; b 13; m 0 a b") == "m 0 slack behind a -6, b 9"
+  expect why("a 10; b 4; m 0 a b", "a 9; b 10; m 0 a b", 1) == "m 0 slack behind a -6, b 6"
+}
+
+test "a shorter path that still ties isn't said to be overtaken" {
+  expect why("a 10; b 8; m 0 a b", "a 8; b 8; m 0 a b", 1) == "m 0 shortened a -2, b 0"
+  expect why("a 10; k 0; m 0 a k", "a 5; k 0 a; m 0 a k")
+    == "m 0 shortened a -10, k 0 new link 10, a -5"
 }
 
 test "at a tie, the original driver comes first, and each branch can be asked for" {
@@ -87,4 +100,79 @@ test "an unchanged plan has nothing to explain" (sketches: List<Sketch>) {
   both = compare_tasks(sound_plan(sketches), sound_plan(sketches))
   steps = walk_back(both.entries, both.finish(), Map()) else panic("there are no circles")
   expect steps.all(step => step.own == 0 and step.waiting == 0)
+}
+
+// Every walk that a project has, when she asks so many times for the next branch at each tie.
+fn every_walk(both: Comparison, turn: Int) -> List<List<Step>> {
+  positions = List.filled_by(both.entries.size, at => Size(at))
+  turns = Map.of(positions, at => (at, turn))
+  positions.filter_map(target => walk_back(both.entries, target, turns))
+}
+
+test "each step has its own task's days, and no other's" (recipe: Recipe) {
+  project = recipe.project()
+  both = project.compared()
+  (was, now) = (project.live(project.original), project.live(project.current))
+  for steps in every_walk(both, each(0, 1)) {
+    for place, step in steps {
+      id = both.entries[step.entry].id
+      expect step.own
+        == (find(project.current, id)?.days else 0) - (find(project.original, id)?.days else 0)
+
+      if was.get(id) is some(stint) {
+        expect steps[place..].sum(further => further.days_lost()) == now[id].end - stint.end
+      } else {
+        expect step.waiting == 0
+      }
+    }
+  }
+}
+
+fn predecessors(items: [Item], id: Str) -> List<Text> {
+  if id == "" { items.map(item => copy item.id) } else { find(items, id)?.after else [] }
+}
+
+// Directly or not. The task has to have dates, or this might go round a circle.
+fn waits_for(items: [Item], id: Str, other: Str) -> Bool {
+  predecessors(items, id).any(earlier => earlier == other or waits_for(items, earlier, other))
+}
+
+// Whether the first step's reason is true of the project's task lists.
+fn is_true(project: Project, both: Comparison, steps: [Step], reason: Reason) -> Bool {
+  (was, now) = (project.live(project.original), project.live(project.current))
+  id = both.entries[steps[0].entry].id
+  held_by = predecessors(project.original, id).filter(other => was[other].end == was[id].start)
+  kept = held_by.filter(other => predecessors(project.current, id).has(other))
+  starts_earlier = now[id].start < was[id].start
+  if (reason is :new_link) != (steps[0].waiting > 0) { return false }
+
+  match reason {
+    :new_link => steps[1..].any(step => {
+      other = both.entries[step.entry].id
+      find(project.original, other) is not none and not waits_for(project.original, id, other)
+    })
+    :slack(at) => kept.has(both.entries[at].id) and not starts_earlier
+    :overtaken(at) => {
+      other = both.entries[at].id
+      kept.has(other) and starts_earlier and now[other].end < now[id].start
+    }
+    :shortened(at) => {
+      other = both.entries[at].id
+      kept.has(other) and starts_earlier and now[other].end == now[id].start
+    }
+    :dropped(at) => held_by.has(both.entries[at].id) and kept.is_empty()
+  }
+}
+
+// A reason needs several changes that meet, so each run tries many projects.
+test "each reason is true of the two plans" (recipe: Recipe) {
+  for offset in u64(0)..20 {
+    project = Recipe { ..recipe, seed: recipe.seed +% offset }.project()
+    both = project.compared()
+    for steps in every_walk(both, 0) + every_walk(both, 1) {
+      reason = reason_for_waiting(both.entries, steps[0])
+      expect (reason is none) == (steps[0].waiting == 0)
+      if reason is some(given) { expect is_true(project, both, steps, given) }
+    }
+  }
 }

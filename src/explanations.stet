@@ -25,6 +25,7 @@ table label(reason: causes.Reason) -> Str {
   :new_link     => "new link"
   :slack(_)     => "slack used"
   :overtaken(_) => "path shortened"
+  :shortened(_) => "path shortened"
   :dropped(_)   => "link dropped"
 }
 
@@ -59,6 +60,7 @@ fn waiting_sentence(entries: [Entry], step: Step) -> Text? {
     :new_link => "by waiting for work that it originally didn't"
     :slack(at) => "from slack, since it originally waited for {entries[at].name}"
     :overtaken(at) => "since {entries[at].name} ends earlier and no longer holds it up"
+    :shortened(at) => "since {entries[at].name} ends earlier"
     :dropped(at) if entries[at].current is none => "since {entries[at].name} was removed"
     :dropped(at) => "since {entries[at].name} is no longer its predecessor"
   }

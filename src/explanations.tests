@@ -27,6 +27,8 @@ test "each kind of change has its words" {
     == "Gained 2 days since A is no longer its predecessor."
   expect words_for("a 4; b 2; m 0 a b", "a 1; b 2; m 0 a b").1
     == "Gained 2 days since A ends earlier and no longer holds it up."
+  expect words_for("a 4; k 0; m 0 a k", "a 1; k 0 a; m 0 a k").1
+    == "Gained 4 days since A ends earlier."
 }
 
 test "a tie names the other branches" {
