@@ -132,10 +132,11 @@ fn paint_bar(
 // A folded phase keeps its milestones on its bar and its shadow.
 fn paint_hidden_milestones(edit frame: Frame, app: App, phase: Size, line: Int) {
   // A phase with no dates has a message where its bar would be.
-  if app.rows[phase].current is :undated or app.rows[phase].original is :undated { return }
+  has_bar = app.rows[phase].current is :dated(_)
+  has_shadow = app.rows[phase].original is :dated(_)
   for row in app.rows[phase..app.rows[phase].next] {
     entry = app.both.entries[row.entry else continue]
-    if entry.current?.days == 0 and row.current is :dated(dates) {
+    if has_bar and entry.current?.days == 0 and row.current is :dated(dates) {
       frame.put(
         app.timeline.last_column(dates.last),
         line,
@@ -144,7 +145,7 @@ fn paint_hidden_milestones(edit frame: Frame, app: App, phase: Size, line: Int) 
       )
     }
 
-    if entry.original?.days == 0 and row.original is :dated(dates) {
+    if has_shadow and entry.original?.days == 0 and row.original is :dated(dates) {
       frame.put(app.timeline.last_column(dates.last), line + 1, original_pen.milestone, shadow)
     }
   }

@@ -1,5 +1,5 @@
 import ./helpers { compare }
-import ./projects { Recipe, begins }
+import ./projects { Recipe, begins, path_in }
 
 const nested = "X>In>a 1; Y>b 2; c 1; X>d 3 a; X>In>e 1 d; Y>In>f 1"
 
@@ -43,14 +43,10 @@ test "a phase has no dates if one of its tasks has none" {
     == ["Project finish", "X", "In", "B"]
 }
 
-fn path_of(rows: [Row], at: Size) -> List<Text> {
-  (if rows[at].parent is some(phase) { path_of(rows, phase) } else { [] }) + [copy rows[at].name]
-}
-
 test "each task and phase has one row, with its own dates in both plans" (recipe: Recipe) {
   project = recipe.project()
   rows = rows_of(project.compared())
-  paths = List.filled_by(rows.size, at => path_of(rows, at))
+  paths = List.filled_by(rows.size, at => path_in(rows, at))
   expect paths.sorted() == project.paths().sorted()
 
   for at, row in rows {

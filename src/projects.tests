@@ -6,7 +6,7 @@ import random
 import time { Date }
 import ./calendar
 import ./comparison { Comparison }
-import ./outline { Dates, Extent }
+import ./outline { Dates, Extent, Row }
 import ./task_list
 
 // A line of a task list.
@@ -164,11 +164,21 @@ pub fn Project.knock_on(self, id: Str, extra: Int, target: Str) -> Int? {
   (try @live(longer).get(target)).end - (try @live(@current).get(target)).end
 }
 
+// The finish itself is critical too.
+pub fn Project.is_critical(self, id: Str) -> Bool {
+  if id == "" { @live(@current).has("") } else { @knock_on(id, 1, "") == 1 }
+}
+
 // A path is the names of a row's phases, and then its own. A task is listed where it is now, and a
 // removed one where it was.
 fn Project.path_of(self, id: Str) -> List<Text> {
   item = (find(@current, id) else find(@original, id)) else panic("there is no {id}")
   item.phases + [id.upper_ascii()]
+}
+
+// The path of one of the program's rows.
+pub fn path_in(rows: [Row], at: Size) -> List<Text> {
+  (if rows[at].parent is some(phase) { path_in(rows, phase) } else { [] }) + [copy rows[at].name]
 }
 
 const finish_path: List<Text> = ["Project finish"]

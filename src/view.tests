@@ -61,6 +61,14 @@ test "zoomed out to years, phases are folded and keep their milestones" {
   expect row_in(text, "▸ Plan")[0].contains("◆") and row_in(text, "▸ Plan")[1].contains("◇")
 }
 
+test "a circle in one plan doesn't take a folded phase's milestones off the other" {
+  (sound, tangled) = ("X>a 2; X>m 0 a; X>b 2 m", "X>a 2; X>m 0 a; X>b 2 b")
+  lines = row_in(screen(sound, tangled, "c"), "▸ X")
+  expect lines[0].contains("│ no dates: circular predecessors") and lines[1].contains("◇")
+  swapped = row_in(screen(tangled, sound, "c"), "▸ X")
+  expect swapped[0].contains("◆") and swapped[1].contains("│ had no dates")
+}
+
 test "an arrow points to a bar that's out of sight" {
   expect row_in(screen(original, current, "+llll", (50, 30)), "FENCE")[0].contains("│◂")
   expect row_in(screen(original, current, "+hhhh", (40, 30)), "WALLS")[0].ends_with("▸")
