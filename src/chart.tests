@@ -1,7 +1,7 @@
 // Reads the painted screen cell by cell, and compares it with the model's dates.
 import extra/term_ui as ui
 import ./outline { Extent }
-import ./projects { Item, Project, Recipe, date_of, find }
+import ./projects { Item, Project, Recipe, date_of, find, month_of }
 import ./timeline { Zoom }
 import ./view { Screen }
 
@@ -48,10 +48,6 @@ table days_in_three_columns(zoom: Zoom) -> Int {
   :quarters => 30
   :years    => 90
 }
-
-const months = "Jan Feb Mar Apr May Jun Jul Aug Sep Oct Nov Dec"
-
-fn month_of(day: Int) -> Text { Text(months.words().list()[date_of(day).month - 1]) }
 
 // What the day's period is called on a line of the axis, and whether the day begins that period.
 fn period_of(day: Int, zoom: Zoom, line: Int) -> (Text, Bool) {
@@ -169,6 +165,15 @@ fn Painting.check_bar(self, project: Project, path: [Text], line: Int, is_folded
   }
 }
 
+fn slip_figure(project: Project, path: [Text]) -> Text {
+  match (project.extent(project.original, path), project.extent(project.current, path)) {
+    (:absent, _) => "new"
+    (_, :absent) => ""
+    (:dated(was), :dated(now)) => "{if now.end > was.end { "+" } else { "" }}{now.end - was.end}"
+    else => "?"
+  }
+}
+
 fn Painting.check(self, project: Project, app: App) {
   for column in 3..=@width() {
     expect @days[column] - @days[column - 3] == days_in_three_columns(@zoom)
@@ -179,6 +184,10 @@ fn Painting.check(self, project: Project, app: App) {
   for place, at in app.on_screen() {
     (line, path) = (2 + 2 * place, projects.path_in(app.rows, at))
     expect @names[line].contains(" {path[path.size - 1]} ")
+    if app.walk is none {
+      expect @names[line].ends_with(" {slip_figure(project, path)} ")
+    }
+
     @check_bar(project, path, line, @names[line].contains("▸"))
     @check_bar(project, path, line + 1, @names[line].contains("▸"))
   }

@@ -1,5 +1,6 @@
 import ./helpers { compare }
 import ./outline { rows_of }
+import ./projects { Recipe, date_of, month_of, path_in }
 
 fn finish_line(original: Str, current: Str) -> Text {
   headline(rows_of(compare(original, current))[0])
@@ -56,4 +57,39 @@ test "the warning says which plan has a circle" {
     == "Circle, in the original plan: a waits for itself"
   expect circle_warning(compare("a 1 a", "b 1 b"))
     == "Circle 1 of 2, in the current plan: b waits for itself"
+}
+
+fn in_words(day: Int) -> Text {
+  date = date_of(day)
+  weekday = "Mon Tue Wed Thu Fri Sat Sun".words().list()[date.weekday() - 1]
+  "{weekday} {date.day} {month_of(day)} {date.year}"
+}
+
+fn expected_dates(extent: Extent) -> Text {
+  dates = extent.dates() else return if extent is :absent { "not in the plan" } else { "no dates" }
+  opening = if dates.end == 0 { "at the start of " } else { "" }
+  opening + Set.of([in_words(dates.first), in_words(dates.last)]).keys().join(" to ")
+}
+
+test "a row's details give its own dates and slip, around any days off" (recipe: Recipe) {
+  project = recipe.project()
+  both = project.compared()
+  rows = rows_of(both)
+  for at, row in rows {
+    path = path_in(rows, at)
+    (was, now) = (project.extent(project.original, path), project.extent(project.current, path))
+    lines = of_row(both, row)
+    expect lines[1].cut(',').0 == "Now  {expected_dates(now)}"
+    expect lines[2].cut(',').0 == "Was  {expected_dates(was)}"
+
+    if was is :dated(before) and now is :dated(after) and before.last != after.last {
+      (from, to) = (min(before.last, after.last), max(before.last, after.last))
+      between = List.filled_by(to - from, n => from + n).count(day => not project.is_day_off(day))
+
+      // The start of the first day is a day earlier than its end.
+      moved = between + Int(min(before.end, after.end) == 0)
+      direction = if after.last > before.last { "late" } else { "early" }
+      expect lines[0].contains(" {moved.with_noun("working day", "working days")} {direction}")
+    }
+  }
 }

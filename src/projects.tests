@@ -83,6 +83,10 @@ fn as_filed(edit rng: random.Rng, take items: List<Item>) -> List<Item> {
 
 pub fn date_of(day: Int) -> Date { Date.from_day_number(day) }
 
+const months = "Jan Feb Mar Apr May Jun Jul Aug Sep Oct Nov Dec"
+
+pub fn month_of(day: Int) -> Text { Text(months.words().list()[date_of(day).month - 1]) }
+
 // A task's name is its id in capitals.
 fn as_csv(items: [Item]) -> Text {
   var text = "phase,id,name,days,predecessors\n"
