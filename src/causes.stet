@@ -31,6 +31,27 @@ spec fn is_unbroken(entries: [Entry], chain: [Size]) -> Bool {
     and every i in 1..chain.size { determines(entries, chain[i], chain[i - 1]) }
 }
 
+// The step's own days are the change in its task's duration. A task that had no dates has no change
+// in its waiting.
+spec fn has_own_days(entries: [Entry], step: Step) -> Bool {
+  entries.get(step.entry) is some(entry)
+    and entry.current is some(now)
+    and step.own == now.days - (entry.original?.days else 0)
+    and (step.waiting == 0 or entry.original?.span is not none)
+}
+
+// If the first step's task has dates in both plans, the steps add up to how far it moved.
+spec fn adds_up(entries: [Entry], steps: [Step]) -> Bool {
+  if steps.first() is some(first)
+      and entries.get(first.entry) is some(entry)
+      and entry.current?.span is some(now)
+      and entry.original?.span is some(was) {
+    steps.sum(step => step.own + step.waiting) == now.end - was.end
+  } else {
+    true
+  }
+}
+
 // Returns the predecessors that determine a task's start, of which there are several at a tie. The
 // one that originally ended last comes first, as that's the one whose lateness mattered first.
 pub fn drivers(entries: [Entry], at: Size) -> List<Size> {
@@ -64,6 +85,13 @@ pub fn walk_back(entries: [Entry], target: Size, turns: Map<Size, Int>) -> List<
     steps.sum(step => step.own + step.waiting) == now.end - was.end
   }
 
+  // So it is from each step on. With each task's own days, that leaves one way to share them out.
+  claim if result is some(steps) {
+    every i in 0..steps.size {
+      has_own_days(entries, steps[i]) and adds_up(entries, steps[i..])
+    }
+  }
+
   _ = try entries[target].current?.span
   var chain: List<Size> = [target], at = target
   loop {
@@ -82,9 +110,8 @@ pub fn walk_back(entries: [Entry], target: Size, turns: Map<Size, Int>) -> List<
 fn share_out(entries: [Entry], chain: [Size]) -> List<Step> {
   proved require is_unbroken(entries, chain)
   claim result.map(step => step.entry) == chain
-  claim if entries[chain[0]].current?.span is some(now)
-      and entries[chain[0]].original?.span is some(was) {
-    result.sum(step => step.own + step.waiting) == now.end - was.end
+  claim every i in 0..result.size {
+    has_own_days(entries, result[i]) and adds_up(entries, result[i..])
   }
 
   // `was_reached` is when the work so far ended in the original plan.
@@ -92,6 +119,10 @@ fn share_out(entries: [Entry], chain: [Size]) -> List<Step> {
   for left, at in reverse chain {
     invariant steps.size == chain.size - left
     invariant every i in 0..steps.size { steps[i].entry == chain[chain.size - 1 - i] }
+    invariant every i in 0..steps.size {
+      has_own_days(entries, steps[i]) and adds_up(entries, steps[..i + 1].reversed())
+    }
+
     invariant left < chain.size or was_reached == 0
     invariant if left < chain.size {
       entries[chain[left]].current?.span is some(span)
@@ -115,8 +146,41 @@ fn share_out(entries: [Entry], chain: [Size]) -> List<Step> {
   steps.reversed()
 }
 
+// In the original plan, `earlier` was a predecessor of `later` and ended just as that started.
+spec fn held_up(entries: [Entry], earlier: Int, later: Int) -> Bool {
+  entries.get(later)?.original is some(version)
+    and version.after.has(earlier)
+    and version.span is some(span)
+    and entries.get(earlier)?.original?.span?.end == span.start
+}
+
+// Whether the two plans bear out a reason for a change in a task's waiting.
+spec fn is_borne_out(entries: [Entry], step: Step, reason: Reason) -> Bool {
+  if step.waiting > 0 { return reason is :new_link }
+  entry = entries.get(step.entry) else return false
+  after = entry.current?.after else []
+  starts_earlier =
+    entry.current?.span is some(now) and entry.original?.span is some(was) and now.start < was.start
+
+  match reason {
+    :new_link => false
+    :slack(at) => held_up(entries, at, step.entry) and after.has(at) and not starts_earlier
+    :overtaken(at) => held_up(entries, at, step.entry)
+      and after.has(at)
+      and starts_earlier
+      and not determines(entries, at, step.entry)
+    :shortened(at) =>
+      held_up(entries, at, step.entry) and starts_earlier and determines(entries, at, step.entry)
+    :dropped(at) => held_up(entries, at, step.entry)
+      and every other in after { not held_up(entries, other, step.entry) }
+  }
+}
+
 // Returns none if the step's waiting hasn't changed.
 pub fn reason_for_waiting(entries: [Entry], step: Step) -> Reason? {
+  claim (result is none) == (step.waiting == 0)
+  claim if result is some(reason) { is_borne_out(entries, step, reason) }
+
   if step.waiting == 0 { return none }
   if step.waiting > 0 { return :new_link }
 
