@@ -23,6 +23,34 @@ spec fn Calendar.rests(self, from: Int, until: Int) -> Bool {
   every day in from..until { day.floor_mod(7) is 2 | 3 or @holidays.has(day) }
 }
 
+// How many working days there are from the start up to, but not including, `until`.
+pub spec fn Calendar.worked_before(self, until: Int) -> Int {
+  claim result >= 0
+  decreases max(until - @start, 0)
+
+  if until <= @start { return 0 }
+  @worked_before(until - 1) + if @rests(until - 1, until) { 0 } else { 1 }
+}
+
+proof fn work_accumulates(calendar: Calendar, earlier: Int, later: Int) {
+  require earlier <= later
+  claim calendar.worked_before(earlier) <= calendar.worked_before(later)
+  decreases later - earlier
+
+  if earlier < later { work_accumulates(calendar, earlier, later - 1) }
+}
+
+// Whether this is the project's nth working day, counting from 1.
+pub spec fn Calendar.is_nth_day(self, n: Int, day: Int) -> Bool {
+  day >= @start and not @rests(day, day + 1) and @worked_before(day) == n - 1
+}
+
+// Whether `first` and `last` are the dates of work that starts and ends at these times.
+pub spec fn Calendar.are_dates_of(self, start: Int, end: Int, first: Int, last: Int) -> Bool {
+  @is_nth_day(max(end, 1), last)
+    and if start == end { first == last } else { @is_nth_day(start + 1, first) }
+}
+
 // Returns the project's first `count` working days, or none if the dates run out first.
 pub fn Calendar.working_days(self, count: Size) -> List<Day>? {
   // No work is put on a weekend or a holiday, or before the start.
@@ -36,13 +64,24 @@ pub fn Calendar.working_days(self, count: Size) -> List<Day>? {
       and every i in 1..days.size { days[i - 1] < days[i] and @rests(days[i - 1] + 1, days[i]) }
   }
 
+  claim if result is some(days) {
+    every i, day in days { @is_nth_day(i + 1, day) }
+  }
+
+  // It only gives up if there aren't that many by the end of the year 9999.
+  claim (result is none) == (count > @worked_before(last_day + 1))
+
   var days = List<Day>(), day: Int = @start
   while days.size < count {
+    invariant @start <= day <= last_day + 1 and days.size == @worked_before(day)
+    invariant every i, found in days { @is_nth_day(i + 1, found) }
+
     if day > last_day { return none }
     if @is_working(day) { days.push(day) }
     day += 1
   }
 
+  proof work_accumulates(self, day, last_day + 1)
   days
 }
 

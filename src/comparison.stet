@@ -22,13 +22,15 @@ pub data Entry { id: Text, name: Text, phases: List<Text>, original: Version?, c
 
 // `entries` has the current tasks, then the removed ones, and last a milestone for the finish,
 // which waits for all of them.
-pub data Comparison {
-  entries: List<Entry>,
-  original_circles: List<Text>,
-  current_circles: List<Text>,
-  calendar: Calendar,
-  working_days: List<Day>,  // From the start to the end of the longer plan, and at least one.
+pub type Comparison {
+  pub readonly entries: List<Entry>,
+  pub readonly original_circles: List<Text>,
+  pub readonly current_circles: List<Text>,
+  pub readonly calendar: Calendar,
+  // From the start to the end of the longer plan, and at least one.
+  pub readonly working_days: List<Day>,
 }
+  claim every i, day in @working_days { @calendar.is_nth_day(i + 1, day) }
 
 // A plan would end after the last date that can be written.
 pub data OutOfDates {}
@@ -67,6 +69,8 @@ fn Plan.last_end(self) -> Size {
 
 // Tasks are matched by their ids.
 pub fn Comparison.of(original: [Task], current: [Task], take calendar: Calendar) -> Comparison {
+  claim if succeeds { identical(result.calendar, old calendar) }
+
   var entries = List<Entry>(), positions = Map<Text, Size>()
   for Task { id, name, phases, .. } in current + original {
     if positions.has(id) { continue }
@@ -102,6 +106,14 @@ pub fn Comparison.finish(self) -> Size { @entries.size - 1 }
 // The first and the last day of a span. A milestone falls on the last day of the work that leads to
 // it, or on the project's first day if there is none.
 pub fn Comparison.dates(self, span: Span) -> (Day, Day) {
+  claim @calendar.are_dates_of(span.start, span.end, result.0, result.1)
+
+  // From its first date to its last, a task has just its number of working days.
+  claim if span.start < span.end {
+    @calendar.worked_before(result.1 + 1) - @calendar.worked_before(result.0)
+      == span.end - span.start
+  }
+
   last = @working_days[max(span.end - 1, 0)]
   (if span.start == span.end { last } else { @working_days[span.start] }, last)
 }
