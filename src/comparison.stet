@@ -3,7 +3,7 @@ import ./calendar { Calendar, Day }
 import ./circles { Circles }
 import ./schedule { Schedule }
 import ./slack { Slack }
-import ./task_list { Task }
+import ./task_list { Task, has_distinct_ids }
 
 // Two times, in working days since the project began. They're equal for a milestone.
 pub data Span { start: Size, end: Size }
@@ -67,17 +67,78 @@ fn Plan.last_end(self) -> Size {
   @versions.filter_map(version => version.span?.end).max() else 0
 }
 
-// Tasks are matched by their ids.
-pub fn Comparison.of(original: [Task], current: [Task], take calendar: Calendar) -> Comparison {
-  claim if succeeds { identical(result.calendar, old calendar) }
+// The first entries are the current tasks, in order, and the rest are original ones. No two have
+// the same id, and no task is left out.
+pub spec fn are_matched(entries: [Entry], original: [Task], current: [Task]) -> Bool {
+  entries.size >= current.size
+    and every at, entry in entries {
+      if at < current.size {
+        entry.is_named_as(current[at])
+      } else {
+        any task in original { entry.is_named_as(task) }
+      }
+    }
+    and every a in 0..entries.size {
+      every b in 0..a { entries[a].id != entries[b].id }
+    }
+    and every task in original {
+      any entry in entries { entry.id == task.id }
+    }
+}
+
+spec fn Entry.is_named_as(self, task: Task) -> Bool {
+  @id == task.id and @name == task.name and @phases == task.phases
+}
+
+// Whether `positions` has just the entries' ids, each with its entry's position.
+spec fn is_index_of(positions: Map<Text, Size>, entries: [Entry]) -> Bool {
+  every at, entry in entries { positions.get(entry.id) == at }
+    and every id, at in positions { at < entries.size and entries[at].id == id }
+}
+
+// Returns an entry with no versions yet for each id, and each one's position.
+fn match_by_id(original: [Task], current: [Task]) -> (List<Entry>, Map<Text, Size>) {
+  proved require has_distinct_ids(current)
+  claim are_matched(result.0, original, current) and is_index_of(result.1, result.0)
+  claim every entry in result.0 { entry.original is none and entry.current is none }
 
   var entries = List<Entry>(), positions = Map<Text, Size>()
-  for Task { id, name, phases, .. } in current + original {
+  for done, Task { id, name, phases, .. } in current + original {
+    invariant is_index_of(positions, entries)
+    invariant if done <= current.size { entries.size == done } else { entries.size >= current.size }
+    invariant every at, entry in entries {
+      entry.original is none
+        and entry.current is none
+        and if at < current.size {
+          entry.is_named_as(current[at])
+        } else {
+          any task in original { entry.is_named_as(task) }
+        }
+    }
+
+    invariant every at in 0..original.size {
+      current.size + at >= done or positions.has(original[at].id)
+    }
+
     if positions.has(id) { continue }
     positions[id] = entries.size
     entries.push(Entry { id, name, phases, original: none, current: none })
   }
 
+  (entries, positions)
+}
+
+// Tasks are matched by their ids.
+pub fn Comparison.of(original: [Task], current: [Task], take calendar: Calendar) -> Comparison {
+  proved require has_distinct_ids(original) and has_distinct_ids(current)
+  claim if succeeds { identical(result.calendar, old calendar) }
+  claim if succeeds {
+    result.entries.size > 0
+      and are_matched(result.entries[..result.entries.size - 1], original, current)
+  }
+
+  (blank, positions) = match_by_id(original, current)
+  var entries = blank
   (was, now) = (Plan.of(original, positions), Plan.of(current, positions))
   for at, version in was.versions { entries[was.places[at]].original = version }
   for at, version in now.versions { entries[now.places[at]].current = version }

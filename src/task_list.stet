@@ -24,7 +24,15 @@ type Row { line: Int, task: Task, predecessors: List<Text> }
 const required_columns = ["id", "name", "days", "predecessors"]
 const id_separators = ascii_set(" \t\r\n,;")
 
+pub spec fn has_distinct_ids(tasks: [Task]) -> Bool {
+  every a in 0..tasks.size {
+    every b in 0..a { tasks[a].id != tasks[b].id }
+  }
+}
+
 pub fn parse(text: Str) -> List<Task> {
+  claim if succeeds { has_distinct_ids(result) }
+
   rows = read_rows(text) catch csv.ParseError(e) {
     fail Mistake { line: e.line, message: "{e.kind.message()}" }
   }
@@ -33,6 +41,8 @@ pub fn parse(text: Str) -> List<Task> {
 
   var positions = Map<Text, Size>()
   for position, row in rows {
+    invariant every at in 0..position { positions.get(rows[at].task.id) == at }
+
     if positions.get(row.task.id) is some(first) {
       message = "the id {row.task.id} is already used on line {rows[first].line}"
       fail Mistake { line: row.line, message }
