@@ -1,4 +1,6 @@
 // Schedules both plans, and puts each task's two versions side by side.
+part proofs/comparison
+
 import ./calendar { Calendar, Day }
 import ./circles { Circles }
 import ./schedule { Schedule }
@@ -20,6 +22,8 @@ pub data Version {
 // A new task has no original version, and a removed one has no current version.
 pub data Entry { id: Text, name: Text, phases: List<Text>, original: Version?, current: Version? }
 
+pub type Side = original | current
+
 // `entries` has the current tasks, then the removed ones, and last a milestone for the finish,
 // which waits for all of them.
 pub type Comparison {
@@ -40,6 +44,9 @@ type Plan { places: List<Size>, versions: List<Version>, finish: Version, circle
 
 // `positions` has each task's position among the entries, by its id.
 fn Plan.of(tasks: [Task], positions: Map<Text, Size>) -> Plan {
+  claim result.is_of(tasks, Schedule.of(tasks), Slack.of(tasks, Schedule.of(tasks)))
+  claim every at, task in tasks { positions.get(task.id) == result.places[at] }
+
   times = Schedule.of(tasks)
   spare = Slack.of(tasks, times)
   found = Circles.of(tasks)
@@ -63,37 +70,28 @@ fn Plan.of(tasks: [Task], positions: Map<Text, Size>) -> Plan {
   Plan { places, versions, finish, circles: found.all.map(circle => circle.describe(tasks)) }
 }
 
+// Puts each version in its place, on one side of the entries.
+fn Plan.fill_in(self, edit entries: List<Entry>, side: Side) {
+  proved require @places.size == @versions.size
+  proved require every a in 0..@places.size {
+    every b in 0..a { @places[a] != @places[b] }
+  }
+
+  claim @has_filled(old entries, entries, side, @places.size)
+
+  for at, version in @versions {
+    invariant @has_filled(old entries, entries, side, at)
+
+    edit entry = entries[@places[at]]
+    match side {
+      :original => entry.original = version
+      :current => entry.current = version
+    }
+  }
+}
+
 fn Plan.last_end(self) -> Size {
   @versions.filter_map(version => version.span?.end).max() else 0
-}
-
-// The first entries are the current tasks, in order, and the rest are original ones. No two have
-// the same id, and no task is left out.
-pub spec fn are_matched(entries: [Entry], original: [Task], current: [Task]) -> Bool {
-  entries.size >= current.size
-    and every at, entry in entries {
-      if at < current.size {
-        entry.is_named_as(current[at])
-      } else {
-        any task in original { entry.is_named_as(task) }
-      }
-    }
-    and every a in 0..entries.size {
-      every b in 0..a { entries[a].id != entries[b].id }
-    }
-    and every task in original {
-      any entry in entries { entry.id == task.id }
-    }
-}
-
-spec fn Entry.is_named_as(self, task: Task) -> Bool {
-  @id == task.id and @name == task.name and @phases == task.phases
-}
-
-// Whether `positions` has just the entries' ids, each with its entry's position.
-spec fn is_index_of(positions: Map<Text, Size>, entries: [Entry]) -> Bool {
-  every at, entry in entries { positions.get(entry.id) == at }
-    and every id, at in positions { at < entries.size and entries[at].id == id }
 }
 
 // Returns an entry with no versions yet for each id, and each one's position.
@@ -137,11 +135,23 @@ pub fn Comparison.of(original: [Task], current: [Task], take calendar: Calendar)
       and are_matched(result.entries[..result.entries.size - 1], original, current)
   }
 
+  spec was_times = Schedule.of(original)
+  spec was_spare = Slack.of(original, was_times)
+  claim if succeeds {
+    holds_plan(result.entries, :original, original, was_times, was_spare)
+  }
+
+  spec now_times = Schedule.of(current)
+  spec now_spare = Slack.of(current, now_times)
+  claim if succeeds {
+    holds_plan(result.entries, :current, current, now_times, now_spare)
+  }
+
   (blank, positions) = match_by_id(original, current)
   var entries = blank
   (was, now) = (Plan.of(original, positions), Plan.of(current, positions))
-  for at, version in was.versions { entries[was.places[at]].original = version }
-  for at, version in now.versions { entries[now.places[at]].current = version }
+  was.fill_in(edit entries, :original)
+  now.fill_in(edit entries, :current)
   entries.push(Entry {
     id: "",
     name: "Project finish",
@@ -149,6 +159,9 @@ pub fn Comparison.of(original: [Task], current: [Task], take calendar: Calendar)
     original: was.finish,
     current: now.finish,
   })
+
+  proof placed_plan_is_held(was, entries, :original, original, was_times, was_spare)
+  proof placed_plan_is_held(now, entries, :current, current, now_times, now_spare)
 
   length = max(max(was.last_end(), now.last_end()), 1)
   working_days = calendar.working_days(length) else fail OutOfDates {}
@@ -189,3 +202,92 @@ pub fn Entry.slip(self) -> Int? { slip_between(@original?.span, @current?.span) 
 pub fn Entry.is_critical(self) -> Bool { @current?.slack == 0 }
 
 pub fn Entry.is_milestone(self) -> Bool { (@current?.days else @original?.days) == 0 }
+
+// The rest of this file has the terms that the claims of `Comparison.of` use.
+
+// The first entries are the current tasks, in order, and the rest are original ones. No two have
+// the same id, and no task is left out.
+pub spec fn are_matched(entries: [Entry], original: [Task], current: [Task]) -> Bool {
+  entries.size >= current.size
+    and every at, entry in entries {
+      if at < current.size {
+        entry.is_named_as(current[at])
+      } else {
+        any task in original { entry.is_named_as(task) }
+      }
+    }
+    and every a in 0..entries.size {
+      every b in 0..a { entries[a].id != entries[b].id }
+    }
+    and every task in original {
+      any entry in entries { entry.id == task.id }
+    }
+}
+
+spec fn Entry.is_named_as(self, task: Task) -> Bool {
+  @id == task.id and @name == task.name and @phases == task.phases
+}
+
+// Whether a version has the duration, the times and the slack of the task at this position.
+spec fn Version.is_timed_as(self, tasks: [Task], times: Schedule, spare: Slack?, at: Int) -> Bool {
+  tasks.get(at)?.days == @days
+    and times.timings.get(at) is some(timing)
+    and @span?.start == timing?.start
+    and @span?.end == timing?.end
+    and if spare is some(known) { @slack == known.days.get(at) } else { @slack is none }
+}
+
+// Whether a version is a milestone at the plan's finish, with no slack, or else has neither.
+spec fn Version.is_finish(self, spare: Slack?) -> Bool {
+  @days == 0
+    and @span?.end == spare?.finish
+    and if spare is none { @slack is none } else { @slack == 0 }
+}
+
+pub spec fn Entry.version(self, side: Side) -> Version? {
+  match side {
+    :original => @original
+    :current => @current
+  }
+}
+
+// Whether the entry at `position` is that of the task at `at`. The last entry isn't any task's.
+spec fn stands_for(entries: [Entry], position: Int, tasks: [Task], at: Int) -> Bool {
+  0 <= position < entries.size - 1 and 0 <= at < tasks.size and entries[position].id == tasks[at].id
+}
+
+// Whether these are the positions of the entries of just these tasks, in the same order.
+spec fn all_stand_for(entries: [Entry], positions: [Size], tasks: [Task], listed: [Size]) -> Bool {
+  positions.size == listed.size
+    and every i, position in positions { stands_for(entries, position, tasks, listed[i]) }
+}
+
+// Whether one side of the entries is just this plan. Each entry has the duration, the times, the
+// slack and the predecessors of the task with its id, or nothing if there's no such task. The last
+// is the finish, which waits for every task.
+pub spec fn holds_plan(
+  entries: [Entry],
+  side: Side,
+  tasks: [Task],
+  times: Schedule,
+  spare: Slack?,
+) -> Bool {
+  every position, entry in entries {
+    every at, task in tasks {
+      if stands_for(entries, position, tasks, at) {
+        entry.version(side) is some(version)
+          and version.is_timed_as(tasks, times, spare, at)
+          and all_stand_for(entries, version.after, tasks, task.after)
+      }
+    }
+  }
+    and every position in 0..entries.size - 1 {
+      entries[position].version(side) is none
+        or any task in tasks { task.id == entries[position].id }
+    }
+    and entries.last() is some(last)
+    and last.version(side) is some(finish)
+    and finish.is_finish(spare)
+    and finish.after.size == tasks.size
+    and every at, earlier in finish.after { stands_for(entries, earlier, tasks, at) }
+}
