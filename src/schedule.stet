@@ -41,6 +41,13 @@ spec fn waits_for_undated(task: Task, timings: [Timing?]) -> Bool {
   any earlier in task.after { timings.get(earlier) is some(none) }
 }
 
+// A task only goes without times if one of its predecessors does, which leads back to a circle.
+pub spec fn Schedule.is_complete_for(self, tasks: [Task]) -> Bool {
+  @timings.size == tasks.size and every at in 0..tasks.size {
+    if @timings[at] is none { waits_for_undated(tasks[at], @timings) }
+  }
+}
+
 // Each task leads to its predecessors.
 pub fn links(tasks: [Task]) -> Graph {
   Graph.of(tasks, (edit edges, task) => for earlier in task.after { edges.add(earlier) })
@@ -48,11 +55,7 @@ pub fn links(tasks: [Task]) -> Graph {
 
 pub fn Schedule.of(tasks: [Task]) -> Schedule {
   claim result.is_earliest_for(tasks)
-
-  // A task only goes without times if one of its predecessors does, which leads back to a circle.
-  claim every at in 0..tasks.size {
-    if result.timings[at] is none { waits_for_undated(tasks[at], result.timings) }
-  }
+  claim result.is_complete_for(tasks)
 
   var schedule = Schedule { timings: List.filled(tasks.size, none), order: [] }
   for at in links(tasks).strongly_connected_components().order {

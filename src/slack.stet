@@ -1,4 +1,6 @@
 // Works out the finish, and how long each task can be delayed without moving it.
+part proofs/slack
+
 import ./schedule { Schedule, Timing }
 import ./task_list { Task }
 
@@ -123,4 +125,45 @@ pub proof fn no_delay_beyond_slack(
   } by {
     if tasks[later].after.has(at) { no_delay_beyond_slack(tasks, schedule, slack, delays, later) }
   }
+}
+
+// Whether `longer` is the same plan, except that the task at `at` takes `extra` days more.
+pub spec fn is_lengthened(tasks: [Task], longer: [Task], at: Int, extra: Int) -> Bool {
+  0 <= at < tasks.size and extra >= 0 and longer.size == tasks.size and every other, task in tasks {
+    longer[other].after == task.after
+      and longer[other].days == task.days + if other == at { extra } else { 0 }
+  }
+}
+
+// A plan, and the same plan worked out afresh after the task at `at` overran by `extra` days.
+pub data Overrun {
+  tasks: List<Task>,
+  before: Schedule,
+  slack: Slack,
+  at: Size,
+  extra: Size,
+  longer: List<Task>,
+  after: Schedule,
+}
+
+pub spec fn Overrun.is_real(self) -> Bool {
+  is_lengthened(@tasks, @longer, @at, @extra)
+    and @before.is_earliest_for(@tasks)
+    and Slack.of(@tasks, @before) == @slack
+    and @after.is_earliest_for(@longer)
+    and @after.is_complete_for(@longer)
+}
+
+pub spec fn Overrun.beyond_slack(self) -> Int { max(@extra - (@slack.days.get(@at) else 0), 0) }
+
+// The finish moves by just the days of an overrun that go beyond the task's slack.
+pub proof fn overrun_moves_the_finish(overrun: Overrun, afresh: Slack?) {
+  require overrun.is_real(), Slack.of(overrun.longer, overrun.after) == afresh
+  claim afresh is some(known) and known.finish == overrun.slack.finish + overrun.beyond_slack()
+
+  prove every other in 0..overrun.tasks.size { overrun.stays_within_slack(other) } by {
+    overrun_spreads(overrun, other)
+  }
+
+  if afresh is some(known) { delay_reaches_the_finish(overrun, known, overrun.at) }
 }
