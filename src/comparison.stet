@@ -4,7 +4,7 @@ part proofs/comparison
 import ./calendar { Calendar, Day }
 import ./circles { Circles }
 import ./schedule { Schedule }
-import ./slack { Slack }
+import ./slack { Overrun, Slack, is_lengthened, overrun_moves_the_finish }
 import ./task_list { Task, has_distinct_ids }
 
 // Two times, in working days since the project began. They're equal for a milestone.
@@ -202,6 +202,41 @@ pub fn Entry.slip(self) -> Int? { slip_between(@original?.span, @current?.span) 
 pub fn Entry.is_critical(self) -> Bool { @current?.slack == 0 }
 
 pub fn Entry.is_milestone(self) -> Bool { (@current?.days else @original?.days) == 0 }
+
+// If a current task takes `extra` days more, the finish moves by those beyond the slack that its
+// entry shows. So the entry is critical just if one day more would delay the finish.
+pub proof fn critical_means_a_later_finish(
+  original: [Task],
+  current: [Task],
+  longer: [Task],
+  calendar: Calendar,
+  at: Size,
+  extra: Size,
+) {
+  require has_distinct_ids(original), has_distinct_ids(current), has_distinct_ids(longer)
+  require is_lengthened(current, longer, at, extra)
+  claim if Comparison.of(original, current, calendar) returns both
+      and Comparison.of(original, longer, calendar) returns delayed {
+    if both.entries[both.finish()].current?.span is some(finish) {
+      both.entries[at].current?.slack is some(slack)
+        and delayed.entries[delayed.finish()].current?.span is some(later)
+        and later.end == finish.end + max(extra - slack, 0)
+        and (extra != 1 or both.entries[at].is_critical() == (later.end > finish.end))
+    } else {
+      every entry in both.entries { not entry.is_critical() }
+    }
+  }
+
+  if Schedule.of(current) returns before
+      and Schedule.of(longer) returns after
+      and Slack.of(current, before) returns some(slack)
+      and Slack.of(longer, after) returns afresh {
+    overrun_moves_the_finish(
+      Overrun { tasks: current, before, slack, at, extra, longer, after },
+      afresh,
+    )
+  }
+}
 
 // The rest of this file has the terms that the claims of `Comparison.of` use.
 
