@@ -1,7 +1,7 @@
 // Schedules both plans, and puts each task's two versions side by side.
 part proofs/comparison
 
-import ./calendar { Calendar, Day }
+import ./calendar { Calendar, Day, last_day }
 import ./circles { Circles }
 import ./schedule { Schedule }
 import ./slack { Overrun, Slack, is_lengthened, overrun_moves_the_finish }
@@ -35,6 +35,9 @@ pub type Comparison {
   pub readonly working_days: List<Day>,
 }
   claim every i, day in @working_days { @calendar.is_nth_day(i + 1, day) }
+  claim @working_days.size > 0 and every entry in @entries {
+    max(entry.original?.span?.end else 0, entry.current?.span?.end else 0) <= @working_days.size
+  }
 
 // A plan would end after the last date that can be written.
 pub data OutOfDates {}
@@ -91,6 +94,9 @@ fn Plan.fill_in(self, edit entries: List<Entry>, side: Side) {
 }
 
 fn Plan.last_end(self) -> Size {
+  claim every version in @versions { (version.span?.end else 0) <= result }
+  claim result == 0 or any version in @versions { version.span?.end == result }
+
   @versions.filter_map(version => version.span?.end).max() else 0
 }
 
@@ -146,6 +152,10 @@ pub fn Comparison.of(original: [Task], current: [Task], take calendar: Calendar)
   claim if succeeds {
     holds_plan(result.entries, :current, current, now_times, now_spare)
   }
+
+  // It only fails if the working days run out before a task ends.
+  spec room = (old calendar).worked_before(last_day + 1)
+  claim fails == (room == 0 or was_times.runs_past(room) or now_times.runs_past(room))
 
   (blank, positions) = match_by_id(original, current)
   var entries = blank

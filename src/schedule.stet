@@ -48,6 +48,10 @@ pub spec fn Schedule.is_complete_for(self, tasks: [Task]) -> Bool {
   }
 }
 
+pub spec fn Schedule.runs_past(self, time: Int) -> Bool {
+  any found in @timings { found is some(timing) and timing.end > time }
+}
+
 // Each task leads to its predecessors.
 pub fn links(tasks: [Task]) -> Graph {
   Graph.of(tasks, (edit edges, task) => for earlier in task.after { edges.add(earlier) })
