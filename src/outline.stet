@@ -1,5 +1,5 @@
 // Arranges the tasks under their phases, as the chart's rows.
-import ./calendar { Day }
+import ./calendar { Calendar, Day }
 import ./comparison { Comparison, Version }
 
 // `end` is in working days since the project began.
@@ -8,7 +8,20 @@ pub data Dates { first: Day, last: Day, end: Size }
 // Where a task or a phase lies in one of the plans.
 pub type Extent = absent | undated | dated(Dates)
 
+// Whether this has the calendar's dates for the version's times, and no dates if it has no times.
+pub spec fn Extent.is_that_of(self, calendar: Calendar, version: Version?) -> Bool {
+  match self {
+    :absent => version is none
+    :undated => version is some(present) and present.span is none
+    :dated(dates) => version?.span is some(span)
+      and dates.end == span.end
+      and calendar.are_dates_of(span.start, span.end, dates.first, dates.last)
+  }
+}
+
 pub fn Extent.of(both: Comparison, version: Version?) -> Extent {
+  claim result.is_that_of(both.calendar, version)
+
   present = version else return :absent
   span = present.span else return :undated
   (first, last) = both.dates(span)
@@ -51,15 +64,44 @@ pub fn Row.is_phase(self) -> Bool { @entry is none }
 // How many working days later it ends than it did, if both are known.
 pub fn Row.slip(self) -> Int? { (try @current.dates()).end - (try @original.dates()).end }
 
+// Whether a row that isn't a phase has its entry's name, and its dates in both plans.
+pub spec fn Row.shows_its_entry(self, both: Comparison) -> Bool {
+  at = @entry else return true
+  both.entries.get(at) is some(entry)
+    and @name == entry.name
+    and @original.is_that_of(both.calendar, entry.original)
+    and @current.is_that_of(both.calendar, entry.current)
+}
+
+spec fn has_rows_for(rows: [Row], entries: [Size]) -> Bool {
+  every at in entries {
+    any row in rows { row.entry == at }
+  }
+}
+
 // The finish comes first. Tasks keep their order, and a phase stands where its first task does.
 pub fn rows_of(both: Comparison) -> List<Row> {
+  claim every row in result { row.shows_its_entry(both) }
+  claim every at in 0..both.entries.size {
+    any row in result { row.entry == at }
+  }
+
   var rows = List<Row>(), open = List<Size>()
-  for at in [both.finish()] + in_phase_order(both) {
+  order = [both.finish()] + in_phase_order(both)
+  for done, at in order {
+    invariant every row in rows { row.shows_its_entry(both) }
+    invariant every phase in open { phase < rows.size and rows[phase].is_phase() }
+    invariant has_rows_for(rows, order[..done])
+
     entry = both.entries[at]
     var depth = 0
     while depth < open.size and entry.phases.get(depth) == rows[open[depth]].name { depth += 1 }
     open.truncate(depth)
     for name in entry.phases[depth..] {
+      invariant every row in rows { row.shows_its_entry(both) }
+      invariant every inner in open { inner < rows.size and rows[inner].is_phase() }
+      invariant has_rows_for(rows, order[..done])
+
       rows.push(Row { name, entry: none, depth: open.size, parent: open.last(), next: 0 })
       open.push(rows.size - 1)
     }
@@ -77,6 +119,10 @@ pub fn rows_of(both: Comparison) -> List<Row> {
     })
 
     for phase in open {
+      invariant every row in rows { row.shows_its_entry(both) }
+      invariant every inner in open { inner < rows.size and rows[inner].is_phase() }
+      invariant has_rows_for(rows, order[..done + 1])
+
       edit row = rows[phase]
       row.next = next
       row.original = row.original.joined(original)
@@ -89,8 +135,12 @@ pub fn rows_of(both: Comparison) -> List<Row> {
 
 // Returns the tasks' positions with each phase's together, even if the file has them apart.
 fn in_phase_order(both: Comparison) -> List<Size> {
+  claim every at in 0..both.finish() { result.has(at) }
+
   var first_tasks = Map<List<Text>, Size>(), keys = List<List<Size>>()
   for at, entry in both.entries[..both.finish()] {
+    invariant keys.size == at and every i, done in keys { done.last() == i }
+
     var key = List<Size>()
     for depth in 1..=entry.phases.size {
       key.push(first_tasks.get_or_insert(copy entry.phases[..depth], at))
