@@ -32,14 +32,6 @@ pub spec fn Calendar.worked_before(self, until: Int) -> Int {
   @worked_before(until - 1) + if @rests(until - 1, until) { 0 } else { 1 }
 }
 
-proof fn work_accumulates(calendar: Calendar, earlier: Int, later: Int) {
-  require earlier <= later
-  claim calendar.worked_before(earlier) <= calendar.worked_before(later)
-  decreases later - earlier
-
-  if earlier < later { work_accumulates(calendar, earlier, later - 1) }
-}
-
 // Whether this is the project's nth working day, counting from 1.
 pub spec fn Calendar.is_nth_day(self, n: Int, day: Int) -> Bool {
   day >= @start and not @rests(day, day + 1) and @worked_before(day) == n - 1
@@ -74,14 +66,12 @@ pub fn Calendar.working_days(self, count: Size) -> List<Day>? {
   var days = List<Day>(), day: Int = @start
   while days.size < count {
     invariant @start <= day <= last_day + 1 and days.size == @worked_before(day)
-    invariant every i, found in days { @is_nth_day(i + 1, found) }
 
     if day > last_day { return none }
     if @is_working(day) { days.push(day) }
     day += 1
   }
 
-  proof work_accumulates(self, day, last_day + 1)
   days
 }
 

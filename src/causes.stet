@@ -129,6 +129,7 @@ fn share_out(entries: [Entry], chain: [Size]) -> List<Step> {
         and steps.sum(step => step.own + step.waiting) == span.end - was_reached
     }
 
+    // So the total so far is the slip of the task that was reached last.
     invariant if left < chain.size and entries[chain[left]].original?.span is some(span) {
       was_reached == span.end
     }

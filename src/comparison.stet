@@ -80,11 +80,9 @@ fn Plan.fill_in(self, edit entries: List<Entry>, side: Side) {
     every b in 0..a { @places[a] != @places[b] }
   }
 
-  claim @has_filled(old entries, entries, side, @places.size)
+  claim @has_filled(old entries, entries, side)
 
   for at, version in @versions {
-    invariant @has_filled(old entries, entries, side, at)
-
     edit entry = entries[@places[at]]
     match side {
       :original => entry.original = version

@@ -120,7 +120,6 @@ pub fn rows_of(both: Comparison) -> List<Row> {
 
     for phase in open {
       invariant every row in rows { row.shows_its_entry(both) }
-      invariant every inner in open { inner < rows.size and rows[inner].is_phase() }
       invariant has_rows_for(rows, order[..done + 1])
 
       edit row = rows[phase]

@@ -20,12 +20,12 @@ spec fn Plan.is_of(self, tasks: [Task], times: Schedule, spare: Slack?) -> Bool 
     and @finish.after == @places
 }
 
-// Whether the first `count` versions have been put in their places, and nothing else has changed.
-spec fn Plan.has_filled(self, before: [Entry], entries: [Entry], side: Side, count: Int) -> Bool {
+// Whether each version has been put in its place, and nothing else has changed.
+spec fn Plan.has_filled(self, before: [Entry], entries: [Entry], side: Side) -> Bool {
   entries.size == before.size
-    and 0 <= count <= min(@places.size, @versions.size)
-    and every at in 0..count {
-      entries.get(@places[at]) is some(entry) and entry.version(side) == @versions[at]
+    and @places.size == @versions.size
+    and every at, place in @places {
+      entries.get(place) is some(entry) and entry.version(side) == @versions[at]
     }
     and every position, entry in entries {
       entry.id == before[position].id
@@ -33,8 +33,7 @@ spec fn Plan.has_filled(self, before: [Entry], entries: [Entry], side: Side, cou
         and entry.phases == before[position].phases
         and (side is :original or entry.original == before[position].original)
         and (side is :current or entry.current == before[position].current)
-        and (entry.version(side) == before[position].version(side)
-          or any at in 0..count { @places[at] == position })
+        and (entry.version(side) == before[position].version(side) or @places.has(position))
     }
 }
 
