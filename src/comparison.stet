@@ -225,9 +225,9 @@ pub proof fn critical_means_a_later_finish(
   require is_lengthened(current, longer, at, extra)
   claim if Comparison.of(original, current, calendar) returns both
       and Comparison.of(original, longer, calendar) returns delayed {
-    if both.entries[both.finish()].current?.span is some(finish) {
+    if both.entries.last()?.current?.span is some(finish) {
       both.entries[at].current?.slack is some(slack)
-        and delayed.entries[delayed.finish()].current?.span is some(later)
+        and delayed.entries.last()?.current?.span is some(later)
         and later.end == finish.end + max(extra - slack, 0)
         and (extra != 1 or both.entries[at].is_critical() == (later.end > finish.end))
     } else {
