@@ -40,23 +40,57 @@ The calendar gives the start date and the holidays. Saturdays and Sundays are al
 A mistake in a file is reported with its line, and the program exits with 1.
 
 ## What's proved
-- The list of working days that dates are taken from has no weekend or holiday, and skips no
-  working day.
+The proofs begin with the tasks and the calendar as they were read, and end with the rows and the
+steps of a walk, before those are drawn or put into words.
+
+**Times and slack**
 - A task that has dates starts just when its last predecessor ends, and takes its number of days.
 - A task on a circle of predecessors, or waiting for one, is given no times, and its plan then has
   no finish and no slack.
 - The finish is when the last task ends. A task can be delayed by its slack without moving the
-  finish, and not by a day more. So delaying one with no slack, which is what critical means,
-  always delays the finish.
-- Each task on a walk is a predecessor that ends just as the task before it on the walk starts. The
-  days that they gained and lost add up to exactly how far the milestone moved.
+  finish, and not by a day more.
+- If a current task takes longer and the plan is worked out afresh, the finish moves by just the
+  days beyond that task's slack. It's critical exactly if one more day would move the finish, and
+  with no finish, nothing is critical.
+
+**The two plans, and their dates**
+- A list that's accepted has no id twice. The lists are matched by id, in whatever order, and each
+  task keeps its own duration, predecessors, times and slack in each plan that has it.
+- Every task has a row, and so does the finish. The row has that task's name and its own dates in
+  each plan, and no dates where the task has no times.
+- Those dates are never on a weekend or a holiday, and skip no working day. From its first date to
+  its last, a task has exactly its number of working days. A milestone falls on the last day of the
+  work before it, or on the first working day if there is none.
+- Plans are refused for their length only if the working days up to the year 9999 run out.
+
+**A walk**
+- Each task on a walk is a predecessor that ends just as the task before it on the walk starts.
+- A step's own days are exactly the change in its task's duration, or all of it for a new task.
+- From any step whose task has dates in both plans, the days gained and lost on the rest of the walk
+  add up to exactly how far that task moved. Any other step has no change in its waiting. That
+  leaves only one way to share out the days.
+- A step has a reason just if its waiting changed. If it waits less, the reason names a predecessor
+  that originally held it up, and is right about whether that is still a predecessor. For slack used
+  or a shortened path, it's right about whether the task now starts earlier, and for a shortened
+  path, about whether that predecessor still holds it up. More waiting is always called a new link.
+  That there really is a new link is only tested.
 
 ## What's checked as it runs
-- Every task that no circle holds up has dates, and a walk goes all the way back to the start.
+- Every task that no circle holds up has dates, and a walk goes all the way back to the start. The
+  proofs above count on these checks, which would stop the program rather than let it go on.
 - The program is only allowed to read the files on its command line, and can't change any.
 
 ## What's only tested
-Reading the files, matching the two plans' tasks, looking up a task's dates in the list of working
-days, refusing only plans that pass the year 9999, naming the circles, which step of a walk gets
-which days and for what reason, the phases' dates, and everything about the screen and the keys.
-test/run.stet also runs the built program on the example and on 50,000 tasks.
+src/projects.tests generates projects, each with its two lists shuffled apart, nested phases, a
+calendar of its own and sometimes circles. It also has a slow model, which lives through a plan a
+date at a time. Most of what's proved is compared with that model too, and so are these:
+- Reading well-formed files, which phase a row is under, and the phases' dates.
+- The dates and the slip that a row shows in words, and each reason on a walk.
+- The painted chart, cell by cell, at each zoom and after panning, folding or walking: the axis,
+  the bars, the shadows, the milestones, the days off and which bars are red. That test uses
+  terminals of 70 to 99 columns, and up to nine tasks.
+
+Naming the circles has a generated test of its own, and so does keeping the selected row on a screen
+of any size. Mistakes in the files, which branch of a tie comes first, the wording of a walk and
+what each key does have examples. test/run.stet also runs the built program on the example and on
+50,000 tasks.
