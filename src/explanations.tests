@@ -40,3 +40,21 @@ test "a tie names the other branches" {
       "Nothing on the way gained or lost a day",
     )
 }
+
+test "a predecessor that ends earlier doesn't get the days that slack gave" {
+  expect words_for("a 100; b 1; m 0 a b", "a 98; b 99; m 0 a b")
+    == (
+      "-1 path shortened, -98 slack used",
+      "Gained 1 day since A ends earlier and no longer holds it up. Gained 98 days from slack.",
+      "Lost 98, gained 99: +98 B, -98 slack used at M, -1 path shortened at M",
+    )
+}
+
+test "a dropped link only gets the days that it would cost to put it back" {
+  original = "a 10; b 4; m 0 a b"
+
+  // M still waits for A, through the new task.
+  expect words_for(original, "a 10; n 1 a; b 13; m 0 n b").0 == "-6 slack used"
+  expect words_for(original, "a 8; b 5; m 0 b").0
+    == "-3 link dropped, -2 path shortened, -1 slack used"
+}
