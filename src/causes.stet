@@ -177,10 +177,35 @@ spec fn is_borne_out(entries: [Entry], step: Step, reason: Reason) -> Bool {
   }
 }
 
+// Whether a reason can have given as many days as it's credited with.
+spec fn is_worth(entries: [Entry], step: Step, reason: Reason, gained: Int) -> Bool {
+  entry = entries.get(step.entry) else return false
+  (some(was), some(now)) = (entry.original?.span, entry.current?.span) else return false
+
+  match reason {
+    :new_link => false
+    // The work that it now waits for ends at least that much later than it did.
+    :slack(_) => gained <= now.start - (was.start + step.waiting)
+    // The named task ends at least that much earlier, and this one starts that much earlier too.
+    :overtaken(at) | :shortened(at) => gained <= was.start - now.start
+      and entries.get(at)?.current?.span is some(named)
+      and gained <= was.start - named.end
+    // With the link back, the task would start at least that much later.
+    :dropped(at) => if entries.get(at)?.current?.span is some(named) {
+      gained <= named.end - now.start
+    } else {
+      true
+    }
+  }
+}
+
 // Returns none if the step's waiting hasn't changed.
 pub fn reason_for_waiting(entries: [Entry], step: Step) -> Reason? {
   claim (result is none) == (step.waiting == 0)
   claim if result is some(reason) { is_borne_out(entries, step, reason) }
+  claim if result is some(reason) and step.waiting < 0 {
+    is_worth(entries, step, reason, -step.waiting)
+  }
 
   if step.waiting == 0 { return none }
   if step.waiting > 0 { return :new_link }
