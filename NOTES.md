@@ -31,9 +31,10 @@
   of those has none. A removed task is listed after the others of its original phase.
 - A step of a walk shows the change in the task's own duration, which is all of it for a new task,
   and the change in its waiting: slack used, a new link, a dropped link or a shortened path.
-- A change in waiting gets one reason, even if several changes share in it. Less waiting is a dropped
-  link if nothing that originally held the task up is still its predecessor. Otherwise it's a
-  shortened path if the task now starts earlier, and slack used if it doesn't.
+- Less waiting is shared out in this order. If nothing that originally held the task up is still its
+  predecessor, the dropped link gets the days that it would cost to put back, or all of them if that
+  predecessor was removed or has no dates. A shortened path gets the days by which both that
+  predecessor ends earlier and the task starts earlier. The rest is slack used.
 - At a tie, a walk first follows the predecessor that originally ended last. The work that leads to
   a tied milestone is reached through that milestone, and isn't a branch of its own.
 - The zoom of quarters folds inner phases, and that of years folds all. A phase that she folds or

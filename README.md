@@ -69,11 +69,13 @@ steps of a walk, before those are drawn or put into words.
 - From any step whose task has dates in both plans, the days gained and lost on the rest of the walk
   add up to exactly how far that task moved. Any other step has no change in its waiting. That
   leaves only one way to share out the days.
-- A step has a reason just if its waiting changed. If it waits less, the reason names a predecessor
-  that originally held it up, and is right about whether that is still a predecessor. For slack used
-  or a shortened path, it's right about whether the task now starts earlier, and for a shortened
-  path, about whether that predecessor still holds it up. More waiting is always called a new link.
-  That there really is a new link is only tested.
+- A change in waiting is shared out in full among its reasons. A reason for less waiting names a
+  predecessor that originally held the task up, and a link is only called dropped if it was.
+- No reason gets more days than it can have given. A shortened path gets no more than its
+  predecessor ends earlier, a dropped link no more than it would cost to put back, and slack no more
+  than the work that used it is late. There's no such limit if the predecessor was removed, or now
+  has no dates.
+- More waiting is always called a new link. That there really is a new link is only tested.
 
 ## What's checked as it runs
 - Every task that no circle holds up has dates, and a walk goes all the way back to the start. The

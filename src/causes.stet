@@ -13,8 +13,11 @@ pub type Reason =
   | new_link         // It waits for work that it originally didn't have to.
   | slack(Size)      // The path that now determines its date had that many days to spare.
   | overtaken(Size)  // It starts earlier, as that task ends earlier and no longer holds it up.
-  | shortened(Size)  // It starts earlier, as that task ends earlier, but that still ties for last.
+  | shortened(Size)  // The same, but that task still ties for last, or has been dropped as well.
   | dropped(Size)    // That task is no longer a predecessor.
+
+// The part of a change in waiting that one reason accounts for.
+pub data Share { days_lost: Int, reason: Reason }
 
 // In the current plan, `earlier` is a predecessor of `later` and ends just as that starts.
 spec fn determines(entries: [Entry], earlier: Int, later: Int) -> Bool {
@@ -155,23 +158,16 @@ spec fn held_up(entries: [Entry], earlier: Int, later: Int) -> Bool {
     and entries.get(earlier)?.original?.span?.end == span.start
 }
 
-// Whether the two plans bear out a reason for a change in a task's waiting.
+// Whether the two plans bear out a reason for less waiting.
 spec fn is_borne_out(entries: [Entry], step: Step, reason: Reason) -> Bool {
-  if step.waiting > 0 { return reason is :new_link }
-  entry = entries.get(step.entry) else return false
-  after = entry.current?.after else []
-  starts_earlier =
-    entry.current?.span is some(now) and entry.original?.span is some(was) and now.start < was.start
-
+  after = entries.get(step.entry)?.current?.after else []
   match reason {
     :new_link => false
-    :slack(at) => held_up(entries, at, step.entry) and after.has(at) and not starts_earlier
-    :overtaken(at) => held_up(entries, at, step.entry)
-      and after.has(at)
-      and starts_earlier
-      and not determines(entries, at, step.entry)
+    :slack(at) => held_up(entries, at, step.entry)
+    :overtaken(at) =>
+      held_up(entries, at, step.entry) and after.has(at) and not determines(entries, at, step.entry)
     :shortened(at) =>
-      held_up(entries, at, step.entry) and starts_earlier and determines(entries, at, step.entry)
+      held_up(entries, at, step.entry) and after.has(at) == determines(entries, at, step.entry)
     :dropped(at) => held_up(entries, at, step.entry)
       and every other in after { not held_up(entries, other, step.entry) }
   }
@@ -199,25 +195,61 @@ spec fn is_worth(entries: [Entry], step: Step, reason: Reason, gained: Int) -> B
   }
 }
 
-// Returns none if the step's waiting hasn't changed.
-pub fn reason_for_waiting(entries: [Entry], step: Step) -> Reason? {
-  claim (result is none) == (step.waiting == 0)
-  claim if result is some(reason) { is_borne_out(entries, step, reason) }
-  claim if result is some(reason) and step.waiting < 0 {
-    is_worth(entries, step, reason, -step.waiting)
+// Shares out the change in a step's waiting among its reasons.
+pub fn shares_of_waiting(entries: [Entry], step: Step) -> List<Share> {
+  claim result.sum(share => share.days_lost) == step.waiting
+  claim every share in result {
+    if step.waiting > 0 {
+      share.days_lost > 0 and share.reason is :new_link
+    } else {
+      share.days_lost < 0
+        and is_borne_out(entries, step, share.reason)
+        and is_worth(entries, step, share.reason, -share.days_lost)
+    }
   }
 
-  if step.waiting == 0 { return none }
-  if step.waiting > 0 { return :new_link }
+  if step.waiting == 0 { return [] }
+  if step.waiting > 0 {
+    return [Share { days_lost: step.waiting, reason: :new_link }]
+  }
 
   entry = entries[step.entry]
   (some(was), some(now)) = (entry.original, entry.current) else panic("only an old task waited")
   (some(before), some(span)) = (was.span, now.span) else panic("only a task with dates waited")
   awaited = was.after.filter(at => entries[at].original?.span?.end == before.start)
   still_after = Set.of(now.after)
-  kept = awaited.first_where(at => still_after.has(at)) else return :dropped(awaited[0])
+  kept = awaited.first_where(at => still_after.has(at))
+  named = kept
+    else awaited.max_by(at => entries[at].current?.span?.end else -1)
+    else panic("only a predecessor can hold a task up")
 
-  // If it starts no earlier, then it made no difference whether `kept` ends earlier.
-  if span.start >= before.start { return :slack(kept) }
-  if entries[kept].current?.span?.end == span.start { :shortened(kept) } else { :overtaken(kept) }
+  end = entries[named].current?.span?.end
+  if kept is not none and not (end is some(known) and known <= span.start) {
+    panic("a task starts after its predecessors")
+  }
+
+  // This is when the task would start if it still waited for the named one.
+  linked_start =
+    max(end else return [Share { days_lost: step.waiting, reason: :dropped(named) }], span.start)
+  gained = -step.waiting
+  by_link = min(linked_start - span.start, gained)
+  by_path = (before.start - linked_start).clamp(0, gained - by_link)
+  by_slack = gained - by_link - by_path
+  is_overtaken = kept is not none and end != span.start
+
+  var shares = List<Share>()
+  if by_link > 0 {
+    shares.push(Share { days_lost: -by_link, reason: :dropped(named) })
+  }
+
+  if by_path > 0 {
+    reason: Reason = if is_overtaken { :overtaken(named) } else { :shortened(named) }
+    shares.push(Share { days_lost: -by_path, reason })
+  }
+
+  if by_slack > 0 {
+    shares.push(Share { days_lost: -by_slack, reason: :slack(named) })
+  }
+
+  shares
 }

@@ -3,16 +3,20 @@ import ./helpers { Sketch, compare, compare_tasks, position_of, sound_plan }
 import ./projects { Item, Project, Recipe, find }
 
 fn step_text(both: Comparison, step: Step) -> Text {
-  reason = match reason_for_waiting(both.entries, step) {
-    none => ""
-    some(:new_link) => " new link {step.waiting}"
-    some(:slack(at)) => " slack behind {both.entries[at].id} {step.waiting}"
-    some(:overtaken(at)) => " overtook {both.entries[at].id} {step.waiting}"
-    some(:shortened(at)) => " shortened {both.entries[at].id} {step.waiting}"
-    some(:dropped(at)) => " dropped {both.entries[at].id} {step.waiting}"
+  var text = "{both.entries[step.entry].id} {step.own}"
+  for share in shares_of_waiting(both.entries, step) {
+    reason: Text = match share.reason {
+      :new_link => "new link"
+      :slack(at) => "slack behind {both.entries[at].id}"
+      :overtaken(at) => "overtook {both.entries[at].id}"
+      :shortened(at) => "shortened {both.entries[at].id}"
+      :dropped(at) => "dropped {both.entries[at].id}"
+    }
+
+    text.add(" {reason} {share.days_lost}")
   }
 
-  "{both.entries[step.entry].id} {step.own}{reason}"
+  text
 }
 
 // The walk back from m, after asking so many times for the next branch there.
@@ -56,7 +60,7 @@ test "a shorter path gets no credit if the task starts no earlier" {
 test "a shorter path that still ties isn't said to be overtaken" {
   expect why("a 10; b 8; m 0 a b", "a 8; b 8; m 0 a b", 1) == "m 0 shortened a -2, b 0"
   expect why("a 10; k 0; m 0 a k", "a 5; k 0 a; m 0 a k")
-    == "m 0 shortened a -10, k 0 new link 10, a -5"
+    == "m 0 shortened a -5 slack behind a -5, k 0 new link 10, a -5"
 }
 
 test "at a tie, the original driver comes first, and each branch can be asked for" {
@@ -87,7 +91,7 @@ test "every task on a walk would delay its target" (
     steps = walk_back(both.entries, target, turns) else panic("it has a date")
     expect entry.slip() is none or entry.slip() == steps.sum(step => step.days_lost())
     for step in steps {
-      expect (reason_for_waiting(both.entries, step) is none) == (step.waiting == 0)
+      expect shares_of_waiting(both.entries, step).is_empty() == (step.waiting == 0)
       if step.entry == both.finish() { continue }
       var longer = copy current
       longer[step.entry].days += 1
@@ -137,42 +141,46 @@ fn waits_for(items: [Item], id: Str, other: Str) -> Bool {
   predecessors(items, id).any(earlier => earlier == other or waits_for(items, earlier, other))
 }
 
-// Whether the first step's reason is true of the project's task lists.
-fn is_true(project: Project, both: Comparison, steps: [Step], reason: Reason) -> Bool {
+// Whether one of the first step's shares is true of the project's task lists.
+fn is_true(project: Project, both: Comparison, steps: [Step], share: Share) -> Bool {
   (was, now) = (project.live(project.original), project.live(project.current))
   id = both.entries[steps[0].entry].id
   held_by = predecessors(project.original, id).filter(other => was[other].end == was[id].start)
   kept = held_by.filter(other => predecessors(project.current, id).has(other))
-  starts_earlier = now[id].start < was[id].start
-  if (reason is :new_link) != (steps[0].waiting > 0) { return false }
+  (gained, earlier_by) = (-share.days_lost, was[id].start - now[id].start)
+  if gained == 0 or (share.reason is :new_link) != (gained < 0) { return false }
 
-  match reason {
+  match share.reason {
     :new_link => steps[1..].any(step => {
       other = both.entries[step.entry].id
       find(project.original, other) is not none and not waits_for(project.original, id, other)
     })
-    :slack(at) => kept.has(both.entries[at].id) and not starts_earlier
-    :overtaken(at) => {
+    :slack(at) => (if kept.is_empty() { held_by } else { kept }).has(both.entries[at].id)
+      and gained <= steps[1..].sum(step => step.days_lost())
+    :overtaken(at) | :shortened(at) => {
       other = both.entries[at].id
-      kept.has(other) and starts_earlier and now[other].end < now[id].start
+      (if kept.is_empty() { held_by } else { kept }).has(other)
+        and gained <= min(earlier_by, was[other].end - now[other].end)
+        and (share.reason is :overtaken(_)) == (kept.has(other) and now[other].end < now[id].start)
     }
-    :shortened(at) => {
+    :dropped(at) => {
       other = both.entries[at].id
-      kept.has(other) and starts_earlier and now[other].end == now[id].start
+      held_by.has(other)
+        and kept.is_empty()
+        and (not now.has(other) or gained <= now[other].end - now[id].start)
     }
-    :dropped(at) => held_by.has(both.entries[at].id) and kept.is_empty()
   }
 }
 
 // A reason needs several changes that meet, so each run tries many projects.
-test "each reason is true of the two plans" (recipe: Recipe) {
+test "each reason is true of the two plans, and worth its days" (recipe: Recipe) {
   for offset in u64(0)..20 {
     project = Recipe { ..recipe, seed: recipe.seed +% offset }.project()
     both = project.compared()
     for steps in every_walk(both, 0) + every_walk(both, 1) {
-      reason = reason_for_waiting(both.entries, steps[0])
-      expect (reason is none) == (steps[0].waiting == 0)
-      if reason is some(given) { expect is_true(project, both, steps, given) }
+      shares = shares_of_waiting(both.entries, steps[0])
+      expect shares.sum(share => share.days_lost) == steps[0].waiting
+      for share in shares { expect is_true(project, both, steps, share) }
     }
   }
 }

@@ -1,5 +1,5 @@
 // Puts the steps of a walk into words.
-import ./causes { Step, drivers, reason_for_waiting }
+import ./causes { Share, Step, drivers, shares_of_waiting }
 import ./comparison { Entry }
 import ./wording { days, signed }
 
@@ -12,8 +12,8 @@ pub fn brief(entries: [Entry], step: Step) -> Text {
     parts.push("{signed(step.own)} {if step.own > 0 { "longer" } else { "shorter" }}")
   }
 
-  if reason_for_waiting(entries, step) is some(reason) {
-    parts.push("{signed(step.waiting)} {label(reason)}")
+  for share in shares_of_waiting(entries, step) {
+    parts.push("{signed(share.days_lost)} {label(share.reason)}")
   }
 
   if parts.is_empty() { parts.push("unchanged") }
@@ -32,10 +32,12 @@ table label(reason: causes.Reason) -> Str {
 // Sentences on the step at `place`, and on any tie there.
 pub fn in_full(entries: [Entry], steps: [Step], place: Size) -> Text {
   step = steps[place]
-  var sentences = [
-    own_sentence(entries[step.entry], step),
-    waiting_sentence(entries, step),
-  ].filter_map(found => found)
+  var sentences = List<Text>()
+  if own_sentence(entries[step.entry], step) is some(own) { sentences.push(own) }
+  for number, share in shares_of_waiting(entries, step) {
+    sentences.push(waiting_sentence(entries, share, is_first: number == 0))
+  }
+
   if sentences.is_empty() { sentences.push("It gained and lost nothing itself.") }
 
   if steps.get(place + 1) is some(next) {
@@ -55,17 +57,19 @@ fn own_sentence(entry: Entry, step: Step) -> Text? {
   "{change(step.own)} by taking {was.days + step.own} instead of {was.days}."
 }
 
-fn waiting_sentence(entries: [Entry], step: Step) -> Text? {
-  why: Text = match try reason_for_waiting(entries, step) {
+// A step's shares all name the same task, so one for slack only does so if it comes first.
+fn waiting_sentence(entries: [Entry], share: Share, is_first: Bool) -> Text {
+  why: Text = match share.reason {
     :new_link => "by waiting for work that it originally didn't"
-    :slack(at) => "from slack, since it originally waited for {entries[at].name}"
+    :slack(at) if is_first => "from slack, since it originally waited for {entries[at].name}"
+    :slack(_) => "from slack"
     :overtaken(at) => "since {entries[at].name} ends earlier and no longer holds it up"
     :shortened(at) => "since {entries[at].name} ends earlier"
     :dropped(at) if entries[at].current is none => "since {entries[at].name} was removed"
     :dropped(at) => "since {entries[at].name} is no longer its predecessor"
   }
 
-  "{change(step.waiting)} {why}."
+  "{change(share.days_lost)} {why}."
 }
 
 fn change(lost: Int) -> Text {
@@ -78,8 +82,8 @@ pub fn summary(entries: [Entry], steps: [Step]) -> Text {
   for step in steps {
     name = entries[step.entry].name
     if step.own != 0 { shares.push((step.own, name)) }
-    if reason_for_waiting(entries, step) is some(reason) {
-      shares.push((step.waiting, "{label(reason)} at {name}"))
+    for share in shares_of_waiting(entries, step) {
+      shares.push((share.days_lost, "{label(share.reason)} at {name}"))
     }
   }
 

@@ -28,7 +28,7 @@ test "each kind of change has its words" {
   expect words_for("a 4; b 2; m 0 a b", "a 1; b 2; m 0 a b").1
     == "Gained 2 days since A ends earlier and no longer holds it up."
   expect words_for("a 4; k 0; m 0 a k", "a 1; k 0 a; m 0 a k").1
-    == "Gained 4 days since A ends earlier."
+    == "Gained 3 days since A ends earlier. Gained 1 day from slack."
 }
 
 test "a tie names the other branches" {
@@ -46,7 +46,7 @@ test "a predecessor that ends earlier doesn't get the days that slack gave" {
     == (
       "-1 path shortened, -98 slack used",
       "Gained 1 day since A ends earlier and no longer holds it up. Gained 98 days from slack.",
-      "Lost 98, gained 99: +98 B, -98 slack used at M, -1 path shortened at M",
+      "Lost 98, gained 99: -98 slack used at M, +98 B, -1 path shortened at M",
     )
 }
 
