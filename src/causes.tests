@@ -184,3 +184,10 @@ test "each reason is true of the two plans, and worth its days" (recipe: Recipe)
     }
   }
 }
+
+test "a milestone that was linked to late work doesn't stand in the way of that work" {
+  (original, current) = ("a 10; k 0; m 0 a k", "a 13; k 0 a; m 0 a k")
+  expect why(original, current) == "m 0, a 3"
+  expect why(original, current, 1) == "m 0 slack behind a -10, k 0 new link 10, a 3"
+  expect why(original, "a 10; n 3 a; k 0 n; m 0 n k") == "m 0, n 3, a 0"
+}
