@@ -191,3 +191,15 @@ test "a milestone that was linked to late work doesn't stand in the way of that 
   expect why(original, current, 1) == "m 0 slack behind a -10, k 0 new link 10, a 3"
   expect why(original, "a 10; n 3 a; k 0 n; m 0 n k") == "m 0, n 3, a 0"
 }
+
+test "a milestone that nothing waits for is never blamed for the finish" (recipe: Recipe) {
+  for offset in u64(0)..50 {
+    project = Recipe { ..recipe, seed: recipe.seed +% offset }.project()
+    both = project.compared()
+    for step in walk_back(both.entries, both.finish(), Map()) else [] {
+      id = both.entries[step.entry].id
+      is_awaited = project.current.any(item => item.after.has(id))
+      if find(project.current, id)?.days == 0 and not is_awaited { expect step.waiting <= 0 }
+    }
+  }
+}
