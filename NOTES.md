@@ -36,7 +36,9 @@
   predecessor was removed or has no dates. A shortened path gets the days by which both that
   predecessor ends earlier and the task starts earlier. The rest is slack used.
 - At a tie, a walk first follows the predecessor that originally ended last. The work that leads to
-  a tied milestone is reached through that milestone, and isn't a branch of its own.
+  a tied milestone is reached through that milestone, and isn't a branch of its own. But if the
+  milestone didn't set the original date and its link to that work is new, both are branches, and
+  the work comes first. So it does before a milestone that waits for that one.
 - The zoom of quarters folds inner phases, and that of years folds all. A phase that she folds or
   opens, or that opens to show a row she went to, stays that way until she presses `f`.
 - Circles that share a task are named together, as one ring and a list of the other tasks.

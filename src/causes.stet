@@ -60,16 +60,66 @@ spec fn adds_up(entries: [Entry], steps: [Step]) -> Bool {
 pub fn drivers(entries: [Entry], at: Size) -> List<Size> {
   claim every driver in result { determines(entries, driver, at) }
 
+  // One is only left out if it leads to another.
+  claim every earlier in entries[at].current?.after else [] {
+    if determines(entries, earlier, at) and not result.has(earlier) {
+      any other in entries[at].current?.after else [] {
+        determines(entries, other, at) and (entries[other].current?.after else []).has(earlier)
+      }
+    }
+  }
+
   version = entries[at].current else return []
   span = version.span else return []
   tied = version.after.filter(earlier => entries[earlier].current?.span?.end == span.start)
 
-  // A milestone ties with the work that leads to it, but the walk reaches that work through it.
-  behind = Set.of(tied.flat_map(earlier => entries[earlier].current?.after else []))
-  tied
-    .filter(earlier => not behind.has(earlier))
-    .sorted_by(earlier => -(entries[earlier].original?.span?.end else -1))
+  // A milestone ties with the work that leads to it, and the walk reaches that work through it,
+  // unless that's a detour. Those come last.
+  detours = detours_among(entries, tied, entries[at].original?.span?.start)
+  var behind = Set<Size>()
+  for earlier in tied {
+    invariant every hidden in behind {
+      any other in tied { (entries[other].current?.after else []).has(hidden) }
+    }
+
+    if not detours.has(earlier) { behind.extend(entries[earlier].current?.after else []) }
+  }
+
+  prove every earlier in tied {
+    version.after.has(earlier) and determines(entries, earlier, at)
+  }
+
+  prove every earlier in version.after { tied.has(earlier) or not determines(entries, earlier, at) }
+  var branches = tied.filter(earlier => not behind.has(earlier))
+  prove every earlier in tied { branches.has(earlier) or behind.has(earlier) }
+  branches.sort_by(
+    earlier => (detours.has(earlier), -(entries[earlier].original?.span?.end else -1))
+  )
+  prove every earlier in tied { branches.has(earlier) or behind.has(earlier) }
+  branches
 }
+
+// A detour is a milestone that didn't set a task's original start, `was_start`, and has since been
+// linked to work that the task waits for anyway. A walk through it would blame that link, which
+// moved nothing. So would a walk through a milestone that waits for a detour, which is one too.
+fn detours_among(entries: [Entry], tied: [Size], was_start: Size?) -> Set<Size> {
+  all_tied = Set.of(tied)
+  var detours = Set<Size>()
+  for at in tied {
+    was = entries[at].original else continue
+    span = was.span else continue
+    if was_start is some(start) and span.start >= start { continue }
+    if all_tied.has_any(links_of(entries[at]).difference(Set.of(was.after))) { detours.add(at) }
+  }
+
+  loop {
+    more = tied.filter(at => not detours.has(at) and detours.has_any(links_of(entries[at])))
+    if more.is_empty() { return detours }
+    detours.extend(more)
+  }
+}
+
+fn links_of(entry: Entry) -> Set<Size> { Set.of(entry.current?.after else []) }
 
 // Returns the steps from `target` back to the start of the project, or none if it has no date.
 // `turns` says how often the user has asked for the next branch at each task's tie.

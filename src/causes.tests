@@ -59,7 +59,7 @@ test "a shorter path gets no credit if the task starts no earlier" {
 
 test "a shorter path that still ties isn't said to be overtaken" {
   expect why("a 10; b 8; m 0 a b", "a 8; b 8; m 0 a b", 1) == "m 0 shortened a -2, b 0"
-  expect why("a 10; k 0; m 0 a k", "a 5; k 0 a; m 0 a k")
+  expect why("a 10; k 0; m 0 a k", "a 5; k 0 a; m 0 a k", 1)
     == "m 0 shortened a -5 slack behind a -5, k 0 new link 10, a -5"
 }
 
@@ -190,16 +190,26 @@ test "a milestone that was linked to late work doesn't stand in the way of that 
   expect why(original, current) == "m 0, a 3"
   expect why(original, current, 1) == "m 0 slack behind a -10, k 0 new link 10, a 3"
   expect why(original, "a 10; n 3 a; k 0 n; m 0 n k") == "m 0, n 3, a 0"
+  expect why("a 10; k 0; j 0 k; m 0 a k j", "a 10; n 3 a; k 0 n; j 0 k; m 0 n k j")
+    == "m 0, n 3, a 0"
+  expect why("a 7; k 8; j 0 k; m 0 a k j", "a 12; k 0 a; j 0 k; m 0 a k j")
+    == "m 0 slack behind k -1, a 5"
+  expect why("a 10; k 0; m 0 a k m", current) == "m 0, a 3"
 }
 
-test "a milestone that nothing waits for is never blamed for the finish" (recipe: Recipe) {
+// Whether this is a milestone that only other such milestones wait for. The plan can have no
+// circle.
+fn holds_up_no_work(items: [Item], id: Str) -> Bool {
+  find(items, id)?.days == 0
+    and items.all(item => not item.after.has(id) or holds_up_no_work(items, item.id))
+}
+
+test "a milestone that no work waits for is never blamed for the finish" (recipe: Recipe) {
   for offset in u64(0)..50 {
     project = Recipe { ..recipe, seed: recipe.seed +% offset }.project()
     both = project.compared()
     for step in walk_back(both.entries, both.finish(), Map()) else [] {
-      id = both.entries[step.entry].id
-      is_awaited = project.current.any(item => item.after.has(id))
-      if find(project.current, id)?.days == 0 and not is_awaited { expect step.waiting <= 0 }
+      if holds_up_no_work(project.current, both.entries[step.entry].id) { expect step.waiting <= 0 }
     }
   }
 }

@@ -1,9 +1,12 @@
 import ./helpers { compare, position_of }
 
-// The brief and the full words for the first step back from m, and the summary of the walk.
-fn words_for(original: Str, current: Str) -> (Text, Text, Text) {
+// The brief and the full words for the first step back from m, and the summary of the walk. She has
+// asked `turns` times for the next branch there.
+fn words_for(original: Str, current: Str, turns: Int = 0) -> (Text, Text, Text) {
   both = compare(original, current)
-  steps = causes.walk_back(both.entries, position_of(both, "m"), Map()) else panic("m has a date")
+  target = position_of(both, "m")
+  steps = causes.walk_back(both.entries, target, Map.of_pairs([(target, turns)]))
+    else panic("m has a date")
   (brief(both.entries, steps[0]), in_full(both.entries, steps, 0), summary(both.entries, steps))
 }
 
@@ -27,8 +30,8 @@ test "each kind of change has its words" {
     == "Gained 2 days since A is no longer its predecessor."
   expect words_for("a 4; b 2; m 0 a b", "a 1; b 2; m 0 a b").1
     == "Gained 2 days since A ends earlier and no longer holds it up."
-  expect words_for("a 4; k 0; m 0 a k", "a 1; k 0 a; m 0 a k").1
-    == "Gained 3 days since A ends earlier. Gained 1 day from slack."
+  expect words_for("a 4; k 0; m 0 a k", "a 1; k 0 a; m 0 a k", 1).1
+    == "Gained 3 days since A ends earlier. Gained 1 day from slack. Press t for what ties with K: A."
 }
 
 test "a tie names the other branches" {
