@@ -61,3 +61,13 @@ test "a dropped link only gets the days that it would cost to put it back" {
   expect words_for(original, "a 8; b 5; m 0 b").0
     == "-3 link dropped, -2 path shortened, -1 slack used"
 }
+
+test "a removed task only gets the days that it would cost to put it back" {
+  original = "a 100; x 1 a; b 1; m 0 x b"
+  expect words_for(original, "a 100; b 105; m 0 a b").0 == "-100 slack used"
+  expect words_for(original, "a 10; b 1; m 0 a b").1 == "Gained 1 day since X was removed."
+  expect words_for("a 100; x 1 a; b 50; m 0 x b", "a 10; b 50; m 0 a b").1
+    == "Gained 51 days since the work that led to X ends earlier."
+  expect words_for("x 4; y 6 x; b 2; m 0 y b", "b 7; m 0 b").1
+    == "Gained 3 days since Y was removed. Gained 5 days from slack."
+}
