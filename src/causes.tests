@@ -144,6 +144,10 @@ fn waits_for(items: [Item], id: Str, other: Str) -> Bool {
 // Whether one of the first step's shares is true of the project's task lists.
 fn is_true(project: Project, both: Comparison, steps: [Step], share: Share) -> Bool {
   (was, now) = (project.live(project.original), project.live(project.current))
+
+  // No current task waits for a removed one, so putting those back can only move the finish.
+  removed = project.original.filter(item => find(project.current, item.id) is none)
+  restored = project.live(project.current + removed)
   id = both.entries[steps[0].entry].id
   held_by = predecessors(project.original, id).filter(other => was[other].end == was[id].start)
   kept = held_by.filter(other => predecessors(project.current, id).has(other))
@@ -160,14 +164,15 @@ fn is_true(project: Project, both: Comparison, steps: [Step], share: Share) -> B
     :overtaken(at) | :shortened(at) => {
       other = both.entries[at].id
       (if kept.is_empty() { held_by } else { kept }).has(other)
-        and gained <= min(earlier_by, was[other].end - now[other].end)
-        and (share.reason is :overtaken(_)) == (kept.has(other) and now[other].end < now[id].start)
+        and gained <= min(earlier_by, was[other].end - restored[other].end)
+        and (share.reason is :overtaken(_))
+          == (kept.has(other) and restored[other].end < now[id].start)
     }
     :dropped(at) => {
       other = both.entries[at].id
       held_by.has(other)
         and kept.is_empty()
-        and (not now.has(other) or gained <= now[other].end - now[id].start)
+        and (not restored.has(other) or gained <= restored[other].end - now[id].start)
     }
   }
 }
