@@ -33,8 +33,9 @@
   and the change in its waiting: slack used, a new link, a dropped link or a shortened path.
 - Less waiting is shared out in this order. If nothing that originally held the task up is still its
   predecessor, the dropped link gets the days that it would cost to put back, or all of them if that
-  predecessor was removed or has no dates. A shortened path gets the days by which both that
-  predecessor ends earlier and the task starts earlier. The rest is slack used.
+  predecessor has no dates. A shortened path gets the days by which both that predecessor ends
+  earlier and the task starts earlier. The rest is slack used. A removed predecessor counts as ending
+  when it would if all the removed tasks were put back.
 - At a tie, a walk first follows the predecessor that originally ended last. The work that leads to
   a tied milestone is reached through that milestone, and isn't a branch of its own. But if the
   milestone didn't set the original date and its link to that work is new, both are branches, and

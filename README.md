@@ -73,8 +73,8 @@ steps of a walk, before those are drawn or put into words.
   predecessor that originally held the task up, and a link is only called dropped if it was.
 - No reason gets more days than it can have given. A shortened path gets no more than its
   predecessor ends earlier, a dropped link no more than it would cost to put back, and slack no more
-  than the work that used it is late. There's no such limit if the predecessor was removed, or now
-  has no dates.
+  than the work that used it is late. For a removed predecessor, the first two limits are only
+  tested. One that a circle now holds up has no end to measure by, and its link gets all the days.
 - More waiting is always called a new link. That there really is a new link is only tested.
 
 ## What's checked as it runs

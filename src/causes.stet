@@ -1,5 +1,7 @@
 // Walks back from a task through the tasks that determine its date, and shares its slip among them.
 import ./comparison { Entry }
+import ./schedule { Schedule }
+import ./task_list { Task }
 
 // One task on the walk. Days that were lost are positive, and days that were gained are negative.
 // `own` is the change in its duration, or all of that if it's new. `waiting` is the change in how
@@ -234,8 +236,8 @@ spec fn is_worth(entries: [Entry], step: Step, reason: Reason, gained: Int) -> B
     :slack(_) => gained <= now.start - (was.start + step.waiting)
     // The named task ends at least that much earlier, and this one starts that much earlier too.
     :overtaken(at) | :shortened(at) => gained <= was.start - now.start
-      and entries.get(at)?.current?.span is some(named)
-      and gained <= was.start - named.end
+      and (entries.get(at)?.current is none
+        or (entries.get(at)?.current?.span is some(named) and gained <= was.start - named.end))
     // With the link back, the task would start at least that much later.
     :dropped(at) => if entries.get(at)?.current?.span is some(named) {
       gained <= named.end - now.start
@@ -270,11 +272,12 @@ pub fn shares_of_waiting(entries: [Entry], step: Step) -> List<Share> {
   still_after = Set.of(now.after)
   kept = awaited.first_where(at => still_after.has(at))
   named = kept
-    else awaited.max_by(at => entries[at].current?.span?.end else -1)
+    else awaited.max_by(at => end_if_kept(entries, at) else -1)
     else panic("only a predecessor can hold a task up")
 
-  end = entries[named].current?.span?.end
-  if kept is not none and not (end is some(known) and known <= span.start) {
+  end = end_if_kept(entries, named)
+  if kept is not none
+      and not (entries[named].current?.span?.end is some(known) and known <= span.start) {
     panic("a task starts after its predecessors")
   }
 
@@ -302,4 +305,38 @@ pub fn shares_of_waiting(entries: [Entry], step: Step) -> List<Share> {
   }
 
   shares
+}
+
+// When a task ends in the current plan, or would if it and the other removed tasks were put back.
+// This is none if a circle holds it up.
+fn end_if_kept(entries: [Entry], at: Size) -> Size? {
+  claim if entries[at].current is some(now) { result == now.span?.end }
+
+  if entries[at].current is some(now) { return now.span?.end }
+  Schedule.of(try plan_leading_to(entries, at)).timings[0]?.end
+}
+
+// A plan of a removed task, which comes first, and what it waited for. In it, a task that's still
+// in the current plan stands for all the work up to its end.
+fn plan_leading_to(entries: [Entry], removed: Size) -> List<Task>? {
+  var found: List<Size> = [removed], positions = Map<Size, Size>(), tasks = List<Task>()
+  while found.get(tasks.size) is some(at) {
+    entry = entries[at]
+    var task = Task { id: entry.id, name: "", phases: [], days: 0, after: [] }
+    if entry.current is some(now) {
+      task.days = try now.span?.end
+    } else {
+      was = entry.original else panic("an entry is in one of the plans")
+      task.days = was.days
+      for earlier in was.after {
+        position = positions.get_or_insert(earlier, found.size)
+        if position == found.size { found.push(earlier) }
+        task.after.push(position)
+      }
+    }
+
+    tasks.push(task)
+  }
+
+  tasks
 }

@@ -64,6 +64,8 @@ fn waiting_sentence(entries: [Entry], share: Share, is_first: Bool) -> Text {
     :slack(at) if is_first => "from slack, since it originally waited for {entries[at].name}"
     :slack(_) => "from slack"
     :overtaken(at) => "since {entries[at].name} ends earlier and no longer holds it up"
+    :shortened(at) if entries[at].current is none =>
+      "since the work that led to {entries[at].name} ends earlier"
     :shortened(at) => "since {entries[at].name} ends earlier"
     :dropped(at) if entries[at].current is none => "since {entries[at].name} was removed"
     :dropped(at) => "since {entries[at].name} is no longer its predecessor"
