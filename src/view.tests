@@ -187,3 +187,7 @@ test "only a critical task's bar is red" {
 
   expect red == ["Project", "DRAW", "AGREED", "WALLS"]
 }
+
+test "Escape returns to the phase that a walk began on" {
+  expect screen(original, current, "jw\x1b") == screen(original, current, "j")
+}
