@@ -1,4 +1,5 @@
 import ./helpers { compare }
+import ./projects { Recipe }
 
 // This takes a month, so in 40 columns it starts at the zoom of weeks.
 const house =
@@ -124,4 +125,27 @@ test "the row after the selection stays in sight" {
   app.move_by(3)
   app.lay_out(40, 4)
   expect app.selected_name() == "AGREED" and app.names(app.on_screen()) == "Plan DRAW AGREED Build"
+}
+
+test "a walk that she backs out of leaves her selection and folds as they were" (
+  recipe: Recipe,
+  row: u8,
+  steps_back: u8,
+) {
+  var app = App.new(recipe.project().compared())
+  app.lay_out(200, 3)
+  app.move_by(row % app.rows.size)
+  app.zoom_out_by(each(0, 3, 4))
+  var walked = copy app
+  walked.start_walk() catch _ { return }
+  walked.take_other_branch()
+  walked.move_by(steps_back % 4)
+  walked.end_walk(stays_on_task: false)
+
+  // Zooming in shows a choice that the zoom had folded away.
+  for _ in 0..3 {
+    expect (walked.selected(), walked.listed()) == (app.selected(), app.listed())
+    app.zoom_out_by(-1)
+    walked.zoom_out_by(-1)
+  }
 }
