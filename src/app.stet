@@ -6,8 +6,8 @@ import ./outline { Dates, Folds, Row }
 import ./timeline { Timeline }
 
 // A walk back through what determines a date. `rows` has the row for each of `steps`, and `turns`
-// has her choices at ties.
-pub data Walk { steps: List<Step>, rows: List<Size>, turns: Map<Size, Int> }
+// has her choices at ties. `origin` is the row that she had chosen, which may be a phase.
+pub data Walk { steps: List<Step>, rows: List<Size>, turns: Map<Size, Int>, origin: Size }
 
 // The selected row has no date in the current plan.
 pub data NothingToExplain {}
@@ -151,12 +151,13 @@ pub fn App.start_walk(edit self) {
   last = @rows[at..@rows[at].next].last_where(
     row => not row.is_phase() and row.current.dates()?.end == dates.end
   )
-  walk = @walk_from(last?.entry else panic("a phase ends when one of its tasks does"), Map())
+  target = last?.entry else panic("a phase ends when one of its tasks does")
+  walk = @walk_from(target, Map(), @chosen)
   @walk = walk
   @select(walk.rows[0])
 }
 
-fn App.walk_from(self, target: Size, take turns: Map<Size, Int>) -> Walk {
+fn App.walk_from(self, target: Size, take turns: Map<Size, Int>, origin: Size) -> Walk {
   steps = causes.walk_back(@both.entries, target, turns) else panic("the target has a date")
   var row_of = Map<Size, Size>()
   for at, row in @rows {
@@ -164,7 +165,7 @@ fn App.walk_from(self, target: Size, take turns: Map<Size, Int>) -> Walk {
   }
 
   rows = steps.map(step => row_of.get(step.entry) else panic("every entry has a row"))
-  Walk { steps, rows, turns }
+  Walk { steps, rows, turns, origin }
 }
 
 // The step that a row stands for, if there's a walk and the row is on it.
@@ -185,12 +186,12 @@ pub fn App.take_other_branch(edit self) {
   walk = @walk else return
   var turns = copy walk.turns
   turns.increment(walk.steps[@place_in(walk.rows)].entry)
-  @walk = @walk_from(walk.steps[0].entry, turns)
+  @walk = @walk_from(walk.steps[0].entry, turns, walk.origin)
 }
 
 // Returns to the chart, either at the selected task or at the one that the walk started from.
 pub fn App.end_walk(edit self, stays_on_task: Bool) {
   walk = @walk.take() else return
-  if stays_on_task { @folds.uncover(@rows, @chosen) } else { @chosen = walk.rows[0] }
+  if stays_on_task { @folds.uncover(@rows, @chosen) } else { @chosen = walk.origin }
   @follow_selection()
 }
