@@ -42,3 +42,9 @@ test "a mistake is reported with its line" {
 }
 
 test "any text is read or refused" (text: Text) { _ = mistake_in(heading + text) }
+
+test "a line break in a cell reads as a space" {
+  text = "phase,{heading}\"Site\nworks\",a,\"Dig the \r\n\nfootings\",3,"
+  expect parse(text).map(task => (copy task.phases[0], copy task.name))
+    == [("Site works", "Dig the footings")]
+}
