@@ -45,4 +45,5 @@
 - Circles that share a task are named together, as one ring and a list of the other tasks.
 - An id is one word, and its case matters. Predecessors are separated by spaces, commas or
   semicolons, and one that isn't in its list is a mistake. An empty name shows as the id.
+- In a cell, a line break or any run of white space reads as one space.
 - A list with no tasks is refused, and so is a plan that would run past the year 9999.

@@ -102,7 +102,9 @@ fn read_row(reader: csv.Reader) -> Row {
 }
 
 // Only the phase column can be missing, and then every task is outside any phase.
-fn cell(reader: csv.Reader, column: Str) -> Str { unicode.trim(reader.get(column) else "") }
+fn cell(reader: csv.Reader, column: Str) -> Text {
+  unicode.words(reader.get(column) else "").join(" ")
+}
 
 fn parse_days(text: Str) -> Days? { Days.of(try text.to_int()) }
 
