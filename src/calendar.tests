@@ -43,3 +43,10 @@ test "a mistake is reported with its line" {
 }
 
 test "any text is read or refused" (text: Text) { _ = mistake_in(text) }
+
+test "a comment ends with its line, however lines end" {
+  lines = ["start 2027-01-04  # Kickoff", "", "holiday 2027-01-05  # Audit", "holiday 2027-01-06"]
+  ending = each("\n", "\r\n", "\r")
+  expect first_days(lines.join(ending), 2) == "2027-01-04 2027-01-07"
+  expect mistake_in("{lines.join(ending)}{ending}oops").starts_with("5: ")
+}
