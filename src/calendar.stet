@@ -78,7 +78,7 @@ pub fn Calendar.working_days(self, count: Size) -> List<Day>? {
 // Reads lines such as "start 2027-03-01" and "holiday 2027-12-24 to 2027-12-31  # Shutdown".
 pub fn parse(text: Str) -> Calendar {
   var start: Day? = none, holidays = Set<Int>()
-  for index, content in text.trim_prefix("\u{feff}").lines() {
+  for index, content in text.replace("\r\n", "\n").replace("\r", "\n").lines() {
     line = index + 1
     (before_comment, _) = content.cut('#')
     match before_comment.words().list() {
