@@ -191,3 +191,11 @@ test "only a critical task's bar is red" {
 test "Escape returns to the phase that a walk began on" {
   expect screen(original, current, "jw\x1b") == screen(original, current, "j")
 }
+
+test "long names don't push a step's days or a milestone's slip off the screen" {
+  (steel, done) = ("structural_steel_fabrication_and_delivery", "practical_completion_east_wing")
+  was = "{steel} 10; b 4; {done} 1 {steel} b"
+  text = screen(was, "{steel} 8; b 5; {done} 3 b", "jjjw", (80, 24)).words().list().join(" ")
+  expect text.contains("Gained 1 day from slack.")
+  expect text.contains("3 working days early (was Tue 19 Jan 2027)")
+}
