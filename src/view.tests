@@ -199,3 +199,29 @@ test "long names don't push a step's days or a milestone's slip off the screen" 
   expect text.contains("Gained 1 day from slack.")
   expect text.contains("3 working days early (was Tue 19 Jan 2027)")
 }
+
+fn without_spaces(text: Str) -> Text { text.words().list().join("") }
+
+test "with names of up to 80 characters, a walk's headline and reasons are shown whole" (
+  was: List<Sketch>,
+  now: List<Sketch>,
+) {
+  padding = " of the wing".repeat(each(0, 3, 6))
+  plans = [was, now].map(sketches => sound_plan(sketches.first_items(8))
+    .map(task => Task { ..task, name: task.name + padding }))
+  var state = Screen { app: App.new(compare_tasks(plans[0], plans[1])) }
+  var session = ui.Session.new((80, 24))
+  state.app.move_by(plans[1].size)
+  state.app.start_walk()
+  walk = copy state.app.walk else panic("she has just started one")
+  for place, _ in walk.steps {
+    shown = without_spaces(render(edit session, edit state).text())
+    expect shown.starts_with(without_spaces(details.headline(state.app.rows[walk.rows[0]])))
+
+    // A tie can have any number of branches, so their names may be cut short.
+    (reasons, tie) =
+      explanations.in_full(state.app.both.entries, walk.steps, place).cut_text("Press t")
+    expect shown.contains(without_spaces(reasons + if tie is none { "" } else { "Press t" }))
+    session.send_keys("w")
+  }
+}
