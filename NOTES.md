@@ -40,6 +40,8 @@
   a tied milestone is reached through that milestone, and isn't a branch of its own. But if the
   milestone didn't set the original date and its link to that work is new, both are branches, and
   the work comes first. So it does before a milestone that waits for that one.
+- On a walk, the headline gets up to three lines, the summary of the causes two, and a step's reasons
+  six. The chart gives up the room, and what still doesn't fit ends in an ellipsis.
 - The zoom of quarters folds inner phases, and that of years folds all. A phase that she folds or
   opens, or that opens to show a row she went to, stays that way until she presses `f`.
 - Circles that share a task are named together, as one ring and a list of the other tasks.

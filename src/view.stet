@@ -1,5 +1,6 @@
 // How the screen is laid out, and what each key does.
 import extra/term_ui as ui
+import extra/tui { Run, Style }
 import ./app { App }
 import ./chart
 import ./details
@@ -50,9 +51,13 @@ fn chart_screen(edit screen: Screen) {
 
 fn heading(app: App) {
   if app.walk is some(walk) {
-    ui.label(details.headline(app.rows[walk.rows[0]]), style: chart.strong)
-    summary = explanations.summary(app.both.entries, walk.steps)
-    ui.column(height: :at_most(2), () => ui.text(summary))
+    paragraph(details.headline(app.rows[walk.rows[0]]), chart.strong, min_lines: 1, max_lines: 3)
+    paragraph(
+      explanations.summary(app.both.entries, walk.steps),
+      Style {},
+      min_lines: 1,
+      max_lines: 2,
+    )
   } else {
     ui.label(details.headline(app.rows[0]), style: chart.strong)
     if details.circle_warning(app.both) is some(text) { ui.label(text, style: chart.warning) }
@@ -65,9 +70,16 @@ fn selection(app: App) {
     (number, _) = app.position()
     explanation = explanations.in_full(app.both.entries, walk.steps, number - 1)
 
-    // The height is fixed so that the chart doesn't jump from one step to the next.
-    ui.column(height: :fixed(2), () => ui.text(explanation, style: chart.strong))
+    // Most steps fit in two lines, so the chart seldom jumps from one step to the next.
+    paragraph(explanation, chart.strong, min_lines: 2, max_lines: 6)
   }
+}
+
+fn paragraph(text: Str, style: Style, min_lines: Size, max_lines: Size) {
+  ui.with_size(height: :fit, (columns, _) => {
+    lines = tui.wrap([Run { text }], columns).size.clamp(min_lines, max_lines)
+    ui.column(height: :fixed(lines), () => ui.text(text, style: style))
+  })
 }
 
 fn chart_area(edit app: App) {
