@@ -149,3 +149,14 @@ test "a walk that she backs out of leaves her selection and folds as they were" 
     walked.zoom_out_by(-1)
   }
 }
+
+test "a walk from a phase takes the task that ends last, wherever it's listed" {
+  phase = "P>a 2; P>b 9; P>c 3"
+  expect walking(phase, phase, 1).selected_name() == "B"
+}
+
+test "skipping stops at a task whose gain and loss cancel out" {
+  var app = walking("a 3; b 1 a", "a 3; b 4", 0)
+  app.skip_to_change()
+  expect app.selected_name() == "B"
+}

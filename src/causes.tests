@@ -48,6 +48,12 @@ test "a dropped link or a removed task gains days" {
   expect why("a 1; x 5 a; m 0 x", "a 1; m 0 a") == "m 0 dropped x -5, a 0"
 }
 
+test "of several dropped links, the one that would cost most to put back is named" {
+  original = "a 10; b 10; c 2; m 0 a b c"
+  expect why(original, "a 4; b 10; c 2; m 0 c") == "m 0 dropped b -8, c 0"
+  expect why(original, "b 4; c 2; m 0 c") == "m 0 dropped a -8, c 0"
+}
+
 test "a path that got shorter hands over to the next longest" {
   expect why("a 10; b 8; m 0 a b", "a 5; b 8; m 0 a b") == "m 0 overtook a -2, b 0"
 }

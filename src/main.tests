@@ -24,7 +24,7 @@ test "q quits, and the terminal is put back" {
   run_as_written()
   Stdin.after(1s, "q")
   expect main() == 0 and Terminal.mode is :normal
-  expect Stdout.out.contains("Dig")
+  expect Stdout.out.contains("Dig") and Stdout.out.contains("+2")
 }
 
 test "no file is changed" {

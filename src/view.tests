@@ -225,3 +225,9 @@ test "with names of up to 80 characters, a walk's headline and reasons are shown
     session.send_keys("w")
   }
 }
+
+test "the figure beside a step counts its waiting as well as its own days" {
+  text = screen("a 10; b 4; roof 1 a b", "a 10; b 13; roof 3 a b", "w")
+  expect row_in(text, "ROOF").map(line => line.cut_text("│").0.words().list().join(" "))
+    == ["ROOF -4", "+2 longer, -6 slack used"]
+}
