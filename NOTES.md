@@ -8,6 +8,14 @@
   them have ended. There are no lags, overlaps or fixed dates.
 - **Who collapses the phases?** "Collapsing phases as she zooms out" could mean her or the program,
   so both do, and her choice wins.
+- **How many days is a new link worth?** It's measured by when the work that it waits for originally
+  ended. If B now waits for A, and A is cut from 10 days to 2, a walk shows +10 for the link and -8
+  for A. The alternative is +2 for the link, which is what dropping it would save.
+- **Where was a phase, if tasks have moved between phases?** Its shadow and slip are those of the
+  tasks that are under it now, so a move doesn't count as a slip. But "Was" may then differ from the
+  phase's dates in the original plan. The alternative is to show those.
+- **Should the chart zoom out beyond years?** A column is at most 30 days, so 80 columns hold about
+  three and a half years. On a longer project, `f` shows only part, and she has to pan.
 
 ## Rules that must always hold
 1. No work is put on a weekend or a listed holiday, and no working day is skipped.
@@ -39,7 +47,7 @@
 - At a tie, a walk first follows the predecessor that originally ended last. The work that leads to
   a tied milestone is reached through that milestone, and isn't a branch of its own. But if the
   milestone didn't set the original date and its link to that work is new, both are branches, and
-  the work comes first. So it does before a milestone that waits for that one.
+  the milestone comes last, as does any milestone that waits for it.
 - On a walk, the headline gets up to three lines, the summary of the causes two, and a step's reasons
   six. The chart gives up the room, and what still doesn't fit ends in an ellipsis.
 - The zoom of quarters folds inner phases, and that of years folds all. A phase that she folds or

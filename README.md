@@ -65,17 +65,19 @@ steps of a walk, before those are drawn or put into words.
 
 **A walk**
 - Each task on a walk is a predecessor that ends just as the task before it on the walk starts.
+  Any such predecessor is a branch that the walk can take, unless it leads to another one.
 - A step's own days are exactly the change in its task's duration, or all of it for a new task.
 - From any step whose task has dates in both plans, the days gained and lost on the rest of the walk
   add up to exactly how far that task moved. Any other step has no change in its waiting. That
   leaves only one way to share out the days.
 - A change in waiting is shared out in full among its reasons. A reason for less waiting names a
   predecessor that originally held the task up, and a link is only called dropped if it was.
-- No reason gets more days than it can have given. A shortened path gets no more than its
-  predecessor ends earlier, a dropped link no more than it would cost to put back, and slack no more
-  than the work that used it is late. For a removed predecessor, the first two limits are only
-  tested. One that a circle now holds up has no end to measure by, and its link gets all the days.
-- More waiting is always called a new link. That there really is a new link is only tested.
+- No reason for less waiting gets more days than it can have given. A shortened path gets no more
+  than its predecessor ends earlier, a dropped link no more than it would cost to put back, and slack
+  no more than the work that used it is late. For a removed predecessor, the first two limits are
+  only tested. There's no limit on a link to one that a circle now holds up.
+- More waiting is always called a new link. That there really is a new link is only tested, and it
+  can get more days than dropping it now would save (see NOTES.md).
 
 ## What's checked as it runs
 - Every task that no circle holds up has dates, and a walk goes all the way back to the start. The
@@ -92,7 +94,8 @@ date at a time. Most of what's proved is compared with that model too, and so ar
   the bars, the shadows, the milestones, the days off and which bars are red. That test uses
   terminals of 70 to 99 columns, and up to nine tasks.
 
-Naming the circles has a generated test of its own, and so does keeping the selected row on a screen
-of any size. Mistakes in the files, which branch of a tie comes first, the wording of a walk and
-what each key does have examples. test/run.stet also runs the built program on the example and on
-50,000 tasks.
+These have generated tests of their own: naming the circles, keeping the selected row on a screen of
+any size, showing a step's reasons whole at 80 columns, returning from a walk, and not blaming the
+finish on a milestone that no work waits for. Mistakes in the files, the order of a tie's other
+branches, the wording of a walk and what each key does have examples. test/run.stet also runs the
+built program on the example and on 50,000 tasks.
