@@ -1,22 +1,5 @@
 # Notes
 
-## Open questions
-- **Is one calendar enough?** The spec speaks of "a working calendar", so both plans share its start
-  date and its holidays. A late start has to be entered as a task that the others wait for, and a
-  holiday that is added later moves the original plan too.
-- **Are there other kinds of link?** The spec names only predecessors, so a task starts when all of
-  them have ended. There are no lags, overlaps or fixed dates.
-- **Who collapses the phases?** "Collapsing phases as she zooms out" could mean her or the program,
-  so both do, and her choice wins.
-- **How many days is a new link worth?** It's measured by when the work that it waits for originally
-  ended. If B now waits for A, and A is cut from 10 days to 2, a walk shows +10 for the link and -8
-  for A. The alternative is +2 for the link, which is what dropping it would save.
-- **Where was a phase, if tasks have moved between phases?** Its shadow and slip are those of the
-  tasks that are under it now, so a move doesn't count as a slip. But "Was" may then differ from the
-  phase's dates in the original plan. The alternative is to show those.
-- **Should the chart zoom out beyond years?** A column is at most 30 days, so 80 columns hold about
-  three and a half years. On a longer project, `f` shows only part, and she has to pan.
-
 ## Rules that must always hold
 1. No work is put on a weekend or a listed holiday, and no working day is skipped.
 2. A task starts as soon as all of its predecessors have ended, and never before.
@@ -29,6 +12,9 @@
 6. The viewer never changes a file.
 
 ## Other rules
+- Both plans share one calendar. A late start has to be entered as a task that the others wait for,
+  and a holiday that is added later moves the original plan too.
+- There's one kind of link, with no lags, overlaps or fixed dates.
 - A milestone falls on the last day of the work that leads to it. With no work before it, it's "at
   the start of" the first working day, which is one day earlier than the end of that same day.
 - The project's finish is the first row, and can be walked back from like any milestone. A walk can
@@ -39,6 +25,8 @@
   of those has none. A removed task is listed after the others of its original phase.
 - A step of a walk shows the change in the task's own duration, which is all of it for a new task,
   and the change in its waiting: slack used, a new link, a dropped link or a shortened path.
+- A new link is measured by when the linked work originally ended, so that a shortened task keeps
+  its credit. If B now waits for A, and A is cut from 10 days to 2, the link gets +10 and A gets -8.
 - Less waiting is shared out in this order. If nothing that originally held the task up is still its
   predecessor, the dropped link gets the days that it would cost to put back, or all of them if that
   predecessor has no dates. A shortened path gets the days by which both that predecessor ends
@@ -50,8 +38,9 @@
   the milestone comes last, as does any milestone that waits for it.
 - On a walk, the headline gets up to three lines, the summary of the causes two, and a step's reasons
   six. The chart gives up the room, and what still doesn't fit ends in an ellipsis.
-- The zoom of quarters folds inner phases, and that of years folds all. A phase that she folds or
-  opens, or that opens to show a row she went to, stays that way until she presses `f`.
+- Both the zoom and her hand fold phases, and her hand wins. The zoom of quarters folds inner phases,
+  and that of years folds all. A phase that she folds or opens, or that opens to show a row she went
+  to, stays that way until she presses `f`.
 - Circles that share a task are named together, as one ring and a list of the other tasks.
 - An id is one word, and its case matters. Predecessors are separated by spaces, commas or
   semicolons, and one that isn't in its list is a mistake. An empty name shows as the id.

@@ -21,6 +21,9 @@ to each task that gained or lost days.
 | `o` | List the circular predecessors |
 | `?` `q` | Help, quit |
 
+A phase's shadow, its "Was" and its slip are those of the tasks that are under it now. So if a task
+has moved between phases, they may differ from that phase's dates in the original plan.
+
 ## The files
 A task list is CSV in UTF-8. The two lists' tasks are matched by `id`. `days` is in whole working
 days, and a milestone has 0. A task starts when all of its `predecessors` have ended. `phase` is
