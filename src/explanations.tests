@@ -71,3 +71,12 @@ test "a removed task only gets the days that it would cost to put it back" {
   expect words_for("x 4; y 6 x; b 2; m 0 y b", "b 7; m 0 b").1
     == "Gained 3 days since Y was removed. Gained 5 days from slack."
 }
+
+test "a new predecessor is named even if the step only used slack" {
+  expect words_for("a 10; b 4; m 0 a", "a 10; b 13; m 0 a b")
+    == (
+      "-6 slack used",
+      "Gained 6 days from slack, since it originally waited for A. B is a new predecessor.",
+      "Lost 9, gained 6: +9 B, -6 slack used at M (now after B)",
+    )
+}

@@ -231,3 +231,15 @@ test "the figure beside a step counts its waiting as well as its own days" {
   expect row_in(text, "ROOF").map(line => line.cut_text("│").0.words().list().join(" "))
     == ["ROOF -4", "+2 longer, -6 slack used"]
 }
+
+test "a new link is named by both of its ends, at its own step" {
+  (was, now) = ("a 10; b 14", "a 2; b 14 a")
+  at_finish = screen(was, now, "w", (80, 24))
+  expect at_finish.contains("\nLost 10, gained 8: +10 new link from A to B, -8 A\n")
+  expect not at_finish.contains("new predecessor")
+  expect screen(was, now, "ww", (80, 24))
+    .words()
+    .list()
+    .join(" ")
+    .contains("A is a new predecessor.")
+}
