@@ -1,4 +1,5 @@
 import ./helpers { compare, position_of }
+import ./projects { Recipe, find }
 
 // The brief and the full words for the first step back from m, and the summary of the walk. She has
 // asked `turns` times for the next branch there.
@@ -79,4 +80,35 @@ test "a new predecessor is named even if the step only used slack" {
       "Gained 6 days from slack, since it originally waited for A. B is a new predecessor.",
       "Lost 9, gained 6: +9 B, -6 slack used at M (now after B)",
     )
+}
+
+test "on any branch, just the links that the original list lacks are called new" (recipe: Recipe) {
+  project = recipe.project()
+  entries = project.compared().entries
+  turn = each(0, 1)
+  turns = Map.of(List.filled_by(entries.size, at => Size(at)), at => (at, turn))
+  for target in 0..entries.size {
+    steps = causes.walk_back(entries, target, turns) else continue
+    listed = summary(entries, steps) + ","
+    for place, step in steps {
+      (id, name) = (entries[step.entry].id, entries[step.entry].name)
+      reasons = in_full(entries, steps, place)
+
+      // The finish is in neither list.
+      if steps.get(place + 1) is some(next)
+          and find(project.original, id) is some(was)
+          and not was.after.has(entries[next.entry].id) {
+        other = entries[next.entry].name
+        expect reasons.contains(". {other} is a new predecessor.")
+        expect reasons.count("new predecessor") == 1
+        expect listed.contains("new link from {other} to {name},") == (step.waiting > 0)
+        expect listed.contains("slack used at {name} (now after {other}),")
+          == reasons.contains("from slack")
+        expect listed.count("{name} (now after") == reasons.count("from slack")
+      } else {
+        expect not reasons.contains("new predecessor") and step.waiting <= 0
+        expect not listed.contains("{name} (now after")
+      }
+    }
+  }
 }
