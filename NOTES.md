@@ -10,6 +10,8 @@
 5. A walk back from a milestone visits only tasks that determine its date, and the days that they
    gained and lost add up to exactly how far it moved.
 6. The viewer never changes a file.
+7. A step says "B is a new predecessor." exactly where its task is in both plans and didn't
+   originally list the next step's task, B, whatever its days. The finish never says so.
 
 ## Other rules
 - Both plans share one calendar. A late start has to be entered as a task that the others wait for,
@@ -27,6 +29,9 @@
   and the change in its waiting: slack used, a new link, a dropped link or a shortened path.
 - A new link is measured by when the linked work originally ended, so that a shortened task keeps
   its credit. If B now waits for A, and A is cut from 10 days to 2, the link gets +10 and A gets -8.
+- The summary names both ends of a new link, as in "+10 new link from A to B", and marks slack used
+  at a step with a new predecessor, as in "-6 slack used at M (now after B)". A new predecessor alone
+  isn't a change that `n` stops at.
 - Less waiting is shared out in this order. If nothing that originally held the task up is still its
   predecessor, the dropped link gets the days that it would cost to put back, or all of them if that
   predecessor has no dates. A shortened path gets the days by which both that predecessor ends

@@ -160,3 +160,9 @@ test "skipping stops at a task whose gain and loss cancel out" {
   app.skip_to_change()
   expect app.selected_name() == "B"
 }
+
+test "skipping passes a new predecessor that gained and lost nothing" {
+  var app = walking("a 3; m 0 a", "a 3; n 4 a; m 0 n", 0)
+  app.skip_to_change()
+  expect app.selected_name() == "N"
+}

@@ -202,6 +202,14 @@ fn share_out(entries: [Entry], chain: [Size]) -> List<Step> {
   steps.reversed()
 }
 
+// Returns the next step's task, if the one at `place` is in both plans and didn't originally list
+// it as a predecessor. The finish, which is the last entry, waits for every task without any link.
+pub fn new_predecessor(entries: [Entry], steps: [Step], place: Size) -> Size? {
+  (at, next) = (steps[place].entry, try steps.get(place + 1)?.entry)
+  was = try entries[at].original
+  if at == entries.size - 1 or was.after.has(next) { none } else { next }
+}
+
 // In the original plan, `earlier` was a predecessor of `later` and ended just as that started.
 spec fn held_up(entries: [Entry], earlier: Int, later: Int) -> Bool {
   entries.get(later)?.original is some(version)

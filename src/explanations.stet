@@ -1,5 +1,5 @@
 // Puts the steps of a walk into words.
-import ./causes { Share, Step, drivers, shares_of_waiting }
+import ./causes { Share, Step, drivers, new_predecessor, shares_of_waiting }
 import ./comparison { Entry }
 import ./wording { days, signed }
 
@@ -39,6 +39,9 @@ pub fn in_full(entries: [Entry], steps: [Step], place: Size) -> Text {
   }
 
   if sentences.is_empty() { sentences.push("It gained and lost nothing itself.") }
+  if new_predecessor(entries, steps, place) is some(at) {
+    sentences.push("{entries[at].name} is a new predecessor.")
+  }
 
   if steps.get(place + 1) is some(next) {
     others = drivers(entries, step.entry).filter(driver => driver != next.entry)
@@ -81,11 +84,18 @@ fn change(lost: Int) -> Text {
 // The totals, and then every cause, the largest first.
 pub fn summary(entries: [Entry], steps: [Step]) -> Text {
   var shares = List<(Int, Text)>()
-  for step in steps {
+  for place, step in steps {
     name = entries[step.entry].name
+    linked = new_predecessor(entries, steps, place)
     if step.own != 0 { shares.push((step.own, name)) }
     for share in shares_of_waiting(entries, step) {
-      shares.push((share.days_lost, "{label(share.reason)} at {name}"))
+      cause: Text = match (share.reason, linked) {
+        (:new_link, some(at)) => "from {entries[at].name} to {name}"
+        (:slack(_), some(at)) => "at {name} (now after {entries[at].name})"
+        else => "at {name}"
+      }
+
+      shares.push((share.days_lost, "{label(share.reason)} {cause}"))
     }
   }
 

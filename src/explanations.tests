@@ -25,7 +25,7 @@ test "each kind of change has its words" {
   expect words_for("a 1", "m 2")
     == ("+2 new task", "Lost 2 days as a new task.", "Lost 2, gained 0: +2 M")
   expect words_for("a 2; m 0", "a 2; m 0 a").1
-    == "Lost 2 days by waiting for work that it originally didn't."
+    == "Lost 2 days by waiting for work that it originally didn't. A is a new predecessor."
   expect words_for("a 2; m 0 a", "m 0").1 == "Gained 2 days since A was removed."
   expect words_for("a 2; m 0 a", "a 2; m 0").1
     == "Gained 2 days since A is no longer its predecessor."
@@ -66,7 +66,8 @@ test "a dropped link only gets the days that it would cost to put it back" {
 test "a removed task only gets the days that it would cost to put it back" {
   original = "a 100; x 1 a; b 1; m 0 x b"
   expect words_for(original, "a 100; b 105; m 0 a b").0 == "-100 slack used"
-  expect words_for(original, "a 10; b 1; m 0 a b").1 == "Gained 1 day since X was removed."
+  expect words_for(original, "a 10; b 1; m 0 a b").1
+    == "Gained 1 day since X was removed. A is a new predecessor."
   expect words_for("a 100; x 1 a; b 50; m 0 x b", "a 10; b 50; m 0 a b").1
     == "Gained 51 days since the work that led to X ends earlier."
   expect words_for("x 4; y 6 x; b 2; m 0 y b", "b 7; m 0 b").1
