@@ -18,7 +18,8 @@ fn wait_for(terminal: net.Conn, edit screen: tui.Pane, text: Str) {
 }
 
 // Runs the program on the files in this folder. Each step has keys to type, and text to wait for.
-fn play(steps: [(Str, Str)]) {
+// The text has to come within `patience` of the keys.
+fn play(steps: [(Str, Str)], patience: Duration = 30s) {
   program = settings.program("PROGRAM") else panic("PROGRAM isn't set")
   options = exec.Start {
     input: :terminal,
@@ -33,8 +34,11 @@ fn play(steps: [(Str, Str)]) {
   terminal = Exec.stream(child, :input) else panic("it has no terminal")
   var screen = tui.Pane.new(80, 24, 0)
   for (keys, text) in steps {
+    typed_at = Clock.monotonic()
     terminal.add(keys.bytes)
     wait_for(terminal, edit screen, text)
+    taken = Clock.monotonic() - typed_at
+    if not keys.is_empty() and taken > patience { panic("it took {taken} to show {text}") }
   }
 
   terminal.add("q".bytes)
@@ -54,6 +58,33 @@ fn long_plan(first_task: Str) -> Text {
   text
 }
 
+// A line of CSV for each number from `first` to `last`.
+fn numbered(first: Int, last: Int, line: fn(Int) -> Text) -> Text {
+  List.filled_by(last - first + 1, at => line(first + at) + "\n").join("")
+}
+
+// Opens two plans, and walks back from the finish. No press may take a second.
+fn walk_briskly(original: Str, current: Str, summary: Str) {
+  io.save("original.csv", "id,name,days,predecessors\n{original}")
+  io.save("current.csv", "id,name,days,predecessors\n{current}")
+  play([("", "Row 1 of"), ("w", summary), ("w", "Step 2 of")], patience: 1s)
+}
+
+fn walk_past_tied_milestones() {
+  milestones = numbered(2, 5000, n => "k{n},K{n},0,k{n - 1}")
+  walk_briskly(
+    "a,A,10,\nk1,K1,0,\n{milestones}",
+    "a,A,13,\nk1,K1,0,a\n{milestones}",
+    "Lost 3, gained 0: +3 A",
+  )
+}
+
+fn walk_past_removed_tasks() {
+  original = numbered(2, 2500, n => "x{n},X{n},2,x{n - 1}\nt{n},T{n},1,t{n - 1} x{n}")
+  current = numbered(2, 2500, n => "t{n},T{n},1,t{n - 1}")
+  walk_briskly("x1,X1,2,\nt1,T1,1,x1\n{original}", "t1,T1,1,\n{current}", "Lost 0, gained 2501")
+}
+
 fn main() {
   for (name, contents) in example { io.save("./{name}", contents) }
   play([
@@ -69,4 +100,7 @@ fn main() {
 
   io.save("current.csv", long_plan(",t0,Kickoff,8,t49999"))
   play([("", "Project finish has no date"), ("o", "t0 waits for t49999, which waits for t49998")])
+
+  walk_past_tied_milestones()
+  walk_past_removed_tasks()
 }
