@@ -85,6 +85,26 @@ fn walk_past_removed_tasks() {
   walk_briskly("x1,X1,2,\nt1,T1,1,x1\n{original}", "t1,T1,1,\n{current}", "Lost 0, gained 2501")
 }
 
+type Shape = chain | fed_chain | idle_milestones | tied_milestones | ladder | two_hubs
+
+// Thousands of tasks. The shapes share their ids, so from one to another, tasks and links are added
+// and removed by the thousand.
+fn shaped(shape: Shape) -> Text {
+  count = 3000
+  opening = "t0,T0,10,\nx0,X0,0,{if shape is :idle_milestones { "" } else { "t0" }}\n"
+  rest = numbered(1, count, n => match shape {
+    :chain => "t{n},,1,t{n - 1}"
+    :fed_chain => "x{n},,2,x{n - 1}\nt{n},,1,t{n - 1} x{n}"
+    :idle_milestones | :tied_milestones => "x{n},,0,x{n - 1}"
+    :ladder => "x{n},,1,x{n - 1} t{n - 1}\nt{n},,1,x{n - 1} t{n - 1}"
+    :two_hubs => "x{n},,1,x0\nt{n},,1,h1 h2"
+  })
+
+  if shape is not :two_hubs { return opening + rest }
+  every_x = List.filled_by(count, n => "x{n + 1}").join(" ")
+  opening + rest + numbered(1, 2, n => "h{n},,0,{every_x}")
+}
+
 fn main() {
   for (name, contents) in example { io.save("./{name}", contents) }
   play([
@@ -103,4 +123,7 @@ fn main() {
 
   walk_past_tied_milestones()
   walk_past_removed_tasks()
+  for was in Shape.all {
+    for now in Shape.all { walk_briskly(shaped(was), shaped(now), "Step 1 of") }
+  }
 }
