@@ -1,13 +1,19 @@
 // What the user is looking at, and how she can change that. This module draws nothing.
 import ./calendar { Day }
-import ./causes { Step }
+import ./causes { Step, Survey }
 import ./comparison { Comparison }
 import ./outline { Dates, Folds, Row }
 import ./timeline { Timeline }
 
 // A walk back through what determines a date. `rows` has the row for each of `steps`, and `turns`
 // has her choices at ties. `origin` is the row that she had chosen, which may be a phase.
-pub data Walk { steps: List<Step>, rows: List<Size>, turns: Map<Size, Int>, origin: Size }
+pub data Walk {
+  steps: List<Step>,
+  rows: List<Size>,
+  turns: Map<Size, Int>,
+  origin: Size,
+  survey: Frozen<Survey>,
+}
 
 // The selected row has no date in the current plan.
 pub data NothingToExplain {}
@@ -158,6 +164,7 @@ pub fn App.start_walk(edit self) {
 }
 
 fn App.walk_from(self, target: Size, take turns: Map<Size, Int>, origin: Size) -> Walk {
+  survey = Frozen.of(Survey.of(@both.entries))
   steps = causes.walk_back(@both.entries, target, turns) else panic("the target has a date")
   var row_of = Map<Size, Size>()
   for at, row in @rows {
@@ -165,7 +172,7 @@ fn App.walk_from(self, target: Size, take turns: Map<Size, Int>, origin: Size) -
   }
 
   rows = steps.map(step => row_of.get(step.entry) else panic("every entry has a row"))
-  Walk { steps, rows, turns, origin }
+  Walk { steps, rows, turns, origin, survey }
 }
 
 // The step that a row stands for, if there's a walk and the row is on it.

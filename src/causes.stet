@@ -1,4 +1,5 @@
 // Walks back from a task through the tasks that determine its date, and shares its slip among them.
+import graph
 import ./comparison { Entry }
 import ./schedule { Schedule }
 import ./task_list { Task }
@@ -20,6 +21,15 @@ pub type Reason =
 
 // The part of a change in waiting that one reason accounts for.
 pub data Share { days_lost: Int, reason: Reason }
+
+// What a walk needs to know of the whole plan, worked out once and not at each step. It has an item
+// for each entry.
+pub type Survey { restored_ends: List<Size?> }
+
+pub fn Survey.of(entries: [Entry]) -> Survey {
+  timings = Schedule.of(restored_plan(entries)).timings
+  Survey { restored_ends: timings.map(timing => timing?.end) }
+}
 
 // In the current plan, `earlier` is a predecessor of `later` and ends just as that starts.
 spec fn determines(entries: [Entry], earlier: Int, later: Int) -> Bool {
@@ -106,22 +116,19 @@ pub fn drivers(entries: [Entry], at: Size) -> List<Size> {
 // moved nothing. So would a walk through a milestone that waits for a detour, which is one too.
 fn detours_among(entries: [Entry], tied: [Size], was_start: Size?) -> Set<Size> {
   all_tied = Set.of(tied)
-  var detours = Set<Size>()
+  var newly_linked = List<Size>(), followers = Map<Size, List<Size>>()
   for at in tied {
+    links = (entries[at].current?.after else []).filter(earlier => all_tied.has(earlier))
+    for earlier in links { followers.get_or_insert(earlier, []).push(at) }
+
     was = entries[at].original else continue
     span = was.span else continue
-    if was_start is some(start) and span.start >= start { continue }
-    if all_tied.has_any(links_of(entries[at]).difference(Set.of(was.after))) { detours.add(at) }
+    if links.is_empty() or (was_start is some(start) and span.start >= start) { continue }
+    if not Set.of(was.after).has_all(Set.of(links)) { newly_linked.push(at) }
   }
 
-  loop {
-    more = tied.filter(at => not detours.has(at) and detours.has_any(links_of(entries[at])))
-    if more.is_empty() { return detours }
-    detours.extend(more)
-  }
+  graph.reachable(newly_linked, at => followers.get(at) else [])
 }
-
-fn links_of(entry: Entry) -> Set<Size> { Set.of(entry.current?.after else []) }
 
 // Returns the steps from `target` back to the start of the project, or none if it has no date.
 // `turns` says how often the user has asked for the next branch at each task's tie.
@@ -256,7 +263,7 @@ spec fn is_worth(entries: [Entry], step: Step, reason: Reason, gained: Int) -> B
 }
 
 // Shares out the change in a step's waiting among its reasons.
-pub fn shares_of_waiting(entries: [Entry], step: Step) -> List<Share> {
+pub fn shares_of_waiting(entries: [Entry], survey: Survey, step: Step) -> List<Share> {
   claim result.sum(share => share.days_lost) == step.waiting
   claim every share in result {
     if step.waiting > 0 {
@@ -280,10 +287,10 @@ pub fn shares_of_waiting(entries: [Entry], step: Step) -> List<Share> {
   still_after = Set.of(now.after)
   kept = awaited.first_where(at => still_after.has(at))
   named = kept
-    else awaited.max_by(at => end_if_kept(entries, at) else -1)
+    else awaited.max_by(at => end_if_kept(entries, survey, at) else -1)
     else panic("only a predecessor can hold a task up")
 
-  end = end_if_kept(entries, named)
+  end = end_if_kept(entries, survey, named)
   if kept is not none
       and not (entries[named].current?.span?.end is some(known) and known <= span.start) {
     panic("a task starts after its predecessors")
@@ -317,30 +324,24 @@ pub fn shares_of_waiting(entries: [Entry], step: Step) -> List<Share> {
 
 // When a task ends in the current plan, or would if it and the other removed tasks were put back.
 // This is none if a circle holds it up.
-fn end_if_kept(entries: [Entry], at: Size) -> Size? {
+fn end_if_kept(entries: [Entry], survey: Survey, at: Size) -> Size? {
   claim if entries[at].current is some(now) { result == now.span?.end }
 
-  if entries[at].current is some(now) { return now.span?.end }
-  Schedule.of(try plan_leading_to(entries, at)).timings[0]?.end
+  if entries[at].current is some(now) { now.span?.end } else { survey.restored_ends[at] }
 }
 
-// A plan of a removed task, which comes first, and what it waited for. In it, a task that's still
-// in the current plan stands for all the work up to its end.
-fn plan_leading_to(entries: [Entry], removed: Size) -> List<Task>? {
-  var found: List<Size> = [removed], positions = Map<Size, Size>(), tasks = List<Task>()
-  while found.get(tasks.size) is some(at) {
-    entry = entries[at]
+// A plan with the removed tasks put back, in the order of the entries. A task that's still in the
+// current plan stands for all the work up to its end, or waits for itself if a circle holds it up.
+fn restored_plan(entries: [Entry]) -> List<Task> {
+  var tasks = List<Task>()
+  for at, entry in entries {
     var task = Task { id: entry.id, name: "", phases: [], days: 0, after: [] }
     if entry.current is some(now) {
-      task.days = try now.span?.end
+      if now.span is some(span) { task.days = span.end } else { task.after.push(at) }
     } else {
       was = entry.original else panic("an entry is in one of the plans")
       task.days = was.days
-      for earlier in was.after {
-        position = positions.get_or_insert(earlier, found.size)
-        if position == found.size { found.push(earlier) }
-        task.after.push(position)
-      }
+      task.after = was.after
     }
 
     tasks.push(task)

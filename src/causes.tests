@@ -2,9 +2,13 @@ import ./comparison { Comparison }
 import ./helpers { Sketch, compare, compare_tasks, position_of, sound_plan }
 import ./projects { Item, Project, Recipe, find }
 
+fn shares_of(both: Comparison, step: Step) -> List<Share> {
+  shares_of_waiting(both.entries, Survey.of(both.entries), step)
+}
+
 fn step_text(both: Comparison, step: Step) -> Text {
   var text = "{both.entries[step.entry].id} {step.own}"
-  for share in shares_of_waiting(both.entries, step) {
+  for share in shares_of(both, step) {
     reason: Text = match share.reason {
       :new_link => "new link"
       :slack(at) => "slack behind {both.entries[at].id}"
@@ -97,7 +101,7 @@ test "every task on a walk would delay its target" (
     steps = walk_back(both.entries, target, turns) else panic("it has a date")
     expect entry.slip() is none or entry.slip() == steps.sum(step => step.days_lost())
     for step in steps {
-      expect shares_of_waiting(both.entries, step).is_empty() == (step.waiting == 0)
+      expect shares_of(both, step).is_empty() == (step.waiting == 0)
       if step.entry == both.finish() { continue }
       var longer = copy current
       longer[step.entry].days += 1
@@ -189,7 +193,7 @@ test "each reason is true of the two plans, and worth its days" (recipe: Recipe)
     project = Recipe { ..recipe, seed: recipe.seed +% offset }.project()
     both = project.compared()
     for steps in every_walk(both, 0) + every_walk(both, 1) {
-      shares = shares_of_waiting(both.entries, steps[0])
+      shares = shares_of(both, steps[0])
       expect shares.sum(share => share.days_lost) == steps[0].waiting
       for share in shares { expect is_true(project, both, steps, share) }
     }

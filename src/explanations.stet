@@ -1,10 +1,10 @@
 // Puts the steps of a walk into words.
-import ./causes { Share, Step, drivers, new_predecessor, shares_of_waiting }
+import ./causes { Share, Step, Survey, drivers, new_predecessor, shares_of_waiting }
 import ./comparison { Entry }
 import ./wording { days, signed }
 
 // A few words to go under the step's name, such as "+5 longer, -3 slack".
-pub fn brief(entries: [Entry], step: Step) -> Text {
+pub fn brief(entries: [Entry], survey: Survey, step: Step) -> Text {
   var parts = List<Text>()
   if entries[step.entry].original is none {
     parts.push("{signed(step.own)} new task")
@@ -12,7 +12,7 @@ pub fn brief(entries: [Entry], step: Step) -> Text {
     parts.push("{signed(step.own)} {if step.own > 0 { "longer" } else { "shorter" }}")
   }
 
-  for share in shares_of_waiting(entries, step) {
+  for share in shares_of_waiting(entries, survey, step) {
     parts.push("{signed(share.days_lost)} {label(share.reason)}")
   }
 
@@ -30,11 +30,11 @@ table label(reason: causes.Reason) -> Str {
 }
 
 // Sentences on the step at `place`, and on any tie there.
-pub fn in_full(entries: [Entry], steps: [Step], place: Size) -> Text {
+pub fn in_full(entries: [Entry], survey: Survey, steps: [Step], place: Size) -> Text {
   step = steps[place]
   var sentences = List<Text>()
   if own_sentence(entries[step.entry], step) is some(own) { sentences.push(own) }
-  for number, share in shares_of_waiting(entries, step) {
+  for number, share in shares_of_waiting(entries, survey, step) {
     sentences.push(waiting_sentence(entries, share, is_first: number == 0))
   }
 
@@ -82,13 +82,13 @@ fn change(lost: Int) -> Text {
 }
 
 // The totals, and then every cause, the largest first.
-pub fn summary(entries: [Entry], steps: [Step]) -> Text {
+pub fn summary(entries: [Entry], survey: Survey, steps: [Step]) -> Text {
   var shares = List<(Int, Text)>()
   for place, step in steps {
     name = entries[step.entry].name
     linked = new_predecessor(entries, steps, place)
     if step.own != 0 { shares.push((step.own, name)) }
-    for share in shares_of_waiting(entries, step) {
+    for share in shares_of_waiting(entries, survey, step) {
       cause: Text = match (share.reason, linked) {
         (:new_link, some(at)) => "from {entries[at].name} to {name}"
         (:slack(_), some(at)) => "at {name} (now after {entries[at].name})"

@@ -6,9 +6,14 @@ import ./projects { Recipe, find }
 fn words_for(original: Str, current: Str, turns: Int = 0) -> (Text, Text, Text) {
   both = compare(original, current)
   target = position_of(both, "m")
+  survey = Survey.of(both.entries)
   steps = causes.walk_back(both.entries, target, Map.of_pairs([(target, turns)]))
     else panic("m has a date")
-  (brief(both.entries, steps[0]), in_full(both.entries, steps, 0), summary(both.entries, steps))
+  (
+    brief(both.entries, survey, steps[0]),
+    in_full(both.entries, survey, steps, 0),
+    summary(both.entries, survey, steps),
+  )
 }
 
 test "a task's own change and its waiting are told apart" {
@@ -86,14 +91,15 @@ test "a new predecessor is named even if the step only used slack" {
 test "on any branch, just the links that the original list lacks are called new" (recipe: Recipe) {
   project = recipe.project()
   entries = project.compared().entries
+  survey = Survey.of(entries)
   turn = each(0, 1)
   turns = Map.of(List.filled_by(entries.size, at => Size(at)), at => (at, turn))
   for target in 0..entries.size {
     steps = causes.walk_back(entries, target, turns) else continue
-    listed = summary(entries, steps) + ","
+    listed = summary(entries, survey, steps) + ","
     for place, step in steps {
       (id, name) = (entries[step.entry].id, entries[step.entry].name)
-      reasons = in_full(entries, steps, place)
+      reasons = in_full(entries, survey, steps, place)
 
       // The finish is in neither list.
       if steps.get(place + 1) is some(next)

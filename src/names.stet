@@ -58,7 +58,9 @@ fn days_figure(lost: Int) -> (Text, Style) {
 }
 
 fn note_for(app: App, at: Size) -> Text {
-  if app.step_at(at) is some(step) { return explanations.brief(app.both.entries, step) }
+  if app.walk is some(walk) and app.step_at(at) is some(step) {
+    return explanations.brief(app.both.entries, walk.survey, step)
+  }
 
   row = app.rows[at]
   if row.entry is some(entry) { return wording.standing(app.both.entries[entry]) }

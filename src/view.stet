@@ -53,7 +53,7 @@ fn heading(app: App) {
   if app.walk is some(walk) {
     paragraph(details.headline(app.rows[walk.rows[0]]), chart.strong, min_lines: 1, max_lines: 3)
     paragraph(
-      explanations.summary(app.both.entries, walk.steps),
+      explanations.summary(app.both.entries, walk.survey, walk.steps),
       Style {},
       min_lines: 1,
       max_lines: 2,
@@ -68,7 +68,7 @@ fn selection(app: App) {
   for line in details.of_row(app.both, app.rows[app.selected()]) { ui.label(line) }
   if app.walk is some(walk) {
     (number, _) = app.position()
-    explanation = explanations.in_full(app.both.entries, walk.steps, number - 1)
+    explanation = explanations.in_full(app.both.entries, walk.survey, walk.steps, number - 1)
 
     // Most steps fit in two lines, so the chart seldom jumps from one step to the next.
     paragraph(explanation, chart.strong, min_lines: 2, max_lines: 6)

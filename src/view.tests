@@ -219,8 +219,8 @@ test "with names of up to 80 characters, a walk's headline and reasons are shown
     expect shown.starts_with(without_spaces(details.headline(state.app.rows[walk.rows[0]])))
 
     // A tie can have any number of branches, so their names may be cut short.
-    (reasons, tie) =
-      explanations.in_full(state.app.both.entries, walk.steps, place).cut_text("Press t")
+    (reasons, tie) = explanations.in_full(state.app.both.entries, walk.survey, walk.steps, place)
+      .cut_text("Press t")
     expect shown.contains(without_spaces(reasons + if tie is none { "" } else { "Press t" }))
     session.send_keys("w")
   }
