@@ -166,3 +166,15 @@ test "skipping passes a new predecessor that gained and lost nothing" {
   app.skip_to_change()
   expect app.selected_name() == "N"
 }
+
+test "a walk from the finish also leaves a needless link for the other branch" {
+  var app = walking(
+    "a 10; c 11; k 0; p 2 k c; q 2 a; m 0 p q",
+    "a 13; c 11; k 0 a; p 2 k c; q 2 a; m 0 p q",
+    0,
+  )
+  expect app.names(app.listed()) == "Project finish M Q A"
+  app.move_by(1)
+  app.take_other_branch()
+  expect app.names(app.listed()) == "Project finish M P K A"
+}

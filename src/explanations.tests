@@ -119,3 +119,25 @@ test "on any branch, just the links that the original list lacks are called new"
     }
   }
 }
+
+test "a tie doesn't first blame a link that moved nothing" {
+  original = "a 10; c 11; k 0; p 2 k c; q 2 a; m 0 p q"
+  current = "a 13; c 11; k 0 a; p 2 k c; q 2 a; m 0 p q"
+  expect words_for(original, current).2 == "Lost 3, gained 1: +3 A, -1 slack used at M"
+  expect words_for(original, current, 1).2
+    == "Lost 13, gained 11: -11 slack used at P, +10 new link from A to K, +3 A"
+}
+
+test "if each branch has a new link, the one with fewer days comes first" {
+  original = "z 3; a 10; c 11; k 0; p 2 k c; q 2 a; m 0 p q"
+  current = "z 3; a 10 z; c 11; k 0 a; p 2 k c; q 2 a; m 0 p q"
+  expect words_for(original, current).2
+    == "Lost 3, gained 1: +3 new link from Z to A, -1 slack used at M"
+}
+
+test "a tie with no new links keeps its order, and names no new predecessor" {
+  turns = each(0, 1)
+  (_, reasons, listed) = words_for("a 10; b 8; m 0 a b", "a 12; b 12; m 0 a b", turns)
+  expect listed == ["Lost 2, gained 0: +2 A", "Lost 4, gained 2: +4 B, -2 slack used at M"][turns]
+  expect not reasons.contains("new predecessor")
+}
