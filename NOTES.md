@@ -1,5 +1,11 @@
 # Notes
 
+## Open questions
+- **Should a tie at a new task count the link that the walk came in by?** With plans written as "id
+  days predecessors", take `a 10; b 4; m 0 b` → `a 10; b 10; n 1 a b; m 0 n`. From N back, neither
+  branch blames a new link, so A comes first, and M then shows "+6 new link from N to M". After `t` at
+  N, those days go to B. Rule 8 counts only from the tie back, so that's what the walk does.
+
 ## Rules that must always hold
 1. No work is put on a weekend or a listed holiday, and no working day is skipped.
 2. A task starts as soon as all of its predecessors have ended, and never before.
@@ -7,11 +13,13 @@
    the number of working days that it can be delayed without doing so.
 4. Circular predecessors are named. No date is invented for them, or for anything that waits for
    them, and every other task has its dates.
-5. A walk back from a milestone visits only tasks that determine its date, and the days that they
-   gained and lost add up to exactly how far it moved.
+5. On every branch, a walk visits only tasks that determine the date, and the days that they gained
+   and lost add up to exactly how far it moved.
 6. The viewer never changes a file.
 7. A step says "B is a new predecessor." exactly where its task is in both plans and didn't
    originally list the next step's task, B, whatever its days. The finish never says so.
+8. From a tie back, no other branch blames fewer days on new links than the one first shown. The
+   count runs from that step to the start, and follows later ties by the same rule.
 
 ## Other rules
 - Both plans share one calendar. A late start has to be entered as a task that the others wait for,
@@ -37,10 +45,12 @@
   predecessor has no dates. A shortened path gets the days by which both that predecessor ends
   earlier and the task starts earlier. The rest is slack used. A removed predecessor counts as ending
   when it would if all the removed tasks were put back.
-- At a tie, a walk first follows the predecessor that originally ended last. The work that leads to
-  a tied milestone is reached through that milestone, and isn't a branch of its own. But if the
-  milestone didn't set the original date and its link to that work is new, both are branches, and
-  the milestone comes last, as does any milestone that waits for it.
+- `t` takes a tie's branches in order of the days that they blame on new links. Among equals, the
+  predecessor that originally ended last comes first.
+- The work that leads to a tied milestone is reached through that milestone, and isn't a branch of
+  its own, unless that would blame fewer days on new links than any other branch. Both are also
+  branches if the milestone didn't set the original date and its link to that work is new. The
+  milestone then comes last among equals, as does any milestone that waits for it.
 - On a walk, the headline gets up to three lines, the summary of the causes two, and a step's reasons
   six. The chart gives up the room, and what still doesn't fit ends in an ellipsis.
 - Both the zoom and her hand fold phases, and her hand wins. The zoom of quarters folds inner phases,

@@ -21,6 +21,10 @@ to each task that gained or lost days.
 | `o` | List the circular predecessors |
 | `?` `q` | Help, quit |
 
+Where several predecessors tie for a task's start, a walk first takes the branch that blames the
+fewest days on new links. It counts from that step back to the start, and follows later ties by the
+same rule. Another branch may explain the date equally well, and `t` shows each in turn.
+
 A phase's shadow, its "Was" and its slip are those of the tasks that are under it now. So if a task
 has moved between phases, they may differ from that phase's dates in the original plan.
 

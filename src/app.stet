@@ -165,7 +165,7 @@ pub fn App.start_walk(edit self) {
 
 fn App.walk_from(self, target: Size, take turns: Map<Size, Int>, origin: Size) -> Walk {
   survey = Frozen.of(Survey.of(@both.entries))
-  steps = causes.walk_back(@both.entries, target, turns) else panic("the target has a date")
+  steps = causes.walk_back(@both.entries, survey, target, turns) else panic("the target has a date")
   var row_of = Map<Size, Size>()
   for at, row in @rows {
     if row.entry is some(entry) { row_of[entry] = at }

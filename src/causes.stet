@@ -1,5 +1,5 @@
 // Walks back from a task through the tasks that determine its date, and shares its slip among them.
-import graph
+import graph { Graph }
 import ./comparison { Entry }
 import ./schedule { Schedule }
 import ./task_list { Task }
@@ -22,13 +22,52 @@ pub type Reason =
 // The part of a change in waiting that one reason accounts for.
 pub data Share { days_lost: Int, reason: Reason }
 
-// What a walk needs to know of the whole plan, worked out once and not at each step. It has an item
-// for each entry.
-pub type Survey { restored_ends: List<Size?> }
+// A walk from one task back to the start: the days that it blames on new links, and when its work
+// ended in the original plan.
+type Trail { blamed: Int = 0, was_reached: Int = 0 }
+
+// The walk that starts one step later, at this task.
+fn Trail.extended_to(self, entry: Entry) -> Trail {
+  was_start = entry.original?.span?.start else @was_reached
+  Trail {
+    blamed: @blamed + max(@was_reached - was_start, 0),
+    was_reached: was_start + (entry.original?.days else 0),
+  }
+}
+
+// What a walk needs to know of the whole plan, worked out once and not at each step. Each list has
+// an item for each entry. A trail is that of the walk that takes the first branch at every tie.
+pub type Survey { restored_ends: List<Size?>, trails: List<Trail> }
 
 pub fn Survey.of(entries: [Entry]) -> Survey {
-  timings = Schedule.of(restored_plan(entries)).timings
-  Survey { restored_ends: timings.map(timing => timing?.end) }
+  var survey = Survey {
+    restored_ends: Schedule.of(restored_plan(entries)).timings.map(timing => timing?.end),
+    trails: List.filled(entries.size, Trail {}),
+  }
+
+  links = Graph.filled_by(
+    entries.size,
+    (edit edges, at) => for earlier in ending_last(entries, at) { edges.add(earlier) },
+  )
+  order = links.reverse_toposort() catch _ { panic("a task with dates is on no circle") }
+  for at in order { survey.trails[at] = survey.first_trail(entries, at) }
+  survey
+}
+
+// This needs the trails of the task's predecessors.
+fn Survey.first_trail(self, entries: [Entry], at: Size) -> Trail {
+  entry = entries[at]
+  trails = ending_last(entries, at).map(earlier => @trails[earlier].extended_to(entry))
+  least = trails.min_by(trail => trail.blamed) else return Trail {}.extended_to(entry)
+
+  // Putting a tie in order reads its tasks' own links, which is too slow to do for every task.
+  if trails.all(trail => trail.blamed > least.blamed or trail == least) { return least }
+  @trails[drivers(entries, self, at)[0]].extended_to(entry)
+}
+
+// The days that a walk from `at` blames on new links, if it goes on through `earlier`.
+fn Survey.blame(self, entries: [Entry], at: Size, earlier: Size) -> Int {
+  @trails[earlier].extended_to(entries[at]).blamed
 }
 
 // In the current plan, `earlier` is a predecessor of `later` and ends just as that starts.
@@ -67,9 +106,21 @@ spec fn adds_up(entries: [Entry], steps: [Step]) -> Bool {
   }
 }
 
-// Returns the predecessors that determine a task's start, of which there are several at a tie. The
-// one that originally ended last comes first, as that's the one whose lateness mattered first.
-pub fn drivers(entries: [Entry], at: Size) -> List<Size> {
+// All the predecessors that determine a task's start, of which there are several at a tie.
+fn ending_last(entries: [Entry], at: Size) -> List<Size> {
+  claim every earlier in result { determines(entries, earlier, at) }
+  claim every earlier in entries[at].current?.after else [] {
+    result.has(earlier) or not determines(entries, earlier, at)
+  }
+
+  version = entries[at].current else return []
+  span = version.span else return []
+  version.after.filter(earlier => entries[earlier].current?.span?.end == span.start)
+}
+
+// Returns the branches that a walk can take from a task. The one that blames the fewest days on new
+// links comes first.
+pub fn drivers(entries: [Entry], survey: Survey, at: Size) -> List<Size> {
   claim every driver in result { determines(entries, driver, at) }
 
   // One is only left out if it leads to another.
@@ -81,9 +132,31 @@ pub fn drivers(entries: [Entry], at: Size) -> List<Size> {
     }
   }
 
-  version = entries[at].current else return []
-  span = version.span else return []
-  tied = version.after.filter(earlier => entries[earlier].current?.span?.end == span.start)
+  var branches = usual_branches(entries, at)
+
+  // Work that's usually reached through a milestone is a branch if that blames less than any other.
+  least =
+    (branches + ending_last(entries, at)).min_by(earlier => survey.blame(entries, at, earlier))
+  if least is some(earlier) { branches.push_unique(earlier) }
+  branches.sort_by(earlier => survey.blame(entries, at, earlier))
+  branches
+}
+
+// Returns a tie's branches, in the order that they have if they blame equally. The one that
+// originally ended last comes first, as that's the one whose lateness mattered first.
+fn usual_branches(entries: [Entry], at: Size) -> List<Size> {
+  claim every driver in result { determines(entries, driver, at) }
+
+  // One is only left out if it leads to another.
+  claim every earlier in entries[at].current?.after else [] {
+    if determines(entries, earlier, at) and not result.has(earlier) {
+      any other in entries[at].current?.after else [] {
+        determines(entries, other, at) and (entries[other].current?.after else []).has(earlier)
+      }
+    }
+  }
+
+  tied = ending_last(entries, at)
 
   // A milestone ties with the work that leads to it, and the walk reaches that work through it,
   // unless that's a detour. Those come last.
@@ -97,11 +170,6 @@ pub fn drivers(entries: [Entry], at: Size) -> List<Size> {
     if not detours.has(earlier) { behind.extend(entries[earlier].current?.after else []) }
   }
 
-  prove every earlier in tied {
-    version.after.has(earlier) and determines(entries, earlier, at)
-  }
-
-  prove every earlier in version.after { tied.has(earlier) or not determines(entries, earlier, at) }
   var branches = tied.filter(earlier => not behind.has(earlier))
   prove every earlier in tied { branches.has(earlier) or behind.has(earlier) }
   branches.sort_by(
@@ -132,7 +200,12 @@ fn detours_among(entries: [Entry], tied: [Size], was_start: Size?) -> Set<Size> 
 
 // Returns the steps from `target` back to the start of the project, or none if it has no date.
 // `turns` says how often the user has asked for the next branch at each task's tie.
-pub fn walk_back(entries: [Entry], target: Size, turns: Map<Size, Int>) -> List<Step>? {
+pub fn walk_back(
+  entries: [Entry],
+  survey: Survey,
+  target: Size,
+  turns: Map<Size, Int>,
+) -> List<Step>? {
   claim (result is none) == (entries[target].current?.span is none)
   claim if result is some(steps) {
     steps.size > 0
@@ -159,7 +232,7 @@ pub fn walk_back(entries: [Entry], target: Size, turns: Map<Size, Int>) -> List<
   loop {
     invariant chain.size > 0 and chain[0] == target and chain[chain.size - 1] == at
 
-    choices = drivers(entries, at)
+    choices = drivers(entries, survey, at)
     if choices.is_empty() { break }
     at = choices[(turns.get(at) else 0).floor_mod(choices.size)]
     chain.push(at)

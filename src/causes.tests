@@ -27,7 +27,8 @@ fn step_text(both: Comparison, step: Step) -> Text {
 fn why(original: Str, current: Str, turns: Int = 0) -> Text {
   both = compare(original, current)
   target = position_of(both, "m")
-  steps = walk_back(both.entries, target, Map.of_pairs([(target, turns)])) else return "no date"
+  steps = walk_back(both.entries, Survey.of(both.entries), target, Map.of_pairs([(target, turns)]))
+    else return "no date"
   steps.map(step => step_text(both, step)).join(", ")
 }
 
@@ -98,7 +99,8 @@ test "every task on a walk would delay its target" (
   turns = Map.of(List.filled_by(both.entries.size, at => Size(at)), at => (at, Int(turn)))
   for target, entry in both.entries {
     span = entry.current?.span else continue
-    steps = walk_back(both.entries, target, turns) else panic("it has a date")
+    steps =
+      walk_back(both.entries, Survey.of(both.entries), target, turns) else panic("it has a date")
     expect entry.slip() is none or entry.slip() == steps.sum(step => step.days_lost())
     for step in steps {
       expect shares_of(both, step).is_empty() == (step.waiting == 0)
@@ -112,7 +114,8 @@ test "every task on a walk would delay its target" (
 
 test "an unchanged plan has nothing to explain" (sketches: List<Sketch>) {
   both = compare_tasks(sound_plan(sketches), sound_plan(sketches))
-  steps = walk_back(both.entries, both.finish(), Map()) else panic("there are no circles")
+  steps = walk_back(both.entries, Survey.of(both.entries), both.finish(), Map())
+    else panic("there are no circles")
   expect steps.all(step => step.own == 0 and step.waiting == 0)
 }
 
@@ -120,7 +123,8 @@ test "an unchanged plan has nothing to explain" (sketches: List<Sketch>) {
 fn every_walk(both: Comparison, turn: Int) -> List<List<Step>> {
   positions = List.filled_by(both.entries.size, at => Size(at))
   turns = Map.of(positions, at => (at, turn))
-  positions.filter_map(target => walk_back(both.entries, target, turns))
+  survey = Survey.of(both.entries)
+  positions.filter_map(target => walk_back(both.entries, survey, target, turns))
 }
 
 test "each step has its own task's days, and no other's" (recipe: Recipe) {
@@ -223,7 +227,7 @@ test "a milestone that no work waits for is never blamed for the finish" (recipe
   for offset in u64(0)..50 {
     project = Recipe { ..recipe, seed: recipe.seed +% offset }.project()
     both = project.compared()
-    for step in walk_back(both.entries, both.finish(), Map()) else [] {
+    for step in walk_back(both.entries, Survey.of(both.entries), both.finish(), Map()) else [] {
       if holds_up_no_work(project.current, both.entries[step.entry].id) { expect step.waiting <= 0 }
     }
   }
@@ -258,4 +262,39 @@ test "no predecessor that ties blames less on new links than the one first taken
       }
     }
   }
+}
+
+test "a tie keeps its usual branches, and their order where they blame equally" (recipe: Recipe) {
+  for offset in u64(0)..40 {
+    both = Recipe { ..recipe, seed: recipe.seed +% offset }.project(longest: 2).compared()
+    survey = Survey.of(both.entries)
+    for steps in every_walk(both, 0) {
+      at = steps[0].entry
+      blamed = steps.sum(step => max(step.waiting, 0))
+      expect survey.trails[at].blamed == blamed
+
+      (usual, branches) = (usual_branches(both.entries, at), drivers(both.entries, survey, at))
+      expect usual.all(earlier => branches.has(earlier))
+      if usual.first_where(earlier => survey.blame(both.entries, at, earlier) == blamed)
+          is some(first) {
+        expect branches.size == usual.size and steps[1].entry == first
+      }
+    }
+  }
+}
+
+test "a newly linked milestone further back doesn't come first either" {
+  expect why("a 10; k 0; j 0 k; m 0 a j", "a 10; n 3 a; k 0 n; j 0 k; m 0 n j") == "m 0, n 3, a 0"
+}
+
+test "a needless link to a milestone doesn't hide the work behind it" {
+  (original, current) = ("a 10; c 20; k 0 a c; m 0 a", "a 13; c 1; k 0 a c; m 0 a k")
+  expect why(original, current) == "m 0, a 3"
+  expect why(original, current, 1).starts_with("m 0 new link 10, k 0")
+}
+
+test "a tie at a new task counts from there back, and an earlier step abides by it" {
+  original = "a 10; b 4; c 7; m 0 b"
+  expect why(original, "a 10; b 10; c 7; n 1 b a; m 0 n") == "m 0 new link 6, n 1, a 0"
+  expect why(original, "a 10; b 10; c 11; n 1 b a; m 0 n c") == "m 0 new link 3, c 4"
 }

@@ -17,7 +17,7 @@ pub fn brief(entries: [Entry], survey: Survey, step: Step) -> Text {
   }
 
   if parts.is_empty() { parts.push("unchanged") }
-  if drivers(entries, step.entry).size > 1 { parts.push("tie") }
+  if drivers(entries, survey, step.entry).size > 1 { parts.push("tie") }
   parts.join(", ")
 }
 
@@ -44,7 +44,7 @@ pub fn in_full(entries: [Entry], survey: Survey, steps: [Step], place: Size) -> 
   }
 
   if steps.get(place + 1) is some(next) {
-    others = drivers(entries, step.entry).filter(driver => driver != next.entry)
+    others = drivers(entries, survey, step.entry).filter(driver => driver != next.entry)
     if not others.is_empty() {
       names = others.map(driver => copy entries[driver].name).join(", ")
       sentences.push("Press t for what ties with {entries[next.entry].name}: {names}.")

@@ -7,7 +7,7 @@ fn words_for(original: Str, current: Str, turns: Int = 0) -> (Text, Text, Text) 
   both = compare(original, current)
   target = position_of(both, "m")
   survey = Survey.of(both.entries)
-  steps = causes.walk_back(both.entries, target, Map.of_pairs([(target, turns)]))
+  steps = causes.walk_back(both.entries, survey, target, Map.of_pairs([(target, turns)]))
     else panic("m has a date")
   (
     brief(both.entries, survey, steps[0]),
@@ -95,7 +95,7 @@ test "on any branch, just the links that the original list lacks are called new"
   turn = each(0, 1)
   turns = Map.of(List.filled_by(entries.size, at => Size(at)), at => (at, turn))
   for target in 0..entries.size {
-    steps = causes.walk_back(entries, target, turns) else continue
+    steps = causes.walk_back(entries, survey, target, turns) else continue
     listed = summary(entries, survey, steps) + ","
     for place, step in steps {
       (id, name) = (entries[step.entry].id, entries[step.entry].name)
