@@ -216,3 +216,31 @@ test "bars, shadows and milestones stand under their own dates, wherever she loo
     painting.check(project, state.app)
   }
 }
+
+// A task and its milestone, from 4 January 2027.
+fn long_project(was_days: Int, now_days: Int) -> Project {
+  plans = [was_days, now_days].map(days => Item { id: "a", phases: [], days, after: [] })
+  milestone = Item { id: "m", phases: [], days: 0, after: ["a"] }
+  Project {
+    original: [plans[0], milestone],
+    current: [plans[1], milestone],
+    start: 20_822,
+    holidays: [],
+  }
+}
+
+test "five years or thirty are all in sight on opening, and again after f" {
+  (project, was_mark, now_mark) = each(
+    (long_project(1300, 1400), "◇ 26 Dec", "◆ 14 May"),
+    (long_project(2600, 7800), "◇ 19 Dec", "◆ 24 Nov"),
+  )
+  var state = Screen { app: App.new(project.compared()) }, session = ui.Session.new((80, 24))
+  for typed in ["", "+++lf"] {
+    session.send_keys(typed)
+    painting = painted(edit session, edit state)
+    expect painting.end_of(project.start) is not none
+    expect text_of(painting.chart[6]).contains(now_mark)
+    expect text_of(painting.chart[7]).contains(was_mark)
+    painting.check(project, state.app)
+  }
+}
