@@ -55,3 +55,12 @@ test "any bar's end can be brought into view, and any window labeled" (a: Day, b
     expect timeline.labels(zoom.unit).all(label => 0 <= label.column < 40)
   }
 }
+
+// A terminal of 80 columns leaves 47 for the chart.
+test "any project of up to 36 years fits a terminal of 80 columns" (first: Day) {
+  for length in 0..=36 * 366 by 9 {
+    last = Day.of(first + length) else break
+    timeline = Timeline.fitted(first, last, 47)
+    expect timeline.shows(first) and timeline.shows(last)
+  }
+}
