@@ -54,8 +54,10 @@
 - On a walk, the headline gets up to three lines, the summary of the causes two, and a step's reasons
   six. The chart gives up the room, and what still doesn't fit ends in an ellipsis.
 - Both the zoom and her hand fold phases, and her hand wins. The zoom of quarters folds inner phases,
-  and that of years folds all. A phase that she folds or opens, or that opens to show a row she went
-  to, stays that way until she presses `f`.
+  and that of years or any wider folds all. A phase that she folds or opens, or that opens to show a
+  row she went to, stays that way until she presses `f`.
+- Beyond years are the zooms of two years and of decades, which label only the even years and every
+  tenth year. The opening view and `f` use them only if a closer zoom can't show the whole project.
 - Circles that share a task are named together, as one ring and a list of the other tasks.
 - An id is one word, and its case matters. Predecessors are separated by spaces, commas or
   semicolons, and one that isn't in its list is a mistake. An empty name shows as the id.

@@ -13,13 +13,16 @@ to each task that gained or lost days.
 | Key | What it does |
 |-|-|
 | Arrows, PgUp, PgDn, Home, End | Select a row, and pan through time |
-| `+` `-` `f` | Zoom between days and years, or fit the whole project |
+| `+` `-` `f` | Zoom between days and decades, or fit the whole project |
 | Space, `c`, `e` | Fold or open a phase, fold all, open all |
 | `m` `M` | Go to the next or the previous milestone |
 | `w` | Why this date? Walk back from the selected row, a task for each press |
 | `n` `t` Enter Esc | On a walk: next change, other branch of a tie, leave at this task, leave |
 | `o` | List the circular predecessors |
 | `?` `q` | Help, quit |
+
+At 80 columns, the opening view and `f` show all of both plans for up to 36 years. A longer project
+needs a wider terminal, or panning.
 
 Where several predecessors tie for a task's start, a walk first takes the branch that blames the
 fewest days on new links. It counts from that step back to the start, and follows later ties by the

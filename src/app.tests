@@ -178,3 +178,12 @@ test "a walk from the finish also leaves a needless link for the other branch" {
   app.take_other_branch()
   expect app.names(app.listed()) == "Project finish M P K A"
 }
+
+test "the zooms beyond years fold phases as years does" {
+  var app = opened()
+  app.zoom_out_by(3)
+  for zoom in [timeline.Zoom.two_years, :decades, :decades] {
+    app.zoom_out_by(1)
+    expect app.timeline.zoom == zoom and app.names(app.listed()) == "Project finish Plan Build SIGN"
+  }
+}

@@ -42,11 +42,13 @@ fn Painting.end_of(self, day: Int) -> Int? {
 }
 
 table days_in_three_columns(zoom: Zoom) -> Int {
-  :days     => 1
-  :weeks    => 3
-  :months   => 12
-  :quarters => 30
-  :years    => 90
+  :days      => 1
+  :weeks     => 3
+  :months    => 12
+  :quarters  => 30
+  :years     => 90
+  :two_years => 270
+  :decades   => 900
 }
 
 // What the day's period is called on a line of the axis, and whether the day begins that period.
@@ -60,7 +62,9 @@ fn period_of(day: Int, zoom: Zoom, line: Int) -> (Text, Bool) {
     (:months, 1) => (month_of(day), date.day == 1)
     (:quarters, 1) =>
       ("Q{(date.month - 1) / 3 + 1}", date.day == 1 and date.month is 1 | 4 | 7 | 10)
-    (:years, 0) => ("", false)
+    (:years | :two_years | :decades, 0) => ("", false)
+    (:two_years, _) if date.year % 2 != 0 => ("", false)
+    (:decades, _) if date.year % 10 != 0 => ("", false)
     else => ("{date.year}", date.day == 1 and date.month == 1)
   }
 }
@@ -80,10 +84,10 @@ fn Painting.check_axis(self, line: Int) {
   }
 
   // The period that's under way is named at the left edge, but not a week, as that looks like a
-  // date.
+  // date, nor a run of years.
   (under_way, _) = period_of(@days[0], @zoom, line)
   expected = expected.pad_end(@width())
-  if under_way.size < first_tick and (@zoom, line) != (:weeks, 1) {
+  if under_way.size < first_tick and (@zoom, line) is not (:weeks | :two_years | :decades, 1) {
     expected = under_way + expected[under_way.size..]
   }
 
@@ -208,7 +212,7 @@ test "bars, shadows and milestones stand under their own dates, wherever she loo
   var session = ui.Session.new((70 + Int(columns) % 30, 24))
   painted(edit session, edit state).check(project, state.app)
 
-  for typed in ["++++" + "-".repeat(Int(zoom))]
+  for typed in ["++++++" + "-".repeat(Int(zoom))]
       + choices[..].map(at => Text(keys[at % keys.size])) {
     session.send_keys(typed)
     painting = painted(edit session, edit state)

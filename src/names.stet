@@ -8,7 +8,7 @@ import ./wording
 
 pub fn paint(edit frame: Frame, app: App) {
   (number, count) = app.position()
-  frame.put(1, 0, "Zoom: {app.timeline.zoom.name}", faint)
+  frame.put(1, 0, "Zoom: {app.timeline.zoom.name.replace("_", " ")}", faint)
   (noun, heading) = if app.walk is none { ("Row", "Slip") } else { ("Step", "Days lost") }
   frame.put(1, 1, "{noun} {number} of {count}", faint)
   put_right(edit frame, 1, heading, faint)

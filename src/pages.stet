@@ -7,7 +7,7 @@ import ./comparison { Comparison }
 const keys = """
   ↑ ↓ or k j   select a row, as do PgUp, PgDn, Home and End
   ← → or h l   pan through time
-  + -          zoom between days, weeks, months, quarters and years
+  + -          zoom between days, weeks, months, quarters, years and decades
   f            fit the whole project, and let the zoom decide the folds
   Space        fold or open a phase; c folds all, and e opens all
   m M          go to the next or the previous milestone

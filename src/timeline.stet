@@ -2,17 +2,19 @@
 import time { Date }
 import ./calendar { Day }
 
-pub type Period = day | week | month | quarter | year
+pub type Period = day | week | month | quarter | year | two_years | decade
 
 // `day_count` calendar days take up `columns` columns. `unit` is labeled on the lower line of the
 // axis, and `heading` on the upper. Phases from `open_depth` down are folded.
 pub table Zoom | columns: Int | day_count: Int | unit: Period | heading: Period?
     | open_depth: Size? {
-  days     | 3 | 1  | :day     | :month | none
-  weeks    | 1 | 1  | :week    | :month | none
-  months   | 1 | 4  | :month   | :year  | none
-  quarters | 1 | 10 | :quarter | :year  | 1
-  years    | 1 | 30 | :year    | none   | 0
+  days      | 3 | 1   | :day       | :month | none
+  weeks     | 1 | 1   | :week      | :month | none
+  months    | 1 | 4   | :month     | :year  | none
+  quarters  | 1 | 10  | :quarter   | :year  | 1
+  years     | 1 | 30  | :year      | none   | 0
+  two_years | 1 | 90  | :two_years | none   | 0
+  decades   | 1 | 300 | :decade    | none   | 0
 }
 
 // Blank columns before the project's first day and after its last.
@@ -33,7 +35,10 @@ pub fn Timeline.fitted(first: Day, last: Day, width: Size) -> Timeline {
   var timeline = Timeline { first, last, zoom: :days, width, left: 0 }
   for zoom in Zoom.all {
     timeline.zoom = zoom
-    if timeline.last_column(last) - timeline.first_column(first) + 2 * margin < width { break }
+
+    // Beyond years, the labels thin out, so one margin is given up before that.
+    margins = if Int(zoom) < Int(Zoom.years) { 2 * margin } else { margin }
+    if timeline.last_column(last) - timeline.first_column(first) + margins < width { break }
   }
 
   timeline.pan(0)
@@ -104,12 +109,15 @@ pub fn Timeline.ticks(self, period: Period) -> List<Label> {
 }
 
 // Like `ticks`, but it also names the period that's under way at the left edge, if there's room.
+// One that's named after its first day or year is left out, as the name would be in the wrong
+// place.
 pub fn Timeline.labels(self, period: Period) -> List<Label> {
   labels = @ticks(period)
+  if period is :week | :two_years | :decade { return labels }
   day = Day.of(@day_at(0)) else return labels
   text = @label_for(period, Date.from_day_number(day))
   has_room = (labels.first()?.column else @width) > text.size
-  if has_room and period is not :week { [Label { column: 0, text }] + labels } else { labels }
+  if has_room { [Label { column: 0, text }] + labels } else { labels }
 }
 
 fn Period.begins_on(self, date: Date) -> Bool {
@@ -119,6 +127,8 @@ fn Period.begins_on(self, date: Date) -> Bool {
     :month => date.day == 1
     :quarter => date.day == 1 and date.month % 3 == 1
     :year => date.day == 1 and date.month == 1
+    :two_years => date.day == 1 and date.month == 1 and date.year % 2 == 0
+    :decade => date.day == 1 and date.month == 1 and date.year % 10 == 0
   }
 }
 
@@ -128,6 +138,6 @@ fn Timeline.label_for(self, period: Period, date: Date) -> Text {
     :day | :week => "{date.day}"
     :month => if @zoom.heading == :month { "{month} {date.year}" } else { month }
     :quarter => "Q{(date.month + 2) / 3}"
-    :year => "{date.year}"
+    :year | :two_years | :decade => "{date.year}"
   }
 }
