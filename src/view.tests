@@ -243,3 +243,23 @@ test "a new link is named by both of its ends, at its own step" {
     .join(" ")
     .contains("A is a new predecessor.")
 }
+
+// Whether the screen has both lines of the axis, and both of the selected row.
+fn shows_selection(text: Str, app: App) -> Bool {
+  charted = text.lines().filter(line => line.contains("│"))
+  place = app.on_screen().find(app.selected()) else return false
+  charted.size >= 4 + 2 * place
+    and charted[0].starts_with(" Zoom")
+    and charted[1].contains("Days lost")
+    and charted[2 + 2 * place].contains(app.rows[app.selected()].name.first_bytes(6))
+}
+
+test "at 40 by 14, each step of a walk keeps its bars" {
+  var state = Screen { app: App.new(compare("a 100; b 1; m 0 a b", "a 98; b 99; m 0 a b")) }
+  var session = ui.Session.new((40, 14))
+  for typed in ["mw", "w"] {
+    session.send_keys(typed)
+    text = render(edit session, edit state).text()
+    expect shows_selection(text, state.app)
+  }
+}
