@@ -263,3 +263,48 @@ test "at 40 by 14, each step of a walk keeps its bars" {
     expect shows_selection(text, state.app)
   }
 }
+
+// Returns what follows these words, which have to come first, whole or cut short by an ellipsis.
+fn after_words(shown: Str, words: Str) -> Text? {
+  whole = without_spaces(words)
+  if shown.strip_prefix(whole) is some(rest) { return Text(rest) }
+  (kept, rest) = shown.cut_text("…")
+  if not kept.is_empty() and whole.starts_with(kept) { Text(try rest) } else { none }
+}
+
+test "from 40 by 14 up, a walk's words give way to the selected step, with an ellipsis" (
+  was: List<Sketch>,
+  now: List<Sketch>,
+  columns: u8,
+  lines: u8,
+) {
+  padding = " of the wing".repeat(each(0, 2, 9))
+  plans = [was, now].map(sketches => sound_plan(sketches.first_items(8))
+    .map(task => Task { ..task, name: task.name + padding }))
+  var state = Screen { app: App.new(compare_tasks(plans[0], plans[1])) }
+  var session = ui.Session.new((80, 24))
+  state.app.move_by(plans[1].size)
+  state.app.start_walk()
+  walk = copy state.app.walk else panic("she has just started one")
+  entries = copy state.app.both.entries
+  for place, _ in walk.steps {
+    for size in [(40, 14), (40 + Int(columns) % 60, 14 + Int(lines) % 8)] {
+      session.resize(size)
+      text = render(edit session, edit state).text()
+      expect shows_selection(text, state.app)
+
+      shown = text.lines()
+      axis = shown.find_where(line => line.contains("│")) else panic("there's an axis")
+      rule = shown.find_where(line => line.starts_with("─")) else panic("there's a separator")
+      headline = details.headline(state.app.rows[walk.rows[0]])
+      expect after_words(without_spaces(shown[..axis].join("")), headline) is some(rest)
+        and after_words(rest, explanations.summary(entries, walk.survey, walk.steps)) == ""
+
+      below = without_spaces(shown[rule + 4..size.1 - 1].join(""))
+      expect after_words(below, explanations.in_full(entries, walk.survey, walk.steps, place)) == ""
+      expect shown[size.1 - 1].contains("step back")
+    }
+
+    session.send_keys("w")
+  }
+}
