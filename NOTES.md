@@ -52,7 +52,9 @@
   branches if the milestone didn't set the original date and its link to that work is new. The
   milestone then comes last among equals, as does any milestone that waits for it.
 - On a walk, the headline gets up to three lines, the summary of the causes two, and a step's reasons
-  six. The chart gives up the room, and what still doesn't fit ends in an ellipsis.
+  six. The chart gives up the room, and what still doesn't fit ends in an ellipsis. But from 40
+  columns by 14 lines up, the axis and both lines of the selected step always show: the longest of
+  the three gives up a line until they do, and the upper one if two are as long.
 - Both the zoom and her hand fold phases, and her hand wins. The zoom of quarters folds inner phases,
   and that of years or any wider folds all. A phase that she folds or opens, or that opens to show a
   row she went to, stays that way until she presses `f`.

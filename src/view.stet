@@ -36,10 +36,7 @@ fn page_screen(edit screen: Screen, page: Page) {
 }
 
 fn chart_screen(edit screen: Screen) {
-  heading(screen.app)
-  chart_area(edit screen.app)
-  ui.separator()
-  selection(screen.app)
+  ui.with_size((columns, lines) => chart_with_words(edit screen.app, columns, lines))
   if screen.notice is some(text) { ui.label(text, style: chart.warning) } else { ui.key_help() }
 
   if screen.app.walk is none { chart_keys(edit screen) } else { walk_keys(edit screen.app) }
@@ -49,37 +46,60 @@ fn chart_screen(edit screen: Screen) {
   if is_typed('?', "help") { screen.page = :help }
 }
 
-fn heading(app: App) {
-  if app.walk is some(walk) {
-    paragraph(details.headline(app.rows[walk.rows[0]]), chart.strong, min_lines: 1, max_lines: 3)
-    paragraph(
-      explanations.summary(app.both.entries, walk.survey, walk.steps),
-      Style {},
-      min_lines: 1,
-      max_lines: 2,
-    )
+fn chart_with_words(edit app: App, columns: Size, lines: Size) {
+  selection = details.of_row(app.both, app.rows[app.selected()])
+
+  // The axis, the selected row, the separator and that row's dates never give way to a walk's
+  // words.
+  room = lines - (chart.axis_lines + chart.row_lines + 1 + selection.size)
+  words = walk_words(app, columns, room)
+  if words is some([headline, summary, _]) {
+    headline.show()
+    summary.show()
   } else {
     ui.label(details.headline(app.rows[0]), style: chart.strong)
     if details.circle_warning(app.both) is some(text) { ui.label(text, style: chart.warning) }
   }
+
+  chart_area(edit app)
+  ui.separator()
+  for line in selection { ui.label(line) }
+  if words is some([_, _, reasons]) { reasons.show() }
 }
 
-fn selection(app: App) {
-  for line in details.of_row(app.both, app.rows[app.selected()]) { ui.label(line) }
-  if app.walk is some(walk) {
-    (number, _) = app.position()
-    explanation = explanations.in_full(app.both.entries, walk.survey, walk.steps, number - 1)
+// If the text needs more than its `lines`, it ends in an ellipsis.
+type Paragraph { text: Text, style: Style, lines: Size }
 
-    // Most steps fit in two lines, so the chart seldom jumps from one step to the next.
-    paragraph(explanation, chart.strong, min_lines: 2, max_lines: 6)
+fn Paragraph.new(take text: Text, style: Style, columns: Size, max_lines: Size) -> Paragraph {
+  lines = tui.wrap([Run { text }], columns).size.clamp(1, max_lines)
+  Paragraph { text, style, lines }
+}
+
+fn Paragraph.show(self) {
+  ui.column(height: :fixed(@lines), () => ui.text(@text, style: @style))
+}
+
+// On a walk, returns the headline, the summary and the selected step's reasons. The longest gives
+// way until they fit in `room` lines, or each is down to one.
+fn walk_words(app: App, columns: Size, room: Int) -> [Paragraph; 3]? {
+  walk = try app.walk
+  (number, _) = app.position()
+  summary = explanations.summary(app.both.entries, walk.survey, walk.steps)
+  reasons = explanations.in_full(app.both.entries, walk.survey, walk.steps, number - 1)
+  var words = [
+    Paragraph(details.headline(app.rows[walk.rows[0]]), chart.strong, columns, max_lines: 3),
+    Paragraph(summary, Style {}, columns, max_lines: 2),
+    Paragraph(reasons, chart.strong, columns, max_lines: 6),
+  ]
+
+  while words.sum(paragraph => paragraph.lines) > max(room, words.size) {
+    edit longest = words.max_by(paragraph => paragraph.lines) else panic("there are three")
+    longest.lines -= 1
   }
-}
 
-fn paragraph(text: Str, style: Style, min_lines: Size, max_lines: Size) {
-  ui.with_size(height: :fit, (columns, _) => {
-    lines = tui.wrap([Run { text }], columns).size.clamp(min_lines, max_lines)
-    ui.column(height: :fixed(lines), () => ui.text(text, style: style))
-  })
+  // Most steps fit in two lines, so the chart seldom jumps from one step to the next.
+  if words.sum(paragraph => paragraph.lines) < room { words[2].lines = max(words[2].lines, 2) }
+  words
 }
 
 fn chart_area(edit app: App) {

@@ -300,9 +300,10 @@ test "from 40 by 14 up, a walk's words give way to the selected step, with an el
       expect after_words(without_spaces(shown[..axis].join("")), headline) is some(rest)
         and after_words(rest, explanations.summary(entries, walk.survey, walk.steps)) == ""
 
-      below = without_spaces(shown[rule + 4..size.1 - 1].join(""))
+      keys = shown.find_where(line => line.starts_with("w step back")) else panic("keys are listed")
+      below = without_spaces(shown[rule + 4..keys].join(""))
       expect after_words(below, explanations.in_full(entries, walk.survey, walk.steps, place)) == ""
-      expect shown[size.1 - 1].contains("step back")
+      expect shown[size.1 - 1].contains("quit")
     }
 
     session.send_keys("w")
