@@ -76,6 +76,8 @@ steps of a walk, before those are drawn or put into words.
 **A walk**
 - Each task on a walk is a predecessor that ends just as the task before it on the walk starts.
   Any such predecessor is a branch that the walk can take, unless it leads to another one.
+- A tie's first branch has the lowest count of days on new links, of all the predecessors that tie.
+  That those counts are the days that each walk really shows is only tested.
 - A step's own days are exactly the change in its task's duration, or all of it for a new task.
 - From any step whose task has dates in both plans, the days gained and lost on the rest of the walk
   add up to exactly how far that task moved. Any other step has no change in its waiting. That

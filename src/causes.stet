@@ -132,6 +132,13 @@ pub fn drivers(entries: [Entry], survey: Survey, at: Size) -> List<Size> {
     }
   }
 
+  // By the survey's count, no predecessor that ties blames less than the first.
+  claim every earlier in entries[at].current?.after else [] {
+    if determines(entries, earlier, at) {
+      result.size > 0 and survey.blame(entries, at, result[0]) <= survey.blame(entries, at, earlier)
+    }
+  }
+
   var branches = usual_branches(entries, at)
 
   // Work that's usually reached through a milestone is a branch if that blames less than any other.
