@@ -102,12 +102,14 @@ calendar of its own and sometimes circles. It also has a slow model, which lives
 date at a time. Most of what's proved is compared with that model too, and so are these:
 - Reading well-formed files, which phase a row is under, and the phases' dates.
 - The dates and the slip that a row shows in words, and each reason on a walk.
+- Which steps name a new predecessor, and the days that each branch of a tie blames on new links.
 - The painted chart, cell by cell, at each zoom and after panning, folding or walking: the axis,
   the bars, the shadows, the milestones, the days off and which bars are red. That test uses
   terminals of 70 to 99 columns, and up to nine tasks.
 
 These have generated tests of their own: naming the circles, keeping the selected row on a screen of
-any size, showing a step's reasons whole at 80 columns, returning from a walk, and not blaming the
-finish on a milestone that no work waits for. Mistakes in the files, the order of a tie's other
-branches, the wording of a walk and what each key does have examples. test/run.stet also runs the
-built program on the example and on 50,000 tasks.
+any size, fitting 36 years in 80 columns, showing a step's reasons whole at 80 by 24 and its bars from
+40 by 14 up, returning from a walk, and not blaming the finish on a milestone that no work waits for.
+Mistakes in the files, the order of branches that blame equally, the wording of a walk and what each
+key does have examples. test/run.stet also runs the built program on the example and on 50,000
+tasks, and allows `w` a second on plans of many shapes, with thousands of tasks.
