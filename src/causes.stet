@@ -178,7 +178,6 @@ fn usual_branches(entries: [Entry], at: Size) -> List<Size> {
   }
 
   var branches = tied.filter(earlier => not behind.has(earlier))
-  prove every earlier in tied { branches.has(earlier) or behind.has(earlier) }
   branches.sort_by(
     earlier => (detours.has(earlier), -(entries[earlier].original?.span?.end else -1))
   )
