@@ -1,32 +1,41 @@
 # Notes
 
 ## Open questions
-- **Should a tie at a new task count the link that the walk came in by?** With plans written as "id
-  days predecessors", take `a 10; b 4; m 0 b` → `a 10; b 10; n 1 a b; m 0 n`. From N back, neither
-  branch blames a new link, so A comes first, and M then shows "+6 new link from N to M". After `t` at
-  N, those days go to B. Rule 8 counts only from the tie back, so that's what the walk does.
+- **Should a milestone dated on the project's first working day hold up that day's work?** Any later
+  date puts a milestone at the end of its day, so its successors start on the next. But a milestone
+  "at the start of" the first day isn't before its date either, and nothing may wait longer than it
+  has to. So it stays there, and moving its date on to the second day costs two days.
+- **How far has a date moved, if it was before the project's start?** It held nothing up, so it's
+  measured from the start. A date that goes from a week before the start to a week after it shows
+  "+5 date changed", and not +10 with 5 days of slack used.
 
 ## Rules that must always hold
 1. No work is put on a weekend or a listed holiday, and no working day is skipped.
-2. A task starts as soon as all of its predecessors have ended, and never before.
-3. A task is called critical only if delaying it a day would delay the finish. Its slack is exactly
-   the number of working days that it can be delayed without doing so.
+2. No task starts before the project does, or before any of its links or its date allows. Nor does it
+   wait longer than they require.
+3. A task is critical exactly if putting the whole of it off a day would delay the finish. Its slack
+   is exactly the number of working days that it can be put off without doing so.
 4. Circular predecessors are named. No date is invented for them, or for anything that waits for
    them, and every other task has its dates.
-5. On every branch, a walk visits only tasks that determine the date, and the days that they gained
-   and lost add up to exactly how far it moved.
+5. On every branch, a walk visits only what determines the date, and the days that were gained and
+   lost on it add up to exactly how far that date moved.
 6. The viewer never changes a file.
 7. A step says "B is a new predecessor." exactly where its task is in both plans and didn't
    originally list the next step's task, B, whatever its days. The finish never says so.
-8. From a tie back, no other branch blames fewer days on new links than the one first shown. The
-   count runs from that step to the start, and follows later ties by the same rule.
+8. From a tie back, no other branch blames fewer days on new links and new dates than the one first
+   shown. The count runs from that step to the walk's end, even if the step's task is new, and
+   follows later ties by the same rule.
+9. Every predecessor that ties is a branch, or is reached through a tied milestone. A date that ties
+   with a predecessor is a branch too.
 
 ## Other rules
-- Both plans share one calendar. A late start has to be entered as a task that the others wait for,
-  and a holiday that is added later moves the original plan too.
-- There's one kind of link, with no lags, overlaps or fixed dates.
-- A milestone falls on the last day of the work that leads to it. With no work before it, it's "at
-  the start of" the first working day, which is one day earlier than the end of that same day.
+- Both plans share one calendar, so a holiday that is added later moves the original plan too.
+- A milestone falls on the working day before a task with its links would start, but never before its
+  own date. With nothing to wait for, it's "at the start of" the first working day, which is one day
+  earlier than the end of that same day.
+- A lag, like a task, can be at most 3,652,425 days long, which is 10,000 years. So can an overlap.
+- "Now" and "Was" give a date as it was entered, and then the links, as in `a bFS+2 cSS`. If a task
+  has a date, a lag or an `SS` link, each may take a second line, where the terminal has room.
 - The project's finish is the first row, and can be walked back from like any milestone. A walk can
   also start from a task, or from a phase, where it takes the task that ends last.
 - Slack is measured against the finish of the current plan. If that plan has a circle anywhere, the
@@ -34,23 +43,34 @@
 - A phase's bar and shadow span the rows that are under it now. It has no dates in a plan where one
   of those has none. A removed task is listed after the others of its original phase.
 - A step of a walk shows the change in the task's own duration, which is all of it for a new task,
-  and the change in its waiting: slack used, a new link, a dropped link or a shortened path.
+  the change in the link or date that sets its start, and the change in its waiting: slack used, a
+  new link or date, a dropped or eased one, or a shortened path. A step that's reached by an `SS` link
+  explains its task's start, so the duration counts for nothing there.
+- A changed link on the walk is measured on its predecessor's original dates. If either task is new,
+  the lag counts whole, and a new link between old tasks includes its lag.
+- A walk ends at a date if that sets the step's start, even on the first working day. A changed date
+  is measured by the start that it allows. A milestone waits for the end of its date, so a task that
+  keeps its date and becomes a milestone shows "+1 date changed", and its reasons say why.
+- A new date gets the extra waiting of the nearest step whose task had dates in the original plan.
+  Those days are shown on the date's own step.
 - A new link is measured by when the linked work originally ended, so that a shortened task keeps
   its credit. If B now waits for A, and A is cut from 10 days to 2, the link gets +10 and A gets -8.
 - The summary names both ends of a new link, as in "+10 new link from A to B", and marks slack used
-  at a step with a new predecessor, as in "-6 slack used at M (now after B)". A new predecessor alone
-  isn't a change that `n` stops at.
-- Less waiting is shared out in this order. If nothing that originally held the task up is still its
-  predecessor, the dropped link gets the days that it would cost to put back, or all of them if that
-  predecessor has no dates. A shortened path gets the days by which both that predecessor ends
-  earlier and the task starts earlier. The rest is slack used. A removed predecessor counts as ending
-  when it would if all the removed tasks were put back.
-- `t` takes a tie's branches in order of the days that they blame on new links. Among equals, the
-  predecessor that originally ended last comes first.
+  at a step with a new predecessor, as in "-6 slack used at M (now after B)". `n` stops at any step
+  that has a cause in the summary. A new predecessor alone isn't one, nor is a change worth no days.
+- Less waiting is shared out in this order. If every link or date that originally held the task up
+  has been dropped or eased, the one that would cost most to put back gets those days, or all of them
+  if its predecessor has no dates. A link is eased if, on the current dates, it allows an earlier
+  start than it would have. A shortened path gets the days by which both that predecessor and the
+  task are earlier. The rest is slack used. A removed predecessor counts as running when it would if
+  all the removed tasks were put back.
+- `t` takes a tie's branches in order of the days that they blame on new links and new dates. Among
+  equals, the predecessor that originally ended last comes first, and a date comes last.
 - The work that leads to a tied milestone is reached through that milestone, and isn't a branch of
   its own, unless that would blame fewer days on new links than any other branch. Both are also
   branches if the milestone didn't set the original date and its link to that work is new. The
-  milestone then comes last among equals, as does any milestone that waits for it.
+  milestone then comes last among equals, as does any milestone that waits for it. Work only leads to
+  a milestone if it sets that milestone's date, by the same kind of link as it ties by.
 - On a walk, the headline gets up to three lines, the summary of the causes two, and a step's reasons
   six. The chart gives up the room, and what still doesn't fit ends in an ellipsis. But from 40
   columns by 14 lines up, the axis and both lines of the selected step always show: the longest of
