@@ -1,8 +1,8 @@
 // Walks back from a task through the tasks that determine its date, and shares its slip among them.
 import graph { Graph }
-import ./comparison { Entry }
+import ./comparison { Entry, Version }
 import ./schedule { Schedule }
-import ./task_list { Task }
+import ./task_list { Link, Task }
 
 // One task on the walk. Days that were lost are positive, and days that were gained are negative.
 // `own` is the change in its duration, or all of that if it's new. `waiting` is the change in how
@@ -70,10 +70,12 @@ fn Survey.blame(self, entries: [Entry], at: Size, earlier: Size) -> Int {
   @trails[earlier].extended_to(entries[at]).blamed
 }
 
+fn predecessors(version: Version?) -> List<Size> { (version?.after else []).map(link => link.task) }
+
 // In the current plan, `earlier` is a predecessor of `later` and ends just as that starts.
 spec fn determines(entries: [Entry], earlier: Int, later: Int) -> Bool {
   entries.get(later)?.current is some(version)
-    and version.after.has(earlier)
+    and predecessors(version).has(earlier)
     and version.span is some(span)
     and entries.get(earlier)?.current?.span?.end == span.start
 }
@@ -109,13 +111,13 @@ spec fn adds_up(entries: [Entry], steps: [Step]) -> Bool {
 // All the predecessors that determine a task's start, of which there are several at a tie.
 fn ending_last(entries: [Entry], at: Size) -> List<Size> {
   claim every earlier in result { determines(entries, earlier, at) }
-  claim every earlier in entries[at].current?.after else [] {
+  claim every earlier in predecessors(entries[at].current) {
     result.has(earlier) or not determines(entries, earlier, at)
   }
 
   version = entries[at].current else return []
   span = version.span else return []
-  version.after.filter(earlier => entries[earlier].current?.span?.end == span.start)
+  predecessors(version).filter(earlier => entries[earlier].current?.span?.end == span.start)
 }
 
 // Returns the branches that a walk can take from a task. The one that blames the fewest days on new
@@ -124,16 +126,16 @@ pub fn drivers(entries: [Entry], survey: Survey, at: Size) -> List<Size> {
   claim every driver in result { determines(entries, driver, at) }
 
   // One is only left out if it leads to another.
-  claim every earlier in entries[at].current?.after else [] {
+  claim every earlier in predecessors(entries[at].current) {
     if determines(entries, earlier, at) and not result.has(earlier) {
-      any other in entries[at].current?.after else [] {
-        determines(entries, other, at) and (entries[other].current?.after else []).has(earlier)
+      any other in predecessors(entries[at].current) {
+        determines(entries, other, at) and predecessors(entries[other].current).has(earlier)
       }
     }
   }
 
   // By the survey's count, no predecessor that ties blames less than the first.
-  claim every earlier in entries[at].current?.after else [] {
+  claim every earlier in predecessors(entries[at].current) {
     if determines(entries, earlier, at) {
       result.size > 0 and survey.blame(entries, at, result[0]) <= survey.blame(entries, at, earlier)
     }
@@ -155,10 +157,10 @@ fn usual_branches(entries: [Entry], at: Size) -> List<Size> {
   claim every driver in result { determines(entries, driver, at) }
 
   // One is only left out if it leads to another.
-  claim every earlier in entries[at].current?.after else [] {
+  claim every earlier in predecessors(entries[at].current) {
     if determines(entries, earlier, at) and not result.has(earlier) {
-      any other in entries[at].current?.after else [] {
-        determines(entries, other, at) and (entries[other].current?.after else []).has(earlier)
+      any other in predecessors(entries[at].current) {
+        determines(entries, other, at) and predecessors(entries[other].current).has(earlier)
       }
     }
   }
@@ -171,10 +173,10 @@ fn usual_branches(entries: [Entry], at: Size) -> List<Size> {
   var behind = Set<Size>()
   for earlier in tied {
     invariant every hidden in behind {
-      any other in tied { (entries[other].current?.after else []).has(hidden) }
+      any other in tied { predecessors(entries[other].current).has(hidden) }
     }
 
-    if not detours.has(earlier) { behind.extend(entries[earlier].current?.after else []) }
+    if not detours.has(earlier) { behind.extend(predecessors(entries[earlier].current)) }
   }
 
   var branches = tied.filter(earlier => not behind.has(earlier))
@@ -192,13 +194,13 @@ fn detours_among(entries: [Entry], tied: [Size], was_start: Size?) -> Set<Size> 
   all_tied = Set.of(tied)
   var newly_linked = List<Size>(), followers = Map<Size, List<Size>>()
   for at in tied {
-    links = (entries[at].current?.after else []).filter(earlier => all_tied.has(earlier))
+    links = predecessors(entries[at].current).filter(earlier => all_tied.has(earlier))
     for earlier in links { followers.get_or_insert(earlier, []).push(at) }
 
     was = entries[at].original else continue
     span = was.span else continue
     if links.is_empty() or (was_start is some(start) and span.start >= start) { continue }
-    if not Set.of(was.after).has_all(Set.of(links)) { newly_linked.push(at) }
+    if not Set.of(predecessors(was)).has_all(Set.of(links)) { newly_linked.push(at) }
   }
 
   graph.reachable(newly_linked, at => followers.get(at) else [])
@@ -293,20 +295,20 @@ fn share_out(entries: [Entry], chain: [Size]) -> List<Step> {
 pub fn new_predecessor(entries: [Entry], steps: [Step], place: Size) -> Size? {
   (at, next) = (steps[place].entry, try steps.get(place + 1)?.entry)
   was = try entries[at].original
-  if at == entries.size - 1 or was.after.has(next) { none } else { next }
+  if at == entries.size - 1 or was.link_to(next) is not none { none } else { next }
 }
 
 // In the original plan, `earlier` was a predecessor of `later` and ended just as that started.
 spec fn held_up(entries: [Entry], earlier: Int, later: Int) -> Bool {
   entries.get(later)?.original is some(version)
-    and version.after.has(earlier)
+    and predecessors(version).has(earlier)
     and version.span is some(span)
     and entries.get(earlier)?.original?.span?.end == span.start
 }
 
 // Whether the two plans bear out a reason for less waiting.
 spec fn is_borne_out(entries: [Entry], step: Step, reason: Reason) -> Bool {
-  after = entries.get(step.entry)?.current?.after else []
+  after = predecessors(entries.get(step.entry)?.current)
   match reason {
     :new_link => false
     :slack(at) => held_up(entries, at, step.entry)
@@ -362,8 +364,8 @@ pub fn shares_of_waiting(entries: [Entry], survey: Survey, step: Step) -> List<S
   entry = entries[step.entry]
   (some(was), some(now)) = (entry.original, entry.current) else panic("only an old task waited")
   (some(before), some(span)) = (was.span, now.span) else panic("only a task with dates waited")
-  awaited = was.after.filter(at => entries[at].original?.span?.end == before.start)
-  still_after = Set.of(now.after)
+  awaited = predecessors(was).filter(at => entries[at].original?.span?.end == before.start)
+  still_after = Set.of(predecessors(now))
   kept = awaited.first_where(at => still_after.has(at))
   named = kept
     else awaited.max_by(at => end_if_kept(entries, survey, at) else -1)
@@ -416,7 +418,7 @@ fn restored_plan(entries: [Entry]) -> List<Task> {
   for at, entry in entries {
     var task = Task { id: entry.id, name: "", phases: [], days: 0, after: [] }
     if entry.current is some(now) {
-      if now.span is some(span) { task.days = span.end } else { task.after.push(at) }
+      if now.span is some(span) { task.days = span.end } else { task.after.push(Link { task: at }) }
     } else {
       was = entry.original else panic("an entry is in one of the plans")
       task.days = was.days

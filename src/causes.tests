@@ -146,13 +146,13 @@ test "each step has its own task's days, and no other's" (recipe: Recipe) {
   }
 }
 
-fn predecessors(items: [Item], id: Str) -> List<Text> {
+fn ids_before(items: [Item], id: Str) -> List<Text> {
   if id == "" { items.map(item => copy item.id) } else { find(items, id)?.after else [] }
 }
 
 // Directly or not. The task has to have dates, or this might go round a circle.
 fn waits_for(items: [Item], id: Str, other: Str) -> Bool {
-  predecessors(items, id).any(earlier => earlier == other or waits_for(items, earlier, other))
+  ids_before(items, id).any(earlier => earlier == other or waits_for(items, earlier, other))
 }
 
 // Whether one of the first step's shares is true of the project's task lists.
@@ -163,8 +163,8 @@ fn is_true(project: Project, both: Comparison, steps: [Step], share: Share) -> B
   removed = project.original.filter(item => find(project.current, item.id) is none)
   restored = project.live(project.current + removed)
   id = both.entries[steps[0].entry].id
-  held_by = predecessors(project.original, id).filter(other => was[other].end == was[id].start)
-  kept = held_by.filter(other => predecessors(project.current, id).has(other))
+  held_by = ids_before(project.original, id).filter(other => was[other].end == was[id].start)
+  kept = held_by.filter(other => ids_before(project.current, id).has(other))
   (gained, earlier_by) = (-share.days_lost, was[id].start - now[id].start)
   if gained == 0 or (share.reason is :new_link) != (gained < 0) { return false }
 
@@ -256,7 +256,7 @@ test "no predecessor that ties blames less on new links than the one first taken
     paths = Map.of(walks, path => (copy path[0], copy path))
     for id, path in paths {
       if path.size > 1 { expect path[1..] == paths[path[1]] }
-      for other in predecessors(project.current, id) {
+      for other in ids_before(project.current, id) {
         if now[other].end != now[id].start { continue }
         expect blame_on(project, was, path) <= blame_on(project, was, [copy id] + paths[other])
       }

@@ -24,7 +24,8 @@ pub fn Circles.of(tasks: [Task]) -> Circles {
       for member in members { circles.held_by[member] = circles.all.size }
       circles.all.push(circle_among(tasks, members))
     } else {
-      circles.held_by[first] = tasks[first].after.filter_map(at => circles.held_by[at]).min()
+      circles.held_by[first] =
+        tasks[first].after.filter_map(link => circles.held_by[link.task]).min()
     }
   }
 
@@ -36,7 +37,7 @@ fn circle_among(tasks: [Task], members: [Size]) -> Circle {
   numbers =
     Map.of(List.filled_by(members.size, number => number), number => (members[number], number))
   inside = Graph.of(members, (edit edges, member) => {
-    edges.add_all(tasks[member].after.filter_map(earlier => numbers.get(earlier).map(n => Int(n))))
+    edges.add_all(tasks[member].after.filter_map(link => numbers.get(link.task).map(n => Int(n))))
   })
 
   path = inside.shortest_path(0, number => number == 0) else panic("the members are on a cycle")

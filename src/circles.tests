@@ -6,11 +6,13 @@ fn described(text: Str) -> List<Text> {
   Circles.of(tasks).all.map(circle => circle.describe(tasks))
 }
 
+fn predecessors(task: Task) -> List<Size> { task.after.map(link => link.task) }
+
 // A slow model: all that a task waits for, directly or not.
 fn awaited_by(tasks: [Task], at: Size) -> Set<Size> {
-  var found = Set.of(tasks[at].after)
+  var found = Set.of(predecessors(tasks[at]))
   for _ in tasks {
-    for earlier in found.keys() { found.extend(tasks[earlier].after) }
+    for earlier in found.keys() { found.extend(predecessors(tasks[earlier])) }
   }
 
   found
@@ -37,7 +39,7 @@ test "just the circular tasks are named, and each ring is real" (sketches: List<
 
   for circle in circles.all {
     for place, at in circle.ring {
-      expect tasks[at].after.has(circle.ring[(place + 1) % circle.ring.size])
+      expect predecessors(tasks[at]).has(circle.ring[(place + 1) % circle.ring.size])
     }
   }
 }

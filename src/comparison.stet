@@ -5,7 +5,7 @@ import ./calendar { Calendar, Day, last_day }
 import ./circles { Circles }
 import ./schedule { Schedule }
 import ./slack { Overrun, Slack, is_lengthened, overrun_moves_the_finish }
-import ./task_list { Task, has_distinct_ids }
+import ./task_list { Link, Task, has_distinct_ids }
 
 // Two times, in working days since the project began. They're equal for a milestone.
 pub data Span { start: Size, end: Size }
@@ -13,11 +13,15 @@ pub data Span { start: Size, end: Size }
 // A task as one of the plans has it.
 pub data Version {
   days: Size,
-  after: List<Size>,  // The positions of its predecessors among the entries.
+  after: List<Link>,  // These have its predecessors' positions among the entries.
   span: Span?,        // This is none if a circle holds it up.
   circle: Size?,      // The position of that circle among its plan's circles.
   slack: Int?,        // This is none if the plan has any circle, and so no finish.
 } where if span is some(known) { known.end == known.start + days }
+
+pub fn Version.link_to(self, earlier: Size) -> Link? {
+  @after.first_where(link => link.task == earlier)
+}
 
 // A new task has no original version, and a removed one has no current version.
 pub data Entry { id: Text, name: Text, phases: List<Text>, original: Version?, current: Version? }
@@ -57,17 +61,18 @@ fn Plan.of(tasks: [Task], positions: Map<Text, Size>) -> Plan {
 
   versions = List.filled_by(tasks.size, at => Version {
     days: tasks[at].days,
-    after: tasks[at].after.map(earlier => places[earlier]),
+    after: tasks[at].after.map(link => Link { task: places[link.task] }),
     span: times.timings[at].map(timing => Span { start: timing.start, end: timing.end }),
     circle: found.held_by[at],
     slack: spare.map(known => known.days[at]),
   })
 
+  after = places.map(task => Link { task })
   finish = if spare is some(known) {
     span = Span { start: known.finish, end: known.finish }
-    Version { days: 0, after: places, span, circle: none, slack: 0 }
+    Version { days: 0, after, span, circle: none, slack: 0 }
   } else {
-    Version { days: 0, after: places, span: none, circle: 0, slack: none }
+    Version { days: 0, after, span: none, circle: 0, slack: none }
   }
 
   Plan { places, versions, finish, circles: found.all.map(circle => circle.describe(tasks)) }
@@ -299,10 +304,10 @@ spec fn stands_for(entries: [Entry], position: Int, tasks: [Task], at: Int) -> B
   0 <= position < entries.size - 1 and 0 <= at < tasks.size and entries[position].id == tasks[at].id
 }
 
-// Whether these are the positions of the entries of just these tasks, in the same order.
-spec fn all_stand_for(entries: [Entry], positions: [Size], tasks: [Task], listed: [Size]) -> Bool {
-  positions.size == listed.size
-    and every i, position in positions { stands_for(entries, position, tasks, listed[i]) }
+// Whether these are just the listed links, in the same order, to the entries of the same tasks.
+spec fn all_stand_for(entries: [Entry], links: [Link], tasks: [Task], listed: [Link]) -> Bool {
+  links.size == listed.size
+    and every i, link in links { stands_for(entries, link.task, tasks, listed[i].task) }
 }
 
 // Whether one side of the entries is just this plan. Each entry has the duration, the times, the
@@ -332,5 +337,5 @@ pub spec fn holds_plan(
     and last.version(side) is some(finish)
     and finish.is_finish(spare)
     and finish.after.size == tasks.size
-    and every at, earlier in finish.after { stands_for(entries, earlier, tasks, at) }
+    and every at, link in finish.after { stands_for(entries, link.task, tasks, at) }
 }

@@ -12,7 +12,8 @@ test "tasks are matched by id, whatever their order" {
   both = compare("a 2; gone 1 a; b 3 gone", "b 3 fresh; fresh 4 a; a 1")
   expect both.entries.map(entry => copy entry.id) == ["b", "fresh", "a", "gone", ""]
   expect both.entries.map(entry => entry.slip()) == [2, none, -1, none, 2]
-  expect both.entries[0].original?.after == [3] and both.entries[0].current?.after == [1]
+  expect both.entries[0].original?.after == [Link { task: 3 }]
+    and both.entries[0].current?.after == [Link { task: 1 }]
   expect both.entries[1].original is none and both.entries[3].current is none
 }
 
@@ -69,7 +70,7 @@ test "each entry has its own task's links and dates, in any order and calendar" 
     expect stint_of(both, version) == lived.get(entry.id)
     expect version is none or (version?.circle is none) == lived.has(entry.id)
 
-    after = version.map(known => known.after.map(at => copy both.entries[at].id))
+    after = version.map(known => known.after.map(link => copy both.entries[link.task].id))
     if entry.id == "" {
       expect after == items.map(item => copy item.id)
     } else {

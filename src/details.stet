@@ -63,7 +63,7 @@ fn version_text(both: Comparison, at: Size, version: Version?, circles: [Text]) 
 
   length = if present.days == 0 { "" } else { ", {days(present.days)}" }
   if present.after.is_empty() or at == both.finish() { return dates + length }
-  "{dates}{length}, after {present.after.map(earlier => copy both.entries[earlier].id).join(" ")}"
+  "{dates}{length}, after {present.after.map(link => copy both.entries[link.task].id).join(" ")}"
 }
 
 // A line that names the first circle, if either plan has any.

@@ -1,7 +1,7 @@
 // Small plans for tests.
 import ./calendar
 import ./comparison { Comparison }
-import ./task_list { Task }
+import ./task_list { Link, Task }
 
 // With so few values, generated plans are full of ties, milestones and circles.
 pub type Few = Int where 0 <= it <= 3
@@ -9,7 +9,7 @@ pub data Sketch { days: Few, after: List<u8> }
 
 fn task_from(sketch: Sketch, at: Size, choices: Size) -> Task {
   picks = if choices == 0 { sketch.after[..0] } else { sketch.after.first_items(3) }
-  after = Set.of(picks.map(pick => Size(Int(pick) % choices))).keys()
+  after = Set.of(picks.map(pick => Size(Int(pick) % choices))).keys().map(task => Link { task })
   Task { id: "t{at}", name: "Task {at}", phases: [], days: sketch.days, after }
 }
 

@@ -15,13 +15,13 @@ pub data Schedule { timings: List<Timing?>, order: List<Size> }
 // The task takes its days, and starts just when the last of its predecessors ends.
 spec fn follows_predecessors(task: Task, timing: Timing, timings: [Timing?]) -> Bool {
   timing.end == timing.start + task.days
-    and every earlier in task.after {
-      timings.get(earlier) is some(some(before))
+    and every link in task.after {
+      timings.get(link.task) is some(some(before))
         and before.end <= timing.start
         and before.turn < timing.turn
     }
-    and (timing.start == 0 or any earlier in task.after {
-      timings.get(earlier) is some(some(before)) and before.end == timing.start
+    and (timing.start == 0 or any link in task.after {
+      timings.get(link.task) is some(some(before)) and before.end == timing.start
     })
 }
 
@@ -38,7 +38,7 @@ pub spec fn Schedule.is_earliest_for(self, tasks: [Task]) -> Bool {
 }
 
 spec fn waits_for_undated(task: Task, timings: [Timing?]) -> Bool {
-  any earlier in task.after { timings.get(earlier) is some(none) }
+  any link in task.after { timings.get(link.task) is some(none) }
 }
 
 // A task only goes without times if one of its predecessors does, which leads back to a circle.
@@ -54,7 +54,7 @@ pub spec fn Schedule.runs_past(self, time: Int) -> Bool {
 
 // Each task leads to its predecessors.
 pub fn links(tasks: [Task]) -> Graph {
-  Graph.of(tasks, (edit edges, task) => for earlier in task.after { edges.add(earlier) })
+  Graph.of(tasks, (edit edges, task) => for link in task.after { edges.add(link.task) })
 }
 
 pub fn Schedule.of(tasks: [Task]) -> Schedule {
@@ -89,17 +89,17 @@ fn Schedule.place(edit self, tasks: [Task], at: Size) {
 fn ready_time(task: Task, timings: [Timing?]) -> Size? {
   claim (result is none) == waits_for_undated(task, timings)
   claim if result is some(time) {
-    every earlier in task.after {
-      timings.get(earlier) is some(some(before)) and before.end <= time
+    every link in task.after {
+      timings.get(link.task) is some(some(before)) and before.end <= time
     }
-      and (time == 0 or any earlier in task.after {
-        timings.get(earlier) is some(some(before)) and before.end == time
+      and (time == 0 or any link in task.after {
+        timings.get(link.task) is some(some(before)) and before.end == time
       })
   }
 
   var time: Size = 0
-  for earlier in task.after {
-    before = try timings[earlier]
+  for link in task.after {
+    before = try timings[link.task]
     time = max(time, before.end)
   }
 
@@ -110,7 +110,7 @@ fn ready_time(task: Task, timings: [Timing?]) -> Size? {
 // of a circle together with whatever waits for it.
 spec fn is_deadlocked(tasks: [Task], group: [Size]) -> Bool {
   every at in group {
-    at < tasks.size and any earlier in tasks[at].after { group.has(earlier) }
+    at < tasks.size and any link in tasks[at].after { group.has(link.task) }
   }
 }
 
@@ -120,8 +120,8 @@ pub proof fn circles_have_no_dates(tasks: [Task], schedule: Schedule, group: [Si
   decreases schedule.timings[at]?.turn else 0
 
   if schedule.timings[at] is not none {
-    prove every earlier in tasks[at].after { not group.has(earlier) } by {
-      if group.has(earlier) { circles_have_no_dates(tasks, schedule, group, earlier) }
+    prove every link in tasks[at].after { not group.has(link.task) } by {
+      if group.has(link.task) { circles_have_no_dates(tasks, schedule, group, link.task) }
     }
   }
 }

@@ -14,7 +14,9 @@ fn lived_starts(tasks: [Task]) -> List<Int?> {
     // A milestone can let another task start on the same day, so go through the list many times.
     for _ in tasks {
       for at, task in tasks {
-        is_free = task.after.all(p => starts[p] is some(day) and day + tasks[p].days <= today)
+        is_free = task.after.all(
+          link => starts[link.task] is some(day) and day + tasks[link.task].days <= today
+        )
         if is_free and starts[at] is none { starts[at] = today }
       }
     }

@@ -2,7 +2,7 @@
 part proofs/slack
 
 import ./schedule { Schedule, Timing }
-import ./task_list { Task }
+import ./task_list { Link, Task }
 
 // `days` has each task's slack.
 pub data Slack { finish: Size, days: List<Int> }
@@ -12,9 +12,13 @@ spec fn timing_of(schedule: Schedule, at: Int) -> Timing {
 }
 
 // The time from the end of one task to the start of another, if each task is put off by its delay.
-spec fn gap(schedule: Schedule, delays: [Int], earlier: Int, later: Int) -> Int {
+spec fn gap(schedule: Schedule, delays: [Int], link: Link, later: Int) -> Int {
   (timing_of(schedule, later).start + (delays.get(later) else 0))
-    - (timing_of(schedule, earlier).end + (delays.get(earlier) else 0))
+    - (timing_of(schedule, link.task).end + (delays.get(link.task) else 0))
+}
+
+spec fn waits_for(task: Task, other: Int) -> Bool {
+  any link in task.after { link.task == other }
 }
 
 // Whether, with these delays, no task would start before its predecessors end. Only the tasks from
@@ -22,7 +26,7 @@ spec fn gap(schedule: Schedule, delays: [Int], earlier: Int, later: Int) -> Int 
 spec fn keeps_links(tasks: [Task], schedule: Schedule, delays: [Int], first_turn: Int) -> Bool {
   every at in 0..tasks.size {
     if timing_of(schedule, at).turn >= first_turn {
-      every earlier in tasks[at].after { gap(schedule, delays, earlier, at) >= 0 }
+      every link in tasks[at].after { gap(schedule, delays, link, at) >= 0 }
     }
   }
 }
@@ -49,9 +53,9 @@ spec fn is_tight(
 ) -> Bool {
   every at in 0..delays.size {
     timing_of(schedule, at).end + delays[at] == finish or any later in 0..tasks.size {
-      timing_of(schedule, later).turn >= first_turn
-        and tasks[later].after.has(at)
-        and gap(schedule, delays, at, later) == 0
+      timing_of(schedule, later).turn >= first_turn and any link in tasks[later].after {
+        link.task == at and gap(schedule, delays, link, later) == 0
+      }
     }
   }
 }
@@ -89,17 +93,18 @@ pub fn Slack.of(tasks: [Task], schedule: Schedule) -> Slack? {
 
     latest_start = timings[at].start + days[at]
     spec before = days
-    for done, earlier in tasks[at].after {
+    for done, link in tasks[at].after {
       invariant days.size == before.size and every other in 0..days.size {
-        days[other]
-          == if tasks[at].after[..done].has(other) {
-            min(before[other], latest_start - timings[other].end)
-          } else {
-            before[other]
-          }
+        days[other] <= before[other]
+          and (days[other] == before[other] or any seen in tasks[at].after[..done] {
+            seen.task == other and gap(schedule, days, seen, at) == 0
+          })
       }
 
-      days[earlier] = min(days[earlier], latest_start - timings[earlier].end)
+      invariant days[at] == before[at] and every other in days { other >= 0 }
+      invariant every seen in tasks[at].after[..done] { gap(schedule, days, seen, at) >= 0 }
+
+      days[link.task] = min(days[link.task], latest_start - timings[link.task].end)
     }
   }
 
@@ -121,9 +126,9 @@ pub proof fn no_delay_beyond_slack(
   decreases schedule.order.size - timing_of(schedule, at).turn
 
   prove every later in 0..tasks.size {
-    if tasks[later].after.has(at) { delays[later] <= slack.days[later] }
+    if waits_for(tasks[later], at) { delays[later] <= slack.days[later] }
   } by {
-    if tasks[later].after.has(at) { no_delay_beyond_slack(tasks, schedule, slack, delays, later) }
+    if waits_for(tasks[later], at) { no_delay_beyond_slack(tasks, schedule, slack, delays, later) }
   }
 }
 

@@ -7,12 +7,15 @@ const max_days = 3_652_425
 
 pub type Days = Int where 0 <= it <= max_days
 
+// `task` is the position of a predecessor in the list.
+pub data Link { task: Size }
+
 pub data Task {
   id: Text,
   name: Text,
   phases: List<Text>,  // The phases that it's in, the outermost first.
   days: Days,          // A milestone has none.
-  after: List<Size>,   // The positions of its predecessors in the list.
+  after: List<Link>,   // One for each of its predecessors.
 }
 
 // A mistake in one of the user's files.
@@ -54,7 +57,7 @@ pub fn parse(text: Str) -> List<Task> {
   rows.map(row => Task { ..row.task, after: look_up_predecessors(row, positions) })
 }
 
-fn look_up_predecessors(row: Row, positions: Map<Text, Size>) -> List<Size> {
+fn look_up_predecessors(row: Row, positions: Map<Text, Size>) -> List<Link> {
   var found = Set<Size>()
   for id in row.predecessors {
     position = positions.get(id)
@@ -62,7 +65,7 @@ fn look_up_predecessors(row: Row, positions: Map<Text, Size>) -> List<Size> {
     found.add(position)
   }
 
-  found.keys()
+  found.keys().map(task => Link { task })
 }
 
 fn read_rows(text: Str) -> List<Row> {

@@ -5,6 +5,8 @@ fn mistake_in(text: Str) -> Text {
   "none"
 }
 
+fn links_to(tasks: [Size]) -> List<Link> { tasks.map(task => Link { task }) }
+
 test "a task has its phases, and predecessors from anywhere in the file" {
   text = """
     Phase, ID ,Name,Days,Predecessors,Owner
@@ -14,15 +16,21 @@ test "a task has its phases, and predecessors from anywhere in the file" {
     Build,c,,0,a,
     """
   expect parse(text) == [
-    Task { id: "b", name: "Bricks, outer", phases: ["Build", "Walls"], days: 5, after: [1, 2] },
+    Task {
+      id: "b",
+      name: "Bricks, outer",
+      phases: ["Build", "Walls"],
+      days: 5,
+      after: links_to([1, 2]),
+    },
     Task { id: "a", name: "Dig", phases: [], days: 3, after: [] },
-    Task { id: "c", name: "c", phases: ["Build"], days: 0, after: [1] },
+    Task { id: "c", name: "c", phases: ["Build"], days: 0, after: links_to([1]) },
   ]
 }
 
 test "a spreadsheet's semicolons, tabs, CR LF and byte-order mark are understood" {
   text = "\u{feff}id|name|days|predecessors\r\na|A|1|\r\nb|B|1|\r\nc|C|1|a,b\r\n"
-  expect parse(text.replace("|", each(";", "\t")))[2].after == [0, 1]
+  expect parse(text.replace("|", each(";", "\t")))[2].after == links_to([0, 1])
 }
 
 test "days that aren't a whole number in range are refused" {

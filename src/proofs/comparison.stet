@@ -14,10 +14,11 @@ spec fn Plan.is_of(self, tasks: [Task], times: Schedule, spare: Slack?) -> Bool 
     and every at, version in @versions {
       version.is_timed_as(tasks, times, spare, at)
         and version.after.size == tasks[at].after.size
-        and every i, earlier in tasks[at].after { @places.get(earlier) == version.after[i] }
+        and every i, link in tasks[at].after { @places.get(link.task) == version.after[i].task }
     }
     and @finish.is_finish(spare)
-    and @finish.after == @places
+    and @finish.after.size == @places.size
+    and every at, link in @finish.after { link.task == @places[at] }
 }
 
 // Whether each version has been put in its place, and nothing else has changed.

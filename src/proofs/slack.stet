@@ -22,8 +22,8 @@ proof fn overrun_spreads(overrun: Overrun, other: Size) {
   claim overrun.stays_within_slack(other)
   decreases timing_of(overrun.before, other).turn
 
-  prove every earlier in overrun.tasks[other].after { overrun.stays_within_slack(earlier) } by {
-    overrun_spreads(overrun, earlier)
+  prove every link in overrun.tasks[other].after { overrun.stays_within_slack(link.task) } by {
+    overrun_spreads(overrun, link.task)
   }
 }
 
@@ -38,8 +38,8 @@ proof fn delay_reaches_the_finish(overrun: Overrun, afresh: Slack, other: Size) 
   decreases overrun.before.order.size - timing_of(overrun.before, other).turn
 
   prove every later, task in overrun.tasks {
-    if task.after.has(other) { moved >= overrun.excess(later) }
+    if waits_for(task, other) { moved >= overrun.excess(later) }
   } by {
-    if task.after.has(other) { delay_reaches_the_finish(overrun, afresh, later) }
+    if waits_for(task, other) { delay_reaches_the_finish(overrun, afresh, later) }
   }
 }
