@@ -2,7 +2,7 @@
 //
 // A `Day` is a date as a number, so that the next day is one more.
 import time { Date }
-import ./task_list { Mistake }
+import ./task_list { Mistake, Task }
 
 pub type Day = time.DayNumber
 
@@ -75,6 +75,63 @@ pub fn Calendar.working_days(self, count: Size) -> List<Day>? {
   days
 }
 
+// Whether `release` is the first time at which this task's date lets it start. A task may start
+// with that day, but a milestone falls on the day before its time, and so waits a day longer. The
+// exception is time 0, when a milestone is on the first working day already.
+pub spec fn Calendar.is_release_of(self, task: Task, release: Size?) -> Bool {
+  if task.not_before is some(day) and day >= @start {
+    worked = @worked_before(day)
+    release == if task.days == 0 and worked > 0 { worked + 1 } else { worked }
+  } else {
+    release is none
+  }
+}
+
+// Returns the time from which each task's date lets it start. That's none if it has no date, or one
+// before the project's start.
+pub fn Calendar.releases(self, tasks: [Task]) -> List<Size?> {
+  claim result.size == tasks.size
+  claim every at, task in tasks { @is_release_of(task, result[at]) }
+
+  counts = @counts_through(tasks.filter_map(task => task.not_before).max() else @start)
+  tasks.map(task => {
+    day = try task.not_before
+    if day < @start { return none }
+    worked = counts[day - @start]
+    if task.days == 0 and worked > 0 { worked + 1 } else { worked }
+  })
+}
+
+// For each day from the start to `last`, returns how many working days come before it.
+fn Calendar.counts_through(self, last: Day) -> List<Size> {
+  claim every i, count in result { count == @worked_before(@start + i) }
+
+  var counts = List<Size>(), worked: Size = 0
+  while @start + counts.size <= last {
+    invariant worked == @worked_before(@start + counts.size)
+
+    day = @start + counts.size
+    counts.push(worked)
+    if @is_working(day) { worked += 1 }
+  }
+
+  counts
+}
+
+// A task's date allows exactly the times that put its first day on or after that date.
+pub proof fn release_keeps_the_date(
+  calendar: Calendar,
+  task: Task,
+  release: Size?,
+  start: Size,
+  first: Day,
+  last: Day,
+) {
+  require calendar.is_release_of(task, release)
+  require calendar.are_dates_of(start, start + task.days, first, last)
+  claim (start >= (release else 0)) == (first >= (task.not_before else first))
+}
+
 // Reads lines such as "start 2027-03-01" and "holiday 2027-12-24 to 2027-12-31  # Shutdown".
 pub fn parse(text: Str) -> Calendar {
   var start: Day? = none, holidays = Set<Int>()
@@ -107,7 +164,7 @@ pub fn parse(text: Str) -> Calendar {
   Calendar { start: given, holidays }
 }
 
-fn parse_day(text: Str, line: Int) -> Day {
+pub fn parse_day(text: Str, line: Int) -> Day {
   date = Date.parse(text)
     else fail Mistake { line, message: "{text} isn't a date such as 2027-03-01" }
   date.day_number()

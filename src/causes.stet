@@ -41,7 +41,7 @@ pub type Survey { restored_ends: List<Size?>, trails: List<Trail> }
 
 pub fn Survey.of(entries: [Entry]) -> Survey {
   var survey = Survey {
-    restored_ends: Schedule.of(restored_plan(entries)).timings.map(timing => timing?.end),
+    restored_ends: restored_schedule(entries).timings.map(timing => timing?.end),
     trails: List.filled(entries.size, Trail {}),
   }
 
@@ -411,22 +411,25 @@ fn end_if_kept(entries: [Entry], survey: Survey, at: Size) -> Size? {
   if entries[at].current is some(now) { now.span?.end } else { survey.restored_ends[at] }
 }
 
-// A plan with the removed tasks put back, in the order of the entries. A task that's still in the
-// current plan stands for all the work up to its end, or waits for itself if a circle holds it up.
-fn restored_plan(entries: [Entry]) -> List<Task> {
-  var tasks = List<Task>()
+// The times of a plan with the removed tasks put back, in the order of the entries. A task that's
+// still in the current plan stays where it is, or waits for itself if a circle holds it up.
+fn restored_schedule(entries: [Entry]) -> Schedule {
+  var tasks = List<Task>(), releases = List<Size?>()
   for at, entry in entries {
     var task = Task { id: entry.id, name: "", phases: [], days: 0, after: [] }
     if entry.current is some(now) {
-      if now.span is some(span) { task.days = span.end } else { task.after.push(Link { task: at }) }
+      task.days = now.days
+      if now.span is none { task.after.push(Link { task: at }) }
+      releases.push(now.span?.start)
     } else {
       was = entry.original else panic("an entry is in one of the plans")
       task.days = was.days
       task.after = was.after
+      releases.push(was.release)
     }
 
     tasks.push(task)
   }
 
-  tasks
+  Schedule.of(tasks, releases)
 }

@@ -1,5 +1,4 @@
-import ./helpers { Sketch, plan, tangled_plan }
-import ./schedule { Schedule }
+import ./helpers { Sketch, plan, schedule_of, tangled_plan }
 
 fn described(text: Str) -> List<Text> {
   tasks = plan(text)
@@ -47,7 +46,7 @@ test "just the circular tasks are named, and each ring is real" (sketches: List<
 test "each task with no times is told of a circle that it waits for" (sketches: List<Sketch>) {
   tasks = tangled_plan(sketches.first_items(12))
   circles = Circles.of(tasks)
-  for at, timing in Schedule.of(tasks).timings {
+  for at, timing in schedule_of(tasks).timings {
     expect (timing is none) == (circles.held_by[at] is not none)
     if circles.held_by[at] is some(circle) {
       expect awaited_by(tasks, at).has(circles.all[circle].ring[0])

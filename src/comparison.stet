@@ -4,7 +4,7 @@ part proofs/comparison
 import ./calendar { Calendar, Day, last_day }
 import ./circles { Circles }
 import ./schedule { Schedule }
-import ./slack { Overrun, Slack, is_lengthened, overrun_moves_the_finish }
+import ./slack { Delay, Slack, delay_moves_the_finish, holds_back }
 import ./task_list { Link, Task, has_distinct_ids }
 
 // Two times, in working days since the project began. They're equal for a milestone.
@@ -14,9 +14,12 @@ pub data Span { start: Size, end: Size }
 pub data Version {
   days: Size,
   after: List<Link>,  // These have its predecessors' positions among the entries.
-  span: Span?,        // This is none if a circle holds it up.
-  circle: Size?,      // The position of that circle among its plan's circles.
-  slack: Int?,        // This is none if the plan has any circle, and so no finish.
+  not_before: Day? = none,
+  // The time from which that date lets it start, unless it's before the project.
+  release: Size? = none,
+  span: Span?,    // This is none if a circle holds it up.
+  circle: Size?,  // The position of that circle among its plan's circles.
+  slack: Int?,    // This is none if the plan has any circle, and so no finish.
 } where if span is some(known) { known.end == known.start + days }
 
 pub fn Version.link_to(self, earlier: Size) -> Link? {
@@ -50,11 +53,12 @@ pub data OutOfDates {}
 type Plan { places: List<Size>, versions: List<Version>, finish: Version, circles: List<Text> }
 
 // `positions` has each task's position among the entries, by its id.
-fn Plan.of(tasks: [Task], positions: Map<Text, Size>) -> Plan {
-  claim result.is_of(tasks, Schedule.of(tasks), Slack.of(tasks, Schedule.of(tasks)))
+fn Plan.of(tasks: [Task], releases: [Size?], positions: Map<Text, Size>) -> Plan {
+  spec timed = Schedule.of(tasks, releases)
+  claim result.is_of(tasks, releases, timed, Slack.of(tasks, timed))
   claim every at, task in tasks { positions.get(task.id) == result.places[at] }
 
-  times = Schedule.of(tasks)
+  times = Schedule.of(tasks, releases)
   spare = Slack.of(tasks, times)
   found = Circles.of(tasks)
   places = tasks.map(task => positions.get(task.id) else panic("every task has an entry"))
@@ -62,6 +66,8 @@ fn Plan.of(tasks: [Task], positions: Map<Text, Size>) -> Plan {
   versions = List.filled_by(tasks.size, at => Version {
     days: tasks[at].days,
     after: tasks[at].after.map(link => Link { task: places[link.task] }),
+    not_before: tasks[at].not_before,
+    release: releases[at],
     span: times.timings[at].map(timing => Span { start: timing.start, end: timing.end }),
     circle: found.held_by[at],
     slack: spare.map(known => known.days[at]),
@@ -144,16 +150,18 @@ pub fn Comparison.of(original: [Task], current: [Task], take calendar: Calendar)
       and are_matched(result.entries[..result.entries.size - 1], original, current)
   }
 
-  spec was_times = Schedule.of(original)
+  spec was_releases = (old calendar).releases(original)
+  spec was_times = Schedule.of(original, was_releases)
   spec was_spare = Slack.of(original, was_times)
   claim if succeeds {
-    holds_plan(result.entries, :original, original, was_times, was_spare)
+    holds_plan(result.entries, :original, original, was_releases, was_times, was_spare)
   }
 
-  spec now_times = Schedule.of(current)
+  spec now_releases = (old calendar).releases(current)
+  spec now_times = Schedule.of(current, now_releases)
   spec now_spare = Slack.of(current, now_times)
   claim if succeeds {
-    holds_plan(result.entries, :current, current, now_times, now_spare)
+    holds_plan(result.entries, :current, current, now_releases, now_times, now_spare)
   }
 
   // It only fails if the working days run out before a task ends.
@@ -162,7 +170,8 @@ pub fn Comparison.of(original: [Task], current: [Task], take calendar: Calendar)
 
   (blank, positions) = match_by_id(original, current)
   var entries = blank
-  (was, now) = (Plan.of(original, positions), Plan.of(current, positions))
+  was = Plan.of(original, calendar.releases(original), positions)
+  now = Plan.of(current, calendar.releases(current), positions)
   was.fill_in(edit entries, :original)
   now.fill_in(edit entries, :current)
   entries.push(Entry {
@@ -173,8 +182,8 @@ pub fn Comparison.of(original: [Task], current: [Task], take calendar: Calendar)
     current: now.finish,
   })
 
-  proof placed_plan_is_held(was, entries, :original, original, was_times, was_spare)
-  proof placed_plan_is_held(now, entries, :current, current, now_times, now_spare)
+  proof placed_plan_is_held(was, entries, :original, original, was_releases, was_times, was_spare)
+  proof placed_plan_is_held(now, entries, :current, current, now_releases, now_times, now_spare)
 
   length = max(max(was.last_end(), now.last_end()), 1)
   working_days = calendar.working_days(length) else fail OutOfDates {}
@@ -216,36 +225,41 @@ pub fn Entry.is_critical(self) -> Bool { @current?.slack == 0 }
 
 pub fn Entry.is_milestone(self) -> Bool { (@current?.days else @original?.days) == 0 }
 
-// If a current task takes `extra` days more, the finish moves by those beyond the slack that its
-// entry shows. So the entry is critical just if one day more would delay the finish.
+// If a current task is put off by `extra` days, the finish moves by those beyond the slack that its
+// entry shows. So the entry is critical just if putting it off a day would delay the finish.
 pub proof fn critical_means_a_later_finish(
   original: [Task],
   current: [Task],
-  longer: [Task],
   calendar: Calendar,
+  later_releases: [Size?],
   at: Size,
   extra: Size,
 ) {
-  require has_distinct_ids(original), has_distinct_ids(current), has_distinct_ids(longer)
-  require is_lengthened(current, longer, at, extra)
-  claim if Comparison.of(original, current, calendar) returns both
-      and Comparison.of(original, longer, calendar) returns delayed {
+  require has_distinct_ids(original), has_distinct_ids(current)
+  require at < current.size, later_releases.size == current.size
+  claim if Comparison.of(original, current, calendar) returns both {
     if both.entries.last()?.current?.span is some(finish) {
       both.entries[at].current?.slack is some(slack)
-        and delayed.entries.last()?.current?.span is some(later)
-        and later.end == finish.end + max(extra - slack, 0)
-        and (extra != 1 or both.entries[at].is_critical() == (later.end > finish.end))
+        and both.entries[at].current?.span is some(span)
+        and if holds_back(calendar.releases(current), later_releases, at, span.start + extra) {
+          Slack.of(current, Schedule.of(current, later_releases)) is some(delayed)
+            and delayed.finish == finish.end + max(extra - slack, 0)
+            and (extra != 1 or both.entries[at].is_critical() == (delayed.finish > finish.end))
+        }
     } else {
       every entry in both.entries { not entry.is_critical() }
     }
   }
 
-  if Schedule.of(current) returns before
-      and Schedule.of(longer) returns after
+  if calendar.releases(current) returns releases
+      and Schedule.of(current, releases) returns before
+      and Schedule.of(current, later_releases) returns after
       and Slack.of(current, before) returns some(slack)
-      and Slack.of(longer, after) returns afresh {
-    overrun_moves_the_finish(
-      Overrun { tasks: current, before, slack, at, extra, longer, after },
+      and Slack.of(current, after) returns afresh
+      and before.timings[at] is some(timing)
+      and holds_back(releases, later_releases, at, timing.start + extra) {
+    delay_moves_the_finish(
+      Delay { tasks: current, releases, before, slack, at, extra, later_releases, after },
       afresh,
     )
   }
@@ -276,9 +290,21 @@ spec fn Entry.is_named_as(self, task: Task) -> Bool {
   @id == task.id and @name == task.name and @phases == task.phases
 }
 
-// Whether a version has the duration, the times and the slack of the task at this position.
-spec fn Version.is_timed_as(self, tasks: [Task], times: Schedule, spare: Slack?, at: Int) -> Bool {
-  tasks.get(at)?.days == @days
+// Whether a version has the duration, the date, the times and the slack of the task at this
+// position.
+spec fn Version.is_timed_as(
+  self,
+  tasks: [Task],
+  releases: [Size?],
+  times: Schedule,
+  spare: Slack?,
+  at: Int,
+) -> Bool {
+  tasks.get(at) is some(task)
+    and @days == task.days
+    and @not_before == task.not_before
+    and releases.get(at) is some(release)
+    and @release == release
     and times.timings.get(at) is some(timing)
     and @span?.start == timing?.start
     and @span?.end == timing?.end
@@ -288,6 +314,8 @@ spec fn Version.is_timed_as(self, tasks: [Task], times: Schedule, spare: Slack?,
 // Whether a version is a milestone at the plan's finish, with no slack, or else has neither.
 spec fn Version.is_finish(self, spare: Slack?) -> Bool {
   @days == 0
+    and @not_before is none
+    and @release is none
     and @span?.end == spare?.finish
     and if spare is none { @slack is none } else { @slack == 0 }
 }
@@ -310,13 +338,14 @@ spec fn all_stand_for(entries: [Entry], links: [Link], tasks: [Task], listed: [L
     and every i, link in links { stands_for(entries, link.task, tasks, listed[i].task) }
 }
 
-// Whether one side of the entries is just this plan. Each entry has the duration, the times, the
-// slack and the predecessors of the task with its id, or nothing if there's no such task. The last
-// is the finish, which waits for every task.
+// Whether one side of the entries is just this plan. Each entry has the duration, the date, the
+// times, the slack and the links of the task with its id, or nothing if there's no such task. The
+// last is the finish, which waits for every task.
 pub spec fn holds_plan(
   entries: [Entry],
   side: Side,
   tasks: [Task],
+  releases: [Size?],
   times: Schedule,
   spare: Slack?,
 ) -> Bool {
@@ -324,7 +353,7 @@ pub spec fn holds_plan(
     every at, task in tasks {
       if stands_for(entries, position, tasks, at) {
         entry.version(side) is some(version)
-          and version.is_timed_as(tasks, times, spare, at)
+          and version.is_timed_as(tasks, releases, times, spare, at)
           and all_stand_for(entries, version.after, tasks, task.after)
       }
     }

@@ -1,5 +1,5 @@
 import time { Date }
-import ./helpers { compare, plan, position_of }
+import ./helpers { compare, compare_tasks, compare_without_holidays, plan, position_of }
 import ./projects { Recipe, Stint, find }
 
 fn current_dates(both: Comparison, id: Str) -> Text {
@@ -48,6 +48,41 @@ test "a plan that runs past the year 9999 is refused" {
   days = calendar.parse("start 9999-12-30")
   expect Comparison.of(plan("a 3"), plan("a 1"), days) fails OutOfDates {}
   expect Comparison.of(plan("a 1"), plan("a 3"), days) fails OutOfDates {}
+}
+
+fn slack_of(both: Comparison, id: Str) -> Int? {
+  both.entries[position_of(both, id)].current?.slack
+}
+
+// A task's dates, in a calendar with no holidays.
+fn dates_in(text: Str, id: Str) -> Text { current_dates(compare_without_holidays(text, text), id) }
+
+test "a task waits for its date, and a day off means the next working day" {
+  tasks = plan("a 10; b 5 a @01-23")
+  both = compare_tasks(tasks, tasks, holidays: "holiday 2027-01-25")
+  expect current_dates(both, "b") == "2027-01-26 2027-02-01" and slack_of(both, "a") == 5
+  expect dates_in("a 10; b 5 a @01-13", "b") == "2027-01-18 2027-01-22"
+}
+
+test "a milestone is never before its date, and what waits for it starts the day after" {
+  expect dates_in("a 10; d 0 @01-22; b 5 a d", "d") == "2027-01-22 2027-01-22"
+  expect dates_in("a 10; d 0 @01-22; b 5 a d", "b") == "2027-01-25 2027-01-29"
+  expect dates_in("d 0 @01-23", "d") == "2027-01-25 2027-01-25"
+  expect dates_in("a 10; d 0 a @01-15; b 1 d", "b") == "2027-01-18 2027-01-18"
+  expect dates_in("d 0 @01-05; b 1 d", "b") == "2027-01-06 2027-01-06"
+}
+
+test "a date on or before the first working day holds nothing up" {
+  date = each("@01-01", "@01-03", "@01-04")
+  expect dates_in("d 0 {date}; b 1 d {date}", each("d", "b")) == "2027-01-04 2027-01-04"
+}
+
+test "a date that takes a plan past the year 9999 is refused" {
+  days = calendar.parse("start 2027-01-04\nholiday 9999-12-31")
+  last = "id,name,days,predecessors,not_before\na,A,{each(0, 1)},,9999-12-3"
+  expect current_dates(Comparison.of(plan("a 1"), task_list.parse("{last}0"), days), "a")
+    == "9999-12-30 9999-12-30"
+  expect Comparison.of(plan("a 1"), task_list.parse("{last}1"), days) fails OutOfDates {}
 }
 
 fn stint_of(both: Comparison, version: Version?) -> Stint? {

@@ -1,6 +1,7 @@
 // Small plans for tests.
-import ./calendar
+import ./calendar { Calendar }
 import ./comparison { Comparison }
+import ./schedule { Schedule }
 import ./task_list { Link, Task }
 
 // With so few values, generated plans are full of ties, milestones and circles.
@@ -24,9 +25,13 @@ pub fn sound_plan(sketches: [Sketch]) -> List<Task> {
 }
 
 // Reads tasks such as "a 3; b 2 a; m 0 a b", which are an id, days and predecessors. An id such as
-// "Build>Walls>b" also gives the task's phases.
+// "Build>Walls>b" also gives the task's phases, and "@01-22" is a date in 2027.
 pub fn plan(text: Str) -> List<Task> {
-  var rows = "phase,id,name,days,predecessors\n"
+  task_list.parse(plan_csv(text)) catch e { panic("{e.message}") }
+}
+
+pub fn plan_csv(text: Str) -> Text {
+  var rows = "phase,id,name,days,predecessors,not_before\n"
   for task in text.split(';') {
     words = task.words().list()
     [path, days, ..] = words else panic("a task needs an id and days")
@@ -35,16 +40,34 @@ pub fn plan(text: Str) -> List<Task> {
       else => ("", path)
     }
 
-    rows.add("{phase},{id},{id.upper_ascii()},{days},{words[2..].join(" ")}\n")
+    links = words[2..].filter(word => not word.starts_with("@")).join(" ")
+    date = words.filter(word => word.starts_with("@")).join("").replace("@", "2027-")
+    rows.add("{phase},{id},{id.upper_ascii()},{days},{links},{date}\n")
   }
 
-  task_list.parse(rows) catch e { panic("{e.message}") }
+  rows
 }
 
-// The project starts on Monday 4 January 2027, and has the next Monday off.
-pub fn compare_tasks(original: [Task], current: [Task]) -> Comparison {
-  days = calendar.parse("start 2027-01-04\nholiday 2027-01-11") catch e { panic("{e.message}") }
-  Comparison.of(original, current, days) catch _ { panic("the plans are short") }
+// The project starts on Monday 4 January 2027.
+fn calendar_with(holidays: Str) -> Calendar {
+  calendar.parse("start 2027-01-04\n{holidays}") catch e { panic("{e.message}") }
+}
+
+pub fn schedule_of(tasks: [Task]) -> Schedule {
+  Schedule.of(tasks, calendar_with("").releases(tasks))
+}
+
+// Unless it's given other holidays, the project has its second Monday off.
+pub fn compare_tasks(
+  original: [Task],
+  current: [Task],
+  holidays: Str = "holiday 2027-01-11",
+) -> Comparison {
+  Comparison.of(original, current, calendar_with(holidays)) catch _ { panic("the plans are short") }
+}
+
+pub fn compare_without_holidays(original: Str, current: Str) -> Comparison {
+  compare_tasks(plan(original), plan(current), holidays: "")
 }
 
 pub fn compare(original: Str, current: Str) -> Comparison {

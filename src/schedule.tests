@@ -1,7 +1,7 @@
-import ./helpers { Sketch, plan, sound_plan, tangled_plan }
+import ./helpers { Sketch, plan, schedule_of, sound_plan, tangled_plan }
 
 fn times(text: Str) -> Text {
-  timings = Schedule.of(plan(text)).timings
+  timings = schedule_of(plan(text)).timings
   timings
     .map(found => if found is some(timing) { "{timing.start}-{timing.end}" } else { "?" })
     .join(" ")
@@ -39,6 +39,6 @@ test "the schedule agrees with living through it" (sketches: List<Sketch>, has_c
   few = sketches.first_items(12)
   tasks = if has_circles { tangled_plan(few) } else { sound_plan(few) }
   for at, lived in lived_starts(tasks) {
-    expect Schedule.of(tasks).timings[at].map(timing => Int(timing.start)) == lived
+    expect schedule_of(tasks).timings[at].map(timing => Int(timing.start)) == lived
   }
 }

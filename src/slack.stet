@@ -62,7 +62,7 @@ spec fn is_tight(
 
 // Returns none if any task has no times. The finish is then unknown, and so is all slack.
 pub fn Slack.of(tasks: [Task], schedule: Schedule) -> Slack? {
-  proved require schedule.is_earliest_for(tasks)
+  proved require schedule.is_sound_for(tasks)
   claim (result is none) == any timing in schedule.timings { timing is none }
 
   // The finish is when the last task ends, and delaying a task by its slack needn't move it.
@@ -120,7 +120,7 @@ pub proof fn no_delay_beyond_slack(
   delays: [Int],
   at: Size,
 ) {
-  require schedule.is_earliest_for(tasks), Slack.of(tasks, schedule) == slack
+  require schedule.is_sound_for(tasks), Slack.of(tasks, schedule) == slack
   require can_absorb(tasks, schedule, slack.finish, delays), at < tasks.size
   claim delays[at] <= slack.days[at]
   decreases schedule.order.size - timing_of(schedule, at).turn
@@ -132,43 +132,43 @@ pub proof fn no_delay_beyond_slack(
   }
 }
 
-// Whether `longer` is the same plan, except that the task at `at` takes `extra` days more.
-pub spec fn is_lengthened(tasks: [Task], longer: [Task], at: Int, extra: Int) -> Bool {
-  0 <= at < tasks.size and extra >= 0 and longer.size == tasks.size and every other, task in tasks {
-    longer[other].after == task.after
-      and longer[other].days == task.days + if other == at { extra } else { 0 }
-  }
-}
-
-// A plan, and the same plan worked out afresh after the task at `at` overran by `extra` days.
-pub data Overrun {
+// A plan, and the same plan worked out afresh after the task at `at` was put off by `extra` days.
+pub data Delay {
   tasks: List<Task>,
+  releases: List<Size?>,
   before: Schedule,
   slack: Slack,
   at: Size,
   extra: Size,
-  longer: List<Task>,
+  later_releases: List<Size?>,
   after: Schedule,
 }
 
-pub spec fn Overrun.is_real(self) -> Bool {
-  is_lengthened(@tasks, @longer, @at, @extra)
-    and @before.is_earliest_for(@tasks)
-    and Slack.of(@tasks, @before) == @slack
-    and @after.is_earliest_for(@longer)
-    and @after.is_complete_for(@longer)
+// Whether `later` has the same releases, except that it holds the task at `at` until `time`.
+pub spec fn holds_back(releases: [Size?], later: [Size?], at: Int, time: Int) -> Bool {
+  0 <= at < releases.size and later.size == releases.size and every other, release in releases {
+    if other == at { later[other] == time } else { later[other] == release }
+  }
 }
 
-pub spec fn Overrun.beyond_slack(self) -> Int { max(@extra - (@slack.days.get(@at) else 0), 0) }
+pub spec fn Delay.is_real(self) -> Bool {
+  holds_back(@releases, @later_releases, @at, timing_of(@before, @at).start + @extra)
+    and @before.is_earliest_for(@tasks, @releases)
+    and Slack.of(@tasks, @before) == @slack
+    and @after.is_earliest_for(@tasks, @later_releases)
+    and @after.is_complete_for(@tasks)
+}
 
-// The finish moves by just the days of an overrun that go beyond the task's slack.
-pub proof fn overrun_moves_the_finish(overrun: Overrun, afresh: Slack?) {
-  require overrun.is_real(), Slack.of(overrun.longer, overrun.after) == afresh
-  claim afresh is some(known) and known.finish == overrun.slack.finish + overrun.beyond_slack()
+pub spec fn Delay.beyond_slack(self) -> Int { max(@extra - (@slack.days.get(@at) else 0), 0) }
 
-  prove every other in 0..overrun.tasks.size { overrun.stays_within_slack(other) } by {
-    overrun_spreads(overrun, other)
+// The finish moves by just the days of a delay that go beyond the task's slack.
+pub proof fn delay_moves_the_finish(delay: Delay, afresh: Slack?) {
+  require delay.is_real(), Slack.of(delay.tasks, delay.after) == afresh
+  claim afresh is some(known) and known.finish == delay.slack.finish + delay.beyond_slack()
+
+  prove every other in 0..delay.tasks.size { delay.stays_within_slack(other) } by {
+    delay_spreads(delay, other)
   }
 
-  if afresh is some(known) { delay_reaches_the_finish(overrun, known, overrun.at) }
+  if afresh is some(known) { delay_reaches_the_finish(delay, known, delay.at) }
 }

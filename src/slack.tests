@@ -1,6 +1,6 @@
-import ./helpers { Sketch, plan, sound_plan }
+import ./helpers { Sketch, plan, schedule_of, sound_plan }
 
-fn slack_of(tasks: [Task]) -> Slack? { Slack.of(tasks, Schedule.of(tasks)) }
+fn slack_of(tasks: [Task]) -> Slack? { Slack.of(tasks, schedule_of(tasks)) }
 
 fn finish_if_longer(tasks: [Task], at: Size, extra: Int) -> Size? {
   var changed = copy tasks

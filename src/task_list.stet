@@ -1,6 +1,7 @@
 // Reads one plan's tasks from CSV.
 import csv
 import unicode
+import ./calendar { Day, parse_day }
 
 // Dates have four-digit years, so a task of more than 10,000 years could never be given one.
 const max_days = 3_652_425
@@ -16,6 +17,7 @@ pub data Task {
   phases: List<Text>,  // The phases that it's in, the outermost first.
   days: Days,          // A milestone has none.
   after: List<Link>,   // One for each of its predecessors.
+  not_before: Day? = none,
 }
 
 // A mistake in one of the user's files.
@@ -101,10 +103,12 @@ fn read_row(reader: csv.Reader) -> Row {
   name = if cell(reader, "name").is_empty() { id } else { cell(reader, "name") }
   phases = nonempty_parts(cell(reader, "phase"), ">")
   predecessors = nonempty_parts(cell(reader, "predecessors"), id_separators)
-  Row { line, task: Task { id, name, phases, days, after: [] }, predecessors }
+  date = cell(reader, "not_before")
+  not_before: Day? = if date.is_empty() { none } else { parse_day(date, line) }
+  Row { line, task: Task { id, name, phases, days, after: [], not_before }, predecessors }
 }
 
-// Only the phase column can be missing, and then every task is outside any phase.
+// Only the phase and not_before columns can be missing, and then each of their cells is empty.
 fn cell(reader: csv.Reader, column: Str) -> Text {
   unicode.words(reader.get(column) else "").join(" ")
 }

@@ -56,3 +56,10 @@ test "a line break in a cell reads as a space" {
   expect parse(text).map(task => (copy task.phases[0], copy task.name))
     == [("Site works", "Dig the footings")]
 }
+
+test "a date is optional, and has to be real" {
+  dated = "id,name,days,predecessors,Not_Before\na,A,3,,\nb,B,5,a,"
+  expect parse("{dated} 1970-01-03 ").map(task => task.not_before) == [none, 2]
+  date = each("2027-02-30", "2027-3-1", "1 March", "10000-01-01", "2027-03-01 09:00")
+  expect mistake_in(dated + date) == "3: {date} isn't a date such as 2027-03-01"
+}

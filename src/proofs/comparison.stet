@@ -8,11 +8,11 @@ spec fn is_index_of(positions: Map<Text, Size>, entries: [Entry]) -> Bool {
 }
 
 // Whether the plan has each of these tasks, with its predecessors at their places.
-spec fn Plan.is_of(self, tasks: [Task], times: Schedule, spare: Slack?) -> Bool {
+spec fn Plan.is_of(self, tasks: [Task], releases: [Size?], times: Schedule, spare: Slack?) -> Bool {
   @places.size == tasks.size
     and @versions.size == tasks.size
     and every at, version in @versions {
-      version.is_timed_as(tasks, times, spare, at)
+      version.is_timed_as(tasks, releases, times, spare, at)
         and version.after.size == tasks[at].after.size
         and every i, link in tasks[at].after { @places.get(link.task) == version.after[i].task }
     }
@@ -43,10 +43,11 @@ proof fn placed_plan_is_held(
   entries: [Entry],
   side: Side,
   tasks: [Task],
+  releases: [Size?],
   times: Schedule,
   spare: Slack?,
 ) {
-  require plan.is_of(tasks, times, spare)
+  require plan.is_of(tasks, releases, times, spare)
   require entries.last() is some(last) and last.version(side) == plan.finish
   require every a in 0..entries.size - 1 {
     every b in 0..a { entries[a].id != entries[b].id }
@@ -60,5 +61,5 @@ proof fn placed_plan_is_held(
     entries[position].version(side) is none or plan.places.has(position)
   }
 
-  claim holds_plan(entries, side, tasks, times, spare)
+  claim holds_plan(entries, side, tasks, releases, times, spare)
 }
