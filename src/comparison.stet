@@ -65,7 +65,7 @@ fn Plan.of(tasks: [Task], releases: [Size?], positions: Map<Text, Size>) -> Plan
 
   versions = List.filled_by(tasks.size, at => Version {
     days: tasks[at].days,
-    after: tasks[at].after.map(link => Link { task: places[link.task] }),
+    after: tasks[at].after.map(link => Link { ..link, task: places[link.task] }),
     not_before: tasks[at].not_before,
     release: releases[at],
     span: times.timings[at].map(timing => Span { start: timing.start, end: timing.end }),
@@ -199,8 +199,8 @@ pub fn Comparison.of(original: [Task], current: [Task], take calendar: Calendar)
 // The position of the finish among the entries.
 pub fn Comparison.finish(self) -> Size { @entries.size - 1 }
 
-// The first and the last day of a span. A milestone falls on the last day of the work that leads to
-// it, or on the project's first day if there is none.
+// The first and the last day of a span. A milestone falls on the working day before its time, or on
+// the project's first day if there is none.
 pub fn Comparison.dates(self, span: Span) -> (Day, Day) {
   claim @calendar.are_dates_of(span.start, span.end, result.0, result.1)
 
@@ -334,8 +334,9 @@ spec fn stands_for(entries: [Entry], position: Int, tasks: [Task], at: Int) -> B
 
 // Whether these are just the listed links, in the same order, to the entries of the same tasks.
 spec fn all_stand_for(entries: [Entry], links: [Link], tasks: [Task], listed: [Link]) -> Bool {
-  links.size == listed.size
-    and every i, link in links { stands_for(entries, link.task, tasks, listed[i].task) }
+  links.size == listed.size and every i, link in links {
+    stands_for(entries, link.task, tasks, listed[i].task) and link.is_like(listed[i])
+  }
 }
 
 // Whether one side of the entries is just this plan. Each entry has the duration, the date, the
@@ -366,5 +367,7 @@ pub spec fn holds_plan(
     and last.version(side) is some(finish)
     and finish.is_finish(spare)
     and finish.after.size == tasks.size
-    and every at, link in finish.after { stands_for(entries, link.task, tasks, at) }
+    and every at, link in finish.after {
+      stands_for(entries, link.task, tasks, at) and link.is_plain()
+    }
 }

@@ -85,6 +85,52 @@ test "a date that takes a plan past the year 9999 is refused" {
   expect Comparison.of(plan("a 1"), task_list.parse("{last}1"), days) fails OutOfDates {}
 }
 
+test "a lag counts from a predecessor's end, or from its start" {
+  expect dates_in("a 12; b 5 aFS+5; m 0 b", "b") == "2027-01-27 2027-02-02"
+  expect dates_in("z 4; a 15 z; b 20 aSS+3; m 0 a b", "b") == "2027-01-13 2027-02-09"
+  expect dates_in("z 4; a 15 z; b 20 aSS+3; m 0 a b", "a") == "2027-01-08 2027-01-28"
+  expect dates_in("a 10; b 5 aSS+3", "b") == "2027-01-07 2027-01-13"
+  expect dates_in("a 10; n 4 a+3; b 5 n-1", "n") == "2027-01-21 2027-01-26"
+  expect dates_in("a 10; n 4 a+3; b 5 n-1", "b") == "2027-01-26 2027-02-01"
+  expect dates_in("a 10; b 5 a-4", "b") == "2027-01-12 2027-01-18"
+}
+
+test "an overlap starts nothing before the project" {
+  expect dates_in("a 3; b 5 a-10", "b") == "2027-01-04 2027-01-08"
+}
+
+test "a milestone falls on the working day before a task with its links would start" {
+  expect dates_in("z 5; a 3 z; m 0 aSS", "m") == "2027-01-08 2027-01-08"
+  expect dates_in("a 3; m 0 a+3", "m") == "2027-01-11 2027-01-11"
+}
+
+test "slack is about putting off the whole task" {
+  (text, id, slack) = each(
+    ("z 4; a 15 z; b 20 aSS+3; m 0 a b", "a", 0),
+    ("a 10; b 5 aSS+3", "b", 2),
+    ("a 3; b 5 a-10", "a", 2),
+  )
+  expect slack_of(compare(text, text), id) == slack
+}
+
+test "an id that looks like an overlap still means its own task" {
+  text = "a 3; a-2 6; b 1 a-2; c 1 a-2+1"
+  expect dates_in(text, "b") == "2027-01-12 2027-01-12"
+  expect dates_in(text, "c") == "2027-01-13 2027-01-13"
+}
+
+test "any link can form a circle, and a date gives its tasks no dates" {
+  text = "a 3 bSS @01-11; b 2 a-5; c 4"
+  expect compare(text, text).current_circles == ["a waits for b, which waits for a"]
+  expect dates_in(text, each("a", "b")) == "none" and dates_in(text, "c") == "2027-01-04 2027-01-07"
+}
+
+test "a lag that takes a plan past the year 9999 is refused" {
+  days = calendar.parse("start 9999-12-27")
+  expect Comparison.of(plan("a 1"), plan("a 1; m 0 a+4"), days).working_days.size == 5
+  expect Comparison.of(plan("a 1"), plan("a 1; m 0 a+5"), days) fails OutOfDates {}
+}
+
 fn stint_of(both: Comparison, version: Version?) -> Stint? {
   span = try version?.span
   (first, last) = both.dates(span)

@@ -2,6 +2,7 @@
 import sockets { FakeSignals }
 import system { FakeDisk, FakeEnv, FakeLog, FakeStdin, FakeStdout }
 import unix { FakeTerminal }
+import ./helpers { plan_csv }
 
 fn disk_with_plans() -> FakeDisk {
   var disk = FakeDisk.new()
@@ -64,6 +65,14 @@ test "a mistake is reported with its file and line" {
   Fs.files["current.csv"] = copy "id,name,days,predecessors\na,Dig,5,z\n".bytes
   expect main() == 1
   expect Log.lines == ["slippage: current.csv:2: the predecessor z isn't in this list"]
+}
+
+test "a bad link or date is reported at its line" {
+  run_as_written()
+  written = each("aFF", "a+", "a+1.5", "a aSS", "a @02-30")
+  Fs.files["current.csv"] = copy plan_csv("a 3; b 5 {written}").bytes
+  expect main() == 1
+  expect Log.lines.size == 1 and Log.lines[0].starts_with("slippage: current.csv:3: ")
 }
 
 test "a plan that runs out of dates is refused" {

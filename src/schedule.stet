@@ -17,10 +17,12 @@ pub data Schedule { timings: List<Timing?>, order: List<Size> }
 spec fn is_ready_at(task: Task, release: Size?, time: Int, timings: [Timing?]) -> Bool {
   time >= (release else 0)
     and every link in task.after {
-      timings.get(link.task) is some(some(before)) and before.end <= time
+      timings.get(link.task) is some(some(before))
+        and link.allows_from(before.start, before.end) <= time
     }
     and (time == (release else 0) or any link in task.after {
-      timings.get(link.task) is some(some(before)) and before.end == time
+      timings.get(link.task) is some(some(before))
+        and link.allows_from(before.start, before.end) == time
     })
 }
 
@@ -31,7 +33,7 @@ pub spec fn Schedule.is_sound_for(self, tasks: [Task]) -> Bool {
       if @timings[at] is some(timing) {
         @order.get(timing.turn) == at and every link in tasks[at].after {
           @timings.get(link.task) is some(some(before))
-            and before.end <= timing.start
+            and link.allows_from(before.start, before.end) <= timing.start
             and before.turn < timing.turn
         }
       }
@@ -109,7 +111,7 @@ fn ready_time(task: Task, release: Size?, timings: [Timing?]) -> Size? {
   var time: Size = release else 0
   for link in task.after {
     before = try timings[link.task]
-    time = max(time, before.end)
+    time = max(time, link.ready_time(before.start, before.end))
   }
 
   time

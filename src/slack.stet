@@ -1,4 +1,4 @@
-// Works out the finish, and how long each task can be delayed without moving it.
+// Works out the finish, and how long each task can be put off, as a whole, without moving it.
 part proofs/slack
 
 import ./schedule { Schedule, Timing }
@@ -11,17 +11,19 @@ spec fn timing_of(schedule: Schedule, at: Int) -> Timing {
   (schedule.timings.get(at) else none) else Timing { start: 0, end: 0, turn: 0 }
 }
 
-// The time from the end of one task to the start of another, if each task is put off by its delay.
+// How long the task at `later` waits once this link allows it to start, if each task is put off by
+// its delay.
 spec fn gap(schedule: Schedule, delays: [Int], link: Link, later: Int) -> Int {
+  earlier = timing_of(schedule, link.task)
   (timing_of(schedule, later).start + (delays.get(later) else 0))
-    - (timing_of(schedule, link.task).end + (delays.get(link.task) else 0))
+    - (link.allows_from(earlier.start, earlier.end) + (delays.get(link.task) else 0))
 }
 
 spec fn waits_for(task: Task, other: Int) -> Bool {
   any link in task.after { link.task == other }
 }
 
-// Whether, with these delays, no task would start before its predecessors end. Only the tasks from
+// Whether, with these delays, no task would start before its links allow. Only the tasks from
 // `first_turn` on are looked at.
 spec fn keeps_links(tasks: [Task], schedule: Schedule, delays: [Int], first_turn: Int) -> Bool {
   every at in 0..tasks.size {
@@ -42,8 +44,8 @@ pub spec fn can_absorb(tasks: [Task], schedule: Schedule, finish: Int, delays: [
   ends_by(finish, schedule, delays) and keeps_links(tasks, schedule, delays, 0)
 }
 
-// Whether, with these delays, every task would end at the finish, or just as a task that waits for
-// it starts. That task has to be one from `first_turn` on.
+// Whether, with these delays, every task would end at the finish, or only just let a task that
+// waits for it start. That task has to be one from `first_turn` on.
 spec fn is_tight(
   tasks: [Task],
   schedule: Schedule,
@@ -104,7 +106,8 @@ pub fn Slack.of(tasks: [Task], schedule: Schedule) -> Slack? {
       invariant days[at] == before[at] and every other in days { other >= 0 }
       invariant every seen in tasks[at].after[..done] { gap(schedule, days, seen, at) >= 0 }
 
-      days[link.task] = min(days[link.task], latest_start - timings[link.task].end)
+      ready = link.ready_time(timings[link.task].start, timings[link.task].end)
+      days[link.task] = min(days[link.task], latest_start - ready)
     }
   }
 

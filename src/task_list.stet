@@ -8,8 +8,35 @@ const max_days = 3_652_425
 
 pub type Days = Int where 0 <= it <= max_days
 
+// A negative lag is an overlap.
+pub type Lag = Int where -max_days <= it <= max_days
+
+// One end of a task. `kind` names a link that counts from there.
+pub table Point | kind: Str {
+  end           | "FS"
+  start         | "SS"
+}
+
 // `task` is the position of a predecessor in the list.
-pub data Link { task: Size }
+pub data Link { task: Size, from: Point = :end, lag: Lag = 0 }
+
+// When the link lets its task start, if the predecessor has these times.
+pub fn Link.ready_time(self, start: Int, end: Int) -> Int {
+  claim result == @allows_from(start, end)
+
+  @lag + if @from is :start { start } else { end }
+}
+
+pub spec fn Link.allows_from(self, start: Int, end: Int) -> Int {
+  match @from {
+    :end => end + @lag
+    :start => start + @lag
+  }
+}
+
+pub spec fn Link.is_like(self, other: Link) -> Bool { @from == other.from and @lag == other.lag }
+
+pub fn Link.is_plain(self) -> Bool { @from is :end and @lag == 0 }
 
 pub data Task {
   id: Text,
@@ -56,18 +83,69 @@ pub fn parse(text: Str) -> List<Task> {
     positions[row.task.id] = position
   }
 
-  rows.map(row => Task { ..row.task, after: look_up_predecessors(row, positions) })
+  rows.map(row => Task { ..row.task, after: read_links(row, positions) })
 }
 
-fn look_up_predecessors(row: Row, positions: Map<Text, Size>) -> List<Link> {
-  var found = Set<Size>()
-  for id in row.predecessors {
-    position = positions.get(id)
-      else fail Mistake { line: row.line, message: "the predecessor {id} isn't in this list" }
-    found.add(position)
+fn read_links(row: Row, positions: Map<Text, Size>) -> List<Link> {
+  var links = Map<Size, Link>()
+  for word in row.predecessors {
+    link = read_link(word, positions, row.line)
+    if links.get_or_insert(link.task, link) != link {
+      message = "{word} is a second, different link to the same predecessor"
+      fail Mistake { line: row.line, message }
+    }
   }
 
-  found.keys().map(task => Link { task })
+  links.values()
+}
+
+// Reads a word such as a, a+2, aFS-3 or aSS. An id may end in the same way, so this tries the
+// longest id first.
+fn read_link(word: Str, positions: Map<Text, Size>, line: Int) -> Link {
+  if positions.get(word) is some(task) { return Link { task } }
+
+  (stem, lag_text) = cut_lag(word)
+  link = link_without_lag(stem, positions)
+    else fail Mistake { line, message: unknown_link_message(word, positions) }
+  if lag_text.is_empty() { return link }
+
+  lag = parse_lag(lag_text)
+    else fail Mistake { line, message: "a lag has to be from -{max_days} to +{max_days} days" }
+  Link { ..link, lag }
+}
+
+// Splits off a sign and digits, if the word ends in them.
+fn cut_lag(word: Str) -> (Str, Str) {
+  at = word.bytes.find_last_where(byte => not byte.is_digit()) else return (word, "")
+  if word[at] is '+' | '-' and at + 1 < word.size { (word[..at], word[at..]) } else { (word, "") }
+}
+
+fn link_without_lag(word: Str, positions: Map<Text, Size>) -> Link? {
+  if positions.get(word) is some(task) { return Link { task } }
+  for from in Point.all {
+    if word.strip_suffix(from.kind) is some(id) {
+      return Link { task: try positions.get(id), from }
+    }
+  }
+
+  none
+}
+
+fn parse_lag(text: Str) -> Lag? { Lag.of(try text.to_int()) }
+
+// What follows an id in a word that was probably meant as a link to it.
+const ending_marks: [Str; 6] = ["+", "-", "FS", "SS", "FF", "SF"]
+
+fn unknown_link_message(word: Str, positions: Map<Text, Size>) -> Text {
+  missing = "the predecessor {word} isn't in this list"
+  for id, _ in positions {
+    ending = word.strip_prefix(id) else continue
+    if ending_marks.any(mark => ending.starts_with(mark)) {
+      return "{missing}, and {ending} isn't an ending such as +2, FS-3, SS or SS+3"
+    }
+  }
+
+  missing
 }
 
 fn read_rows(text: Str) -> List<Row> {

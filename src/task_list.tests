@@ -43,7 +43,7 @@ test "a mistake is reported with its line" {
   expect mistake_in("") == "1: there is no column called id"
   expect mistake_in("id,name,days\na,A,1") == "1: there is no column called predecessors"
   expect mistake_in("{heading}a,A,1,\n\na,B,1,") == "4: the id a is already used on line 2"
-  expect mistake_in("{heading}a,A,1,\nb,B,1,a+2") == "3: the predecessor a+2 isn't in this list"
+  expect mistake_in("{heading}a,A,1,\nb,B,1,a2") == "3: the predecessor a2 isn't in this list"
   expect mistake_in("{heading}a b,A,1,")
     == "2: an id has to be one word, with no comma or semicolon"
   expect mistake_in("{heading}a,A,1,\nb,B,1,a,a").starts_with("3: ")
@@ -62,4 +62,47 @@ test "a date is optional, and has to be real" {
   expect parse("{dated} 1970-01-03 ").map(task => task.not_before) == [none, 2]
   date = each("2027-02-30", "2027-3-1", "1 March", "10000-01-01", "2027-03-01 09:00")
   expect mistake_in(dated + date) == "3: {date} isn't a date such as 2027-03-01"
+}
+
+// The links of a task that lists these words, after tasks with these ids.
+fn links_in(ids: Str, words: Str) -> Text {
+  tasks = parse("{heading}{ids.words().map(id => "{id},,1,\n").join("")}last,,1,{words}")
+  tasks[tasks.size - 1].after
+    .map(link => "{tasks[link.task].id} {link.from.name} {link.lag}")
+    .join(", ")
+}
+
+test "a link may have a kind, a lag or both" {
+  expect links_in("a b c d e", "a+2 bFS-3 cSS dSS+3 eFS")
+    == "a end 2, b end -3, c start 0, d start 3, e end 0"
+  expect links_in("a", "a aFS+0 a-0 aFS") == "a end 0"
+  expect links_in("1 é", "1-1 éSS-010") == "1 end -1, é start -10"
+}
+
+test "the longest id that leaves a valid ending is taken" {
+  expect links_in("a a-2", "a-2") == "a-2 end 0"
+  expect links_in("a a-2", "a-2+1 a-21") == "a-2 end 1, a end -21"
+  expect links_in("a aSS", "aSS+3") == "aSS end 3"
+  expect links_in("a aSS aS", "aSSSS aFS") == "aSS start 0, a end 0"
+  expect links_in("a aS aSS+", "aSS+3") == "a start 3"
+}
+
+test "any other ending is a mistake" {
+  ending = each("FF", "SF+1", "+", "+1.5", "SS3", "+2SS", "+-1", "+1+1", "FSSS", "+2d")
+  expect mistake_in("{heading}a,A,3,\nb,B,5,a{ending}")
+    == "3: the predecessor a{ending} isn't in this list, and {ending} isn't an ending such as +2, FS-3, SS or SS+3"
+  word = each("ass", "z+2", "+2", "SS")
+  expect mistake_in("{heading}a,A,3,\nb,B,5,{word}")
+    == "3: the predecessor {word} isn't in this list"
+}
+
+test "two different links to one predecessor are a mistake" {
+  word = each("aSS", "a+1")
+  expect mistake_in("{heading}a,A,3,\nb,B,5,a {word}")
+    == "3: {word} is a second, different link to the same predecessor"
+}
+
+test "a lag of more than 10,000 years is refused, as such a task is" {
+  expect mistake_in("{heading}a,A,3,\nb,B,5,a{each("+", "-")}{each("3652426", "9".repeat(20))}")
+    == "3: a lag has to be from -3652425 to +3652425 days"
 }

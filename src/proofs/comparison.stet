@@ -14,11 +14,13 @@ spec fn Plan.is_of(self, tasks: [Task], releases: [Size?], times: Schedule, spar
     and every at, version in @versions {
       version.is_timed_as(tasks, releases, times, spare, at)
         and version.after.size == tasks[at].after.size
-        and every i, link in tasks[at].after { @places.get(link.task) == version.after[i].task }
+        and every i, link in tasks[at].after {
+          @places.get(link.task) == version.after[i].task and version.after[i].is_like(link)
+        }
     }
     and @finish.is_finish(spare)
     and @finish.after.size == @places.size
-    and every at, link in @finish.after { link.task == @places[at] }
+    and every at, link in @finish.after { link.task == @places[at] and link.is_plain() }
 }
 
 // Whether each version has been put in its place, and nothing else has changed.
