@@ -225,6 +225,13 @@ pub fn Entry.is_critical(self) -> Bool { @current?.slack == 0 }
 
 pub fn Entry.is_milestone(self) -> Bool { (@current?.days else @original?.days) == 0 }
 
+// Whether it has only plain links, and no date, in each plan.
+pub fn Entry.is_plain(self) -> Bool { has_plain_terms(@original) and has_plain_terms(@current) }
+
+fn has_plain_terms(version: Version?) -> Bool {
+  version?.not_before is none and (version?.after else []).all(link => link.is_plain())
+}
+
 // If a current task is put off by `extra` days, the finish moves by those beyond the slack that its
 // entry shows. So the entry is critical just if putting it off a day would delay the finish.
 pub proof fn critical_means_a_later_finish(

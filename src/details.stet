@@ -1,7 +1,7 @@
 // The sentences around the chart: the finish above it, and the selected row below.
 import ./comparison { Comparison, Entry, Version }
 import ./outline { Extent, Row }
-import ./wording { days, full_date }
+import ./wording { days, full_date, link_text }
 
 // When a row ends, and how that compares with the original plan.
 pub fn headline(row: Row) -> Text {
@@ -62,8 +62,16 @@ fn version_text(both: Comparison, at: Size, version: Version?, circles: [Text]) 
   if present.circle is some(circle) { return "no dates, since {circles[circle]}" }
 
   length = if present.days == 0 { "" } else { ", {days(present.days)}" }
-  if present.after.is_empty() or at == both.finish() { return dates + length }
-  "{dates}{length}, after {present.after.map(link => copy both.entries[link.task].id).join(" ")}"
+  date = if present.not_before is some(day) { ", not before {full_date(day)}" } else { "" }
+  if present.after.is_empty() or at == both.finish() { return dates + length + date }
+
+  links = present.after.map(link => if link.is_plain() {
+    copy both.entries[link.task].id
+  } else {
+    link_text(both.entries, link)
+  })
+
+  "{dates}{length}{date}, after {links.join(" ")}"
 }
 
 // A line that names the first circle, if either plan has any.

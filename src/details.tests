@@ -35,6 +35,17 @@ test "a task shows its slip, its slack and both versions" {
     == ["A [a]", "Now  not in the plan", "Was  Mon 4 Jan 2027, 1 day"]
 }
 
+test "each version shows its kinds, its lags and its date as it was entered" {
+  expect details("a 2; c 1; b 1 a+2 c", "a 2; c 1; b 1 aSS c-1 @01-09", "B")[1..] == [
+    "Now  Tue 12 Jan 2027, 1 day, not before Sat 9 Jan 2027, after aSS cFS-1",
+    "Was  Fri 8 Jan 2027, 1 day, after aFS+2 c",
+  ]
+  expect details("m 0 @01-01", "m 0 @01-05", "M")[1..] == [
+    "Now  Tue 5 Jan 2027, not before Tue 5 Jan 2027",
+    "Was  at the start of Mon 4 Jan 2027, not before Fri 1 Jan 2027",
+  ]
+}
+
 test "a milestone before any work is told from one after the first day" {
   expect details("m 0", "a 1; m 0 a", "M") == [
     "M [m] · 1 working day late · critical",

@@ -63,8 +63,24 @@ fn chart_with_words(edit app: App, columns: Size, lines: Size) {
 
   chart_area(edit app)
   ui.separator()
-  for line in selection { ui.label(line) }
+  show_selection(app, selection, columns, room)
   if words is some([_, _, reasons]) { reasons.show() }
+}
+
+// The most lines that a walk's words can have.
+const headline_lines = 3
+const summary_lines = 2
+const reasons_lines = 6
+
+// A date and a lag don't both fit in 80 columns. So "Now" and "Was" may each take a second line for
+// them, if a walk's words could never need it.
+fn show_selection(app: App, selection: [Text], columns: Size, room: Int) {
+  is_plain = app.rows[app.selected()].entry.map(at => app.both.entries[at].is_plain()) else true
+  wraps = not is_plain and room >= headline_lines + summary_lines + reasons_lines + 2
+  ui.label(selection[0])
+  for line in selection[1..] {
+    if wraps { Paragraph(line, Style {}, columns, max_lines: 2).show() } else { ui.label(line) }
+  }
 }
 
 // If the text needs more than its `lines`, it ends in an ellipsis.
@@ -87,9 +103,14 @@ fn walk_words(app: App, columns: Size, room: Int) -> [Paragraph; 3]? {
   summary = explanations.summary(app.both.entries, walk.survey, walk.steps)
   reasons = explanations.in_full(app.both.entries, walk.survey, walk.steps, number - 1)
   var words = [
-    Paragraph(details.headline(app.rows[walk.rows[0]]), chart.strong, columns, max_lines: 3),
-    Paragraph(summary, Style {}, columns, max_lines: 2),
-    Paragraph(reasons, chart.strong, columns, max_lines: 6),
+    Paragraph(
+      details.headline(app.rows[walk.rows[0]]),
+      chart.strong,
+      columns,
+      max_lines: headline_lines,
+    ),
+    Paragraph(summary, Style {}, columns, max_lines: summary_lines),
+    Paragraph(reasons, chart.strong, columns, max_lines: reasons_lines),
   ]
 
   while words.sum(paragraph => paragraph.lines) > max(room, words.size) {

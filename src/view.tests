@@ -86,6 +86,13 @@ test "the finish is above the chart, and the selected row's dates are below it" 
   expect lines[26] == "DRAW [draw] · 3 working days late · critical"
 }
 
+test "at 80 by 24, a task's date and its lags are both in sight" {
+  text = screen("a 10; b 12 a+2 @01-13", "a 10; b 12 aSS+3 @01-27", "jj", (80, 24))
+  shown = text.words().list().join(" ")
+  expect shown.contains("12 days, not before Wed 27 Jan 2027, after aSS+3 Was")
+  expect shown.contains("12 days, not before Wed 13 Jan 2027, after aFS+2")
+}
+
 test "a circle is named on the first screen" {
   expect screen("a 1", "a 1 a", "").contains("Circle, in the current plan: a waits for itself")
 }

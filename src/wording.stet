@@ -2,6 +2,7 @@
 import time { Date }
 import ./calendar { Day }
 import ./comparison { Entry }
+import ./task_list { Link }
 
 const weekday_names: [Str; 7] = ["Mon", "Tue", "Wed", "Thu", "Fri", "Sat", "Sun"]
 
@@ -21,6 +22,11 @@ pub fn days(count: Int) -> Text { count.with_noun("day", "days") }
 
 pub fn signed(count: Int) -> Text {
   if count > 0 { "+{count}" } else { "{count}" }
+}
+
+// As it could be written in a task list, such as "aFS+2" or "aSS".
+pub fn link_text(entries: [Entry], link: Link) -> Text {
+  "{entries[link.task].id}{link.from.kind}{if link.lag == 0 { "" } else { signed(link.lag) }}"
 }
 
 // A few words on a task's length and slack.
