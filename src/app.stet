@@ -185,7 +185,7 @@ pub fn App.step_at(self, row: Size) -> Step? {
 pub fn App.skip_to_change(edit self) {
   walk = @walk else return
   further = walk.steps[@place_in(walk.rows) + 1..]
-  @move_by((further.find_where(step => step.own != 0 or step.waiting != 0) else return) + 1)
+  @move_by((further.find_where(step => step.has_days()) else return) + 1)
 }
 
 // If several predecessors tie for the selected task's date, goes on through the next of them.

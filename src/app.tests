@@ -161,6 +161,14 @@ test "skipping stops at a task whose gain and loss cancel out" {
   expect app.selected_name() == "B"
 }
 
+test "skipping stops at a changed link and at a lag, and passes a duration that doesn't count" {
+  var app = walking("z 1; a 3 z; b 9 aSS; m 0 b", "z 1; n 0 z+1; a 4 n; b 9 aSS+1; m 0 b", 0)
+  for expected in ["B", "N", "N"] {
+    app.skip_to_change()
+    expect app.selected_name() == expected
+  }
+}
+
 test "skipping passes a new predecessor that gained and lost nothing" {
   var app = walking("a 3; m 0 a", "a 3; n 4 a; m 0 n", 0)
   app.skip_to_change()

@@ -1,206 +1,327 @@
 // Walks back from a task through the tasks that determine its date, and shares its slip among them.
 import graph { Graph }
-import ./comparison { Entry, Version }
+import ./comparison { Entry, Side, Span, Version }
 import ./schedule { Schedule }
-import ./task_list { Link, Task }
+import ./task_list { Link, Point, Task }
 
-// One task on the walk. Days that were lost are positive, and days that were gained are negative.
-// `own` is the change in its duration, or all of that if it's new. `waiting` is the change in how
-// long it waits once the next task on the walk has ended, since now it doesn't wait at all.
-pub data Step { entry: Size, own: Int, waiting: Int }
+// What sets a task's start.
+pub type Driver = link(Link) | project_start
 
-pub fn Step.days_lost(self) -> Int { @own + @waiting }
+// One task on the walk. It explains the task's end, or its start if an SS link led to it. Days that
+// were lost are positive, and days that were gained are negative.
+pub data Step {
+  entry: Size,
+  point: Point,
+  driver: Driver,
+  own: Int = 0,    // The change in its duration, or all of that if it's new. A start has none.
+  terms: Int = 0,  // The change in the driver itself, such as a longer lag.
+  // The change in how long it waits after the driver, since now it doesn't at all.
+  waiting: Int = 0,
+}
 
-// Why a task's waiting changed. A position is that of the task that it originally waited for.
+pub fn Step.days_lost(self) -> Int { @own + @terms + @waiting }
+
+// Whether it gained or lost any days, even if they cancel out.
+pub fn Step.has_days(self) -> Bool { @own != 0 or @terms != 0 or @waiting != 0 }
+
+// Why a task's start moved, beyond what the next step explains. A position is that of the task that
+// it originally waited for.
 pub type Reason =
+  | link_changed(was: Link, now: Link)
+  | lag(Link)        // One of the link's tasks is new, so all of its lag is too.
   | new_link         // It waits for work that it originally didn't have to.
   | slack(Size)      // The path that now determines its date had that many days to spare.
   | overtaken(Size)  // It starts earlier, as that task ends earlier and no longer holds it up.
   | shortened(Size)  // The same, but that task still ties for last, or has been dropped as well.
   | dropped(Size)    // That task is no longer a predecessor.
 
-// The part of a change in waiting that one reason accounts for.
+// The part of a step's days that one reason accounts for.
 pub data Share { days_lost: Int, reason: Reason }
 
-// A walk from one task back to the start: the days that it blames on new links, and when its work
-// ended in the original plan.
-type Trail { blamed: Int = 0, was_reached: Int = 0 }
+// When a driver lets a task start, on its original terms and on its current ones. Both count from
+// the original start of the link's predecessor, or else from the project's start.
+type Offsets { was: Int, now: Int }
 
-// The walk that starts one step later, at this task.
-fn Trail.extended_to(self, entry: Entry) -> Trail {
-  was_start = entry.original?.span?.start else @was_reached
-  Trail {
-    blamed: @blamed + max(@was_reached - was_start, 0),
-    was_reached: was_start + (entry.original?.days else 0),
-  }
+// `former` is the task's original link to the same predecessor. It can be left out if it's the
+// same.
+fn Offsets.of(entries: [Entry], at: Size, driver: Driver, former: Link?) -> Offsets {
+  :link(link) = driver else return Offsets { was: 0, now: 0 }
+  earlier = entries[link.task].original
+  was_days = earlier?.days else 0
+
+  // If either task is new, the lag counts whole. A new link between old tasks includes its lag.
+  is_either_new = earlier is none or entries[at].original is none
+  was = former else Link { ..link, lag: if is_either_new { 0 } else { link.lag } }
+  Offsets { was: was.ready_time(0, was_days), now: link.ready_time(0, was_days) }
 }
+
+// A walk back from one task: the days that it blames on new links, and when the task originally
+// started. One that had no dates counts as starting when its driver would have let it.
+type Trail { blamed: Int = 0, was_start: Int = 0 }
 
 // What a walk needs to know of the whole plan, worked out once and not at each step. Each list has
 // an item for each entry. A trail is that of the walk that takes the first branch at every tie.
-pub type Survey { restored_ends: List<Size?>, trails: List<Trail> }
+// `former_links` has the original form of each link that changed, by its task and its predecessor.
+pub type Survey {
+  restored_ends: List<Size?>,
+  former_links: Map<(Size, Size), Link>,
+  trails: List<Trail>,
+}
 
 pub fn Survey.of(entries: [Entry]) -> Survey {
   var survey = Survey {
     restored_ends: restored_schedule(entries).timings.map(timing => timing?.end),
+    former_links: former_links(entries),
     trails: List.filled(entries.size, Trail {}),
   }
 
   links = Graph.filled_by(
     entries.size,
-    (edit edges, at) => for earlier in ending_last(entries, at) { edges.add(earlier) },
+    (edit edges, at) => for link in tied_links(entries, at) { edges.add(link.task) },
   )
   order = links.reverse_toposort() catch _ { panic("a task with dates is on no circle") }
   for at in order { survey.trails[at] = survey.first_trail(entries, at) }
   survey
 }
 
+fn former_links(entries: [Entry]) -> Map<(Size, Size), Link> {
+  var changed = Map<(Size, Size), Link>()
+  for at, entry in entries {
+    if entry.is_plain() { continue }
+    (some(was), some(now)) = (entry.original, entry.current) else continue
+    links = links_by_task(now)
+    for former in was.after {
+      if links.get(former.task) is some(link) and link != former {
+        changed[(at, former.task)] = former
+      }
+    }
+  }
+
+  changed
+}
+
+fn links_by_task(version: Version) -> Map<Size, Link> {
+  Map.of(version.after, link => (link.task, link))
+}
+
 // This needs the trails of the task's predecessors.
 fn Survey.first_trail(self, entries: [Entry], at: Size) -> Trail {
-  entry = entries[at]
-  trails = ending_last(entries, at).map(earlier => @trails[earlier].extended_to(entry))
-  least = trails.min_by(trail => trail.blamed) else return Trail {}.extended_to(entry)
+  trails = tied_links(entries, at).map(link => @trail_by(entries, at, :link(link)))
+  least = trails.min_by(trail => trail.blamed) else return @trail_by(entries, at, :project_start)
 
   // Putting a tie in order reads its tasks' own links, which is too slow to do for every task.
   if trails.all(trail => trail.blamed > least.blamed or trail == least) { return least }
-  @trails[drivers(entries, self, at)[0]].extended_to(entry)
+  @trail_by(entries, at, drivers(entries, self, at)[0])
 }
 
-// The days that a walk from `at` blames on new links, if it goes on through `earlier`.
-fn Survey.blame(self, entries: [Entry], at: Size, earlier: Size) -> Int {
-  @trails[earlier].extended_to(entries[at]).blamed
+// The walk back from `at` that goes on through this driver.
+fn Survey.trail_by(self, entries: [Entry], at: Size, driver: Driver) -> Trail {
+  var rest = Trail {}, former: Link? = none
+  if driver is :link(link) {
+    rest = @trails[link.task]
+    former = @former_links.get((at, link.task))
+  }
+
+  was_ready = rest.was_start + Offsets.of(entries, at, driver, former).was
+  was_start = entries[at].original?.span?.start else was_ready
+  Trail { blamed: rest.blamed + max(was_ready - was_start, 0), was_start }
+}
+
+// The days that a walk from `at` blames on new links, if it goes on through this driver.
+fn Survey.blame(self, entries: [Entry], at: Size, driver: Driver) -> Int {
+  @trail_by(entries, at, driver).blamed
 }
 
 fn predecessors(version: Version?) -> List<Size> { (version?.after else []).map(link => link.task) }
 
-// In the current plan, `earlier` is a predecessor of `later` and ends just as that starts.
-spec fn determines(entries: [Entry], earlier: Int, later: Int) -> Bool {
-  entries.get(later)?.current is some(version)
-    and predecessors(version).has(earlier)
+// Whether, in one of the plans, the task has this driver and starts just when it allows.
+spec fn sets_start(entries: [Entry], side: Side, driver: Driver, at: Int) -> Bool {
+  entries.get(at) is some(entry)
+    and entry.version(side) is some(version)
     and version.span is some(span)
-    and entries.get(earlier)?.current?.span?.end == span.start
+    and match driver {
+      :link(link) => version.after.has(link)
+        and entries.get(link.task) is some(earlier)
+        and earlier.version(side)?.span is some(before)
+        and link.allows_from(before.start, before.end) == span.start
+      :project_start => span.start == 0
+    }
 }
 
-// Each task is determined by the next, and the last starts when the project does.
-spec fn is_unbroken(entries: [Entry], chain: [Size]) -> Bool {
-  chain.size > 0
-    and entries.get(chain[chain.size - 1])?.current?.span?.start == 0
-    and every i in 1..chain.size { determines(entries, chain[i], chain[i - 1]) }
+spec fn determines(entries: [Entry], driver: Driver, at: Int) -> Bool {
+  sets_start(entries, :current, driver, at)
 }
 
-// The step's own days are the change in its task's duration. A task that had no dates has no change
-// in its waiting.
+// Whether the step's driver is a link, and `next` explains the point that it counts from.
+spec fn Step.leads_to(self, next: Step) -> Bool {
+  @driver is :link(link) and next.entry == link.task and next.point == link.from
+}
+
+// Each task's start is set by its driver, and the walk follows every link among those.
+spec fn is_unbroken(entries: [Entry], steps: [Step]) -> Bool {
+  steps.size > 0
+    and steps[steps.size - 1].driver is not :link(_)
+    and every step in steps { determines(entries, step.driver, step.entry) }
+    and every i in 1..steps.size { steps[i - 1].leads_to(steps[i]) }
+}
+
+spec fn Step.is_same_stop(self, other: Step) -> Bool {
+  @entry == other.entry and @point == other.point and @driver == other.driver
+}
+
+// The change in the link that a step takes, measured on its predecessor's original dates.
+spec fn change_in_terms(entries: [Entry], entry: Entry, driver: Driver) -> Int {
+  :link(link) = driver else return 0
+  was = entry.original
+  if was is some(version)
+      and version.after.first_where(former => former.task == link.task) is some(former) {
+    days = entries.get(link.task)?.original?.days else 0
+    link.allows_from(0, days) - former.allows_from(0, days)
+  } else if was is none or entries.get(link.task)?.original is none {
+    link.lag
+  } else {
+    0
+  }
+}
+
+// The step's own days are the change in its task's duration, unless it explains the start. A task
+// that had no dates has no change in its waiting.
 spec fn has_own_days(entries: [Entry], step: Step) -> Bool {
   entries.get(step.entry) is some(entry)
     and entry.current is some(now)
-    and step.own == now.days - (entry.original?.days else 0)
+    and step.own == if step.point is :start { 0 } else { now.days - (entry.original?.days else 0) }
+    and step.terms == change_in_terms(entries, entry, step.driver)
     and (step.waiting == 0 or entry.original?.span is not none)
 }
 
-// If the first step's task has dates in both plans, the steps add up to how far it moved.
+spec fn total(steps: [Step]) -> Int { steps.sum(step => step.own + step.terms + step.waiting) }
+
+// If the first step's task has dates in both plans, the steps add up to how far the point that it
+// explains has moved.
 spec fn adds_up(entries: [Entry], steps: [Step]) -> Bool {
   if steps.first() is some(first)
       and entries.get(first.entry) is some(entry)
       and entry.current?.span is some(now)
       and entry.original?.span is some(was) {
-    steps.sum(step => step.own + step.waiting) == now.end - was.end
+    total(steps) == if first.point is :start { now.start - was.start } else { now.end - was.end }
   } else {
     true
   }
 }
 
-// All the predecessors that determine a task's start, of which there are several at a tie.
-fn ending_last(entries: [Entry], at: Size) -> List<Size> {
-  claim every earlier in result { determines(entries, earlier, at) }
-  claim every earlier in predecessors(entries[at].current) {
-    result.has(earlier) or not determines(entries, earlier, at)
+// All the links that determine a task's start, of which there are several at a tie.
+fn tied_links(entries: [Entry], at: Size) -> List<Link> {
+  claim every link in result { determines(entries, :link(link), at) }
+  claim every link in entries[at].current?.after else [] {
+    result.has(link) or not determines(entries, :link(link), at)
   }
 
   version = entries[at].current else return []
   span = version.span else return []
-  predecessors(version).filter(earlier => entries[earlier].current?.span?.end == span.start)
+  version.after.filter(link => ready_by(link, entries[link.task].current?.span) == span.start)
+}
+
+// When a link lets its task start, if its predecessor has dates.
+fn ready_by(link: Link, earlier: Span?) -> Int? {
+  earlier.map(span => link.ready_time(span.start, span.end))
+}
+
+// The links that set a milestone's date. Any other task has none.
+fn links_through(entries: [Entry], at: Size) -> List<Link> {
+  if entries[at].current?.days == 0 { tied_links(entries, at) } else { [] }
+}
+
+// Whether a milestone that ties for the start of `at` has its own date set by the same point of the
+// same task as this link counts from.
+spec fn is_behind_milestone(entries: [Entry], link: Link, at: Int) -> Bool {
+  any tied in entries.get(at)?.current?.after else [] {
+    determines(entries, :link(tied), at)
+      and entries.get(tied.task)?.current is some(milestone)
+      and milestone.days == 0
+      and any inner in milestone.after {
+        determines(entries, :link(inner), tied.task)
+          and inner.task == link.task
+          and inner.from == link.from
+      }
+  }
 }
 
 // Returns the branches that a walk can take from a task. The one that blames the fewest days on new
 // links comes first.
-pub fn drivers(entries: [Entry], survey: Survey, at: Size) -> List<Size> {
+pub fn drivers(entries: [Entry], survey: Survey, at: Size) -> List<Driver> {
   claim every driver in result { determines(entries, driver, at) }
 
-  // One is only left out if it leads to another.
-  claim every earlier in predecessors(entries[at].current) {
-    if determines(entries, earlier, at) and not result.has(earlier) {
-      any other in predecessors(entries[at].current) {
-        determines(entries, other, at) and predecessors(entries[other].current).has(earlier)
-      }
+  // A link is only left out if the walk can reach its predecessor through a milestone.
+  claim every link in entries[at].current?.after else [] {
+    if determines(entries, :link(link), at) {
+      result.has(:link(link)) or is_behind_milestone(entries, link, at)
     }
   }
 
   // By the survey's count, no predecessor that ties blames less than the first.
-  claim every earlier in predecessors(entries[at].current) {
-    if determines(entries, earlier, at) {
-      result.size > 0 and survey.blame(entries, at, result[0]) <= survey.blame(entries, at, earlier)
+  claim every link in entries[at].current?.after else [] {
+    if determines(entries, :link(link), at) {
+      result.size > 0
+        and survey.blame(entries, at, result[0]) <= survey.blame(entries, at, :link(link))
     }
   }
 
-  var branches = usual_branches(entries, at)
+  var links = usual_branches(entries, at)
 
   // Work that's usually reached through a milestone is a branch if that blames less than any other.
-  least =
-    (branches + ending_last(entries, at)).min_by(earlier => survey.blame(entries, at, earlier))
-  if least is some(earlier) { branches.push_unique(earlier) }
-  branches.sort_by(earlier => survey.blame(entries, at, earlier))
+  least = (links + tied_links(entries, at)).min_by(link => survey.blame(entries, at, :link(link)))
+  if least is some(link) { links.push_unique(link) }
+
+  var branches = links.map(link => Driver.link(link))
+  branches.sort_by(driver => survey.blame(entries, at, driver))
   branches
 }
 
-// Returns a tie's branches, in the order that they have if they blame equally. The one that
+// Returns a tie's links, in the order that they have if they blame equally. The predecessor that
 // originally ended last comes first, as that's the one whose lateness mattered first.
-fn usual_branches(entries: [Entry], at: Size) -> List<Size> {
-  claim every driver in result { determines(entries, driver, at) }
-
-  // One is only left out if it leads to another.
-  claim every earlier in predecessors(entries[at].current) {
-    if determines(entries, earlier, at) and not result.has(earlier) {
-      any other in predecessors(entries[at].current) {
-        determines(entries, other, at) and predecessors(entries[other].current).has(earlier)
-      }
+fn usual_branches(entries: [Entry], at: Size) -> List<Link> {
+  claim every link in result { determines(entries, :link(link), at) }
+  claim every link in entries[at].current?.after else [] {
+    if determines(entries, :link(link), at) {
+      result.has(link) or is_behind_milestone(entries, link, at)
     }
   }
 
-  tied = ending_last(entries, at)
+  tied = tied_links(entries, at)
 
   // A milestone ties with the work that leads to it, and the walk reaches that work through it,
   // unless that's a detour. Those come last.
   detours = detours_among(entries, tied, entries[at].original?.span?.start)
-  var behind = Set<Size>()
-  for earlier in tied {
-    invariant every hidden in behind {
-      any other in tied { predecessors(entries[other].current).has(hidden) }
-    }
-
-    if not detours.has(earlier) { behind.extend(predecessors(entries[earlier].current)) }
+  var behind = Set<(Size, Point)>()
+  for link in tied {
+    if not detours.has(link.task) { behind.extend(links_through(entries, link.task).map(source)) }
   }
 
-  var branches = tied.filter(earlier => not behind.has(earlier))
+  var branches = tied.filter(link => not behind.has(source(link)))
   branches.sort_by(
-    earlier => (detours.has(earlier), -(entries[earlier].original?.span?.end else -1))
+    link => (detours.has(link.task), -(entries[link.task].original?.span?.end else -1))
   )
-  prove every earlier in tied { branches.has(earlier) or behind.has(earlier) }
   branches
 }
+
+// What a walk that takes this link goes on to explain.
+fn source(link: Link) -> (Size, Point) { (link.task, link.from) }
 
 // A detour is a milestone that didn't set a task's original start, `was_start`, and has since been
 // linked to work that the task waits for anyway. A walk through it would blame that link, which
 // moved nothing. So would a walk through a milestone that waits for a detour, which is one too.
-fn detours_among(entries: [Entry], tied: [Size], was_start: Size?) -> Set<Size> {
-  all_tied = Set.of(tied)
+fn detours_among(entries: [Entry], tied: [Link], was_start: Size?) -> Set<Size> {
+  all_tied = Set.of(tied.map(source))
   var newly_linked = List<Size>(), followers = Map<Size, List<Size>>()
-  for at in tied {
-    links = predecessors(entries[at].current).filter(earlier => all_tied.has(earlier))
-    for earlier in links { followers.get_or_insert(earlier, []).push(at) }
+  for Link { task: at, lag, .. } in tied {
+    work =
+      links_through(entries, at).filter(link => all_tied.has(source(link))).map(link => link.task)
+    for earlier in work { followers.get_or_insert(earlier, []).push(at) }
 
     was = entries[at].original else continue
     span = was.span else continue
-    if links.is_empty() or (was_start is some(start) and span.start >= start) { continue }
-    if not Set.of(predecessors(was)).has_all(Set.of(links)) { newly_linked.push(at) }
+    if work.is_empty() or (was_start is some(start) and span.start + lag >= start) { continue }
+    if not Set.of(predecessors(was)).has_all(Set.of(work)) { newly_linked.push(at) }
   }
 
   graph.reachable(newly_linked, at => followers.get(at) else [])
@@ -216,16 +337,14 @@ pub fn walk_back(
 ) -> List<Step>? {
   claim (result is none) == (entries[target].current?.span is none)
   claim if result is some(steps) {
-    steps.size > 0
-      and steps[0].entry == target
-      and is_unbroken(entries, steps.map(step => step.entry))
+    is_unbroken(entries, steps) and steps[0].entry == target and steps[0].point is :end
   }
 
   // The days that the steps gained and lost add up to how far the target moved.
   claim if result is some(steps)
       and entries[target].current?.span is some(now)
       and entries[target].original?.span is some(was) {
-    steps.sum(step => step.own + step.waiting) == now.end - was.end
+    total(steps) == now.end - was.end
   }
 
   // So it is from each step on. With each task's own days, that leaves one way to share them out.
@@ -236,66 +355,84 @@ pub fn walk_back(
   }
 
   _ = try entries[target].current?.span
-  var chain: List<Size> = [target], at = target
+  var chain = List<Step>(), at = target, point = Point.end
   loop {
-    invariant chain.size > 0 and chain[0] == target and chain[chain.size - 1] == at
-
     choices = drivers(entries, survey, at)
-    if choices.is_empty() { break }
-    at = choices[(turns.get(at) else 0).floor_mod(choices.size)]
-    chain.push(at)
+    if choices.is_empty() and entries[at].current?.span?.start != 0 {
+      panic("only a link can hold a task up")
+    }
+
+    turn = turns.get(at) else 0
+    driver: Driver = if choices.is_empty() {
+      :project_start
+    } else {
+      choices[turn.floor_mod(choices.size)]
+    }
+
+    chain.push(Step { entry: at, point, driver })
+    :link(link) = driver else break
+    at = link.task
+    point = link.from
   }
 
-  if entries[at].current?.span?.start != 0 { panic("only a predecessor can hold a task up") }
   share_out(entries, chain)
 }
 
-fn share_out(entries: [Entry], chain: [Size]) -> List<Step> {
+// Returns the same steps, with their days.
+fn share_out(entries: [Entry], chain: [Step]) -> List<Step> {
   proved require is_unbroken(entries, chain)
-  claim result.map(step => step.entry) == chain
+  claim result.size == chain.size and every i, step in result { step.is_same_stop(chain[i]) }
   claim every i in 0..result.size {
     has_own_days(entries, result[i]) and adds_up(entries, result[i..])
   }
 
-  // `was_reached` is when the work so far ended in the original plan.
-  var steps = List<Step>(), was_reached: Int = 0
-  for left, at in reverse chain {
-    invariant steps.size == chain.size - left
-    invariant every i in 0..steps.size { steps[i].entry == chain[chain.size - 1 - i] }
-    invariant every i in 0..steps.size {
-      has_own_days(entries, steps[i]) and adds_up(entries, steps[..i + 1].reversed())
-    }
-
-    invariant left < chain.size or was_reached == 0
-    invariant if left < chain.size {
-      entries[chain[left]].current?.span is some(span)
-        and steps.sum(step => step.own + step.waiting) == span.end - was_reached
-    }
-
-    // So the total so far is the slip of the task that was reached last.
-    invariant if left < chain.size and entries[chain[left]].original?.span is some(span) {
-      was_reached == span.end
-    }
-
-    entry = entries[at]
+  // `was_start` is when the task that was reached last started in the original plan.
+  var steps = List<Step>(), was_start: Int = 0
+  for stop in reverse chain {
+    entry = entries[stop.entry]
     now = entry.current else panic("a task on the walk is in the current plan")
-    was_days = entry.original?.days else 0
+    offsets = Offsets.of(entries, stop.entry, stop.driver, former_link(entry, stop.driver))
+    was_ready = was_start + offsets.was
 
     // A task that had no dates can't have been waiting.
-    was_start = entry.original?.span?.start else was_reached
-    steps.push(Step { entry: at, own: now.days - was_days, waiting: was_reached - was_start })
-    was_reached = was_start + was_days
+    was_start = entry.original?.span?.start else was_ready
+    own = if stop.point is :start { 0 } else { now.days - (entry.original?.days else 0) }
+    steps.push(Step {
+      ..stop,
+      own,
+      terms: offsets.now - offsets.was,
+      waiting: was_ready - was_start,
+    })
   }
 
   steps.reversed()
 }
 
-// Returns the next step's task, if the one at `place` is in both plans and didn't originally list
-// it as a predecessor. The finish, which is the last entry, waits for every task without any link.
-pub fn new_predecessor(entries: [Entry], steps: [Step], place: Size) -> Size? {
-  (at, next) = (steps[place].entry, try steps.get(place + 1)?.entry)
-  was = try entries[at].original
-  if at == entries.size - 1 or was.link_to(next) is not none { none } else { next }
+// The task's original link to the driver's predecessor, if it had one.
+pub fn former_link(entry: Entry, driver: Driver) -> Link? {
+  :link(link) = driver else return none
+  (try entry.original).link_to(link.task)
+}
+
+// Returns the next step's task, if this step's is in both plans and didn't originally list it as a
+// predecessor. The finish, which is the last entry, waits for every task without any link.
+pub fn new_predecessor(entries: [Entry], step: Step) -> Size? {
+  :link(link) = step.driver else return none
+  was = try entries[step.entry].original
+  if step.entry == entries.size - 1 or was.link_to(link.task) is not none {
+    none
+  } else {
+    link.task
+  }
+}
+
+// The reason for a change in the step's driver itself, if that's worth any days.
+pub fn share_of_terms(entries: [Entry], step: Step) -> Share? {
+  if step.terms == 0 { return none }
+  :link(link) = step.driver else panic("the project's start never moves")
+  former = former_link(entries[step.entry], step.driver)
+  reason: Reason = if former is some(was) { :link_changed(was, link) } else { :lag(link) }
+  Share { days_lost: step.terms, reason }
 }
 
 // In the original plan, `earlier` was a predecessor of `later` and ended just as that started.
@@ -310,12 +447,13 @@ spec fn held_up(entries: [Entry], earlier: Int, later: Int) -> Bool {
 spec fn is_borne_out(entries: [Entry], step: Step, reason: Reason) -> Bool {
   after = predecessors(entries.get(step.entry)?.current)
   match reason {
-    :new_link => false
+    :link_changed(_, _) | :lag(_) | :new_link => false
     :slack(at) => held_up(entries, at, step.entry)
-    :overtaken(at) =>
-      held_up(entries, at, step.entry) and after.has(at) and not determines(entries, at, step.entry)
-    :shortened(at) =>
-      held_up(entries, at, step.entry) and after.has(at) == determines(entries, at, step.entry)
+    :overtaken(at) => held_up(entries, at, step.entry)
+      and after.has(at)
+      and not determines(entries, :link(Link { task: at }), step.entry)
+    :shortened(at) => held_up(entries, at, step.entry)
+      and after.has(at) == determines(entries, :link(Link { task: at }), step.entry)
     :dropped(at) => held_up(entries, at, step.entry)
       and every other in after { not held_up(entries, other, step.entry) }
   }
@@ -327,7 +465,7 @@ spec fn is_worth(entries: [Entry], step: Step, reason: Reason, gained: Int) -> B
   (some(was), some(now)) = (entry.original?.span, entry.current?.span) else return false
 
   match reason {
-    :new_link => false
+    :link_changed(_, _) | :lag(_) | :new_link => false
     // The work that it now waits for ends at least that much later than it did.
     :slack(_) => gained <= now.start - (was.start + step.waiting)
     // The named task ends at least that much earlier, and this one starts that much earlier too.

@@ -10,6 +10,8 @@ fn step_text(both: Comparison, step: Step) -> Text {
   var text = "{both.entries[step.entry].id} {step.own}"
   for share in shares_of(both, step) {
     reason: Text = match share.reason {
+      :link_changed(_, _) => "link changed"
+      :lag(_) => "lag"
       :new_link => "new link"
       :slack(at) => "slack behind {both.entries[at].id}"
       :overtaken(at) => "overtook {both.entries[at].id}"
@@ -169,6 +171,7 @@ fn is_true(project: Project, both: Comparison, steps: [Step], share: Share) -> B
   if gained == 0 or (share.reason is :new_link) != (gained < 0) { return false }
 
   match share.reason {
+    :link_changed(_, _) | :lag(_) => false
     :new_link => steps[1..].any(step => {
       other = both.entries[step.entry].id
       find(project.original, other) is not none and not waits_for(project.original, id, other)
@@ -274,10 +277,10 @@ test "a tie keeps its usual branches, and their order where they blame equally" 
       expect survey.trails[at].blamed == blamed
 
       (usual, branches) = (usual_branches(both.entries, at), drivers(both.entries, survey, at))
-      expect usual.all(earlier => branches.has(earlier))
-      if usual.first_where(earlier => survey.blame(both.entries, at, earlier) == blamed)
+      expect usual.all(link => branches.has(:link(link)))
+      if usual.first_where(link => survey.blame(both.entries, at, :link(link)) == blamed)
           is some(first) {
-        expect branches.size == usual.size and steps[1].entry == first
+        expect branches.size == usual.size and steps[1].entry == first.task
       }
     }
   }

@@ -1,7 +1,9 @@
 // Puts the steps of a walk into words.
-import ./causes { Share, Step, Survey, drivers, new_predecessor, shares_of_waiting }
+import ./causes {
+  Driver, Share, Step, Survey, drivers, new_predecessor, share_of_terms, shares_of_waiting,
+}
 import ./comparison { Entry }
-import ./wording { days, signed }
+import ./wording { days, link_text, signed }
 
 // A few words to go under the step's name, such as "+5 longer, -3 slack".
 pub fn brief(entries: [Entry], survey: Survey, step: Step) -> Text {
@@ -12,21 +14,30 @@ pub fn brief(entries: [Entry], survey: Survey, step: Step) -> Text {
     parts.push("{signed(step.own)} {if step.own > 0 { "longer" } else { "shorter" }}")
   }
 
-  for share in shares_of_waiting(entries, survey, step) {
+  for share in all_shares(entries, survey, step) {
     parts.push("{signed(share.days_lost)} {label(share.reason)}")
   }
 
+  if step.point is :start { parts.push("start only") }
   if parts.is_empty() { parts.push("unchanged") }
   if drivers(entries, survey, step.entry).size > 1 { parts.push("tie") }
   parts.join(", ")
 }
 
+fn all_shares(entries: [Entry], survey: Survey, step: Step) -> List<Share> {
+  var shares = shares_of_waiting(entries, survey, step)
+  if share_of_terms(entries, step) is some(share) { shares.insert(0, share) }
+  shares
+}
+
 table label(reason: causes.Reason) -> Str {
-  :new_link     => "new link"
-  :slack(_)     => "slack used"
-  :overtaken(_) => "path shortened"
-  :shortened(_) => "path shortened"
-  :dropped(_)   => "link dropped"
+  :link_changed(_, _) => "link changed"
+  :lag(_)             => "lag"
+  :new_link           => "new link"
+  :slack(_)           => "slack used"
+  :overtaken(_)       => "path shortened"
+  :shortened(_)       => "path shortened"
+  :dropped(_)         => "link dropped"
 }
 
 // Sentences on the step at `place`, and on any tie there.
@@ -34,24 +45,46 @@ pub fn in_full(entries: [Entry], survey: Survey, steps: [Step], place: Size) -> 
   step = steps[place]
   var sentences = List<Text>()
   if own_sentence(entries[step.entry], step) is some(own) { sentences.push(own) }
+  if share_of_terms(entries, step) is some(share) {
+    sentences.push(share_sentence(entries, share, is_first: true))
+  }
+
   for number, share in shares_of_waiting(entries, survey, step) {
-    sentences.push(waiting_sentence(entries, share, is_first: number == 0))
+    sentences.push(share_sentence(entries, share, is_first: number == 0))
   }
 
   if sentences.is_empty() { sentences.push("It gained and lost nothing itself.") }
-  if new_predecessor(entries, steps, place) is some(at) {
-    sentences.push("{entries[at].name} is a new predecessor.")
+  if step.point is :start {
+    sentences.push("This step explains its start, so its duration counts for nothing.")
   }
 
-  if steps.get(place + 1) is some(next) {
-    others = drivers(entries, survey, step.entry).filter(driver => driver != next.entry)
-    if not others.is_empty() {
-      names = others.map(driver => copy entries[driver].name).join(", ")
-      sentences.push("Press t for what ties with {entries[next.entry].name}: {names}.")
-    }
+  if driver_sentence(entries, step) is some(sentence) { sentences.push(sentence) }
+  others = drivers(entries, survey, step.entry).filter(driver => driver != step.driver)
+  if not others.is_empty() {
+    names = others.map(driver => driver_name(entries, driver)).join(", ")
+    sentences.push("Press t for what ties with {driver_name(entries, step.driver)}: {names}.")
   }
 
   sentences.join(" ")
+}
+
+fn driver_name(entries: [Entry], driver: Driver) -> Text {
+  match driver {
+    :link(link) => entries[link.task].name
+    :project_start => "the project's start"
+  }
+}
+
+// What there is to say of the step's driver, besides its days.
+fn driver_sentence(entries: [Entry], step: Step) -> Text? {
+  :link(link) = step.driver else return none
+  if new_predecessor(entries, step) is some(at) {
+    return "{entries[at].name} is a new predecessor."
+  }
+
+  was = try causes.former_link(entries[step.entry], step.driver)
+  if was == link or step.terms != 0 { return none }
+  "Its link changed from {link_text(entries, was)} to {link_text(entries, link)}."
 }
 
 fn own_sentence(entry: Entry, step: Step) -> Text? {
@@ -60,9 +93,13 @@ fn own_sentence(entry: Entry, step: Step) -> Text? {
   "{change(step.own)} by taking {was.days + step.own} instead of {was.days}."
 }
 
-// A step's shares all name the same task, so one for slack only does so if it comes first.
-fn waiting_sentence(entries: [Entry], share: Share, is_first: Bool) -> Text {
+// The shares of a step's waiting all name the same task, so one for slack only does so if it comes
+// first.
+fn share_sentence(entries: [Entry], share: Share, is_first: Bool) -> Text {
   why: Text = match share.reason {
+    :link_changed(was, now) =>
+      "since its link changed from {link_text(entries, was)} to {link_text(entries, now)}"
+    :lag(link) => "from the lag in {link_text(entries, link)}, which the original lacked"
     :new_link => "by waiting for work that it originally didn't"
     :slack(at) if is_first => "from slack, since it originally waited for {entries[at].name}"
     :slack(_) => "from slack"
@@ -84,12 +121,13 @@ fn change(lost: Int) -> Text {
 // The totals, and then every cause, the largest first.
 pub fn summary(entries: [Entry], survey: Survey, steps: [Step]) -> Text {
   var shares = List<(Int, Text)>()
-  for place, step in steps {
+  for step in steps {
     name = entries[step.entry].name
-    linked = new_predecessor(entries, steps, place)
+    linked = new_predecessor(entries, step)
     if step.own != 0 { shares.push((step.own, name)) }
-    for share in shares_of_waiting(entries, survey, step) {
+    for share in all_shares(entries, survey, step) {
       cause: Text = match (share.reason, linked) {
+        (:link_changed(_, link) | :lag(link), _) => "from {entries[link.task].name} to {name}"
         (:new_link, some(at)) => "from {entries[at].name} to {name}"
         (:slack(_), some(at)) => "at {name} (now after {entries[at].name})"
         else => "at {name}"

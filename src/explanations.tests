@@ -1,4 +1,5 @@
-import ./helpers { compare, position_of }
+import ./comparison { Comparison }
+import ./helpers { compare, compare_without_holidays, position_of }
 import ./projects { Recipe, find }
 
 // The brief and the full words for the first step back from m, and the summary of the walk. She has
@@ -140,4 +141,71 @@ test "a tie with no new links keeps its order, and names no new predecessor" {
   (_, reasons, listed) = words_for("a 10; b 8; m 0 a b", "a 12; b 12; m 0 a b", turns)
   expect listed == ["Lost 2, gained 0: +2 A", "Lost 4, gained 2: +4 B, -2 slack used at M"][turns]
   expect not reasons.contains("new predecessor")
+}
+
+// A walk's tasks, as in "m b a", its summary, and the brief and the full words for each step.
+data Told { path: Text, summary: Text, briefs: List<Text>, reasons: List<Text> }
+
+fn told_in(both: Comparison, id: Str, turns: Int = 0) -> Told {
+  (entries, target) = (both.entries, position_of(both, id))
+  survey = Survey.of(entries)
+  steps = causes.walk_back(entries, survey, target, Map.of_pairs([(target, turns)]))
+    else panic("it has a date")
+  Told {
+    path: steps.map(step => copy entries[step.entry].id).join(" "),
+    summary: summary(entries, survey, steps),
+    briefs: steps.map(step => brief(entries, survey, step)),
+    reasons: List.filled_by(steps.size, place => in_full(entries, survey, steps, place)),
+  }
+}
+
+fn told(original: Str, current: Str, id: Str, turns: Int = 0) -> Told {
+  told_in(compare_without_holidays(original, current), id, turns)
+}
+
+test "a longer lag is a changed link, and not a new predecessor" {
+  walk = told("a 10; b 5 a+2; m 0 b", "a 12; b 5 aFS+5; m 0 b", "m")
+  expect walk.summary == "Lost 5, gained 0: +3 link changed from A to B, +2 A"
+  expect walk.briefs == ["unchanged", "+3 link changed", "+2 longer"]
+  expect walk.reasons[1] == "Lost 3 days since its link changed from aFS+2 to aFS+5."
+}
+
+test "a step that an SS link leads to explains its start, whatever its duration" {
+  walk = told("z 2; a 10 z; b 20 aSS+3; m 0 a b", "z 4; a 15 z; b 20 aSS+3; m 0 a b", "m")
+  expect walk.path == "m b a z" and walk.summary == "Lost 2, gained 0: +2 Z"
+  expect walk.briefs[2] == "start only"
+  expect walk.reasons[2]
+    == "It gained and lost nothing itself. This step explains its start, so its duration counts for nothing."
+}
+
+test "two tasks that start and end together are both branches" {
+  (turns, path, cause) = each((0, "m a", "+3 A"), (1, "m b a", "+3 B"), (2, "m a", "+3 A"))
+  walk = told("a 5; b 5 aSS; m 0 a b", "a 8; b 8 aSS; m 0 a b", "m", turns)
+  expect walk.path == path and walk.summary == "Lost 3, gained 0: {cause}"
+}
+
+test "a milestone only stands for work that sets its date, by the same kind of link" {
+  (text, paths) = each(
+    ("a 5; k 0 a+2; m 0 a+2 k", "m k a, m k a"),
+    ("a 5; k 0 aSS+5; m 0 a k", "m a, m k a"),
+    ("a 5; c 7; k 0 a c; m 0 a+2 k", "m k c, m a"),
+    ("a 5; k 2 a; m 0 a+2 k", "m k a, m a"),
+  )
+  expect [0, 1].map(turns => told(text, text, "m", turns).path).join(", ") == paths
+}
+
+test "a change of kind is measured on the predecessor's original dates" {
+  walk = told("a 10; b 5 a", "a {each(10, 20)}; b 5 aSS+3", "b")
+  expect walk.path == "b a" and walk.summary == "Lost 0, gained 7: -7 link changed from A to B"
+  expect told("a 3; b 5 a", "a 3; b 5 aSS+3", "b").reasons[0]
+    == "It gained and lost nothing itself. Its link changed from aFS to aSS+3."
+}
+
+test "a lag to or from a new task counts whole, and a new link between old tasks includes it" {
+  walk = told("a 10; b 5 a", "a 10; n 4 a+3; b 5 n-1", "b")
+  expect walk.summary == "Lost 7, gained 1: +4 N, +3 lag from A to N, -1 lag from N to B"
+  expect walk.reasons[0]
+    == "Gained 1 day from the lag in nFS-1, which the original lacked. N is a new predecessor."
+  expect told("a 10; b 5", "a 10; b 5 a-4", "b").summary
+    == "Lost 6, gained 0: +6 new link from A to B"
 }
