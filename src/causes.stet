@@ -24,16 +24,17 @@ pub fn Step.days_lost(self) -> Int { @own + @terms + @waiting }
 // Whether it gained or lost any days, even if they cancel out.
 pub fn Step.has_days(self) -> Bool { @own != 0 or @terms != 0 or @waiting != 0 }
 
-// Why a task's start moved, beyond what the next step explains. A position is that of the task that
-// it originally waited for.
+// Why a task's start moved, beyond what the next step explains. A reason for less waiting has what
+// originally held the task up, as the original plan had it.
 pub type Reason =
-  | link_changed(was: Link, now: Link)
-  | lag(Link)        // One of the link's tasks is new, so all of its lag is too.
-  | new_link         // It waits for work that it originally didn't have to.
-  | slack(Size)      // The path that now determines its date had that many days to spare.
-  | overtaken(Size)  // It starts earlier, as that task ends earlier and no longer holds it up.
-  | shortened(Size)  // The same, but that task still ties for last, or has been dropped as well.
-  | dropped(Size)    // That task is no longer a predecessor.
+  | link_changed(was: Link, now: Link)  // The link that the walk takes, or one that was eased.
+  | lag(Link)  // One of the link's tasks is new, so all of its lag is too.
+  | new_link  // It waits for work that it originally didn't have to.
+  | slack(Driver)  // The path that now determines its date had that many days to spare.
+  | overtaken(Link)  // It starts earlier, as that task is earlier and no longer holds it up.
+  // The same, but that link still ties for last, or was dropped or eased as well.
+  | shortened(Link)
+  | dropped(Link)  // That task is no longer a predecessor.
 
 // The part of a step's days that one reason accounts for.
 pub data Share { days_lost: Int, reason: Reason }
@@ -63,14 +64,14 @@ type Trail { blamed: Int = 0, was_start: Int = 0 }
 // an item for each entry. A trail is that of the walk that takes the first branch at every tie.
 // `former_links` has the original form of each link that changed, by its task and its predecessor.
 pub type Survey {
-  restored_ends: List<Size?>,
+  restored: List<Span?>,
   former_links: Map<(Size, Size), Link>,
   trails: List<Trail>,
 }
 
 pub fn Survey.of(entries: [Entry]) -> Survey {
   var survey = Survey {
-    restored_ends: restored_schedule(entries).timings.map(timing => timing?.end),
+    restored: restored_spans(entries),
     former_links: former_links(entries),
     trails: List.filled(entries.size, Trail {}),
   }
@@ -101,7 +102,18 @@ fn former_links(entries: [Entry]) -> Map<(Size, Size), Link> {
 }
 
 fn links_by_task(version: Version) -> Map<Size, Link> {
-  Map.of(version.after, link => (link.task, link))
+  claim every task: Size { result.get(task) == version.link_to(task) }
+
+  var links = Map<Size, Link>()
+  for done, link in version.after {
+    invariant every task: Size {
+      links.get(task) == version.after[..done].first_where(seen => seen.task == task)
+    }
+
+    if not links.has(link.task) { links[link.task] = link }
+  }
+
+  links
 }
 
 // This needs the trails of the task's predecessors.
@@ -131,8 +143,6 @@ fn Survey.trail_by(self, entries: [Entry], at: Size, driver: Driver) -> Trail {
 fn Survey.blame(self, entries: [Entry], at: Size, driver: Driver) -> Int {
   @trail_by(entries, at, driver).blamed
 }
-
-fn predecessors(version: Version?) -> List<Size> { (version?.after else []).map(link => link.task) }
 
 // Whether, in one of the plans, the task has this driver and starts just when it allows.
 spec fn sets_start(entries: [Entry], side: Side, driver: Driver, at: Int) -> Bool {
@@ -321,7 +331,7 @@ fn detours_among(entries: [Entry], tied: [Link], was_start: Size?) -> Set<Size> 
     was = entries[at].original else continue
     span = was.span else continue
     if work.is_empty() or (was_start is some(start) and span.start + lag >= start) { continue }
-    if not Set.of(predecessors(was)).has_all(Set.of(work)) { newly_linked.push(at) }
+    if not Set.of(was.after.map(link => link.task)).has_all(Set.of(work)) { newly_linked.push(at) }
   }
 
   graph.reachable(newly_linked, at => followers.get(at) else [])
@@ -435,27 +445,52 @@ pub fn share_of_terms(entries: [Entry], step: Step) -> Share? {
   Share { days_lost: step.terms, reason }
 }
 
-// In the original plan, `earlier` was a predecessor of `later` and ended just as that started.
-spec fn held_up(entries: [Entry], earlier: Int, later: Int) -> Bool {
-  entries.get(later)?.original is some(version)
-    and predecessors(version).has(earlier)
-    and version.span is some(span)
-    and entries.get(earlier)?.original?.span?.end == span.start
+spec fn held_up(entries: [Entry], driver: Driver, at: Int) -> Bool {
+  sets_start(entries, :original, driver, at)
+}
+
+// When one of a task's original drivers would let it start, if that were put back. This leaves out
+// a link to a task that was removed, or that a circle holds up.
+spec fn allows_now(entries: [Entry], driver: Driver) -> Int? {
+  match driver {
+    :link(link) => {
+      span = try entries.get(link.task)?.current?.span
+      link.allows_from(span.start, span.end)
+    }
+    :project_start => 0
+  }
+}
+
+// Whether a task's original driver is still there, and hasn't been eased.
+spec fn still_holds(entries: [Entry], now: Version, driver: Driver) -> Bool {
+  match driver {
+    :link(was) => now.link_to(was.task) is some(link)
+      and (allows_now(entries, :link(link)) else 0) >= (allows_now(entries, driver) else 0)
+    :project_start => true
+  }
 }
 
 // Whether the two plans bear out a reason for less waiting.
-spec fn is_borne_out(entries: [Entry], step: Step, reason: Reason) -> Bool {
-  after = predecessors(entries.get(step.entry)?.current)
+spec fn is_borne_out(entries: [Entry], at: Int, reason: Reason) -> Bool {
+  entry = entries.get(at) else return false
+  (some(was), some(now)) = (entry.original, entry.current) else return false
+  is_none_left = every link in was.after {
+    not (held_up(entries, :link(link), at) and still_holds(entries, now, :link(link)))
+  }
+
   match reason {
-    :link_changed(_, _) | :lag(_) | :new_link => false
-    :slack(at) => held_up(entries, at, step.entry)
-    :overtaken(at) => held_up(entries, at, step.entry)
-      and after.has(at)
-      and not determines(entries, :link(Link { task: at }), step.entry)
-    :shortened(at) => held_up(entries, at, step.entry)
-      and after.has(at) == determines(entries, :link(Link { task: at }), step.entry)
-    :dropped(at) => held_up(entries, at, step.entry)
-      and every other in after { not held_up(entries, other, step.entry) }
+    :lag(_) | :new_link => false
+    :slack(driver) => held_up(entries, driver, at)
+    :overtaken(link) => held_up(entries, :link(link), at)
+      and now.link_to(link.task) is some(kept)
+      and not determines(entries, :link(kept), at)
+    :shortened(link) => held_up(entries, :link(link), at)
+      and (is_none_left
+        or (now.link_to(link.task) is some(kept) and determines(entries, :link(kept), at)))
+    :dropped(link) =>
+      held_up(entries, :link(link), at) and now.link_to(link.task) is none and is_none_left
+    :link_changed(link, eased) =>
+      held_up(entries, :link(link), at) and now.link_to(link.task) == eased and is_none_left
   }
 }
 
@@ -465,16 +500,16 @@ spec fn is_worth(entries: [Entry], step: Step, reason: Reason, gained: Int) -> B
   (some(was), some(now)) = (entry.original?.span, entry.current?.span) else return false
 
   match reason {
-    :link_changed(_, _) | :lag(_) | :new_link => false
-    // The work that it now waits for ends at least that much later than it did.
+    :lag(_) | :new_link => false
+    // What it now waits for lets it start at least that much later than it did.
     :slack(_) => gained <= now.start - (was.start + step.waiting)
-    // The named task ends at least that much earlier, and this one starts that much earlier too.
-    :overtaken(at) | :shortened(at) => gained <= was.start - now.start
-      and (entries.get(at)?.current is none
-        or (entries.get(at)?.current?.span is some(named) and gained <= was.start - named.end))
-    // With the link back, the task would start at least that much later.
-    :dropped(at) => if entries.get(at)?.current?.span is some(named) {
-      gained <= named.end - now.start
+    // The named task is at least that much earlier, and this one starts that much earlier too.
+    :overtaken(link) | :shortened(link) => gained <= was.start - now.start
+      and (entries.get(link.task)?.current is none
+        or (allows_now(entries, :link(link)) is some(ready) and gained <= was.start - ready))
+    // With the link back as it was, the task would start at least that much later.
+    :dropped(link) | :link_changed(link, _) => if allows_now(entries, :link(link)) is some(ready) {
+      gained <= ready - now.start
     } else {
       true
     }
@@ -489,7 +524,7 @@ pub fn shares_of_waiting(entries: [Entry], survey: Survey, step: Step) -> List<S
       share.days_lost > 0 and share.reason is :new_link
     } else {
       share.days_lost < 0
-        and is_borne_out(entries, step, share.reason)
+        and is_borne_out(entries, step.entry, share.reason)
         and is_worth(entries, step, share.reason, -share.days_lost)
     }
   }
@@ -502,35 +537,38 @@ pub fn shares_of_waiting(entries: [Entry], survey: Survey, step: Step) -> List<S
   entry = entries[step.entry]
   (some(was), some(now)) = (entry.original, entry.current) else panic("only an old task waited")
   (some(before), some(span)) = (was.span, now.span) else panic("only a task with dates waited")
-  awaited = predecessors(was).filter(at => entries[at].original?.span?.end == before.start)
-  still_after = Set.of(predecessors(now))
-  kept = awaited.first_where(at => still_after.has(at))
+  awaited = original_drivers(entries, step.entry)
+  links = links_by_task(now)
+  kept = awaited.first_where(driver => is_kept(entries, links, driver))
   named = kept
-    else awaited.max_by(at => end_if_kept(entries, survey, at) else -1)
-    else panic("only a predecessor can hold a task up")
+    else awaited.max_by(driver => ready_if_kept(entries, survey, driver) else Int.min_value())
+    else panic("something held the task up")
 
-  end = end_if_kept(entries, survey, named)
-  if kept is not none
-      and not (entries[named].current?.span?.end is some(known) and known <= span.start) {
-    panic("a task starts after its predecessors")
+  ready = ready_if_kept(entries, survey, named)
+  if kept is not none and not (ready is some(known) and known <= span.start) {
+    panic("a task starts no earlier than its links allow")
   }
 
-  // This is when the task would start if it still waited for the named one.
-  linked_start =
-    max(end else return [Share { days_lost: step.waiting, reason: :dropped(named) }], span.start)
+  // This is when the task would start if the named one were put back as it was.
+  restored_start = max(
+    ready else return [Share { days_lost: step.waiting, reason: easing_of(links, named) }],
+    span.start,
+  )
   gained = -step.waiting
-  by_link = min(linked_start - span.start, gained)
-  by_path = (before.start - linked_start).clamp(0, gained - by_link)
-  by_slack = gained - by_link - by_path
-  is_overtaken = kept is not none and end != span.start
+  by_easing = min(restored_start - span.start, gained)
+  by_path = (before.start - restored_start).clamp(0, gained - by_easing)
+  by_slack = gained - by_easing - by_path
 
   var shares = List<Share>()
-  if by_link > 0 {
-    shares.push(Share { days_lost: -by_link, reason: :dropped(named) })
+  if by_easing > 0 {
+    shares.push(Share { days_lost: -by_easing, reason: easing_of(links, named) })
   }
 
   if by_path > 0 {
-    reason: Reason = if is_overtaken { :overtaken(named) } else { :shortened(named) }
+    :link(link) = named else panic("only a link has a path behind it")
+    is_overtaken = kept is not none
+      and ready_by(links[link.task], entries[link.task].current?.span) != span.start
+    reason: Reason = if is_overtaken { :overtaken(link) } else { :shortened(link) }
     shares.push(Share { days_lost: -by_path, reason })
   }
 
@@ -541,17 +579,63 @@ pub fn shares_of_waiting(entries: [Entry], survey: Survey, step: Step) -> List<S
   shares
 }
 
-// When a task ends in the current plan, or would if it and the other removed tasks were put back.
-// This is none if a circle holds it up.
-fn end_if_kept(entries: [Entry], survey: Survey, at: Size) -> Size? {
-  claim if entries[at].current is some(now) { result == now.span?.end }
+// All that set a task's start in the original plan. The project's start only counts if nothing else
+// does.
+fn original_drivers(entries: [Entry], at: Size) -> List<Driver> {
+  claim every driver in result { held_up(entries, driver, at) }
+  claim every link in entries[at].original?.after else [] {
+    result.has(:link(link)) or not held_up(entries, :link(link), at)
+  }
 
-  if entries[at].current is some(now) { now.span?.end } else { survey.restored_ends[at] }
+  was = entries[at].original else return []
+  span = was.span else return []
+  var awaited = was.after
+    .filter(link => ready_by(link, entries[link.task].original?.span) == span.start)
+    .map(link => Driver.link(link))
+  if awaited.is_empty() and span.start == 0 { awaited.push(:project_start) }
+  awaited
+}
+
+// Whether a task's original driver is still there, and hasn't been eased. `links` are its current
+// ones.
+fn is_kept(entries: [Entry], links: Map<Size, Link>, driver: Driver) -> Bool {
+  match driver {
+    :link(was) => {
+      link = links.get(was.task) else return false
+      earlier = entries[was.task].current?.span
+      (ready_by(link, earlier) else 0) >= (ready_by(was, earlier) else 0)
+    }
+    :project_start => true
+  }
+}
+
+// What became of an original driver that wasn't kept.
+fn easing_of(links: Map<Size, Link>, driver: Driver) -> Reason {
+  match driver {
+    :link(was) => if links.get(was.task) is some(now) {
+      :link_changed(was, now)
+    } else {
+      :dropped(was)
+    }
+    :project_start => panic("the project's start never moves")
+  }
+}
+
+// When an original driver would let its task start in the current plan, if it and the removed tasks
+// were put back. This is none if a circle holds up its predecessor.
+fn ready_if_kept(entries: [Entry], survey: Survey, driver: Driver) -> Int? {
+  match driver {
+    :link(link) => ready_by(
+      link,
+      if entries[link.task].current is some(now) { now.span } else { survey.restored[link.task] },
+    )
+    :project_start => 0
+  }
 }
 
 // The times of a plan with the removed tasks put back, in the order of the entries. A task that's
 // still in the current plan stays where it is, or waits for itself if a circle holds it up.
-fn restored_schedule(entries: [Entry]) -> Schedule {
+fn restored_spans(entries: [Entry]) -> List<Span?> {
   var tasks = List<Task>(), releases = List<Size?>()
   for at, entry in entries {
     var task = Task { id: entry.id, name: "", phases: [], days: 0, after: [] }
@@ -569,5 +653,6 @@ fn restored_schedule(entries: [Entry]) -> Schedule {
     tasks.push(task)
   }
 
-  Schedule.of(tasks, releases)
+  Schedule.of(tasks, releases).timings
+    .map(found => found.map(timing => Span { start: timing.start, end: timing.end }))
 }

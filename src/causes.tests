@@ -13,10 +13,11 @@ fn step_text(both: Comparison, step: Step) -> Text {
       :link_changed(_, _) => "link changed"
       :lag(_) => "lag"
       :new_link => "new link"
-      :slack(at) => "slack behind {both.entries[at].id}"
-      :overtaken(at) => "overtook {both.entries[at].id}"
-      :shortened(at) => "shortened {both.entries[at].id}"
-      :dropped(at) => "dropped {both.entries[at].id}"
+      :slack(:link(link)) => "slack behind {both.entries[link.task].id}"
+      :slack(_) => "slack"
+      :overtaken(link) => "overtook {both.entries[link.task].id}"
+      :shortened(link) => "shortened {both.entries[link.task].id}"
+      :dropped(link) => "dropped {both.entries[link.task].id}"
     }
 
     text.add(" {reason} {share.days_lost}")
@@ -171,21 +172,22 @@ fn is_true(project: Project, both: Comparison, steps: [Step], share: Share) -> B
   if gained == 0 or (share.reason is :new_link) != (gained < 0) { return false }
 
   match share.reason {
-    :link_changed(_, _) | :lag(_) => false
+    :link_changed(_, _) | :lag(_) | :slack(:project_start) => false
     :new_link => steps[1..].any(step => {
       other = both.entries[step.entry].id
       find(project.original, other) is not none and not waits_for(project.original, id, other)
     })
-    :slack(at) => (if kept.is_empty() { held_by } else { kept }).has(both.entries[at].id)
-      and gained <= steps[1..].sum(step => step.days_lost())
-    :overtaken(at) | :shortened(at) => {
+    :slack(:link(Link { task: at, .. })) => (if kept.is_empty() { held_by } else { kept }).has(
+      both.entries[at].id
+    ) and gained <= steps[1..].sum(step => step.days_lost())
+    :overtaken(Link { task: at, .. }) | :shortened(Link { task: at, .. }) => {
       other = both.entries[at].id
       (if kept.is_empty() { held_by } else { kept }).has(other)
         and gained <= min(earlier_by, was[other].end - restored[other].end)
         and (share.reason is :overtaken(_))
           == (kept.has(other) and restored[other].end < now[id].start)
     }
-    :dropped(at) => {
+    :dropped(Link { task: at, .. }) => {
       other = both.entries[at].id
       held_by.has(other)
         and kept.is_empty()

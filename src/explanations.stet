@@ -3,6 +3,7 @@ import ./causes {
   Driver, Share, Step, Survey, drivers, new_predecessor, share_of_terms, shares_of_waiting,
 }
 import ./comparison { Entry }
+import ./task_list { Link }
 import ./wording { days, link_text, signed }
 
 // A few words to go under the step's name, such as "+5 longer, -3 slack".
@@ -101,17 +102,24 @@ fn share_sentence(entries: [Entry], share: Share, is_first: Bool) -> Text {
       "since its link changed from {link_text(entries, was)} to {link_text(entries, now)}"
     :lag(link) => "from the lag in {link_text(entries, link)}, which the original lacked"
     :new_link => "by waiting for work that it originally didn't"
-    :slack(at) if is_first => "from slack, since it originally waited for {entries[at].name}"
+    :slack(:project_start) => "from slack, since it originally started with the project"
+    :slack(driver) if is_first =>
+      "from slack, since it originally waited for {driver_name(entries, driver)}"
     :slack(_) => "from slack"
-    :overtaken(at) => "since {entries[at].name} ends earlier and no longer holds it up"
-    :shortened(at) if entries[at].current is none =>
-      "since the work that led to {entries[at].name} ends earlier"
-    :shortened(at) => "since {entries[at].name} ends earlier"
-    :dropped(at) if entries[at].current is none => "since {entries[at].name} was removed"
-    :dropped(at) => "since {entries[at].name} is no longer its predecessor"
+    :overtaken(link) => "since {is_earlier(entries, link)} and no longer holds it up"
+    :shortened(link) if entries[link.task].current is none =>
+      "since the work that led to {entries[link.task].name} ends earlier"
+    :shortened(link) => "since {is_earlier(entries, link)}"
+    :dropped(link) if entries[link.task].current is none =>
+      "since {entries[link.task].name} was removed"
+    :dropped(link) => "since {entries[link.task].name} is no longer its predecessor"
   }
 
   "{change(share.days_lost)} {why}."
+}
+
+fn is_earlier(entries: [Entry], link: Link) -> Text {
+  "{entries[link.task].name} {if link.from is :start { "starts" } else { "ends" }} earlier"
 }
 
 fn change(lost: Int) -> Text {

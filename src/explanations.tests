@@ -209,3 +209,44 @@ test "a lag to or from a new task counts whole, and a new link between old tasks
   expect told("a 10; b 5", "a 10; b 5 a-4", "b").summary
     == "Lost 6, gained 0: +6 new link from A to B"
 }
+
+test "an eased link that's off the walk gets the days that it would cost to put it back" {
+  walk = told("a 3; b 5 a", "a 3; b 5 a-10", "b")
+  expect walk.path == "b" and walk.summary == "Lost 0, gained 3: -3 link changed from A to B"
+  expect walk.reasons == ["Gained 3 days since its link changed from aFS to aFS-10."]
+
+  other = told("a 10; c 8; b 5 a c", "a 10; c 9; b 5 aSS c", "b")
+  expect other.path == "b c"
+  expect other.summary == "Lost 1, gained 2: -1 link changed from A to B, -1 slack used at B, +1 C"
+}
+
+test "an eased link shares its days with a shortened path, as a dropped one does" {
+  expect told("a 10; c 4; b 5 a c", "a 8; c 5; b 5 a-4 c", "b").briefs[0]
+    == "-3 link changed, -2 path shortened, -1 slack used"
+
+  // While another link that held B up is still there, neither gets any.
+  expect told("a 9; e 9; c 4; b 5 a e c", "a 9; e 1; c 4; b 5 {each("", "aSS")} e c", "b").briefs[0]
+    == "-5 path shortened"
+}
+
+test "a link that got tighter isn't credited" {
+  expect told("a 10; c 4; b 5 a c", "a 5; c 8; b 5 a+1 c", "b").briefs[0]
+    == "-2 path shortened, -4 slack used"
+}
+
+test "a shortened path behind an SS link is one that starts earlier" {
+  expect told("z 9; a 1 z; c 4; b 5 aSS c", "z 2; a 20 z; c 4; b 5 aSS c", "b").reasons[0]
+    == "Gained 5 days since A starts earlier and no longer holds it up."
+}
+
+test "an overlap that reached back before the project's start was slack" {
+  walk = told("a 3; b 5 a-10", "a 15; b 5 a-10", "b")
+  expect walk.summary == "Lost 12, gained 7: +12 A, -7 slack used at B"
+  expect walk.reasons[0]
+    == "Gained 7 days from slack, since it originally started with the project."
+}
+
+test "a removed task is put back with its own lags" {
+  expect told("a 4; x 3 aSS+2; c 1; b 1 x+4 c", "a 4; c 6; b 1 c", "b").briefs[0]
+    == "-3 link dropped, -5 slack used"
+}
