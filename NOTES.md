@@ -67,8 +67,8 @@
 - `t` takes a tie's branches in order of the days that they blame on new links and new dates. Among
   equals, the predecessor that originally ended last comes first, and a date comes last.
 - The work that leads to a tied milestone is reached through that milestone, and isn't a branch of
-  its own, unless that would blame fewer days on new links than any other branch. Both are also
-  branches if the milestone didn't set the original date and its link to that work is new. The
+  its own, unless that would blame fewer days on new links than any other predecessor. Both are
+  also branches if the milestone didn't set the original date and its link to that work is new. The
   milestone then comes last among equals, as does any milestone that waits for it. Work only leads to
   a milestone if it sets that milestone's date, by the same kind of link as it ties by.
 - On a walk, the headline gets up to three lines, the summary of the causes two, and a step's reasons

@@ -169,6 +169,16 @@ test "skipping stops at a changed link and at a lag, and passes a duration that 
   }
 }
 
+test "skipping stops at a new date, and at a changed one whose days went to slack" {
+  var app = walking("a 10; b 5 a", "a 10; d 0 @01-22; b 5 a d", 0)
+  app.skip_to_change()
+  expect app.selected_name() == "D"
+
+  var other = walking("a 5; b 5 a @01-05", "b 5 @01-12", 0)
+  other.skip_to_change()
+  expect other.selected_name() == "B" and other.step_at(other.selected())?.days_lost() == 0
+}
+
 test "skipping passes a new predecessor that gained and lost nothing" {
   var app = walking("a 3; m 0 a", "a 3; n 4 a; m 0 n", 0)
   app.skip_to_change()

@@ -5,7 +5,7 @@ import ./schedule { Schedule }
 import ./task_list { Link, Point, Task }
 
 // What sets a task's start.
-pub type Driver = link(Link) | project_start
+pub type Driver = link(Link) | date | project_start
 
 // One task on the walk. It explains the task's end, or its start if an SS link led to it. Days that
 // were lost are positive, and days that were gained are negative.
@@ -28,6 +28,8 @@ pub fn Step.has_days(self) -> Bool { @own != 0 or @terms != 0 or @waiting != 0 }
 // originally held the task up, as the original plan had it.
 pub type Reason =
   | link_changed(was: Link, now: Link)  // The link that the walk takes, or one that was eased.
+  | date_changed  // The date that the walk ends at, or one that was eased or removed.
+  | new_date  // It waits for a date that the original lacked.
   | lag(Link)  // One of the link's tasks is new, so all of its lag is too.
   | new_link  // It waits for work that it originally didn't have to.
   | slack(Driver)  // The path that now determines its date had that many days to spare.
@@ -46,6 +48,15 @@ type Offsets { was: Int, now: Int }
 // `former` is the task's original link to the same predecessor. It can be left out if it's the
 // same.
 fn Offsets.of(entries: [Entry], at: Size, driver: Driver, former: Link?) -> Offsets {
+  if driver is :date {
+    entry = entries[at]
+    now = entry.current?.release else panic("only a date in the project holds a task up")
+
+    // An original date before the project's start counts from the start.
+    was = if entry.has_new_date() { now } else { entry.original?.release else 0 }
+    return Offsets { was, now }
+  }
+
   :link(link) = driver else return Offsets { was: 0, now: 0 }
   earlier = entries[link.task].original
   was_days = earlier?.days else 0
@@ -56,8 +67,8 @@ fn Offsets.of(entries: [Entry], at: Size, driver: Driver, former: Link?) -> Offs
   Offsets { was: was.ready_time(0, was_days), now: link.ready_time(0, was_days) }
 }
 
-// A walk back from one task: the days that it blames on new links, and when the task originally
-// started. One that had no dates counts as starting when its driver would have let it.
+// A walk back from one task: the days that it blames on new links and dates, and when the task
+// originally started. One that had no dates counts as starting when its driver would have let it.
 type Trail { blamed: Int = 0, was_start: Int = 0 }
 
 // What a walk needs to know of the whole plan, worked out once and not at each step. Each list has
@@ -118,7 +129,8 @@ fn links_by_task(version: Version) -> Map<Size, Link> {
 
 // This needs the trails of the task's predecessors.
 fn Survey.first_trail(self, entries: [Entry], at: Size) -> Trail {
-  trails = tied_links(entries, at).map(link => @trail_by(entries, at, :link(link)))
+  var trails = tied_links(entries, at).map(link => @trail_by(entries, at, :link(link)))
+  if starts_on_its_date(entries[at].current) { trails.push(@trail_by(entries, at, :date)) }
   least = trails.min_by(trail => trail.blamed) else return @trail_by(entries, at, :project_start)
 
   // Putting a tie in order reads its tasks' own links, which is too slow to do for every task.
@@ -139,7 +151,7 @@ fn Survey.trail_by(self, entries: [Entry], at: Size, driver: Driver) -> Trail {
   Trail { blamed: rest.blamed + max(was_ready - was_start, 0), was_start }
 }
 
-// The days that a walk from `at` blames on new links, if it goes on through this driver.
+// The days that a walk from `at` blames on new links and dates, if it goes on through this driver.
 fn Survey.blame(self, entries: [Entry], at: Size, driver: Driver) -> Int {
   @trail_by(entries, at, driver).blamed
 }
@@ -154,6 +166,7 @@ spec fn sets_start(entries: [Entry], side: Side, driver: Driver, at: Int) -> Boo
         and entries.get(link.task) is some(earlier)
         and earlier.version(side)?.span is some(before)
         and link.allows_from(before.start, before.end) == span.start
+      :date => version.release == span.start
       :project_start => span.start == 0
     }
 }
@@ -179,8 +192,13 @@ spec fn Step.is_same_stop(self, other: Step) -> Bool {
   @entry == other.entry and @point == other.point and @driver == other.driver
 }
 
-// The change in the link that a step takes, measured on its predecessor's original dates.
+// The change in the date that a step ends at, or in the link that it takes. A link's is measured on
+// its predecessor's original dates.
 spec fn change_in_terms(entries: [Entry], entry: Entry, driver: Driver) -> Int {
+  if driver is :date and entry.original?.not_before is not none {
+    return (entry.current?.release else 0) - (entry.original?.release else 0)
+  }
+
   :link(link) = driver else return 0
   was = entry.original
   if was is some(version)
@@ -195,13 +213,15 @@ spec fn change_in_terms(entries: [Entry], entry: Entry, driver: Driver) -> Int {
 }
 
 // The step's own days are the change in its task's duration, unless it explains the start. A task
-// that had no dates has no change in its waiting.
+// that had no dates has no change in its waiting, except for the days that a new date gets.
 spec fn has_own_days(entries: [Entry], step: Step) -> Bool {
   entries.get(step.entry) is some(entry)
     and entry.current is some(now)
     and step.own == if step.point is :start { 0 } else { now.days - (entry.original?.days else 0) }
     and step.terms == change_in_terms(entries, entry, step.driver)
-    and (step.waiting == 0 or entry.original?.span is not none)
+    and (step.waiting == 0
+      or entry.original?.span is not none
+      or (step.waiting > 0 and step.driver is :date and entry.original?.not_before is none))
 }
 
 spec fn total(steps: [Step]) -> Int { steps.sum(step => step.own + step.terms + step.waiting) }
@@ -231,6 +251,10 @@ fn tied_links(entries: [Entry], at: Size) -> List<Link> {
   version.after.filter(link => ready_by(link, entries[link.task].current?.span) == span.start)
 }
 
+fn starts_on_its_date(version: Version?) -> Bool {
+  version?.span is some(span) and version?.release == span.start
+}
+
 // When a link lets its task start, if its predecessor has dates.
 fn ready_by(link: Link, earlier: Span?) -> Int? {
   earlier.map(span => link.ready_time(span.start, span.end))
@@ -257,7 +281,7 @@ spec fn is_behind_milestone(entries: [Entry], link: Link, at: Int) -> Bool {
 }
 
 // Returns the branches that a walk can take from a task. The one that blames the fewest days on new
-// links comes first.
+// links and dates comes first.
 pub fn drivers(entries: [Entry], survey: Survey, at: Size) -> List<Driver> {
   claim every driver in result { determines(entries, driver, at) }
 
@@ -266,6 +290,10 @@ pub fn drivers(entries: [Entry], survey: Survey, at: Size) -> List<Driver> {
     if determines(entries, :link(link), at) {
       result.has(:link(link)) or is_behind_milestone(entries, link, at)
     }
+  }
+
+  claim if determines(entries, :date, at) {
+    result.has(:date) and survey.blame(entries, at, result[0]) <= survey.blame(entries, at, :date)
   }
 
   // By the survey's count, no predecessor that ties blames less than the first.
@@ -283,6 +311,7 @@ pub fn drivers(entries: [Entry], survey: Survey, at: Size) -> List<Driver> {
   if least is some(link) { links.push_unique(link) }
 
   var branches = links.map(link => Driver.link(link))
+  if starts_on_its_date(entries[at].current) { branches.push(:date) }
   branches.sort_by(driver => survey.blame(entries, at, driver))
   branches
 }
@@ -337,8 +366,8 @@ fn detours_among(entries: [Entry], tied: [Link], was_start: Size?) -> Set<Size> 
   graph.reachable(newly_linked, at => followers.get(at) else [])
 }
 
-// Returns the steps from `target` back to the start of the project, or none if it has no date.
-// `turns` says how often the user has asked for the next branch at each task's tie.
+// Returns the steps from `target` back to the project's start or to a date, or none if the target
+// has no dates. `turns` says how often the user has asked for the next branch at each task's tie.
 pub fn walk_back(
   entries: [Entry],
   survey: Survey,
@@ -369,7 +398,7 @@ pub fn walk_back(
   loop {
     choices = drivers(entries, survey, at)
     if choices.is_empty() and entries[at].current?.span?.start != 0 {
-      panic("only a link can hold a task up")
+      panic("only a link or a date can hold a task up")
     }
 
     turn = turns.get(at) else 0
@@ -385,7 +414,20 @@ pub fn walk_back(
     point = link.from
   }
 
-  share_out(entries, chain)
+  var steps = share_out(entries, chain)
+  credit_new_date(entries, edit steps)
+  steps
+}
+
+// If the walk ends at a new date, that gets the extra waiting of the nearest task that had dates.
+fn credit_new_date(entries: [Entry], edit steps: List<Step>) {
+  last = steps.size - 1
+  if steps[last].driver is not :date or not entries[steps[last].entry].has_new_date() { return }
+  nearest =
+    steps.find_last_where(step => entries[step.entry].original?.span is not none) else return
+  extra = max(steps[nearest].waiting, 0)
+  steps[nearest].waiting -= extra
+  steps[last].waiting += extra
 }
 
 // Returns the same steps, with their days.
@@ -439,7 +481,7 @@ pub fn new_predecessor(entries: [Entry], step: Step) -> Size? {
 // The reason for a change in the step's driver itself, if that's worth any days.
 pub fn share_of_terms(entries: [Entry], step: Step) -> Share? {
   if step.terms == 0 { return none }
-  :link(link) = step.driver else panic("the project's start never moves")
+  :link(link) = step.driver else return Share { days_lost: step.terms, reason: :date_changed }
   former = former_link(entries[step.entry], step.driver)
   reason: Reason = if former is some(was) { :link_changed(was, link) } else { :lag(link) }
   Share { days_lost: step.terms, reason }
@@ -449,23 +491,19 @@ spec fn held_up(entries: [Entry], driver: Driver, at: Int) -> Bool {
   sets_start(entries, :original, driver, at)
 }
 
-// When one of a task's original drivers would let it start, if that were put back. This leaves out
-// a link to a task that was removed, or that a circle holds up.
-spec fn allows_now(entries: [Entry], driver: Driver) -> Int? {
-  match driver {
-    :link(link) => {
-      span = try entries.get(link.task)?.current?.span
-      link.allows_from(span.start, span.end)
-    }
-    :project_start => 0
-  }
+// When a link would let its task start in the current plan. This is none if its predecessor was
+// removed, or a circle holds that up.
+spec fn allows_now(entries: [Entry], link: Link) -> Int? {
+  span = try entries.get(link.task)?.current?.span
+  link.allows_from(span.start, span.end)
 }
 
 // Whether a task's original driver is still there, and hasn't been eased.
-spec fn still_holds(entries: [Entry], now: Version, driver: Driver) -> Bool {
+spec fn still_holds(entries: [Entry], was: Version, now: Version, driver: Driver) -> Bool {
   match driver {
-    :link(was) => now.link_to(was.task) is some(link)
-      and (allows_now(entries, :link(link)) else 0) >= (allows_now(entries, driver) else 0)
+    :link(former) => now.link_to(former.task) is some(link)
+      and (allows_now(entries, link) else 0) >= (allows_now(entries, former) else 0)
+    :date => now.release is some(time) and time >= (was.release else 0)
     :project_start => true
   }
 }
@@ -474,13 +512,15 @@ spec fn still_holds(entries: [Entry], now: Version, driver: Driver) -> Bool {
 spec fn is_borne_out(entries: [Entry], at: Int, reason: Reason) -> Bool {
   entry = entries.get(at) else return false
   (some(was), some(now)) = (entry.original, entry.current) else return false
-  is_none_left = every link in was.after {
-    not (held_up(entries, :link(link), at) and still_holds(entries, now, :link(link)))
-  }
+  is_none_left = not (held_up(entries, :date, at) and still_holds(entries, was, now, :date))
+    and every link in was.after {
+      not (held_up(entries, :link(link), at) and still_holds(entries, was, now, :link(link)))
+    }
 
   match reason {
-    :lag(_) | :new_link => false
+    :lag(_) | :new_link | :new_date => false
     :slack(driver) => held_up(entries, driver, at)
+    :date_changed => held_up(entries, :date, at) and is_none_left
     :overtaken(link) => held_up(entries, :link(link), at)
       and now.link_to(link.task) is some(kept)
       and not determines(entries, :link(kept), at)
@@ -500,15 +540,16 @@ spec fn is_worth(entries: [Entry], step: Step, reason: Reason, gained: Int) -> B
   (some(was), some(now)) = (entry.original?.span, entry.current?.span) else return false
 
   match reason {
-    :lag(_) | :new_link => false
+    :lag(_) | :new_link | :new_date => false
     // What it now waits for lets it start at least that much later than it did.
     :slack(_) => gained <= now.start - (was.start + step.waiting)
     // The named task is at least that much earlier, and this one starts that much earlier too.
     :overtaken(link) | :shortened(link) => gained <= was.start - now.start
       and (entries.get(link.task)?.current is none
-        or (allows_now(entries, :link(link)) is some(ready) and gained <= was.start - ready))
-    // With the link back as it was, the task would start at least that much later.
-    :dropped(link) | :link_changed(link, _) => if allows_now(entries, :link(link)) is some(ready) {
+        or (allows_now(entries, link) is some(ready) and gained <= was.start - ready))
+    // With the date or the link back as it was, the task would start at least that much later.
+    :date_changed => gained <= was.start - now.start
+    :dropped(link) | :link_changed(link, _) => if allows_now(entries, link) is some(ready) {
       gained <= ready - now.start
     } else {
       true
@@ -521,7 +562,8 @@ pub fn shares_of_waiting(entries: [Entry], survey: Survey, step: Step) -> List<S
   claim result.sum(share => share.days_lost) == step.waiting
   claim every share in result {
     if step.waiting > 0 {
-      share.days_lost > 0 and share.reason is :new_link
+      share.days_lost > 0
+        and share.reason == if step.driver is :date { Reason.new_date } else { Reason.new_link }
     } else {
       share.days_lost < 0
         and is_borne_out(entries, step.entry, share.reason)
@@ -531,7 +573,8 @@ pub fn shares_of_waiting(entries: [Entry], survey: Survey, step: Step) -> List<S
 
   if step.waiting == 0 { return [] }
   if step.waiting > 0 {
-    return [Share { days_lost: step.waiting, reason: :new_link }]
+    reason: Reason = if step.driver is :date { :new_date } else { :new_link }
+    return [Share { days_lost: step.waiting, reason }]
   }
 
   entry = entries[step.entry]
@@ -539,14 +582,14 @@ pub fn shares_of_waiting(entries: [Entry], survey: Survey, step: Step) -> List<S
   (some(before), some(span)) = (was.span, now.span) else panic("only a task with dates waited")
   awaited = original_drivers(entries, step.entry)
   links = links_by_task(now)
-  kept = awaited.first_where(driver => is_kept(entries, links, driver))
+  kept = awaited.first_where(driver => is_kept(entries, entry, links, driver))
   named = kept
-    else awaited.max_by(driver => ready_if_kept(entries, survey, driver) else Int.min_value())
+    else awaited.max_by(driver => ready_if_kept(entries, survey, was, driver) else Int.min_value())
     else panic("something held the task up")
 
-  ready = ready_if_kept(entries, survey, named)
+  ready = ready_if_kept(entries, survey, was, named)
   if kept is not none and not (ready is some(known) and known <= span.start) {
-    panic("a task starts no earlier than its links allow")
+    panic("a task starts no earlier than its links and its date allow")
   }
 
   // This is when the task would start if the named one were put back as it was.
@@ -587,24 +630,28 @@ fn original_drivers(entries: [Entry], at: Size) -> List<Driver> {
     result.has(:link(link)) or not held_up(entries, :link(link), at)
   }
 
+  claim result.has(:date) == held_up(entries, :date, at)
+
   was = entries[at].original else return []
   span = was.span else return []
   var awaited = was.after
     .filter(link => ready_by(link, entries[link.task].original?.span) == span.start)
     .map(link => Driver.link(link))
+  if starts_on_its_date(was) { awaited.push(:date) }
   if awaited.is_empty() and span.start == 0 { awaited.push(:project_start) }
   awaited
 }
 
 // Whether a task's original driver is still there, and hasn't been eased. `links` are its current
 // ones.
-fn is_kept(entries: [Entry], links: Map<Size, Link>, driver: Driver) -> Bool {
+fn is_kept(entries: [Entry], entry: Entry, links: Map<Size, Link>, driver: Driver) -> Bool {
   match driver {
     :link(was) => {
       link = links.get(was.task) else return false
       earlier = entries[was.task].current?.span
       (ready_by(link, earlier) else 0) >= (ready_by(was, earlier) else 0)
     }
+    :date => entry.current?.release is some(time) and time >= (entry.original?.release else 0)
     :project_start => true
   }
 }
@@ -617,18 +664,20 @@ fn easing_of(links: Map<Size, Link>, driver: Driver) -> Reason {
     } else {
       :dropped(was)
     }
+    :date => :date_changed
     :project_start => panic("the project's start never moves")
   }
 }
 
 // When an original driver would let its task start in the current plan, if it and the removed tasks
 // were put back. This is none if a circle holds up its predecessor.
-fn ready_if_kept(entries: [Entry], survey: Survey, driver: Driver) -> Int? {
+fn ready_if_kept(entries: [Entry], survey: Survey, was: Version, driver: Driver) -> Int? {
   match driver {
     :link(link) => ready_by(
       link,
       if entries[link.task].current is some(now) { now.span } else { survey.restored[link.task] },
     )
+    :date => was.release.map(time => Int(time))
     :project_start => 0
   }
 }

@@ -12,6 +12,8 @@ fn step_text(both: Comparison, step: Step) -> Text {
     reason: Text = match share.reason {
       :link_changed(_, _) => "link changed"
       :lag(_) => "lag"
+      :date_changed => "date changed"
+      :new_date => "new date"
       :new_link => "new link"
       :slack(:link(link)) => "slack behind {both.entries[link.task].id}"
       :slack(_) => "slack"
@@ -172,7 +174,8 @@ fn is_true(project: Project, both: Comparison, steps: [Step], share: Share) -> B
   if gained == 0 or (share.reason is :new_link) != (gained < 0) { return false }
 
   match share.reason {
-    :link_changed(_, _) | :lag(_) | :slack(:project_start) => false
+    :link_changed(_, _) | :lag(_) | :date_changed | :new_date | :slack(:date | :project_start) =>
+      false
     :new_link => steps[1..].any(step => {
       other = both.entries[step.entry].id
       find(project.original, other) is not none and not waits_for(project.original, id, other)

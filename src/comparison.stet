@@ -225,6 +225,10 @@ pub fn Entry.is_critical(self) -> Bool { @current?.slack == 0 }
 
 pub fn Entry.is_milestone(self) -> Bool { (@current?.days else @original?.days) == 0 }
 
+pub fn Entry.has_new_date(self) -> Bool {
+  @current?.not_before is not none and @original?.not_before is none
+}
+
 // Whether it has only plain links, and no date, in each plan.
 pub fn Entry.is_plain(self) -> Bool { has_plain_terms(@original) and has_plain_terms(@current) }
 

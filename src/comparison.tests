@@ -61,6 +61,7 @@ test "a task waits for its date, and a day off means the next working day" {
   tasks = plan("a 10; b 5 a @01-23")
   both = compare_tasks(tasks, tasks, holidays: "holiday 2027-01-25")
   expect current_dates(both, "b") == "2027-01-26 2027-02-01" and slack_of(both, "a") == 5
+  expect dates_in("a 12; b 5 a", "b") == "2027-01-20 2027-01-26"
   expect dates_in("a 10; b 5 a @01-13", "b") == "2027-01-18 2027-01-22"
 }
 

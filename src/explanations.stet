@@ -4,7 +4,7 @@ import ./causes {
 }
 import ./comparison { Entry }
 import ./task_list { Link }
-import ./wording { days, link_text, signed }
+import ./wording { days, full_date, link_text, signed }
 
 // A few words to go under the step's name, such as "+5 longer, -3 slack".
 pub fn brief(entries: [Entry], survey: Survey, step: Step) -> Text {
@@ -33,6 +33,8 @@ fn all_shares(entries: [Entry], survey: Survey, step: Step) -> List<Share> {
 
 table label(reason: causes.Reason) -> Str {
   :link_changed(_, _) => "link changed"
+  :date_changed       => "date changed"
+  :new_date           => "new date"
   :lag(_)             => "lag"
   :new_link           => "new link"
   :slack(_)           => "slack used"
@@ -47,11 +49,11 @@ pub fn in_full(entries: [Entry], survey: Survey, steps: [Step], place: Size) -> 
   var sentences = List<Text>()
   if own_sentence(entries[step.entry], step) is some(own) { sentences.push(own) }
   if share_of_terms(entries, step) is some(share) {
-    sentences.push(share_sentence(entries, share, is_first: true))
+    sentences.push(share_sentence(entries, step, share, is_first: true))
   }
 
   for number, share in shares_of_waiting(entries, survey, step) {
-    sentences.push(share_sentence(entries, share, is_first: number == 0))
+    sentences.push(share_sentence(entries, step, share, is_first: number == 0))
   }
 
   if sentences.is_empty() { sentences.push("It gained and lost nothing itself.") }
@@ -72,12 +74,18 @@ pub fn in_full(entries: [Entry], survey: Survey, steps: [Step], place: Size) -> 
 fn driver_name(entries: [Entry], driver: Driver) -> Text {
   match driver {
     :link(link) => entries[link.task].name
+    :date => "its date"
     :project_start => "the project's start"
   }
 }
 
 // What there is to say of the step's driver, besides its days.
 fn driver_sentence(entries: [Entry], step: Step) -> Text? {
+  if step.driver is :date {
+    day = entries[step.entry].current?.not_before else panic("the walk ends at its date")
+    return "It can't be before {full_date(day)}, so the walk ends here."
+  }
+
   :link(link) = step.driver else return none
   if new_predecessor(entries, step) is some(at) {
     return "{entries[at].name} is a new predecessor."
@@ -96,11 +104,13 @@ fn own_sentence(entry: Entry, step: Step) -> Text? {
 
 // The shares of a step's waiting all name the same task, so one for slack only does so if it comes
 // first.
-fn share_sentence(entries: [Entry], share: Share, is_first: Bool) -> Text {
+fn share_sentence(entries: [Entry], step: Step, share: Share, is_first: Bool) -> Text {
   why: Text = match share.reason {
     :link_changed(was, now) =>
       "since its link changed from {link_text(entries, was)} to {link_text(entries, now)}"
     :lag(link) => "from the lag in {link_text(entries, link)}, which the original lacked"
+    :date_changed => "since {date_change(entries[step.entry])}"
+    :new_date => "by waiting for a date that the original lacked"
     :new_link => "by waiting for work that it originally didn't"
     :slack(:project_start) => "from slack, since it originally started with the project"
     :slack(driver) if is_first =>
@@ -116,6 +126,20 @@ fn share_sentence(entries: [Entry], share: Share, is_first: Bool) -> Text {
   }
 
   "{change(share.days_lost)} {why}."
+}
+
+fn date_change(entry: Entry) -> Text {
+  was = entry.original?.not_before else panic("only an old date can change")
+  now = entry.current?.not_before else return "its date, {full_date(was)}, was removed"
+
+  // If only one version is a milestone, even the same date allows another start.
+  (was_milestone, is_milestone) = (entry.original?.days == 0, entry.current?.days == 0)
+  if was_milestone == is_milestone {
+    return "its date changed from {full_date(was)} to {full_date(now)}"
+  }
+
+  (from, to) = if is_milestone { ("start", "end") } else { ("end", "start") }
+  "its date changed from the {from} of {full_date(was)} to the {to} of {full_date(now)}, as a milestone falls at the end of its day"
 }
 
 fn is_earlier(entries: [Entry], link: Link) -> Text {

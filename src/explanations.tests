@@ -1,5 +1,5 @@
 import ./comparison { Comparison }
-import ./helpers { compare, compare_without_holidays, position_of }
+import ./helpers { compare, compare_tasks, compare_without_holidays, plan, position_of }
 import ./projects { Recipe, find }
 
 // The brief and the full words for the first step back from m, and the summary of the walk. She has
@@ -249,4 +249,79 @@ test "an overlap that reached back before the project's start was slack" {
 test "a removed task is put back with its own lags" {
   expect told("a 4; x 3 aSS+2; c 1; b 1 x+4 c", "a 4; c 6; b 1 c", "b").briefs[0]
     == "-3 link dropped, -5 slack used"
+}
+
+test "a walk ends at a date, and gives it the working days that it moved" {
+  (was, now) = (plan("a 10; b 5 a @01-13"), plan("a 10; b 5 a @01-23"))
+  expect told_in(compare_tasks(was, now, holidays: "holiday 2027-01-25"), "b") == Told {
+    path: "b",
+    summary: "Lost 8, gained 3: +8 date changed at B, -3 slack used at B",
+    briefs: ["+8 date changed, -3 slack used"],
+    reasons: [
+      "Lost 8 days since its date changed from Wed 13 Jan 2027 to Sat 23 Jan 2027. Gained 3 days from slack, since it originally waited for A. It can't be before Sat 23 Jan 2027, so the walk ends here.",
+    ],
+  }
+
+  expect told("b 5 @01-13", "b 5 @01-13", "b").reasons == [
+    "It gained and lost nothing itself. It can't be before Wed 13 Jan 2027, so the walk ends here.",
+  ]
+}
+
+test "a removed or eased date that's off the walk gets the days that it would cost to put it back" {
+  walk = told("a 10; b 5 a @01-25", "a 12; b 5 a {each("", "@01-05")}", "b")
+  expect walk.path == "b a"
+  expect walk.summary == "Lost 2, gained 5: -3 date changed at B, -2 slack used at B, +2 A"
+  expect told("a 10; b 5 a @01-25", "a 12; b 5 a", "b").reasons[0]
+    == "Gained 3 days since its date, Mon 25 Jan 2027, was removed. Gained 2 days from slack."
+}
+
+test "a date that was overtaken was slack" {
+  expect told("a 10; b 5 a @01-25", "a 20; b 5 a @01-25", "b").reasons[0]
+    == "Gained 5 days from slack, since it originally waited for its date."
+}
+
+test "a new date gets the extra waiting of the nearest old task" {
+  walk = told("a 10; b 5 a", "a 10; d 0 @01-22; b 5 a d", "b")
+  expect walk.path == "b d" and walk.summary == "Lost 5, gained 0: +5 new date at D"
+  expect walk.briefs == ["unchanged", "0 new task, +5 new date"]
+  expect walk.reasons == [
+    "It gained and lost nothing itself. D is a new predecessor.",
+    "Lost 5 days by waiting for a date that the original lacked. It can't be before Fri 22 Jan 2027, so the walk ends here.",
+  ]
+
+  expect told("a 10; b 5 a", "a 10; d 1 @01-20; n 2 d+1; b 5 a n", "b").summary
+    == "Lost 6, gained 0: +2 N, +2 new date at D, +1 lag from D to N, +1 D"
+  expect told("a 10", "a 10; d 0 @01-22", "").summary == "Lost 5, gained 0: +5 new date at D"
+}
+
+test "a new date gets no days if nothing waits longer for it" {
+  expect told("a 10; b 5 a", "a 10; d 8 @01-11; b 5 a d", "b").summary
+    == "Lost 8, gained 5: +8 D, -5 slack used at B (now after D)"
+  expect told("a 1", "d 2 @01-11", "d").summary == "Lost 2, gained 0: +2 D"
+}
+
+test "a date that ties is a branch, and comes last among equals" {
+  (was, now) = ("a 10; b 5 a", "a 13; b 5 a @01-21")
+  (first, second) = (told(was, now, "b"), told(was, now, "b", 1))
+  expect first.path == "b a" and first.summary == "Lost 3, gained 0: +3 A"
+  expect first.reasons[0].ends_with("Press t for what ties with A: its date.")
+  expect second.path == "b" and second.summary == "Lost 3, gained 0: +3 new date at B"
+  expect second.reasons[0].ends_with("Press t for what ties with its date: A.")
+  expect told(now, now, "b").path == "b a"
+}
+
+test "a date comes first if it blames less than a new link" {
+  expect told("a 13; b 5 @01-18", "a 13; b 5 a @01-21", "b").summary
+    == "Lost 3, gained 0: +3 date changed at B"
+}
+
+test "a date from before the project's start is measured from the start" {
+  expect told("b 5 @01-01", "b 5 @01-11", "b").summary == "Lost 5, gained 0: +5 date changed at B"
+  expect told("b 5 @01-11", "b 5 @01-01", "b").summary == "Lost 0, gained 5: -5 date changed at B"
+}
+
+test "a task that becomes a milestone waits for the end of the same date" {
+  expect told("b 5 @01-13", "b 0 @01-13", "b").reasons[0].starts_with(
+    "Gained 5 days by taking 0 instead of 5. Lost 1 day since its date changed from the start of Wed 13 Jan 2027 to the end of Wed 13 Jan 2027, as a milestone falls at the end of its day."
+  )
 }
