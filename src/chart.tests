@@ -203,11 +203,12 @@ test "bars, shadows and milestones stand under their own dates, wherever she loo
   recipe: Recipe,
   choices: [u8; 6],
   columns: u8,
+  has_terms: Bool,
 ) {
   zoom = each(Zoom.all)
 
   // The tasks are long enough that most projects have to be panned through.
-  project = recipe.project(longest: 5 * days_in_three_columns(zoom) + 5)
+  project = recipe.project(longest: 5 * days_in_three_columns(zoom) + 5, has_terms: has_terms)
   var state = Screen { app: App.new(project.compared()) }
   var session = ui.Session.new((70 + Int(columns) % 30, 24))
   painted(edit session, edit state).check(project, state.app)

@@ -1,6 +1,6 @@
 import time { Date }
 import ./helpers { compare, compare_tasks, compare_without_holidays, plan, position_of }
-import ./projects { Recipe, Stint, find }
+import ./projects { Recipe, Stint, Terms, find }
 
 fn current_dates(both: Comparison, id: Str) -> Text {
   span = both.entries[position_of(both, id)].current?.span else return "none"
@@ -139,7 +139,7 @@ fn stint_of(both: Comparison, version: Version?) -> Stint? {
 }
 
 test "each entry has its own task's links and dates, in any order and calendar" (recipe: Recipe) {
-  project = recipe.project()
+  project = recipe.project(has_terms: each(false, true))
   both = project.compared()
   ids = Set.of((project.original + project.current).map(item => copy item.id))
   expect both.entries.map(entry => copy entry.id).sorted() == [""] + ids.keys().sorted()
@@ -157,12 +157,32 @@ test "each entry has its own task's links and dates, in any order and calendar" 
       expect after == items.map(item => copy item.id)
     } else {
       expect after == find(items, entry.id)?.after
+      expect version?.not_before.map(day => Int(day)) == find(items, entry.id)?.not_before
+      for link in version?.after else [] {
+        expect find(items, entry.id)?.link_to(both.entries[link.task].id)
+          == Terms { is_from_start: link.from is :start, lag: link.lag }
+      }
+
       expect version.map(known => Int(known.days)) == find(items, entry.id)?.days
     }
   }
 }
 
-test "an entry is critical just if a day more would move the finish" (recipe: Recipe) {
+test "an entry is critical just if putting it off a day would move the finish" (recipe: Recipe) {
+  project = recipe.project(has_terms: each(false, true))
+  both = project.compared()
+  for entry in both.entries[..both.finish()] {
+    expect entry.is_critical() == (project.cost_of_delay(entry.id, 1, "") == 1)
+    if entry.current?.slack is some(slack) {
+      expect project.cost_of_delay(entry.id, slack, "") == 0
+      expect project.cost_of_delay(entry.id, slack + 1, "") == 1
+    } else {
+      expect entry.current is none or not project.live(project.current).has("")
+    }
+  }
+}
+
+test "with plain links, it's critical just if a day more would move the finish" (recipe: Recipe) {
   project = recipe.project()
   both = project.compared()
   for entry in both.entries[..both.finish()] {

@@ -83,7 +83,7 @@ fn expected_dates(extent: Extent) -> Text {
 }
 
 test "a row's details give its own dates and slip, around any days off" (recipe: Recipe) {
-  project = recipe.project()
+  project = recipe.project(has_terms: each(false, true))
   both = project.compared()
   rows = rows_of(both)
   for at, row in rows {

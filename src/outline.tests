@@ -44,7 +44,7 @@ test "a phase has no dates if one of its tasks has none" {
 }
 
 test "each task and phase has one row, with its own dates in both plans" (recipe: Recipe) {
-  project = recipe.project()
+  project = recipe.project(has_terms: each(false, true))
   rows = rows_of(project.compared())
   paths = List.filled_by(rows.size, at => path_in(rows, at))
   expect paths.sorted() == project.paths().sorted()

@@ -9,8 +9,27 @@ import ./comparison { Comparison }
 import ./outline { Dates, Extent, Row }
 import ./task_list
 
-// A line of a task list.
-pub data Item { id: Text, phases: List<Text>, days: Int, after: List<Text> }
+// A link's kind and lag.
+pub data Terms { is_from_start: Bool = false, lag: Int = 0 }
+
+// A line of a task list. `terms` is by the predecessor's id, and `not_before` is a day number.
+pub data Item {
+  id: Text,
+  phases: List<Text>,
+  days: Int,
+  after: List<Text>,
+  terms: Map<Text, Terms> = Map(),
+  not_before: Int? = none,
+}
+
+pub fn Item.link_to(self, id: Str) -> Terms? {
+  if @after.has(id) { @terms.get(id) else Terms {} } else { none }
+}
+
+// When a task with this link may start.
+pub fn Terms.ready_after(self, start: Int, end: Int) -> Int {
+  if @is_from_start { start + @lag } else { end + @lag }
+}
 
 // `start` and the ends of each holiday are day numbers.
 pub data Project {
@@ -26,8 +45,9 @@ pub data Recipe { seed: u64, task_count: TaskCount }
 // Around a new year, a leap day, day 0 and the first date that can be written.
 const starts: [Str; 4] = ["2026-12-14", "2028-02-14", "1969-12-15", "0001-01-01"]
 
-// A task takes up to `longest` days. With few, a plan is full of ties.
-pub fn Recipe.project(self, longest: Size = 4) -> Project {
+// A task takes up to `longest` days. With few, a plan is full of ties. Without `has_terms`, it has
+// no lags, SS links or dates.
+pub fn Recipe.project(self, longest: Size = 4, has_terms: Bool = false) -> Project {
   var rng = random.new(@seed)
   original = List.filled_by(@task_count, at => random_item(edit rng, at, longest))
 
@@ -50,12 +70,49 @@ pub fn Recipe.project(self, longest: Size = 4) -> Project {
     (first, first + if rng.below(3) == 0 { rng.below(10) } else { 0 })
   })
 
-  Project {
+  var project = Project {
     original: as_filed(edit rng, original),
     current: as_filed(edit rng, current),
     start,
     holidays,
   }
+
+  if has_terms {
+    project.add_terms(edit rng, longest, first_date: max(start - 2, near.day_number()))
+  }
+
+  project
+}
+
+// Most links and dates carry over to the current plan.
+fn Project.add_terms(edit self, edit rng: random.Rng, longest: Size, first_date: Int) {
+  for edit item in @original {
+    item.not_before = random_date(edit rng, longest, first_date)
+    for id in item.after { item.terms[id] = random_terms(edit rng, longest) }
+  }
+
+  for edit item in @current {
+    was = find(@original, item.id)
+    item.not_before = if was is some(old_item) and rng.below(2) == 0 {
+      old_item.not_before
+    } else {
+      random_date(edit rng, longest, first_date)
+    }
+
+    for id in item.after {
+      kept = if rng.below(3) == 0 { none } else { was?.terms.get(id) }
+      item.terms[id] = kept else random_terms(edit rng, longest)
+    }
+  }
+}
+
+fn random_terms(edit rng: random.Rng, longest: Size) -> Terms {
+  lag = if rng.below(2) == 0 { 0 } else { rng.below(2 * longest + 1) - longest }
+  Terms { is_from_start: rng.below(3) == 0, lag }
+}
+
+fn random_date(edit rng: random.Rng, longest: Size, first_date: Int) -> Int? {
+  if rng.below(3) == 0 { first_date + rng.below(3 * longest + 4) } else { none }
 }
 
 // It only waits for tasks with lower numbers.
@@ -87,26 +144,33 @@ const months = "Jan Feb Mar Apr May Jun Jul Aug Sep Oct Nov Dec"
 
 pub fn month_of(day: Int) -> Text { Text(months.words().list()[date_of(day).month - 1]) }
 
-// A task's name is its id in capitals.
-fn as_csv(items: [Item]) -> Text {
-  var text = "phase,id,name,days,predecessors\n"
-  for Item { id, phases, days, after } in items {
-    text.add("{phases.join(" > ")},{id},{id.upper_ascii()},{days},{after.join(" ")}\n")
+// A task's name is its id in capitals, and then `padding`.
+fn as_csv(items: [Item], padding: Str) -> Text {
+  var text = "phase,id,name,days,predecessors,not_before\n"
+  for Item { id, phases, days, after, terms, not_before } in items {
+    links = after.map(other => other + ending(terms.get(other) else Terms {})).join(" ")
+    date = not_before.map(day => "{date_of(day)}") else ""
+    text.add("{phases.join(" > ")},{id},{id.upper_ascii()}{padding},{days},{links},{date}\n")
   }
 
   text
 }
 
+fn ending(terms: Terms) -> Text {
+  lag = if terms.lag == 0 { "" } else { "{if terms.lag > 0 { "+" } else { "" }}{terms.lag}" }
+  "{if terms.is_from_start { "SS" } else { "" }}{lag}"
+}
+
 // What the program makes of the project's files.
-pub fn Project.compared(self) -> Comparison {
+pub fn Project.compared(self, padding: Str = "") -> Comparison {
   var days = "start {date_of(@start)}\n"
   for (first, last) in @holidays {
     days.add("holiday {date_of(first)}{if last > first { " to {date_of(last)}" } else { "" }}\n")
   }
 
   Comparison.of(
-    task_list.parse(as_csv(@original)),
-    task_list.parse(as_csv(@current)),
+    task_list.parse(as_csv(@original, padding)),
+    task_list.parse(as_csv(@current, padding)),
     calendar.parse(days),
   ) catch _ {
     panic("the files have no mistakes")
@@ -124,39 +188,55 @@ fn Project.working_day_from(self, day: Int) -> Int {
 // `start` and `end` count the days that the project had worked. `first` and `last` are dates.
 pub data Stint { start: Int, end: Int, first: Int, last: Int }
 
-// Lives through a plan a date at a time, and returns each task that got done, by its id. If they
-// all did, the finish is there too, with the empty id.
-pub fn Project.live(self, items: [Item]) -> Map<Text, Stint> {
-  var done = Map<Text, Stint>(), under_way = Map<Text, Stint>()
-  var worked = 0, today = @working_day_from(@start), last_worked = today
-  loop {
-    now = Stint { start: worked, end: worked, first: last_worked, last: last_worked }
-    while items.first_where(item => can_start(item, done, under_way)) is some(item) {
-      if item.days == 0 {
-        done[item.id] = now
-      } else {
-        under_way[item.id] = Stint { ..now, first: today }
-      }
-    }
-
-    if done.size == items.size { done[""] = now }
-    if under_way.is_empty() { return done }
-
-    worked += 1
-    for item in items {
-      if under_way.get(item.id) is some(stint) and worked - stint.start == item.days {
-        done[item.id] = Stint { ..stint, end: worked, last: today }
-      }
-    }
-
-    under_way.retain((id, _) => not done.has(id))
-    last_worked = today
-    today = @working_day_from(today + 1)
+// The working day that follows `worked` others. `known` has those that were found so far.
+fn Project.working_day(self, edit known: List<Int>, worked: Int) -> Int {
+  while known.size <= worked {
+    known.push(@working_day_from((known.last() else (@start - 1)) + 1))
   }
+
+  known[worked]
 }
 
-fn can_start(item: Item, done: Map<Text, Stint>, under_way: Map<Text, Stint>) -> Bool {
-  not done.has(item.id) and not under_way.has(item.id) and item.after.all(id => done.has(id))
+// Tries each task on one working day after another, until its links and its date allow it. Returns
+// each task that got done, by its id. If they all did, the finish is there too, with the empty id.
+// The task `held` doesn't start until the project has worked `until` days.
+pub fn Project.live(self, items: [Item], held: Str = "", until: Int = 0) -> Map<Text, Stint> {
+  var done = Map<Text, Stint>(), known = List<Int>()
+  while items.first_where(item => is_next(item, done)) is some(item) {
+    var start = if item.id == held { until } else { 0 }
+    loop {
+      stint = @stint_from(edit known, start, item.days)
+      if is_allowed(item, stint, done) {
+        done[item.id] = stint
+        break
+      }
+
+      start += 1
+    }
+  }
+
+  if done.size == items.size {
+    done[""] = @stint_from(edit known, done.values().map(stint => stint.end).max() else 0, 0)
+  }
+
+  done
+}
+
+// A milestone falls on the working day before a task would start, if there is one.
+fn Project.stint_from(self, edit known: List<Int>, start: Int, days: Int) -> Stint {
+  last = @working_day(edit known, max(start + days - 1, 0))
+  first = if days == 0 { last } else { @working_day(edit known, start) }
+  Stint { start, end: start + days, first, last }
+}
+
+fn is_next(item: Item, done: Map<Text, Stint>) -> Bool {
+  not done.has(item.id) and item.after.all(id => done.has(id))
+}
+
+fn is_allowed(item: Item, stint: Stint, done: Map<Text, Stint>) -> Bool {
+  stint.first >= (item.not_before else stint.first) and item.after.all(id => {
+    (item.terms.get(id) else Terms {}).ready_after(done[id].start, done[id].end) <= stint.start
+  })
 }
 
 pub fn find(items: [Item], id: Str) -> read Item? { items.first_where(item => item.id == id) }
@@ -168,9 +248,16 @@ pub fn Project.knock_on(self, id: Str, extra: Int, target: Str) -> Int? {
   (try @live(longer).get(target)).end - (try @live(@current).get(target)).end
 }
 
+// The same, if the whole of `id` is put off by `extra` days.
+pub fn Project.cost_of_delay(self, id: Str, extra: Int, target: Str) -> Int? {
+  lived = @live(@current)
+  delayed = @live(@current, held: id, until: (try lived.get(id)).start + extra)
+  (try delayed.get(target)).end - (try lived.get(target)).end
+}
+
 // The finish itself is critical too.
 pub fn Project.is_critical(self, id: Str) -> Bool {
-  if id == "" { @live(@current).has("") } else { @knock_on(id, 1, "") == 1 }
+  if id == "" { @live(@current).has("") } else { @cost_of_delay(id, 1, "") == 1 }
 }
 
 // A path is the names of a row's phases, and then its own. A task is listed where it is now, and a
