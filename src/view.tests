@@ -1,5 +1,6 @@
 // A Session runs the view with no terminal.
 import extra/tui { Frame }
+import ./projects { Recipe }
 import ./task_list { Task }
 import ./helpers { Sketch, compare, compare_tasks, sound_plan, tangled_plan }
 
@@ -229,6 +230,26 @@ test "with names of up to 80 characters, a walk's headline and reasons are shown
     (reasons, tie) = explanations.in_full(state.app.both.entries, walk.survey, walk.steps, place)
       .cut_text("Press t")
     expect shown.contains(without_spaces(reasons + if tie is none { "" } else { "Press t" }))
+    session.send_keys("w")
+  }
+}
+
+test "so are the reasons of a step with lags and dates" (recipe: Recipe) {
+  project = recipe.project(has_terms: true)
+  var state = Screen { app: App.new(project.compared(" of the wing".repeat(each(0, 3, 6)))) }
+  var session = ui.Session.new((80, 24))
+  state.app.start_walk() catch _ { return }
+  walk = copy state.app.walk else panic("she has just started one")
+  for place, _ in walk.steps {
+    text = render(edit session, edit state).text()
+    (reasons, _) = explanations.in_full(state.app.both.entries, walk.survey, walk.steps, place)
+      .cut_text("Press t")
+    expect without_spaces(text).contains(without_spaces(reasons))
+    expect shows_selection(text, state.app)
+
+    session.resize((40, 14))
+    expect shows_selection(render(edit session, edit state).text(), state.app)
+    session.resize((80, 24))
     session.send_keys("w")
   }
 }

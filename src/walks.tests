@@ -1,0 +1,303 @@
+// Checks walks through projects that have lags, SS links and dates, against a slow model of their
+// causes that shares no code with the program.
+import ./causes { Step, Survey, drivers, walk_back }
+import ./comparison { Comparison }
+import ./explanations
+import ./projects { Item, Project, Recipe, Stint, Terms, date_of, find, month_of }
+
+// One of the plans, with its times. The finish is the last item, and has the empty id.
+data Plan { items: List<Item>, times: Map<Text, Stint> }
+
+fn Plan.of(project: Project, items: [Item]) -> Plan {
+  finish = Item { id: "", phases: [], days: 0, after: items.map(item => copy item.id) }
+  Plan { items: items + [finish], times: project.live(items) }
+}
+
+fn Plan.link(self, earlier: Str, later: Str) -> Terms? { find(@items, later)?.link_to(earlier) }
+
+fn Plan.has(self, id: Str) -> Bool { find(@items, id) is not none }
+
+// When a task with this link to `earlier` could start.
+fn Plan.ready_after(self, earlier: Str, terms: Terms) -> Int? {
+  @times.get(earlier).map(stint => terms.ready_after(stint.start, stint.end))
+}
+
+// The predecessors whose links let a task start just when it does.
+fn Plan.holding(self, id: Str) -> List<Text> {
+  (find(@items, id)?.after else []).filter(
+    other => @link(other, id) is some(terms) and @ready_after(other, terms) == @times[id].start
+  )
+}
+
+// `restored` is the current plan with the removed tasks put back.
+data Model { project: Project, was: Plan, now: Plan, restored: Plan }
+
+fn Model.of(project: Project) -> Model {
+  removed = project.original.filter(item => find(project.current, item.id) is none)
+  Model {
+    project,
+    was: Plan.of(project, project.original),
+    now: Plan.of(project, project.current),
+    restored: Plan.of(project, project.current + removed),
+  }
+}
+
+// When a task could start if it only had its date to wait for, unless that's before the project.
+fn Model.date_time(self, plan: Plan, id: Str) -> Int? {
+  item = try find(plan.items, id)
+  if (try item.not_before) < @project.start { return none }
+  @project.live([Item { ..item, after: [] }])[id].start
+}
+
+// A path has ids, from a task back. It ends at the last one's date, or else at the project's start.
+data Path { ids: List<Text>, ends_at_date: Bool }
+
+fn Path.rest(self) -> Path { Path { ids: copy @ids[1..], ends_at_date: @ends_at_date } }
+
+fn Model.ends_at_new_date(self, path: Path) -> Bool {
+  path.ends_at_date and find(@was.items, path.ids[path.ids.size - 1])?.not_before is none
+}
+
+// When the path's first task would have started if it had taken this link to the second.
+fn Model.was_ready_by(self, path: Path, terms: Terms) -> Int {
+  start = @was.times.get(path.ids[1])?.start else @was_ready(path.rest())
+  terms.ready_after(start, start + (find(@was.items, path.ids[1])?.days else 0))
+}
+
+// When the path would have let its first task start, in the original plan.
+fn Model.was_ready(self, path: Path) -> Int {
+  id = path.ids[0]
+  if path.ids.size == 1 {
+    if not path.ends_at_date { return 0 }
+    return @date_time(if @ends_at_new_date(path) { @now } else { @was }, id) else 0
+  }
+
+  other = path.ids[1]
+  terms = (@was.link(other, id) else @now.link(other, id)) else panic("the path has this link")
+  are_old = @was.has(id) and @was.has(other)
+  @was_ready_by(path, if are_old { terms } else { Terms { ..terms, lag: 0 } })
+}
+
+// How much longer the path's first task waits for the rest of it than it did.
+fn Model.waiting(self, path: Path) -> Int {
+  @was.times.get(path.ids[0]).map(stint => @was_ready(path) - stint.start) else 0
+}
+
+// The days that a path blames on new links and new dates.
+fn Model.blame(self, path: Path) -> Int {
+  if path.ids.is_empty() { 0 } else { max(@waiting(path), 0) + @blame(path.rest()) }
+}
+
+fn name_of(id: Str) -> Text {
+  if id == "" { "Project finish" } else { id.upper_ascii() }
+}
+
+// Something that originally held a task up. `ready` is when it would let the task start now.
+data Holder { is_kept: Bool, ready: Int?, cause: Text }
+
+fn Model.holders(self, id: Str) -> List<Holder> {
+  var holders = @was.holding(id).map(other => {
+    terms = @was.link(other, id) else panic("it held the task up")
+    ready = @restored.ready_after(other, terms)
+    eased = @now.link(other, id)
+      else return Holder { is_kept: false, ready, cause: "link dropped at {name_of(id)}" }
+    is_kept = (@now.ready_after(other, eased) else 0) >= (ready else 0)
+    Holder { is_kept, ready, cause: "link changed from {name_of(other)} to {name_of(id)}" }
+  })
+
+  if @date_time(@was, id) is some(ready) and ready == @was.times[id].start {
+    is_kept = (@date_time(@now, id) else -1) >= ready
+    holders.push(Holder { is_kept, ready, cause: "date changed at {name_of(id)}" })
+  }
+
+  holders
+}
+
+// Shares out the days by which the path's first task waits less.
+fn Model.gains(self, path: Path) -> List<(Int, Text)> {
+  (id, gained) = (path.ids[0], -@waiting(path))
+  is_newly_linked = id != "" and path.ids.size > 1 and @was.link(path.ids[1], id) is none
+  after = if is_newly_linked { " (now after {name_of(path.ids[1])})" } else { "" }
+  slack = "slack used at {name_of(id)}{after}"
+
+  holders = @holders(id)
+  named = holders.first_where(holder => holder.is_kept)
+    else holders.max_by(holder => holder.ready else -1000)
+    else return [(-gained, slack)]
+  start = max(named.ready else return [(-gained, named.cause)], @now.times[id].start)
+  cost = min(start - @now.times[id].start, gained)
+  shortened = min(max(@was.times[id].start - start, 0), gained - cost)
+  [
+    (-cost, named.cause),
+    (-shortened, "path shortened at {name_of(id)}"),
+    (cost + shortened - gained, slack),
+  ]
+}
+
+// The causes at each step of a path, some of which have no days.
+fn Model.causes(self, path: Path, counts_duration: Bool = true) -> List<(Int, Text)> {
+  (id, name) = (path.ids[0], name_of(path.ids[0]))
+  var causes = List<(Int, Text)>()
+  if counts_duration {
+    causes.push(((find(@now.items, id)?.days else 0) - (find(@was.items, id)?.days else 0), name))
+  }
+
+  waiting = @waiting(path)
+  if waiting < 0 {
+    causes += @gains(path)
+  } else if @ends_at_new_date(path) and not path.ids[1..].any(other => @was.times.has(other)) {
+    causes.push((waiting, "new date at {name_of(path.ids[path.ids.size - 1])}"))
+  } else if waiting > 0 {
+    causes.push((waiting, "new link from {name_of(path.ids[1])} to {name}"))
+  }
+
+  other = path.ids.get(1)
+    else return causes + [(@now.times[id].start - @was_ready(path), "date changed at {name}")]
+
+  terms = @now.link(other, id) else panic("the path has this link")
+  cause = if @was.link(other, id) is none { "lag" } else { "link changed" }
+  change = @was_ready_by(path, terms) - @was_ready(path)
+  causes.push((change, "{cause} from {name_of(other)} to {name}"))
+  causes + @causes(path.rest(), not terms.is_from_start)
+}
+
+// Some causes need several changes that meet, so each run tries many projects.
+fn many_projects(recipe: Recipe) -> List<Project> {
+  List.filled_by(
+    20,
+    offset => Recipe { ..recipe, seed: recipe.seed +% u64(offset) }.project(
+      longest: 2 + offset % 3,
+      has_terms: true,
+    ),
+  )
+}
+
+// Every walk that a project has, when she asks so many times for the next branch at each tie.
+fn every_walk(both: Comparison, survey: Survey, turn: Int) -> List<List<Step>> {
+  positions = List.filled_by(both.entries.size, at => Size(at))
+  turns = Map.of(positions, at => (at, turn))
+  positions.filter_map(target => walk_back(both.entries, survey, target, turns))
+}
+
+fn path_of(both: Comparison, steps: [Step]) -> Path {
+  ids = steps.map(step => copy both.entries[step.entry].id)
+  Path { ids, ends_at_date: steps[steps.size - 1].driver is :date }
+}
+
+test "on any branch, the summary has just the model's causes, and they add up" (recipe: Recipe) {
+  turn = each(0, 1, 2)
+  for project in many_projects(recipe) {
+    (both, model) = (project.compared(), Model.of(project))
+    survey = Survey.of(both.entries)
+    for steps in every_walk(both, survey, turn) {
+      path = path_of(both, steps)
+      causes = model.causes(path).filter(cause => cause.0 != 0)
+      (_, listed) = explanations.summary(both.entries, survey, steps).cut_text(": ")
+      expect (listed.map(text => text.split_text(", ").map(cause => Text(cause))) else []).sorted()
+        == causes.map(((days, cause)) => "{if days > 0 { "+" } else { "" }}{days} {cause}").sorted()
+
+      total = steps.sum(step => step.days_lost())
+      expect total == causes.sum(cause => cause.0)
+      if model.was.times.get(path.ids[0]) is some(was) {
+        expect total == model.now.times[path.ids[0]].end - was.end
+      }
+    }
+  }
+}
+
+test "putting off any task on a walk would delay its target, and nothing else ends it" (
+  recipe: Recipe,
+) {
+  turn = each(0, 1)
+  for project in many_projects(recipe)[..5] {
+    (both, model) = (project.compared(), Model.of(project))
+    for steps in every_walk(both, Survey.of(both.entries), turn) {
+      path = path_of(both, steps)
+      for id in path.ids {
+        if id != "" { expect project.cost_of_delay(id, 1, path.ids[0]) == 1 }
+      }
+
+      last = path.ids[path.ids.size - 1]
+      expect model.now.times[last].start
+        == if path.ends_at_date { model.date_time(model.now, last) } else { some(0) }
+    }
+  }
+}
+
+// Whether a walk from `at` can go on to `id`, directly or through milestones.
+fn is_reached(both: Comparison, survey: Survey, at: Size, id: Str) -> Bool {
+  drivers(both.entries, survey, at).any(driver => {
+    :link(link) = driver else return false
+    entry = both.entries[link.task]
+    entry.id == id or (entry.is_milestone() and is_reached(both, survey, link.task, id))
+  })
+}
+
+test "all that ties can be reached, and none of it blames less than the first" (recipe: Recipe) {
+  for project in many_projects(recipe) {
+    (both, model) = (project.compared(), Model.of(project))
+    survey = Survey.of(both.entries)
+    walks = every_walk(both, survey, 0)
+    paths = Map.of(walks, steps => (copy both.entries[steps[0].entry].id, path_of(both, steps)))
+    for steps in walks {
+      (at, path) = (steps[0].entry, path_of(both, steps))
+      id = path.ids[0]
+      expect model.blame(path) == steps.sum(step => max(step.waiting, 0))
+
+      is_dated = model.date_time(model.now, id) == model.now.times[id].start
+      expect drivers(both.entries, survey, at).has(:date) == is_dated
+      if is_dated {
+        expect model.blame(path) <= model.blame(Path { ids: [id], ends_at_date: true })
+      }
+
+      for other in model.now.holding(id) {
+        expect is_reached(both, survey, at, other)
+
+        // A date only comes first if it blames strictly less.
+        through = Path { ..paths[other], ids: [copy id] + paths[other].ids }
+        expect model.blame(path) + Int(path.ids.size == 1) <= model.blame(through)
+      }
+    }
+  }
+}
+
+fn in_words(day: Int) -> Text { " {date_of(day).day} {month_of(day)} {date_of(day).year}" }
+
+fn as_written(id: Str, terms: Terms) -> Text {
+  lag = if terms.lag == 0 { "" } else { "{if terms.lag > 0 { "+" } else { "" }}{terms.lag}" }
+  " {id}{if terms.is_from_start { "SS" } else { "FS" }}{lag}"
+}
+
+test "a step's reasons give its link or its date in each plan" (recipe: Recipe) {
+  turn = each(0, 1)
+  for project in many_projects(recipe) {
+    (both, model) = (project.compared(), Model.of(project))
+    survey = Survey.of(both.entries)
+    for steps in every_walk(both, survey, turn) {
+      path = path_of(both, steps)
+      id = path.ids[0]
+      reasons = explanations.in_full(both.entries, survey, steps, 0)
+      other = path.ids.get(1) else {
+        (was, now) = (find(project.original, id)?.not_before, find(project.current, id)?.not_before)
+        expect reasons.contains("the walk ends here") == path.ends_at_date
+        expect not path.ends_at_date or (now is some(day) and reasons.contains(in_words(day)))
+        if explanations.brief(both.entries, survey, steps[0]).contains("date changed") {
+          expect was is some(day) and reasons.contains(in_words(day))
+        }
+
+        continue
+      }
+
+      now = model.now.link(other, id) else panic("the path has this link")
+      was = model.was.link(other, id)
+      expect reasons.contains("is a new predecessor")
+        == (id != "" and model.was.has(id) and was is none)
+      if was is some(former) and former != now {
+        expect reasons.contains("from{as_written(other, former)} to{as_written(other, now)}.")
+      }
+
+      expect explanations.in_full(both.entries, survey, steps, 1).contains("counts for nothing")
+        == now.is_from_start
+    }
+  }
+}
