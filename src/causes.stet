@@ -260,11 +260,6 @@ fn ready_by(link: Link, earlier: Span?) -> Int? {
   earlier.map(span => link.ready_time(span.start, span.end))
 }
 
-// The links that set a milestone's date. Any other task has none.
-fn links_through(entries: [Entry], at: Size) -> List<Link> {
-  if entries[at].current?.days == 0 { tied_links(entries, at) } else { [] }
-}
-
 // Whether a milestone that ties for the start of `at` has its own date set by the same point of the
 // same task as this link counts from.
 spec fn is_behind_milestone(entries: [Entry], link: Link, at: Int) -> Bool {
@@ -327,13 +322,17 @@ fn usual_branches(entries: [Entry], at: Size) -> List<Link> {
   }
 
   tied = tied_links(entries, at)
+  if tied.size < 2 { return tied }
 
   // A milestone ties with the work that leads to it, and the walk reaches that work through it,
   // unless that's a detour. Those come last.
-  detours = detours_among(entries, tied, entries[at].original?.span?.start)
-  var behind = Set<(Size, Point)>()
-  for link in tied {
-    if not detours.has(link.task) { behind.extend(links_through(entries, link.task).map(source)) }
+  sources = Set.of(tied.map(source))
+  work = tied.map(link => work_behind(entries, link.task, sources))
+  detours = detours_among(entries, tied, work, entries[at].original?.span?.start)
+  var behind = Set<Int>()
+  for place, link in tied {
+    if detours.has(link.task) { continue }
+    for inner in work[place] { behind.add(source(inner)) }
   }
 
   var branches = tied.filter(link => not behind.has(source(link)))
@@ -343,24 +342,41 @@ fn usual_branches(entries: [Entry], at: Size) -> List<Link> {
   branches
 }
 
-// What a walk that takes this link goes on to explain.
-fn source(link: Link) -> (Size, Point) { (link.task, link.from) }
+// What a walk that takes this link goes on to explain. It's one number, which is quicker to look up
+// than a pair.
+fn source(link: Link) -> Int { 2 * link.task + Int(link.from is :start) }
+
+// If the task at `at` is a milestone, returns the links from `sources` that set its date.
+fn work_behind(entries: [Entry], at: Size, sources: Set<Int>) -> List<Link> {
+  version = entries[at].current else return []
+  if version.days > 0 { return [] }
+  span = version.span else return []
+  version.after.filter(
+    link => sources.has(source(link))
+      and ready_by(link, entries[link.task].current?.span) == span.start
+  )
+}
 
 // A detour is a milestone that didn't set a task's original start, `was_start`, and has since been
 // linked to work that the task waits for anyway. A walk through it would blame that link, which
 // moved nothing. So would a walk through a milestone that waits for a detour, which is one too.
-fn detours_among(entries: [Entry], tied: [Link], was_start: Size?) -> Set<Size> {
-  all_tied = Set.of(tied.map(source))
+// `work` has the tied work that leads to each of `tied`.
+fn detours_among(
+  entries: [Entry],
+  tied: [Link],
+  work: [List<Link>],
+  was_start: Size?,
+) -> Set<Size> {
   var newly_linked = List<Size>(), followers = Map<Size, List<Size>>()
-  for Link { task: at, lag, .. } in tied {
-    work =
-      links_through(entries, at).filter(link => all_tied.has(source(link))).map(link => link.task)
-    for earlier in work { followers.get_or_insert(earlier, []).push(at) }
+  for place, Link { task: at, lag, .. } in tied {
+    if work[place].is_empty() { continue }
+    for link in work[place] { followers.get_or_insert(link.task, []).push(at) }
 
     was = entries[at].original else continue
     span = was.span else continue
-    if work.is_empty() or (was_start is some(start) and span.start + lag >= start) { continue }
-    if not Set.of(was.after.map(link => link.task)).has_all(Set.of(work)) { newly_linked.push(at) }
+    if was_start is some(start) and span.start + lag >= start { continue }
+    listed = Set.of(was.after.map(link => link.task))
+    if work[place].any(link => not listed.has(link.task)) { newly_linked.push(at) }
   }
 
   graph.reachable(newly_linked, at => followers.get(at) else [])
