@@ -94,12 +94,17 @@ pub fn Calendar.releases(self, tasks: [Task]) -> List<Size?> {
   claim every at, task in tasks { @is_release_of(task, result[at]) }
 
   counts = @counts_through(tasks.filter_map(task => task.not_before).max() else @start)
-  tasks.map(task => {
-    day = try task.not_before
-    if day < @start { return none }
-    worked = counts[day - @start]
-    if task.days == 0 and worked > 0 { worked + 1 } else { worked }
-  })
+  var releases = List<Size?>()
+  for task in tasks {
+    if task.not_before is some(day) and day >= @start {
+      worked = counts[day - @start]
+      releases.push(if task.days == 0 and worked > 0 { worked + 1 } else { worked })
+    } else {
+      releases.push(none)
+    }
+  }
+
+  releases
 }
 
 // For each day from the start to `last`, returns how many working days come before it.

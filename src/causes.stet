@@ -53,7 +53,7 @@ fn Offsets.of(entries: [Entry], at: Size, driver: Driver, former: Link?) -> Offs
     now = entry.current?.release else panic("only a date in the project holds a task up")
 
     // An original date before the project's start counts from the start.
-    was = if entry.has_new_date() { now } else { entry.original?.release else 0 }
+    was = if entry.had_not_before() { entry.original?.release else 0 } else { now }
     return Offsets { was, now }
   }
 
@@ -212,6 +212,10 @@ spec fn change_in_terms(entries: [Entry], entry: Entry, driver: Driver) -> Int {
   }
 }
 
+spec fn had_dates(entries: [Entry], step: Step) -> Bool {
+  entries.get(step.entry)?.original?.span is not none
+}
+
 // The step's own days are the change in its task's duration, unless it explains the start. A task
 // that had no dates has no change in its waiting, except for the days that a new date gets.
 spec fn has_own_days(entries: [Entry], step: Step) -> Bool {
@@ -220,7 +224,7 @@ spec fn has_own_days(entries: [Entry], step: Step) -> Bool {
     and step.own == if step.point is :start { 0 } else { now.days - (entry.original?.days else 0) }
     and step.terms == change_in_terms(entries, entry, step.driver)
     and (step.waiting == 0
-      or entry.original?.span is not none
+      or had_dates(entries, step)
       or (step.waiting > 0 and step.driver is :date and entry.original?.not_before is none))
 }
 
@@ -236,6 +240,30 @@ spec fn adds_up(entries: [Entry], steps: [Step]) -> Bool {
     total(steps) == if first.point is :start { now.start - was.start } else { now.end - was.end }
   } else {
     true
+  }
+}
+
+spec fn is_shared_out(entries: [Entry], steps: [Step]) -> Bool {
+  every i in 0..steps.size {
+    has_own_days(entries, steps[i]) and adds_up(entries, steps[i..])
+  }
+}
+
+// If the walk ends at a new date whose task had no dates, that gets all the extra waiting of the
+// nearest task that did, and no more.
+spec fn credits_new_date(entries: [Entry], steps: [Step]) -> Bool {
+  last = steps.last() else return true
+  if last.driver is not :date
+      or entries.get(last.entry)?.original?.not_before is not none
+      or had_dates(entries, last) {
+    return true
+  }
+
+  (last.waiting == 0 or any step in steps { had_dates(entries, step) }) and every i, step in steps {
+    if had_dates(entries, step)
+        and every j in i + 1..steps.size { not had_dates(entries, steps[j]) } {
+      step.waiting <= 0 and (step.waiting == 0 or last.waiting == 0)
+    }
   }
 }
 
@@ -306,8 +334,13 @@ pub fn drivers(entries: [Entry], survey: Survey, at: Size) -> List<Driver> {
   if least is some(link) { links.push_unique(link) }
 
   var branches = links.map(link => Driver.link(link))
+  prove if least is some(link) { branches.has(:link(link)) }
   if starts_on_its_date(entries[at].current) { branches.push(:date) }
   branches.sort_by(driver => survey.blame(entries, at, driver))
+  prove if least is some(link) {
+    survey.blame(entries, at, branches[0]) <= survey.blame(entries, at, :link(link))
+  }
+
   branches
 }
 
@@ -331,14 +364,18 @@ fn usual_branches(entries: [Entry], at: Size) -> List<Link> {
   detours = detours_among(entries, tied, work, entries[at].original?.span?.start)
   var behind = Set<Int>()
   for place, link in tied {
-    if detours.has(link.task) { continue }
-    for inner in work[place] { behind.add(source(inner)) }
+    invariant every hidden in tied {
+      if behind.has(source(hidden)) { is_behind_milestone(entries, hidden, at) }
+    }
+
+    if not detours.has(link.task) { behind.extend(work[place].map(source)) }
   }
 
   var branches = tied.filter(link => not behind.has(source(link)))
   branches.sort_by(
     link => (detours.has(link.task), -(entries[link.task].original?.span?.end else -1))
   )
+  prove every link in tied { branches.has(link) or behind.has(source(link)) }
   branches
 }
 
@@ -348,6 +385,10 @@ fn source(link: Link) -> Int { 2 * link.task + Int(link.from is :start) }
 
 // If the task at `at` is a milestone, returns the links from `sources` that set its date.
 fn work_behind(entries: [Entry], at: Size, sources: Set<Int>) -> List<Link> {
+  claim every link in result {
+    entries[at].current?.days == 0 and determines(entries, :link(link), at)
+  }
+
   version = entries[at].current else return []
   if version.days > 0 { return [] }
   span = version.span else return []
@@ -404,14 +445,18 @@ pub fn walk_back(
 
   // So it is from each step on. With each task's own days, that leaves one way to share them out.
   claim if result is some(steps) {
-    every i in 0..steps.size {
-      has_own_days(entries, steps[i]) and adds_up(entries, steps[i..])
-    }
+    is_shared_out(entries, steps) and credits_new_date(entries, steps)
   }
 
   _ = try entries[target].current?.span
   var chain = List<Step>(), at = target, point = Point.end
   loop {
+    invariant if chain.first() is some(first) {
+      first.entry == target and first.point is :end
+    } else {
+      at == target and point is :end
+    }
+
     choices = drivers(entries, survey, at)
     if choices.is_empty() and entries[at].current?.span?.start != 0 {
       panic("only a link or a date can hold a task up")
@@ -437,8 +482,14 @@ pub fn walk_back(
 
 // If the walk ends at a new date, that gets the extra waiting of the nearest task that had dates.
 fn credit_new_date(entries: [Entry], edit steps: List<Step>) {
+  proved require steps.size > 0 and is_shared_out(entries, steps)
+  proved require every step in steps { step.waiting == 0 or had_dates(entries, step) }
+  claim steps.size == (old steps).size
+    and every i, step in steps { step.is_same_stop((old steps)[i]) }
+  claim is_shared_out(entries, steps) and credits_new_date(entries, steps)
+
   last = steps.size - 1
-  if steps[last].driver is not :date or not entries[steps[last].entry].has_new_date() { return }
+  if steps[last].driver is not :date or entries[steps[last].entry].had_not_before() { return }
   nearest =
     steps.find_last_where(step => entries[step.entry].original?.span is not none) else return
   extra = max(steps[nearest].waiting, 0)
@@ -450,16 +501,27 @@ fn credit_new_date(entries: [Entry], edit steps: List<Step>) {
 fn share_out(entries: [Entry], chain: [Step]) -> List<Step> {
   proved require is_unbroken(entries, chain)
   claim result.size == chain.size and every i, step in result { step.is_same_stop(chain[i]) }
-  claim every i in 0..result.size {
-    has_own_days(entries, result[i]) and adds_up(entries, result[i..])
-  }
+  claim is_shared_out(entries, result)
+  claim every step in result { step.waiting == 0 or had_dates(entries, step) }
 
   // `was_start` is when the task that was reached last started in the original plan.
   var steps = List<Step>(), was_start: Int = 0
-  for stop in reverse chain {
+  for left, stop in reverse chain {
+    invariant steps.size == chain.size - left
+    invariant every i in 0..steps.size { steps[i].is_same_stop(chain[chain.size - 1 - i]) }
+    invariant every i in 0..steps.size {
+      has_own_days(entries, steps[i]) and adds_up(entries, steps[..i + 1].reversed())
+    }
+
+    invariant every step in steps { step.waiting == 0 or had_dates(entries, step) }
+    invariant left < chain.size or was_start == 0
+    invariant if left < chain.size { total(steps) == movement(entries, chain[left], was_start) }
+
     entry = entries[stop.entry]
     now = entry.current else panic("a task on the walk is in the current plan")
     offsets = Offsets.of(entries, stop.entry, stop.driver, former_link(entry, stop.driver))
+    prove offsets.now - offsets.was == change_in_terms(entries, entry, stop.driver)
+    prove now.span is some(span) and total(steps) == span.start - (was_start + offsets.now)
     was_ready = was_start + offsets.was
 
     // A task that had no dates can't have been waiting.
@@ -474,6 +536,16 @@ fn share_out(entries: [Entry], chain: [Step]) -> List<Step> {
   }
 
   steps.reversed()
+}
+
+// How far the point that a step explains has moved, if its task originally started at `was_start`.
+spec fn movement(entries: [Entry], step: Step, was_start: Int) -> Int {
+  entry = entries.get(step.entry) else return 0
+  now = entry.current?.span else return 0
+  match step.point {
+    :start => now.start - was_start
+    :end => now.end - (was_start + (entry.original?.days else 0))
+  }
 }
 
 // The task's original link to the driver's predecessor, if it had one.

@@ -225,9 +225,7 @@ pub fn Entry.is_critical(self) -> Bool { @current?.slack == 0 }
 
 pub fn Entry.is_milestone(self) -> Bool { (@current?.days else @original?.days) == 0 }
 
-pub fn Entry.has_new_date(self) -> Bool {
-  @current?.not_before is not none and @original?.not_before is none
-}
+pub fn Entry.had_not_before(self) -> Bool { @original?.not_before is not none }
 
 // Whether it has only plain links, and no date, in each plan.
 pub fn Entry.is_plain(self) -> Bool { has_plain_terms(@original) and has_plain_terms(@current) }
@@ -248,12 +246,15 @@ pub proof fn critical_means_a_later_finish(
 ) {
   require has_distinct_ids(original), has_distinct_ids(current)
   require at < current.size, later_releases.size == current.size
-  claim if Comparison.of(original, current, calendar) returns both {
+  claim if Comparison.of(original, current, calendar) returns both
+      and calendar.releases(current) returns releases
+      and Schedule.of(current, later_releases) returns after
+      and Slack.of(current, after) returns afresh {
     if both.entries.last()?.current?.span is some(finish) {
       both.entries[at].current?.slack is some(slack)
         and both.entries[at].current?.span is some(span)
-        and if holds_back(calendar.releases(current), later_releases, at, span.start + extra) {
-          Slack.of(current, Schedule.of(current, later_releases)) is some(delayed)
+        and if holds_back(releases, later_releases, at, span.start + extra) {
+          afresh is some(delayed)
             and delayed.finish == finish.end + max(extra - slack, 0)
             and (extra != 1 or both.entries[at].is_critical() == (delayed.finish > finish.end))
         }
@@ -262,17 +263,21 @@ pub proof fn critical_means_a_later_finish(
     }
   }
 
-  if calendar.releases(current) returns releases
+  if Comparison.of(original, current, calendar) returns both
+      and calendar.releases(current) returns releases
       and Schedule.of(current, releases) returns before
       and Schedule.of(current, later_releases) returns after
       and Slack.of(current, before) returns some(slack)
-      and Slack.of(current, after) returns afresh
-      and before.timings[at] is some(timing)
-      and holds_back(releases, later_releases, at, timing.start + extra) {
-    delay_moves_the_finish(
-      Delay { tasks: current, releases, before, slack, at, extra, later_releases, after },
-      afresh,
-    )
+      and Slack.of(current, after) returns afresh {
+    prove holds_plan(both.entries, :current, current, releases, before, slack)
+    prove stands_for(both.entries, at, current, at)
+    if before.timings[at] is some(timing)
+        and holds_back(releases, later_releases, at, timing.start + extra) {
+      delay_moves_the_finish(
+        Delay { tasks: current, releases, before, slack, at, extra, later_releases, after },
+        afresh,
+      )
+    }
   }
 }
 
