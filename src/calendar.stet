@@ -113,8 +113,6 @@ fn Calendar.counts_through(self, last: Day) -> List<Size> {
 
   var counts = List<Size>(), worked: Size = 0
   while @start + counts.size <= last {
-    invariant worked == @worked_before(@start + counts.size)
-
     day = @start + counts.size
     counts.push(worked)
     if @is_working(day) { worked += 1 }

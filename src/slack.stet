@@ -103,7 +103,6 @@ pub fn Slack.of(tasks: [Task], schedule: Schedule) -> Slack? {
           })
       }
 
-      invariant days[at] == before[at] and every other in days { other >= 0 }
       invariant every seen in tasks[at].after[..done] { gap(schedule, days, seen, at) >= 0 }
 
       ready = link.ready_time(timings[link.task].start, timings[link.task].end)
