@@ -85,7 +85,14 @@ fn walk_past_removed_tasks() {
   walk_briskly("x1,X1,2,\nt1,T1,1,x1\n{original}", "t1,T1,1,\n{current}", "Lost 0, gained 2501")
 }
 
-type Shape = chain | fed_chain | idle_milestones | tied_milestones | ladder | two_hubs
+type Shape =
+  | chain
+  | fed_chain
+  | idle_milestones
+  | tied_milestones
+  | ladder
+  | two_hubs
+  | overlapping_hubs
 
 // Thousands of tasks. The shapes share their ids, so from one to another, tasks and links are added
 // and removed by the thousand.
@@ -98,11 +105,29 @@ fn shaped(shape: Shape) -> Text {
     :idle_milestones | :tied_milestones => "x{n},,0,x{n - 1}"
     :ladder => "x{n},,1,x{n - 1} t{n - 1}\nt{n},,1,x{n - 1} t{n - 1}"
     :two_hubs => "x{n},,1,x0\nt{n},,1,h1 h2"
+    :overlapping_hubs => "x{n},,1,x0-2\nt{n},,1,h1+1 h2SS+1"
   })
 
-  if shape is not :two_hubs { return opening + rest }
-  every_x = List.filled_by(count, n => "x{n + 1}").join(" ")
+  if shape is not :two_hubs | :overlapping_hubs { return opening + rest }
+  ending = if shape is :two_hubs { "" } else { "SS+3" }
+  every_x = List.filled_by(count, n => "x{n + 1}{ending}").join(" ")
   opening + rest + numbered(1, 2, n => "h{n},,0,{every_x}")
+}
+
+// 50,000 tasks that each have a date and start `lag` days into the one before.
+fn dated_plan(date: Str, lag: Int) -> Text {
+  rest = numbered(1, 49_999, n => "t{n},,9,t{n - 1}SS+{lag},{date}")
+  "id,name,days,predecessors,not_before\nt0,,9,,{date}\n{rest}"
+}
+
+fn walk_back_to_a_far_date() {
+  io.save("original.csv", dated_plan("9000-01-06", 1))
+  io.save("current.csv", dated_plan("9000-01-13", 2))
+  play([
+    ("", "50,004 working days late"),
+    ("w", "Lost 50004, gained 0: +5 date changed at t0, +1 link changed from"),
+    ("\x1b[F", "its date changed from Mon 6 Jan 9000 to Mon 13 Jan 9000"),
+  ])
 }
 
 fn main() {
@@ -121,6 +146,7 @@ fn main() {
   io.save("current.csv", long_plan(",t0,Kickoff,8,t49999"))
   play([("", "Project finish has no date"), ("o", "t0 waits for t49999, which waits for t49998")])
 
+  walk_back_to_a_far_date()
   walk_past_tied_milestones()
   walk_past_removed_tasks()
   for was in Shape.all {
