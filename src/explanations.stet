@@ -58,7 +58,7 @@ pub fn in_full(entries: [Entry], survey: Survey, steps: [Step], place: Size) -> 
 
   if sentences.is_empty() { sentences.push("It gained and lost nothing itself.") }
   if step.point is :start {
-    sentences.push("This step explains its start, so its duration counts for nothing.")
+    sentences.push("Only its start counts here, not its duration.")
   }
 
   if driver_sentence(entries, step) is some(sentence) { sentences.push(sentence) }
@@ -82,6 +82,8 @@ fn driver_name(entries: [Entry], driver: Driver) -> Text {
 // What there is to say of the step's driver, besides its days.
 fn driver_sentence(entries: [Entry], step: Step) -> Text? {
   if step.driver is :date {
+    // A date that changed has been named already.
+    if step.terms != 0 { return "The walk ends here." }
     day = entries[step.entry].current?.not_before else panic("the walk ends at its date")
     return "It can't be before {full_date(day)}, so the walk ends here."
   }
@@ -108,7 +110,7 @@ fn share_sentence(entries: [Entry], step: Step, share: Share, is_first: Bool) ->
   why: Text = match share.reason {
     :link_changed(was, now) =>
       "since its link changed from {link_text(entries, was)} to {link_text(entries, now)}"
-    :lag(link) => "from the lag in {link_text(entries, link)}, which the original lacked"
+    :lag(link) => "from the new lag in {link_text(entries, link)}"
     :date_changed => "since {date_change(entries[step.entry])}"
     :new_date => "by waiting for a date that the original lacked"
     :new_link => "by waiting for work that it originally didn't"
@@ -138,8 +140,13 @@ fn date_change(entry: Entry) -> Text {
     return "its date changed from {full_date(was)} to {full_date(now)}"
   }
 
-  (from, to) = if is_milestone { ("start", "end") } else { ("end", "start") }
-  "its date changed from the {from} of {full_date(was)} to the {to} of {full_date(now)}, as a milestone falls at the end of its day"
+  (from, to, what) = if is_milestone {
+    ("start", "end", "milestone")
+  } else {
+    ("end", "start", "task")
+  }
+
+  "its date changed from the {from} of {full_date(was)} to the {to} of {full_date(now)}, as a {what}"
 }
 
 fn is_earlier(entries: [Entry], link: Link) -> Text {

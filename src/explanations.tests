@@ -175,7 +175,7 @@ test "a step that an SS link leads to explains its start, whatever its duration"
   expect walk.path == "m b a z" and walk.summary == "Lost 2, gained 0: +2 Z"
   expect walk.briefs[2] == "start only"
   expect walk.reasons[2]
-    == "It gained and lost nothing itself. This step explains its start, so its duration counts for nothing."
+    == "It gained and lost nothing itself. Only its start counts here, not its duration."
 }
 
 test "two tasks that start and end together are both branches" {
@@ -204,8 +204,7 @@ test "a change of kind is measured on the predecessor's original dates" {
 test "a lag to or from a new task counts whole, and a new link between old tasks includes it" {
   walk = told("a 10; b 5 a", "a 10; n 4 a+3; b 5 n-1", "b")
   expect walk.summary == "Lost 7, gained 1: +4 N, +3 lag from A to N, -1 lag from N to B"
-  expect walk.reasons[0]
-    == "Gained 1 day from the lag in nFS-1, which the original lacked. N is a new predecessor."
+  expect walk.reasons[0] == "Gained 1 day from the new lag in nFS-1. N is a new predecessor."
   expect told("a 10; b 5", "a 10; b 5 a-4", "b").summary
     == "Lost 6, gained 0: +6 new link from A to B"
 }
@@ -258,7 +257,7 @@ test "a walk ends at a date, and gives it the working days that it moved" {
     summary: "Lost 8, gained 3: +8 date changed at B, -3 slack used at B",
     briefs: ["+8 date changed, -3 slack used"],
     reasons: [
-      "Lost 8 days since its date changed from Wed 13 Jan 2027 to Sat 23 Jan 2027. Gained 3 days from slack, since it originally waited for A. It can't be before Sat 23 Jan 2027, so the walk ends here.",
+      "Lost 8 days since its date changed from Wed 13 Jan 2027 to Sat 23 Jan 2027. Gained 3 days from slack, since it originally waited for A. The walk ends here.",
     ],
   }
 
@@ -322,6 +321,6 @@ test "a date from before the project's start is measured from the start" {
 
 test "a task that becomes a milestone waits for the end of the same date" {
   expect told("b 5 @01-13", "b 0 @01-13", "b").reasons[0].starts_with(
-    "Gained 5 days by taking 0 instead of 5. Lost 1 day since its date changed from the start of Wed 13 Jan 2027 to the end of Wed 13 Jan 2027, as a milestone falls at the end of its day."
+    "Gained 5 days by taking 0 instead of 5. Lost 1 day since its date changed from the start of Wed 13 Jan 2027 to the end of Wed 13 Jan 2027, as a milestone."
   )
 }

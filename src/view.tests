@@ -254,6 +254,16 @@ test "so are the reasons of a step with lags and dates" (recipe: Recipe) {
   }
 }
 
+test "a changed date leaves room for three more reasons, even with a long name" {
+  (was, now) = ("a 14; x 4 a; b 2 x @01-06", "a 1; b 0 @01-07")
+  plans = [was, now].map(text => helpers.plan(text)
+    .map(task => Task { ..task, name: task.name + " of the wing".repeat(6) }))
+  var state = Screen { app: App.new(compare_tasks(plans[0], plans[1])) }
+  var session = ui.Session.new((80, 24))
+  session.send_keys("ww")
+  expect without_spaces(render(edit session, edit state).text()).contains("slack.Thewalkendshere.")
+}
+
 test "the figure beside a step counts its waiting as well as its own days" {
   text = screen("a 10; b 4; roof 1 a b", "a 10; b 13; roof 3 a b", "w")
   expect row_in(text, "ROOF").map(line => line.cut_text("│").0.words().list().join(" "))

@@ -279,7 +279,7 @@ test "a step's reasons give its link or its date in each plan" (recipe: Recipe) 
       reasons = explanations.in_full(both.entries, survey, steps, 0)
       other = path.ids.get(1) else {
         (was, now) = (find(project.original, id)?.not_before, find(project.current, id)?.not_before)
-        expect reasons.contains("the walk ends here") == path.ends_at_date
+        expect reasons.contains("walk ends here") == path.ends_at_date
         expect not path.ends_at_date or (now is some(day) and reasons.contains(in_words(day)))
         if explanations.brief(both.entries, survey, steps[0]).contains("date changed") {
           expect was is some(day) and reasons.contains(in_words(day))
@@ -296,7 +296,7 @@ test "a step's reasons give its link or its date in each plan" (recipe: Recipe) 
         expect reasons.contains("from{as_written(other, former)} to{as_written(other, now)}.")
       }
 
-      expect explanations.in_full(both.entries, survey, steps, 1).contains("counts for nothing")
+      expect explanations.in_full(both.entries, survey, steps, 1).contains("not its duration")
         == now.is_from_start
     }
   }
