@@ -11,8 +11,8 @@
 
 ## Rules that must always hold
 1. No work is put on a weekend or a listed holiday, and no working day is skipped.
-2. No task starts before the project does, or before any of its links or its date allows. Nor does it
-   wait longer than they require.
+2. No task starts before the project does, or before any of its links or its date allows. Nor does
+   it wait longer than they require.
 3. A task is critical exactly if putting the whole of it off a day would delay the finish. Its slack
    is exactly the number of working days that it can be put off without doing so.
 4. Circular predecessors are named. No date is invented for them, or for anything that waits for
@@ -30,9 +30,9 @@
 
 ## Other rules
 - Both plans share one calendar, so a holiday that is added later moves the original plan too.
-- A milestone falls on the working day before a task with its links would start, but never before its
-  own date. With nothing to wait for, it's "at the start of" the first working day, which is one day
-  earlier than the end of that same day.
+- A milestone falls on the working day before a task with its links would start, but never before
+  its own date. With nothing to wait for, it's "at the start of" the first working day, which is one
+  day earlier than the end of that same day.
 - A lag, like a task, can be at most 3,652,425 days long, which is 10,000 years. So can an overlap.
 - "Now" and "Was" give a date as it was entered, and then the links, as in `a bFS+2 cSS`. If a task
   has a date, a lag or an `SS` link, each may take a second line, where the terminal has room.
@@ -44,8 +44,8 @@
   of those has none. A removed task is listed after the others of its original phase.
 - A step of a walk shows the change in the task's own duration, which is all of it for a new task,
   the change in the link or date that sets its start, and the change in its waiting: slack used, a
-  new link or date, a dropped or eased one, or a shortened path. A step that's reached by an `SS` link
-  explains its task's start, so the duration counts for nothing there.
+  new link or date, a dropped or eased one, or a shortened path. A step that's reached by an `SS`
+  link explains its task's start, so the duration counts for nothing there.
 - A changed link on the walk is measured on its predecessor's original dates. If either task is new,
   the lag counts whole, and a new link between old tasks includes its lag.
 - A walk ends at a date if that sets the step's start, even on the first working day. A changed date
@@ -59,25 +59,25 @@
   at a step with a new predecessor, as in "-6 slack used at M (now after B)". `n` stops at any step
   that has a cause in the summary. A new predecessor alone isn't one, nor is a change worth no days.
 - Less waiting is shared out in this order. If every link or date that originally held the task up
-  has been dropped or eased, the one that would cost most to put back gets those days, or all of them
-  if its predecessor has no dates. A link is eased if, on the current dates, it allows an earlier
-  start than it would have. A shortened path gets the days by which both that predecessor and the
-  task are earlier. The rest is slack used. A removed predecessor counts as running when it would if
-  all the removed tasks were put back.
+  has been dropped or eased, the one that would cost most to put back gets those days, or all of
+  them if its predecessor has no dates. A link is eased if, on the current dates, it allows an
+  earlier start than it would have. A shortened path gets the days by which both that predecessor
+  and the task are earlier. The rest is slack used. A removed predecessor counts as running when it
+  would if all the removed tasks were put back.
 - `t` takes a tie's branches in order of the days that they blame on new links and new dates. Among
   equals, the predecessor that originally ended last comes first, and a date comes last.
 - The work that leads to a tied milestone is reached through that milestone, and isn't a branch of
-  its own, unless that would blame fewer days on new links than any other predecessor. Both are
-  also branches if the milestone didn't set the original date and its link to that work is new. The
-  milestone then comes last among equals, as does any milestone that waits for it. Work only leads to
-  a milestone if it sets that milestone's date, by the same kind of link as it ties by.
-- On a walk, the headline gets up to three lines, the summary of the causes two, and a step's reasons
-  six. The chart gives up the room, and what still doesn't fit ends in an ellipsis. But from 40
-  columns by 14 lines up, the axis and both lines of the selected step always show: the longest of
-  the three gives up a line until they do, and the upper one if two are as long.
-- Both the zoom and her hand fold phases, and her hand wins. The zoom of quarters folds inner phases,
-  and that of years or any wider folds all. A phase that she folds or opens, or that opens to show a
-  row she went to, stays that way until she presses `f`.
+  its own, unless that would blame fewer days on new links than any other predecessor. Both are also
+  branches if the milestone didn't set the original date and its link to that work is new. The
+  milestone then comes last among equals, as does any milestone that waits for it. Work only leads
+  to a milestone if it sets that milestone's date, by the same kind of link as it ties by.
+- On a walk, the headline gets up to three lines, the summary of the causes two, and a step's
+  reasons six. The chart gives up the room, and what still doesn't fit ends in an ellipsis. But from
+  40 columns by 14 lines up, the axis and both lines of the selected step always show: the longest
+  of the three gives up a line until they do, and the upper one if two are as long.
+- Both the zoom and her hand fold phases, and her hand wins. The zoom of quarters folds inner
+  phases, and that of years or any wider folds all. A phase that she folds or opens, or that opens
+  to show a row she went to, stays that way until she presses `f`.
 - Beyond years are the zooms of two years and of decades, which label only the even years and every
   tenth year. The opening view and `f` use them only if a closer zoom can't show the whole project.
 - Circles that share a task are named together, as one ring and a list of the other tasks.

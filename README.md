@@ -25,21 +25,41 @@ At 80 columns, the opening view and `f` show all of both plans for up to 36 year
 needs a wider terminal, or panning.
 
 Where several predecessors tie for a task's start, a walk first takes the branch that blames the
-fewest days on new links. It counts from that step back to the start, and follows later ties by the
-same rule. Another branch may explain the date equally well, and `t` shows each in turn.
+fewest days on new links and new dates. It counts from that step back, and follows later ties by the
+same rule. Another branch may explain the date equally well, and `t` shows each in turn. A date that
+ties with a predecessor is a branch too, and comes last among equals.
 
 A phase's shadow, its "Was" and its slip are those of the tasks that are under it now. So if a task
 has moved between phases, they may differ from that phase's dates in the original plan.
 
 ## The files
 A task list is CSV in UTF-8. The two lists' tasks are matched by `id`. `days` is in whole working
-days, and a milestone has 0. A task starts when all of its `predecessors` have ended. `phase` is
-optional, and `>` nests one phase in another. Other columns are ignored.
+days, and a milestone has 0. `phase` and `not_before` are optional, and `>` nests one phase in
+another. Other columns are ignored.
 
-    phase,id,name,days,predecessors
-    Build > Shell,walls,Outer walls,25,
-    Build > Shell,roof,Roof,18,
-    Build,tight,Weathertight,0,walls roof
+    phase,id,name,days,predecessors,not_before
+    Build > Shell,slab,Ground slab,10,,
+    Build > Shell,frame,Frame,20,slab+5,2027-03-01
+    Build > Shell,wiring,Wiring,25,frameSS+3,
+    Build,tight,Weathertight,0,frame wiring,
+
+A predecessor may be followed by `FS` or `SS`, by a signed lag in whole working days, or by both.
+
+| Link | The task can start |
+|-|-|
+| `a` or `aFS` | when A has ended |
+| `a+2` or `aFS+2` | 2 days after A has ended |
+| `a-3` or `aFS-3` | 3 days before A ends |
+| `aSS` | when A starts |
+| `aSS+3` | 3 days after A starts |
+
+Finish-to-finish and start-to-finish links aren't supported. Any other ending is a mistake, and so
+are two different links to one predecessor. A word that is an id means that task. Otherwise, it's
+read as the longest id that leaves a valid ending, so if there's a task `a-2`, then `a-2+1` is a day
+after that one, and `aFS-2` overlaps `a`. Any link can form a circle.
+
+`not_before` is a date such as 2027-03-01, or nothing. A day off means the next working day, and a
+date before the project's start holds nothing up.
 
 The calendar gives the start date and the holidays. Saturdays and Sundays are always off.
 
@@ -49,67 +69,106 @@ The calendar gives the start date and the holidays. Saturdays and Sundays are al
 
 A mistake in a file is reported with its line, and the program exits with 1.
 
+## Dates, slack and causes
+A task starts as soon as its links and its date allow, and never before the project does. A
+milestone falls on the working day before a task with its links would start, but never before its
+own date. "Now" and "Was", below the chart, show each plan's date, kinds and lags.
+
+Slack is about putting off the whole task. So a task that another starts alongside can be critical,
+though taking longer would cost nothing.
+
+A walk follows whatever sets each task's start, and ends at the project's start or at a date. A step
+that's reached by an `SS` link explains that task's start, so its duration counts for nothing.
+Besides durations, slack, shortened paths and new or dropped links, the summary has these causes.
+`n` stops at them, and the step's reasons give the link or the date in each plan.
+
+| Cause | What happened |
+|-|-|
+| +3 link changed from A to B | The link's kind or lag changed. That's measured on A's original dates. |
+| +3 lag from A to N | One of the two tasks is new, so the lag counts whole. A new link between old tasks includes its lag instead. |
+| +8 date changed at B | The walk ends at B's date, which moved by that many working days. |
+| +5 new date at D | The walk ends at a date that the original lacked. It gets the extra waiting of the nearest task that's in both plans. |
+
+An eased link, or an eased or removed date, may have held a task up and no longer be on the walk.
+Like a dropped link, it then gets the days that it would cost to put it back, as "link changed" or
+"date changed".
+
 ## What's proved
 The proofs begin with the tasks and the calendar as they were read, and end with the rows and the
 steps of a walk, before those are drawn or put into words.
 
 **Times and slack**
-- A task that has dates starts just when its last predecessor ends, and takes its number of days.
+- A task that has dates starts at the first time that its links, its date and the project's start
+  all allow, and takes its number of days.
+- A task's date allows exactly the times that put its first day on or after that date.
 - A task on a circle of predecessors, or waiting for one, is given no times, and its plan then has
   no finish and no slack.
-- The finish is when the last task ends. A task can be delayed by its slack without moving the
+- The finish is when the last task ends. A task can be put off by its slack without moving the
   finish, and not by a day more.
-- If a current task takes longer and the plan is worked out afresh, the finish moves by just the
-  days beyond that task's slack. It's critical exactly if one more day would move the finish, and
+- If a current task is put off and the plan is worked out afresh, the finish moves by just the days
+  beyond that task's slack. It's critical exactly if putting it off a day would move the finish, and
   with no finish, nothing is critical.
 
 **The two plans, and their dates**
 - A list that's accepted has no id twice. The lists are matched by id, in whatever order, and each
-  task keeps its own duration, predecessors, times and slack in each plan that has it.
+  task keeps its own duration, links, date, times and slack in each plan that has it.
 - Every task has a row, and so does the finish. The row has that task's name and its own dates in
   each plan, and no dates where the task has no times.
 - Those dates are never on a weekend or a holiday, and skip no working day. From its first date to
-  its last, a task has exactly its number of working days. A milestone falls on the last day of the
-  work before it, or on the first working day if there is none.
+  its last, a task has exactly its number of working days. A milestone falls on the working day
+  before a task would start at its time, or on the first working day if there is none.
 - Plans are refused for their length only if the working days up to the year 9999 run out.
 
 **A walk**
-- Each task on a walk is a predecessor that ends just as the task before it on the walk starts.
-  Any such predecessor is a branch that the walk can take, unless it leads to another one.
-- A tie's first branch has the lowest count of days on new links, of all the predecessors that tie.
-  That those counts are the days that each walk really shows is only tested.
-- A step's own days are exactly the change in its task's duration, or all of it for a new task.
+- Each step's link or date allows just the start that its task has. A walk follows each such link to
+  the end of the predecessor that it counts from, and stops only at a date or at the project's
+  start.
+- Any link or date that ties is a branch that the walk can take, unless it's a link to work that
+  sets the date of a tied milestone. That the walk then reaches that work is only tested.
+- A tie's first branch has the lowest count of days on new links and dates, of all that tie. That
+  those counts are the days that each walk really shows is only tested.
+- A step's own days are exactly the change in its task's duration, or all of it for a new task, or
+  none after an `SS` link. Its days for a changed link, a lag or a changed date are exactly those in
+  the table above, with a date measured by the start that it allows (see NOTES.md). Which of those
+  three they're called is only tested.
 - From any step whose task has dates in both plans, the days gained and lost on the rest of the walk
-  add up to exactly how far that task moved. Any other step has no change in its waiting. That
-  leaves only one way to share out the days.
+  add up to exactly how far that task's end moved, or its start after an `SS` link. Any other step
+  has no change in its waiting, except that a new date gets just the extra waiting of the nearest
+  such step. That leaves only one way to share out the days.
 - A change in waiting is shared out in full among its reasons. A reason for less waiting names a
-  predecessor that originally held the task up, and a link is only called dropped if it was.
+  link or a date that originally held the task up, or the project's start. A link or a date is only
+  called dropped or changed there if it was, and if all others that held the task up were too.
 - No reason for less waiting gets more days than it can have given. A shortened path gets no more
-  than its predecessor ends earlier, a dropped link no more than it would cost to put back, and slack
-  no more than the work that used it is late. For a removed predecessor, the first two limits are
-  only tested. There's no limit on a link to one that a circle now holds up.
-- More waiting is always called a new link. That there really is a new link is only tested, and it
-  can get more days than dropping it now would save (see NOTES.md).
+  than its predecessor is earlier, a dropped or eased link or date no more than it would cost to put
+  back, and slack no more than what used it is late. For a removed predecessor, the first two limits
+  are only tested. There's no limit on a link to one that a circle now holds up.
+- More waiting is always called a new link, or a new date at a step that ends at its date. That
+  there really is a new one is only tested, and it can get more days than dropping it now would save
+  (see NOTES.md).
 
 ## What's checked as it runs
-- Every task that no circle holds up has dates, and a walk goes all the way back to the start. The
-  proofs above count on these checks, which would stop the program rather than let it go on.
+- Every task that no circle holds up has dates, and a walk goes all the way back to the start or to
+  a date. The proofs above count on these checks, which would stop the program rather than let it go
+  on.
 - The program is only allowed to read the files on its command line, and can't change any.
 
 ## What's only tested
 src/projects.tests generates projects, each with its two lists shuffled apart, nested phases, a
-calendar of its own and sometimes circles. It also has a slow model, which lives through a plan a
-date at a time. Most of what's proved is compared with that model too, and so are these:
+calendar of its own and sometimes circles, with or without lags, `SS` links and dates. It also has a
+slow model, which tries each task on one day after another, and src/walks.tests has one of a walk's
+causes. Most of what's proved is compared with those models too, and so are these:
 - Reading well-formed files, which phase a row is under, and the phases' dates.
 - The dates and the slip that a row shows in words, and each reason on a walk.
-- Which steps name a new predecessor, and the days that each branch of a tie blames on new links.
+- Which steps name a new predecessor, and the days that each branch of a tie blames on new links and
+  dates.
 - The painted chart, cell by cell, at each zoom and after panning, folding or walking: the axis,
   the bars, the shadows, the milestones, the days off and which bars are red. That test uses
   terminals of 70 to 99 columns, and up to nine tasks.
 
 These have generated tests of their own: naming the circles, keeping the selected row on a screen of
-any size, fitting 36 years in 80 columns, showing a step's reasons whole at 80 by 24 and its bars from
-40 by 14 up, returning from a walk, and not blaming the finish on a milestone that no work waits for.
-Mistakes in the files, the order of branches that blame equally, the wording of a walk and what each
-key does have examples. test/run.stet also runs the built program on the example and on 50,000
-tasks, and allows `w` a second on plans of many shapes, with thousands of tasks.
+any size, fitting 36 years in 80 columns, showing a step's reasons whole at 80 by 24 and its bars
+from 40 by 14 up, returning from a walk, and not blaming the finish on a milestone that no work
+waits for. Mistakes in the files, ids that look like links, the order of branches that blame
+equally, the wording of a walk and of "Now" and "Was", and what each key does have examples.
+test/run.stet also runs the built program on the example and on 50,000 tasks, and allows `w` a
+second on plans of many shapes, with thousands of tasks.
