@@ -155,7 +155,7 @@ steps of a walk, before those are drawn or put into words.
 ## What's only tested
 src/projects.tests generates projects, each with its two lists shuffled apart, nested phases, a
 calendar of its own and sometimes circles, with or without lags, `SS` links and dates. It also has a
-slow model, which tries each task on one day after another, and src/walks.tests has one of a walk's
+slow model, which counts out the dates a day at a time, and src/walks.tests has one of a walk's
 causes. Most of what's proved is compared with those models too, and so are these:
 - Reading well-formed files, which phase a row is under, and the phases' dates.
 - The dates and the slip that a row shows in words, and each reason on a walk.

@@ -197,22 +197,23 @@ fn Project.working_day(self, edit known: List<Int>, worked: Int) -> Int {
   known[worked]
 }
 
-// Tries each task on one working day after another, until its links and its date allow it. Returns
-// each task that got done, by its id. If they all did, the finish is there too, with the empty id.
-// The task `held` doesn't start until the project has worked `until` days.
+// Tries each task on one working day after another, from when its links allow it until its date
+// does too. Returns each task that got done, by its id. If they all did, the finish is there too,
+// with the empty id. The task `held` doesn't start until the project has worked `until` days.
 pub fn Project.live(self, items: [Item], held: Str = "", until: Int = 0) -> Map<Text, Stint> {
   var done = Map<Text, Stint>(), known = List<Int>()
   while items.first_where(item => is_next(item, done)) is some(item) {
     var start = if item.id == held { until } else { 0 }
-    loop {
-      stint = @stint_from(edit known, start, item.days)
-      if is_allowed(item, stint, done) {
-        done[item.id] = stint
-        break
-      }
+    for id in item.after {
+      terms = item.terms.get(id) else Terms {}
+      start = max(start, terms.ready_after(done[id].start, done[id].end))
+    }
 
+    while item.not_before is some(day) and @stint_from(edit known, start, item.days).first < day {
       start += 1
     }
+
+    done[item.id] = @stint_from(edit known, start, item.days)
   }
 
   if done.size == items.size {
@@ -231,12 +232,6 @@ fn Project.stint_from(self, edit known: List<Int>, start: Int, days: Int) -> Sti
 
 fn is_next(item: Item, done: Map<Text, Stint>) -> Bool {
   not done.has(item.id) and item.after.all(id => done.has(id))
-}
-
-fn is_allowed(item: Item, stint: Stint, done: Map<Text, Stint>) -> Bool {
-  stint.first >= (item.not_before else stint.first) and item.after.all(id => {
-    (item.terms.get(id) else Terms {}).ready_after(done[id].start, done[id].end) <= stint.start
-  })
 }
 
 pub fn find(items: [Item], id: Str) -> read Item? { items.first_where(item => item.id == id) }
