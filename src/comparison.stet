@@ -23,6 +23,12 @@ pub data Version {
 } where if span is some(known) { known.end == known.start + days }
 
 pub fn Version.link_to(self, earlier: Size) -> Link? {
+  claim if result is some(link) {
+    link.task == earlier and @after.has(link)
+  } else {
+    every link in @after { link.task != earlier }
+  }
+
   @after.first_where(link => link.task == earlier)
 }
 
