@@ -1,13 +1,11 @@
 # Notes
 
 ## Open questions
-- **Should a milestone dated on the project's first working day hold up that day's work?** Any later
-  date puts a milestone at the end of its day, so its successors start on the next. But a milestone
-  "at the start of" the first day isn't before its date either, and nothing may wait longer than it
-  has to. So it stays there, and moving its date on to the second day costs two days.
-- **How far has a date moved, if it was before the project's start?** It held nothing up, so it's
-  measured from the start. A date that goes from a week before the start to a week after it shows
-  "+5 date changed", and not +10 with 5 days of slack used.
+- **Where do the days of a step that's under no phase go, in the summary by phase?** A task needn't
+  have a phase, and the finish never does, yet both can gain or lose days. Without those days, the
+  summary wouldn't add up to how far the date moved (rule 5). So they share one more figure, as in
+  "Lost 9, gained 6, by phase: +9 Shell, -6 outside any phase". It counts toward "Lost" or "gained",
+  comes last among figures of its size, and is left out if it comes to 0.
 
 ## Rules that must always hold
 1. No work is put on a weekend or a listed holiday, and no working day is skipped.
@@ -27,12 +25,16 @@
    follows later ties by the same rule.
 9. Every predecessor that ties is a branch, or is reached through a tied milestone. A date that ties
    with a predecessor is a branch too.
+10. In the summary by phase, an outermost phase's figure is exactly the days of the steps that are
+    under it now, at any depth, on the branch that's shown.
+11. `p` changes only the summary. The steps, their reasons and the selection stay as they were.
 
 ## Other rules
 - Both plans share one calendar, so a holiday that is added later moves the original plan too.
 - A milestone falls on the working day before a task with its links would start, but never before
   its own date. With nothing to wait for, it's "at the start of" the first working day, which is one
-  day earlier than the end of that same day.
+  day earlier than the end of that same day. A milestone that's dated on the first working day stays
+  at the start of it too, so moving its date on to the second day costs two days.
 - A lag, like a task, can be at most 3,652,425 days long, which is 10,000 years. So can an overlap.
 - "Now" and "Was" give a date as it was entered, and then the links, as in `a bFS+2 cSS`. If a task
   has a date, a lag or an `SS` link, each may take a second line, where the terminal has room.
@@ -51,6 +53,8 @@
 - A walk ends at a date if that sets the step's start, even on the first working day. A changed date
   is measured by the start that it allows. A milestone waits for the end of its date, so a task that
   keeps its date and becomes a milestone shows "+1 date changed", and its reasons say why.
+- A date before the project's start is measured from the start. One that goes from a week before the
+  start to a week after it shows "+5 date changed".
 - A new date gets the extra waiting of the nearest step whose task had dates in the original plan.
   Those days are shown on the date's own step.
 - A new link is measured by when the linked work originally ended, so that a shortened task keeps
@@ -75,6 +79,13 @@
   reasons six. The chart gives up the room, and what still doesn't fit ends in an ellipsis. But from
   40 columns by 14 lines up, the axis and both lines of the selected step always show: the longest
   of the three gives up a line until they do, and the upper one if two are as long.
+- The summary by phase has the lines that the summary by cause would, so that `p` moves nothing else.
+  If it needs a second one, it takes that from the chart, but never from the headline or the reasons.
+- The summary by phase puts the largest figure first, whatever its sign, and equal sizes keep the
+  chart's order. A phase that comes to 0 is left out. "Lost" and "gained" total the figures, so they
+  can be less than by cause. With no figures, it reads "No phase gained or lost days overall".
+- The program starts with the summary by cause. Her choice by `p` lasts through later steps and later
+  walks. Outside a walk, `p` does nothing.
 - Both the zoom and her hand fold phases, and her hand wins. The zoom of quarters folds inner
   phases, and that of years or any wider folds all. A phase that she folds or opens, or that opens
   to show a row she went to, stays that way until she presses `f`.
