@@ -3,6 +3,7 @@ import ./causes {
   Driver, Share, Step, Survey, drivers, new_predecessor, share_of_terms, shares_of_waiting,
 }
 import ./comparison { Entry }
+import ./phase_figures
 import ./task_list { Link }
 import ./wording { days, full_date, link_text, signed }
 
@@ -177,8 +178,21 @@ pub fn summary(entries: [Entry], survey: Survey, steps: [Step]) -> Text {
   }
 
   if shares.is_empty() { return "Nothing on the way gained or lost a day" }
+  shares.sort_by(share => -share.0.abs())
+  with_totals(shares, qualifier: "")
+}
+
+// The totals, and then each outermost phase's days, the largest first.
+pub fn summary_by_phase(entries: [Entry], steps: [Step]) -> Text {
+  figures = phase_figures.of_walk(entries, steps)
+  if figures.is_empty() { return "No phase gained or lost days overall" }
+  shares = figures.map(figure => (figure.days_lost, Text(figure.phase else "outside any phase")))
+  with_totals(shares, qualifier: ", by phase")
+}
+
+fn with_totals(shares: [(Int, Text)], qualifier: Str) -> Text {
   lost = shares.sum(share => max(share.0, 0))
   gained = shares.sum(share => max(-share.0, 0))
-  shares.sort_by(share => -share.0.abs())
-  "Lost {lost}, gained {gained}: {shares.map(((count, cause)) => "{signed(count)} {cause}").join(", ")}"
+  listed = shares.map(((count, name)) => "{signed(count)} {name}").join(", ")
+  "Lost {lost}, gained {gained}{qualifier}: {listed}"
 }

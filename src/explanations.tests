@@ -324,3 +324,38 @@ test "a task that becomes a milestone waits for the end of the same date" {
     "Gained 5 days by taking 0 instead of 5. Lost 1 day since its date changed from the start of Wed 13 Jan 2027 to the end of Wed 13 Jan 2027, as a milestone."
   )
 }
+
+// The summary by phase of the walk back from m.
+fn by_phase(original: Str, current: Str) -> Text {
+  both = compare_without_holidays(original, current)
+  steps = causes.walk_back(both.entries, Survey.of(both.entries), position_of(both, "m"), Map())
+    else panic("m has a date")
+  summary_by_phase(both.entries, steps)
+}
+
+test "by phase, inner phases may cancel out" {
+  was = "Shell>Frame>a 10; Shell>Roof>b 5 a; Fit-out>c 8 b; Fit-out>m 0 c"
+  now = "Shell>Frame>a 14; Shell>Roof>b 1 a; Fit-out>c 9 b; Fit-out>m 0 c"
+  expect by_phase(was, now) == "Lost 1, gained 0, by phase: +1 Fit-out"
+  expect by_phase(was, now.replace("c 9", "c 8")) == "No phase gained or lost days overall"
+}
+
+test "by phase, a link's days and a date's go with their steps" {
+  expect by_phase(
+    "Shell>a 10 @01-11; Fit-out>b 5 a+2; Fit-out>m 0 b",
+    "Shell>a 10 @01-14; Fit-out>b 5 a+6; Fit-out>m 0 b",
+  ) == "Lost 7, gained 0, by phase: +4 Fit-out, +3 Shell"
+}
+
+test "a task that changed phase counts where it is now" {
+  expect by_phase(
+    "Shell>a 10; Shell>b 5 a; Fit-out>m 0 b",
+    "Shell>a 12; Fit-out>b 3 a; Fit-out>m 0 b",
+  ) == "Lost 2, gained 2, by phase: +2 Shell, -2 Fit-out"
+}
+
+test "days outside any phase are listed, so that the totals still give the slip" {
+  expect by_phase("Shell>a 10; Shell>b 4; m 0 a b", "Shell>a 10; Shell>b 13; m 0 a b")
+    == "Lost 9, gained 6, by phase: +9 Shell, -6 outside any phase"
+  expect by_phase("a 1; m 0 a", "a 4; m 0 a") == "Lost 3, gained 0, by phase: +3 outside any phase"
+}

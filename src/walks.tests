@@ -3,6 +3,7 @@
 import ./causes { Step, Survey, drivers, walk_back }
 import ./comparison { Comparison }
 import ./explanations
+import ./outline
 import ./projects { Item, Project, Recipe, Stint, Terms, date_of, find, month_of }
 
 // One of the plans, with its times. The finish is the last item, and has the empty id.
@@ -201,6 +202,48 @@ test "on any branch, the summary has just the model's causes, and they add up" (
       if model.was.times.get(path.ids[0]) is some(was) {
         expect total == model.now.times[path.ids[0]].end - was.end
       }
+    }
+  }
+}
+
+// The outermost phase that a cause's step is under now. A cause names that step's task last, apart
+// from any remark in parentheses.
+fn Model.phase_of(self, cause: Str) -> Text {
+  (named, _) = cause.cut_text(" (")
+  item = @now.items.first_where(item => named.ends_with(name_of(item.id)))
+    else panic("{cause} names a task")
+  item.phases.first() else "outside any phase"
+}
+
+// `phases` are the outermost ones, in the chart's order.
+fn Model.summary_by_phase(self, path: Path, phases: [Text]) -> Text {
+  causes = @causes(path)
+  var left = (phases + ["outside any phase"])
+    .map(
+      phase => (causes.filter(cause => @phase_of(cause.1) == phase).sum(cause => cause.0), phase)
+    )
+    .filter(figure => figure.0 != 0)
+  var lost = 0, gained = 0, listed = List<Text>()
+  while left.find_where(figure => left.all(other => other.0.abs() <= figure.0.abs())) is some(at) {
+    (days, phase) = left.remove(at)
+    if days > 0 { lost += days } else { gained -= days }
+    listed.push("{if days > 0 { "+" } else { "" }}{days} {phase}")
+  }
+
+  if listed.is_empty() { return "No phase gained or lost days overall" }
+  "Lost {lost}, gained {gained}, by phase: {listed.join(", ")}"
+}
+
+test "on any branch, the summary by phase adds up the model's causes" (recipe: Recipe) {
+  turn = each(0, 1, 2)
+  for project in many_projects(recipe) {
+    (both, model) = (project.compared(), Model.of(project))
+    phases = outline.rows_of(both)
+      .filter(row => row.is_phase() and row.depth == 0)
+      .map(row => copy row.name)
+    for steps in every_walk(both, Survey.of(both.entries), turn) {
+      expect explanations.summary_by_phase(both.entries, steps)
+        == model.summary_by_phase(path_of(both, steps), phases)
     }
   }
 }
