@@ -18,6 +18,7 @@ to each task that gained or lost days.
 | `m` `M` | Go to the next or the previous milestone |
 | `w` | Why this date? Walk back from the selected row, a task for each press |
 | `n` `t` Enter Esc | On a walk: next change, other branch of a tie, leave at this task, leave |
+| `p` | On a walk: sum it up by phase, or by cause again |
 | `o` | List the circular predecessors |
 | `?` `q` | Help, quit |
 
@@ -92,6 +93,12 @@ Besides durations, slack, shortened paths and new or dropped links, the summary 
 An eased link, or an eased or removed date, may have held a task up and no longer be on the walk.
 Like a dropped link, it then gets the days that it would cost to put it back, as "link changed" or
 "date changed".
+
+On a walk, `p` switches the summary to one figure for each outermost phase, the largest first. For
+the library, that's "Lost 20, gained 0, by phase: +12 Approvals, +8 Build". A figure is the sum of
+"Days lost" over the steps that are under that phase now, on the branch that's shown. The finish and
+any tasks with no phase share a figure, called "outside any phase". A figure of 0 is left out. The
+choice lasts through later walks.
 
 ## What's proved
 The proofs begin with the tasks and the calendar as they were read, and end with the rows and the

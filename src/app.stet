@@ -25,6 +25,8 @@ pub type App {
   pub readonly folds: Folds = Folds {},
   // While there is a walk, its rows are listed in place of the phases and their tasks.
   pub readonly walk: Walk? = none,
+  // Whether a walk is summed up by phase, and not by cause. It outlasts the walk.
+  pub readonly sums_by_phase: Bool = false,
   // The row that she chose. Zooming out may fold it away, and zooming in then returns to it.
   chosen: Size = 0,
   top: Size = 0,        // How many of the listed rows are above the screen.
@@ -195,6 +197,8 @@ pub fn App.take_other_branch(edit self) {
   turns.increment(walk.steps[@place_in(walk.rows)].entry)
   @walk = @walk_from(walk.steps[0].entry, turns, walk.origin)
 }
+
+pub fn App.switch_summary(edit self) { @sums_by_phase = not @sums_by_phase }
 
 // Returns to the chart, either at the selected task or at the one that the walk started from.
 pub fn App.end_walk(edit self, stays_on_task: Bool) {

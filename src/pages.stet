@@ -16,6 +16,7 @@ const keys = """
     w or ↓       step further back
     n            skip to the next task that gained or lost days
     t            follow the next branch of a tie
+    p            sum up the walk by phase, or by cause again
     Enter, Esc   return to the chart at this task, or where you began
   q            quit
   """

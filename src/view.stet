@@ -100,7 +100,12 @@ fn Paragraph.show(self) {
 fn walk_words(app: App, columns: Size, room: Int) -> [Paragraph; 3]? {
   walk = try app.walk
   (number, _) = app.position()
-  summary = explanations.summary(app.both.entries, walk.survey, walk.steps)
+  summary = if app.sums_by_phase {
+    explanations.summary_by_phase(app.both.entries, walk.steps)
+  } else {
+    explanations.summary(app.both.entries, walk.survey, walk.steps)
+  }
+
   reasons = explanations.in_full(app.both.entries, walk.survey, walk.steps, number - 1)
   var words = [
     Paragraph(
@@ -158,6 +163,7 @@ fn walk_keys(edit app: App) {
   if is_typed('w', "step back") { app.move_by(1) }
   if is_typed('n', "next change") { app.skip_to_change() }
   if is_typed('t') { app.take_other_branch() }
+  if is_typed('p') { app.switch_summary() }
   if ui.is_pressed(:enter) { app.end_walk(stays_on_task: true) }
   if ui.is_pressed(:escape, help: "chart") { app.end_walk(stays_on_task: false) }
 }

@@ -2,7 +2,9 @@
 import extra/tui { Frame }
 import ./projects { Recipe }
 import ./task_list { Task }
-import ./helpers { Sketch, compare, compare_tasks, sound_plan, tangled_plan }
+import ./helpers {
+  Sketch, compare, compare_tasks, compare_without_holidays, sound_plan, tangled_plan,
+}
 
 const original =
   "Plan>draw 3; Plan>agreed 0 draw; Build>walls 5 agreed; Build>fence 2; Build>shed 1"
@@ -346,4 +348,41 @@ test "from 40 by 14 up, a walk's words give way to the selected step, with an el
 
     session.send_keys("w")
   }
+}
+
+// The lines of the screen, with no holidays. The keys are sent one by one, since Escape and the
+// next key together would read as Alt and that key.
+fn lines_after(was: Str, now: Str, keys: Str, size: (Int, Int) = (80, 24)) -> List<Text> {
+  var state = Screen { app: App.new(compare_without_holidays(was, now)) }
+  var session = ui.Session.new(size)
+  for key in keys.chars { session.send_keys("{key}") }
+  render(edit session, edit state).text().lines().map(line => Text(line))
+}
+
+test "p switches a walk's summary to phases and back, and does nothing outside a walk" {
+  was = "Shell>a 10; Shell>b 5 a; Fit-out>c 8 b; Fit-out>m 0 c"
+  now = "Shell>a 14; Shell>b 6 a; Fit-out>c 6 b; Fit-out>m 0 c"
+  expect lines_after(was, now, "mp") == lines_after(was, now, "m")
+  expect lines_after(was, now, "mpw")[1] == "Lost 5, gained 2: +4 A, -2 C, +1 B"
+
+  (by_cause, by_phase) = (lines_after(was, now, "mpww"), lines_after(was, now, "mpwwp"))
+  expect by_phase[1] == "Lost 5, gained 2, by phase: +5 Shell, -2 Fit-out"
+  expect by_phase.any(line => line.starts_with("C [c]")) and by_phase[2..] == by_cause[2..]
+  expect lines_after(was, now, "mpwwpp") == by_cause
+}
+
+test "the summary by phase follows t, and lasts through later steps and walks" {
+  was = "Shell>a 5; Fit-out>b 4; Fit-out>m 0 a b"
+  now = "Shell>a 8; Fit-out>b 8; Fit-out>m 0 a b"
+  expect lines_after(was, now, each("mwp", "mwpw"))[1] == "Lost 3, gained 0, by phase: +3 Shell"
+  expect lines_after(was, now, "mwpt")[1] == "Lost 3, gained 0, by phase: +3 Fit-out"
+
+  // A p between the walks doesn't switch it back.
+  from_b = lines_after(was, now, each("mwpt\x1bkw", "mwpt\x1bkpw"))
+  expect from_b[0].starts_with("B: ") and from_b[1] == "Lost 4, gained 0, by phase: +4 Fit-out"
+}
+
+test "the help page lists p, and still fits in 80 by 24" {
+  text = screen(original, current, "?", (80, 24))
+  expect text.contains("p            sum up the walk by phase") and text.contains("lost and gained")
 }

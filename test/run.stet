@@ -138,6 +138,11 @@ fn main() {
     ("n", "Gained 4 days by taking 16 instead of 20."),
     ("\r++++", "Zoom: days"),
   ])
+  play([
+    ("", "Row 1 of"),
+    ("Mw", "Library opens: Tue 25 May 2027"),
+    ("p", "Lost 20, gained 0, by phase: +12 Approvals, +8 Build"),
+  ])
 
   io.save("original.csv", long_plan(",t0,Kickoff,1,"))
   io.save("current.csv", long_plan(",t0,Kickoff,8,"))
