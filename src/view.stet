@@ -100,12 +100,7 @@ fn Paragraph.show(self) {
 fn walk_words(app: App, columns: Size, room: Int) -> [Paragraph; 3]? {
   walk = try app.walk
   (number, _) = app.position()
-  summary = if app.sums_by_phase {
-    explanations.summary_by_phase(app.both.entries, walk.steps)
-  } else {
-    explanations.summary(app.both.entries, walk.survey, walk.steps)
-  }
-
+  summary = explanations.summary(app.both.entries, walk.survey, walk.steps)
   reasons = explanations.in_full(app.both.entries, walk.survey, walk.steps, number - 1)
   var words = [
     Paragraph(
@@ -121,6 +116,16 @@ fn walk_words(app: App, columns: Size, room: Int) -> [Paragraph; 3]? {
   while words.sum(paragraph => paragraph.lines) > max(room, words.size) {
     edit longest = words.max_by(paragraph => paragraph.lines) else panic("there are three")
     longest.lines -= 1
+  }
+
+  // The summary by phase takes over the other's lines, and only grows into spare room. So switching
+  // between them never changes how much is shown of the headline or the reasons.
+  if app.sums_by_phase {
+    text = explanations.summary_by_phase(app.both.entries, walk.steps)
+    var by_phase = Paragraph(text, Style {}, columns, max_lines: summary_lines)
+    spare = max(room - words.sum(paragraph => paragraph.lines), 0)
+    by_phase.lines = by_phase.lines.clamp(words[1].lines, words[1].lines + spare)
+    words[1] = by_phase
   }
 
   // Most steps fit in two lines, so the chart seldom jumps from one step to the next.

@@ -386,3 +386,57 @@ test "the help page lists p, and still fits in 80 by 24" {
   text = screen(original, current, "?", (80, 24))
   expect text.contains("p            sum up the walk by phase") and text.contains("lost and gained")
 }
+
+test "a shorter summary by phase leaves the chart where it was" {
+  (was, now) = ("X>a 1; X>b 1 a; X>c 1 b; X>d 1 c", "X>a 2; X>b 2 a; X>c 2 b; X>d 2 c")
+  by_cause = lines_after(was, now, "w", (36, 20))
+  by_phase = lines_after(was, now, "wp", (36, 20))
+  expect by_phase[3..5] == ["Lost 4, gained 0, by phase: +4 X", ""]
+  expect by_phase[..3] == by_cause[..3] and by_phase[5..] == by_cause[5..]
+}
+
+test "a long summary by phase gets a second line, and then an ellipsis" {
+  was = "Groundwork>a 1; Superstructure>b 1 a; Commissioning>c 1 b; Landscaping>m 0 c"
+  now = "Groundwork>a 4; Superstructure>b 3 a; Commissioning>c 2 b; Landscaping>m 1 c"
+  expect lines_after(was, now, "wp")[1..3] == [
+    "Lost 7, gained 0, by phase: +3 Groundwork, +2 Superstructure, +1 Commissioning,",
+    "+1 Landscaping",
+  ]
+
+  narrow = lines_after(was, now, "wp", (44, 24))
+  expect narrow[2].starts_with("Lost 7") and narrow[3].ends_with("…") and narrow[4].contains("Zoom")
+}
+
+// The words above a walk's chart and the lines below it, with no spaces.
+fn around_chart(text: Str) -> (Text, Text) {
+  shown = text.lines()
+  axis = shown.find_where(line => line.contains("│")) else panic("there's an axis")
+  rule = shown.find_where(line => line.starts_with("─")) else panic("there's a separator")
+  (without_spaces(shown[..axis].join("")), without_spaces(shown[rule..].join("")))
+}
+
+test "from 40 by 14 up, p changes only the summary" (recipe: Recipe, columns: u8, lines: u8) {
+  project = recipe.project(has_terms: true)
+  var state = Screen { app: App.new(project.compared(" of the wing".repeat(each(0, 3)))) }
+  var session = ui.Session.new(each((40, 14), (40 + Int(columns) % 60, 14 + Int(lines) % 12)))
+  state.app.start_walk() catch _ { return }
+  walk = copy state.app.walk else panic("she has just started one")
+  headline = details.headline(state.app.rows[walk.rows[0]])
+  summary = explanations.summary_by_phase(state.app.both.entries, walk.steps)
+  for row in walk.rows {
+    (above, below) = around_chart(render(edit session, edit state).text())
+    by_cause = after_words(above, headline) else panic("the headline comes first")
+
+    session.send_keys("p")
+    text = render(edit session, edit state).text()
+    (switched, same_below) = around_chart(text)
+    expect switched.strip_prefix(above.trim_suffix(by_cause)) is some(rest)
+      and after_words(rest, summary) == ""
+    expect same_below == below and shows_selection(text, state.app)
+    expect state.app.selected() == row and state.app.walk?.steps == walk.steps
+
+    session.send_keys("p")
+    expect around_chart(render(edit session, edit state).text()) == (above, below)
+    session.send_keys("w")
+  }
+}
