@@ -101,8 +101,8 @@ any tasks with no phase share a figure, called "outside any phase". A figure of 
 choice lasts through later walks.
 
 ## What's proved
-The proofs begin with the tasks and the calendar as they were read, and end with the rows and the
-steps of a walk, before those are drawn or put into words.
+The proofs begin with the tasks and the calendar as they were read, and end with the rows, and a
+walk's steps and figures by phase, before those are drawn or put into words.
 
 **Times and slack**
 - A task that has dates starts at the first time that its links, its date and the project's start
@@ -152,6 +152,10 @@ steps of a walk, before those are drawn or put into words.
 - More waiting is always called a new link, or a new date at a step that ends at its date. That
   there really is a new one is only tested, and it can get more days than dropping it now would save
   (see NOTES.md).
+- A walk's figure for an outermost phase is exactly the days of the steps under it, and the same goes
+  for the steps outside any phase. Each has one figure, or none if that would be 0. They come largest
+  first, and add up to the days of the whole walk. The order of equal sizes, "Lost" and "gained", and
+  that the screen has the figures of the branch that's shown are only tested.
 
 ## What's checked as it runs
 - Every task that no circle holds up has dates, and a walk goes all the way back to the start or to
@@ -168,14 +172,16 @@ causes. Most of what's proved is compared with those models too, and so are thes
 - The dates and the slip that a row shows in words, and each reason on a walk.
 - Which steps name a new predecessor, and the days that each branch of a tie blames on new links and
   dates.
+- The summary by phase, word for word, on several branches of each tie.
 - The painted chart, cell by cell, at each zoom and after panning, folding or walking: the axis,
   the bars, the shadows, the milestones, the days off and which bars are red. That test uses
   terminals of 70 to 99 columns, and up to nine tasks.
 
 These have generated tests of their own: naming the circles, keeping the selected row on a screen of
 any size, fitting 36 years in 80 columns, showing a step's reasons whole at 80 by 24 and its bars
-from 40 by 14 up, returning from a walk, and not blaming the finish on a milestone that no work
-waits for. Mistakes in the files, ids that look like links, the order of branches that blame
-equally, the wording of a walk and of "Now" and "Was", and what each key does have examples.
+from 40 by 14 up, `p` changing only the summary, returning from a walk, and not blaming the finish
+on a milestone that no work waits for. Mistakes in the files, ids that look like links, the order of
+branches that blame equally, the wording of a walk and of "Now" and "Was", and what each key does
+have examples.
 test/run.stet also runs the built program on the example and on 50,000 tasks, and allows `w` a
 second on plans of many shapes, with thousands of tasks.

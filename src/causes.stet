@@ -228,7 +228,7 @@ spec fn has_own_days(entries: [Entry], step: Step) -> Bool {
       or (step.waiting > 0 and step.driver is :date and entry.original?.not_before is none))
 }
 
-spec fn total(steps: [Step]) -> Int { steps.sum(step => step.own + step.terms + step.waiting) }
+pub spec fn total(steps: [Step]) -> Int { steps.sum(step => step.own + step.terms + step.waiting) }
 
 // If the first step's task has dates in both plans, the steps add up to how far the point that it
 // explains has moved.

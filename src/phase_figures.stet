@@ -5,20 +5,66 @@ import ./comparison { Entry }
 // The steps that are under no phase share a figure, so that the figures add up to the whole walk.
 pub data Figure { phase: Text?, days_lost: Int }
 
+// The days of the steps whose outermost phase is this one.
+spec fn days_under(entries: [Entry], steps: [Step], phase: Text?) -> Int {
+  steps.sum(step => if entries.get(step.entry)?.phases.first() == phase {
+    step.own + step.terms + step.waiting
+  } else {
+    0
+  })
+}
+
 // Returns those that aren't 0, the largest first. Equal sizes keep the chart's order, and the one
 // with no phase comes last among them.
 pub fn of_walk(entries: [Entry], steps: [Step]) -> List<Figure> {
-  // On the chart, a phase stands where its first task does.
+  claim every figure in result {
+    figure.days_lost == days_under(entries, steps, figure.phase) and figure.days_lost != 0
+  }
+
+  claim every phase: Text? {
+    days_under(entries, steps, phase) == 0 or any figure in result { figure.phase == phase }
+  }
+
+  // No day is dropped or counted twice.
+  claim result.sum(figure => figure.days_lost) == causes.total(steps)
+  claim every a in 0..result.size {
+    every b in 0..a { result[a].phase != result[b].phase }
+  }
+
+  claim every i in 1..result.size { result[i - 1].days_lost.abs() >= result[i].days_lost.abs() }
+
+  totals_by_phase(entries, steps)
+    .map((phase, days_lost) => Figure { phase, days_lost })
+    .filter(figure => figure.days_lost != 0)
+    .sorted_by(figure => (-figure.days_lost.abs(), figure.phase is none))
+}
+
+// These are in the chart's order, where a phase stands where its first task does.
+fn totals_by_phase(entries: [Entry], steps: [Step]) -> Map<Text?, Int> {
+  claim every phase: Text? {
+    (result.get(phase) else 0) == days_under(entries, steps, phase)
+  }
+
+  claim result.values().sum() == causes.total(steps)
+
   var totals = Map<Text?, Int>()
-  for entry in entries { totals[outermost_phase(entry)] = 0 }
-  for step in steps {
+  for entry in entries {
+    invariant every _, days in totals { days == 0 }
+
+    totals[outermost_phase(entry)] = 0
+  }
+
+  for done, step in steps {
+    invariant every phase: Text? {
+      (totals.get(phase) else 0) == days_under(entries, steps[..done], phase)
+    }
+
+    invariant totals.values().sum() == causes.total(steps[..done])
+
     totals[outermost_phase(entries[step.entry])] += step.days_lost()
   }
 
   totals
-    .map((phase, days_lost) => Figure { phase, days_lost })
-    .filter(figure => figure.days_lost != 0)
-    .sorted_by(figure => (-figure.days_lost.abs(), figure.phase is none))
 }
 
 fn outermost_phase(entry: Entry) -> Text? { entry.phases.first() }
