@@ -130,6 +130,22 @@ fn walk_back_to_a_far_date() {
   ])
 }
 
+// 50,000 tasks in a row, each in an outermost phase of its own.
+fn phased_plan(days: Int) -> Text {
+  rest = numbered(1, 49_999, n => "P{n} > Part,t{n},,{days},t{n - 1}")
+  "phase,id,name,days,predecessors\nP0,t0,,{days},\n{rest}"
+}
+
+fn sum_up_many_phases() {
+  io.save("original.csv", phased_plan(1))
+  io.save("current.csv", phased_plan(2))
+  play([
+    ("", "50,000 working days late"),
+    ("w", "Lost 50000, gained 0: +1 t49999, +1 t49998"),
+    ("p", "Lost 50000, gained 0, by phase: +1 P0, +1 P1, +1 P2"),
+  ])
+}
+
 fn main() {
   for (name, contents) in example { io.save("./{name}", contents) }
   play([
@@ -151,6 +167,7 @@ fn main() {
   io.save("current.csv", long_plan(",t0,Kickoff,8,t49999"))
   play([("", "Project finish has no date"), ("o", "t0 waits for t49999, which waits for t49998")])
 
+  sum_up_many_phases()
   walk_back_to_a_far_date()
   walk_past_tied_milestones()
   walk_past_removed_tasks()
