@@ -79,13 +79,14 @@
   reasons six. The chart gives up the room, and what still doesn't fit ends in an ellipsis. But from
   40 columns by 14 lines up, the axis and both lines of the selected step always show: the longest
   of the three gives up a line until they do, and the upper one if two are as long.
-- The summary by phase has the lines that the summary by cause would, so that `p` moves nothing else.
-  If it needs a second one, it takes that from the chart, but never from the headline or the reasons.
+- The summary by phase has the lines that the summary by cause would, so that `p` moves nothing
+  else. If it needs a second one, it takes that from the chart, but never from the headline or the
+  reasons.
 - The summary by phase puts the largest figure first, whatever its sign, and equal sizes keep the
   chart's order. A phase that comes to 0 is left out. "Lost" and "gained" total the figures, so they
   can be less than by cause. With no figures, it reads "No phase gained or lost days overall".
-- The program starts with the summary by cause. Her choice by `p` lasts through later steps and later
-  walks. Outside a walk, `p` does nothing.
+- The program starts with the summary by cause. Her choice by `p` lasts through later steps and
+  later walks. Outside a walk, `p` does nothing.
 - Both the zoom and her hand fold phases, and her hand wins. The zoom of quarters folds inner
   phases, and that of years or any wider folds all. A phase that she folds or opens, or that opens
   to show a row she went to, stays that way until she presses `f`.

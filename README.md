@@ -152,10 +152,10 @@ walk's steps and figures by phase, before those are drawn or put into words.
 - More waiting is always called a new link, or a new date at a step that ends at its date. That
   there really is a new one is only tested, and it can get more days than dropping it now would save
   (see NOTES.md).
-- A walk's figure for an outermost phase is exactly the days of the steps under it, and the same goes
-  for the steps outside any phase. Each has one figure, or none if that would be 0. They come largest
-  first, and add up to the days of the whole walk. The order of equal sizes, "Lost" and "gained", and
-  that the screen has the figures of the branch that's shown are only tested.
+- A walk's figure for an outermost phase is exactly the days of the steps under it, and the same
+  goes for the steps outside any phase. Each has one figure, or none if that would be 0. They come
+  largest first, and add up to the days of the whole walk. The order of equal sizes, "Lost" and
+  "gained", and that the screen has the figures of the branch that's shown are only tested.
 
 ## What's checked as it runs
 - Every task that no circle holds up has dates, and a walk goes all the way back to the start or to
