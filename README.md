@@ -101,61 +101,68 @@ any tasks with no phase share a figure, called "outside any phase". A figure of 
 choice lasts through later walks.
 
 ## What's proved
-The proofs begin with the tasks and the calendar as they were read, and end with the rows, and a
-walk's steps and figures by phase, before those are drawn or put into words.
+The proofs begin with the tasks and the calendar as they were read. They end with the rows, a walk's
+steps and its figures by phase. Reading the files, drawing, wording and what the keys do are only
+tested.
 
-**Times and slack**
-- A task that has dates starts at the first time that its links, its date and the project's start
-  all allow, and takes its number of days.
-- A task's date allows exactly the times that put its first day on or after that date.
-- A task on a circle of predecessors, or waiting for one, is given no times, and its plan then has
-  no finish and no slack.
-- The finish is when the last task ends. A task can be put off by its slack without moving the
-  finish, and not by a day more.
-- If a current task is put off and the plan is worked out afresh, the finish moves by just the days
-  beyond that task's slack. It's critical exactly if putting it off a day would move the finish, and
-  with no finish, nothing is critical.
+**Starts and slack**
+- A task that has dates starts as soon as its links, its date and the project's start all allow, and
+  takes its number of days.
+- A task's date lets it start on that day or later, and never earlier.
+- A task on a circle of predecessors, or waiting for one, is given no dates. Its plan then has no
+  finish and no slack, and no critical task.
+- The finish is when the last task ends. If a current task is put off, the finish moves by just the
+  days beyond that task's slack. So it's critical exactly if putting it off a day would move the
+  finish.
 
 **The two plans, and their dates**
 - A list that's accepted has no id twice. The lists are matched by id, in whatever order, and each
-  task keeps its own duration, links, date, times and slack in each plan that has it.
-- Every task has a row, and so does the finish. The row has that task's name and its own dates in
-  each plan, and no dates where the task has no times.
+  task keeps its own duration, links, date, start and slack in each plan that has it.
+- Every task has a row, and so does the finish. The row has that task's name, and its own dates in
+  each plan that gives it any.
 - Those dates are never on a weekend or a holiday, and skip no working day. From its first date to
   its last, a task has exactly its number of working days. A milestone falls on the working day
-  before a task would start at its time, or on the first working day if there is none.
+  before a task in its place would start, or on the first working day if there is none.
 - Plans are refused for their length only if the working days up to the year 9999 run out.
 
-**A walk**
-- Each step's link or date allows just the start that its task has. A walk follows each such link to
-  the end of the predecessor that it counts from, and stops only at a date or at the project's
-  start.
-- Any link or date that ties is a branch that the walk can take, unless it's a link to work that
-  sets the date of a tied milestone. That the walk then reaches that work is only tested.
-- A tie's first branch has the lowest count of days on new links and dates, of all that tie. That
-  those counts are the days that each walk really shows is only tested.
+**Where a walk goes**
+- Each step's link or date is one that sets its task's start. A walk follows each such link back to
+  the predecessor, and stops only at a date or at the project's start.
+- A tie's list of branches has every link and date that ties, except links to work that also sets
+  the date of a tied milestone. That a walk reaches that work through the milestone is only tested.
+- That list begins with a branch that has the lowest count of days on new links and new dates.
+  Changed links aren't counted. That the count matches the days that the walk shows is only tested.
+- It's also only tested that a walk begins with the first branch in the list, and that `t` reaches
+  the others.
+
+**A walk's days**
 - A step's own days are exactly the change in its task's duration, or all of it for a new task, or
   none after an `SS` link. Its days for a changed link, a lag or a changed date are exactly those in
   the table above, with a date measured by the start that it allows (see NOTES.md). Which of those
   three they're called is only tested.
-- From any step whose task has dates in both plans, the days gained and lost on the rest of the walk
-  add up to exactly how far that task's end moved, or its start after an `SS` link. Any other step
-  has no change in its waiting, except that a new date gets just the extra waiting of the nearest
-  such step. That leaves only one way to share out the days.
-- A change in waiting is shared out in full among its reasons. A reason for less waiting names a
-  link or a date that originally held the task up, or the project's start. A link or a date is only
-  called dropped or changed there if it was, and if all others that held the task up were too.
+- From any step whose task has dates in both plans, the days gained and lost from there back add up
+  to exactly how far that task's end moved, or its start after an `SS` link.
+- The rest of a step's days are a change in how long it waits, and are shared out in full among its
+  reasons. A task with no original dates has no such days, except that its new date gets just the
+  extra waiting of the nearest task that had dates.
+- A reason for less waiting names a link or a date that originally held the task up, or the
+  project's start. A link or a date is only called dropped or changed there if it was, and if all
+  others that held the task up were too.
 - No reason for less waiting gets more days than it can have given. A shortened path gets no more
   than its predecessor is earlier, a dropped or eased link or date no more than it would cost to put
-  back, and slack no more than what used it is late. For a removed predecessor, the first two limits
-  are only tested. There's no limit on a link to one that a circle now holds up.
+  back, and slack no more than the delay that used it. For a removed predecessor, the first two
+  limits are only tested. There's no limit on a link to one that a circle now holds up.
 - More waiting is always called a new link, or a new date at a step that ends at its date. That
-  there really is a new one is only tested, and it can get more days than dropping it now would save
-  (see NOTES.md).
-- A walk's figure for an outermost phase is exactly the days of the steps under it, and the same
-  goes for the steps outside any phase. Each has one figure, or none if that would be 0. They come
-  largest first, and add up to the days of the whole walk. The order of equal sizes, "Lost" and
-  "gained", and that the screen has the figures of the branch that's shown are only tested.
+  there really is a new one is only tested.
+
+It isn't proved that a cause of lost days made the date any later. A new or changed link can get
+more days than undoing it would save, and REVIEWS.md has a case where undoing it would save none.
+
+**The summary by phase**
+- An outermost phase's figure is exactly the days of the walk's steps under it, and the same goes
+  for the steps outside any phase. Each has one figure, or none if that would be 0.
+- The figures come largest first, and add up to the days of the whole walk. The order of equal
+  sizes, "Lost" and "gained", and that the figures follow the branch that's shown are only tested.
 
 ## What's checked as it runs
 - Every task that no circle holds up has dates, and a walk goes all the way back to the start or to
