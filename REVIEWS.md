@@ -61,3 +61,65 @@ Each of these follows README.md or NOTES.md, but could mislead a meeting.
 - **Should a walk count days where the original had a circle?** In `a 5 b; b 3 a; c 2` →
   `a 5; b 3 a; c 2`, the finish has "no original date to compare", yet its summary is "Nothing on
   the way gained or lost a day".
+
+## 7 January 2027, second review, at 8bb7956
+This one looked where the first didn't, and writes plans in the same way. `@01-05` is a `not_before`
+of 2027-01-05. The code hasn't changed since, so the first review's bugs still stand. This one found
+two small bugs, and no wrong date, total or crash.
+
+### What was tried
+- What a walk blames, and not only its total: 3,000 small plans with up to two edits each, and each
+  in two orders of its rows. Every total was right, and an unchanged plan was never given a cause.
+  The order of the rows changed two summaries, both at a tie.
+- Replanning by hand: splitting, replacing and removing a task, turning one into a milestone, and
+  changed links and dates at ties between different tasks.
+- The terminal: 40 bursts of 25 keys, each of which ended on the same screen as when typed slowly.
+  Also Ctrl-Z with a resize before `fg`, Ctrl-C, four signals, a hang-up, a paste, other codes for
+  End and Down, `NO_COLOR`, and output sent to a file. The help and the circles scroll with the
+  arrows or PgDn on a short screen. On one circle of 50,000 tasks, no redraw took over 0.3 s.
+- Long and repeated names, and about 30 ways to write days, links, headings and the calendar. Each
+  was read sensibly or refused with its line, except as listed below.
+
+### Bugs
+**1. `f` does nothing on a walk.**
+- Input: `a 300; m 0 a` → `a 400; m 0 a`. Press `w`, `+` three times, and `f`.
+- Right: the whole project fits again. README.md and the help page give `f` with the other zoom
+  keys, and neither they nor NOTES.md make an exception for a walk, where `+`, `-` and panning work.
+- Seen: the screen doesn't change, and gives no notice. It stays at weeks, with every shadow out of
+  sight. After Esc, `f` works.
+
+**2. A reason puts a milestone at the wrong end of the first working day.** The days are right.
+- Input: `m 1 @01-05` → `m 0 @01-04`. Press `m` and `w`.
+- Right: "…to the start of Mon 4 Jan 2027". NOTES.md and TICKET.md keep a milestone that's dated on
+  the first working day at the start of it, and "Now" says so on the same screen.
+- Seen: "Gained 1 day since its date changed from the start of Tue 5 Jan 2027 to the end of Mon 4
+  Jan 2027, as a milestone". No working time lies between those two.
+
+### For the owner to decide
+The first matters most, since splitting a task is ordinary replanning.
+- **Should a task that was split or given a new id count as lost days?** In
+  `Build: a 10; Handover: m 0 a` → `Build: x 5; y 5 x; Handover: m 0 y`, nothing is late, and the
+  chart gives both phases a slip of 0. Yet the walk has "Lost 10, gained 10: -10 slack used at M
+  (now after Y), +5 Y, +5 X", and `p` gives "+10 Build, -10 Handover". M had no slack in either
+  plan, and nothing on the walk says that A was removed. Changing only A's id does the same. This
+  follows NOTES.md, where a new task counts whole and "the rest is slack used".
+- **Should a removed task's days go to its own phase?** `Build: a 10; x 5 a; Handover: m 0 x` →
+  `Build: a 10; Handover: m 0 a` gives "-5 Handover", though the work that was cut was Build's. This
+  follows the ticket, since X isn't a step.
+- **Should a tie's first branch avoid changed links and dates, as it does new ones?** Unlike the
+  first review's bug 1, these are shown as ties, and `t` reaches the plainer answer.
+  - In `z 10; a 13; m 0 z aSS` → `z 13; a 13; m 0 z a`, M is 3 days late with or without the change
+    to its link. Its walk opens with "+13 link changed from A to M, -10 slack used at M", and `t`
+    gives "+3 Z".
+  - In `m 0 @01-15; a 10` → `m 0 @01-20; a 13`, a milestone that no work waits for was moved to
+    match the late work. The finish's walk opens with "+3 date changed at M". With A listed first,
+    it opens with "+3 A".
+- **Should a walk tell tasks of the same name apart?** With a task called Inspection in each of two
+  phases, the summary is "+7 Inspection, +1 Inspection", and a tie between two of them reads "Press
+  t for what ties with Inspection: Inspection". A walk's rows show no phases, and only the selected
+  step shows its id.
+- **Should there be a way to see all of a task's links?** With only plain links, "Now" and "Was" get
+  one line each. At 80 columns, a task with six predecessors shows "after task-100 task-101
+  task-102…" in both, so a change among the others can't be seen there.
+- **Should a lag with a decimal comma be refused?** With numbers for ids, `1+1,5` is accepted as a
+  lag of 1 after task 1, and a link to task 5. With a decimal point, such a lag is a mistake.
