@@ -325,11 +325,11 @@ test "a task that becomes a milestone waits for the end of the same date" {
   )
 }
 
-// The summary by phase of the walk back from m.
-fn by_phase(original: Str, current: Str) -> Text {
+// The summary by phase of the walk back from `id`, which is empty for the finish.
+fn by_phase(original: Str, current: Str, id: Str = "m") -> Text {
   both = compare_without_holidays(original, current)
-  steps = causes.walk_back(both.entries, Survey.of(both.entries), position_of(both, "m"), Map())
-    else panic("m has a date")
+  steps = causes.walk_back(both.entries, Survey.of(both.entries), position_of(both, id), Map())
+    else panic("it has a date")
   summary_by_phase(both.entries, steps)
 }
 
@@ -358,4 +358,36 @@ test "days outside any phase are listed, so that the totals still give the slip"
   expect by_phase("Shell>a 10; Shell>b 4; m 0 a b", "Shell>a 10; Shell>b 13; m 0 a b")
     == "Lost 9, gained 6, by phase: +9 Shell, -6 outside any phase"
   expect by_phase("a 1; m 0 a", "a 4; m 0 a") == "Lost 3, gained 0, by phase: +3 outside any phase"
+}
+
+test "a task that was split blames no phase" {
+  (was, now) = ("Build>a 10; Handover>m 0 a", "Build>x 5; Build>y 5 x; Handover>m 0 y")
+  expect told(was, now, "m").summary == "Lost 10, gained 10: -10 A removed, +5 Y, +5 X"
+  expect by_phase(was, now) == "No phase gained or lost days overall"
+}
+
+test "with new ids, each phase has just the change in its work" {
+  was = "Design>a 10; Build>b 6 a; Handover>m 0 b"
+  now = "Design>x 12; Build>y 5 x; Handover>m 0 y"
+  expect told(was, now, "m").summary
+    == "Lost 17, gained 16: +12 X, -10 A removed, -6 B removed, +5 Y"
+  expect by_phase(was, now) == "Lost 2, gained 1, by phase: +2 Design, -1 Build"
+}
+
+test "work that was cut is credited to its own phase" {
+  (was, now) = ("Build>a 10; Build>x 5 a; Handover>m 0 x", "Build>a 10; Handover>m 0 a")
+  expect told(was, now, "m").summary == "Lost 0, gained 5: -5 X removed"
+  expect by_phase(was, now) == "Lost 0, gained 5, by phase: -5 Build"
+
+  snagged = "Build>a 10; Snags>b 5 a"
+  expect told(snagged, "Build>a 10", "").summary == "Lost 0, gained 5: -5 B removed"
+  expect by_phase(snagged, "Build>a 10", "") == "Lost 0, gained 5, by phase: -5 Snags"
+}
+
+test "a removed task takes no more than its share" {
+  was = "z 8; a 10; m 0 a z"
+  expect told(was, "z 8; m 0 z", "m").summary == "Lost 0, gained 2: -2 A removed"
+  expect told(was, "z 12; m 0 z", "m").summary == "Lost 4, gained 2: +4 Z, -2 slack used at M"
+  expect told("a 10; x 5 a; m 0 x", "a 10; m 0", "m").summary
+    == "Lost 0, gained 15: -10 link dropped at M, -5 X removed"
 }
