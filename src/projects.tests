@@ -115,6 +115,22 @@ fn random_date(edit rng: random.Rng, longest: Size, first_date: Int) -> Int? {
   if rng.below(3) == 0 { first_date + rng.below(3 * longest + 4) } else { none }
 }
 
+// The same project, but these tasks have new ids in the current plan, so their old ones are removed.
+pub fn Project.with_new_ids(self, ids: [Text]) -> Project {
+  current = @current.map(item => Item {
+    ..item,
+    id: renamed(item.id, ids),
+    after: item.after.map(id => renamed(id, ids)),
+    terms: Map.of_pairs(item.terms.map((id, terms) => (renamed(id, ids), terms))),
+  })
+
+  Project { ..self, current }
+}
+
+fn renamed(id: Str, ids: [Text]) -> Text {
+  if ids.has(id) { id.replace("t", "n") } else { id }
+}
+
 // It only waits for tasks with lower numbers.
 fn random_item(edit rng: random.Rng, number: Size, longest: Size) -> Item {
   Item {

@@ -1,5 +1,6 @@
 // Checks walks through projects that have lags, SS links and dates, against a slow model of their
 // causes that shares no code with the program.
+import random
 import ./causes { Step, Survey, drivers, walk_back }
 import ./comparison { Comparison }
 import ./explanations
@@ -94,14 +95,20 @@ fn name_of(id: Str) -> Text {
 }
 
 // Something that originally held a task up. `ready` is when it would let the task start now.
-data Holder { is_kept: Bool, ready: Int?, cause: Text }
+data Holder { is_kept: Bool, ready: Int?, cause: Text, removed_id: Text? = none }
 
 fn Model.holders(self, id: Str) -> List<Holder> {
   var holders = @was.holding(id).map(other => {
     terms = @was.link(other, id) else panic("it held the task up")
     ready = @restored.ready_after(other, terms)
-    eased = @now.link(other, id)
-      else return Holder { is_kept: false, ready, cause: "link dropped at {name_of(id)}" }
+    removed_id: Text? = if @now.has(other) { none } else { other }
+    eased = @now.link(other, id) else return Holder {
+      is_kept: false,
+      ready,
+      cause: "link dropped at {name_of(id)}",
+      removed_id,
+    }
+
     is_kept = (@now.ready_after(other, eased) else 0) >= (ready else 0)
     Holder { is_kept, ready, cause: "link changed from {name_of(other)} to {name_of(id)}" }
   })
@@ -114,7 +121,8 @@ fn Model.holders(self, id: Str) -> List<Holder> {
   holders
 }
 
-// Shares out the days by which the path's first task waits less.
+// Shares out the days by which the path's first task waits less, before removed tasks take any. The
+// dropped or eased link comes first, and slack last.
 fn Model.gains(self, path: Path) -> List<(Int, Text)> {
   (id, gained) = (path.ids[0], -@waiting(path))
   is_newly_linked = id != "" and path.ids.size > 1 and @was.link(path.ids[1], id) is none
@@ -135,8 +143,53 @@ fn Model.gains(self, path: Path) -> List<(Int, Text)> {
   ]
 }
 
-// The causes at each step of a path, some of which have no days.
-fn Model.causes(self, path: Path, counts_duration: Bool = true) -> List<(Int, Text)> {
+// The removed task `id` and the removed ones behind it, each with what its duration added to the
+// start of the task after it.
+fn Model.removed_chain(self, id: Str, later: Str) -> List<(Text, Int)> {
+  is_from_start = @was.link(id, later)?.is_from_start else panic("it held that task up")
+  added = if is_from_start { 0 } else { @was.times[id].end - @was.times[id].start }
+  earlier = @was.holding(id).first_where(other => not @now.has(other))
+  [(Text(id), added)] + (earlier.map(other => @removed_chain(other, id)) else [])
+}
+
+// The days that each removed task takes on the whole path.
+fn Model.removals(self, path: Path) -> Map<Text, Int> {
+  id = path.ids.first() else return Map()
+  var taken = @removals(path.rest())
+  if @waiting(path) >= 0 { return taken }
+  holders = @holders(id)
+  if holders.any(holder => holder.removed_id is none) { return taken }
+  nearest = holders.max_by(holder => holder.ready else -1000)?.removed_id else return taken
+
+  always_had_next = path.ids.size > 1 and @was.link(path.ids[1], id) is not none
+  var left = if always_had_next { -@gains(path)[0].0 } else { -@waiting(path) }
+  for (other, added) in @removed_chain(nearest, id) {
+    while left > 0 and (taken.get(other) else 0) < added {
+      taken.increment(other)
+      left -= 1
+    }
+  }
+
+  taken
+}
+
+// Removed tasks take their days from the dropped link, then from slack, and last from the path.
+fn Model.gains_left_over(self, path: Path) -> List<(Int, Text)> {
+  var gains = @gains(path)
+  for _ in @removals(path.rest()).values().sum()..@removals(path).values().sum() {
+    from = [0, 2, 1].first_where(at => gains[at].0 < 0) else panic("they took days that it had")
+    gains[from].0 += 1
+  }
+
+  gains
+}
+
+// All of a path's causes, some of which have no days.
+fn Model.causes(self, path: Path) -> List<(Int, Text)> {
+  @causes_at_steps(path, true) + @removals(path).map((id, days) => (-days, "{name_of(id)} removed"))
+}
+
+fn Model.causes_at_steps(self, path: Path, counts_duration: Bool) -> List<(Int, Text)> {
   (id, name) = (path.ids[0], name_of(path.ids[0]))
   var causes = List<(Int, Text)>()
   if counts_duration {
@@ -145,7 +198,7 @@ fn Model.causes(self, path: Path, counts_duration: Bool = true) -> List<(Int, Te
 
   waiting = @waiting(path)
   if waiting < 0 {
-    causes += @gains(path)
+    causes += @gains_left_over(path)
   } else if @ends_at_new_date(path) and not path.ids[1..].any(other => @was.times.has(other)) {
     causes.push((waiting, "new date at {name_of(path.ids[path.ids.size - 1])}"))
   } else if waiting > 0 {
@@ -159,7 +212,7 @@ fn Model.causes(self, path: Path, counts_duration: Bool = true) -> List<(Int, Te
   cause = if @was.link(other, id) is none { "lag" } else { "link changed" }
   change = @was_ready_by(path, terms) - @was_ready(path)
   causes.push((change, "{cause} from {name_of(other)} to {name}"))
-  causes + @causes(path.rest(), not terms.is_from_start)
+  causes + @causes_at_steps(path.rest(), not terms.is_from_start)
 }
 
 // Some causes need several changes that meet, so each run tries many projects.
@@ -170,6 +223,17 @@ fn many_projects(recipe: Recipe) -> List<Project> {
       longest: 2 + offset % 3,
       has_terms: true,
     ),
+  )
+}
+
+// The same, and some more in which most tasks have new ids, so that whole chains are removed.
+fn many_replanned_projects(recipe: Recipe) -> List<Project> {
+  var rng = random.new(recipe.seed)
+  projects = many_projects(recipe)
+  projects + projects[..10].map(
+    project => project.with_new_ids(
+      project.current.map(item => copy item.id).filter(_ => rng.below(3) > 0)
+    )
   )
 }
 
@@ -187,7 +251,7 @@ fn path_of(both: Comparison, steps: [Step]) -> Path {
 
 test "on any branch, the summary has just the model's causes, and they add up" (recipe: Recipe) {
   turn = each(0, 1, 2)
-  for project in many_projects(recipe) {
+  for project in many_replanned_projects(recipe) {
     (both, model) = (project.compared(), Model.of(project))
     survey = Survey.of(both.entries)
     for steps in every_walk(both, survey, turn) {
@@ -206,11 +270,11 @@ test "on any branch, the summary has just the model's causes, and they add up" (
   }
 }
 
-// The outermost phase that a cause's step is under now. A cause names that step's task last, apart
-// from any remark in parentheses.
+// The outermost phase that a cause's step is under now, or that its removed task was under. A cause
+// names that task last, apart from any remark.
 fn Model.phase_of(self, cause: Str) -> Text {
-  (named, _) = cause.cut_text(" (")
-  item = @now.items.first_where(item => named.ends_with(name_of(item.id)))
+  (named, _) = cause.trim_suffix(" removed").cut_text(" (")
+  item = @restored.items.first_where(item => named.ends_with(name_of(item.id)))
     else panic("{cause} names a task")
   item.phases.first() else "outside any phase"
 }
@@ -236,7 +300,7 @@ fn Model.summary_by_phase(self, path: Path, phases: [Text]) -> Text {
 
 test "on any branch, the summary by phase adds up the model's causes" (recipe: Recipe) {
   turn = each(0, 1, 2)
-  for project in many_projects(recipe) {
+  for project in many_replanned_projects(recipe) {
     (both, model) = (project.compared(), Model.of(project))
     phases = outline.rows_of(both)
       .filter(row => row.is_phase() and row.depth == 0)
@@ -244,6 +308,42 @@ test "on any branch, the summary by phase adds up the model's causes" (recipe: R
     for steps in every_walk(both, Survey.of(both.entries), turn) {
       expect explanations.summary_by_phase(both.entries, steps)
         == model.summary_by_phase(path_of(both, steps), phases)
+    }
+  }
+}
+
+// Puts a chain of `count` new tasks in the place of `whole`, with the same days in all.
+fn split(items: [Item], whole: Item, count: Size) -> List<Item> {
+  parts = List.filled_by(count, at => Item {
+    ..whole,
+    id: "part{at}",
+    days: (whole.days + at) / count,
+    after: if at == 0 { whole.after } else { ["part{at - 1}"] },
+  })
+
+  others = items.filter(item => item.id != whole.id).map(item => Item {
+    ..item,
+    after: item.after.map(id => if id == whole.id { "part{count - 1}" } else { copy id }),
+  })
+
+  others + parts
+}
+
+test "splitting any task, or giving it a new id, blames no phase and credits no slack" (
+  recipe: Recipe,
+) {
+  (project, count) = (recipe.project(), each(1, 2, 3))
+
+  // With a circle, a task may have no original dates to compare with.
+  if not project.live(project.original).has("") { return }
+  for whole in project.original {
+    both = Project { ..project, current: split(project.original, whole, count) }.compared()
+    survey = Survey.of(both.entries)
+    for steps in every_walk(both, survey, 0) {
+      if both.entries[steps[0].entry].original is none { continue }
+      expect not explanations.summary(both.entries, survey, steps).contains("slack")
+      expect explanations.summary_by_phase(both.entries, steps)
+        == "No phase gained or lost days overall"
     }
   }
 }
