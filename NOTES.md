@@ -1,11 +1,9 @@
 # Notes
 
 ## Open questions
-- **Where do the days of a step that's under no phase go, in the summary by phase?** A task needn't
-  have a phase, and the finish never does, yet both can gain or lose days. Without those days, the
-  summary wouldn't add up to how far the date moved (rule 5). So they share one more figure, as in
-  "Lost 9, gained 6, by phase: +9 Shell, -6 outside any phase". It counts toward "Lost" or "gained",
-  comes last among figures of its size, and is left out if it comes to 0.
+- **Does an overlap lessen what a removed task's duration added?** For now it doesn't, just as a new
+  task counts whole and its lag apart. So `a 10; x 5 a; m 0 x-2` → `a 10; m 0` gives "-8 link
+  dropped at M, -5 X removed", and not -10 and -3.
 
 ## Rules that must always hold
 1. No work is put on a weekend or a listed holiday, and no working day is skipped.
@@ -16,7 +14,7 @@
 4. Circular predecessors are named. No date is invented for them, or for anything that waits for
    them, and every other task has its dates.
 5. On every branch, a walk visits only what determines the date, and the days that were gained and
-   lost on it add up to exactly how far that date moved.
+   lost on it add up to exactly how far that date moved, by cause and by phase.
 6. The viewer never changes a file.
 7. A step says "B is a new predecessor." exactly where its task is in both plans and didn't
    originally list the next step's task, B, whatever its days. The finish never says so.
@@ -26,8 +24,10 @@
 9. Every predecessor that ties is a branch, or is reached through a tied milestone. A date that ties
    with a predecessor is a branch too.
 10. In the summary by phase, an outermost phase's figure is exactly the days of the steps that are
-    under it now, at any depth, on the branch that's shown.
+    under it now, at any depth, on the branch that's shown. The exception is the days that a removed
+    task takes, which count under its original outermost phase.
 11. `p` changes only the summary. The steps, their reasons and the selection stay as they were.
+12. No removed task takes more days on a walk than it lasted.
 
 ## Other rules
 - Both plans share one calendar, so a holiday that is added later moves the original plan too.
@@ -46,8 +46,8 @@
   of those has none. A removed task is listed after the others of its original phase.
 - A step of a walk shows the change in the task's own duration, which is all of it for a new task,
   the change in the link or date that sets its start, and the change in its waiting: slack used, a
-  new link or date, a dropped or eased one, or a shortened path. A step that's reached by an `SS`
-  link explains its task's start, so the duration counts for nothing there.
+  new link or date, a dropped or eased one, removed work, or a shortened path. A step that's reached
+  by an `SS` link explains its task's start, so the duration counts for nothing there.
 - A changed link on the walk is measured on its predecessor's original dates. If either task is new,
   the lag counts whole, and a new link between old tasks includes its lag.
 - A walk ends at a date if that sets the step's start, even on the first working day. A changed date
@@ -68,6 +68,11 @@
   earlier start than it would have. A shortened path gets the days by which both that predecessor
   and the task are earlier. The rest is slack used. A removed predecessor counts as running when it
   would if all the removed tasks were put back.
+- The days that removed tasks take come out of the dropped link's first, then out of slack, and last
+  out of a shortened path. At a tie, their chain begins with the one that would cost most to put
+  back, and otherwise takes the one that's listed first.
+- If a removed task held up several steps of a walk, the earliest step has the first call on its
+  days, and the summary lists it once. Where a step has several, their names end its reasons.
 - `t` takes a tie's branches in order of the days that they blame on new links and new dates. Among
   equals, the predecessor that originally ended last comes first, and a date comes last.
 - The work that leads to a tied milestone is reached through that milestone, and isn't a branch of
@@ -85,6 +90,8 @@
 - The summary by phase puts the largest figure first, whatever its sign, and equal sizes keep the
   chart's order. A phase that comes to 0 is left out. "Lost" and "gained" total the figures, so they
   can be less than by cause. With no figures, it reads "No phase gained or lost days overall".
+- The figure for "outside any phase" counts toward "Lost" or "gained", and comes last among figures
+  of its size.
 - The program starts with the summary by cause. Her choice by `p` lasts through later steps and
   later walks. Outside a walk, `p` does nothing.
 - Both the zoom and her hand fold phases, and her hand wins. The zoom of quarters folds inner

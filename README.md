@@ -96,9 +96,32 @@ Like a dropped link, it then gets the days that it would cost to put it back, as
 
 On a walk, `p` switches the summary to one figure for each outermost phase, the largest first. For
 the library, that's "Lost 20, gained 0, by phase: +12 Approvals, +8 Build". A figure is the sum of
-"Days lost" over the steps that are under that phase now, on the branch that's shown. The finish and
-any tasks with no phase share a figure, called "outside any phase". A figure of 0 is left out. The
-choice lasts through later walks.
+"Days lost" over the steps that are under that phase now, on the branch that's shown. But the days
+that a removed task takes go to its original outermost phase. The finish and any tasks with no phase
+share a figure, called "outside any phase". A figure of 0 is left out. The choice lasts through
+later walks.
+
+### Removed tasks
+A task that's split or given a new id counts as removed, and what replaces it as new. The program
+doesn't guess which replaced which. If A's 10 days are split into X and Y, the walk has "-10 A
+removed, +5 Y, +5 X", which comes to nothing for their phase.
+- Where only removed tasks originally held a step up, they take its days of less waiting. The
+  nearest goes first, then any removed task that held that one up, and so on. At a tie, one chain is
+  followed.
+- None takes more than its duration originally added. That's nothing behind an `SS` link, and never
+  more than it lasted, even if it held up several steps of the walk.
+- If the next step is a predecessor that this step always had, they take only days that would
+  otherwise be "link dropped". The finish always had every task that's in both plans.
+- Days left over go to the dropped link, a shortened path or slack. The step's "Days lost" is the
+  same either way. The summary and the step's reasons name each removed task that takes days, as far
+  as they have room.
+
+So replanning can still move days between phases, though the total stays right:
+- If a date or a task that's still there tied with the removed one, the removed one takes nothing.
+- If the next step is a predecessor that the step always had, and now ends later, that's slack used.
+- If the removed task didn't hold the step up, it takes nothing, and its replacement counts whole.
+- A lag, an overlap or a date on the removed tasks isn't matched with one on the new tasks.
+- At a tie, the chain that's followed may not be the one that the walk's new tasks replaced.
 
 ## What's proved
 The proofs begin with the tasks and the calendar as they were read. They end with the rows, a walk's

@@ -1,6 +1,7 @@
 // Walks back from a task through the tasks that determine its date, and shares its slip among them.
 import graph { Graph }
 import ./comparison { Entry, Side, Span, Version }
+import ./removals { Pool, Removal }
 import ./schedule { Schedule }
 import ./task_list { Link, Point, Task }
 
@@ -17,9 +18,13 @@ pub data Step {
   terms: Int = 0,  // The change in the driver itself, such as a longer lag.
   // The change in how long it waits after the driver, since now it doesn't at all.
   waiting: Int = 0,
+  // The removed tasks that take some of its days of less waiting, the nearest first.
+  removed: List<Removal> = [],
 }
 
 pub fn Step.days_lost(self) -> Int { @own + @terms + @waiting }
+
+pub fn Step.removed_days(self) -> Int { @removed.sum(removal => removal.days) }
 
 // Whether it gained or lost any days, even if they cancel out.
 pub fn Step.has_days(self) -> Bool { @own != 0 or @terms != 0 or @waiting != 0 }
@@ -37,6 +42,7 @@ pub type Reason =
   // The same, but that link still ties for last, or was dropped or eased as well.
   | shortened(Link)
   | dropped(Link)  // That task is no longer a predecessor.
+  | removed        // The step's removed tasks take these days.
 
 // The part of a step's days that one reason accounts for.
 pub data Share { days_lost: Int, reason: Reason }
@@ -477,7 +483,34 @@ pub fn walk_back(
 
   var steps = share_out(entries, chain)
   credit_new_date(entries, edit steps)
+  credit_removed_tasks(entries, survey, edit steps)
   steps
+}
+
+// The earliest step goes first, so that a step has the same reasons wherever the walk began.
+fn credit_removed_tasks(entries: [Entry], survey: Survey, edit steps: List<Step>) {
+  var pool = Pool.of(entries)
+  for at in reverse 0..steps.size {
+    (nearest, days) = offer_to_removed(entries, survey, steps[at]) else continue
+    steps[at].removed = pool.draw(nearest, days)
+  }
+}
+
+// If only removed tasks held a step up, returns its link to one and the days that they may take.
+fn offer_to_removed(entries: [Entry], survey: Survey, step: Step) -> (Link, Size)? {
+  if step.waiting >= 0 { return none }
+  awaited = original_drivers(entries, step.entry)
+  if not awaited.all(driver => driver is :link(link) and entries[link.task].current is none) {
+    return none
+  }
+
+  :link(nearest) = costliest(entries, survey, step.entry, awaited) else panic("they're all links")
+  if former_link(entries[step.entry], step.driver) is none { return (nearest, -step.waiting) }
+
+  // It always had the next step as a predecessor, so any slack that it used was real.
+  shares = shares_of_waiting(entries, survey, step)
+  dropped = try shares.first_where(share => share.reason is :dropped(_))
+  (nearest, -dropped.days_lost)
 }
 
 // If the walk ends at a new date, that gets the extra waiting of the nearest task that had dates.
@@ -607,6 +640,7 @@ spec fn is_borne_out(entries: [Entry], at: Int, reason: Reason) -> Bool {
 
   match reason {
     :lag(_) | :new_link | :new_date => false
+    :removed => true
     :slack(driver) => held_up(entries, driver, at)
     :date_changed => held_up(entries, :date, at) and is_none_left
     :overtaken(link) => held_up(entries, :link(link), at)
@@ -629,6 +663,7 @@ spec fn is_worth(entries: [Entry], step: Step, reason: Reason, gained: Int) -> B
 
   match reason {
     :lag(_) | :new_link | :new_date => false
+    :removed => gained == step.removed_days()
     // What it now waits for lets it start at least that much later than it did.
     :slack(_) => gained <= now.start - (was.start + step.waiting)
     // The named task is at least that much earlier, and this one starts that much earlier too.
@@ -671,26 +706,28 @@ pub fn shares_of_waiting(entries: [Entry], survey: Survey, step: Step) -> List<S
   awaited = original_drivers(entries, step.entry)
   links = links_by_task(now)
   kept = awaited.first_where(driver => is_kept(entries, entry, links, driver))
-  named = kept
-    else awaited.max_by(driver => ready_if_kept(entries, survey, was, driver) else Int.min_value())
-    else panic("something held the task up")
-
+  named = kept else costliest(entries, survey, step.entry, awaited)
   ready = ready_if_kept(entries, survey, was, named)
   if kept is not none and not (ready is some(known) and known <= span.start) {
     panic("a task starts no earlier than its links and its date allow")
   }
 
-  // This is when the task would start if the named one were put back as it was.
-  restored_start = max(
-    ready else return [Share { days_lost: step.waiting, reason: easing_of(links, named) }],
-    span.start,
-  )
-  gained = -step.waiting
-  by_easing = min(restored_start - span.start, gained)
+  // This is when the task would start if the named one were put back as it was. If a circle makes
+  // that unknown, it could cost any number of days.
+  restored_start = max(ready else (span.start - step.waiting), span.start)
+
+  // The removed tasks' days are part of that cost, so they aren't counted again.
+  by_removal = step.removed_days()
+  gained = -step.waiting - by_removal
+  by_easing = (restored_start - span.start - by_removal).clamp(0, gained)
   by_path = (before.start - restored_start).clamp(0, gained - by_easing)
   by_slack = gained - by_easing - by_path
 
   var shares = List<Share>()
+  if by_removal > 0 {
+    shares.push(Share { days_lost: -by_removal, reason: :removed })
+  }
+
   if by_easing > 0 {
     shares.push(Share { days_lost: -by_easing, reason: easing_of(links, named) })
   }
@@ -708,6 +745,13 @@ pub fn shares_of_waiting(entries: [Entry], survey: Survey, step: Step) -> List<S
   }
 
   shares
+}
+
+// Which of a task's original drivers would cost most to put back.
+fn costliest(entries: [Entry], survey: Survey, at: Size, awaited: [Driver]) -> Driver {
+  was = entries[at].original else panic("only an old task waited")
+  awaited.max_by(driver => ready_if_kept(entries, survey, was, driver) else Int.min_value())
+    else panic("something held the task up")
 }
 
 // All that set a task's start in the original plan. The project's start only counts if nothing else

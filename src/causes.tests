@@ -20,6 +20,8 @@ fn step_text(both: Comparison, step: Step) -> Text {
       :overtaken(link) => "overtook {both.entries[link.task].id}"
       :shortened(link) => "shortened {both.entries[link.task].id}"
       :dropped(link) => "dropped {both.entries[link.task].id}"
+      :removed =>
+        "removed {step.removed.map(removal => copy both.entries[removal.task].id).join(" ")}"
     }
 
     text.add(" {reason} {share.days_lost}")
@@ -55,7 +57,7 @@ test "a new link loses days though no task got longer" {
 
 test "a dropped link or a removed task gains days" {
   expect why("a 10; b 4 a; m 0 b", "a 10; b 4; m 0 b") == "m 0, b 0 dropped a -10"
-  expect why("a 1; x 5 a; m 0 x", "a 1; m 0 a") == "m 0 dropped x -5, a 0"
+  expect why("a 1; x 5 a; m 0 x", "a 1; m 0 a") == "m 0 removed x -5, a 0"
 }
 
 test "of several dropped links, the one that would cost most to put back is named" {
@@ -196,6 +198,14 @@ fn is_true(project: Project, both: Comparison, steps: [Step], share: Share) -> B
         and kept.is_empty()
         and (not restored.has(other) or gained <= restored[other].end - now[id].start)
     }
+    :removed => held_by.all(other => find(project.current, other) is none)
+      and gained == steps[0].removed.sum(removal => removal.days)
+      and steps[0].removed.all(removal => {
+        other = both.entries[removal.task].id
+        waits_for(project.original, id, other)
+          and find(removed, other)?.days is some(days)
+          and removal.days <= days
+      })
   }
 }
 

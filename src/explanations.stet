@@ -42,6 +42,7 @@ table label(reason: causes.Reason) -> Str {
   :overtaken(_)       => "path shortened"
   :shortened(_)       => "path shortened"
   :dropped(_)         => "link dropped"
+  :removed            => "work removed"
 }
 
 // Sentences on the step at `place`, and on any tie there.
@@ -67,6 +68,12 @@ pub fn in_full(entries: [Entry], survey: Survey, steps: [Step], place: Size) -> 
   if not others.is_empty() {
     names = others.map(driver => driver_name(entries, driver)).join(", ")
     sentences.push("Press t for what ties with {driver_name(entries, step.driver)}: {names}.")
+  }
+
+  // There can be any number of these, so they come last, where they can't push out the rest.
+  if step.removed.size > 1 {
+    listed = step.removed.map(removal => "{entries[removal.task].name} ({days(removal.days)})")
+    sentences.push("The removed tasks are {listed.join(", ")}.")
   }
 
   sentences.join(" ")
@@ -105,8 +112,8 @@ fn own_sentence(entry: Entry, step: Step) -> Text? {
   "{change(step.own)} by taking {was.days + step.own} instead of {was.days}."
 }
 
-// The shares of a step's waiting all name the same task, so one for slack only does so if it comes
-// first.
+// The shares of a step's waiting are all about the same task, so one for slack or for a dropped
+// link only names it if that share comes first.
 fn share_sentence(entries: [Entry], step: Step, share: Share, is_first: Bool) -> Text {
   why: Text = match share.reason {
     :link_changed(was, now) =>
@@ -123,9 +130,12 @@ fn share_sentence(entries: [Entry], step: Step, share: Share, is_first: Bool) ->
     :shortened(link) if entries[link.task].current is none =>
       "since the work that led to {entries[link.task].name} ends earlier"
     :shortened(link) => "since {is_earlier(entries, link)}"
+    :dropped(_) if not is_first => "from the dropped link"
     :dropped(link) if entries[link.task].current is none =>
-      "since {entries[link.task].name} was removed"
+      "by losing its link when {entries[link.task].name} was removed"
     :dropped(link) => "since {entries[link.task].name} is no longer its predecessor"
+    :removed if step.removed is [only] => "since {entries[only.task].name} was removed"
+    :removed => "since {step.removed.size} tasks were removed"
   }
 
   "{change(share.days_lost)} {why}."
@@ -160,13 +170,22 @@ fn change(lost: Int) -> Text {
 
 // The totals, and then every cause, the largest first.
 pub fn summary(entries: [Entry], survey: Survey, steps: [Step]) -> Text {
-  var shares = List<(Int, Text)>()
+  var shares = List<(Int, Text)>(), removed_places = Map<Size, Size>()
   for step in steps {
     name = entries[step.entry].name
     linked = new_predecessor(entries, step)
     if step.own != 0 { shares.push((step.own, name)) }
+
+    // A removed task is listed once, even if it takes days from several steps.
+    for removal in step.removed {
+      place = removed_places.get_or_insert(removal.task, shares.size)
+      if place == shares.size { shares.push((0, "{entries[removal.task].name} removed")) }
+      shares[place].0 -= removal.days
+    }
+
     for share in all_shares(entries, survey, step) {
       cause: Text = match (share.reason, linked) {
+        (:removed, _) => continue
         (:link_changed(_, link) | :lag(link), _) => "from {entries[link.task].name} to {name}"
         (:new_link, some(at)) => "from {entries[at].name} to {name}"
         (:slack(_), some(at)) => "at {name} (now after {entries[at].name})"

@@ -247,7 +247,9 @@ test "an overlap that reached back before the project's start was slack" {
 
 test "a removed task is put back with its own lags" {
   expect told("a 4; x 3 aSS+2; c 1; b 1 x+4 c", "a 4; c 6; b 1 c", "b").briefs[0]
-    == "-3 link dropped, -5 slack used"
+    == "-3 work removed, -5 slack used"
+  expect told("a 4; x 1 aSS+4; c 1; b 1 x+4 c", "a 4; c 6; b 1 c", "b").briefs[0]
+    == "-1 work removed, -2 link dropped, -5 slack used"
 }
 
 test "a walk ends at a date, and gives it the working days that it moved" {
@@ -390,4 +392,33 @@ test "a removed task takes no more than its share" {
   expect told(was, "z 12; m 0 z", "m").summary == "Lost 4, gained 2: +4 Z, -2 slack used at M"
   expect told("a 10; x 5 a; m 0 x", "a 10; m 0", "m").summary
     == "Lost 0, gained 15: -10 link dropped at M, -5 X removed"
+}
+
+test "the nearest removed task goes first, and the chain stops at a task that's still there" {
+  expect told("a 10; b 6 a; z 8; m 0 b z", "z 8; m 0 z", "m").summary
+    == "Lost 0, gained 8: -6 B removed, -2 A removed"
+  expect told("w 2; a 3 w; x 4 a; m 0 x", "a 3; m 0", "m").reasons[0]
+    == "Gained 4 days since X was removed. Gained 3 days from the dropped link. Gained 2 days since the work that led to X ends earlier."
+}
+
+test "a removed task takes nothing for a lag, or from behind an SS link" {
+  expect told("a 10; m 0 a+2", "m 0", "m").summary
+    == "Lost 0, gained 12: -10 A removed, -2 link dropped at M"
+  expect told("w 4; x 9 w; m 0 xSS+1", "m 0", "m").summary
+    == "Lost 0, gained 5: -4 W removed, -1 link dropped at M"
+}
+
+test "a removed task takes nothing if something that's still there held the step up too" {
+  expect told("a 10; z 10; m 0 a z", "z 10; n 10; m 0 n", "m").summary
+    == "Lost 10, gained 10: -10 slack used at M (now after N), +10 N"
+  expect told("a 10; m 0 a @01-15", "m 0", "m").summary
+    == "Lost 0, gained 10: -10 link dropped at M"
+}
+
+test "a removed task that held up two steps takes its days just once, and is listed once" {
+  walk = told("x 10; a 5 x; c 1; b 5 x", "a 5; c 1 a; b 5 c", "b")
+  expect walk.briefs == ["-4 link dropped, -5 slack used", "+15 new link", "-10 work removed"]
+  expect walk.reasons[0].starts_with("Gained 4 days by losing its link when X was removed.")
+  expect told("x 10; z 6; a 5 x z; c 1; b 5 x", "z 6; a 5 z; c 1 a; b 5 c", "b").summary
+    == "Lost 15, gained 13: +15 new link from A to C, -10 X removed, -3 slack used at B (now after C)"
 }

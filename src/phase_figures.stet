@@ -1,16 +1,26 @@
 // Adds up the days that a walk gained and lost, by outermost phase.
 import ./causes { Step }
 import ./comparison { Entry }
+import ./removals { Removal }
 
 // The steps that are under no phase share a figure, so that the figures add up to the whole walk.
 pub data Figure { phase: Text?, days_lost: Int }
 
-// The days of the steps whose outermost phase is this one.
+// These days if this is the task's outermost phase, and otherwise none.
+spec fn if_under(entries: [Entry], task: Int, phase: Text?, days: Int) -> Int {
+  if entries.get(task)?.phases.first() == phase { days } else { 0 }
+}
+
+spec fn removed_under(entries: [Entry], removed: [Removal], phase: Text?) -> Int {
+  removed.sum(removal => if_under(entries, removal.task, phase, removal.days))
+}
+
+// The days of the steps whose outermost phase is this one. Those that a removed task takes count
+// under its phase, and not under the step's.
 spec fn days_under(entries: [Entry], steps: [Step], phase: Text?) -> Int {
-  steps.sum(step => if entries.get(step.entry)?.phases.first() == phase {
-    step.own + step.terms + step.waiting
-  } else {
-    0
+  steps.sum(step => {
+    kept = step.own + step.terms + step.waiting + step.removed.sum(removal => removal.days)
+    if_under(entries, step.entry, phase, kept) - removed_under(entries, step.removed, phase)
   })
 }
 
@@ -61,7 +71,10 @@ fn totals_by_phase(entries: [Entry], steps: [Step]) -> Map<Text?, Int> {
 
     invariant totals.values().sum() == causes.total(steps[..done])
 
-    totals[outermost_phase(entries[step.entry])] += step.days_lost()
+    totals[outermost_phase(entries[step.entry])] += step.days_lost() + step.removed_days()
+    for removal in step.removed {
+      totals[outermost_phase(entries[removal.task])] -= removal.days
+    }
   }
 
   totals

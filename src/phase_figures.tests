@@ -31,8 +31,9 @@ test "equal sizes keep the chart's order, even if a task off the walk sets that"
     == "2 Y, 2 Z, -2 X"
 }
 
-test "a removed task's days go to the phase of the step that shows them" {
-  expect figures("X>gone 4; Y>b 1 gone", "Y>b 1") == "-4 Y"
+test "a removed task's days go to its own outermost phase, and the rest stay with the step" {
+  expect figures("X>In>gone 4; Y>b 1 gone", "Y>b 1") == "-4 X"
+  expect figures("gone 4; Y>b 1 gone+3", "Y>b 1") == "-4 none, -3 Y"
 }
 
 test "the finish and the tasks under no phase share a figure, which is last among equals" {

@@ -115,7 +115,8 @@ fn random_date(edit rng: random.Rng, longest: Size, first_date: Int) -> Int? {
   if rng.below(3) == 0 { first_date + rng.below(3 * longest + 4) } else { none }
 }
 
-// The same project, but these tasks have new ids in the current plan, so their old ones are removed.
+// The same project, but these tasks have new ids in the current plan, so their old ones are
+// removed.
 pub fn Project.with_new_ids(self, ids: [Text]) -> Project {
   current = @current.map(item => Item {
     ..item,

@@ -212,6 +212,13 @@ test "long names don't push a step's days or a milestone's slip off the screen" 
 
 fn without_spaces(text: Str) -> Text { text.words().list().join("") }
 
+// A step's reasons, without its list of removed tasks, which can be of any length.
+fn bounded_reasons(app: App, place: Size) -> Text {
+  walk = app.walk else panic("she's on a walk")
+  reasons = explanations.in_full(app.both.entries, walk.survey, walk.steps, place)
+  Text(reasons.cut_text("The removed tasks are").0)
+}
+
 test "with names of up to 80 characters, a walk's headline and reasons are shown whole" (
   was: List<Sketch>,
   now: List<Sketch>,
@@ -229,8 +236,7 @@ test "with names of up to 80 characters, a walk's headline and reasons are shown
     expect shown.starts_with(without_spaces(details.headline(state.app.rows[walk.rows[0]])))
 
     // A tie can have any number of branches, so their names may be cut short.
-    (reasons, tie) = explanations.in_full(state.app.both.entries, walk.survey, walk.steps, place)
-      .cut_text("Press t")
+    (reasons, tie) = bounded_reasons(state.app, place).cut_text("Press t")
     expect shown.contains(without_spaces(reasons + if tie is none { "" } else { "Press t" }))
     session.send_keys("w")
   }
@@ -244,8 +250,7 @@ test "so are the reasons of a step with lags and dates" (recipe: Recipe) {
   walk = copy state.app.walk else panic("she has just started one")
   for place, _ in walk.steps {
     text = render(edit session, edit state).text()
-    (reasons, _) = explanations.in_full(state.app.both.entries, walk.survey, walk.steps, place)
-      .cut_text("Press t")
+    (reasons, _) = bounded_reasons(state.app, place).cut_text("Press t")
     expect without_spaces(text).contains(without_spaces(reasons))
     expect shows_selection(text, state.app)
 
@@ -256,8 +261,8 @@ test "so are the reasons of a step with lags and dates" (recipe: Recipe) {
   }
 }
 
-test "a changed date leaves room for three more reasons, even with a long name" {
-  (was, now) = ("a 14; x 4 a; b 2 x @01-06", "a 1; b 0 @01-07")
+test "a changed date leaves room for four more reasons, even with a long name" {
+  (was, now) = ("a 14; x 1 a; b 2 x+2 @01-06", "a 3; b 0 @01-07")
   plans = [was, now].map(text => helpers.plan(text)
     .map(task => Task { ..task, name: task.name + " of the wing".repeat(6) }))
   var state = Screen { app: App.new(compare_tasks(plans[0], plans[1])) }
@@ -270,6 +275,18 @@ test "the figure beside a step counts its waiting as well as its own days" {
   text = screen("a 10; b 4; roof 1 a b", "a 10; b 13; roof 3 a b", "w")
   expect row_in(text, "ROOF").map(line => line.cut_text("│").0.words().list().join(" "))
     == ["ROOF -4", "+2 longer, -6 slack used"]
+}
+
+test "a step keeps its days lost, and names each removed task that takes them" {
+  text = screen("a 10; b 6 a; roof 0 b", "x 12; y 5 x; roof 0 y", "mw", (80, 24))
+  expect row_in(text, "ROOF").map(line => line.cut_text("│").0.words().list().join(" "))
+    == ["ROOF -16", "-16 work removed"]
+  expect text.words()
+    .list()
+    .join(" ")
+    .contains(
+      "Gained 16 days since 2 tasks were removed. Y is a new predecessor. The removed tasks are B (6 days), A (10 days)."
+    )
 }
 
 test "a new link is named by both of its ends, at its own step" {
