@@ -175,6 +175,9 @@ tested.
   than its predecessor is earlier, a dropped or eased link or date no more than it would cost to put
   back, and slack no more than the delay that used it. For a removed predecessor, the first two
   limits are only tested. There's no limit on a link to one that a circle now holds up.
+- Over a whole walk, no removed task takes more days than it lasted, and no other task takes any.
+  They only take a step's days of less waiting, and only where nothing but removed tasks held it up.
+  Which of them take days, and how many within those limits, is only tested.
 - More waiting is always called a new link, or a new date at a step that ends at its date. That
   there really is a new one is only tested.
 
@@ -182,8 +185,9 @@ It isn't proved that a cause of lost days made the date any later. A new or chan
 more days than undoing it would save, and REVIEWS.md has a case where undoing it would save none.
 
 **The summary by phase**
-- An outermost phase's figure is exactly the days of the walk's steps under it, and the same goes
-  for the steps outside any phase. Each has one figure, or none if that would be 0.
+- An outermost phase's figure is exactly the days of the walk's steps under it, except that a
+  removed task's days count under its own phase. The same goes for what's outside any phase. Each
+  has one figure, or none if that would be 0.
 - The figures come largest first, and add up to the days of the whole walk. The order of equal
   sizes, "Lost" and "gained", and that the figures follow the branch that's shown are only tested.
 
@@ -203,15 +207,16 @@ causes. Most of what's proved is compared with those models too, and so are thes
 - Which steps name a new predecessor, and the days that each branch of a tie blames on new links and
   dates.
 - The summary by phase, word for word, on several branches of each tie.
+- The days that each removed task takes, also where most tasks have new ids.
 - The painted chart, cell by cell, at each zoom and after panning, folding or walking: the axis,
   the bars, the shadows, the milestones, the days off and which bars are red. That test uses
   terminals of 70 to 99 columns, and up to nine tasks.
 
 These have generated tests of their own: naming the circles, keeping the selected row on a screen of
 any size, fitting 36 years in 80 columns, showing a step's reasons whole at 80 by 24 and its bars
-from 40 by 14 up, `p` changing only the summary, returning from a walk, and not blaming the finish
-on a milestone that no work waits for. Mistakes in the files, ids that look like links, the order of
-branches that blame equally, the wording of a walk and of "Now" and "Was", and what each key does
-have examples.
+from 40 by 14 up, `p` changing only the summary, returning from a walk, not blaming the finish on
+a milestone that no work waits for, and not blaming a phase for a split in a plan with plain links.
+Mistakes in the files, ids that look like links, the order of branches that blame equally, the
+wording of a walk and of "Now" and "Was", and what each key does have examples.
 test/run.stet also runs the built program on the example and on 50,000 tasks, and allows `w` a
 second on plans of many shapes, with thousands of tasks.

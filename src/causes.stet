@@ -1,7 +1,7 @@
 // Walks back from a task through the tasks that determine its date, and shares its slip among them.
 import graph { Graph }
 import ./comparison { Entry, Side, Span, Version }
-import ./removals { Pool, Removal }
+import ./removals { Pool, Removal, days_of, removed_duration }
 import ./schedule { Schedule }
 import ./task_list { Link, Point, Task }
 
@@ -198,6 +198,15 @@ spec fn Step.is_same_stop(self, other: Step) -> Bool {
   @entry == other.entry and @point == other.point and @driver == other.driver
 }
 
+spec fn have_same_days(steps: [Step], others: [Step]) -> Bool {
+  steps.size == others.size and every i, step in steps {
+    step.is_same_stop(others[i])
+      and step.own == others[i].own
+      and step.terms == others[i].terms
+      and step.waiting == others[i].waiting
+  }
+}
+
 // The change in the date that a step ends at, or in the link that it takes. A link's is measured on
 // its predecessor's original dates.
 spec fn change_in_terms(entries: [Entry], entry: Entry, driver: Driver) -> Int {
@@ -271,6 +280,27 @@ spec fn credits_new_date(entries: [Entry], steps: [Step]) -> Bool {
       step.waiting <= 0 and (step.waiting == 0 or last.waiting == 0)
     }
   }
+}
+
+// Removed tasks only take days of less waiting, and only from a step that nothing else held up.
+spec fn may_credit_removed(entries: [Entry], step: Step, days: Int) -> Bool {
+  days == 0 or (days <= -step.waiting and was_held_only_by_removed(entries, step.entry))
+}
+
+spec fn was_held_only_by_removed(entries: [Entry], at: Int) -> Bool {
+  not held_up(entries, :date, at) and every link in entries.get(at)?.original?.after else [] {
+    not held_up(entries, :link(link), at) or entries.get(link.task)?.current is none
+  }
+}
+
+// Over the whole walk, no task takes more days than it lasted, or any unless it was removed.
+spec fn credits_removed(entries: [Entry], steps: [Step]) -> Bool {
+  every step in steps {
+    may_credit_removed(entries, step, step.removed.sum(removal => removal.days))
+  }
+    and every task: Size {
+      steps.sum(step => days_of(step.removed, task)) <= removed_duration(entries, task)
+    }
 }
 
 // All the links that determine a task's start, of which there are several at a tie.
@@ -454,6 +484,8 @@ pub fn walk_back(
     is_shared_out(entries, steps) and credits_new_date(entries, steps)
   }
 
+  claim if result is some(steps) { credits_removed(entries, steps) }
+
   _ = try entries[target].current?.span
   var chain = List<Step>(), at = target, point = Point.end
   loop {
@@ -489,15 +521,29 @@ pub fn walk_back(
 
 // The earliest step goes first, so that a step has the same reasons wherever the walk began.
 fn credit_removed_tasks(entries: [Entry], survey: Survey, edit steps: List<Step>) {
+  claim have_same_days(steps, old steps) and credits_removed(entries, steps)
+
   var pool = Pool.of(entries)
   for at in reverse 0..steps.size {
-    (nearest, days) = offer_to_removed(entries, survey, steps[at]) else continue
-    steps[at].removed = pool.draw(nearest, days)
+    invariant have_same_days(steps, old steps)
+    invariant every step in steps[at..] {
+      may_credit_removed(entries, step, step.removed.sum(removal => removal.days))
+    }
+
+    invariant every task: Size {
+      steps[at..].sum(step => days_of(step.removed, task)) + pool.days_left(task)
+        == removed_duration(entries, task)
+    }
+
+    offer = offer_to_removed(entries, survey, steps[at])
+    steps[at].removed = if offer is some((nearest, days)) { pool.draw(nearest, days) } else { [] }
   }
 }
 
 // If only removed tasks held a step up, returns its link to one and the days that they may take.
 fn offer_to_removed(entries: [Entry], survey: Survey, step: Step) -> (Link, Size)? {
+  claim if result is some((_, days)) { may_credit_removed(entries, step, days) }
+
   if step.waiting >= 0 { return none }
   awaited = original_drivers(entries, step.entry)
   if not awaited.all(driver => driver is :link(link) and entries[link.task].current is none) {
@@ -640,7 +686,7 @@ spec fn is_borne_out(entries: [Entry], at: Int, reason: Reason) -> Bool {
 
   match reason {
     :lag(_) | :new_link | :new_date => false
-    :removed => true
+    :removed => true  // `walk_back` claims which steps can have removed tasks.
     :slack(driver) => held_up(entries, driver, at)
     :date_changed => held_up(entries, :date, at) and is_none_left
     :overtaken(link) => held_up(entries, :link(link), at)
@@ -682,6 +728,7 @@ spec fn is_worth(entries: [Entry], step: Step, reason: Reason, gained: Int) -> B
 
 // Shares out the change in a step's waiting among its reasons.
 pub fn shares_of_waiting(entries: [Entry], survey: Survey, step: Step) -> List<Share> {
+  require step.removed_days() <= max(-step.waiting, 0)
   claim result.sum(share => share.days_lost) == step.waiting
   claim every share in result {
     if step.waiting > 0 {

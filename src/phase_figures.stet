@@ -72,12 +72,24 @@ fn totals_by_phase(entries: [Entry], steps: [Step]) -> Map<Text?, Int> {
     invariant totals.values().sum() == causes.total(steps[..done])
 
     totals[outermost_phase(entries[step.entry])] += step.days_lost() + step.removed_days()
-    for removal in step.removed {
-      totals[outermost_phase(entries[removal.task])] -= removal.days
-    }
+    credit_phases(edit totals, entries, step.removed)
   }
 
   totals
+}
+
+// Credits each removed task's days to its own phase.
+fn credit_phases(edit totals: Map<Text?, Int>, entries: [Entry], removed: [Removal]) {
+  claim every phase: Text? {
+    (totals.get(phase) else 0)
+      == ((old totals).get(phase) else 0) - removed_under(entries, removed, phase)
+  }
+
+  claim totals.values().sum() == (old totals).values().sum() - removed.sum(removal => removal.days)
+
+  for removal in removed {
+    totals[outermost_phase(entries[removal.task])] -= removal.days
+  }
 }
 
 fn outermost_phase(entry: Entry) -> Text? { entry.phases.first() }

@@ -9,7 +9,22 @@ pub data Removal { task: Size, days: Size }
 // `left` has the days that it can still take, and `behind` has the next link of its chain.
 pub type Pool { left: List<Size>, behind: List<Link?> }
 
+pub spec fn Pool.days_left(self, task: Int) -> Int { @left.get(task) else 0 }
+
+// The days that these removals give to one task.
+pub spec fn days_of(removals: [Removal], task: Int) -> Int {
+  removals.sum(removal => if removal.task == task { removal.days } else { 0 })
+}
+
+// How long a task originally lasted if it was removed, and otherwise 0.
+pub spec fn removed_duration(entries: [Entry], task: Int) -> Int {
+  entry = entries.get(task) else return 0
+  if entry.current is none { entry.original?.days else 0 } else { 0 }
+}
+
 pub fn Pool.of(entries: [Entry]) -> Pool {
+  claim every task: Size { result.days_left(task) == removed_duration(entries, task) }
+
   Pool {
     left: entries.map(entry => if entry.current is none { entry.original?.days else 0 } else { 0 }),
     behind: entries.map(entry => removed_holder(entries, entry)),
@@ -30,8 +45,18 @@ fn removed_holder(entries: [Entry], entry: Entry) -> Link? {
 
 // Shares out up to `days` along the chain of removed tasks that begins with this link.
 pub fn Pool.draw(edit self, nearest: Link, days: Size) -> List<Removal> {
+  claim result.sum(removal => removal.days) <= days
+  claim every task: Size {
+    @days_left(task) + days_of(result, task) == (old self).days_left(task)
+  }
+
   var removals = List<Removal>(), wanted = days, link = nearest, passed = List<Size>()
   loop {
+    invariant removals.sum(removal => removal.days) + wanted == days
+    invariant every task: Size {
+      @days_left(task) + days_of(removals, task) == (old self).days_left(task)
+    }
+
     // Behind an SS link, a task's duration added nothing.
     taken = if link.from is :end { min(@left[link.task], wanted) } else { 0 }
     if taken > 0 { removals.push(Removal { task: link.task, days: taken }) }
