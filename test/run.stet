@@ -85,6 +85,25 @@ fn walk_past_removed_tasks() {
   walk_briskly("x1,X1,2,\nt1,T1,1,x1\n{original}", "t1,T1,1,\n{current}", "Lost 0, gained 2501")
 }
 
+// Every other step of the walk originally waited for the same chain of 20,000 removed tasks.
+fn walk_past_one_removed_chain() {
+  chain = numbered(1, 20_000, n => "x{n},,1,x{n - 1}")
+  original = numbered(1, 15_000, n => "u{n},,1,\nt{n},,1,x20000")
+  current = numbered(1, 15_000, n => "u{n},,1,t{n - 1}\nt{n},,1,u{n}")
+  walk_briskly("x0,,1,\nt0,,1,\n{chain}{original}", "t0,,1,\n{current}", "Step 1 of 30002")
+}
+
+// All 50,000 tasks have new ids.
+fn walk_past_new_ids() {
+  io.save("original.csv", long_plan(",t0,Kickoff,1,"))
+  io.save("current.csv", long_plan(",t0,Kickoff,8,").replace(",t", ",n"))
+  play([
+    ("", "7 working days late"),
+    ("w", "Lost 50007, gained 50000: +8 Kickoff, -1 Task 49999 removed"),
+    ("p", "Lost 7, gained 0, by phase: +7 outside any phase"),
+  ])
+}
+
 type Shape =
   | chain
   | fed_chain
@@ -171,6 +190,8 @@ fn main() {
   walk_back_to_a_far_date()
   walk_past_tied_milestones()
   walk_past_removed_tasks()
+  walk_past_one_removed_chain()
+  walk_past_new_ids()
   for was in Shape.all {
     for now in Shape.all { walk_briskly(shaped(was), shaped(now), "Step 1 of") }
   }
