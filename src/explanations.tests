@@ -422,3 +422,32 @@ test "a removed task that held up two steps takes its days just once, and is lis
   expect told("x 10; z 6; a 5 x z; c 1; b 5 x", "z 6; a 5 z; c 1 a; b 5 c", "b").summary
     == "Lost 15, gained 13: +15 new link from A to C, -10 X removed, -3 slack used at B (now after C)"
 }
+
+test "a changed link to a tied milestone doesn't hide the work behind it" {
+  (was, now) = ("Build>a 10; Payments>m 0 aSS", "Build>a 13; Payments>m 0 a")
+  expect told(was, now, "").summary == "Lost 3, gained 0: +3 A"
+  expect by_phase(was, now, "") == "Lost 3, gained 0, by phase: +3 Build"
+  expect told("a 10; m 0 a-5; b 5 a m", "a 13; m 0 a; b 5 a m", "b").summary
+    == "Lost 3, gained 0: +3 A"
+}
+
+test "nor does it when other work ties too, and a link that was eased makes no branch" {
+  (was, now) = ("z 10; a 10; k 0 aSS; m 0 z a k", "z 13; a 13; k 0 a; m 0 z a k")
+  expect [0, 1, 2].map(turns => told(was, now, "m", turns).path) == ["m z", "m a", "m k a"]
+
+  eased = "z 20; a 10; k 0 a+2; m 0 z a k"
+  expect [0, 1, 2].map(turns => told(eased, now, "m", turns).path) == ["m z", "m k a", "m z"]
+}
+
+test "a tie doesn't first blame a changed link" {
+  (was, now) = ("z 10; a 13; m 0 z aSS", "z 13; a 13; m 0 z a")
+  expect told(was, now, "m").summary == "Lost 3, gained 0: +3 Z"
+  expect told(was, now, "m", 1).summary
+    == "Lost 13, gained 10: +13 link changed from A to M, -10 slack used at M"
+}
+
+test "a tie doesn't first blame a changed date" {
+  (was, now) = ("m 0 @01-15; a 10", each("m 0 @01-20; a 13", "a 13; m 0 @01-20"))
+  expect told(was, now, "").summary == "Lost 3, gained 0: +3 A"
+  expect told(was, now, "", 1).summary == "Lost 3, gained 0: +3 date changed at M"
+}
