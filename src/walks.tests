@@ -2,7 +2,7 @@
 // causes that shares no code with the program.
 import random
 import ./causes { Step, Survey, drivers, walk_back }
-import ./comparison { Comparison }
+import ./comparison { Comparison, Entry }
 import ./explanations
 import ./outline
 import ./projects { Item, Project, Recipe, Stint, Terms, date_of, find, month_of }
@@ -83,11 +83,6 @@ fn Model.was_ready(self, path: Path) -> Int {
 // How much longer the path's first task waits for the rest of it than it did.
 fn Model.waiting(self, path: Path) -> Int {
   @was.times.get(path.ids[0]).map(stint => @was_ready(path) - stint.start) else 0
-}
-
-// The days that a path blames on new links and new dates.
-fn Model.blame(self, path: Path) -> Int {
-  if path.ids.is_empty() { 0 } else { max(@waiting(path), 0) + @blame(path.rest()) }
 }
 
 fn name_of(id: Str) -> Text {
@@ -213,6 +208,14 @@ fn Model.causes_at_steps(self, path: Path, counts_duration: Bool) -> List<(Int, 
   change = @was_ready_by(path, terms) - @was_ready(path)
   causes.push((change, "{cause} from {name_of(other)} to {name}"))
   causes + @causes_at_steps(path.rest(), not terms.is_from_start)
+}
+
+// The days that a path's causes blame on new or changed links and dates.
+fn Model.blame(self, path: Path) -> Int {
+  labels = ["new link", "new date", "link changed", "date changed"]
+  @causes_at_steps(path, true)
+    .filter(cause => labels.any(label => cause.1.starts_with(label)))
+    .sum(cause => max(cause.0, 0))
 }
 
 // Some causes need several changes that meet, so each run tries many projects.
@@ -385,12 +388,16 @@ test "all that ties can be reached, and none of it blames less than the first" (
     for steps in walks {
       (at, path) = (steps[0].entry, path_of(both, steps))
       id = path.ids[0]
-      expect model.blame(path) == steps.sum(step => max(step.waiting, 0))
+      blamed = model.blame(path)
+      expect blamed == steps.sum(step => {
+        is_lag = causes.share_of_terms(both.entries, step)?.reason is some(:lag(_))
+        max(step.waiting, 0) + if is_lag { 0 } else { max(step.terms, 0) }
+      })
 
       is_dated = model.date_time(model.now, id) == model.now.times[id].start
       expect drivers(both.entries, survey, at).has(:date) == is_dated
       if is_dated {
-        expect model.blame(path) <= model.blame(Path { ids: [id], ends_at_date: true })
+        expect blamed <= model.blame(Path { ids: [id], ends_at_date: true })
       }
 
       for other in model.now.holding(id) {
@@ -398,7 +405,39 @@ test "all that ties can be reached, and none of it blames less than the first" (
 
         // A date only comes first if it blames strictly less.
         through = Path { ..paths[other], ids: [copy id] + paths[other].ids }
-        expect model.blame(path) + Int(path.ids.size == 1) <= model.blame(through)
+        expect blamed + Int(path.ids.size == 1) <= model.blame(through)
+      }
+    }
+  }
+}
+
+// Whether a milestone that ties for `id` didn't set its original start, and has since been linked
+// to `work`, or has lost days to a change in that link.
+fn Model.was_moved_onto(self, milestone: Str, work: Str, id: Str) -> Bool {
+  (some(was), some(start)) =
+    (@was.times.get(milestone), @was.times.get(id)?.start) else return false
+  if was.start + (@now.link(milestone, id)?.lag else 0) >= start { return false }
+  former = @was.link(work, milestone) else return true
+  (@now.link(work, milestone).map(terms => @was.ready_after(work, terms) else 0) else 0)
+    > (@was.ready_after(work, former) else 0)
+}
+
+test "work that ties is a branch of its own, if milestones were only moved onto it" (
+  recipe: Recipe,
+) {
+  for project in many_projects(recipe) {
+    (both, model) = (project.compared(), Model.of(project))
+    survey = Survey.of(both.entries)
+    for at, Entry { id, .. } in both.entries {
+      if not model.now.times.has(id) { continue }
+      tied = model.now.holding(id)
+      milestones = tied.filter(other => find(project.current, other)?.days == 0)
+      for work in tied {
+        in_front = milestones.filter(other => model.now.holding(other).has(work))
+        if in_front.all(milestone => model.was_moved_onto(milestone, work, id)) {
+          expect drivers(both.entries, survey, at)
+            .any(driver => driver is :link(link) and both.entries[link.task].id == work)
+        }
       }
     }
   }
