@@ -18,9 +18,9 @@
 6. The viewer never changes a file.
 7. A step says "B is a new predecessor." exactly where its task is in both plans and didn't
    originally list the next step's task, B, whatever its days. The finish never says so.
-8. From a tie back, no other branch blames fewer days on new links and new dates than the one first
-   shown. The count runs from that step to the walk's end, even if the step's task is new, and
-   follows later ties by the same rule.
+8. From a tie back, no other branch blames fewer days on new or changed links and dates than the one
+   first shown. Days gained count for nothing. The count runs from that step to the walk's end, even
+   if the step's task is new, and follows later ties by the same rule.
 9. Every predecessor that ties is a branch, or is reached through a tied milestone. A date that ties
    with a predecessor is a branch too.
 10. In the summary by phase, an outermost phase's figure is exactly the days of the steps that are
@@ -73,13 +73,15 @@
   back, and otherwise takes the one that's listed first.
 - If a removed task held up several steps of a walk, the earliest step has the first call on its
   days, and the summary lists it once. Where a step has several, their names end its reasons.
-- `t` takes a tie's branches in order of the days that they blame on new links and new dates. Among
-  equals, the predecessor that originally ended last comes first, and a date comes last.
+- `t` takes a tie's branches in order of the days that they blame on new or changed links and dates.
+  The lag to or from a new task isn't counted. Among equals, the predecessor that originally ended
+  last comes first, and a date comes last.
 - The work that leads to a tied milestone is reached through that milestone, and isn't a branch of
-  its own, unless that would blame fewer days on new links than any other predecessor. Both are also
-  branches if the milestone didn't set the original date and its link to that work is new. The
-  milestone then comes last among equals, as does any milestone that waits for it. Work only leads
-  to a milestone if it sets that milestone's date, by the same kind of link as it ties by.
+  its own, unless that would blame fewer of those days than any other predecessor. Both are also
+  branches if the milestone didn't set the original date, and its link to that work is new or has
+  lost days to a change. The milestone then comes last among equals, as does any milestone that
+  waits for it. Work only leads to a milestone if it sets that milestone's date, by the same kind of
+  link as it ties by.
 - On a walk, the headline gets up to three lines, the summary of the causes two, and a step's
   reasons six. The chart gives up the room, and what still doesn't fit ends in an ellipsis. But from
   40 columns by 14 lines up, the axis and both lines of the selected step always show: the longest

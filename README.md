@@ -26,9 +26,10 @@ At 80 columns, the opening view and `f` show all of both plans for up to 36 year
 needs a wider terminal, or panning.
 
 Where several predecessors tie for a task's start, a walk first takes the branch that blames the
-fewest days on new links and new dates. It counts from that step back, and follows later ties by the
-same rule. Another branch may explain the date equally well, and `t` shows each in turn. A date that
-ties with a predecessor is a branch too, and comes last among equals.
+fewest days on new or changed links and dates. Days that a change gained count for nothing. It
+counts from that step back, and follows later ties by the same rule. Another branch may explain the
+date equally well, and `t` shows each in turn. A date that ties with a predecessor is a branch too,
+and comes last among equals.
 
 A phase's shadow, its "Was" and its slip are those of the tasks that are under it now. So if a task
 has moved between phases, they may differ from that phase's dates in the original plan.
@@ -153,8 +154,8 @@ tested.
   the predecessor, and stops only at a date or at the project's start.
 - A tie's list of branches has every link and date that ties, except links to work that also sets
   the date of a tied milestone. That a walk reaches that work through the milestone is only tested.
-- That list begins with a branch that has the lowest count of days on new links and new dates.
-  Changed links aren't counted. That the count matches the days that the walk shows is only tested.
+- That list begins with a branch that has the lowest count of days lost to new or changed links and
+  dates. That the count matches the days that the walk shows is only tested.
 - It's also only tested that a walk begins with the first branch in the list, and that `t` reaches
   the others.
 
@@ -182,7 +183,7 @@ tested.
   there really is a new one is only tested.
 
 It isn't proved that a cause of lost days made the date any later. A new or changed link can get
-more days than undoing it would save, and REVIEWS.md has a case where undoing it would save none.
+more days than undoing it would save, and at a tie, undoing it may save none.
 
 **The summary by phase**
 - An outermost phase's figure is exactly the days of the walk's steps under it, except that a
@@ -204,8 +205,9 @@ slow model, which counts out the dates a day at a time, and src/walks.tests has 
 causes. Most of what's proved is compared with those models too, and so are these:
 - Reading well-formed files, which phase a row is under, and the phases' dates.
 - The dates and the slip that a row shows in words, and each reason on a walk.
-- Which steps name a new predecessor, and the days that each branch of a tie blames on new links and
-  dates.
+- Which steps name a new predecessor, and the days that each branch of a tie blames on new or
+  changed links and dates.
+- That tied work is a branch of its own, if the milestones in front of it were only moved onto it.
 - The summary by phase, word for word, on several branches of each tie.
 - The days that each removed task takes, also where most tasks have new ids.
 - The painted chart, cell by cell, at each zoom and after panning, folding or walking: the axis,

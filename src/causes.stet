@@ -51,6 +51,9 @@ pub data Share { days_lost: Int, reason: Reason }
 // the original start of the link's predecessor, or else from the project's start.
 type Offsets { was: Int, now: Int }
 
+// Days gained count for nothing.
+fn Offsets.days_lost(self) -> Int { max(@now - @was, 0) }
+
 // `former` is the task's original link to the same predecessor. It can be left out if it's the
 // same.
 fn Offsets.of(entries: [Entry], at: Size, driver: Driver, former: Link?) -> Offsets {
@@ -73,8 +76,9 @@ fn Offsets.of(entries: [Entry], at: Size, driver: Driver, former: Link?) -> Offs
   Offsets { was: was.ready_time(0, was_days), now: link.ready_time(0, was_days) }
 }
 
-// A walk back from one task: the days that it blames on new links and dates, and when the task
-// originally started. One that had no dates counts as starting when its driver would have let it.
+// A walk back from one task: the days that it blames on new or changed links and dates, and when
+// the task originally started. One that had no dates counts as starting when its driver would have
+// let it.
 type Trail { blamed: Int = 0, was_start: Int = 0 }
 
 // What a walk needs to know of the whole plan, worked out once and not at each step. Each list has
@@ -152,12 +156,17 @@ fn Survey.trail_by(self, entries: [Entry], at: Size, driver: Driver) -> Trail {
     former = @former_links.get((at, link.task))
   }
 
-  was_ready = rest.was_start + Offsets.of(entries, at, driver, former).was
+  offsets = Offsets.of(entries, at, driver, former)
+  was_ready = rest.was_start + offsets.was
   was_start = entries[at].original?.span?.start else was_ready
-  Trail { blamed: rest.blamed + max(was_ready - was_start, 0), was_start }
+
+  // The lag to or from a new task isn't a change, so it doesn't count.
+  changed = if driver is :date or former is not none { offsets.days_lost() } else { 0 }
+  Trail { blamed: rest.blamed + max(was_ready - was_start, 0) + changed, was_start }
 }
 
-// The days that a walk from `at` blames on new links and dates, if it goes on through this driver.
+// The days that a walk from `at` blames on new or changed links and dates, if it goes on through
+// this driver.
 fn Survey.blame(self, entries: [Entry], at: Size, driver: Driver) -> Int {
   @trail_by(entries, at, driver).blamed
 }
@@ -340,7 +349,7 @@ spec fn is_behind_milestone(entries: [Entry], link: Link, at: Int) -> Bool {
 }
 
 // Returns the branches that a walk can take from a task. The one that blames the fewest days on new
-// links and dates comes first.
+// or changed links and dates comes first.
 pub fn drivers(entries: [Entry], survey: Survey, at: Size) -> List<Driver> {
   claim every driver in result { determines(entries, driver, at) }
 
@@ -435,16 +444,16 @@ fn work_behind(entries: [Entry], at: Size, sources: Set<Int>) -> List<Link> {
 }
 
 // A detour is a milestone that didn't set a task's original start, `was_start`, and has since been
-// linked to work that the task waits for anyway. A walk through it would blame that link, which
-// moved nothing. So would a walk through a milestone that waits for a detour, which is one too.
-// `work` has the tied work that leads to each of `tied`.
+// linked to work that the task waits for anyway, or has lost days to a change in such a link. A
+// walk through it would blame that link, which moved nothing. So would a walk through a milestone
+// that waits for a detour, which is one too. `work` has the tied work that leads to each of `tied`.
 fn detours_among(
   entries: [Entry],
   tied: [Link],
   work: [List<Link>],
   was_start: Size?,
 ) -> Set<Size> {
-  var newly_linked = List<Size>(), followers = Map<Size, List<Size>>()
+  var relinked = List<Size>(), followers = Map<Size, List<Size>>()
   for place, Link { task: at, lag, .. } in tied {
     if work[place].is_empty() { continue }
     for link in work[place] { followers.get_or_insert(link.task, []).push(at) }
@@ -452,11 +461,16 @@ fn detours_among(
     was = entries[at].original else continue
     span = was.span else continue
     if was_start is some(start) and span.start + lag >= start { continue }
-    listed = Set.of(was.after.map(link => link.task))
-    if work[place].any(link => not listed.has(link.task)) { newly_linked.push(at) }
+    listed = links_by_task(was)
+    is_relinked = work[place].any(link => {
+      former = listed.get(link.task) else return true
+      Offsets.of(entries, at, :link(link), former).days_lost() > 0
+    })
+
+    if is_relinked { relinked.push(at) }
   }
 
-  graph.reachable(newly_linked, at => followers.get(at) else [])
+  graph.reachable(relinked, at => followers.get(at) else [])
 }
 
 // Returns the steps from `target` back to the project's start or to a date, or none if the target

@@ -312,8 +312,9 @@ test "a date that ties is a branch, and comes last among equals" {
 }
 
 test "a date comes first if it blames less than a new link" {
-  expect told("a 13; b 5 @01-18", "a 13; b 5 a @01-21", "b").summary
-    == "Lost 3, gained 0: +3 date changed at B"
+  now = "a 13; b 5 a @01-21"
+  expect told("a 14; b 5 @01-18", now, "b").summary == "Lost 3, gained 0: +3 date changed at B"
+  expect told("a 13; b 5 @01-18", now, "b").summary == "Lost 3, gained 0: +3 new link from A to B"
 }
 
 test "a date from before the project's start is measured from the start" {
