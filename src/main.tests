@@ -80,3 +80,30 @@ test "a plan that runs out of dates is refused" {
   Fs.files["calendar.txt"] = copy "start 9999-12-30".bytes
   expect main() == 1 and Log.lines == ["slippage: a plan runs past the year 9999"]
 }
+
+// Gives A, which takes 5 days in both plans, a date under each of these headings.
+fn date_under(headings: [Str]) {
+  columns = "id,name,days,predecessors"
+  dates = ",2027-03-01".repeat(headings.size)
+  Fs.files["original.csv"] = copy "{columns}\na,A,5,\n".bytes
+  Fs.files["current.csv"] = copy "{columns},{headings.join(",")}\na,A,5,{dates}\n".bytes
+}
+
+test "a date counts under a heading such as Not before, and other columns are ignored" {
+  run_as_written()
+  (heading, finish) = each(
+    ("Not before", "Fri 5 Mar 2027, 40 working days late"),
+    ("Not before (old)", "Fri 8 Jan 2027, as planned"),
+  )
+  date_under([heading])
+  Stdin.after(1s, "q")
+  expect main() == 0 and Stdout.out.contains(finish)
+}
+
+test "two headings for one column are refused" {
+  run_as_written()
+  date_under(["Not before", "not_before"])
+  Stdin.after(1s, "q")
+  expect main() == 1
+  expect Log.lines.size == 1 and Log.lines[0].starts_with("slippage: current.csv:1: ")
+}

@@ -106,3 +106,8 @@ test "a lag of more than 10,000 years is refused, as such a task is" {
   expect mistake_in("{heading}a,A,3,\nb,B,5,a{each("+", "-")}{each("3652426", "9".repeat(20))}")
     == "3: a lag has to be from -3652425 to +3652425 days"
 }
+
+test "a heading's case, spaces, hyphens and underscores don't matter" {
+  written = each("Not before", "not-before", "NotBefore", "not_before\u{a0}")
+  expect parse("id,name,days,predecessors,{written}\na,A,5,,1970-01-03")[0].not_before == 2
+}
