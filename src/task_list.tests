@@ -1,3 +1,5 @@
+import random
+
 const heading = "id,name,days,predecessors\n"
 
 fn mistake_in(text: Str) -> Text {
@@ -110,4 +112,37 @@ test "a lag of more than 10,000 years is refused, as such a task is" {
 test "a heading's case, spaces, hyphens and underscores don't matter" {
   written = each("Not before", "not-before", "NotBefore", "not_before\u{a0}")
   expect parse("id,name,days,predecessors,{written}\na,A,5,,1970-01-03")[0].not_before == 2
+}
+
+const fillers: [Str; 8] = [" ", "\u{a0}", "\u{202f}", "\u{feff}", "-", "\u{2010}", "\u{2011}", "_"]
+
+// The heading's letters in any case, with any spaces, hyphens and underscores around them.
+fn respelled(edit rng: random.Rng, column: Str) -> Text {
+  var written = ""
+  for letter in column.replace("_", "").char_list().map(char => "{char}") + [""] {
+    while rng.below(4) == 0 { written.add(fillers[rng.below(fillers.size)]) }
+    written.add(if rng.below(2) == 0 { letter } else { letter.upper_ascii() })
+  }
+
+  written
+}
+
+test "however its headings are spelled, a list reads the same, and has no column twice" (
+  seed: u64,
+) {
+  var rng = random.new(seed)
+  usual = "phase,id,name,days,predecessors,not_before"
+  rows = ["P,a,Dig,3,,2027-03-01", "Q,b,Pour,2,a,"]
+  written = usual.split(',').map(column => respelled(edit rng, column)).join(",")
+  expect parse("{written}\n{rows.join("\n")}") == parse("{usual}\n{rows.join("\n")}")
+
+  for column in usual.split(',') {
+    expect mistake_in("{written},{respelled(edit rng, column)}\n{rows.join(",\n")},")
+      == "1: two columns have the same name"
+  }
+}
+
+test "other columns are ignored, even if their headings are alike" {
+  text = "id,name,days,predecessors,Not before (old),Cost code,cost_code,-,_\na,A,5,,x,x,x,x,x"
+  expect parse(text) == parse("{heading}a,A,5,")
 }
