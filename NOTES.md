@@ -4,6 +4,9 @@
 - **Does an overlap lessen what a removed task's duration added?** For now it doesn't, just as a new
   task counts whole and its lag apart. So `a 10; x 5 a; m 0 x-2` → `a 10; m 0` gives "-8 link
   dropped at M, -5 X removed", and not -10 and -3.
+- **Are two alike headings a mistake if the program reads neither?** For now, "Cost code" and
+  "cost_code" are both ignored, so that no list stops opening over columns that don't matter. Two
+  that differ only in case or in the spaces around them, such as "Owner" and "owner", are refused.
 
 ## Rules that must always hold
 1. No work is put on a weekend or a listed holiday, and no working day is skipped.

@@ -37,7 +37,8 @@ has moved between phases, they may differ from that phase's dates in the origina
 ## The files
 A task list is CSV in UTF-8. The two lists' tasks are matched by `id`. `days` is in whole working
 days, and a milestone has 0. `phase` and `not_before` are optional, and `>` nests one phase in
-another. Other columns are ignored.
+another. Headings are matched regardless of case, spaces, hyphens and underscores, so "Not before"
+will do. Two headings for one column are a mistake. Other columns are ignored.
 
     phase,id,name,days,predecessors,not_before
     Build > Shell,slab,Ground slab,10,,
@@ -217,8 +218,9 @@ causes. Most of what's proved is compared with those models too, and so are thes
 These have generated tests of their own: naming the circles, keeping the selected row on a screen of
 any size, fitting 36 years in 80 columns, showing a step's reasons whole at 80 by 24 and its bars
 from 40 by 14 up, `p` changing only the summary, returning from a walk, not blaming the finish on
-a milestone that no work waits for, and not blaming a phase for a split in a plan with plain links.
-Mistakes in the files, ids that look like links, the order of branches that blame equally, the
-wording of a walk and of "Now" and "Was", and what each key does have examples.
+a milestone that no work waits for, not blaming a phase for a split in a plan with plain links, and
+any spelling of the headings. Mistakes in the files, ids that look like links, the order of branches
+that blame equally, the wording of a walk and of "Now" and "Was", and what each key does have
+examples.
 test/run.stet also runs the built program on the example and on 50,000 tasks, and allows `w` a
 second on plans of many shapes, with thousands of tasks.

@@ -53,7 +53,8 @@ pub data Mistake { line: Int, message: Text }
 // A task whose predecessors haven't been looked up yet, since they may be further down the file.
 type Row { line: Int, task: Task, predecessors: List<Text> }
 
-const required_columns = ["id", "name", "days", "predecessors"]
+const required_columns: List<Text> = ["id", "name", "days", "predecessors"]
+const known_columns = required_columns + ["phase", "not_before"]
 const id_separators = ascii_set(" \t\r\n,;")
 
 pub spec fn has_distinct_ids(tasks: [Task]) -> Bool {
@@ -152,7 +153,7 @@ fn read_rows(text: Str) -> List<Row> {
   // Only the heading decides the separator, since a list of predecessors may hold another one.
   (heading, _) = text.trim_start().cut('\n')
   var reader = csv.named_reader(text, csv.guess_separator(heading))
-  reader.rename_columns(name => name.trim().lower_ascii())
+  reader.rename_columns(name => column_for(name))
   for column in required_columns {
     if not reader.names.any(name => name == column) {
       fail Mistake { line: reader.line, message: "there is no column called {column}" }
@@ -166,6 +167,23 @@ fn read_rows(text: Str) -> List<Row> {
   }
 
   rows
+}
+
+// Any other column keeps its own heading, so that two which are only alike can both be ignored.
+fn column_for(heading: Str) -> Text {
+  key = heading_key(heading)
+  known_columns.first_where(column => heading_key(column) == key) else heading.trim().lower_ascii()
+}
+
+// A heading in lower case, without any kind of space, hyphen or underscore.
+fn heading_key(heading: Str) -> Text {
+  var key = ""
+  for char in heading.chars {
+    is_gap = char.is_space() or unicode.is_default_ignorable(char)
+    if not is_gap and char is not '_' | '-' | '\u{2010}' | '\u{2011}' { key.push_char(char) }
+  }
+
+  key.lower_ascii()
 }
 
 fn read_row(reader: csv.Reader) -> Row {
