@@ -452,3 +452,25 @@ test "a tie doesn't first blame a changed date" {
   expect told(was, now, "").summary == "Lost 3, gained 0: +3 A"
   expect told(was, now, "", 1).summary == "Lost 3, gained 0: +3 date changed at M"
 }
+
+test "with a circle in the original, a walk has no total, and no step is called unchanged" {
+  (now, id, first_brief) =
+    each(("a 5; b 3 a", "", "can't be compared"), ("a 5; b 3 a; m 0 b", "m", "0 new task"))
+  walk = told("a 5 b; b 3 a", now, id)
+  expect walk.summary == "No total (the original has a circle)"
+  expect by_phase("a 5 b; b 3 a", now, id) == walk.summary
+  expect walk.briefs == [first_brief, "can't be compared", "can't be compared"]
+  expect walk.reasons[2] == "It can't be compared, since a circle left it no original dates."
+}
+
+test "any causes or figures follow, with no total" {
+  (was, now) = ("Shell>a 5 b; Shell>b 3 a", "Shell>a 7; Shell>b 3 a")
+  expect told(was, now, "").summary == "No total (the original has a circle): +2 A"
+  expect by_phase(was, now, "") == "No total (the original has a circle), by phase: +2 Shell"
+}
+
+test "a task that had a date keeps its total, though steps behind it can't be compared" {
+  walk = told("a 5 b; b 3 a; m 0", "a 5; b 3 a; m 0 b", "m")
+  expect walk.summary == "Lost 8, gained 0: +8 new link from B to M"
+  expect walk.briefs == ["+8 new link", "can't be compared", "can't be compared"]
+}
