@@ -282,6 +282,15 @@ fn Model.phase_of(self, cause: Str) -> Text {
   item.phases.first() else "outside any phase"
 }
 
+// Whether the original plan has the task, but no dates for it.
+fn Model.was_undated(self, id: Str) -> Bool { @was.has(id) and not @was.times.has(id) }
+
+const no_total = "No total (the original has a circle)"
+
+fn Model.lacks_total(self, path: Path) -> Bool {
+  not @was.times.has(path.ids[0]) and path.ids.any(id => @was_undated(id))
+}
+
 // `phases` are the outermost ones, in the chart's order.
 fn Model.summary_by_phase(self, path: Path, phases: [Text]) -> Text {
   causes = @causes(path)
@@ -295,6 +304,10 @@ fn Model.summary_by_phase(self, path: Path, phases: [Text]) -> Text {
     (days, phase) = left.remove(at)
     if days > 0 { lost += days } else { gained -= days }
     listed.push("{if days > 0 { "+" } else { "" }}{days} {phase}")
+  }
+
+  if @lacks_total(path) {
+    return if listed.is_empty() { no_total } else { "{no_total}, by phase: {listed.join(", ")}" }
   }
 
   if listed.is_empty() { return "No phase gained or lost days overall" }
@@ -311,6 +324,30 @@ test "on any branch, the summary by phase adds up the model's causes" (recipe: R
     for steps in every_walk(both, Survey.of(both.entries), turn) {
       expect explanations.summary_by_phase(both.entries, steps)
         == model.summary_by_phase(path_of(both, steps), phases)
+    }
+  }
+}
+
+test "a walk never gives a total, or calls a step unchanged, where a circle hides the answer" (
+  recipe: Recipe,
+) {
+  for drawn in many_projects(recipe) {
+    // Besides any circles that it has, one task of the original waits for itself.
+    var project = copy drawn
+    edit looped = project.original[0]
+    looped.after.push_unique(looped.id)
+    (both, model) = (project.compared(), Model.of(project))
+    survey = Survey.of(both.entries)
+    for steps in every_walk(both, survey, 0) {
+      path = path_of(both, steps)
+      (opening, _) = explanations.summary(both.entries, survey, steps).cut_text(": ")
+      expect (opening == no_total) == model.lacks_total(path)
+
+      words = explanations.brief(both.entries, survey, steps[0])
+        + explanations.in_full(both.entries, survey, steps, 0)
+      is_undated = model.was_undated(path.ids[0])
+      expect words.contains("can't be compared") == (is_undated and not steps[0].has_days())
+      expect not is_undated or not (words.contains("unchanged") or words.contains("lost nothing"))
     }
   }
 }
