@@ -95,6 +95,8 @@
 - The summary by phase puts the largest figure first, whatever its sign, and equal sizes keep the
   chart's order. A phase that comes to 0 is left out. "Lost" and "gained" total the figures, so they
   can be less than by cause. With no figures, it reads "No phase gained or lost days overall".
+- On a walk from a phase, "No total" goes by the task that the walk starts at, as the headline does.
+  A step with no original dates still shows any change in its own duration, link or date.
 - The figure for "outside any phase" counts toward "Lost" or "gained", and comes last among figures
   of its size.
 - The program starts with the summary by cause. Her choice by `p` lasts through later steps and

@@ -103,6 +103,10 @@ that a removed task takes go to its original outermost phase. The finish and any
 share a figure, called "outside any phase". A figure of 0 is left out. The choice lasts through
 later walks.
 
+If the row that a walk starts from has no original date, and a circle left any of its steps without
+original dates, both summaries begin "No total (the original has a circle)". Any causes or figures
+follow. On any walk, such a step is never called unchanged, and says that it can't be compared.
+
 ### Removed tasks
 A task that's split or given a new id counts as removed, and what replaces it as new. The program
 doesn't guess which replaced which. If A's 10 days are split into X and Y, the walk has "-10 A
@@ -210,6 +214,7 @@ causes. Most of what's proved is compared with those models too, and so are thes
   changed links and dates.
 - That tied work is a branch of its own, if the milestones in front of it were only moved onto it.
 - The summary by phase, word for word, on several branches of each tie.
+- Which walks have no total, and which steps can't be compared.
 - The days that each removed task takes, also where most tasks have new ids.
 - The painted chart, cell by cell, at each zoom and after panning, folding or walking: the axis,
   the bars, the shadows, the milestones, the days off and which bars are red. That test uses

@@ -231,6 +231,9 @@ pub fn Entry.is_critical(self) -> Bool { @current?.slack == 0 }
 
 pub fn Entry.is_milestone(self) -> Bool { (@current?.days else @original?.days) == 0 }
 
+// Whether it was in the original plan, but a circle left it no dates there.
+pub fn Entry.was_undated(self) -> Bool { @original is some(was) and was.span is none }
+
 pub fn Entry.had_not_before(self) -> Bool { @original?.not_before is not none }
 
 // Whether it has only plain links, and no date, in each plan.

@@ -21,7 +21,10 @@ pub fn brief(entries: [Entry], survey: Survey, step: Step) -> Text {
   }
 
   if step.point is :start { parts.push("start only") }
-  if parts.is_empty() { parts.push("unchanged") }
+  if parts.is_empty() {
+    parts.push(if entries[step.entry].was_undated() { "can't be compared" } else { "unchanged" })
+  }
+
   if drivers(entries, survey, step.entry).size > 1 { parts.push("tie") }
   parts.join(", ")
 }
@@ -58,7 +61,16 @@ pub fn in_full(entries: [Entry], survey: Survey, steps: [Step], place: Size) -> 
     sentences.push(share_sentence(entries, step, share, is_first: number == 0))
   }
 
-  if sentences.is_empty() { sentences.push("It gained and lost nothing itself.") }
+  if sentences.is_empty() {
+    sentences.push(
+      if entries[step.entry].was_undated() {
+        "It can't be compared, since a circle left it no original dates."
+      } else {
+        "It gained and lost nothing itself."
+      }
+    )
+  }
+
   if step.point is :start {
     sentences.push("Only its start counts here, not its duration.")
   }
@@ -196,22 +208,35 @@ pub fn summary(entries: [Entry], survey: Survey, steps: [Step]) -> Text {
     }
   }
 
-  if shares.is_empty() { return "Nothing on the way gained or lost a day" }
   shares.sort_by(share => -share.0.abs())
-  with_totals(shares, qualifier: "")
+  with_totals(entries, steps, shares, qualifier: "") else "Nothing on the way gained or lost a day"
 }
 
 // The totals, and then each outermost phase's days, the largest first.
 pub fn summary_by_phase(entries: [Entry], steps: [Step]) -> Text {
   figures = phase_figures.of_walk(entries, steps)
-  if figures.is_empty() { return "No phase gained or lost days overall" }
   shares = figures.map(figure => (figure.days_lost, Text(figure.phase else "outside any phase")))
-  with_totals(shares, qualifier: ", by phase")
+  with_totals(entries, steps, shares, qualifier: ", by phase")
+    else "No phase gained or lost days overall"
 }
 
-fn with_totals(shares: [(Int, Text)], qualifier: Str) -> Text {
+const no_total = "No total (the original has a circle)"
+
+// Whether a circle in the original hides how far the walk's date moved.
+fn lacks_total(entries: [Entry], steps: [Step]) -> Bool {
+  entries[steps[0].entry].original?.span is none
+    and steps.any(step => entries[step.entry].was_undated())
+}
+
+// Returns none if it's known that there's nothing to tell.
+fn with_totals(entries: [Entry], steps: [Step], shares: [(Int, Text)], qualifier: Str) -> Text? {
+  listed = shares.map(((count, name)) => "{signed(count)} {name}").join(", ")
+  if lacks_total(entries, steps) {
+    return if shares.is_empty() { no_total } else { "{no_total}{qualifier}: {listed}" }
+  }
+
+  if shares.is_empty() { return none }
   lost = shares.sum(share => max(share.0, 0))
   gained = shares.sum(share => max(-share.0, 0))
-  listed = shares.map(((count, name)) => "{signed(count)} {name}").join(", ")
   "Lost {lost}, gained {gained}{qualifier}: {listed}"
 }
