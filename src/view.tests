@@ -457,3 +457,13 @@ test "from 40 by 14 up, p changes only the summary" (recipe: Recipe, columns: u8
     session.send_keys("w")
   }
 }
+
+test "f fits the whole project on a walk, and keeps the step and the summary" {
+  (was, now) = ("a 300; m 0 a", "a 400; m 0 a")
+  expect lines_after(was, now, "ww+++").any(line => line.starts_with(" Zoom: weeks"))
+
+  fitted = lines_after(was, now, "ww+++f")
+  expect fitted.any(line => line.starts_with(" Zoom: years"))
+  expect fitted.any(line => line.starts_with(" Step 2 of 3"))
+  expect fitted[1] == "Lost 100, gained 0: +100 A" and fitted == lines_after(was, now, "ww")
+}
