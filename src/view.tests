@@ -467,3 +467,25 @@ test "f fits the whole project on a walk, and keeps the step and the summary" {
   expect fitted.any(line => line.starts_with(" Step 2 of 3"))
   expect fitted[1] == "Lost 100, gained 0: +100 A" and fitted == lines_after(was, now, "ww")
 }
+
+test "each key that zooms or pans does on a walk what it does on the chart, and nothing else" (
+  recipe: Recipe,
+  choices: List<u8>,
+) {
+  var on_chart = Screen { app: App.new(recipe.project(longest: each(4, 60)).compared()) }
+  var session = ui.Session.new((80, 24))
+  _ = render(edit session, edit on_chart)
+  var on_walk = copy on_chart
+  on_walk.app.start_walk() catch _ { return }
+  steps = copy on_walk.app.walk?.steps
+
+  keys = ["+", "=", "-", "f", "h", "l", "\x1b[D", "\x1b[C"]
+  for choice in choices.first_items(12) {
+    session.send_keys(keys[choice % keys.size])
+    _ = render(edit session, edit on_chart)
+    session.send_keys(keys[choice % keys.size])
+    _ = render(edit session, edit on_walk)
+    expect on_walk.app.timeline == on_chart.app.timeline
+    expect on_walk.app.walk?.steps == steps and on_walk.app.position().0 == 1
+  }
+}
