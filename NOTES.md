@@ -103,7 +103,7 @@
   later walks. Outside a walk, `p` does nothing.
 - Both the zoom and her hand fold phases, and her hand wins. The zoom of quarters folds inner
   phases, and that of years or any wider folds all. A phase that she folds or opens, or that opens
-  to show a row she went to, stays that way until she presses `f`.
+  to show a row she went to, stays that way until she presses `f`, on the chart or on a walk.
 - Beyond years are the zooms of two years and of decades, which label only the even years and every
   tenth year. The opening view and `f` use them only if a closer zoom can't show the whole project.
 - Circles that share a task are named together, as one ring and a list of the other tasks.

@@ -13,7 +13,7 @@ to each task that gained or lost days.
 | Key | What it does |
 |-|-|
 | Arrows, PgUp, PgDn, Home, End | Select a row, and pan through time |
-| `+` `-` `f` | Zoom between days and decades, or fit the whole project |
+| `+` `-` `f` | Zoom between days and decades, or fit the whole project, also on a walk |
 | Space, `c`, `e` | Fold or open a phase, fold all, open all |
 | `m` `M` | Go to the next or the previous milestone |
 | `w` | Why this date? Walk back from the selected row, a task for each press |
@@ -222,10 +222,10 @@ causes. Most of what's proved is compared with those models too, and so are thes
 
 These have generated tests of their own: naming the circles, keeping the selected row on a screen of
 any size, fitting 36 years in 80 columns, showing a step's reasons whole at 80 by 24 and its bars
-from 40 by 14 up, `p` changing only the summary, returning from a walk, not blaming the finish on
-a milestone that no work waits for, not blaming a phase for a split in a plan with plain links, and
-any spelling of the headings. Mistakes in the files, ids that look like links, the order of branches
-that blame equally, the wording of a walk and of "Now" and "Was", and what each key does have
-examples.
+from 40 by 14 up, `p` changing only the summary, zooming and panning on a walk, returning from one,
+and any spelling of the headings. So do two rules for plans with plain links: the finish isn't
+blamed on a milestone that no work waits for, and no phase is blamed for a split. Mistakes in the
+files, ids that look like links, the order of branches that blame equally, the wording of a walk and
+of "Now" and "Was", and what each key does have examples.
 test/run.stet also runs the built program on the example and on 50,000 tasks, and allows `w` a
 second on plans of many shapes, with thousands of tasks.

@@ -161,7 +161,6 @@ fn chart_keys(edit screen: Screen) {
   if is_typed(' ', "fold") or ui.is_pressed(:enter) { app.toggle_fold() }
   if is_typed('c') { app.fold_all(true) }
   if is_typed('e') { app.fold_all(false) }
-  if is_typed('f') { app.show_overview() }
 }
 
 fn walk_keys(edit app: App) {
@@ -184,4 +183,5 @@ fn moving_keys(edit app: App) {
   if ui.is_pressed(:left) or is_typed('h') { app.pan(-1) }
   if is_typed('+', "in") or is_typed('=') { app.zoom_out_by(-1) }
   if is_typed('-', "out") { app.zoom_out_by(1) }
+  if is_typed('f') { app.show_overview() }
 }
