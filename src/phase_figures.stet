@@ -43,8 +43,12 @@ pub fn of_walk(entries: [Entry], steps: [Step]) -> List<Figure> {
 
   claim every i in 1..result.size { result[i - 1].days_lost.abs() >= result[i].days_lost.abs() }
 
-  totals_by_phase(entries, steps)
-    .map((phase, days_lost) => Figure { phase, days_lost })
+  figures = totals_by_phase(entries, steps).map((phase, days_lost) => Figure { phase, days_lost })
+  prove every a in 0..figures.size {
+    every b in 0..a { figures[a].phase != figures[b].phase }
+  }
+
+  figures
     .filter(figure => figure.days_lost != 0)
     .sorted_by(figure => (-figure.days_lost.abs(), figure.phase is none))
 }
