@@ -539,7 +539,6 @@ fn credit_removed_tasks(entries: [Entry], survey: Survey, edit steps: List<Step>
 
   var pool = Pool.of(entries)
   for at in reverse 0..steps.size {
-    invariant have_same_days(steps, old steps)
     invariant every step in steps[at..] {
       may_credit_removed(entries, step, step.removed.sum(removal => removal.days))
     }
