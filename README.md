@@ -174,9 +174,9 @@ tested.
 - The rest of a step's days are a change in how long it waits, and are shared out in full among its
   reasons. A task with no original dates has no such days, except that its new date gets just the
   extra waiting of the nearest task that had dates.
-- A reason for less waiting names a link or a date that originally held the task up, or the
-  project's start. A link or a date is only called dropped or changed there if it was, and if all
-  others that held the task up were too.
+- Besides removed tasks, a reason for less waiting names a link or a date that originally held the
+  task up, or the project's start. A link or a date is only called dropped or changed there if it
+  was, and if all others that held the task up were too.
 - No reason for less waiting gets more days than it can have given. A shortened path gets no more
   than its predecessor is earlier, a dropped or eased link or date no more than it would cost to put
   back, and slack no more than the delay that used it. For a removed predecessor, the first two

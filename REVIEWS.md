@@ -1,4 +1,7 @@
 # Reviews
+Two of the bugs below are still open: the heading that overwrites a count on a narrow terminal, and
+the reason that puts a milestone at the wrong end of the first working day. The others are mended.
+The owner has settled all the questions, and README.md and NOTES.md have the rules as they are now.
 
 ## 7 January 2027, at cd8ea5b
 Plans are written as in TICKET.md: "id days predecessors", original → current, with a phase before a
