@@ -1,13 +1,5 @@
 # Notes
 
-## Open questions
-- **Does an overlap lessen what a removed task's duration added?** For now it doesn't, just as a new
-  task counts whole and its lag apart. So `a 10; x 5 a; m 0 x-2` → `a 10; m 0` gives "-8 link
-  dropped at M, -5 X removed", and not -10 and -3.
-- **Are two alike headings a mistake if the program reads neither?** For now, "Cost code" and
-  "cost_code" are both ignored, so that no list stops opening over columns that don't matter. Two
-  that differ only in case or in the spaces around them, such as "Owner" and "owner", are refused.
-
 ## Rules that must always hold
 1. No work is put on a weekend or a listed holiday, and no working day is skipped.
 2. No task starts before the project does, or before any of its links or its date allows. Nor does
@@ -21,93 +13,100 @@
 6. The viewer never changes a file.
 7. A step says "B is a new predecessor." exactly where its task is in both plans and didn't
    originally list the next step's task, B, whatever its days. The finish never says so.
-8. From a tie back, no other branch blames fewer days on new or changed links and dates than the one
-   first shown. Days gained count for nothing. The count runs from that step to the walk's end, even
-   if the step's task is new, and follows later ties by the same rule.
-9. Every predecessor that ties is a branch, or is reached through a tied milestone. A date that ties
-   with a predecessor is a branch too.
-10. In the summary by phase, an outermost phase's figure is exactly the days of the steps that are
-    under it now, at any depth, on the branch that's shown. The exception is the days that a removed
-    task takes, which count under its original outermost phase.
-11. `p` changes only the summary. The steps, their reasons and the selection stay as they were.
-12. No removed task takes more days on a walk than it lasted.
+8. Every date that ties is a branch, and every predecessor that ties is one or is reached through a
+   tied milestone. No branch blames fewer days on new or changed links and dates than the one first
+   shown. That count runs from the tie to the walk's end, even if the step's task is new, and
+   follows later ties by the same rule. It leaves out days gained, and a new task's lags.
+9. In the summary by phase, an outermost phase's figure is exactly the days of the steps that are
+   under it now, at any depth, on the branch that's shown. The exception is the days that a removed
+   task takes, which count under its original outermost phase. Switching to it by `p` changes only
+   the summary, and not the steps, their reasons or the selection.
+10. No removed task takes more days on a walk than it lasted.
 
 ## Other rules
+### Files
+- An id is one word, and its case matters. Predecessors are separated by spaces, commas or
+  semicolons, and one that isn't in its list is a mistake. An empty name shows as the id.
+- In a cell, a line break or any run of white space reads as one space.
+- Two headings that the program doesn't read may be alike, as "Cost code" and "cost_code" are. But
+  two that differ only in case or in the spaces around them, as "Owner" and "owner" do, are refused.
+- A lag, an overlap or a task can be at most 3,652,425 days long, which is 10,000 years. A list with
+  no tasks is refused, and so is a plan that would run past the year 9999.
+
+### Dates
 - Both plans share one calendar, so a holiday that is added later moves the original plan too.
 - A milestone falls on the working day before a task with its links would start, but never before
   its own date. With nothing to wait for, it's "at the start of" the first working day, which is one
-  day earlier than the end of that same day. A milestone that's dated on the first working day stays
-  at the start of it too, so moving its date on to the second day costs two days.
-- A lag, like a task, can be at most 3,652,425 days long, which is 10,000 years. So can an overlap.
-- "Now" and "Was" give a date as it was entered, and then the links, as in `a bFS+2 cSS`. If a task
-  has a date, a lag or an `SS` link, each may take a second line, where the terminal has room.
-- The project's finish is the first row, and can be walked back from like any milestone. A walk can
-  also start from a task, or from a phase, where it takes the task that ends last.
+  day earlier than the end of that same day. A milestone that's dated on the first working day is at
+  the start of it too, so moving its date on to the second day costs two days.
 - Slack is measured against the finish of the current plan. If that plan has a circle anywhere, the
   finish and all slack are unknown, and no task is called critical.
+- Circles that share a task are named together, as one ring and a list of the other tasks.
+
+### The chart
 - A phase's bar and shadow span the rows that are under it now. It has no dates in a plan where one
   of those has none. A removed task is listed after the others of its original phase.
-- A step of a walk shows the change in the task's own duration, which is all of it for a new task,
-  the change in the link or date that sets its start, and the change in its waiting: slack used, a
-  new link or date, a dropped or eased one, removed work, or a shortened path. A step that's reached
-  by an `SS` link explains its task's start, so the duration counts for nothing there.
-- A changed link on the walk is measured on its predecessor's original dates. If either task is new,
-  the lag counts whole, and a new link between old tasks includes its lag.
-- A walk ends at a date if that sets the step's start, even on the first working day. A changed date
-  is measured by the start that it allows. A milestone waits for the end of its date, so a task that
-  keeps its date and becomes a milestone shows "+1 date changed", and its reasons say why.
-- A date before the project's start is measured from the start. One that goes from a week before the
-  start to a week after it shows "+5 date changed".
-- A new date gets the extra waiting of the nearest step whose task had dates in the original plan.
-  Those days are shown on the date's own step.
-- A new link is measured by when the linked work originally ended, so that a shortened task keeps
-  its credit. If B now waits for A, and A is cut from 10 days to 2, the link gets +10 and A gets -8.
-- The summary names both ends of a new link, as in "+10 new link from A to B", and marks slack used
-  at a step with a new predecessor, as in "-6 slack used at M (now after B)". `n` stops at any step
-  that has a cause in the summary. A new predecessor alone isn't one, nor is a change worth no days.
-- Less waiting is shared out in this order. If every link or date that originally held the task up
-  has been dropped or eased, the one that would cost most to put back gets those days, or all of
-  them if its predecessor has no dates. A link is eased if, on the current dates, it allows an
-  earlier start than it would have. A shortened path gets the days by which both that predecessor
-  and the task are earlier. The rest is slack used. A removed predecessor counts as running when it
-  would if all the removed tasks were put back.
-- The days that removed tasks take come out of the dropped link's first, then out of slack, and last
-  out of a shortened path. At a tie, their chain begins with the one that would cost most to put
-  back, and otherwise takes the one that's listed first.
-- If a removed task held up several steps of a walk, the earliest step has the first call on its
-  days, and the summary lists it once. Where a step has several, their names end its reasons.
-- `t` takes a tie's branches in order of the days that they blame on new or changed links and dates.
-  The lag to or from a new task isn't counted. Among equals, the predecessor that originally ended
-  last comes first, and a date comes last.
-- The work that leads to a tied milestone is reached through that milestone, and isn't a branch of
-  its own, unless that would blame fewer of those days than any other predecessor. Both are also
-  branches if the milestone didn't set the original date, and its link to that work is new or has
-  lost days to a change. The milestone then comes last among equals, as does any milestone that
-  waits for it. Work only leads to a milestone if it sets that milestone's date, by the same kind of
-  link as it ties by.
-- On a walk, the headline gets up to three lines, the summary of the causes two, and a step's
-  reasons six. The chart gives up the room, and what still doesn't fit ends in an ellipsis. But from
-  40 columns by 14 lines up, the axis and both lines of the selected step always show: the longest
-  of the three gives up a line until they do, and the upper one if two are as long.
-- The summary by phase has the lines that the summary by cause would, so that `p` moves nothing
-  else. If it needs a second one, it takes that from the chart, but never from the headline or the
-  reasons.
-- The summary by phase puts the largest figure first, whatever its sign, and equal sizes keep the
-  chart's order. A phase that comes to 0 is left out. "Lost" and "gained" total the figures, so they
-  can be less than by cause. With no figures, it reads "No phase gained or lost days overall".
-- On a walk from a phase, "No total" goes by the task that the walk starts at, as the headline does.
-  A step with no original dates still shows any change in its own duration, link or date.
-- The figure for "outside any phase" counts toward "Lost" or "gained", and comes last among figures
-  of its size.
-- The program starts with the summary by cause. Her choice by `p` lasts through later steps and
-  later walks. Outside a walk, `p` does nothing.
+- "Now" and "Was" give a date as it was entered, and then the links, as in `a bFS+2 cSS`. If a task
+  has a date, a lag or an `SS` link, each may take a second line, where the terminal has room.
 - Both the zoom and her hand fold phases, and her hand wins. The zoom of quarters folds inner
   phases, and that of years or any wider folds all. A phase that she folds or opens, or that opens
   to show a row she went to, stays that way until she presses `f`, on the chart or on a walk.
 - Beyond years are the zooms of two years and of decades, which label only the even years and every
   tenth year. The opening view and `f` use them only if a closer zoom can't show the whole project.
-- Circles that share a task are named together, as one ring and a list of the other tasks.
-- An id is one word, and its case matters. Predecessors are separated by spaces, commas or
-  semicolons, and one that isn't in its list is a mistake. An empty name shows as the id.
-- In a cell, a line break or any run of white space reads as one space.
-- A list with no tasks is refused, and so is a plan that would run past the year 9999.
+
+### A walk
+- **A step's days** are the change in its task's duration, in the link or date that sets its start,
+  and in its waiting. A step that's reached by an `SS` link explains its task's start, so the
+  duration counts for nothing there. `n` stops at any step that has a cause in the summary. A new
+  predecessor alone isn't one, nor is a change worth no days.
+- **A link** is measured by when its predecessor originally ran, whether it's new or changed, so
+  that a shortened task keeps its credit. If B now waits for A, and A is cut from 10 days to 2, the
+  summary has "+10 new link from A to B, -8 A". A new link between old tasks includes its lag, but
+  if either task is new, the lag counts whole as a cause of its own.
+- **A date** ends the walk if it sets the step's start, even on the first working day. A changed one
+  is measured by the start that it allows, and one before the project's start counts from the start.
+  A milestone waits for the end of its date, so a task that keeps its date and becomes a milestone
+  shows "+1 date changed", and its reasons say why. A new date gets the extra waiting of the nearest
+  step whose task had dates in the original plan, and shows those days on its own step.
+- **Less waiting** is shared out in this order.
+  1. If every link or date that originally held the task up has been dropped or eased, the one that
+     would cost most to put back gets that cost, or all the days if its predecessor has no dates. A
+     link is eased if, on the current dates, it allows an earlier start than it would have. A
+     removed predecessor counts as running when it would if all the removed tasks were put back.
+  2. A shortened path gets the days by which both that predecessor and the task are earlier.
+  3. The rest is slack used. At a step with a new predecessor, the summary marks it, as in "-6 slack
+     used at M (now after B)".
+  4. Any days that removed tasks take come out of the dropped link's first, then out of slack, and
+     last out of a shortened path. The step's "Days lost" is the same either way.
+- **Removed tasks** take days from a step if nothing else originally held it up. The nearest goes
+  first, then any removed task that held that one up, and so on. At a tie, their chain begins with
+  the one that would cost most to put back, and otherwise takes the one that's listed first.
+  - Each takes up to its duration, or nothing behind an `SS` link. An overlap doesn't lessen that,
+    so `a 10; x 5 a; m 0 x-2` → `a 10; m 0` gives "-8 link dropped at M, -5 X removed".
+  - If the next step is a predecessor that this step always had, they take only days that would
+    otherwise be "link dropped". The finish always had every task that's in both plans.
+  - If one held up several steps, the earliest step has the first call on its days, and the summary
+    lists it once. Where a step has several, their names end its reasons, as far as there's room.
+- **At a tie,** `t` takes the branches in order of the count in rule 8. Among equals, the
+  predecessor that originally ended last comes first, and a date comes last. Work leads to a tied
+  milestone if it sets that milestone's date, by the same kind of link as it ties by. It's then
+  reached through the milestone, and is only a branch of its own in two cases:
+  - It has a lower count than any other predecessor.
+  - The milestone didn't set the original date, and its link to that work is new or has lost days to
+    a change. The milestone then comes last among equals, as does any milestone that waits for it.
+- **The summary by phase** puts the largest figure first, whatever its sign, and leaves out a figure
+  of 0. Equal sizes keep the chart's order, with "outside any phase" last, which is shared by the
+  finish and any tasks with no phase. "Lost" and "gained" total all the figures, so they can be less
+  than by cause. With no figures, it reads "No phase gained or lost days overall". The program
+  starts with the summary by cause, and her choice by `p` lasts through later steps and walks.
+  Outside a walk, `p` does nothing.
+- **With a circle in the original,** both summaries begin "No total (the original has a circle)" if
+  the task that the walk starts at has no original date, and the circle left any step without one.
+  Any causes or figures follow. On any walk, such a step shows any change in its own duration, link
+  or date, and otherwise says that it can't be compared.
+- **The words on the screen** get up to three lines for the headline, two for the summary and six
+  for a step's reasons. The chart gives up the room, and what still doesn't fit ends in an ellipsis.
+  But from 40 columns by 14 lines up, the axis and both lines of the selected step always show: the
+  longest of the three gives up a line until they do, and the upper one if two are as long. The
+  summary by phase has the lines that the summary by cause would. If it needs a second one, it takes
+  that from the chart, but never from the headline or the reasons.
