@@ -1,6 +1,7 @@
-import ./helpers { compare }
+import ./helpers { compare, compare_tasks, compare_without_holidays }
 import ./outline { rows_of }
 import ./projects { Recipe, date_of, month_of, path_in }
+import ./task_list
 
 fn finish_line(original: Str, current: Str) -> Text {
   headline(rows_of(compare(original, current))[0])
@@ -44,6 +45,22 @@ test "each version shows its kinds, its lags and its date as it was entered" {
     "Now  Tue 5 Jan 2027, not before Tue 5 Jan 2027",
     "Was  at the start of Mon 4 Jan 2027, not before Fri 1 Jan 2027",
   ]
+}
+
+test "a link to a removed task with an id such as 1-2 becomes an overlap" {
+  both = compare_without_holidays("1 10; 1-2 20 1; 2 5 1-2", "1 10; 2 5 1-2")
+  rows = rows_of(both)
+  expect headline(rows[0]).starts_with("Project finish: Wed 20 Jan 2027, 22 working days early")
+
+  lines = of_row(both, rows[2])
+  expect lines[0].starts_with("2 [2]")
+  expect lines[1].ends_with("after 1FS-2") and lines[2].ends_with("after 1-2")
+}
+
+test "a lag with a decimal comma is a whole lag and a second link" {
+  tasks = task_list.parse("id,name,days,predecessors\n1,,3,\n5,,2,\n7,,1,\"1+1,5\"")
+  both = compare_tasks(tasks, tasks, holidays: "")
+  expect of_row(both, rows_of(both)[3])[1] == "Now  Fri 8 Jan 2027, 1 day, after 1FS+1 5"
 }
 
 test "a milestone before any work is told from one after the first day" {

@@ -474,3 +474,15 @@ test "a task that had a date keeps its total, though steps behind it can't be co
   expect walk.summary == "Lost 8, gained 0: +8 new link from B to M"
   expect walk.briefs == ["+8 new link", "can't be compared", "can't be compared"]
 }
+
+test "an overlap doesn't lessen what a removed task takes" {
+  expect told("a 10; x 5 a; m 0 x-2", "a 10; m 0", "m").summary
+    == "Lost 0, gained 13: -8 link dropped at M, -5 X removed"
+}
+
+test "of removed tasks that tie, the one that was listed first takes the days" {
+  (links, task, phase) = each(("a b", "A", "Dig"), ("b a", "B", "Fence"))
+  (was, now) = ("Dig>a 5; Fence>b 5; End>m 0 {links}", "End>m 0")
+  expect told(was, now, "m").summary == "Lost 0, gained 5: -5 {task} removed"
+  expect by_phase(was, now) == "Lost 0, gained 5, by phase: -5 {phase}"
+}

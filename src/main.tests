@@ -107,3 +107,10 @@ test "two headings for one column are refused" {
   expect main() == 1
   expect Log.lines.size == 1 and Log.lines[0].starts_with("slippage: current.csv:1: ")
 }
+
+test "two headings that differ only in case are refused, though neither is read" {
+  run_as_written()
+  Fs.files["current.csv"] = copy "id,name,days,predecessors,Owner,owner\na,A,5,,Ann,Bo\n".bytes
+  Stdin.after(1s, "q")
+  expect main() == 1 and Log.lines == ["slippage: current.csv:1: two columns have the same name"]
+}

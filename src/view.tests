@@ -489,3 +489,36 @@ test "each key that zooms or pans does on a walk what it does on the chart, and 
     expect on_walk.app.walk?.steps == steps and on_walk.app.position().0 == 1
   }
 }
+
+test "a walk from a phase explains the task that ends last, and not the phase's own slip" {
+  (was, now) = ("P>a 14; P>b 10", "P>a 14; P>b 14")
+  expect lines_after(was, now, "j").has("P · ends as planned")
+
+  walked = lines_after(was, now, "jw")
+  expect walked[0].starts_with("B: ") and walked[1] == "Lost 4, gained 0: +4 B"
+  expect lines_after(was, now, "jwt") == walked
+}
+
+test "a walk from a phase that had no dates has a total, if the task that ends last had some" {
+  (was, now) = ("P>a 5 a; P>b 9", "P>a 5; P>b 11")
+  expect lines_after(was, now, "j").has("Was  no dates, because of circular predecessors")
+  expect lines_after(was, now, "jw")[1] == "Lost 2, gained 0: +2 B"
+}
+
+test "moving a milestone's date from the first day to the second costs two days" {
+  expect lines_after("m 0 @01-04", "m 0 @01-05", "mw")[..2] == [
+    "M: Tue 5 Jan 2027, 2 working days late (was Mon 4 Jan 2027)",
+    "Lost 2, gained 0: +2 date changed at M",
+  ]
+}
+
+test "a new date hides a gain from before it" {
+  expect lines_after("a 10; b 5 a; m 0 b", "a 2; b 5 a @01-18; m 0 b", "mw")[..2]
+    == ["M: Fri 22 Jan 2027, as planned", "Nothing on the way gained or lost a day"]
+}
+
+test "f on a walk undoes her folds" {
+  (was, now) = ("P>a 5; Q>b 5 a", "P>a 6; Q>b 5 a")
+  expect lines_after(was, now, "cw\x1b").any(line => line.starts_with(" Row 1 of 3 "))
+  expect lines_after(was, now, "cw\x1bwf\x1b").any(line => line.starts_with(" Row 1 of 5 "))
+}
