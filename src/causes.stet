@@ -1,12 +1,13 @@
 // Walks back from a task through the tasks that determine its date, and shares its slip among them.
 import graph { Graph }
-import ./comparison { Entry, Side, Span, Version }
+import ./comparison { Entry, Span, Version }
+import ./drivers {
+  Driver, Offsets, determines, former_link, held_up, links_by_task, original_drivers, ready_by,
+  starts_on_its_date, tied_links,
+}
 import ./removals { Pool, Removal, days_of, removed_duration }
 import ./schedule { Schedule }
 import ./task_list { Link, Point, Task }
-
-// What sets a task's start.
-pub type Driver = link(Link) | date | project_start
 
 // One task on the walk. It explains the task's end, or its start if an SS link led to it. Days that
 // were lost are positive, and days that were gained are negative.
@@ -46,35 +47,6 @@ pub type Reason =
 
 // The part of a step's days that one reason accounts for.
 pub data Share { days_lost: Int, reason: Reason }
-
-// When a driver lets a task start, on its original terms and on its current ones. Both count from
-// the original start of the link's predecessor, or else from the project's start.
-type Offsets { was: Int, now: Int }
-
-// Days gained count for nothing.
-fn Offsets.days_lost(self) -> Int { max(@now - @was, 0) }
-
-// `former` is the task's original link to the same predecessor. It can be left out if it's the
-// same.
-fn Offsets.of(entries: [Entry], at: Size, driver: Driver, former: Link?) -> Offsets {
-  if driver is :date {
-    entry = entries[at]
-    now = entry.current?.release else panic("only a date in the project holds a task up")
-
-    // An original date before the project's start counts from the start.
-    was = if entry.had_not_before() { entry.original?.release else 0 } else { now }
-    return Offsets { was, now }
-  }
-
-  :link(link) = driver else return Offsets { was: 0, now: 0 }
-  earlier = entries[link.task].original
-  was_days = earlier?.days else 0
-
-  // If either task is new, the lag counts whole. A new link between old tasks includes its lag.
-  is_either_new = earlier is none or entries[at].original is none
-  was = former else Link { ..link, lag: if is_either_new { 0 } else { link.lag } }
-  Offsets { was: was.ready_time(0, was_days), now: link.ready_time(0, was_days) }
-}
 
 // A walk back from one task: the days that it blames on new or changed links and dates, and when
 // the task originally started. One that had no dates counts as starting when its driver would have
@@ -122,21 +94,6 @@ fn former_links(entries: [Entry]) -> Map<(Size, Size), Link> {
   changed
 }
 
-fn links_by_task(version: Version) -> Map<Size, Link> {
-  claim every task: Size { result.get(task) == version.link_to(task) }
-
-  var links = Map<Size, Link>()
-  for done, link in version.after {
-    invariant every task: Size {
-      links.get(task) == version.after[..done].first_where(seen => seen.task == task)
-    }
-
-    if not links.has(link.task) { links[link.task] = link }
-  }
-
-  links
-}
-
 // This needs the trails of the task's predecessors.
 fn Survey.first_trail(self, entries: [Entry], at: Size) -> Trail {
   var trails = tied_links(entries, at).map(link => @trail_by(entries, at, :link(link)))
@@ -145,7 +102,7 @@ fn Survey.first_trail(self, entries: [Entry], at: Size) -> Trail {
 
   // Putting a tie in order reads its tasks' own links, which is too slow to do for every task.
   if trails.all(trail => trail.blamed > least.blamed or trail == least) { return least }
-  @trail_by(entries, at, drivers(entries, self, at)[0])
+  @trail_by(entries, at, branches_at(entries, self, at)[0])
 }
 
 // The walk back from `at` that goes on through this driver.
@@ -169,25 +126,6 @@ fn Survey.trail_by(self, entries: [Entry], at: Size, driver: Driver) -> Trail {
 // this driver.
 fn Survey.blame(self, entries: [Entry], at: Size, driver: Driver) -> Int {
   @trail_by(entries, at, driver).blamed
-}
-
-// Whether, in one of the plans, the task has this driver and starts just when it allows.
-spec fn sets_start(entries: [Entry], side: Side, driver: Driver, at: Int) -> Bool {
-  entries.get(at) is some(entry)
-    and entry.version(side) is some(version)
-    and version.span is some(span)
-    and match driver {
-      :link(link) => version.after.has(link)
-        and entries.get(link.task) is some(earlier)
-        and earlier.version(side)?.span is some(before)
-        and link.allows_from(before.start, before.end) == span.start
-      :date => version.release == span.start
-      :project_start => span.start == 0
-    }
-}
-
-spec fn determines(entries: [Entry], driver: Driver, at: Int) -> Bool {
-  sets_start(entries, :current, driver, at)
 }
 
 // Whether the step's driver is a link, and `next` explains the point that it counts from.
@@ -312,27 +250,6 @@ spec fn credits_removed(entries: [Entry], steps: [Step]) -> Bool {
     }
 }
 
-// All the links that determine a task's start, of which there are several at a tie.
-fn tied_links(entries: [Entry], at: Size) -> List<Link> {
-  claim every link in result { determines(entries, :link(link), at) }
-  claim every link in entries[at].current?.after else [] {
-    result.has(link) or not determines(entries, :link(link), at)
-  }
-
-  version = entries[at].current else return []
-  span = version.span else return []
-  version.after.filter(link => ready_by(link, entries[link.task].current?.span) == span.start)
-}
-
-fn starts_on_its_date(version: Version?) -> Bool {
-  version?.span is some(span) and version?.release == span.start
-}
-
-// When a link lets its task start, if its predecessor has dates.
-fn ready_by(link: Link, earlier: Span?) -> Int? {
-  earlier.map(span => link.ready_time(span.start, span.end))
-}
-
 // Whether a milestone that ties for the start of `at` has its own date set by the same point of the
 // same task as this link counts from.
 spec fn is_behind_milestone(entries: [Entry], link: Link, at: Int) -> Bool {
@@ -350,7 +267,7 @@ spec fn is_behind_milestone(entries: [Entry], link: Link, at: Int) -> Bool {
 
 // Returns the branches that a walk can take from a task. The one that blames the fewest days on new
 // or changed links and dates comes first.
-pub fn drivers(entries: [Entry], survey: Survey, at: Size) -> List<Driver> {
+pub fn branches_at(entries: [Entry], survey: Survey, at: Size) -> List<Driver> {
   claim every driver in result { determines(entries, driver, at) }
 
   // A link is only left out if the walk can reach its predecessor through a milestone.
@@ -509,7 +426,7 @@ pub fn walk_back(
       at == target and point is :end
     }
 
-    choices = drivers(entries, survey, at)
+    choices = branches_at(entries, survey, at)
     if choices.is_empty() and entries[at].current?.span?.start != 0 {
       panic("only a link or a date can hold a task up")
     }
@@ -640,12 +557,6 @@ spec fn movement(entries: [Entry], step: Step, was_start: Int) -> Int {
   }
 }
 
-// The task's original link to the driver's predecessor, if it had one.
-pub fn former_link(entry: Entry, driver: Driver) -> Link? {
-  :link(link) = driver else return none
-  (try entry.original).link_to(link.task)
-}
-
 // Returns the next step's task, if this step's is in both plans and didn't originally list it as a
 // predecessor. The finish, which is the last entry, waits for every task without any link.
 pub fn new_predecessor(entries: [Entry], step: Step) -> Size? {
@@ -665,10 +576,6 @@ pub fn share_of_terms(entries: [Entry], step: Step) -> Share? {
   former = former_link(entries[step.entry], step.driver)
   reason: Reason = if former is some(was) { :link_changed(was, link) } else { :lag(link) }
   Share { days_lost: step.terms, reason }
-}
-
-spec fn held_up(entries: [Entry], driver: Driver, at: Int) -> Bool {
-  sets_start(entries, :original, driver, at)
 }
 
 // When a link would let its task start in the current plan. This is none if its predecessor was
@@ -812,26 +719,6 @@ fn costliest(entries: [Entry], survey: Survey, at: Size, awaited: [Driver]) -> D
   was = entries[at].original else panic("only an old task waited")
   awaited.max_by(driver => ready_if_kept(entries, survey, was, driver) else Int.min_value())
     else panic("something held the task up")
-}
-
-// All that set a task's start in the original plan. The project's start only counts if nothing else
-// does.
-fn original_drivers(entries: [Entry], at: Size) -> List<Driver> {
-  claim every driver in result { held_up(entries, driver, at) }
-  claim every link in entries[at].original?.after else [] {
-    result.has(:link(link)) or not held_up(entries, :link(link), at)
-  }
-
-  claim result.has(:date) == held_up(entries, :date, at)
-
-  was = entries[at].original else return []
-  span = was.span else return []
-  var awaited = was.after
-    .filter(link => ready_by(link, entries[link.task].original?.span) == span.start)
-    .map(link => Driver.link(link))
-  if starts_on_its_date(was) { awaited.push(:date) }
-  if awaited.is_empty() and span.start == 0 { awaited.push(:project_start) }
-  awaited
 }
 
 // Whether a task's original driver is still there, and hasn't been eased. `links` are its current

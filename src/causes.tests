@@ -291,7 +291,7 @@ test "a tie keeps its usual branches, and their order where they blame equally" 
       blamed = steps.sum(step => max(step.waiting, 0))
       expect survey.trails[at].blamed == blamed
 
-      (usual, branches) = (usual_branches(both.entries, at), drivers(both.entries, survey, at))
+      (usual, branches) = (usual_branches(both.entries, at), branches_at(both.entries, survey, at))
       expect usual.all(link => branches.has(:link(link)))
       if usual.first_where(link => survey.blame(both.entries, at, :link(link)) == blamed)
           is some(first) {

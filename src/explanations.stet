@@ -1,8 +1,9 @@
 // Puts the steps of a walk into words.
 import ./causes {
-  Driver, Share, Step, Survey, drivers, new_predecessor, share_of_terms, shares_of_waiting,
+  Share, Step, Survey, branches_at, new_predecessor, share_of_terms, shares_of_waiting,
 }
 import ./comparison { Entry }
+import ./drivers { Driver, former_link }
 import ./phase_figures
 import ./task_list { Link }
 import ./wording { days, full_date, link_text, signed }
@@ -25,7 +26,7 @@ pub fn brief(entries: [Entry], survey: Survey, step: Step) -> Text {
     parts.push(if entries[step.entry].was_undated() { "can't be compared" } else { "unchanged" })
   }
 
-  if drivers(entries, survey, step.entry).size > 1 { parts.push("tie") }
+  if branches_at(entries, survey, step.entry).size > 1 { parts.push("tie") }
   parts.join(", ")
 }
 
@@ -76,7 +77,7 @@ pub fn in_full(entries: [Entry], survey: Survey, steps: [Step], place: Size) -> 
   }
 
   if driver_sentence(entries, step) is some(sentence) { sentences.push(sentence) }
-  others = drivers(entries, survey, step.entry).filter(driver => driver != step.driver)
+  others = branches_at(entries, survey, step.entry).filter(driver => driver != step.driver)
   if not others.is_empty() {
     names = others.map(driver => driver_name(entries, driver)).join(", ")
     sentences.push("Press t for what ties with {driver_name(entries, step.driver)}: {names}.")
@@ -113,7 +114,7 @@ fn driver_sentence(entries: [Entry], step: Step) -> Text? {
     return "{entries[at].name} is a new predecessor."
   }
 
-  was = try causes.former_link(entries[step.entry], step.driver)
+  was = try former_link(entries[step.entry], step.driver)
   if was == link or step.terms != 0 { return none }
   "Its link changed from {link_text(entries, was)} to {link_text(entries, link)}."
 }

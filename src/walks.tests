@@ -1,7 +1,7 @@
 // Checks walks through projects that have lags, SS links and dates, against a slow model of their
 // causes that shares no code with the program.
 import random
-import ./causes { Step, Survey, drivers, walk_back }
+import ./causes { Step, Survey, branches_at, walk_back }
 import ./comparison { Comparison, Entry }
 import ./explanations
 import ./outline
@@ -409,7 +409,7 @@ test "putting off any task on a walk would delay its target, and nothing else en
 
 // Whether a walk from `at` can go on to `id`, directly or through milestones.
 fn is_reached(both: Comparison, survey: Survey, at: Size, id: Str) -> Bool {
-  drivers(both.entries, survey, at).any(driver => {
+  branches_at(both.entries, survey, at).any(driver => {
     :link(link) = driver else return false
     entry = both.entries[link.task]
     entry.id == id or (entry.is_milestone() and is_reached(both, survey, link.task, id))
@@ -432,7 +432,7 @@ test "all that ties can be reached, and none of it blames less than the first" (
       })
 
       is_dated = model.date_time(model.now, id) == model.now.times[id].start
-      expect drivers(both.entries, survey, at).has(:date) == is_dated
+      expect branches_at(both.entries, survey, at).has(:date) == is_dated
       if is_dated {
         expect blamed <= model.blame(Path { ids: [id], ends_at_date: true })
       }
@@ -472,7 +472,7 @@ test "work that ties is a branch of its own, if milestones were only moved onto 
       for work in tied {
         in_front = milestones.filter(other => model.now.holding(other).has(work))
         if in_front.all(milestone => model.was_moved_onto(milestone, work, id)) {
-          expect drivers(both.entries, survey, at)
+          expect branches_at(both.entries, survey, at)
             .any(driver => driver is :link(link) and both.entries[link.task].id == work)
         }
       }
