@@ -1,5 +1,5 @@
 import ./comparison { Comparison }
-import ./helpers { Sketch, compare, compare_tasks, position_of, sound_plan }
+import ./helpers { Sketch, compare, compare_tasks, every_walk, position_of, sound_plan }
 import ./projects { Item, Project, Recipe, Stint, find }
 
 fn shares_of(both: Comparison, step: Step) -> List<Share> {
@@ -126,19 +126,11 @@ test "an unchanged plan has nothing to explain" (sketches: List<Sketch>) {
   expect steps.all(step => step.own == 0 and step.waiting == 0)
 }
 
-// Every walk that a project has, when she asks so many times for the next branch at each tie.
-fn every_walk(both: Comparison, turn: Int) -> List<List<Step>> {
-  positions = List.filled_by(both.entries.size, at => Size(at))
-  turns = Map.of(positions, at => (at, turn))
-  survey = Survey.of(both.entries)
-  positions.filter_map(target => walk_back(both.entries, survey, target, turns))
-}
-
 test "each step has its own task's days, and no other's" (recipe: Recipe) {
   project = recipe.project()
   both = project.compared()
   (was, now) = (project.live(project.original), project.live(project.current))
-  for steps in every_walk(both, each(0, 1)) {
+  for steps in every_walk(both, Survey.of(both.entries), each(0, 1)) {
     for place, step in steps {
       id = both.entries[step.entry].id
       expect step.own
@@ -214,7 +206,8 @@ test "each reason is true of the two plans, and worth its days" (recipe: Recipe)
   for offset in u64(0)..20 {
     project = Recipe { ..recipe, seed: recipe.seed +% offset }.project()
     both = project.compared()
-    for steps in every_walk(both, 0) + every_walk(both, 1) {
+    for steps in every_walk(both, Survey.of(both.entries), 0)
+        + every_walk(both, Survey.of(both.entries), 1) {
       shares = shares_of(both, steps[0])
       expect shares.sum(share => share.days_lost) == steps[0].waiting
       for share in shares { expect is_true(project, both, steps, share) }
@@ -270,32 +263,14 @@ test "no predecessor that ties blames less on new links than the one first taken
     project = Recipe { ..recipe, seed: recipe.seed +% offset }.project(longest: 2)
     both = project.compared()
     (was, now) = (project.live(project.original), project.live(project.current))
-    walks = every_walk(both, 0).map(steps => steps.map(step => copy both.entries[step.entry].id))
+    walks = every_walk(both, Survey.of(both.entries), 0)
+      .map(steps => steps.map(step => copy both.entries[step.entry].id))
     paths = Map.of(walks, path => (copy path[0], copy path))
     for id, path in paths {
       if path.size > 1 { expect path[1..] == paths[path[1]] }
       for other in ids_before(project.current, id) {
         if now[other].end != now[id].start { continue }
         expect blame_on(project, was, path) <= blame_on(project, was, [copy id] + paths[other])
-      }
-    }
-  }
-}
-
-test "a tie keeps its usual branches, and their order where they blame equally" (recipe: Recipe) {
-  for offset in u64(0)..40 {
-    both = Recipe { ..recipe, seed: recipe.seed +% offset }.project(longest: 2).compared()
-    survey = Survey.of(both.entries)
-    for steps in every_walk(both, 0) {
-      at = steps[0].entry
-      blamed = steps.sum(step => max(step.waiting, 0))
-      expect survey.trails[at].blamed == blamed
-
-      (usual, branches) = (usual_branches(both.entries, at), branches_at(both.entries, survey, at))
-      expect usual.all(link => branches.has(:link(link)))
-      if usual.first_where(link => survey.blame(both.entries, at, :link(link)) == blamed)
-          is some(first) {
-        expect branches.size == usual.size and steps[1].entry == first.task
       }
     }
   }

@@ -1,7 +1,5 @@
 // Puts the steps of a walk into words.
-import ./causes {
-  Share, Step, Survey, branches_at, new_predecessor, share_of_terms, shares_of_waiting,
-}
+import ./causes { Share, Step, Survey, new_predecessor, share_of_terms, shares_of_waiting }
 import ./comparison { Entry }
 import ./drivers { Driver, former_link }
 import ./phase_figures
@@ -26,7 +24,7 @@ pub fn brief(entries: [Entry], survey: Survey, step: Step) -> Text {
     parts.push(if entries[step.entry].was_undated() { "can't be compared" } else { "unchanged" })
   }
 
-  if branches_at(entries, survey, step.entry).size > 1 { parts.push("tie") }
+  if survey.ties.branches_at(entries, step.entry).size > 1 { parts.push("tie") }
   parts.join(", ")
 }
 
@@ -77,7 +75,7 @@ pub fn in_full(entries: [Entry], survey: Survey, steps: [Step], place: Size) -> 
   }
 
   if driver_sentence(entries, step) is some(sentence) { sentences.push(sentence) }
-  others = branches_at(entries, survey, step.entry).filter(driver => driver != step.driver)
+  others = survey.ties.branches_at(entries, step.entry).filter(driver => driver != step.driver)
   if not others.is_empty() {
     names = others.map(driver => driver_name(entries, driver)).join(", ")
     sentences.push("Press t for what ties with {driver_name(entries, step.driver)}: {names}.")

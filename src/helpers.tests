@@ -1,5 +1,6 @@
 // Small plans for tests.
 import ./calendar { Calendar }
+import ./causes { Step, Survey, walk_back }
 import ./comparison { Comparison }
 import ./schedule { Schedule }
 import ./task_list { Link, Task }
@@ -76,4 +77,11 @@ pub fn compare(original: Str, current: Str) -> Comparison {
 
 pub fn position_of(comparison: Comparison, id: Str) -> Size {
   comparison.entries.find_where(entry => entry.id == id) else panic("there is no {id}")
+}
+
+// Every walk that a project has, when she asks so many times for the next branch at each tie.
+pub fn every_walk(both: Comparison, survey: Survey, turn: Int) -> List<List<Step>> {
+  positions = List.filled_by(both.entries.size, at => Size(at))
+  turns = Map.of(positions, at => (at, turn))
+  positions.filter_map(target => walk_back(both.entries, survey, target, turns))
 }

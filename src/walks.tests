@@ -1,9 +1,10 @@
 // Checks walks through projects that have lags, SS links and dates, against a slow model of their
 // causes that shares no code with the program.
 import random
-import ./causes { Step, Survey, branches_at, walk_back }
+import ./causes { Step, Survey }
 import ./comparison { Comparison, Entry }
 import ./explanations
+import ./helpers { every_walk }
 import ./outline
 import ./projects { Item, Project, Recipe, Stint, Terms, date_of, find, month_of }
 
@@ -240,13 +241,6 @@ fn many_replanned_projects(recipe: Recipe) -> List<Project> {
   )
 }
 
-// Every walk that a project has, when she asks so many times for the next branch at each tie.
-fn every_walk(both: Comparison, survey: Survey, turn: Int) -> List<List<Step>> {
-  positions = List.filled_by(both.entries.size, at => Size(at))
-  turns = Map.of(positions, at => (at, turn))
-  positions.filter_map(target => walk_back(both.entries, survey, target, turns))
-}
-
 fn path_of(both: Comparison, steps: [Step]) -> Path {
   ids = steps.map(step => copy both.entries[step.entry].id)
   Path { ids, ends_at_date: steps[steps.size - 1].driver is :date }
@@ -409,7 +403,7 @@ test "putting off any task on a walk would delay its target, and nothing else en
 
 // Whether a walk from `at` can go on to `id`, directly or through milestones.
 fn is_reached(both: Comparison, survey: Survey, at: Size, id: Str) -> Bool {
-  branches_at(both.entries, survey, at).any(driver => {
+  survey.ties.branches_at(both.entries, at).any(driver => {
     :link(link) = driver else return false
     entry = both.entries[link.task]
     entry.id == id or (entry.is_milestone() and is_reached(both, survey, link.task, id))
@@ -432,7 +426,7 @@ test "all that ties can be reached, and none of it blames less than the first" (
       })
 
       is_dated = model.date_time(model.now, id) == model.now.times[id].start
-      expect branches_at(both.entries, survey, at).has(:date) == is_dated
+      expect survey.ties.branches_at(both.entries, at).has(:date) == is_dated
       if is_dated {
         expect blamed <= model.blame(Path { ids: [id], ends_at_date: true })
       }
@@ -472,7 +466,7 @@ test "work that ties is a branch of its own, if milestones were only moved onto 
       for work in tied {
         in_front = milestones.filter(other => model.now.holding(other).has(work))
         if in_front.all(milestone => model.was_moved_onto(milestone, work, id)) {
-          expect branches_at(both.entries, survey, at)
+          expect survey.ties.branches_at(both.entries, at)
             .any(driver => driver is :link(link) and both.entries[link.task].id == work)
         }
       }

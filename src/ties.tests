@@ -1,0 +1,22 @@
+import ./causes { Survey }
+import ./helpers { every_walk }
+import ./projects { Recipe }
+
+test "a tie keeps its usual branches, and their order where they blame equally" (recipe: Recipe) {
+  for offset in u64(0)..40 {
+    both = Recipe { ..recipe, seed: recipe.seed +% offset }.project(longest: 2).compared()
+    ties = Ties.of(both.entries)
+    for steps in every_walk(both, Survey.of(both.entries), 0) {
+      at = steps[0].entry
+      blamed = steps.sum(step => max(step.waiting, 0))
+      expect ties.trails[at].blamed == blamed
+
+      (usual, branches) = (usual_branches(both.entries, at), ties.branches_at(both.entries, at))
+      expect usual.all(link => branches.has(:link(link)))
+      if usual.first_where(link => ties.blame(both.entries, at, :link(link)) == blamed)
+          is some(first) {
+        expect branches.size == usual.size and steps[1].entry == first.task
+      }
+    }
+  }
+}
