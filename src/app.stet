@@ -1,8 +1,9 @@
 // What the user is looking at, and how she can change that. This module draws nothing.
 import ./calendar { Day }
-import ./causes { Step, Survey }
+import ./causes { Survey }
 import ./comparison { Comparison }
 import ./outline { Dates, Folds, Row }
+import ./steps { Step }
 import ./timeline { Timeline }
 
 // A walk back through what determines a date. `rows` has the row for each of `steps`, and `turns`

@@ -1,51 +1,12 @@
 // Walks back from a task through the tasks that determine its date, and shares its slip among them.
-import ./comparison { Entry, Span, Version }
-import ./drivers {
-  Driver, Offsets, determines, former_link, held_up, links_by_task, original_drivers, ready_by,
-}
-import ./removals { Pool, Removal, days_of, removed_duration }
+import ./comparison { Entry, Span }
+import ./drivers { Driver, Offsets, determines, former_link, held_up, original_drivers }
+import ./reasons { costliest, shares_of_waiting }
+import ./removals { Pool, days_of, removed_duration }
 import ./schedule { Schedule }
+import ./steps { Step, total }
 import ./task_list { Link, Point, Task }
 import ./ties { Ties }
-
-// One task on the walk. It explains the task's end, or its start if an SS link led to it. Days that
-// were lost are positive, and days that were gained are negative.
-pub data Step {
-  entry: Size,
-  point: Point,
-  driver: Driver,
-  own: Int = 0,    // The change in its duration, or all of that if it's new. A start has none.
-  terms: Int = 0,  // The change in the driver itself, such as a longer lag.
-  // The change in how long it waits after the driver, since now it doesn't at all.
-  waiting: Int = 0,
-  // The removed tasks that take some of its days of less waiting, the nearest first.
-  removed: List<Removal> = [],
-}
-
-pub fn Step.days_lost(self) -> Int { @own + @terms + @waiting }
-
-pub fn Step.removed_days(self) -> Int { @removed.sum(removal => removal.days) }
-
-// Whether it gained or lost any days, even if they cancel out.
-pub fn Step.has_days(self) -> Bool { @own != 0 or @terms != 0 or @waiting != 0 }
-
-// Why a task's start moved, beyond what the next step explains. A reason for less waiting has what
-// originally held the task up, as the original plan had it.
-pub type Reason =
-  | link_changed(was: Link, now: Link)  // The link that the walk takes, or one that was eased.
-  | date_changed  // The date that the walk ends at, or one that was eased or removed.
-  | new_date  // It waits for a date that the original lacked.
-  | lag(Link)  // One of the link's tasks is new, so all of its lag is too.
-  | new_link  // It waits for work that it originally didn't have to.
-  | slack(Driver)  // The path that now determines its date had that many days to spare.
-  | overtaken(Link)  // It starts earlier, as that task is earlier and no longer holds it up.
-  // The same, but that link still ties for last, or was dropped or eased as well.
-  | shortened(Link)
-  | dropped(Link)  // That task is no longer a predecessor.
-  | removed        // The step's removed tasks take these days.
-
-// The part of a step's days that one reason accounts for.
-pub data Share { days_lost: Int, reason: Reason }
 
 // What a walk needs to know of the whole plan, worked out once and not at each step.
 pub data Survey { ties: Ties, restored: List<Span?> }
@@ -54,21 +15,12 @@ pub fn Survey.of(entries: [Entry]) -> Survey {
   Survey { ties: Ties.of(entries), restored: restored_spans(entries) }
 }
 
-// Whether the step's driver is a link, and `next` explains the point that it counts from.
-spec fn Step.leads_to(self, next: Step) -> Bool {
-  @driver is :link(link) and next.entry == link.task and next.point == link.from
-}
-
 // Each task's start is set by its driver, and the walk follows every link among those.
 spec fn is_unbroken(entries: [Entry], steps: [Step]) -> Bool {
   steps.size > 0
     and steps[steps.size - 1].driver is not :link(_)
     and every step in steps { determines(entries, step.driver, step.entry) }
     and every i in 1..steps.size { steps[i - 1].leads_to(steps[i]) }
-}
-
-spec fn Step.is_same_stop(self, other: Step) -> Bool {
-  @entry == other.entry and @point == other.point and @driver == other.driver
 }
 
 spec fn have_same_days(steps: [Step], others: [Step]) -> Bool {
@@ -115,8 +67,6 @@ spec fn has_own_days(entries: [Entry], step: Step) -> Bool {
       or had_dates(entries, step)
       or (step.waiting > 0 and step.driver is :date and entry.original?.not_before is none))
 }
-
-pub spec fn total(steps: [Step]) -> Int { steps.sum(step => step.own + step.terms + step.waiting) }
 
 // If the first step's task has dates in both plans, the steps add up to how far the point that it
 // explains has moved.
@@ -266,11 +216,12 @@ fn offer_to_removed(entries: [Entry], survey: Survey, step: Step) -> (Link, Size
     return none
   }
 
-  :link(nearest) = costliest(entries, survey, step.entry, awaited) else panic("they're all links")
+  :link(nearest) =
+    costliest(entries, survey.restored, step.entry, awaited) else panic("they're all links")
   if former_link(entries[step.entry], step.driver) is none { return (nearest, -step.waiting) }
 
   // It always had the next step as a predecessor, so any slack that it used was real.
-  shares = shares_of_waiting(entries, survey, step)
+  shares = shares_of_waiting(entries, survey.restored, step)
   dropped = try shares.first_where(share => share.reason is :dropped(_))
   (nearest, -dropped.days_lost)
 }
@@ -340,210 +291,6 @@ spec fn movement(entries: [Entry], step: Step, was_start: Int) -> Int {
   match step.point {
     :start => now.start - was_start
     :end => now.end - (was_start + (entry.original?.days else 0))
-  }
-}
-
-// Returns the next step's task, if this step's is in both plans and didn't originally list it as a
-// predecessor. The finish, which is the last entry, waits for every task without any link.
-pub fn new_predecessor(entries: [Entry], step: Step) -> Size? {
-  :link(link) = step.driver else return none
-  was = try entries[step.entry].original
-  if step.entry == entries.size - 1 or was.link_to(link.task) is not none {
-    none
-  } else {
-    link.task
-  }
-}
-
-// The reason for a change in the step's driver itself, if that's worth any days.
-pub fn share_of_terms(entries: [Entry], step: Step) -> Share? {
-  if step.terms == 0 { return none }
-  :link(link) = step.driver else return Share { days_lost: step.terms, reason: :date_changed }
-  former = former_link(entries[step.entry], step.driver)
-  reason: Reason = if former is some(was) { :link_changed(was, link) } else { :lag(link) }
-  Share { days_lost: step.terms, reason }
-}
-
-// When a link would let its task start in the current plan. This is none if its predecessor was
-// removed, or a circle holds that up.
-spec fn allows_now(entries: [Entry], link: Link) -> Int? {
-  span = try entries.get(link.task)?.current?.span
-  link.allows_from(span.start, span.end)
-}
-
-// Whether a task's original driver is still there, and hasn't been eased.
-spec fn still_holds(entries: [Entry], was: Version, now: Version, driver: Driver) -> Bool {
-  match driver {
-    :link(former) => now.link_to(former.task) is some(link)
-      and (allows_now(entries, link) else 0) >= (allows_now(entries, former) else 0)
-    :date => now.release is some(time) and time >= (was.release else 0)
-    :project_start => true
-  }
-}
-
-// Whether the two plans bear out a reason for less waiting.
-spec fn is_borne_out(entries: [Entry], at: Int, reason: Reason) -> Bool {
-  entry = entries.get(at) else return false
-  (some(was), some(now)) = (entry.original, entry.current) else return false
-  is_none_left = not (held_up(entries, :date, at) and still_holds(entries, was, now, :date))
-    and every link in was.after {
-      not (held_up(entries, :link(link), at) and still_holds(entries, was, now, :link(link)))
-    }
-
-  match reason {
-    :lag(_) | :new_link | :new_date => false
-    :removed => true  // `walk_back` claims which steps can have removed tasks.
-    :slack(driver) => held_up(entries, driver, at)
-    :date_changed => held_up(entries, :date, at) and is_none_left
-    :overtaken(link) => held_up(entries, :link(link), at)
-      and now.link_to(link.task) is some(kept)
-      and not determines(entries, :link(kept), at)
-    :shortened(link) => held_up(entries, :link(link), at)
-      and (is_none_left
-        or (now.link_to(link.task) is some(kept) and determines(entries, :link(kept), at)))
-    :dropped(link) =>
-      held_up(entries, :link(link), at) and now.link_to(link.task) is none and is_none_left
-    :link_changed(link, eased) =>
-      held_up(entries, :link(link), at) and now.link_to(link.task) == eased and is_none_left
-  }
-}
-
-// Whether a reason can have given as many days as it's credited with.
-spec fn is_worth(entries: [Entry], step: Step, reason: Reason, gained: Int) -> Bool {
-  entry = entries.get(step.entry) else return false
-  (some(was), some(now)) = (entry.original?.span, entry.current?.span) else return false
-
-  match reason {
-    :lag(_) | :new_link | :new_date => false
-    :removed => gained == step.removed_days()
-    // What it now waits for lets it start at least that much later than it did.
-    :slack(_) => gained <= now.start - (was.start + step.waiting)
-    // The named task is at least that much earlier, and this one starts that much earlier too.
-    :overtaken(link) | :shortened(link) => gained <= was.start - now.start
-      and (entries.get(link.task)?.current is none
-        or (allows_now(entries, link) is some(ready) and gained <= was.start - ready))
-    // With the date or the link back as it was, the task would start at least that much later.
-    :date_changed => gained <= was.start - now.start
-    :dropped(link) | :link_changed(link, _) => if allows_now(entries, link) is some(ready) {
-      gained <= ready - now.start
-    } else {
-      true
-    }
-  }
-}
-
-// Shares out the change in a step's waiting among its reasons.
-pub fn shares_of_waiting(entries: [Entry], survey: Survey, step: Step) -> List<Share> {
-  require step.removed_days() <= max(-step.waiting, 0)
-  claim result.sum(share => share.days_lost) == step.waiting
-  claim every share in result {
-    if step.waiting > 0 {
-      share.days_lost > 0
-        and share.reason == if step.driver is :date { Reason.new_date } else { Reason.new_link }
-    } else {
-      share.days_lost < 0
-        and is_borne_out(entries, step.entry, share.reason)
-        and is_worth(entries, step, share.reason, -share.days_lost)
-    }
-  }
-
-  if step.waiting == 0 { return [] }
-  if step.waiting > 0 {
-    reason: Reason = if step.driver is :date { :new_date } else { :new_link }
-    return [Share { days_lost: step.waiting, reason }]
-  }
-
-  entry = entries[step.entry]
-  (some(was), some(now)) = (entry.original, entry.current) else panic("only an old task waited")
-  (some(before), some(span)) = (was.span, now.span) else panic("only a task with dates waited")
-  awaited = original_drivers(entries, step.entry)
-  links = links_by_task(now)
-  kept = awaited.first_where(driver => is_kept(entries, entry, links, driver))
-  named = kept else costliest(entries, survey, step.entry, awaited)
-  ready = ready_if_kept(entries, survey, was, named)
-  if kept is not none and not (ready is some(known) and known <= span.start) {
-    panic("a task starts no earlier than its links and its date allow")
-  }
-
-  // This is when the task would start if the named one were put back as it was. If a circle makes
-  // that unknown, it could cost any number of days.
-  restored_start = max(ready else (span.start - step.waiting), span.start)
-
-  // The removed tasks' days are part of that cost, so they aren't counted again.
-  by_removal = step.removed_days()
-  gained = -step.waiting - by_removal
-  by_easing = (restored_start - span.start - by_removal).clamp(0, gained)
-  by_path = (before.start - restored_start).clamp(0, gained - by_easing)
-  by_slack = gained - by_easing - by_path
-
-  var shares = List<Share>()
-  if by_removal > 0 {
-    shares.push(Share { days_lost: -by_removal, reason: :removed })
-  }
-
-  if by_easing > 0 {
-    shares.push(Share { days_lost: -by_easing, reason: easing_of(links, named) })
-  }
-
-  if by_path > 0 {
-    :link(link) = named else panic("only a link has a path behind it")
-    is_overtaken = kept is not none
-      and ready_by(links[link.task], entries[link.task].current?.span) != span.start
-    reason: Reason = if is_overtaken { :overtaken(link) } else { :shortened(link) }
-    shares.push(Share { days_lost: -by_path, reason })
-  }
-
-  if by_slack > 0 {
-    shares.push(Share { days_lost: -by_slack, reason: :slack(named) })
-  }
-
-  shares
-}
-
-// Which of a task's original drivers would cost most to put back.
-fn costliest(entries: [Entry], survey: Survey, at: Size, awaited: [Driver]) -> Driver {
-  was = entries[at].original else panic("only an old task waited")
-  awaited.max_by(driver => ready_if_kept(entries, survey, was, driver) else Int.min_value())
-    else panic("something held the task up")
-}
-
-// Whether a task's original driver is still there, and hasn't been eased. `links` are its current
-// ones.
-fn is_kept(entries: [Entry], entry: Entry, links: Map<Size, Link>, driver: Driver) -> Bool {
-  match driver {
-    :link(was) => {
-      link = links.get(was.task) else return false
-      earlier = entries[was.task].current?.span
-      (ready_by(link, earlier) else 0) >= (ready_by(was, earlier) else 0)
-    }
-    :date => entry.current?.release is some(time) and time >= (entry.original?.release else 0)
-    :project_start => true
-  }
-}
-
-// What became of an original driver that wasn't kept.
-fn easing_of(links: Map<Size, Link>, driver: Driver) -> Reason {
-  match driver {
-    :link(was) => if links.get(was.task) is some(now) {
-      :link_changed(was, now)
-    } else {
-      :dropped(was)
-    }
-    :date => :date_changed
-    :project_start => panic("the project's start never moves")
-  }
-}
-
-// When an original driver would let its task start in the current plan, if it and the removed tasks
-// were put back. This is none if a circle holds up its predecessor.
-fn ready_if_kept(entries: [Entry], survey: Survey, was: Version, driver: Driver) -> Int? {
-  match driver {
-    :link(link) => ready_by(
-      link,
-      if entries[link.task].current is some(now) { now.span } else { survey.restored[link.task] },
-    )
-    :date => was.release.map(time => Int(time))
-    :project_start => 0
   }
 }
 

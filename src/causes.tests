@@ -1,9 +1,10 @@
 import ./comparison { Comparison }
 import ./helpers { Sketch, compare, compare_tasks, every_walk, position_of, sound_plan }
 import ./projects { Item, Project, Recipe, Stint, find }
+import ./reasons { Share }
 
 fn shares_of(both: Comparison, step: Step) -> List<Share> {
-  shares_of_waiting(both.entries, Survey.of(both.entries), step)
+  shares_of_waiting(both.entries, Survey.of(both.entries).restored, step)
 }
 
 fn step_text(both: Comparison, step: Step) -> Text {

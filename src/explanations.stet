@@ -1,8 +1,10 @@
 // Puts the steps of a walk into words.
-import ./causes { Share, Step, Survey, new_predecessor, share_of_terms, shares_of_waiting }
+import ./causes { Survey }
 import ./comparison { Entry }
 import ./drivers { Driver, former_link }
 import ./phase_figures
+import ./reasons { Reason, Share, share_of_terms, shares_of_waiting }
+import ./steps { Step, new_predecessor }
 import ./task_list { Link }
 import ./wording { days, full_date, link_text, signed }
 
@@ -29,12 +31,12 @@ pub fn brief(entries: [Entry], survey: Survey, step: Step) -> Text {
 }
 
 fn all_shares(entries: [Entry], survey: Survey, step: Step) -> List<Share> {
-  var shares = shares_of_waiting(entries, survey, step)
+  var shares = shares_of_waiting(entries, survey.restored, step)
   if share_of_terms(entries, step) is some(share) { shares.insert(0, share) }
   shares
 }
 
-table label(reason: causes.Reason) -> Str {
+table label(reason: Reason) -> Str {
   :link_changed(_, _) => "link changed"
   :date_changed       => "date changed"
   :new_date           => "new date"
@@ -56,7 +58,7 @@ pub fn in_full(entries: [Entry], survey: Survey, steps: [Step], place: Size) -> 
     sentences.push(share_sentence(entries, step, share, is_first: true))
   }
 
-  for number, share in shares_of_waiting(entries, survey, step) {
+  for number, share in shares_of_waiting(entries, survey.restored, step) {
     sentences.push(share_sentence(entries, step, share, is_first: number == 0))
   }
 

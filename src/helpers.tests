@@ -1,8 +1,9 @@
 // Small plans for tests.
 import ./calendar { Calendar }
-import ./causes { Step, Survey, walk_back }
+import ./causes { Survey, walk_back }
 import ./comparison { Comparison }
 import ./schedule { Schedule }
+import ./steps { Step }
 import ./task_list { Link, Task }
 
 // With so few values, generated plans are full of ties, milestones and circles.

@@ -1,7 +1,7 @@
 // Adds up the days that a walk gained and lost, by outermost phase.
-import ./causes { Step }
 import ./comparison { Entry }
 import ./removals { Removal }
+import ./steps { Step, total }
 
 // The steps that are under no phase share a figure, so that the figures add up to the whole walk.
 pub data Figure { phase: Text?, days_lost: Int }
@@ -36,7 +36,7 @@ pub fn of_walk(entries: [Entry], steps: [Step]) -> List<Figure> {
   }
 
   // No day is dropped or counted twice.
-  claim result.sum(figure => figure.days_lost) == causes.total(steps)
+  claim result.sum(figure => figure.days_lost) == total(steps)
   claim every a in 0..result.size {
     every b in 0..a { result[a].phase != result[b].phase }
   }
@@ -59,7 +59,7 @@ fn totals_by_phase(entries: [Entry], steps: [Step]) -> Map<Text?, Int> {
     (result.get(phase) else 0) == days_under(entries, steps, phase)
   }
 
-  claim result.values().sum() == causes.total(steps)
+  claim result.values().sum() == total(steps)
 
   var totals = Map<Text?, Int>()
   for entry in entries {
@@ -73,7 +73,7 @@ fn totals_by_phase(entries: [Entry], steps: [Step]) -> Map<Text?, Int> {
       (totals.get(phase) else 0) == days_under(entries, steps[..done], phase)
     }
 
-    invariant totals.values().sum() == causes.total(steps[..done])
+    invariant totals.values().sum() == total(steps[..done])
 
     totals[outermost_phase(entries[step.entry])] += step.days_lost() + step.removed_days()
     credit_phases(edit totals, entries, step.removed)

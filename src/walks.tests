@@ -1,12 +1,14 @@
 // Checks walks through projects that have lags, SS links and dates, against a slow model of their
 // causes that shares no code with the program.
 import random
-import ./causes { Step, Survey }
+import ./causes { Survey }
 import ./comparison { Comparison, Entry }
 import ./explanations
 import ./helpers { every_walk }
 import ./outline
 import ./projects { Item, Project, Recipe, Stint, Terms, date_of, find, month_of }
+import ./reasons { share_of_terms }
+import ./steps { Step }
 
 // One of the plans, with its times. The finish is the last item, and has the empty id.
 data Plan { items: List<Item>, times: Map<Text, Stint> }
@@ -421,7 +423,7 @@ test "all that ties can be reached, and none of it blames less than the first" (
       id = path.ids[0]
       blamed = model.blame(path)
       expect blamed == steps.sum(step => {
-        is_lag = causes.share_of_terms(both.entries, step)?.reason is some(:lag(_))
+        is_lag = share_of_terms(both.entries, step)?.reason is some(:lag(_))
         max(step.waiting, 0) + if is_lag { 0 } else { max(step.terms, 0) }
       })
 
