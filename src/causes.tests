@@ -2,6 +2,7 @@ import ./comparison { Comparison }
 import ./helpers { Sketch, compare, compare_tasks, every_walk, position_of, sound_plan }
 import ./projects { Item, Project, Recipe, Stint, find }
 import ./reasons { Share }
+import ./removals { Removal }
 
 fn shares_of(both: Comparison, step: Step) -> List<Share> {
   shares_of_waiting(both.entries, Survey.of(both.entries).restored, step)
@@ -9,6 +10,10 @@ fn shares_of(both: Comparison, step: Step) -> List<Share> {
 
 fn step_text(both: Comparison, step: Step) -> Text {
   var text = "{both.entries[step.entry].id} {step.own}"
+  for removal in step.removed {
+    text.add(" removed {both.entries[removal.task].id} -{removal.days}")
+  }
+
   for share in shares_of(both, step) {
     reason: Text = match share.reason {
       :link_changed(_, _) => "link changed"
@@ -21,8 +26,6 @@ fn step_text(both: Comparison, step: Step) -> Text {
       :overtaken(link) => "overtook {both.entries[link.task].id}"
       :shortened(link) => "shortened {both.entries[link.task].id}"
       :dropped(link) => "dropped {both.entries[link.task].id}"
-      :removed =>
-        "removed {step.removed.map(removal => copy both.entries[removal.task].id).join(" ")}"
     }
 
     text.add(" {reason} {share.days_lost}")
@@ -111,7 +114,7 @@ test "every task on a walk would delay its target" (
       walk_back(both.entries, Survey.of(both.entries), target, turns) else panic("it has a date")
     expect entry.slip() is none or entry.slip() == steps.sum(step => step.days_lost())
     for step in steps {
-      expect shares_of(both, step).is_empty() == (step.waiting == 0)
+      expect (shares_of(both, step).is_empty() and step.removed.is_empty()) == (step.waiting == 0)
       if step.entry == both.finish() { continue }
       var longer = copy current
       longer[step.entry].days += 1
@@ -191,15 +194,19 @@ fn is_true(project: Project, both: Comparison, steps: [Step], share: Share) -> B
         and kept.is_empty()
         and (not restored.has(other) or gained <= restored[other].end - now[id].start)
     }
-    :removed => held_by.all(other => find(project.current, other) is none)
-      and gained == steps[0].removed.sum(removal => removal.days)
-      and steps[0].removed.all(removal => {
-        other = both.entries[removal.task].id
-        waits_for(project.original, id, other)
-          and find(removed, other)?.days is some(days)
-          and removal.days <= days
-      })
   }
+}
+
+// Whether only removed tasks held the step up, and this one is among them or behind them, and
+// lasted as long as it's credited with.
+fn is_true_removal(project: Project, both: Comparison, step: Step, removal: Removal) -> Bool {
+  was = project.live(project.original)
+  (id, other) = (both.entries[step.entry].id, both.entries[removal.task].id)
+  held_by = ids_before(project.original, id).filter(earlier => was[earlier].end == was[id].start)
+  (held_by + [other]).all(gone => find(project.current, gone) is none)
+    and waits_for(project.original, id, other)
+    and find(project.original, other)?.days is some(days)
+    and 0 < removal.days <= days
 }
 
 // A reason needs several changes that meet, so each run tries many projects.
@@ -210,8 +217,9 @@ test "each reason is true of the two plans, and worth its days" (recipe: Recipe)
     for steps in every_walk(both, Survey.of(both.entries), 0)
         + every_walk(both, Survey.of(both.entries), 1) {
       shares = shares_of(both, steps[0])
-      expect shares.sum(share => share.days_lost) == steps[0].waiting
+      expect shares.sum(share => share.days_lost) - steps[0].removed_days() == steps[0].waiting
       for share in shares { expect is_true(project, both, steps, share) }
+      for removal in steps[0].removed { expect is_true_removal(project, both, steps[0], removal) }
     }
   }
 }

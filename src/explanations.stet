@@ -17,9 +17,9 @@ pub fn brief(entries: [Entry], survey: Survey, step: Step) -> Text {
     parts.push("{signed(step.own)} {if step.own > 0 { "longer" } else { "shorter" }}")
   }
 
-  for share in all_shares(entries, survey, step) {
-    parts.push("{signed(share.days_lost)} {label(share.reason)}")
-  }
+  if share_of_terms(entries, step) is some(share) { parts.push(labeled(share)) }
+  if not step.removed.is_empty() { parts.push("{signed(-step.removed_days())} work removed") }
+  parts += shares_of_waiting(entries, survey.restored, step).map(labeled)
 
   if step.point is :start { parts.push("start only") }
   if parts.is_empty() {
@@ -30,11 +30,7 @@ pub fn brief(entries: [Entry], survey: Survey, step: Step) -> Text {
   parts.join(", ")
 }
 
-fn all_shares(entries: [Entry], survey: Survey, step: Step) -> List<Share> {
-  var shares = shares_of_waiting(entries, survey.restored, step)
-  if share_of_terms(entries, step) is some(share) { shares.insert(0, share) }
-  shares
-}
+fn labeled(share: Share) -> Text { "{signed(share.days_lost)} {label(share.reason)}" }
 
 table label(reason: Reason) -> Str {
   :link_changed(_, _) => "link changed"
@@ -46,7 +42,6 @@ table label(reason: Reason) -> Str {
   :overtaken(_)       => "path shortened"
   :shortened(_)       => "path shortened"
   :dropped(_)         => "link dropped"
-  :removed            => "work removed"
 }
 
 // Sentences on the step at `place`, and on any tie there.
@@ -58,8 +53,10 @@ pub fn in_full(entries: [Entry], survey: Survey, steps: [Step], place: Size) -> 
     sentences.push(share_sentence(entries, step, share, is_first: true))
   }
 
+  if removal_sentence(entries, step) is some(sentence) { sentences.push(sentence) }
   for number, share in shares_of_waiting(entries, survey.restored, step) {
-    sentences.push(share_sentence(entries, step, share, is_first: number == 0))
+    is_first = number == 0 and step.removed.is_empty()
+    sentences.push(share_sentence(entries, step, share, is_first))
   }
 
   if sentences.is_empty() {
@@ -125,8 +122,18 @@ fn own_sentence(entry: Entry, step: Step) -> Text? {
   "{change(step.own)} by taking {was.days + step.own} instead of {was.days}."
 }
 
-// The shares of a step's waiting are all about the same task, so one for slack or for a dropped
-// link only names it if that share comes first.
+fn removal_sentence(entries: [Entry], step: Step) -> Text? {
+  what: Text = match step.removed {
+    [] => return none
+    [only] => "{entries[only.task].name} was"
+    else => "{step.removed.size} tasks were"
+  }
+
+  "{change(-step.removed_days())} since {what} removed."
+}
+
+// The sentences on a step's waiting are all about the same task, so one on slack or on a dropped
+// link only names it if that sentence comes first.
 fn share_sentence(entries: [Entry], step: Step, share: Share, is_first: Bool) -> Text {
   why: Text = match share.reason {
     :link_changed(was, now) =>
@@ -147,8 +154,6 @@ fn share_sentence(entries: [Entry], step: Step, share: Share, is_first: Bool) ->
     :dropped(link) if entries[link.task].current is none =>
       "by losing its link when {entries[link.task].name} was removed"
     :dropped(link) => "since {entries[link.task].name} is no longer its predecessor"
-    :removed if step.removed is [only] => "since {entries[only.task].name} was removed"
-    :removed => "since {step.removed.size} tasks were removed"
   }
 
   "{change(share.days_lost)} {why}."
@@ -198,7 +203,6 @@ pub fn summary(entries: [Entry], survey: Survey, steps: [Step]) -> Text {
 
     for share in all_shares(entries, survey, step) {
       cause: Text = match (share.reason, linked) {
-        (:removed, _) => continue
         (:link_changed(_, link) | :lag(link), _) => "from {entries[link.task].name} to {name}"
         (:new_link, some(at)) => "from {entries[at].name} to {name}"
         (:slack(_), some(at)) => "at {name} (now after {entries[at].name})"
@@ -211,6 +215,12 @@ pub fn summary(entries: [Entry], survey: Survey, steps: [Step]) -> Text {
 
   shares.sort_by(share => -share.0.abs())
   with_totals(entries, steps, shares, qualifier: "") else "Nothing on the way gained or lost a day"
+}
+
+fn all_shares(entries: [Entry], survey: Survey, step: Step) -> List<Share> {
+  var shares = shares_of_waiting(entries, survey.restored, step)
+  if share_of_terms(entries, step) is some(share) { shares.insert(0, share) }
+  shares
 }
 
 // The totals, and then each outermost phase's days, the largest first.

@@ -1,4 +1,4 @@
-// Finds the reasons for a step's days, other than its own duration.
+// Finds the reasons for a step's days, other than its own duration and its removed tasks.
 import ./comparison { Entry, Span, Version }
 import ./drivers {
   Driver, determines, former_link, held_up, links_by_task, original_drivers, ready_by,
@@ -19,7 +19,6 @@ pub type Reason =
   // The same, but that link still ties for last, or was dropped or eased as well.
   | shortened(Link)
   | dropped(Link)  // That task is no longer a predecessor.
-  | removed        // The step's removed tasks take these days.
 
 // The part of a step's days that one reason accounts for.
 pub data Share { days_lost: Int, reason: Reason }
@@ -33,10 +32,11 @@ pub fn share_of_terms(entries: [Entry], step: Step) -> Share? {
   Share { days_lost: step.terms, reason }
 }
 
-// Shares out the change in a step's waiting among its reasons.
+// Shares out the change in a step's waiting among its reasons, apart from the days that
+// `step.removed` has already taken.
 pub fn shares_of_waiting(entries: [Entry], restored: [Span?], step: Step) -> List<Share> {
   require step.removed_days() <= max(-step.waiting, 0)
-  claim result.sum(share => share.days_lost) == step.waiting
+  claim result.sum(share => share.days_lost) - step.removed_days() == step.waiting
   claim every share in result {
     if step.waiting > 0 {
       share.days_lost > 0
@@ -78,10 +78,6 @@ pub fn shares_of_waiting(entries: [Entry], restored: [Span?], step: Step) -> Lis
   by_slack = gained - by_easing - by_path
 
   var shares = List<Share>()
-  if by_removal > 0 {
-    shares.push(Share { days_lost: -by_removal, reason: :removed })
-  }
-
   if by_easing > 0 {
     shares.push(Share { days_lost: -by_easing, reason: easing_of(links, named) })
   }
@@ -161,7 +157,6 @@ spec fn is_borne_out(entries: [Entry], at: Int, reason: Reason) -> Bool {
 
   match reason {
     :lag(_) | :new_link | :new_date => false
-    :removed => true  // `walk_back` claims which steps can have removed tasks.
     :slack(driver) => held_up(entries, driver, at)
     :date_changed => held_up(entries, :date, at) and is_none_left
     :overtaken(link) => held_up(entries, :link(link), at)
@@ -184,7 +179,6 @@ spec fn is_worth(entries: [Entry], step: Step, reason: Reason, gained: Int) -> B
 
   match reason {
     :lag(_) | :new_link | :new_date => false
-    :removed => gained == step.removed_days()
     // What it now waits for lets it start at least that much later than it did.
     :slack(_) => gained <= now.start - (was.start + step.waiting)
     // The named task is at least that much earlier, and this one starts that much earlier too.
