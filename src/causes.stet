@@ -1,18 +1,16 @@
 // Walks back from a task through the tasks that determine its date, and shares its slip among them.
-import ./comparison { Entry, Span }
-import ./drivers { Driver, Offsets, determines, former_link, held_up, original_drivers }
-import ./reasons { costliest, shares_of_waiting }
-import ./removals { Pool, days_of, removed_duration }
-import ./schedule { Schedule }
+import ./comparison { Entry }
+import ./drivers { Driver, Offsets, determines, former_link }
+import ./removals { Restored, credit_removed_tasks, credits_removed }
 import ./steps { Step, total }
-import ./task_list { Link, Point, Task }
+import ./task_list { Point }
 import ./ties { Ties }
 
 // What a walk needs to know of the whole plan, worked out once and not at each step.
-pub data Survey { ties: Ties, restored: List<Span?> }
+pub data Survey { ties: Ties, restored: Restored }
 
 pub fn Survey.of(entries: [Entry]) -> Survey {
-  Survey { ties: Ties.of(entries), restored: restored_spans(entries) }
+  Survey { ties: Ties.of(entries), restored: Restored.of(entries) }
 }
 
 // Each task's start is set by its driver, and the walk follows every link among those.
@@ -21,15 +19,6 @@ spec fn is_unbroken(entries: [Entry], steps: [Step]) -> Bool {
     and steps[steps.size - 1].driver is not :link(_)
     and every step in steps { determines(entries, step.driver, step.entry) }
     and every i in 1..steps.size { steps[i - 1].leads_to(steps[i]) }
-}
-
-spec fn have_same_days(steps: [Step], others: [Step]) -> Bool {
-  steps.size == others.size and every i, step in steps {
-    step.is_same_stop(others[i])
-      and step.own == others[i].own
-      and step.terms == others[i].terms
-      and step.waiting == others[i].waiting
-  }
 }
 
 // The change in the date that a step ends at, or in the link that it takes. A link's is measured on
@@ -105,27 +94,6 @@ spec fn credits_new_date(entries: [Entry], steps: [Step]) -> Bool {
   }
 }
 
-// Removed tasks only take days of less waiting, and only from a step that nothing else held up.
-spec fn may_credit_removed(entries: [Entry], step: Step, days: Int) -> Bool {
-  days == 0 or (days <= -step.waiting and was_held_only_by_removed(entries, step.entry))
-}
-
-spec fn was_held_only_by_removed(entries: [Entry], at: Int) -> Bool {
-  not held_up(entries, :date, at) and every link in entries.get(at)?.original?.after else [] {
-    not held_up(entries, :link(link), at) or entries.get(link.task)?.current is none
-  }
-}
-
-// Over the whole walk, no task takes more days than it lasted, or any unless it was removed.
-spec fn credits_removed(entries: [Entry], steps: [Step]) -> Bool {
-  every step in steps {
-    may_credit_removed(entries, step, step.removed.sum(removal => removal.days))
-  }
-    and every task: Size {
-      steps.sum(step => days_of(step.removed, task)) <= removed_duration(entries, task)
-    }
-}
-
 // Returns the steps from `target` back to the project's start or to a date, or none if the target
 // has no dates. `turns` says how often the user has asked for the next branch at each task's tie.
 pub fn walk_back(
@@ -182,48 +150,8 @@ pub fn walk_back(
 
   var steps = share_out(entries, chain)
   credit_new_date(entries, edit steps)
-  credit_removed_tasks(entries, survey, edit steps)
+  credit_removed_tasks(entries, survey.restored, edit steps)
   steps
-}
-
-// The earliest step goes first, so that a step has the same reasons wherever the walk began.
-fn credit_removed_tasks(entries: [Entry], survey: Survey, edit steps: List<Step>) {
-  claim have_same_days(steps, old steps) and credits_removed(entries, steps)
-
-  var pool = Pool.of(entries)
-  for at in reverse 0..steps.size {
-    invariant every step in steps[at..] {
-      may_credit_removed(entries, step, step.removed.sum(removal => removal.days))
-    }
-
-    invariant every task: Size {
-      steps[at..].sum(step => days_of(step.removed, task)) + pool.days_left(task)
-        == removed_duration(entries, task)
-    }
-
-    offer = offer_to_removed(entries, survey, steps[at])
-    steps[at].removed = if offer is some((nearest, days)) { pool.draw(nearest, days) } else { [] }
-  }
-}
-
-// If only removed tasks held a step up, returns its link to one and the days that they may take.
-fn offer_to_removed(entries: [Entry], survey: Survey, step: Step) -> (Link, Size)? {
-  claim if result is some((_, days)) { may_credit_removed(entries, step, days) }
-
-  if step.waiting >= 0 { return none }
-  awaited = original_drivers(entries, step.entry)
-  if not awaited.all(driver => driver is :link(link) and entries[link.task].current is none) {
-    return none
-  }
-
-  :link(nearest) =
-    costliest(entries, survey.restored, step.entry, awaited) else panic("they're all links")
-  if former_link(entries[step.entry], step.driver) is none { return (nearest, -step.waiting) }
-
-  // It always had the next step as a predecessor, so any slack that it used was real.
-  shares = shares_of_waiting(entries, survey.restored, step)
-  dropped = try shares.first_where(share => share.reason is :dropped(_))
-  (nearest, -dropped.days_lost)
 }
 
 // If the walk ends at a new date, that gets the extra waiting of the nearest task that had dates.
@@ -292,28 +220,4 @@ spec fn movement(entries: [Entry], step: Step, was_start: Int) -> Int {
     :start => now.start - was_start
     :end => now.end - (was_start + (entry.original?.days else 0))
   }
-}
-
-// The times of a plan with the removed tasks put back, in the order of the entries. A task that's
-// still in the current plan stays where it is, or waits for itself if a circle holds it up.
-fn restored_spans(entries: [Entry]) -> List<Span?> {
-  var tasks = List<Task>(), releases = List<Size?>()
-  for at, entry in entries {
-    var task = Task { id: entry.id, name: "", phases: [], days: 0, after: [] }
-    if entry.current is some(now) {
-      task.days = now.days
-      if now.span is none { task.after.push(Link { task: at }) }
-      releases.push(now.span?.start)
-    } else {
-      was = entry.original else panic("an entry is in one of the plans")
-      task.days = was.days
-      task.after = was.after
-      releases.push(was.release)
-    }
-
-    tasks.push(task)
-  }
-
-  Schedule.of(tasks, releases).timings
-    .map(found => found.map(timing => Span { start: timing.start, end: timing.end }))
 }

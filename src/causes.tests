@@ -1,8 +1,9 @@
 import ./comparison { Comparison }
 import ./helpers { Sketch, compare, compare_tasks, every_walk, position_of, sound_plan }
 import ./projects { Item, Project, Recipe, Stint, find }
-import ./reasons { Share }
-import ./removals { Removal }
+import ./reasons { Share, shares_of_waiting }
+import ./steps { Removal }
+import ./task_list { Link }
 
 fn shares_of(both: Comparison, step: Step) -> List<Share> {
   shares_of_waiting(both.entries, Survey.of(both.entries).restored, step)

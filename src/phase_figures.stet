@@ -1,7 +1,6 @@
 // Adds up the days that a walk gained and lost, by outermost phase.
 import ./comparison { Entry }
-import ./removals { Removal }
-import ./steps { Step, total }
+import ./steps { Removal, Step, total }
 
 // The steps that are under no phase share a figure, so that the figures add up to the whole walk.
 pub data Figure { phase: Text?, days_lost: Int }

@@ -1,8 +1,9 @@
 // Finds the reasons for a step's days, other than its own duration and its removed tasks.
-import ./comparison { Entry, Span, Version }
+import ./comparison { Entry, Version }
 import ./drivers {
   Driver, determines, former_link, held_up, links_by_task, original_drivers, ready_by,
 }
+import ./removals { Restored }
 import ./steps { Step }
 import ./task_list { Link }
 
@@ -34,7 +35,7 @@ pub fn share_of_terms(entries: [Entry], step: Step) -> Share? {
 
 // Shares out the change in a step's waiting among its reasons, apart from the days that
 // `step.removed` has already taken.
-pub fn shares_of_waiting(entries: [Entry], restored: [Span?], step: Step) -> List<Share> {
+pub fn shares_of_waiting(entries: [Entry], restored: Restored, step: Step) -> List<Share> {
   require step.removed_days() <= max(-step.waiting, 0)
   claim result.sum(share => share.days_lost) - step.removed_days() == step.waiting
   claim every share in result {
@@ -60,21 +61,18 @@ pub fn shares_of_waiting(entries: [Entry], restored: [Span?], step: Step) -> Lis
   awaited = original_drivers(entries, step.entry)
   links = links_by_task(now)
   kept = awaited.first_where(driver => is_kept(entries, entry, links, driver))
-  named = kept else costliest(entries, restored, step.entry, awaited)
-  ready = ready_if_kept(entries, restored, was, named)
+  named = kept else restored.costliest(entries, step.entry, awaited)
+  ready = restored.ready_time(entries, was, named)
   if kept is not none and not (ready is some(known) and known <= span.start) {
     panic("a task starts no earlier than its links and its date allow")
   }
 
-  // This is when the task would start if the named one were put back as it was. If a circle makes
-  // that unknown, it could cost any number of days.
-  restored_start = max(ready else (span.start - step.waiting), span.start)
-
-  // The removed tasks' days are part of that cost, so they aren't counted again.
+  // The removed tasks' days are part of this cost, so they aren't counted again.
+  cost = restored.cost(entries, step, named)
   by_removal = step.removed_days()
   gained = -step.waiting - by_removal
-  by_easing = (restored_start - span.start - by_removal).clamp(0, gained)
-  by_path = (before.start - restored_start).clamp(0, gained - by_easing)
+  by_easing = (cost - by_removal).clamp(0, gained)
+  by_path = (before.start - (span.start + cost)).clamp(0, gained - by_easing)
   by_slack = gained - by_easing - by_path
 
   var shares = List<Share>()
@@ -95,26 +93,6 @@ pub fn shares_of_waiting(entries: [Entry], restored: [Span?], step: Step) -> Lis
   }
 
   shares
-}
-
-// Which of a task's original drivers would cost most to put back.
-pub fn costliest(entries: [Entry], restored: [Span?], at: Size, awaited: [Driver]) -> Driver {
-  was = entries[at].original else panic("only an old task waited")
-  awaited.max_by(driver => ready_if_kept(entries, restored, was, driver) else Int.min_value())
-    else panic("something held the task up")
-}
-
-// When an original driver would let its task start in the current plan, if it and the removed tasks
-// were put back. This is none if a circle holds up its predecessor.
-fn ready_if_kept(entries: [Entry], restored: [Span?], was: Version, driver: Driver) -> Int? {
-  match driver {
-    :link(link) => ready_by(
-      link,
-      if entries[link.task].current is some(now) { now.span } else { restored[link.task] },
-    )
-    :date => was.release.map(time => Int(time))
-    :project_start => 0
-  }
 }
 
 // Whether a task's original driver is still there, and hasn't been eased. `links` are its current

@@ -1,7 +1,6 @@
 // One task on a walk, and the days that it gained or lost.
 import ./comparison { Entry }
 import ./drivers { Driver }
-import ./removals { Removal }
 import ./task_list { Point }
 
 // One task on the walk. It explains the task's end, or its start if an SS link led to it. Days that
@@ -17,6 +16,9 @@ pub data Step {
   // The removed tasks that take some of its days of less waiting, the nearest first.
   removed: List<Removal> = [],
 }
+
+// The days that the removed task at this position takes from a step's less waiting.
+pub data Removal { task: Size, days: Size }
 
 pub fn Step.days_lost(self) -> Int { @own + @terms + @waiting }
 
