@@ -6,6 +6,16 @@ import ./task_list { Link }
 // What sets a task's start.
 pub type Driver = link(Link) | date | project_start
 
+// Whether a link sets its task's start in one of the plans, where the task starts at `start`.
+pub fn holds_until(entries: [Entry], side: Side, link: Link, start: Size) -> Bool {
+  earlier = match side {
+    :original => entries[link.task].original?.span
+    :current => entries[link.task].current?.span
+  }
+
+  ready_by(link, earlier) == start
+}
+
 // All the links that determine a task's start, of which there are several at a tie.
 pub fn tied_links(entries: [Entry], at: Size) -> List<Link> {
   claim every link in result { determines(entries, :link(link), at) }
@@ -15,7 +25,7 @@ pub fn tied_links(entries: [Entry], at: Size) -> List<Link> {
 
   version = entries[at].current else return []
   span = version.span else return []
-  version.after.filter(link => ready_by(link, entries[link.task].current?.span) == span.start)
+  version.after.filter(link => holds_until(entries, :current, link, span.start))
 }
 
 // All that set a task's start in the original plan. The project's start only counts if nothing else
@@ -31,7 +41,7 @@ pub fn original_drivers(entries: [Entry], at: Size) -> List<Driver> {
   was = entries[at].original else return []
   span = was.span else return []
   var awaited = was.after
-    .filter(link => ready_by(link, entries[link.task].original?.span) == span.start)
+    .filter(link => holds_until(entries, :original, link, span.start))
     .map(link => Driver.link(link))
   if starts_on_its_date(was) { awaited.push(:date) }
   if awaited.is_empty() and span.start == 0 { awaited.push(:project_start) }

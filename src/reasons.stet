@@ -1,7 +1,7 @@
 // Finds the reasons for a step's days, other than its own duration and its removed tasks.
 import ./comparison { Entry, Version }
 import ./drivers {
-  Driver, determines, former_link, held_up, links_by_task, original_drivers, ready_by,
+  Driver, determines, former_link, held_up, holds_until, links_by_task, original_drivers, ready_by,
 }
 import ./removals { Restored }
 import ./steps { Step }
@@ -82,8 +82,8 @@ pub fn shares_of_waiting(entries: [Entry], restored: Restored, step: Step) -> Li
 
   if by_path > 0 {
     :link(link) = named else panic("only a link has a path behind it")
-    is_overtaken = kept is not none
-      and ready_by(links[link.task], entries[link.task].current?.span) != span.start
+    is_overtaken =
+      kept is not none and not holds_until(entries, :current, links[link.task], span.start)
     reason: Reason = if is_overtaken { :overtaken(link) } else { :shortened(link) }
     shares.push(Share { days_lost: -by_path, reason })
   }

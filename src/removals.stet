@@ -1,7 +1,7 @@
 // The rule for removed tasks: when they would run if they were put back, and which of a walk's days
 // of less waiting they take.
 import ./comparison { Entry, Span, Version }
-import ./drivers { Driver, former_link, held_up, original_drivers, ready_by }
+import ./drivers { Driver, former_link, held_up, holds_until, original_drivers, ready_by }
 import ./schedule { Schedule }
 import ./steps { Removal, Step }
 import ./task_list { Link, Task }
@@ -122,9 +122,7 @@ fn removed_holder(entries: [Entry], entry: Entry) -> Link? {
   was = try entry.original
   start = (try was.span).start
   was.after.first_where(
-    link => entries[link.task].current is none
-      and entries[link.task].original?.span is some(span)
-      and link.ready_time(span.start, span.end) == start
+    link => entries[link.task].current is none and holds_until(entries, :original, link, start)
   )
 }
 

@@ -3,7 +3,7 @@
 import graph { Graph }
 import ./comparison { Entry }
 import ./drivers {
-  Driver, Offsets, determines, links_by_task, ready_by, starts_on_its_date, tied_links,
+  Driver, Offsets, determines, holds_until, links_by_task, starts_on_its_date, tied_links,
 }
 import ./task_list { Link }
 
@@ -170,8 +170,7 @@ fn work_behind(entries: [Entry], at: Size, sources: Set<Int>) -> List<Link> {
   if version.days > 0 { return [] }
   span = version.span else return []
   version.after.filter(
-    link => sources.has(source(link))
-      and ready_by(link, entries[link.task].current?.span) == span.start
+    link => sources.has(source(link)) and holds_until(entries, :current, link, span.start)
   )
 }
 
