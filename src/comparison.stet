@@ -32,6 +32,22 @@ pub fn Version.link_to(self, earlier: Size) -> Link? {
   @after.first_where(link => link.task == earlier)
 }
 
+// The answer of `link_to` for every predecessor, which is quicker when many are wanted.
+pub fn Version.links_by_task(self) -> Map<Size, Link> {
+  claim every task: Size { result.get(task) == @link_to(task) }
+
+  var links = Map<Size, Link>()
+  for done, link in @after {
+    invariant every task: Size {
+      links.get(task) == @after[..done].first_where(seen => seen.task == task)
+    }
+
+    if not links.has(link.task) { links[link.task] = link }
+  }
+
+  links
+}
+
 // A new task has no original version, and a removed one has no current version.
 pub data Entry { id: Text, name: Text, phases: List<Text>, original: Version?, current: Version? }
 

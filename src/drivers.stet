@@ -57,25 +57,17 @@ pub fn ready_by(link: Link, earlier: Span?) -> Int? {
   earlier.map(span => link.ready_time(span.start, span.end))
 }
 
-// The task's original link to the driver's predecessor, if it had one.
+// The task's original link to the driver's predecessor, if it had one. Each call reads through the
+// task's links, so in a loop over one task's links, use `former_links`.
 pub fn former_link(entry: Entry, driver: Driver) -> Link? {
   :link(link) = driver else return none
   (try entry.original).link_to(link.task)
 }
 
-pub fn links_by_task(version: Version) -> Map<Size, Link> {
-  claim every task: Size { result.get(task) == version.link_to(task) }
-
-  var links = Map<Size, Link>()
-  for done, link in version.after {
-    invariant every task: Size {
-      links.get(task) == version.after[..done].first_where(seen => seen.task == task)
-    }
-
-    if not links.has(link.task) { links[link.task] = link }
-  }
-
-  links
+// All of the task's original links, by predecessor.
+pub fn former_links(entry: Entry) -> Map<Size, Link> {
+  was = entry.original else return Map()
+  was.links_by_task()
 }
 
 // When a driver lets a task start, on its original terms and on its current ones. Both count from

@@ -1,7 +1,7 @@
 // Finds the reasons for a step's days, other than its own duration and its removed tasks.
 import ./comparison { Entry, Version }
 import ./drivers {
-  Driver, determines, former_link, held_up, holds_until, links_by_task, original_drivers, ready_by,
+  Driver, determines, former_link, held_up, holds_until, original_drivers, ready_by,
 }
 import ./removals { Restored }
 import ./steps { Step }
@@ -59,7 +59,7 @@ pub fn shares_of_waiting(entries: [Entry], restored: Restored, step: Step) -> Li
   (some(was), some(now)) = (entry.original, entry.current) else panic("only an old task waited")
   (some(before), some(span)) = (was.span, now.span) else panic("only a task with dates waited")
   awaited = original_drivers(entries, step.entry)
-  links = links_by_task(now)
+  links = now.links_by_task()
   kept = awaited.first_where(driver => is_kept(entries, entry, links, driver))
   named = kept else restored.costliest(entries, step.entry, awaited)
   ready = restored.ready_time(entries, was, named)

@@ -1,6 +1,6 @@
 // One task on a walk, and the days that it gained or lost.
 import ./comparison { Entry }
-import ./drivers { Driver }
+import ./drivers { Driver, former_link }
 import ./task_list { Point }
 
 // One task on the walk. It explains the task's end, or its start if an SS link led to it. Days that
@@ -31,12 +31,9 @@ pub fn Step.has_days(self) -> Bool { @own != 0 or @terms != 0 or @waiting != 0 }
 // predecessor. The finish, which is the last entry, waits for every task without any link.
 pub fn new_predecessor(entries: [Entry], step: Step) -> Size? {
   :link(link) = step.driver else return none
-  was = try entries[step.entry].original
-  if step.entry == entries.size - 1 or was.link_to(link.task) is not none {
-    none
-  } else {
-    link.task
-  }
+  entry = entries[step.entry]
+  if entry.original is none or step.entry == entries.size - 1 { return none }
+  if former_link(entry, step.driver) is none { link.task } else { none }
 }
 
 // The rest of this file has the terms that claims use.

@@ -3,7 +3,7 @@
 import graph { Graph }
 import ./comparison { Entry }
 import ./drivers {
-  Driver, Offsets, determines, holds_until, links_by_task, starts_on_its_date, tied_links,
+  Driver, Offsets, determines, former_links, holds_until, starts_on_its_date, tied_links,
 }
 import ./task_list { Link }
 
@@ -12,15 +12,12 @@ import ./task_list { Link }
 // let it.
 type Trail { blamed: Int = 0, was_start: Int = 0 }
 
-// For each entry, `trails` has the walk that takes the first branch at every tie. `former_links`
-// has the original form of each link that changed, by its task and its predecessor.
-pub type Ties { former_links: Map<(Size, Size), Link>, trails: List<Trail> }
+// For each entry, `trails` has the walk that takes the first branch at every tie. `changes` has the
+// offsets of each link whose kind or lag changed, by its task and its predecessor.
+pub type Ties { changes: Map<(Size, Size), Offsets>, trails: List<Trail> }
 
 pub fn Ties.of(entries: [Entry]) -> Ties {
-  var ties = Ties {
-    former_links: former_links(entries),
-    trails: List.filled(entries.size, Trail {}),
-  }
+  var ties = Ties { changes: link_changes(entries), trails: List.filled(entries.size, Trail {}) }
 
   links = Graph.filled_by(
     entries.size,
@@ -31,20 +28,20 @@ pub fn Ties.of(entries: [Entry]) -> Ties {
   ties
 }
 
-fn former_links(entries: [Entry]) -> Map<(Size, Size), Link> {
-  var changed = Map<(Size, Size), Link>()
+fn link_changes(entries: [Entry]) -> Map<(Size, Size), Offsets> {
+  var changes = Map<(Size, Size), Offsets>()
   for at, entry in entries {
     if entry.is_plain() { continue }
-    (some(was), some(now)) = (entry.original, entry.current) else continue
-    links = links_by_task(now)
-    for former in was.after {
-      if links.get(former.task) is some(link) and link != former {
-        changed[(at, former.task)] = former
+    now = entry.current else continue
+    formers = former_links(entry)
+    for link in now.after {
+      if formers.get(link.task) is some(former) and former != link {
+        changes[(at, link.task)] = Offsets.of(entries, at, :link(link), former)
       }
     }
   }
 
-  changed
+  changes
 }
 
 // This needs the trails of the task's predecessors.
@@ -60,18 +57,18 @@ fn Ties.first_trail(self, entries: [Entry], at: Size) -> Trail {
 
 // The walk back from `at` that goes on through this driver.
 fn Ties.trail_by(self, entries: [Entry], at: Size, driver: Driver) -> Trail {
-  var rest = Trail {}, former: Link? = none
+  var rest = Trail {}, change: Offsets? = none
   if driver is :link(link) {
     rest = @trails[link.task]
-    former = @former_links.get((at, link.task))
+    change = @changes.get((at, link.task))
   }
 
-  offsets = Offsets.of(entries, at, driver, former)
+  offsets = change else Offsets.of(entries, at, driver, former: none)
   was_ready = rest.was_start + offsets.was
   was_start = entries[at].original?.span?.start else was_ready
 
   // The lag to or from a new task isn't a change, so it doesn't count.
-  changed = if driver is :date or former is not none { offsets.days_lost() } else { 0 }
+  changed = if driver is :date or change is not none { offsets.days_lost() } else { 0 }
   Trail { blamed: rest.blamed + max(was_ready - was_start, 0) + changed, was_start }
 }
 
@@ -189,12 +186,11 @@ fn detours_among(
     if work[place].is_empty() { continue }
     for link in work[place] { followers.get_or_insert(link.task, []).push(at) }
 
-    was = entries[at].original else continue
-    span = was.span else continue
+    span = entries[at].original?.span else continue
     if was_start is some(start) and span.start + lag >= start { continue }
-    listed = links_by_task(was)
+    formers = former_links(entries[at])
     is_relinked = work[place].any(link => {
-      former = listed.get(link.task) else return true
+      former = formers.get(link.task) else return true
       Offsets.of(entries, at, :link(link), former).days_lost() > 0
     })
 
