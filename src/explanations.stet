@@ -1,6 +1,6 @@
 // Puts the steps of a walk into words.
 import ./causes { Survey }
-import ./comparison { Entry }
+import ./comparison { Comparison, Entry }
 import ./drivers { Driver, former_link }
 import ./phase_figures
 import ./reasons { Reason, Share, share_of_terms, shares_of_waiting }
@@ -9,7 +9,8 @@ import ./task_list { Link }
 import ./wording { days, full_date, link_text, signed }
 
 // A few words to go under the step's name, such as "+5 longer, -3 slack".
-pub fn brief(entries: [Entry], survey: Survey, step: Step) -> Text {
+pub fn brief(both: Comparison, survey: Survey, step: Step) -> Text {
+  entries = both.entries
   var parts = List<Text>()
   if entries[step.entry].original is none {
     parts.push("{signed(step.own)} new task")
@@ -45,7 +46,8 @@ table label(reason: Reason) -> Str {
 }
 
 // Sentences on the step at `place`, and on any tie there.
-pub fn in_full(entries: [Entry], survey: Survey, steps: [Step], place: Size) -> Text {
+pub fn in_full(both: Comparison, survey: Survey, steps: [Step], place: Size) -> Text {
+  entries = both.entries
   step = steps[place]
   var sentences = List<Text>()
   if own_sentence(entries[step.entry], step) is some(own) { sentences.push(own) }
@@ -73,7 +75,7 @@ pub fn in_full(entries: [Entry], survey: Survey, steps: [Step], place: Size) -> 
     sentences.push("Only its start counts here, not its duration.")
   }
 
-  if driver_sentence(entries, step) is some(sentence) { sentences.push(sentence) }
+  if driver_sentence(both, step) is some(sentence) { sentences.push(sentence) }
   others = survey.ties.branches_at(entries, step.entry).filter(driver => driver != step.driver)
   if not others.is_empty() {
     names = others.map(driver => driver_name(entries, driver)).join(", ")
@@ -98,7 +100,8 @@ fn driver_name(entries: [Entry], driver: Driver) -> Text {
 }
 
 // What there is to say of the step's driver, besides its days.
-fn driver_sentence(entries: [Entry], step: Step) -> Text? {
+fn driver_sentence(both: Comparison, step: Step) -> Text? {
+  entries = both.entries
   if step.driver is :date {
     // A date that changed has been named already.
     if step.terms != 0 { return "The walk ends here." }
@@ -107,9 +110,7 @@ fn driver_sentence(entries: [Entry], step: Step) -> Text? {
   }
 
   :link(link) = step.driver else return none
-  if new_predecessor(entries, step) is some(at) {
-    return "{entries[at].name} is a new predecessor."
-  }
+  if new_predecessor(both, step) is some(at) { return "{entries[at].name} is a new predecessor." }
 
   was = try former_link(entries[step.entry], step.driver)
   if was == link or step.terms != 0 { return none }
@@ -187,11 +188,12 @@ fn change(lost: Int) -> Text {
 }
 
 // The totals, and then every cause, the largest first.
-pub fn summary(entries: [Entry], survey: Survey, steps: [Step]) -> Text {
+pub fn summary(both: Comparison, survey: Survey, steps: [Step]) -> Text {
+  entries = both.entries
   var shares = List<(Int, Text)>(), removed_places = Map<Size, Size>()
   for step in steps {
     name = entries[step.entry].name
-    linked = new_predecessor(entries, step)
+    linked = new_predecessor(both, step)
     if step.own != 0 { shares.push((step.own, name)) }
 
     // A removed task is listed once, even if it takes days from several steps.
@@ -224,10 +226,10 @@ fn all_shares(entries: [Entry], survey: Survey, step: Step) -> List<Share> {
 }
 
 // The totals, and then each outermost phase's days, the largest first.
-pub fn summary_by_phase(entries: [Entry], steps: [Step]) -> Text {
-  figures = phase_figures.of_walk(entries, steps)
+pub fn summary_by_phase(both: Comparison, steps: [Step]) -> Text {
+  figures = phase_figures.of_walk(both.entries, steps)
   shares = figures.map(figure => (figure.days_lost, Text(figure.phase else "outside any phase")))
-  with_totals(entries, steps, shares, qualifier: ", by phase")
+  with_totals(both.entries, steps, shares, qualifier: ", by phase")
     else "No phase gained or lost days overall"
 }
 

@@ -10,11 +10,7 @@ fn words_for(original: Str, current: Str, turns: Int = 0) -> (Text, Text, Text) 
   survey = Survey.of(both.entries)
   steps = causes.walk_back(both.entries, survey, target, Map.of_pairs([(target, turns)]))
     else panic("m has a date")
-  (
-    brief(both.entries, survey, steps[0]),
-    in_full(both.entries, survey, steps, 0),
-    summary(both.entries, survey, steps),
-  )
+  (brief(both, survey, steps[0]), in_full(both, survey, steps, 0), summary(both, survey, steps))
 }
 
 test "a task's own change and its waiting are told apart" {
@@ -91,16 +87,17 @@ test "a new predecessor is named even if the step only used slack" {
 
 test "on any branch, just the links that the original list lacks are called new" (recipe: Recipe) {
   project = recipe.project()
-  entries = project.compared().entries
+  both = project.compared()
+  entries = both.entries
   survey = Survey.of(entries)
   turn = each(0, 1)
   turns = Map.of(List.filled_by(entries.size, at => Size(at)), at => (at, turn))
   for target in 0..entries.size {
     steps = causes.walk_back(entries, survey, target, turns) else continue
-    listed = summary(entries, survey, steps) + ","
+    listed = summary(both, survey, steps) + ","
     for place, step in steps {
       (id, name) = (entries[step.entry].id, entries[step.entry].name)
-      reasons = in_full(entries, survey, steps, place)
+      reasons = in_full(both, survey, steps, place)
 
       // The finish is in neither list.
       if steps.get(place + 1) is some(next)
@@ -153,9 +150,9 @@ fn told_in(both: Comparison, id: Str, turns: Int = 0) -> Told {
     else panic("it has a date")
   Told {
     path: steps.map(step => copy entries[step.entry].id).join(" "),
-    summary: summary(entries, survey, steps),
-    briefs: steps.map(step => brief(entries, survey, step)),
-    reasons: List.filled_by(steps.size, place => in_full(entries, survey, steps, place)),
+    summary: summary(both, survey, steps),
+    briefs: steps.map(step => brief(both, survey, step)),
+    reasons: List.filled_by(steps.size, place => in_full(both, survey, steps, place)),
   }
 }
 
@@ -333,7 +330,7 @@ fn by_phase(original: Str, current: Str, id: Str = "m") -> Text {
   both = compare_without_holidays(original, current)
   steps = causes.walk_back(both.entries, Survey.of(both.entries), position_of(both, id), Map())
     else panic("it has a date")
-  summary_by_phase(both.entries, steps)
+  summary_by_phase(both, steps)
 }
 
 test "by phase, inner phases may cancel out" {

@@ -59,7 +59,7 @@ fn days_figure(lost: Int) -> (Text, Style) {
 
 fn note_for(app: App, at: Size) -> Text {
   if app.walk is some(walk) and app.step_at(at) is some(step) {
-    return explanations.brief(app.both.entries, walk.survey, step)
+    return explanations.brief(app.both, walk.survey, step)
   }
 
   row = app.rows[at]

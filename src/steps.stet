@@ -1,5 +1,5 @@
 // One task on a walk, and the days that it gained or lost.
-import ./comparison { Entry }
+import ./comparison { Comparison }
 import ./drivers { Driver, former_link }
 import ./task_list { Point }
 
@@ -28,11 +28,11 @@ pub fn Step.removed_days(self) -> Int { @removed.sum(removal => removal.days) }
 pub fn Step.has_days(self) -> Bool { @own != 0 or @terms != 0 or @waiting != 0 }
 
 // Returns the next step's task, if this step's is in both plans and didn't originally list it as a
-// predecessor. The finish, which is the last entry, waits for every task without any link.
-pub fn new_predecessor(entries: [Entry], step: Step) -> Size? {
+// predecessor. The finish waits for every task without any link.
+pub fn new_predecessor(both: Comparison, step: Step) -> Size? {
   :link(link) = step.driver else return none
-  entry = entries[step.entry]
-  if entry.original is none or step.entry == entries.size - 1 { return none }
+  entry = both.entries[step.entry]
+  if entry.original is none or step.entry == both.finish() { return none }
   if former_link(entry, step.driver) is none { link.task } else { none }
 }
 

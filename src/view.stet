@@ -100,8 +100,8 @@ fn Paragraph.show(self) {
 fn walk_words(app: App, columns: Size, room: Int) -> [Paragraph; 3]? {
   walk = try app.walk
   (number, _) = app.position()
-  summary = explanations.summary(app.both.entries, walk.survey, walk.steps)
-  reasons = explanations.in_full(app.both.entries, walk.survey, walk.steps, number - 1)
+  summary = explanations.summary(app.both, walk.survey, walk.steps)
+  reasons = explanations.in_full(app.both, walk.survey, walk.steps, number - 1)
   var words = [
     Paragraph(
       details.headline(app.rows[walk.rows[0]]),
@@ -121,7 +121,7 @@ fn walk_words(app: App, columns: Size, room: Int) -> [Paragraph; 3]? {
   // The summary by phase takes over the other's lines, and only grows into spare room. So switching
   // between them never changes how much is shown of the headline or the reasons.
   if app.sums_by_phase {
-    text = explanations.summary_by_phase(app.both.entries, walk.steps)
+    text = explanations.summary_by_phase(app.both, walk.steps)
     var by_phase = Paragraph(text, Style {}, columns, max_lines: summary_lines)
     spare = max(room - words.sum(paragraph => paragraph.lines), 0)
     by_phase.lines = by_phase.lines.clamp(words[1].lines, words[1].lines + spare)

@@ -215,7 +215,7 @@ fn without_spaces(text: Str) -> Text { text.words().list().join("") }
 // A step's reasons, without its list of removed tasks, which can be of any length.
 fn bounded_reasons(app: App, place: Size) -> Text {
   walk = app.walk else panic("she's on a walk")
-  reasons = explanations.in_full(app.both.entries, walk.survey, walk.steps, place)
+  reasons = explanations.in_full(app.both, walk.survey, walk.steps, place)
   Text(reasons.cut_text("The removed tasks are").0)
 }
 
@@ -343,7 +343,7 @@ test "from 40 by 14 up, a walk's words give way to the selected step, with an el
   state.app.move_by(plans[1].size)
   state.app.start_walk()
   walk = copy state.app.walk else panic("she has just started one")
-  entries = copy state.app.both.entries
+  both = copy state.app.both
   for place, _ in walk.steps {
     for size in [(40, 14), (40 + Int(columns) % 60, 14 + Int(lines) % 8)] {
       session.resize(size)
@@ -355,11 +355,11 @@ test "from 40 by 14 up, a walk's words give way to the selected step, with an el
       rule = shown.find_where(line => line.starts_with("─")) else panic("there's a separator")
       headline = details.headline(state.app.rows[walk.rows[0]])
       expect after_words(without_spaces(shown[..axis].join("")), headline) is some(rest)
-        and after_words(rest, explanations.summary(entries, walk.survey, walk.steps)) == ""
+        and after_words(rest, explanations.summary(both, walk.survey, walk.steps)) == ""
 
       keys = shown.find_where(line => line.starts_with("w step back")) else panic("keys are listed")
       below = without_spaces(shown[rule + 4..keys].join(""))
-      expect after_words(below, explanations.in_full(entries, walk.survey, walk.steps, place)) == ""
+      expect after_words(below, explanations.in_full(both, walk.survey, walk.steps, place)) == ""
       expect shown[size.1 - 1].contains("quit")
     }
 
@@ -439,7 +439,7 @@ test "from 40 by 14 up, p changes only the summary" (recipe: Recipe, columns: u8
   state.app.start_walk() catch _ { return }
   walk = copy state.app.walk else panic("she has just started one")
   headline = details.headline(state.app.rows[walk.rows[0]])
-  summary = explanations.summary_by_phase(state.app.both.entries, walk.steps)
+  summary = explanations.summary_by_phase(state.app.both, walk.steps)
   for row in walk.rows {
     (above, below) = around_chart(render(edit session, edit state).text())
     by_cause = after_words(above, headline) else panic("the headline comes first")

@@ -256,7 +256,7 @@ test "on any branch, the summary has just the model's causes, and they add up" (
     for steps in every_walk(both, survey, turn) {
       path = path_of(both, steps)
       causes = model.causes(path).filter(cause => cause.0 != 0)
-      (_, listed) = explanations.summary(both.entries, survey, steps).cut_text(": ")
+      (_, listed) = explanations.summary(both, survey, steps).cut_text(": ")
       expect (listed.map(text => text.split_text(", ").map(cause => Text(cause))) else []).sorted()
         == causes.map(((days, cause)) => "{if days > 0 { "+" } else { "" }}{days} {cause}").sorted()
 
@@ -318,7 +318,7 @@ test "on any branch, the summary by phase adds up the model's causes" (recipe: R
       .filter(row => row.is_phase() and row.depth == 0)
       .map(row => copy row.name)
     for steps in every_walk(both, Survey.of(both.entries), turn) {
-      expect explanations.summary_by_phase(both.entries, steps)
+      expect explanations.summary_by_phase(both, steps)
         == model.summary_by_phase(path_of(both, steps), phases)
     }
   }
@@ -336,11 +336,11 @@ test "a walk never gives a total, or calls a step unchanged, where a circle hide
     survey = Survey.of(both.entries)
     for steps in every_walk(both, survey, 0) {
       path = path_of(both, steps)
-      (opening, _) = explanations.summary(both.entries, survey, steps).cut_text(": ")
+      (opening, _) = explanations.summary(both, survey, steps).cut_text(": ")
       expect (opening == no_total) == model.lacks_total(path)
 
-      words = explanations.brief(both.entries, survey, steps[0])
-        + explanations.in_full(both.entries, survey, steps, 0)
+      words =
+        explanations.brief(both, survey, steps[0]) + explanations.in_full(both, survey, steps, 0)
       is_undated = model.was_undated(path.ids[0])
       expect words.contains("can't be compared") == (is_undated and not steps[0].has_days())
       expect not is_undated or not (words.contains("unchanged") or words.contains("lost nothing"))
@@ -377,9 +377,8 @@ test "splitting any task, or giving it a new id, blames no phase and credits no 
     survey = Survey.of(both.entries)
     for steps in every_walk(both, survey, 0) {
       if both.entries[steps[0].entry].original is none { continue }
-      expect not explanations.summary(both.entries, survey, steps).contains("slack")
-      expect explanations.summary_by_phase(both.entries, steps)
-        == "No phase gained or lost days overall"
+      expect not explanations.summary(both, survey, steps).contains("slack")
+      expect explanations.summary_by_phase(both, steps) == "No phase gained or lost days overall"
     }
   }
 }
@@ -491,12 +490,12 @@ test "a step's reasons give its link or its date in each plan" (recipe: Recipe) 
     for steps in every_walk(both, survey, turn) {
       path = path_of(both, steps)
       id = path.ids[0]
-      reasons = explanations.in_full(both.entries, survey, steps, 0)
+      reasons = explanations.in_full(both, survey, steps, 0)
       other = path.ids.get(1) else {
         (was, now) = (find(project.original, id)?.not_before, find(project.current, id)?.not_before)
         expect reasons.contains("walk ends here") == path.ends_at_date
         expect not path.ends_at_date or (now is some(day) and reasons.contains(in_words(day)))
-        if explanations.brief(both.entries, survey, steps[0]).contains("date changed") {
+        if explanations.brief(both, survey, steps[0]).contains("date changed") {
           expect was is some(day) and reasons.contains(in_words(day))
         }
 
@@ -511,7 +510,7 @@ test "a step's reasons give its link or its date in each plan" (recipe: Recipe) 
         expect reasons.contains("from{as_written(other, former)} to{as_written(other, now)}.")
       }
 
-      expect explanations.in_full(both.entries, survey, steps, 1).contains("not its duration")
+      expect explanations.in_full(both, survey, steps, 1).contains("not its duration")
         == now.is_from_start
     }
   }
