@@ -113,7 +113,10 @@ test "every task on a walk would delay its target" (
     span = entry.current?.span else continue
     steps =
       walk_back(both.entries, Survey.of(both.entries), target, turns) else panic("it has a date")
-    expect entry.slip() is none or entry.slip() == steps.sum(step => step.days_lost())
+    if entry.original?.span is some(before) {
+      expect steps.sum(step => step.days_lost()) == span.end - before.end
+    }
+
     for step in steps {
       expect (shares_of(both, step).is_empty() and step.removed.is_empty()) == (step.waiting == 0)
       if step.entry == both.finish() { continue }

@@ -236,13 +236,6 @@ pub fn Comparison.dates(self, span: Span) -> (Day, Day) {
   (if span.start == span.end { last } else { @working_days[span.start] }, last)
 }
 
-// How many working days later the current span ends, if both are known.
-pub fn slip_between(original: Span?, current: Span?) -> Int? {
-  (try current).end - (try original).end
-}
-
-pub fn Entry.slip(self) -> Int? { slip_between(@original?.span, @current?.span) }
-
 pub fn Entry.is_critical(self) -> Bool { @current?.slack == 0 }
 
 pub fn Entry.is_milestone(self) -> Bool { (@current?.days else @original?.days) == 0 }

@@ -1,5 +1,6 @@
 import time { Date }
 import ./helpers { compare, compare_tasks, compare_without_holidays, plan, position_of }
+import ./outline { rows_of }
 import ./projects { Recipe, Stint, Terms, find }
 
 fn current_dates(both: Comparison, id: Str) -> Text {
@@ -8,10 +9,15 @@ fn current_dates(both: Comparison, id: Str) -> Text {
   "{Date.from_day_number(first)} {Date.from_day_number(last)}"
 }
 
+// The slip that each entry's row shows.
+fn slips(both: Comparison) -> List<Int?> {
+  rows_of(both).sorted_by(row => row.entry else panic("there are no phases")).map(row => row.slip())
+}
+
 test "tasks are matched by id, whatever their order" {
   both = compare("a 2; gone 1 a; b 3 gone", "b 3 fresh; fresh 4 a; a 1")
   expect both.entries.map(entry => copy entry.id) == ["b", "fresh", "a", "gone", ""]
-  expect both.entries.map(entry => entry.slip()) == [2, none, -1, none, 2]
+  expect slips(both) == [2, none, -1, none, 2]
   expect both.entries[0].original?.after == [Link { task: 3 }]
     and both.entries[0].current?.after == [Link { task: 1 }]
   expect both.entries[1].original is none and both.entries[3].current is none
@@ -38,7 +44,7 @@ test "what's critical comes from the current plan" {
 
 test "with a circle, the finish has no date and nothing is called critical" {
   both = compare("a 9; b 1; c 1 b", "a 9; b 1 c; c 1 b")
-  expect both.entries.map(entry => entry.slip()) == [0, none, none, none]
+  expect slips(both) == [0, none, none, none]
   expect not both.entries.any(entry => entry.is_critical())
   expect both.current_circles == ["b waits for c, which waits for b"]
   expect both.original_circles.is_empty() and current_dates(both, "") == "none"
