@@ -96,7 +96,7 @@ fn share_out(entries: [Entry], chain: [Step]) -> List<Step> {
     entry = entries[stop.entry]
     now = entry.current else panic("a task on the walk is in the current plan")
     offsets = Offsets.of(entries, stop.entry, stop.driver, former_link(entry, stop.driver))
-    prove offsets.now - offsets.was == change_in_terms(entries, entry, stop.driver)
+    prove offsets.now - offsets.was == change_in_driver(entries, entry, stop.driver)
     prove now.span is some(span) and total(steps) == span.start - (was_start + offsets.now)
     was_ready = was_start + offsets.was
 
@@ -106,7 +106,7 @@ fn share_out(entries: [Entry], chain: [Step]) -> List<Step> {
     steps.push(Step {
       ..stop,
       own,
-      terms: offsets.now - offsets.was,
+      driver_change: offsets.now - offsets.was,
       waiting: was_ready - was_start,
     })
   }
@@ -153,7 +153,7 @@ spec fn has_own_days(entries: [Entry], step: Step) -> Bool {
   entries.get(step.entry) is some(entry)
     and entry.current is some(now)
     and step.own == if step.point is :start { 0 } else { now.days - (entry.original?.days else 0) }
-    and step.terms == change_in_terms(entries, entry, step.driver)
+    and step.driver_change == change_in_driver(entries, entry, step.driver)
     and (step.waiting == 0
       or had_dates(entries, step)
       or (step.waiting > 0 and step.driver is :date and entry.original?.not_before is none))
@@ -161,7 +161,7 @@ spec fn has_own_days(entries: [Entry], step: Step) -> Bool {
 
 // The change in the date that a step ends at, or in the link that it takes. A link's is measured on
 // its predecessor's original dates.
-spec fn change_in_terms(entries: [Entry], entry: Entry, driver: Driver) -> Int {
+spec fn change_in_driver(entries: [Entry], entry: Entry, driver: Driver) -> Int {
   if driver is :date and entry.original?.not_before is not none {
     return (entry.current?.release else 0) - (entry.original?.release else 0)
   }

@@ -3,7 +3,7 @@ import ./causes { Survey }
 import ./comparison { Comparison, Entry }
 import ./drivers { Driver, former_link }
 import ./phase_figures
-import ./reasons { Reason, Share, share_of_terms, shares_of_waiting }
+import ./reasons { Reason, Share, share_of_driver_change, shares_of_waiting }
 import ./steps { Step, new_predecessor }
 import ./task_list { Link }
 import ./wording { days, full_date, link_text, signed }
@@ -18,7 +18,7 @@ pub fn brief(both: Comparison, survey: Survey, step: Step) -> Text {
     parts.push("{signed(step.own)} {if step.own > 0 { "longer" } else { "shorter" }}")
   }
 
-  if share_of_terms(entries, step) is some(share) { parts.push(labeled(share)) }
+  if share_of_driver_change(entries, step) is some(share) { parts.push(labeled(share)) }
   if not step.removed.is_empty() { parts.push("{signed(-step.removed_days())} work removed") }
   parts += shares_of_waiting(entries, survey.restored, step).map(labeled)
 
@@ -51,7 +51,7 @@ pub fn in_full(both: Comparison, survey: Survey, steps: [Step], place: Size) -> 
   step = steps[place]
   var sentences = List<Text>()
   if own_sentence(entries[step.entry], step) is some(own) { sentences.push(own) }
-  if share_of_terms(entries, step) is some(share) {
+  if share_of_driver_change(entries, step) is some(share) {
     sentences.push(share_sentence(entries, step, share, is_first: true))
   }
 
@@ -104,7 +104,7 @@ fn driver_sentence(both: Comparison, step: Step) -> Text? {
   entries = both.entries
   if step.driver is :date {
     // A date that changed has been named already.
-    if step.terms != 0 { return "The walk ends here." }
+    if step.driver_change != 0 { return "The walk ends here." }
     day = entries[step.entry].current?.not_before else panic("the walk ends at its date")
     return "It can't be before {full_date(day)}, so the walk ends here."
   }
@@ -113,7 +113,7 @@ fn driver_sentence(both: Comparison, step: Step) -> Text? {
   if new_predecessor(both, step) is some(at) { return "{entries[at].name} is a new predecessor." }
 
   was = try former_link(entries[step.entry], step.driver)
-  if was == link or step.terms != 0 { return none }
+  if was == link or step.driver_change != 0 { return none }
   "Its link changed from {link_text(entries, was)} to {link_text(entries, link)}."
 }
 
@@ -187,20 +187,26 @@ fn change(lost: Int) -> Text {
   if lost > 0 { "Lost {days(lost)}" } else { "Gained {days(-lost)}" }
 }
 
+// One item in a summary, such as "+3 new link from A to B" or "-2 Build".
+type Mention { days_lost: Int, words: Text }
+
 // The totals, and then every cause, the largest first.
 pub fn summary(both: Comparison, survey: Survey, steps: [Step]) -> Text {
   entries = both.entries
-  var shares = List<(Int, Text)>(), removed_places = Map<Size, Size>()
+  var mentions = List<Mention>(), removed_places = Map<Size, Size>()
   for step in steps {
     name = entries[step.entry].name
     linked = new_predecessor(both, step)
-    if step.own != 0 { shares.push((step.own, name)) }
+    if step.own != 0 { mentions.push(Mention { days_lost: step.own, words: name }) }
 
     // A removed task is listed once, even if it takes days from several steps.
     for removal in step.removed {
-      place = removed_places.get_or_insert(removal.task, shares.size)
-      if place == shares.size { shares.push((0, "{entries[removal.task].name} removed")) }
-      shares[place].0 -= removal.days
+      place = removed_places.get_or_insert(removal.task, mentions.size)
+      if place == mentions.size {
+        mentions.push(Mention { days_lost: 0, words: "{entries[removal.task].name} removed" })
+      }
+
+      mentions[place].days_lost -= removal.days
     }
 
     for share in all_shares(entries, survey, step) {
@@ -211,25 +217,30 @@ pub fn summary(both: Comparison, survey: Survey, steps: [Step]) -> Text {
         else => "at {name}"
       }
 
-      shares.push((share.days_lost, "{label(share.reason)} {cause}"))
+      mentions.push(Mention { days_lost: share.days_lost, words: "{label(share.reason)} {cause}" })
     }
   }
 
-  shares.sort_by(share => -share.0.abs())
-  with_totals(entries, steps, shares, qualifier: "") else "Nothing on the way gained or lost a day"
+  mentions.sort_by(mention => -mention.days_lost.abs())
+  with_totals(entries, steps, mentions, qualifier: "")
+    else "Nothing on the way gained or lost a day"
 }
 
 fn all_shares(entries: [Entry], survey: Survey, step: Step) -> List<Share> {
   var shares = shares_of_waiting(entries, survey.restored, step)
-  if share_of_terms(entries, step) is some(share) { shares.insert(0, share) }
+  if share_of_driver_change(entries, step) is some(share) { shares.insert(0, share) }
   shares
 }
 
 // The totals, and then each outermost phase's days, the largest first.
 pub fn summary_by_phase(both: Comparison, steps: [Step]) -> Text {
   figures = phase_figures.of_walk(both.entries, steps)
-  shares = figures.map(figure => (figure.days_lost, Text(figure.phase else "outside any phase")))
-  with_totals(both.entries, steps, shares, qualifier: ", by phase")
+  mentions = figures.map(figure => Mention {
+    days_lost: figure.days_lost,
+    words: figure.phase else "outside any phase",
+  })
+
+  with_totals(both.entries, steps, mentions, qualifier: ", by phase")
     else "No phase gained or lost days overall"
 }
 
@@ -242,14 +253,14 @@ fn lacks_total(entries: [Entry], steps: [Step]) -> Bool {
 }
 
 // Returns none if it's known that there's nothing to tell.
-fn with_totals(entries: [Entry], steps: [Step], shares: [(Int, Text)], qualifier: Str) -> Text? {
-  listed = shares.map(((count, name)) => "{signed(count)} {name}").join(", ")
+fn with_totals(entries: [Entry], steps: [Step], mentions: [Mention], qualifier: Str) -> Text? {
+  listed = mentions.map(mention => "{signed(mention.days_lost)} {mention.words}").join(", ")
   if lacks_total(entries, steps) {
-    return if shares.is_empty() { no_total } else { "{no_total}{qualifier}: {listed}" }
+    return if mentions.is_empty() { no_total } else { "{no_total}{qualifier}: {listed}" }
   }
 
-  if shares.is_empty() { return none }
-  lost = shares.sum(share => max(share.0, 0))
-  gained = shares.sum(share => max(-share.0, 0))
+  if mentions.is_empty() { return none }
+  lost = mentions.sum(mention => max(mention.days_lost, 0))
+  gained = mentions.sum(mention => max(-mention.days_lost, 0))
   "Lost {lost}, gained {gained}{qualifier}: {listed}"
 }

@@ -18,7 +18,7 @@ spec fn removed_under(entries: [Entry], removed: [Removal], phase: Text?) -> Int
 // under its phase, and not under the step's.
 spec fn days_under(entries: [Entry], steps: [Step], phase: Text?) -> Int {
   steps.sum(step => {
-    kept = step.own + step.terms + step.waiting + step.removed.sum(removal => removal.days)
+    kept = step.own + step.driver_change + step.waiting + step.removed.sum(removal => removal.days)
     if_under(entries, step.entry, phase, kept) - removed_under(entries, step.removed, phase)
   })
 }

@@ -25,12 +25,13 @@ pub type Reason =
 pub data Share { days_lost: Int, reason: Reason }
 
 // The reason for a change in the step's driver itself, if that's worth any days.
-pub fn share_of_terms(entries: [Entry], step: Step) -> Share? {
-  if step.terms == 0 { return none }
-  :link(link) = step.driver else return Share { days_lost: step.terms, reason: :date_changed }
+pub fn share_of_driver_change(entries: [Entry], step: Step) -> Share? {
+  if step.driver_change == 0 { return none }
+  :link(link) = step.driver
+    else return Share { days_lost: step.driver_change, reason: :date_changed }
   former = former_link(entries[step.entry], step.driver)
   reason: Reason = if former is some(was) { :link_changed(was, link) } else { :lag(link) }
-  Share { days_lost: step.terms, reason }
+  Share { days_lost: step.driver_change, reason }
 }
 
 // Shares out the change in a step's waiting among its reasons, apart from the days that

@@ -183,7 +183,7 @@ spec fn have_same_days(steps: [Step], others: [Step]) -> Bool {
   steps.size == others.size and every i, step in steps {
     step.is_same_stop(others[i])
       and step.own == others[i].own
-      and step.terms == others[i].terms
+      and step.driver_change == others[i].driver_change
       and step.waiting == others[i].waiting
   }
 }

@@ -9,8 +9,10 @@ pub data Step {
   entry: Size,
   point: Point,
   driver: Driver,
-  own: Int = 0,    // The change in its duration, or all of that if it's new. A start has none.
-  terms: Int = 0,  // The change in the driver itself, such as a longer lag.
+  // The change in its duration, or all of that if it's new. A start has none.
+  own: Int = 0,
+  // The change in the driver itself, such as a longer lag or a later date.
+  driver_change: Int = 0,
   // The change in how long it waits after the driver, since now it doesn't at all.
   waiting: Int = 0,
   // The removed tasks that take some of its days of less waiting, the nearest first.
@@ -20,12 +22,12 @@ pub data Step {
 // The days that the removed task at this position takes from a step's less waiting.
 pub data Removal { task: Size, days: Size }
 
-pub fn Step.days_lost(self) -> Int { @own + @terms + @waiting }
+pub fn Step.days_lost(self) -> Int { @own + @driver_change + @waiting }
 
 pub fn Step.removed_days(self) -> Int { @removed.sum(removal => removal.days) }
 
 // Whether it gained or lost any days, even if they cancel out.
-pub fn Step.has_days(self) -> Bool { @own != 0 or @terms != 0 or @waiting != 0 }
+pub fn Step.has_days(self) -> Bool { @own != 0 or @driver_change != 0 or @waiting != 0 }
 
 // Returns the next step's task, if this step's is in both plans and didn't originally list it as a
 // predecessor. The finish waits for every task without any link.
@@ -38,7 +40,9 @@ pub fn new_predecessor(both: Comparison, step: Step) -> Size? {
 
 // The rest of this file has the terms that claims use.
 
-pub spec fn total(steps: [Step]) -> Int { steps.sum(step => step.own + step.terms + step.waiting) }
+pub spec fn total(steps: [Step]) -> Int {
+  steps.sum(step => step.own + step.driver_change + step.waiting)
+}
 
 // Whether the step's driver is a link, and `next` explains the point that it counts from.
 pub spec fn Step.leads_to(self, next: Step) -> Bool {

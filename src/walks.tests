@@ -7,7 +7,7 @@ import ./explanations
 import ./helpers { every_walk }
 import ./outline
 import ./projects { Item, Project, Recipe, Stint, Terms, date_of, find, month_of }
-import ./reasons { share_of_terms }
+import ./reasons { share_of_driver_change }
 import ./steps { Step }
 
 // One of the plans, with its times. The finish is the last item, and has the empty id.
@@ -422,8 +422,8 @@ test "all that ties can be reached, and none of it blames less than the first" (
       id = path.ids[0]
       blamed = model.blame(path)
       expect blamed == steps.sum(step => {
-        is_lag = share_of_terms(both.entries, step)?.reason is some(:lag(_))
-        max(step.waiting, 0) + if is_lag { 0 } else { max(step.terms, 0) }
+        is_lag = share_of_driver_change(both.entries, step)?.reason is some(:lag(_))
+        max(step.waiting, 0) + if is_lag { 0 } else { max(step.driver_change, 0) }
       })
 
       is_dated = model.date_time(model.now, id) == model.now.times[id].start
