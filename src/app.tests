@@ -1,4 +1,4 @@
-import ./helpers { compare }
+import ./helpers { compare, monday_off }
 import ./projects { Recipe }
 
 // This takes a month, so in 40 columns it starts at the zoom of weeks.
@@ -6,7 +6,7 @@ const house =
   "Plan>draw 5; Plan>agreed 0 draw; Build>Shell>walls 10 agreed; Build>done 0 walls; sign 5 done"
 
 fn opened() -> App {
-  var app = App.new(compare(house, house))
+  var app = App.new(compare(house, house, monday_off))
   app.lay_out(40, 3)
   app
 }
@@ -74,7 +74,7 @@ test "going to a milestone opens its phase and pans to it" {
 }
 
 fn walking(original: Str, current: Str, from_row: Int) -> App {
-  var app = App.new(compare(original, current))
+  var app = App.new(compare(original, current, monday_off))
   app.lay_out(40, 3)
   app.move_by(from_row)
   app.start_walk() catch _ { panic("the row has a date") }

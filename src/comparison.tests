@@ -1,5 +1,5 @@
 import time { Date }
-import ./helpers { compare, compare_tasks, compare_without_holidays, plan, position_of }
+import ./helpers { compare, compare_tasks, monday_off, plan, position_of }
 import ./outline { rows_of }
 import ./projects { Recipe, Stint, Terms, find }
 
@@ -25,7 +25,7 @@ test "tasks are matched by id, whatever their order" {
 
 test "a task's dates skip days off, and a milestone falls on the last day of work" {
   text = "go 0; a 5 go; m 0 a; b 5 m"
-  both = compare(text, text)
+  both = compare(text, text, monday_off)
   expect current_dates(both, "go") == "2027-01-04 2027-01-04"
   expect current_dates(both, "a") == "2027-01-04 2027-01-08"
   expect current_dates(both, "m") == "2027-01-08 2027-01-08"
@@ -61,7 +61,7 @@ fn slack_of(both: Comparison, id: Str) -> Int? {
 }
 
 // A task's dates, in a calendar with no holidays.
-fn dates_in(text: Str, id: Str) -> Text { current_dates(compare_without_holidays(text, text), id) }
+fn dates_in(text: Str, id: Str) -> Text { current_dates(compare(text, text), id) }
 
 test "a task waits for its date, and a day off means the next working day" {
   tasks = plan("a 10; b 5 a @01-23")

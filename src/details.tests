@@ -1,14 +1,15 @@
-import ./helpers { compare, compare_tasks, compare_without_holidays }
+import ./helpers { compare, compare_tasks, monday_off }
 import ./outline { rows_of }
 import ./projects { Recipe, date_of, month_of, path_in }
 import ./task_list
 
+// The examples that use these two have the second Monday off.
 fn finish_line(original: Str, current: Str) -> Text {
-  headline(rows_of(compare(original, current))[0])
+  headline(rows_of(compare(original, current, monday_off))[0])
 }
 
 fn details(original: Str, current: Str, name: Str) -> List<Text> {
-  both = compare(original, current)
+  both = compare(original, current, monday_off)
   of_row(both, rows_of(both).first_where(row => row.name == name) else panic("no such row"))
 }
 
@@ -48,7 +49,7 @@ test "each version shows its kinds, its lags and its date as it was entered" {
 }
 
 test "a link to a removed task with an id such as 1-2 becomes an overlap" {
-  both = compare_without_holidays("1 10; 1-2 20 1; 2 5 1-2", "1 10; 2 5 1-2")
+  both = compare("1 10; 1-2 20 1; 2 5 1-2", "1 10; 2 5 1-2")
   rows = rows_of(both)
   expect headline(rows[0]).starts_with("Project finish: Wed 20 Jan 2027, 22 working days early")
 
@@ -59,7 +60,7 @@ test "a link to a removed task with an id such as 1-2 becomes an overlap" {
 
 test "a lag with a decimal comma is a whole lag and a second link" {
   tasks = task_list.parse("id,name,days,predecessors\n1,,3,\n5,,2,\n7,,1,\"1+1,5\"")
-  both = compare_tasks(tasks, tasks, holidays: "")
+  both = compare_tasks(tasks, tasks)
   expect of_row(both, rows_of(both)[3])[1] == "Now  Fri 8 Jan 2027, 1 day, after 1FS+1 5"
 }
 

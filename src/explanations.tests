@@ -1,5 +1,5 @@
 import ./comparison { Comparison }
-import ./helpers { compare, compare_tasks, compare_without_holidays, plan, position_of }
+import ./helpers { compare, compare_tasks, plan, position_of }
 import ./projects { Recipe, find }
 
 // The brief and the full words for the first step back from m, and the summary of the walk. She has
@@ -157,7 +157,7 @@ fn told_in(both: Comparison, id: Str, turns: Int = 0) -> Told {
 }
 
 fn told(original: Str, current: Str, id: Str, turns: Int = 0) -> Told {
-  told_in(compare_without_holidays(original, current), id, turns)
+  told_in(compare(original, current), id, turns)
 }
 
 test "a longer lag is a changed link, and not a new predecessor" {
@@ -327,7 +327,7 @@ test "a task that becomes a milestone waits for the end of the same date" {
 
 // The summary by phase of the walk back from `id`, which is empty for the finish.
 fn by_phase(original: Str, current: Str, id: Str = "m") -> Text {
-  both = compare_without_holidays(original, current)
+  both = compare(original, current)
   steps = causes.walk_back(both.entries, Survey.of(both.entries), position_of(both, id), Map())
     else panic("it has a date")
   summary_by_phase(both, steps)

@@ -59,21 +59,15 @@ pub fn schedule_of(tasks: [Task]) -> Schedule {
   Schedule.of(tasks, calendar_with("").releases(tasks))
 }
 
-// Unless it's given other holidays, the project has its second Monday off.
-pub fn compare_tasks(
-  original: [Task],
-  current: [Task],
-  holidays: Str = "holiday 2027-01-11",
-) -> Comparison {
+// A calendar's line for the project's second Monday.
+pub const monday_off = "holiday 2027-01-11"
+
+pub fn compare_tasks(original: [Task], current: [Task], holidays: Str = "") -> Comparison {
   Comparison.of(original, current, calendar_with(holidays)) catch _ { panic("the plans are short") }
 }
 
-pub fn compare_without_holidays(original: Str, current: Str) -> Comparison {
-  compare_tasks(plan(original), plan(current), holidays: "")
-}
-
-pub fn compare(original: Str, current: Str) -> Comparison {
-  compare_tasks(plan(original), plan(current))
+pub fn compare(original: Str, current: Str, holidays: Str = "") -> Comparison {
+  compare_tasks(plan(original), plan(current), holidays)
 }
 
 pub fn position_of(comparison: Comparison, id: Str) -> Size {

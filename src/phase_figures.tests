@@ -1,9 +1,9 @@
 import ./causes { Survey }
-import ./helpers { compare_without_holidays }
+import ./helpers { compare }
 
 // The figures for a walk from the finish, with "none" for the steps that are under no phase.
 fn figures(original: Str, current: Str) -> Text {
-  both = compare_without_holidays(original, current)
+  both = compare(original, current)
   steps = causes.walk_back(both.entries, Survey.of(both.entries), both.finish(), Map())
     else panic("the finish has a date")
   of_walk(both.entries, steps)

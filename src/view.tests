@@ -2,9 +2,7 @@
 import extra/tui { Frame }
 import ./projects { Recipe }
 import ./task_list { Task }
-import ./helpers {
-  Sketch, compare, compare_tasks, compare_without_holidays, sound_plan, tangled_plan,
-}
+import ./helpers { Sketch, compare, compare_tasks, monday_off, sound_plan, tangled_plan }
 
 const original =
   "Plan>draw 3; Plan>agreed 0 draw; Build>walls 5 agreed; Build>fence 2; Build>shed 1"
@@ -17,7 +15,8 @@ fn render(edit session: ui.Session, edit state: Screen) -> Frame {
 }
 
 fn screen(was: Str, now: Str, keys: Str, size: (Int, Int) = (80, 30)) -> Text {
-  var state = Screen { app: App.new(compare(was, now)) }, session = ui.Session.new(size)
+  var state = Screen { app: App.new(compare(was, now, monday_off)) }
+  var session = ui.Session.new(size)
   session.send_keys(keys)
   render(edit session, edit state).text()
 }
@@ -164,7 +163,7 @@ test "whatever the plans, the keys and the size, the selected row stays on scree
 ) {
   (was, now) = (visit.was.first_items(8), visit.now.first_items(8))
   tasks = if visit.is_tangled { tangled_plan(now) } else { sound_plan(now) }
-  both = compare_tasks(spread_out(sound_plan(was)), spread_out(tasks))
+  both = compare_tasks(spread_out(sound_plan(was)), spread_out(tasks), monday_off)
   var state = Screen { app: App.new(both) }, session = ui.Session.new((80, 24))
   _ = render(edit session, edit state)
   for count, choice in visit.choices.first_items(30) {
@@ -186,7 +185,7 @@ test "a phase's count of tasks leaves out the removed ones" {
 }
 
 test "only a critical task's bar is red" {
-  var state = Screen { app: App.new(compare(original, current)) }
+  var state = Screen { app: App.new(compare(original, current, monday_off)) }
   var session = ui.Session.new((80, 30))
   frame = render(edit session, edit state)
   text = frame.text()
@@ -226,7 +225,7 @@ test "with names of up to 80 characters, a walk's headline and reasons are shown
   padding = " of the wing".repeat(each(0, 3, 6))
   plans = [was, now].map(sketches => sound_plan(sketches.first_items(8))
     .map(task => Task { ..task, name: task.name + padding }))
-  var state = Screen { app: App.new(compare_tasks(plans[0], plans[1])) }
+  var state = Screen { app: App.new(compare_tasks(plans[0], plans[1], monday_off)) }
   var session = ui.Session.new((80, 24))
   state.app.move_by(plans[1].size)
   state.app.start_walk()
@@ -265,7 +264,7 @@ test "a changed date leaves room for four more reasons, even with a long name" {
   (was, now) = ("a 14; x 1 a; b 2 x+2 @01-06", "a 3; b 0 @01-07")
   plans = [was, now].map(text => helpers.plan(text)
     .map(task => Task { ..task, name: task.name + " of the wing".repeat(6) }))
-  var state = Screen { app: App.new(compare_tasks(plans[0], plans[1])) }
+  var state = Screen { app: App.new(compare_tasks(plans[0], plans[1], monday_off)) }
   var session = ui.Session.new((80, 24))
   session.send_keys("ww")
   expect without_spaces(render(edit session, edit state).text()).contains("slack.Thewalkendshere.")
@@ -312,7 +311,10 @@ fn shows_selection(text: Str, app: App) -> Bool {
 }
 
 test "at 40 by 14, each step of a walk keeps its bars" {
-  var state = Screen { app: App.new(compare("a 100; b 1; m 0 a b", "a 98; b 99; m 0 a b")) }
+  var state = Screen {
+    app: App.new(compare("a 100; b 1; m 0 a b", "a 98; b 99; m 0 a b", monday_off)),
+  }
+
   var session = ui.Session.new((40, 14))
   for typed in ["mw", "w"] {
     session.send_keys(typed)
@@ -338,7 +340,7 @@ test "from 40 by 14 up, a walk's words give way to the selected step, with an el
   padding = " of the wing".repeat(each(0, 2, 9))
   plans = [was, now].map(sketches => sound_plan(sketches.first_items(8))
     .map(task => Task { ..task, name: task.name + padding }))
-  var state = Screen { app: App.new(compare_tasks(plans[0], plans[1])) }
+  var state = Screen { app: App.new(compare_tasks(plans[0], plans[1], monday_off)) }
   var session = ui.Session.new((80, 24))
   state.app.move_by(plans[1].size)
   state.app.start_walk()
@@ -370,7 +372,7 @@ test "from 40 by 14 up, a walk's words give way to the selected step, with an el
 // The lines of the screen, with no holidays. The keys are sent one by one, since Escape and the
 // next key together would read as Alt and that key.
 fn lines_after(was: Str, now: Str, keys: Str, size: (Int, Int) = (80, 24)) -> List<Text> {
-  var state = Screen { app: App.new(compare_without_holidays(was, now)) }
+  var state = Screen { app: App.new(compare(was, now)) }
   var session = ui.Session.new(size)
   for key in keys.chars { session.send_keys("{key}") }
   render(edit session, edit state).text().lines().map(line => Text(line))
