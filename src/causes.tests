@@ -1,5 +1,5 @@
 import ./comparison { Comparison }
-import ./helpers { Sketch, compare, compare_tasks, every_walk, position_of, sound_plan }
+import ./helpers { Sketch, compare, compare_tasks, every_walk, position_of, sound_plan, walk_of }
 import ./projects { Item, Project, Recipe, Stint, find }
 import ./reasons { Share, shares_of_waiting }
 import ./steps { Removal }
@@ -9,96 +9,65 @@ fn shares_of(both: Comparison, step: Step) -> List<Share> {
   shares_of_waiting(both.entries, Survey.of(both.entries).restored, step)
 }
 
-fn step_text(both: Comparison, step: Step) -> Text {
-  var text = "{both.entries[step.entry].id} {step.own}"
-  for removal in step.removed {
-    text.add(" removed {both.entries[removal.task].id} -{removal.days}")
-  }
-
-  for share in shares_of(both, step) {
-    reason: Text = match share.reason {
-      :link_changed(_, _) => "link changed"
-      :lag(_) => "lag"
-      :date_changed => "date changed"
-      :new_date => "new date"
-      :new_link => "new link"
-      :slack(:link(link)) => "slack behind {both.entries[link.task].id}"
-      :slack(_) => "slack"
-      :overtaken(link) => "overtook {both.entries[link.task].id}"
-      :shortened(link) => "shortened {both.entries[link.task].id}"
-      :dropped(link) => "dropped {both.entries[link.task].id}"
-    }
-
-    text.add(" {reason} {share.days_lost}")
-  }
-
-  text
-}
-
-// The walk back from m, after asking so many times for the next branch there.
-fn why(original: Str, current: Str, turns: Int = 0) -> Text {
-  both = compare(original, current)
-  target = position_of(both, "m")
-  steps = walk_back(both.entries, Survey.of(both.entries), target, Map.of_pairs([(target, turns)]))
-    else return "no date"
-  steps.map(step => step_text(both, step)).join(", ")
-}
-
 test "each task shows what it gained or lost, and a late task with slack is left out" {
-  expect why("a 3; b 5 a; c 1; m 0 b c", "a 7; b 4 a; c 9; m 0 b c") == "m 0, b -1, a 4"
+  expect walk_of("a 3; b 5 a; c 1; m 0 b c", "a 7; b 4 a; c 9; m 0 b c").days() == "m 0, b -1, a 4"
 }
 
 test "a new task loses all of its days" {
-  expect why("a 3; m 0 a", "a 3; n 4 a; m 0 n") == "m 0, n 4, a 0"
+  expect walk_of("a 3; m 0 a", "a 3; n 4 a; m 0 n").days() == "m 0, n 4, a 0"
 }
 
 test "slack takes up part of a delay" {
-  expect why("a 10; b 4; m 0 a b", "a 10; b 13; m 0 a b") == "m 0 slack behind a -6, b 9"
+  expect walk_of("a 10; b 4; m 0 a b", "a 10; b 13; m 0 a b").days() == "m 0 slack behind a -6, b 9"
 }
 
 test "a new link loses days though no task got longer" {
-  expect why("a 10; b 4; m 0 b", "a 10; b 4 a; m 0 b") == "m 0, b 0 new link 10, a 0"
+  expect walk_of("a 10; b 4; m 0 b", "a 10; b 4 a; m 0 b").days() == "m 0, b 0 new link 10, a 0"
 }
 
 test "a dropped link or a removed task gains days" {
-  expect why("a 10; b 4 a; m 0 b", "a 10; b 4; m 0 b") == "m 0, b 0 dropped a -10"
-  expect why("a 1; x 5 a; m 0 x", "a 1; m 0 a") == "m 0 removed x -5, a 0"
+  expect walk_of("a 10; b 4 a; m 0 b", "a 10; b 4; m 0 b").days() == "m 0, b 0 dropped a -10"
+  expect walk_of("a 1; x 5 a; m 0 x", "a 1; m 0 a").days() == "m 0 removed x -5, a 0"
 }
 
 test "of several dropped links, the one that would cost most to put back is named" {
   original = "a 10; b 10; c 2; m 0 a b c"
-  expect why(original, "a 4; b 10; c 2; m 0 c") == "m 0 dropped b -8, c 0"
-  expect why(original, "b 4; c 2; m 0 c") == "m 0 dropped a -8, c 0"
+  expect walk_of(original, "a 4; b 10; c 2; m 0 c").days() == "m 0 dropped b -8, c 0"
+  expect walk_of(original, "b 4; c 2; m 0 c").days() == "m 0 dropped a -8, c 0"
 }
 
 test "a path that got shorter hands over to the next longest" {
-  expect why("a 10; b 8; m 0 a b", "a 5; b 8; m 0 a b") == "m 0 overtook a -2, b 0"
+  expect walk_of("a 10; b 8; m 0 a b", "a 5; b 8; m 0 a b").days() == "m 0 overtook a -2, b 0"
 }
 
 test "a shorter path gets no credit if the task starts no earlier" {
-  expect why("a 10; b 4; m 0 a b", "a 9; b 13; m 0 a b") == "m 0 slack behind a -6, b 9"
-  expect why("a 10; b 4; m 0 a b", "a 9; b 10; m 0 a b", 1) == "m 0 slack behind a -6, b 6"
+  expect walk_of("a 10; b 4; m 0 a b", "a 9; b 13; m 0 a b").days() == "m 0 slack behind a -6, b 9"
+  expect walk_of("a 10; b 4; m 0 a b", "a 9; b 10; m 0 a b", turns: 1).days()
+    == "m 0 slack behind a -6, b 6"
 }
 
 test "a shorter path that still ties isn't said to be overtaken" {
-  expect why("a 10; b 8; m 0 a b", "a 8; b 8; m 0 a b", 1) == "m 0 shortened a -2, b 0"
-  expect why("a 10; k 0; m 0 a k", "a 5; k 0 a; m 0 a k", 1)
+  expect walk_of("a 10; b 8; m 0 a b", "a 8; b 8; m 0 a b", turns: 1).days()
+    == "m 0 shortened a -2, b 0"
+  expect walk_of("a 10; k 0; m 0 a k", "a 5; k 0 a; m 0 a k", turns: 1).days()
     == "m 0 shortened a -5 slack behind a -5, k 0 new link 10, a -5"
 }
 
 test "at a tie, the original driver comes first, and each branch can be asked for" {
   (original, current) = ("b 5; a 8; m 0 b a", "b 10; a 10; m 0 b a")
-  expect why(original, current, each(0, 2)) == "m 0, a 2"
-  expect why(original, current, 1) == "m 0 slack behind a -3, b 5"
+  expect walk_of(original, current, turns: each(0, 2)).days() == "m 0, a 2"
+  expect walk_of(original, current, turns: 1).days() == "m 0 slack behind a -3, b 5"
 }
 
 test "a milestone and the work before it aren't a tie" {
-  expect why("a 1; k 0 a; m 0 a k", "a 2; k 0 a; m 0 a k", each(0, 1)) == "m 0, k 0, a 1"
+  expect walk_of("a 1; k 0 a; m 0 a k", "a 2; k 0 a; m 0 a k", turns: each(0, 1)).days()
+    == "m 0, k 0, a 1"
 }
 
 test "circles stop a walk only in the current plan" {
-  expect why("a 1; m 0 a", "a 1 m; m 0 a") == "no date"
-  expect why("a 1 m; m 0 a", "a 3; m 0 a") == "m 0, a 2"
+  both = compare("a 1; m 0 a", "a 1 m; m 0 a")
+  expect walk_back(both.entries, Survey.of(both.entries), position_of(both, "m"), Map()) is none
+  expect walk_of("a 1 m; m 0 a", "a 3; m 0 a").days() == "m 0, a 2"
 }
 
 test "every task on a walk would delay its target" (
@@ -138,7 +107,7 @@ test "each step has its own task's days, and no other's" (recipe: Recipe) {
   project = recipe.project()
   both = project.compared()
   (was, now) = (project.live(project.original), project.live(project.current))
-  for steps in every_walk(both, Survey.of(both.entries), each(0, 1)) {
+  for steps in every_walk(both, each(0, 1)) {
     for place, step in steps {
       id = both.entries[step.entry].id
       expect step.own
@@ -218,8 +187,7 @@ test "each reason is true of the two plans, and worth its days" (recipe: Recipe)
   for offset in u64(0)..20 {
     project = Recipe { ..recipe, seed: recipe.seed +% offset }.project()
     both = project.compared()
-    for steps in every_walk(both, Survey.of(both.entries), 0)
-        + every_walk(both, Survey.of(both.entries), 1) {
+    for steps in every_walk(both, 0) + every_walk(both, 1) {
       shares = shares_of(both, steps[0])
       expect shares.sum(share => share.days_lost) - steps[0].removed_days() == steps[0].waiting
       for share in shares { expect is_true(project, both, steps, share) }
@@ -230,14 +198,15 @@ test "each reason is true of the two plans, and worth its days" (recipe: Recipe)
 
 test "a milestone that was linked to late work doesn't stand in the way of that work" {
   (original, current) = ("a 10; k 0; m 0 a k", "a 13; k 0 a; m 0 a k")
-  expect why(original, current) == "m 0, a 3"
-  expect why(original, current, 1) == "m 0 slack behind a -10, k 0 new link 10, a 3"
-  expect why(original, "a 10; n 3 a; k 0 n; m 0 n k") == "m 0, n 3, a 0"
-  expect why("a 10; k 0; j 0 k; m 0 a k j", "a 10; n 3 a; k 0 n; j 0 k; m 0 n k j")
+  expect walk_of(original, current).days() == "m 0, a 3"
+  expect walk_of(original, current, turns: 1).days()
+    == "m 0 slack behind a -10, k 0 new link 10, a 3"
+  expect walk_of(original, "a 10; n 3 a; k 0 n; m 0 n k").days() == "m 0, n 3, a 0"
+  expect walk_of("a 10; k 0; j 0 k; m 0 a k j", "a 10; n 3 a; k 0 n; j 0 k; m 0 n k j").days()
     == "m 0, n 3, a 0"
-  expect why("a 7; k 8; j 0 k; m 0 a k j", "a 12; k 0 a; j 0 k; m 0 a k j")
+  expect walk_of("a 7; k 8; j 0 k; m 0 a k j", "a 12; k 0 a; j 0 k; m 0 a k j").days()
     == "m 0 slack behind k -1, a 5"
-  expect why("a 10; k 0; m 0 a k m", current) == "m 0, a 3"
+  expect walk_of("a 10; k 0; m 0 a k m", current).days() == "m 0, a 3"
 }
 
 // Whether this is a milestone that only other such milestones wait for. The plan can have no
@@ -276,8 +245,7 @@ test "no predecessor that ties blames less on new links than the one first taken
     project = Recipe { ..recipe, seed: recipe.seed +% offset }.project(longest: 2)
     both = project.compared()
     (was, now) = (project.live(project.original), project.live(project.current))
-    walks = every_walk(both, Survey.of(both.entries), 0)
-      .map(steps => steps.map(step => copy both.entries[step.entry].id))
+    walks = every_walk(both, 0).map(steps => steps.map(step => copy both.entries[step.entry].id))
     paths = Map.of(walks, path => (copy path[0], copy path))
     for id, path in paths {
       if path.size > 1 { expect path[1..] == paths[path[1]] }
@@ -290,17 +258,18 @@ test "no predecessor that ties blames less on new links than the one first taken
 }
 
 test "a newly linked milestone further back doesn't come first either" {
-  expect why("a 10; k 0; j 0 k; m 0 a j", "a 10; n 3 a; k 0 n; j 0 k; m 0 n j") == "m 0, n 3, a 0"
+  expect walk_of("a 10; k 0; j 0 k; m 0 a j", "a 10; n 3 a; k 0 n; j 0 k; m 0 n j").days()
+    == "m 0, n 3, a 0"
 }
 
 test "a needless link to a milestone doesn't hide the work behind it" {
   (original, current) = ("a 10; c 20; k 0 a c; m 0 a", "a 13; c 1; k 0 a c; m 0 a k")
-  expect why(original, current) == "m 0, a 3"
-  expect why(original, current, 1).starts_with("m 0 new link 10, k 0")
+  expect walk_of(original, current).days() == "m 0, a 3"
+  expect walk_of(original, current, turns: 1).days().starts_with("m 0 new link 10, k 0")
 }
 
 test "a tie at a new task counts from there back, and an earlier step abides by it" {
   original = "a 10; b 4; c 7; m 0 b"
-  expect why(original, "a 10; b 10; c 7; n 1 b a; m 0 n") == "m 0 new link 6, n 1, a 0"
-  expect why(original, "a 10; b 10; c 11; n 1 b a; m 0 n c") == "m 0 new link 3, c 4"
+  expect walk_of(original, "a 10; b 10; c 7; n 1 b a; m 0 n").days() == "m 0 new link 6, n 1, a 0"
+  expect walk_of(original, "a 10; b 10; c 11; n 1 b a; m 0 n c").days() == "m 0 new link 3, c 4"
 }

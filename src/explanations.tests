@@ -1,88 +1,74 @@
-import ./comparison { Comparison }
-import ./helpers { compare, compare_tasks, plan, position_of }
+import ./helpers { every_walk, finish, walk_of }
 import ./projects { Recipe, find }
 
-// The brief and the full words for the first step back from m, and the summary of the walk. She has
-// asked `turns` times for the next branch there.
-fn words_for(original: Str, current: Str, turns: Int = 0) -> (Text, Text, Text) {
-  both = compare(original, current)
-  target = position_of(both, "m")
-  survey = Survey.of(both.entries)
-  steps = causes.walk_back(both.entries, survey, target, Map.of_pairs([(target, turns)]))
-    else panic("m has a date")
-  (brief(both, survey, steps[0]), in_full(both, survey, steps, 0), summary(both, survey, steps))
-}
-
 test "a task's own change and its waiting are told apart" {
-  expect words_for("a 10; b 4; m 1 a b", "a 10; b 13; m 3 a b")
-    == (
-      "+2 longer, -6 slack used",
-      "Lost 2 days by taking 3 instead of 1. Gained 6 days from slack, since it originally waited for A.",
-      "Lost 11, gained 6: +9 B, -6 slack used at M, +2 M",
-    )
+  walk = walk_of("a 10; b 4; m 1 a b", "a 10; b 13; m 3 a b")
+  expect walk.briefs()[0] == "+2 longer, -6 slack used"
+  expect walk.reasons()[0]
+    == "Lost 2 days by taking 3 instead of 1. Gained 6 days from slack, since it originally waited for A."
+  expect walk.summary() == "Lost 11, gained 6: +9 B, -6 slack used at M, +2 M"
 }
 
 test "each kind of change has its words" {
-  expect words_for("m 3", "m 2").1 == "Gained 1 day by taking 2 instead of 3."
-  expect words_for("a 1", "m 2")
-    == ("+2 new task", "Lost 2 days as a new task.", "Lost 2, gained 0: +2 M")
-  expect words_for("a 2; m 0", "a 2; m 0 a").1
+  expect walk_of("m 3", "m 2").reasons()[0] == "Gained 1 day by taking 2 instead of 3."
+  walk = walk_of("a 1", "m 2")
+  expect walk.briefs()[0] == "+2 new task"
+  expect walk.reasons()[0] == "Lost 2 days as a new task."
+  expect walk.summary() == "Lost 2, gained 0: +2 M"
+  expect walk_of("a 2; m 0", "a 2; m 0 a").reasons()[0]
     == "Lost 2 days by waiting for work that it originally didn't. A is a new predecessor."
-  expect words_for("a 2; m 0 a", "m 0").1 == "Gained 2 days since A was removed."
-  expect words_for("a 2; m 0 a", "a 2; m 0").1
+  expect walk_of("a 2; m 0 a", "m 0").reasons()[0] == "Gained 2 days since A was removed."
+  expect walk_of("a 2; m 0 a", "a 2; m 0").reasons()[0]
     == "Gained 2 days since A is no longer its predecessor."
-  expect words_for("a 4; b 2; m 0 a b", "a 1; b 2; m 0 a b").1
+  expect walk_of("a 4; b 2; m 0 a b", "a 1; b 2; m 0 a b").reasons()[0]
     == "Gained 2 days since A ends earlier and no longer holds it up."
-  expect words_for("a 4; k 0; m 0 a k", "a 1; k 0 a; m 0 a k", 1).1
+  expect walk_of("a 4; k 0; m 0 a k", "a 1; k 0 a; m 0 a k", turns: 1).reasons()[0]
     == "Gained 3 days since A ends earlier. Gained 1 day from slack. Press t for what ties with K: A."
 }
 
 test "a tie names the other branches" {
   tied = "a 2; b 2; c 2; m 0 a b c"
-  expect words_for(tied, tied)
-    == (
-      "unchanged, tie",
-      "It gained and lost nothing itself. Press t for what ties with A: B, C.",
-      "Nothing on the way gained or lost a day",
-    )
+  walk = walk_of(tied, tied)
+  expect walk.briefs()[0] == "unchanged, tie"
+  expect walk.reasons()[0]
+    == "It gained and lost nothing itself. Press t for what ties with A: B, C."
+  expect walk.summary() == "Nothing on the way gained or lost a day"
 }
 
 test "a predecessor that ends earlier doesn't get the days that slack gave" {
-  expect words_for("a 100; b 1; m 0 a b", "a 98; b 99; m 0 a b")
-    == (
-      "-1 path shortened, -98 slack used",
-      "Gained 1 day since A ends earlier and no longer holds it up. Gained 98 days from slack.",
-      "Lost 98, gained 99: -98 slack used at M, +98 B, -1 path shortened at M",
-    )
+  walk = walk_of("a 100; b 1; m 0 a b", "a 98; b 99; m 0 a b")
+  expect walk.briefs()[0] == "-1 path shortened, -98 slack used"
+  expect walk.reasons()[0]
+    == "Gained 1 day since A ends earlier and no longer holds it up. Gained 98 days from slack."
+  expect walk.summary() == "Lost 98, gained 99: -98 slack used at M, +98 B, -1 path shortened at M"
 }
 
 test "a dropped link only gets the days that it would cost to put it back" {
   original = "a 10; b 4; m 0 a b"
 
   // M still waits for A, through the new task.
-  expect words_for(original, "a 10; n 1 a; b 13; m 0 n b").0 == "-6 slack used"
-  expect words_for(original, "a 8; b 5; m 0 b").0
+  expect walk_of(original, "a 10; n 1 a; b 13; m 0 n b").briefs()[0] == "-6 slack used"
+  expect walk_of(original, "a 8; b 5; m 0 b").briefs()[0]
     == "-3 link dropped, -2 path shortened, -1 slack used"
 }
 
 test "a removed task only gets the days that it would cost to put it back" {
   original = "a 100; x 1 a; b 1; m 0 x b"
-  expect words_for(original, "a 100; b 105; m 0 a b").0 == "-100 slack used"
-  expect words_for(original, "a 10; b 1; m 0 a b").1
+  expect walk_of(original, "a 100; b 105; m 0 a b").briefs()[0] == "-100 slack used"
+  expect walk_of(original, "a 10; b 1; m 0 a b").reasons()[0]
     == "Gained 1 day since X was removed. A is a new predecessor."
-  expect words_for("a 100; x 1 a; b 50; m 0 x b", "a 10; b 50; m 0 a b").1
+  expect walk_of("a 100; x 1 a; b 50; m 0 x b", "a 10; b 50; m 0 a b").reasons()[0]
     == "Gained 51 days since the work that led to X ends earlier."
-  expect words_for("x 4; y 6 x; b 2; m 0 y b", "b 7; m 0 b").1
+  expect walk_of("x 4; y 6 x; b 2; m 0 y b", "b 7; m 0 b").reasons()[0]
     == "Gained 3 days since Y was removed. Gained 5 days from slack."
 }
 
 test "a new predecessor is named even if the step only used slack" {
-  expect words_for("a 10; b 4; m 0 a", "a 10; b 13; m 0 a b")
-    == (
-      "-6 slack used",
-      "Gained 6 days from slack, since it originally waited for A. B is a new predecessor.",
-      "Lost 9, gained 6: +9 B, -6 slack used at M (now after B)",
-    )
+  walk = walk_of("a 10; b 4; m 0 a", "a 10; b 13; m 0 a b")
+  expect walk.briefs()[0] == "-6 slack used"
+  expect walk.reasons()[0]
+    == "Gained 6 days from slack, since it originally waited for A. B is a new predecessor."
+  expect walk.summary() == "Lost 9, gained 6: +9 B, -6 slack used at M (now after B)"
 }
 
 test "on any branch, just the links that the original list lacks are called new" (recipe: Recipe) {
@@ -90,10 +76,7 @@ test "on any branch, just the links that the original list lacks are called new"
   both = project.compared()
   entries = both.entries
   survey = Survey.of(entries)
-  turn = each(0, 1)
-  turns = Map.of(List.filled_by(entries.size, at => Size(at)), at => (at, turn))
-  for target in 0..entries.size {
-    steps = causes.walk_back(entries, survey, target, turns) else continue
+  for steps in every_walk(both, each(0, 1)) {
     listed = summary(both, survey, steps) + ","
     for place, step in steps {
       (id, name) = (entries[step.entry].id, entries[step.entry].name)
@@ -121,64 +104,45 @@ test "on any branch, just the links that the original list lacks are called new"
 test "a tie doesn't first blame a link that moved nothing" {
   original = "a 10; c 11; k 0; p 2 k c; q 2 a; m 0 p q"
   current = "a 13; c 11; k 0 a; p 2 k c; q 2 a; m 0 p q"
-  expect words_for(original, current).2 == "Lost 3, gained 1: +3 A, -1 slack used at M"
-  expect words_for(original, current, 1).2
+  expect walk_of(original, current).summary() == "Lost 3, gained 1: +3 A, -1 slack used at M"
+  expect walk_of(original, current, turns: 1).summary()
     == "Lost 13, gained 11: -11 slack used at P, +10 new link from A to K, +3 A"
 }
 
 test "if each branch has a new link, the one with fewer days comes first" {
   original = "z 3; a 10; c 11; k 0; p 2 k c; q 2 a; m 0 p q"
   current = "z 3; a 10 z; c 11; k 0 a; p 2 k c; q 2 a; m 0 p q"
-  expect words_for(original, current).2
+  expect walk_of(original, current).summary()
     == "Lost 3, gained 1: +3 new link from Z to A, -1 slack used at M"
 }
 
 test "a tie with no new links keeps its order, and names no new predecessor" {
   turns = each(0, 1)
-  (_, reasons, listed) = words_for("a 10; b 8; m 0 a b", "a 12; b 12; m 0 a b", turns)
-  expect listed == ["Lost 2, gained 0: +2 A", "Lost 4, gained 2: +4 B, -2 slack used at M"][turns]
-  expect not reasons.contains("new predecessor")
-}
-
-// A walk's tasks, as in "m b a", its summary, and the brief and the full words for each step.
-data Told { path: Text, summary: Text, briefs: List<Text>, reasons: List<Text> }
-
-fn told_in(both: Comparison, id: Str, turns: Int = 0) -> Told {
-  (entries, target) = (both.entries, position_of(both, id))
-  survey = Survey.of(entries)
-  steps = causes.walk_back(entries, survey, target, Map.of_pairs([(target, turns)]))
-    else panic("it has a date")
-  Told {
-    path: steps.map(step => copy entries[step.entry].id).join(" "),
-    summary: summary(both, survey, steps),
-    briefs: steps.map(step => brief(both, survey, step)),
-    reasons: List.filled_by(steps.size, place => in_full(both, survey, steps, place)),
-  }
-}
-
-fn told(original: Str, current: Str, id: Str, turns: Int = 0) -> Told {
-  told_in(compare(original, current), id, turns)
+  walk = walk_of("a 10; b 8; m 0 a b", "a 12; b 12; m 0 a b", turns: turns)
+  expect walk.summary()
+    == ["Lost 2, gained 0: +2 A", "Lost 4, gained 2: +4 B, -2 slack used at M"][turns]
+  expect not walk.reasons()[0].contains("new predecessor")
 }
 
 test "a longer lag is a changed link, and not a new predecessor" {
-  walk = told("a 10; b 5 a+2; m 0 b", "a 12; b 5 aFS+5; m 0 b", "m")
-  expect walk.summary == "Lost 5, gained 0: +3 link changed from A to B, +2 A"
-  expect walk.briefs == ["unchanged", "+3 link changed", "+2 longer"]
-  expect walk.reasons[1] == "Lost 3 days since its link changed from aFS+2 to aFS+5."
+  walk = walk_of("a 10; b 5 a+2; m 0 b", "a 12; b 5 aFS+5; m 0 b")
+  expect walk.summary() == "Lost 5, gained 0: +3 link changed from A to B, +2 A"
+  expect walk.briefs() == ["unchanged", "+3 link changed", "+2 longer"]
+  expect walk.reasons()[1] == "Lost 3 days since its link changed from aFS+2 to aFS+5."
 }
 
 test "a step that an SS link leads to explains its start, whatever its duration" {
-  walk = told("z 2; a 10 z; b 20 aSS+3; m 0 a b", "z 4; a 15 z; b 20 aSS+3; m 0 a b", "m")
-  expect walk.path == "m b a z" and walk.summary == "Lost 2, gained 0: +2 Z"
-  expect walk.briefs[2] == "start only"
-  expect walk.reasons[2]
+  walk = walk_of("z 2; a 10 z; b 20 aSS+3; m 0 a b", "z 4; a 15 z; b 20 aSS+3; m 0 a b")
+  expect walk.path() == "m b a z" and walk.summary() == "Lost 2, gained 0: +2 Z"
+  expect walk.briefs()[2] == "start only"
+  expect walk.reasons()[2]
     == "It gained and lost nothing itself. Only its start counts here, not its duration."
 }
 
 test "two tasks that start and end together are both branches" {
   (turns, path, cause) = each((0, "m a", "+3 A"), (1, "m b a", "+3 B"), (2, "m a", "+3 A"))
-  walk = told("a 5; b 5 aSS; m 0 a b", "a 8; b 8 aSS; m 0 a b", "m", turns)
-  expect walk.path == path and walk.summary == "Lost 3, gained 0: {cause}"
+  walk = walk_of("a 5; b 5 aSS; m 0 a b", "a 8; b 8 aSS; m 0 a b", turns: turns)
+  expect walk.path() == path and walk.summary() == "Lost 3, gained 0: {cause}"
 }
 
 test "a milestone only stands for work that sets its date, by the same kind of link" {
@@ -188,298 +152,304 @@ test "a milestone only stands for work that sets its date, by the same kind of l
     ("a 5; c 7; k 0 a c; m 0 a+2 k", "m k c, m a"),
     ("a 5; k 2 a; m 0 a+2 k", "m k a, m a"),
   )
-  expect [0, 1].map(turns => told(text, text, "m", turns).path).join(", ") == paths
+  expect [0, 1].map(turns => walk_of(text, text, turns: turns).path()).join(", ") == paths
 }
 
 test "a change of kind is measured on the predecessor's original dates" {
-  walk = told("a 10; b 5 a", "a {each(10, 20)}; b 5 aSS+3", "b")
-  expect walk.path == "b a" and walk.summary == "Lost 0, gained 7: -7 link changed from A to B"
-  expect told("a 3; b 5 a", "a 3; b 5 aSS+3", "b").reasons[0]
+  walk = walk_of("a 10; b 5 a", "a {each(10, 20)}; b 5 aSS+3", from: "b")
+  expect walk.path() == "b a" and walk.summary() == "Lost 0, gained 7: -7 link changed from A to B"
+  expect walk_of("a 3; b 5 a", "a 3; b 5 aSS+3", from: "b").reasons()[0]
     == "It gained and lost nothing itself. Its link changed from aFS to aSS+3."
 }
 
 test "a lag to or from a new task counts whole, and a new link between old tasks includes it" {
-  walk = told("a 10; b 5 a", "a 10; n 4 a+3; b 5 n-1", "b")
-  expect walk.summary == "Lost 7, gained 1: +4 N, +3 lag from A to N, -1 lag from N to B"
-  expect walk.reasons[0] == "Gained 1 day from the new lag in nFS-1. N is a new predecessor."
-  expect told("a 10; b 5", "a 10; b 5 a-4", "b").summary
+  walk = walk_of("a 10; b 5 a", "a 10; n 4 a+3; b 5 n-1", from: "b")
+  expect walk.summary() == "Lost 7, gained 1: +4 N, +3 lag from A to N, -1 lag from N to B"
+  expect walk.reasons()[0] == "Gained 1 day from the new lag in nFS-1. N is a new predecessor."
+  expect walk_of("a 10; b 5", "a 10; b 5 a-4", from: "b").summary()
     == "Lost 6, gained 0: +6 new link from A to B"
 }
 
 test "an eased link that's off the walk gets the days that it would cost to put it back" {
-  walk = told("a 3; b 5 a", "a 3; b 5 a-10", "b")
-  expect walk.path == "b" and walk.summary == "Lost 0, gained 3: -3 link changed from A to B"
-  expect walk.reasons == ["Gained 3 days since its link changed from aFS to aFS-10."]
+  walk = walk_of("a 3; b 5 a", "a 3; b 5 a-10", from: "b")
+  expect walk.path() == "b" and walk.summary() == "Lost 0, gained 3: -3 link changed from A to B"
+  expect walk.reasons() == ["Gained 3 days since its link changed from aFS to aFS-10."]
 
-  other = told("a 10; c 8; b 5 a c", "a 10; c 9; b 5 aSS c", "b")
-  expect other.path == "b c"
-  expect other.summary == "Lost 1, gained 2: -1 link changed from A to B, -1 slack used at B, +1 C"
+  other = walk_of("a 10; c 8; b 5 a c", "a 10; c 9; b 5 aSS c", from: "b")
+  expect other.path() == "b c"
+  expect other.summary()
+    == "Lost 1, gained 2: -1 link changed from A to B, -1 slack used at B, +1 C"
 }
 
 test "an eased link shares its days with a shortened path, as a dropped one does" {
-  expect told("a 10; c 4; b 5 a c", "a 8; c 5; b 5 a-4 c", "b").briefs[0]
+  expect walk_of("a 10; c 4; b 5 a c", "a 8; c 5; b 5 a-4 c", from: "b").briefs()[0]
     == "-3 link changed, -2 path shortened, -1 slack used"
 
   // While another link that held B up is still there, neither gets any.
-  expect told("a 9; e 9; c 4; b 5 a e c", "a 9; e 1; c 4; b 5 {each("", "aSS")} e c", "b").briefs[0]
+  expect walk_of("a 9; e 9; c 4; b 5 a e c", "a 9; e 1; c 4; b 5 {each("", "aSS")} e c", from: "b")
+      .briefs()[0]
     == "-5 path shortened"
 }
 
 test "a link that got tighter isn't credited" {
-  expect told("a 10; c 4; b 5 a c", "a 5; c 8; b 5 a+1 c", "b").briefs[0]
+  expect walk_of("a 10; c 4; b 5 a c", "a 5; c 8; b 5 a+1 c", from: "b").briefs()[0]
     == "-2 path shortened, -4 slack used"
 }
 
 test "a shortened path behind an SS link is one that starts earlier" {
-  expect told("z 9; a 1 z; c 4; b 5 aSS c", "z 2; a 20 z; c 4; b 5 aSS c", "b").reasons[0]
+  expect walk_of("z 9; a 1 z; c 4; b 5 aSS c", "z 2; a 20 z; c 4; b 5 aSS c", from: "b")
+      .reasons()[0]
     == "Gained 5 days since A starts earlier and no longer holds it up."
 }
 
 test "an overlap that reached back before the project's start was slack" {
-  walk = told("a 3; b 5 a-10", "a 15; b 5 a-10", "b")
-  expect walk.summary == "Lost 12, gained 7: +12 A, -7 slack used at B"
-  expect walk.reasons[0]
+  walk = walk_of("a 3; b 5 a-10", "a 15; b 5 a-10", from: "b")
+  expect walk.summary() == "Lost 12, gained 7: +12 A, -7 slack used at B"
+  expect walk.reasons()[0]
     == "Gained 7 days from slack, since it originally started with the project."
 }
 
 test "a removed task is put back with its own lags" {
-  expect told("a 4; x 3 aSS+2; c 1; b 1 x+4 c", "a 4; c 6; b 1 c", "b").briefs[0]
+  expect walk_of("a 4; x 3 aSS+2; c 1; b 1 x+4 c", "a 4; c 6; b 1 c", from: "b").briefs()[0]
     == "-3 work removed, -5 slack used"
-  expect told("a 4; x 1 aSS+4; c 1; b 1 x+4 c", "a 4; c 6; b 1 c", "b").briefs[0]
+  expect walk_of("a 4; x 1 aSS+4; c 1; b 1 x+4 c", "a 4; c 6; b 1 c", from: "b").briefs()[0]
     == "-1 work removed, -2 link dropped, -5 slack used"
 }
 
 test "a walk ends at a date, and gives it the working days that it moved" {
-  (was, now) = (plan("a 10; b 5 a @01-13"), plan("a 10; b 5 a @01-23"))
-  expect told_in(compare_tasks(was, now, holidays: "holiday 2027-01-25"), "b") == Told {
-    path: "b",
-    summary: "Lost 8, gained 3: +8 date changed at B, -3 slack used at B",
-    briefs: ["+8 date changed, -3 slack used"],
-    reasons: [
-      "Lost 8 days since its date changed from Wed 13 Jan 2027 to Sat 23 Jan 2027. Gained 3 days from slack, since it originally waited for A. The walk ends here.",
-    ],
-  }
+  walk =
+    walk_of("a 10; b 5 a @01-13", "a 10; b 5 a @01-23", from: "b", holidays: "holiday 2027-01-25")
+  expect walk.path() == "b"
+  expect walk.summary() == "Lost 8, gained 3: +8 date changed at B, -3 slack used at B"
+  expect walk.briefs() == ["+8 date changed, -3 slack used"]
+  expect walk.reasons() == [
+    "Lost 8 days since its date changed from Wed 13 Jan 2027 to Sat 23 Jan 2027. Gained 3 days from slack, since it originally waited for A. The walk ends here.",
+  ]
 
-  expect told("b 5 @01-13", "b 5 @01-13", "b").reasons == [
+  expect walk_of("b 5 @01-13", "b 5 @01-13", from: "b").reasons() == [
     "It gained and lost nothing itself. It can't be before Wed 13 Jan 2027, so the walk ends here.",
   ]
 }
 
 test "a removed or eased date that's off the walk gets the days that it would cost to put it back" {
-  walk = told("a 10; b 5 a @01-25", "a 12; b 5 a {each("", "@01-05")}", "b")
-  expect walk.path == "b a"
-  expect walk.summary == "Lost 2, gained 5: -3 date changed at B, -2 slack used at B, +2 A"
-  expect told("a 10; b 5 a @01-25", "a 12; b 5 a", "b").reasons[0]
+  walk = walk_of("a 10; b 5 a @01-25", "a 12; b 5 a {each("", "@01-05")}", from: "b")
+  expect walk.path() == "b a"
+  expect walk.summary() == "Lost 2, gained 5: -3 date changed at B, -2 slack used at B, +2 A"
+  expect walk_of("a 10; b 5 a @01-25", "a 12; b 5 a", from: "b").reasons()[0]
     == "Gained 3 days since its date, Mon 25 Jan 2027, was removed. Gained 2 days from slack."
 }
 
 test "a date that was overtaken was slack" {
-  expect told("a 10; b 5 a @01-25", "a 20; b 5 a @01-25", "b").reasons[0]
+  expect walk_of("a 10; b 5 a @01-25", "a 20; b 5 a @01-25", from: "b").reasons()[0]
     == "Gained 5 days from slack, since it originally waited for its date."
 }
 
 test "a new date gets the extra waiting of the nearest old task" {
-  walk = told("a 10; b 5 a", "a 10; d 0 @01-22; b 5 a d", "b")
-  expect walk.path == "b d" and walk.summary == "Lost 5, gained 0: +5 new date at D"
-  expect walk.briefs == ["unchanged", "0 new task, +5 new date"]
-  expect walk.reasons == [
+  walk = walk_of("a 10; b 5 a", "a 10; d 0 @01-22; b 5 a d", from: "b")
+  expect walk.path() == "b d" and walk.summary() == "Lost 5, gained 0: +5 new date at D"
+  expect walk.briefs() == ["unchanged", "0 new task, +5 new date"]
+  expect walk.reasons() == [
     "It gained and lost nothing itself. D is a new predecessor.",
     "Lost 5 days by waiting for a date that the original lacked. It can't be before Fri 22 Jan 2027, so the walk ends here.",
   ]
 
-  expect told("a 10; b 5 a", "a 10; d 1 @01-20; n 2 d+1; b 5 a n", "b").summary
+  expect walk_of("a 10; b 5 a", "a 10; d 1 @01-20; n 2 d+1; b 5 a n", from: "b").summary()
     == "Lost 6, gained 0: +2 N, +2 new date at D, +1 lag from D to N, +1 D"
-  expect told("a 10", "a 10; d 0 @01-22", "").summary == "Lost 5, gained 0: +5 new date at D"
+  expect walk_of("a 10", "a 10; d 0 @01-22", from: finish).summary()
+    == "Lost 5, gained 0: +5 new date at D"
 }
 
 test "a new date gets no days if nothing waits longer for it" {
-  expect told("a 10; b 5 a", "a 10; d 8 @01-11; b 5 a d", "b").summary
+  expect walk_of("a 10; b 5 a", "a 10; d 8 @01-11; b 5 a d", from: "b").summary()
     == "Lost 8, gained 5: +8 D, -5 slack used at B (now after D)"
-  expect told("a 1", "d 2 @01-11", "d").summary == "Lost 2, gained 0: +2 D"
+  expect walk_of("a 1", "d 2 @01-11", from: "d").summary() == "Lost 2, gained 0: +2 D"
 }
 
 test "a date that ties is a branch, and comes last among equals" {
   (was, now) = ("a 10; b 5 a", "a 13; b 5 a @01-21")
-  (first, second) = (told(was, now, "b"), told(was, now, "b", 1))
-  expect first.path == "b a" and first.summary == "Lost 3, gained 0: +3 A"
-  expect first.reasons[0].ends_with("Press t for what ties with A: its date.")
-  expect second.path == "b" and second.summary == "Lost 3, gained 0: +3 new date at B"
-  expect second.reasons[0].ends_with("Press t for what ties with its date: A.")
-  expect told(now, now, "b").path == "b a"
+  (first, second) = (walk_of(was, now, from: "b"), walk_of(was, now, from: "b", turns: 1))
+  expect first.path() == "b a" and first.summary() == "Lost 3, gained 0: +3 A"
+  expect first.reasons()[0].ends_with("Press t for what ties with A: its date.")
+  expect second.path() == "b" and second.summary() == "Lost 3, gained 0: +3 new date at B"
+  expect second.reasons()[0].ends_with("Press t for what ties with its date: A.")
+  expect walk_of(now, now, from: "b").path() == "b a"
 }
 
 test "a date comes first if it blames less than a new link" {
   now = "a 13; b 5 a @01-21"
-  expect told("a 14; b 5 @01-18", now, "b").summary == "Lost 3, gained 0: +3 date changed at B"
-  expect told("a 13; b 5 @01-18", now, "b").summary == "Lost 3, gained 0: +3 new link from A to B"
+  expect walk_of("a 14; b 5 @01-18", now, from: "b").summary()
+    == "Lost 3, gained 0: +3 date changed at B"
+  expect walk_of("a 13; b 5 @01-18", now, from: "b").summary()
+    == "Lost 3, gained 0: +3 new link from A to B"
 }
 
 test "a date from before the project's start is measured from the start" {
-  expect told("b 5 @01-01", "b 5 @01-11", "b").summary == "Lost 5, gained 0: +5 date changed at B"
-  expect told("b 5 @01-11", "b 5 @01-01", "b").summary == "Lost 0, gained 5: -5 date changed at B"
+  expect walk_of("b 5 @01-01", "b 5 @01-11", from: "b").summary()
+    == "Lost 5, gained 0: +5 date changed at B"
+  expect walk_of("b 5 @01-11", "b 5 @01-01", from: "b").summary()
+    == "Lost 0, gained 5: -5 date changed at B"
 }
 
 test "a task that becomes a milestone waits for the end of the same date" {
-  expect told("b 5 @01-13", "b 0 @01-13", "b").reasons[0].starts_with(
-    "Gained 5 days by taking 0 instead of 5. Lost 1 day since its date changed from the start of Wed 13 Jan 2027 to the end of Wed 13 Jan 2027, as a milestone."
-  )
-}
-
-// The summary by phase of the walk back from `id`, which is empty for the finish.
-fn by_phase(original: Str, current: Str, id: Str = "m") -> Text {
-  both = compare(original, current)
-  steps = causes.walk_back(both.entries, Survey.of(both.entries), position_of(both, id), Map())
-    else panic("it has a date")
-  summary_by_phase(both, steps)
+  expect walk_of("b 5 @01-13", "b 0 @01-13", from: "b")
+    .reasons()[0]
+    .starts_with(
+      "Gained 5 days by taking 0 instead of 5. Lost 1 day since its date changed from the start of Wed 13 Jan 2027 to the end of Wed 13 Jan 2027, as a milestone."
+    )
 }
 
 test "by phase, inner phases may cancel out" {
   was = "Shell>Frame>a 10; Shell>Roof>b 5 a; Fit-out>c 8 b; Fit-out>m 0 c"
   now = "Shell>Frame>a 14; Shell>Roof>b 1 a; Fit-out>c 9 b; Fit-out>m 0 c"
-  expect by_phase(was, now) == "Lost 1, gained 0, by phase: +1 Fit-out"
-  expect by_phase(was, now.replace("c 9", "c 8")) == "No phase gained or lost days overall"
+  expect walk_of(was, now).by_phase() == "Lost 1, gained 0, by phase: +1 Fit-out"
+  expect walk_of(was, now.replace("c 9", "c 8")).by_phase()
+    == "No phase gained or lost days overall"
 }
 
 test "by phase, a link's days and a date's go with their steps" {
-  expect by_phase(
+  expect walk_of(
     "Shell>a 10 @01-11; Fit-out>b 5 a+2; Fit-out>m 0 b",
     "Shell>a 10 @01-14; Fit-out>b 5 a+6; Fit-out>m 0 b",
-  ) == "Lost 7, gained 0, by phase: +4 Fit-out, +3 Shell"
+  ).by_phase() == "Lost 7, gained 0, by phase: +4 Fit-out, +3 Shell"
 }
 
 test "a task that changed phase counts where it is now" {
-  expect by_phase(
+  expect walk_of(
     "Shell>a 10; Shell>b 5 a; Fit-out>m 0 b",
     "Shell>a 12; Fit-out>b 3 a; Fit-out>m 0 b",
-  ) == "Lost 2, gained 2, by phase: +2 Shell, -2 Fit-out"
+  ).by_phase() == "Lost 2, gained 2, by phase: +2 Shell, -2 Fit-out"
 }
 
 test "days outside any phase are listed, so that the totals still give the slip" {
-  expect by_phase("Shell>a 10; Shell>b 4; m 0 a b", "Shell>a 10; Shell>b 13; m 0 a b")
+  expect walk_of("Shell>a 10; Shell>b 4; m 0 a b", "Shell>a 10; Shell>b 13; m 0 a b").by_phase()
     == "Lost 9, gained 6, by phase: +9 Shell, -6 outside any phase"
-  expect by_phase("a 1; m 0 a", "a 4; m 0 a") == "Lost 3, gained 0, by phase: +3 outside any phase"
+  expect walk_of("a 1; m 0 a", "a 4; m 0 a").by_phase()
+    == "Lost 3, gained 0, by phase: +3 outside any phase"
 }
 
 test "a task that was split blames no phase" {
   (was, now) = ("Build>a 10; Handover>m 0 a", "Build>x 5; Build>y 5 x; Handover>m 0 y")
-  expect told(was, now, "m").summary == "Lost 10, gained 10: -10 A removed, +5 Y, +5 X"
-  expect by_phase(was, now) == "No phase gained or lost days overall"
+  expect walk_of(was, now).summary() == "Lost 10, gained 10: -10 A removed, +5 Y, +5 X"
+  expect walk_of(was, now).by_phase() == "No phase gained or lost days overall"
 }
 
 test "with new ids, each phase has just the change in its work" {
   was = "Design>a 10; Build>b 6 a; Handover>m 0 b"
   now = "Design>x 12; Build>y 5 x; Handover>m 0 y"
-  expect told(was, now, "m").summary
+  expect walk_of(was, now).summary()
     == "Lost 17, gained 16: +12 X, -10 A removed, -6 B removed, +5 Y"
-  expect by_phase(was, now) == "Lost 2, gained 1, by phase: +2 Design, -1 Build"
+  expect walk_of(was, now).by_phase() == "Lost 2, gained 1, by phase: +2 Design, -1 Build"
 }
 
 test "work that was cut is credited to its own phase" {
   (was, now) = ("Build>a 10; Build>x 5 a; Handover>m 0 x", "Build>a 10; Handover>m 0 a")
-  expect told(was, now, "m").summary == "Lost 0, gained 5: -5 X removed"
-  expect by_phase(was, now) == "Lost 0, gained 5, by phase: -5 Build"
+  expect walk_of(was, now).summary() == "Lost 0, gained 5: -5 X removed"
+  expect walk_of(was, now).by_phase() == "Lost 0, gained 5, by phase: -5 Build"
 
   snagged = "Build>a 10; Snags>b 5 a"
-  expect told(snagged, "Build>a 10", "").summary == "Lost 0, gained 5: -5 B removed"
-  expect by_phase(snagged, "Build>a 10", "") == "Lost 0, gained 5, by phase: -5 Snags"
+  expect walk_of(snagged, "Build>a 10", from: finish).summary() == "Lost 0, gained 5: -5 B removed"
+  expect walk_of(snagged, "Build>a 10", from: finish).by_phase()
+    == "Lost 0, gained 5, by phase: -5 Snags"
 }
 
 test "a removed task takes no more than its share" {
   was = "z 8; a 10; m 0 a z"
-  expect told(was, "z 8; m 0 z", "m").summary == "Lost 0, gained 2: -2 A removed"
-  expect told(was, "z 12; m 0 z", "m").summary == "Lost 4, gained 2: +4 Z, -2 slack used at M"
-  expect told("a 10; x 5 a; m 0 x", "a 10; m 0", "m").summary
+  expect walk_of(was, "z 8; m 0 z").summary() == "Lost 0, gained 2: -2 A removed"
+  expect walk_of(was, "z 12; m 0 z").summary() == "Lost 4, gained 2: +4 Z, -2 slack used at M"
+  expect walk_of("a 10; x 5 a; m 0 x", "a 10; m 0").summary()
     == "Lost 0, gained 15: -10 link dropped at M, -5 X removed"
 }
 
 test "the nearest removed task goes first, and the chain stops at a task that's still there" {
-  expect told("a 10; b 6 a; z 8; m 0 b z", "z 8; m 0 z", "m").summary
+  expect walk_of("a 10; b 6 a; z 8; m 0 b z", "z 8; m 0 z").summary()
     == "Lost 0, gained 8: -6 B removed, -2 A removed"
-  expect told("w 2; a 3 w; x 4 a; m 0 x", "a 3; m 0", "m").reasons[0]
+  expect walk_of("w 2; a 3 w; x 4 a; m 0 x", "a 3; m 0").reasons()[0]
     == "Gained 4 days since X was removed. Gained 3 days from the dropped link. Gained 2 days since the work that led to X ends earlier."
 }
 
 test "a removed task takes nothing for a lag, or from behind an SS link" {
-  expect told("a 10; m 0 a+2", "m 0", "m").summary
+  expect walk_of("a 10; m 0 a+2", "m 0").summary()
     == "Lost 0, gained 12: -10 A removed, -2 link dropped at M"
-  expect told("w 4; x 9 w; m 0 xSS+1", "m 0", "m").summary
+  expect walk_of("w 4; x 9 w; m 0 xSS+1", "m 0").summary()
     == "Lost 0, gained 5: -4 W removed, -1 link dropped at M"
 }
 
 test "a removed task takes nothing if something that's still there held the step up too" {
-  expect told("a 10; z 10; m 0 a z", "z 10; n 10; m 0 n", "m").summary
+  expect walk_of("a 10; z 10; m 0 a z", "z 10; n 10; m 0 n").summary()
     == "Lost 10, gained 10: -10 slack used at M (now after N), +10 N"
-  expect told("a 10; m 0 a @01-15", "m 0", "m").summary
+  expect walk_of("a 10; m 0 a @01-15", "m 0").summary()
     == "Lost 0, gained 10: -10 link dropped at M"
 }
 
 test "a removed task that held up two steps takes its days just once, and is listed once" {
-  walk = told("x 10; a 5 x; c 1; b 5 x", "a 5; c 1 a; b 5 c", "b")
-  expect walk.briefs == ["-4 link dropped, -5 slack used", "+15 new link", "-10 work removed"]
-  expect walk.reasons[0].starts_with("Gained 4 days by losing its link when X was removed.")
-  expect told("x 10; z 6; a 5 x z; c 1; b 5 x", "z 6; a 5 z; c 1 a; b 5 c", "b").summary
+  walk = walk_of("x 10; a 5 x; c 1; b 5 x", "a 5; c 1 a; b 5 c", from: "b")
+  expect walk.briefs() == ["-4 link dropped, -5 slack used", "+15 new link", "-10 work removed"]
+  expect walk.reasons()[0].starts_with("Gained 4 days by losing its link when X was removed.")
+  expect walk_of("x 10; z 6; a 5 x z; c 1; b 5 x", "z 6; a 5 z; c 1 a; b 5 c", from: "b").summary()
     == "Lost 15, gained 13: +15 new link from A to C, -10 X removed, -3 slack used at B (now after C)"
 }
 
 test "a changed link to a tied milestone doesn't hide the work behind it" {
   (was, now) = ("Build>a 10; Payments>m 0 aSS", "Build>a 13; Payments>m 0 a")
-  expect told(was, now, "").summary == "Lost 3, gained 0: +3 A"
-  expect by_phase(was, now, "") == "Lost 3, gained 0, by phase: +3 Build"
-  expect told("a 10; m 0 a-5; b 5 a m", "a 13; m 0 a; b 5 a m", "b").summary
+  expect walk_of(was, now, from: finish).summary() == "Lost 3, gained 0: +3 A"
+  expect walk_of(was, now, from: finish).by_phase() == "Lost 3, gained 0, by phase: +3 Build"
+  expect walk_of("a 10; m 0 a-5; b 5 a m", "a 13; m 0 a; b 5 a m", from: "b").summary()
     == "Lost 3, gained 0: +3 A"
 }
 
 test "nor does it when other work ties too, and a link that was eased makes no branch" {
   (was, now) = ("z 10; a 10; k 0 aSS; m 0 z a k", "z 13; a 13; k 0 a; m 0 z a k")
-  expect [0, 1, 2].map(turns => told(was, now, "m", turns).path) == ["m z", "m a", "m k a"]
+  expect [0, 1, 2].map(turns => walk_of(was, now, turns: turns).path()) == ["m z", "m a", "m k a"]
 
   eased = "z 20; a 10; k 0 a+2; m 0 z a k"
-  expect [0, 1, 2].map(turns => told(eased, now, "m", turns).path) == ["m z", "m k a", "m z"]
+  expect [0, 1, 2].map(turns => walk_of(eased, now, turns: turns).path()) == ["m z", "m k a", "m z"]
 }
 
 test "a tie doesn't first blame a changed link" {
   (was, now) = ("z 10; a 13; m 0 z aSS", "z 13; a 13; m 0 z a")
-  expect told(was, now, "m").summary == "Lost 3, gained 0: +3 Z"
-  expect told(was, now, "m", 1).summary
+  expect walk_of(was, now).summary() == "Lost 3, gained 0: +3 Z"
+  expect walk_of(was, now, turns: 1).summary()
     == "Lost 13, gained 10: +13 link changed from A to M, -10 slack used at M"
 }
 
 test "a tie doesn't first blame a changed date" {
   (was, now) = ("m 0 @01-15; a 10", each("m 0 @01-20; a 13", "a 13; m 0 @01-20"))
-  expect told(was, now, "").summary == "Lost 3, gained 0: +3 A"
-  expect told(was, now, "", 1).summary == "Lost 3, gained 0: +3 date changed at M"
+  expect walk_of(was, now, from: finish).summary() == "Lost 3, gained 0: +3 A"
+  expect walk_of(was, now, from: finish, turns: 1).summary()
+    == "Lost 3, gained 0: +3 date changed at M"
 }
 
 test "with a circle in the original, a walk has no total, and no step is called unchanged" {
   (now, id, first_brief) =
-    each(("a 5; b 3 a", "", "can't be compared"), ("a 5; b 3 a; m 0 b", "m", "0 new task"))
-  walk = told("a 5 b; b 3 a", now, id)
-  expect walk.summary == "No total (the original has a circle)"
-  expect by_phase("a 5 b; b 3 a", now, id) == walk.summary
-  expect walk.briefs == [first_brief, "can't be compared", "can't be compared"]
-  expect walk.reasons[2] == "It can't be compared, since a circle left it no original dates."
+    each(("a 5; b 3 a", finish, "can't be compared"), ("a 5; b 3 a; m 0 b", "m", "0 new task"))
+  walk = walk_of("a 5 b; b 3 a", now, from: id)
+  expect walk.summary() == "No total (the original has a circle)"
+  expect walk_of("a 5 b; b 3 a", now, from: id).by_phase() == walk.summary()
+  expect walk.briefs() == [first_brief, "can't be compared", "can't be compared"]
+  expect walk.reasons()[2] == "It can't be compared, since a circle left it no original dates."
 }
 
 test "any causes or figures follow, with no total" {
   (was, now) = ("Shell>a 5 b; Shell>b 3 a", "Shell>a 7; Shell>b 3 a")
-  expect told(was, now, "").summary == "No total (the original has a circle): +2 A"
-  expect by_phase(was, now, "") == "No total (the original has a circle), by phase: +2 Shell"
+  expect walk_of(was, now, from: finish).summary() == "No total (the original has a circle): +2 A"
+  expect walk_of(was, now, from: finish).by_phase()
+    == "No total (the original has a circle), by phase: +2 Shell"
 }
 
 test "a task that had a date keeps its total, though steps behind it can't be compared" {
-  walk = told("a 5 b; b 3 a; m 0", "a 5; b 3 a; m 0 b", "m")
-  expect walk.summary == "Lost 8, gained 0: +8 new link from B to M"
-  expect walk.briefs == ["+8 new link", "can't be compared", "can't be compared"]
+  walk = walk_of("a 5 b; b 3 a; m 0", "a 5; b 3 a; m 0 b")
+  expect walk.summary() == "Lost 8, gained 0: +8 new link from B to M"
+  expect walk.briefs() == ["+8 new link", "can't be compared", "can't be compared"]
 }
 
 test "an overlap doesn't lessen what a removed task takes" {
-  expect told("a 10; x 5 a; m 0 x-2", "a 10; m 0", "m").summary
+  expect walk_of("a 10; x 5 a; m 0 x-2", "a 10; m 0").summary()
     == "Lost 0, gained 13: -8 link dropped at M, -5 X removed"
 }
 
 test "of removed tasks that tie, the one that was listed first takes the days" {
   (links, task, phase) = each(("a b", "A", "Dig"), ("b a", "B", "Fence"))
   (was, now) = ("Dig>a 5; Fence>b 5; End>m 0 {links}", "End>m 0")
-  expect told(was, now, "m").summary == "Lost 0, gained 5: -5 {task} removed"
-  expect by_phase(was, now) == "Lost 0, gained 5, by phase: -5 {phase}"
+  expect walk_of(was, now).summary() == "Lost 0, gained 5: -5 {task} removed"
+  expect walk_of(was, now).by_phase() == "Lost 0, gained 5, by phase: -5 {phase}"
 }

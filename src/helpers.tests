@@ -1,7 +1,9 @@
-// Small plans for tests.
+// Small plans for tests, and walks through them.
 import ./calendar { Calendar }
 import ./causes { Survey, walk_back }
 import ./comparison { Comparison }
+import ./explanations
+import ./reasons { shares_of_waiting }
 import ./schedule { Schedule }
 import ./steps { Step }
 import ./task_list { Link, Task }
@@ -74,9 +76,74 @@ pub fn position_of(comparison: Comparison, id: Str) -> Size {
   comparison.entries.find_where(entry => entry.id == id) else panic("there is no {id}")
 }
 
+// A walk, with all that it takes to put it into words.
+pub data Walked { both: Comparison, survey: Survey, steps: List<Step> }
+
+// The id of the project's finish.
+pub const finish = ""
+
+// The walk back from a task, after she has asked `turns` times for the next branch there.
+pub fn walk_of(
+  original: Str,
+  current: Str,
+  from: Str = "m",
+  turns: Int = 0,
+  holidays: Str = "",
+) -> Walked {
+  both = compare(original, current, holidays)
+  (survey, target) = (Survey.of(both.entries), position_of(both, from))
+  steps = walk_back(both.entries, survey, target, Map.of_pairs([(target, turns)]))
+    else panic("{from} has no date")
+  Walked { both, survey, steps }
+}
+
+fn Walked.id(self, at: Size) -> Text { @both.entries[at].id }
+
+// Its tasks, as in "m b a".
+pub fn Walked.path(self) -> Text { @steps.map(step => @id(step.entry)).join(" ") }
+
+// Each step's task, its own days and the reasons for its waiting, as in "m 0 dropped a -8, c 2".
+pub fn Walked.days(self) -> Text { @steps.map(step => @days_at(step)).join(", ") }
+
+fn Walked.days_at(self, step: Step) -> Text {
+  var text = "{@id(step.entry)} {step.own}"
+  for removal in step.removed { text.add(" removed {@id(removal.task)} -{removal.days}") }
+  for share in shares_of_waiting(@both.entries, @survey.restored, step) {
+    reason: Text = match share.reason {
+      :link_changed(_, _) => "link changed"
+      :lag(_) => "lag"
+      :date_changed => "date changed"
+      :new_date => "new date"
+      :new_link => "new link"
+      :slack(:link(link)) => "slack behind {@id(link.task)}"
+      :slack(_) => "slack"
+      :overtaken(link) => "overtook {@id(link.task)}"
+      :shortened(link) => "shortened {@id(link.task)}"
+      :dropped(link) => "dropped {@id(link.task)}"
+    }
+
+    text.add(" {reason} {share.days_lost}")
+  }
+
+  text
+}
+
+pub fn Walked.summary(self) -> Text { explanations.summary(@both, @survey, @steps) }
+
+pub fn Walked.by_phase(self) -> Text { explanations.summary_by_phase(@both, @steps) }
+
+pub fn Walked.briefs(self) -> List<Text> {
+  @steps.map(step => explanations.brief(@both, @survey, step))
+}
+
+pub fn Walked.reasons(self) -> List<Text> {
+  List.filled_by(@steps.size, place => explanations.in_full(@both, @survey, @steps, place))
+}
+
 // Every walk that a project has, when she asks so many times for the next branch at each tie.
-pub fn every_walk(both: Comparison, survey: Survey, turn: Int) -> List<List<Step>> {
+pub fn every_walk(both: Comparison, turn: Int) -> List<List<Step>> {
   positions = List.filled_by(both.entries.size, at => Size(at))
   turns = Map.of(positions, at => (at, turn))
+  survey = Survey.of(both.entries)
   positions.filter_map(target => walk_back(both.entries, survey, target, turns))
 }

@@ -1,4 +1,3 @@
-import ./causes { Survey }
 import ./helpers { every_walk }
 import ./projects { Recipe }
 
@@ -6,7 +5,7 @@ test "a tie keeps its usual branches, and their order where they blame equally" 
   for offset in u64(0)..40 {
     both = Recipe { ..recipe, seed: recipe.seed +% offset }.project(longest: 2).compared()
     ties = Ties.of(both.entries)
-    for steps in every_walk(both, Survey.of(both.entries), 0) {
+    for steps in every_walk(both, 0) {
       at = steps[0].entry
       blamed = steps.sum(step => max(step.waiting, 0))
       expect ties.trails[at].blamed == blamed

@@ -253,7 +253,7 @@ test "on any branch, the summary has just the model's causes, and they add up" (
   for project in many_replanned_projects(recipe) {
     (both, model) = (project.compared(), Model.of(project))
     survey = Survey.of(both.entries)
-    for steps in every_walk(both, survey, turn) {
+    for steps in every_walk(both, turn) {
       path = path_of(both, steps)
       causes = model.causes(path).filter(cause => cause.0 != 0)
       (_, listed) = explanations.summary(both, survey, steps).cut_text(": ")
@@ -317,7 +317,7 @@ test "on any branch, the summary by phase adds up the model's causes" (recipe: R
     phases = outline.rows_of(both)
       .filter(row => row.is_phase() and row.depth == 0)
       .map(row => copy row.name)
-    for steps in every_walk(both, Survey.of(both.entries), turn) {
+    for steps in every_walk(both, turn) {
       expect explanations.summary_by_phase(both, steps)
         == model.summary_by_phase(path_of(both, steps), phases)
     }
@@ -334,7 +334,7 @@ test "a walk never gives a total, or calls a step unchanged, where a circle hide
     looped.after.push_unique(looped.id)
     (both, model) = (project.compared(), Model.of(project))
     survey = Survey.of(both.entries)
-    for steps in every_walk(both, survey, 0) {
+    for steps in every_walk(both, 0) {
       path = path_of(both, steps)
       (opening, _) = explanations.summary(both, survey, steps).cut_text(": ")
       expect (opening == no_total) == model.lacks_total(path)
@@ -375,7 +375,7 @@ test "splitting any task, or giving it a new id, blames no phase and credits no 
   for whole in project.original {
     both = Project { ..project, current: split(project.original, whole, count) }.compared()
     survey = Survey.of(both.entries)
-    for steps in every_walk(both, survey, 0) {
+    for steps in every_walk(both, 0) {
       if both.entries[steps[0].entry].original is none { continue }
       expect not explanations.summary(both, survey, steps).contains("slack")
       expect explanations.summary_by_phase(both, steps) == "No phase gained or lost days overall"
@@ -389,7 +389,7 @@ test "putting off any task on a walk would delay its target, and nothing else en
   turn = each(0, 1)
   for project in many_projects(recipe)[..5] {
     (both, model) = (project.compared(), Model.of(project))
-    for steps in every_walk(both, Survey.of(both.entries), turn) {
+    for steps in every_walk(both, turn) {
       path = path_of(both, steps)
       for id in path.ids {
         if id != "" { expect project.cost_of_delay(id, 1, path.ids[0]) == 1 }
@@ -415,7 +415,7 @@ test "all that ties can be reached, and none of it blames less than the first" (
   for project in many_projects(recipe) {
     (both, model) = (project.compared(), Model.of(project))
     survey = Survey.of(both.entries)
-    walks = every_walk(both, survey, 0)
+    walks = every_walk(both, 0)
     paths = Map.of(walks, steps => (copy both.entries[steps[0].entry].id, path_of(both, steps)))
     for steps in walks {
       (at, path) = (steps[0].entry, path_of(both, steps))
@@ -487,7 +487,7 @@ test "a step's reasons give its link or its date in each plan" (recipe: Recipe) 
   for project in many_projects(recipe) {
     (both, model) = (project.compared(), Model.of(project))
     survey = Survey.of(both.entries)
-    for steps in every_walk(both, survey, turn) {
+    for steps in every_walk(both, turn) {
       path = path_of(both, steps)
       id = path.ids[0]
       reasons = explanations.in_full(both, survey, steps, 0)
