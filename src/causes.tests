@@ -1,6 +1,6 @@
 import ./comparison { Comparison }
 import ./helpers { Sketch, compare, compare_tasks, every_walk, position_of, sound_plan, walk_of }
-import ./projects { Item, Project, Recipe, Stint, find }
+import ./projects { Item, Project, Recipe, find }
 import ./reasons { Share, shares_of_waiting }
 import ./steps { Removal }
 import ./task_list { Link }
@@ -182,10 +182,8 @@ fn is_true_removal(project: Project, both: Comparison, step: Step, removal: Remo
     and 0 < removal.days <= days
 }
 
-// A reason needs several changes that meet, so each run tries many projects.
 test "each reason is true of the two plans, and worth its days" (recipe: Recipe) {
-  for offset in u64(0)..20 {
-    project = Recipe { ..recipe, seed: recipe.seed +% offset }.project()
+  for project in recipe.many_projects(20) {
     both = project.compared()
     for steps in every_walk(both, 0) + every_walk(both, 1) {
       shares = shares_of(both, steps[0])
@@ -217,42 +215,10 @@ fn holds_up_no_work(items: [Item], id: Str) -> Bool {
 }
 
 test "a milestone that no work waits for is never blamed for the finish" (recipe: Recipe) {
-  for offset in u64(0)..50 {
-    project = Recipe { ..recipe, seed: recipe.seed +% offset }.project()
+  for project in recipe.many_projects(50) {
     both = project.compared()
     for step in walk_back(both.entries, Survey.of(both.entries), both.finish(), Map()) else [] {
       if holds_up_no_work(project.current, both.entries[step.entry].id) { expect step.waiting <= 0 }
-    }
-  }
-}
-
-// When the work on a path originally ended. A path has ids, from a task back to the start.
-fn was_done(project: Project, was: Map<Text, Stint>, path: [Text]) -> Int {
-  id = path.first() else return 0
-  was.get(id)?.end
-    else ((find(project.original, id)?.days else 0) + was_done(project, was, path[1..]))
-}
-
-// The days that a path blames on new links.
-fn blame_on(project: Project, was: Map<Text, Stint>, path: [Text]) -> Int {
-  id = path.first() else return 0
-  here = was.get(id).map(stint => max(was_done(project, was, path[1..]) - stint.start, 0))
-  (here else 0) + blame_on(project, was, path[1..])
-}
-
-test "no predecessor that ties blames less on new links than the one first taken" (recipe: Recipe) {
-  for offset in u64(0)..40 {
-    project = Recipe { ..recipe, seed: recipe.seed +% offset }.project(longest: 2)
-    both = project.compared()
-    (was, now) = (project.live(project.original), project.live(project.current))
-    walks = every_walk(both, 0).map(steps => steps.map(step => copy both.entries[step.entry].id))
-    paths = Map.of(walks, path => (copy path[0], copy path))
-    for id, path in paths {
-      if path.size > 1 { expect path[1..] == paths[path[1]] }
-      for other in ids_before(project.current, id) {
-        if now[other].end != now[id].start { continue }
-        expect blame_on(project, was, path) <= blame_on(project, was, [copy id] + paths[other])
-      }
     }
   }
 }

@@ -84,6 +84,20 @@ pub fn Recipe.project(self, longest: Size = 4, has_terms: Bool = false) -> Proje
   project
 }
 
+// Some cases need several changes that meet, so a run may try many projects. They take each of
+// `longest` in turn.
+pub fn Recipe.many_projects(
+  self,
+  count: Size,
+  longest: [Size] = [4],
+  has_terms: Bool = false,
+) -> List<Project> {
+  List.filled_by(
+    count,
+    at => Recipe { ..self, seed: @seed +% u64(at) }.project(longest[at % longest.size], has_terms),
+  )
+}
+
 // Most links and dates carry over to the current plan.
 fn Project.add_terms(edit self, edit rng: random.Rng, longest: Size, first_date: Int) {
   for edit item in @original {

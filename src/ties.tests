@@ -2,8 +2,8 @@ import ./helpers { every_walk }
 import ./projects { Recipe }
 
 test "a tie keeps its usual branches, and their order where they blame equally" (recipe: Recipe) {
-  for offset in u64(0)..40 {
-    both = Recipe { ..recipe, seed: recipe.seed +% offset }.project(longest: 2).compared()
+  for project in recipe.many_projects(40, longest: [2]) {
+    both = project.compared()
     ties = Ties.of(both.entries)
     for steps in every_walk(both, 0) {
       at = steps[0].entry

@@ -221,21 +221,14 @@ fn Model.blame(self, path: Path) -> Int {
     .sum(cause => max(cause.0, 0))
 }
 
-// Some causes need several changes that meet, so each run tries many projects.
-fn many_projects(recipe: Recipe) -> List<Project> {
-  List.filled_by(
-    20,
-    offset => Recipe { ..recipe, seed: recipe.seed +% u64(offset) }.project(
-      longest: 2 + offset % 3,
-      has_terms: true,
-    ),
-  )
+fn projects_with_terms(recipe: Recipe) -> List<Project> {
+  recipe.many_projects(20, longest: [2, 3, 4], has_terms: true)
 }
 
 // The same, and some more in which most tasks have new ids, so that whole chains are removed.
-fn many_replanned_projects(recipe: Recipe) -> List<Project> {
+fn replanned_projects(recipe: Recipe) -> List<Project> {
   var rng = random.new(recipe.seed)
-  projects = many_projects(recipe)
+  projects = projects_with_terms(recipe)
   projects + projects[..10].map(
     project => project.with_new_ids(
       project.current.map(item => copy item.id).filter(_ => rng.below(3) > 0)
@@ -250,7 +243,7 @@ fn path_of(both: Comparison, steps: [Step]) -> Path {
 
 test "on any branch, the summary has just the model's causes, and they add up" (recipe: Recipe) {
   turn = each(0, 1, 2)
-  for project in many_replanned_projects(recipe) {
+  for project in replanned_projects(recipe) {
     (both, model) = (project.compared(), Model.of(project))
     survey = Survey.of(both.entries)
     for steps in every_walk(both, turn) {
@@ -312,7 +305,7 @@ fn Model.summary_by_phase(self, path: Path, phases: [Text]) -> Text {
 
 test "on any branch, the summary by phase adds up the model's causes" (recipe: Recipe) {
   turn = each(0, 1, 2)
-  for project in many_replanned_projects(recipe) {
+  for project in replanned_projects(recipe) {
     (both, model) = (project.compared(), Model.of(project))
     phases = outline.rows_of(both)
       .filter(row => row.is_phase() and row.depth == 0)
@@ -327,7 +320,7 @@ test "on any branch, the summary by phase adds up the model's causes" (recipe: R
 test "a walk never gives a total, or calls a step unchanged, where a circle hides the answer" (
   recipe: Recipe,
 ) {
-  for drawn in many_projects(recipe) {
+  for drawn in projects_with_terms(recipe) {
     // Besides any circles that it has, one task of the original waits for itself.
     var project = copy drawn
     edit looped = project.original[0]
@@ -387,7 +380,7 @@ test "putting off any task on a walk would delay its target, and nothing else en
   recipe: Recipe,
 ) {
   turn = each(0, 1)
-  for project in many_projects(recipe)[..5] {
+  for project in projects_with_terms(recipe)[..5] {
     (both, model) = (project.compared(), Model.of(project))
     for steps in every_walk(both, turn) {
       path = path_of(both, steps)
@@ -412,7 +405,8 @@ fn is_reached(both: Comparison, survey: Survey, at: Size, id: Str) -> Bool {
 }
 
 test "all that ties can be reached, and none of it blames less than the first" (recipe: Recipe) {
-  for project in many_projects(recipe) {
+  // Plans with only plain links and short tasks have the most ties.
+  for project in projects_with_terms(recipe) + recipe.many_projects(40, longest: [2]) {
     (both, model) = (project.compared(), Model.of(project))
     survey = Survey.of(both.entries)
     walks = every_walk(both, 0)
@@ -420,6 +414,8 @@ test "all that ties can be reached, and none of it blames less than the first" (
     for steps in walks {
       (at, path) = (steps[0].entry, path_of(both, steps))
       id = path.ids[0]
+      if path.ids.size > 1 { expect path.rest() == paths[path.ids[1]] }
+
       blamed = model.blame(path)
       expect blamed == steps.sum(step => {
         is_lag = share_of_driver_change(both.entries, step)?.reason is some(:lag(_))
@@ -457,7 +453,7 @@ fn Model.was_moved_onto(self, milestone: Str, work: Str, id: Str) -> Bool {
 test "work that ties is a branch of its own, if milestones were only moved onto it" (
   recipe: Recipe,
 ) {
-  for project in many_projects(recipe) {
+  for project in projects_with_terms(recipe) {
     (both, model) = (project.compared(), Model.of(project))
     survey = Survey.of(both.entries)
     for at, Entry { id, .. } in both.entries {
@@ -484,7 +480,7 @@ fn as_written(id: Str, terms: Terms) -> Text {
 
 test "a step's reasons give its link or its date in each plan" (recipe: Recipe) {
   turn = each(0, 1)
-  for project in many_projects(recipe) {
+  for project in projects_with_terms(recipe) {
     (both, model) = (project.compared(), Model.of(project))
     survey = Survey.of(both.entries)
     for steps in every_walk(both, turn) {
