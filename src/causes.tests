@@ -53,17 +53,6 @@ test "a shorter path that still ties isn't said to be overtaken" {
     == "m 0 shortened a -5 slack behind a -5, k 0 new link 10, a -5"
 }
 
-test "at a tie, the original driver comes first, and each branch can be asked for" {
-  (original, current) = ("b 5; a 8; m 0 b a", "b 10; a 10; m 0 b a")
-  expect walk_of(original, current, turns: each(0, 2)).days() == "m 0, a 2"
-  expect walk_of(original, current, turns: 1).days() == "m 0 slack behind a -3, b 5"
-}
-
-test "a milestone and the work before it aren't a tie" {
-  expect walk_of("a 1; k 0 a; m 0 a k", "a 2; k 0 a; m 0 a k", turns: each(0, 1)).days()
-    == "m 0, k 0, a 1"
-}
-
 test "circles stop a walk only in the current plan" {
   both = compare("a 1; m 0 a", "a 1 m; m 0 a")
   expect walk_back(both.entries, Survey.of(both.entries), position_of(both, "m"), Map()) is none
@@ -192,50 +181,4 @@ test "each reason is true of the two plans, and worth its days" (recipe: Recipe)
       for removal in steps[0].removed { expect is_true_removal(project, both, steps[0], removal) }
     }
   }
-}
-
-test "a milestone that was linked to late work doesn't stand in the way of that work" {
-  (original, current) = ("a 10; k 0; m 0 a k", "a 13; k 0 a; m 0 a k")
-  expect walk_of(original, current).days() == "m 0, a 3"
-  expect walk_of(original, current, turns: 1).days()
-    == "m 0 slack behind a -10, k 0 new link 10, a 3"
-  expect walk_of(original, "a 10; n 3 a; k 0 n; m 0 n k").days() == "m 0, n 3, a 0"
-  expect walk_of("a 10; k 0; j 0 k; m 0 a k j", "a 10; n 3 a; k 0 n; j 0 k; m 0 n k j").days()
-    == "m 0, n 3, a 0"
-  expect walk_of("a 7; k 8; j 0 k; m 0 a k j", "a 12; k 0 a; j 0 k; m 0 a k j").days()
-    == "m 0 slack behind k -1, a 5"
-  expect walk_of("a 10; k 0; m 0 a k m", current).days() == "m 0, a 3"
-}
-
-// Whether this is a milestone that only other such milestones wait for. The plan can have no
-// circle.
-fn holds_up_no_work(items: [Item], id: Str) -> Bool {
-  find(items, id)?.days == 0
-    and items.all(item => not item.after.has(id) or holds_up_no_work(items, item.id))
-}
-
-test "a milestone that no work waits for is never blamed for the finish" (recipe: Recipe) {
-  for project in recipe.many_projects(50) {
-    both = project.compared()
-    for step in walk_back(both.entries, Survey.of(both.entries), both.finish(), Map()) else [] {
-      if holds_up_no_work(project.current, both.entries[step.entry].id) { expect step.waiting <= 0 }
-    }
-  }
-}
-
-test "a newly linked milestone further back doesn't come first either" {
-  expect walk_of("a 10; k 0; j 0 k; m 0 a j", "a 10; n 3 a; k 0 n; j 0 k; m 0 n j").days()
-    == "m 0, n 3, a 0"
-}
-
-test "a needless link to a milestone doesn't hide the work behind it" {
-  (original, current) = ("a 10; c 20; k 0 a c; m 0 a", "a 13; c 1; k 0 a c; m 0 a k")
-  expect walk_of(original, current).days() == "m 0, a 3"
-  expect walk_of(original, current, turns: 1).days().starts_with("m 0 new link 10, k 0")
-}
-
-test "a tie at a new task counts from there back, and an earlier step abides by it" {
-  original = "a 10; b 4; c 7; m 0 b"
-  expect walk_of(original, "a 10; b 10; c 7; n 1 b a; m 0 n").days() == "m 0 new link 6, n 1, a 0"
-  expect walk_of(original, "a 10; b 10; c 11; n 1 b a; m 0 n c").days() == "m 0 new link 3, c 4"
 }

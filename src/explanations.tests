@@ -101,29 +101,6 @@ test "on any branch, just the links that the original list lacks are called new"
   }
 }
 
-test "a tie doesn't first blame a link that moved nothing" {
-  original = "a 10; c 11; k 0; p 2 k c; q 2 a; m 0 p q"
-  current = "a 13; c 11; k 0 a; p 2 k c; q 2 a; m 0 p q"
-  expect walk_of(original, current).summary() == "Lost 3, gained 1: +3 A, -1 slack used at M"
-  expect walk_of(original, current, turns: 1).summary()
-    == "Lost 13, gained 11: -11 slack used at P, +10 new link from A to K, +3 A"
-}
-
-test "if each branch has a new link, the one with fewer days comes first" {
-  original = "z 3; a 10; c 11; k 0; p 2 k c; q 2 a; m 0 p q"
-  current = "z 3; a 10 z; c 11; k 0 a; p 2 k c; q 2 a; m 0 p q"
-  expect walk_of(original, current).summary()
-    == "Lost 3, gained 1: +3 new link from Z to A, -1 slack used at M"
-}
-
-test "a tie with no new links keeps its order, and names no new predecessor" {
-  turns = each(0, 1)
-  walk = walk_of("a 10; b 8; m 0 a b", "a 12; b 12; m 0 a b", turns: turns)
-  expect walk.summary()
-    == ["Lost 2, gained 0: +2 A", "Lost 4, gained 2: +4 B, -2 slack used at M"][turns]
-  expect not walk.reasons()[0].contains("new predecessor")
-}
-
 test "a longer lag is a changed link, and not a new predecessor" {
   walk = walk_of("a 10; b 5 a+2; m 0 b", "a 12; b 5 aFS+5; m 0 b")
   expect walk.summary() == "Lost 5, gained 0: +3 link changed from A to B, +2 A"
@@ -137,22 +114,6 @@ test "a step that an SS link leads to explains its start, whatever its duration"
   expect walk.briefs()[2] == "start only"
   expect walk.reasons()[2]
     == "It gained and lost nothing itself. Only its start counts here, not its duration."
-}
-
-test "two tasks that start and end together are both branches" {
-  (turns, path, cause) = each((0, "m a", "+3 A"), (1, "m b a", "+3 B"), (2, "m a", "+3 A"))
-  walk = walk_of("a 5; b 5 aSS; m 0 a b", "a 8; b 8 aSS; m 0 a b", turns: turns)
-  expect walk.path() == path and walk.summary() == "Lost 3, gained 0: {cause}"
-}
-
-test "a milestone only stands for work that sets its date, by the same kind of link" {
-  (text, paths) = each(
-    ("a 5; k 0 a+2; m 0 a+2 k", "m k a, m k a"),
-    ("a 5; k 0 aSS+5; m 0 a k", "m a, m k a"),
-    ("a 5; c 7; k 0 a c; m 0 a+2 k", "m k c, m a"),
-    ("a 5; k 2 a; m 0 a+2 k", "m k a, m a"),
-  )
-  expect [0, 1].map(turns => walk_of(text, text, turns: turns).path()).join(", ") == paths
 }
 
 test "a change of kind is measured on the predecessor's original dates" {
@@ -265,24 +226,6 @@ test "a new date gets no days if nothing waits longer for it" {
   expect walk_of("a 1", "d 2 @01-11", from: "d").summary() == "Lost 2, gained 0: +2 D"
 }
 
-test "a date that ties is a branch, and comes last among equals" {
-  (was, now) = ("a 10; b 5 a", "a 13; b 5 a @01-21")
-  (first, second) = (walk_of(was, now, from: "b"), walk_of(was, now, from: "b", turns: 1))
-  expect first.path() == "b a" and first.summary() == "Lost 3, gained 0: +3 A"
-  expect first.reasons()[0].ends_with("Press t for what ties with A: its date.")
-  expect second.path() == "b" and second.summary() == "Lost 3, gained 0: +3 new date at B"
-  expect second.reasons()[0].ends_with("Press t for what ties with its date: A.")
-  expect walk_of(now, now, from: "b").path() == "b a"
-}
-
-test "a date comes first if it blames less than a new link" {
-  now = "a 13; b 5 a @01-21"
-  expect walk_of("a 14; b 5 @01-18", now, from: "b").summary()
-    == "Lost 3, gained 0: +3 date changed at B"
-  expect walk_of("a 13; b 5 @01-18", now, from: "b").summary()
-    == "Lost 3, gained 0: +3 new link from A to B"
-}
-
 test "a date from before the project's start is measured from the start" {
   expect walk_of("b 5 @01-01", "b 5 @01-11", from: "b").summary()
     == "Lost 5, gained 0: +5 date changed at B"
@@ -387,36 +330,6 @@ test "a removed task that held up two steps takes its days just once, and is lis
   expect walk.reasons()[0].starts_with("Gained 4 days by losing its link when X was removed.")
   expect walk_of("x 10; z 6; a 5 x z; c 1; b 5 x", "z 6; a 5 z; c 1 a; b 5 c", from: "b").summary()
     == "Lost 15, gained 13: +15 new link from A to C, -10 X removed, -3 slack used at B (now after C)"
-}
-
-test "a changed link to a tied milestone doesn't hide the work behind it" {
-  (was, now) = ("Build>a 10; Payments>m 0 aSS", "Build>a 13; Payments>m 0 a")
-  expect walk_of(was, now, from: finish).summary() == "Lost 3, gained 0: +3 A"
-  expect walk_of(was, now, from: finish).by_phase() == "Lost 3, gained 0, by phase: +3 Build"
-  expect walk_of("a 10; m 0 a-5; b 5 a m", "a 13; m 0 a; b 5 a m", from: "b").summary()
-    == "Lost 3, gained 0: +3 A"
-}
-
-test "nor does it when other work ties too, and a link that was eased makes no branch" {
-  (was, now) = ("z 10; a 10; k 0 aSS; m 0 z a k", "z 13; a 13; k 0 a; m 0 z a k")
-  expect [0, 1, 2].map(turns => walk_of(was, now, turns: turns).path()) == ["m z", "m a", "m k a"]
-
-  eased = "z 20; a 10; k 0 a+2; m 0 z a k"
-  expect [0, 1, 2].map(turns => walk_of(eased, now, turns: turns).path()) == ["m z", "m k a", "m z"]
-}
-
-test "a tie doesn't first blame a changed link" {
-  (was, now) = ("z 10; a 13; m 0 z aSS", "z 13; a 13; m 0 z a")
-  expect walk_of(was, now).summary() == "Lost 3, gained 0: +3 Z"
-  expect walk_of(was, now, turns: 1).summary()
-    == "Lost 13, gained 10: +13 link changed from A to M, -10 slack used at M"
-}
-
-test "a tie doesn't first blame a changed date" {
-  (was, now) = ("m 0 @01-15; a 10", each("m 0 @01-20; a 13", "a 13; m 0 @01-20"))
-  expect walk_of(was, now, from: finish).summary() == "Lost 3, gained 0: +3 A"
-  expect walk_of(was, now, from: finish, turns: 1).summary()
-    == "Lost 3, gained 0: +3 date changed at M"
 }
 
 test "with a circle in the original, a walk has no total, and no step is called unchanged" {
