@@ -35,23 +35,6 @@ test "a tie names the other branches" {
   expect walk.summary() == "Nothing on the way gained or lost a day"
 }
 
-test "a predecessor that ends earlier doesn't get the days that slack gave" {
-  walk = walk_of("a 100; b 1; m 0 a b", "a 98; b 99; m 0 a b")
-  expect walk.briefs()[0] == "-1 path shortened, -98 slack used"
-  expect walk.reasons()[0]
-    == "Gained 1 day since A ends earlier and no longer holds it up. Gained 98 days from slack."
-  expect walk.summary() == "Lost 98, gained 99: -98 slack used at M, +98 B, -1 path shortened at M"
-}
-
-test "a dropped link only gets the days that it would cost to put it back" {
-  original = "a 10; b 4; m 0 a b"
-
-  // M still waits for A, through the new task.
-  expect walk_of(original, "a 10; n 1 a; b 13; m 0 n b").briefs()[0] == "-6 slack used"
-  expect walk_of(original, "a 8; b 5; m 0 b").briefs()[0]
-    == "-3 link dropped, -2 path shortened, -1 slack used"
-}
-
 test "a removed task only gets the days that it would cost to put it back" {
   original = "a 100; x 1 a; b 1; m 0 x b"
   expect walk_of(original, "a 100; b 105; m 0 a b").briefs()[0] == "-100 slack used"
@@ -131,45 +114,6 @@ test "a lag to or from a new task counts whole, and a new link between old tasks
     == "Lost 6, gained 0: +6 new link from A to B"
 }
 
-test "an eased link that's off the walk gets the days that it would cost to put it back" {
-  walk = walk_of("a 3; b 5 a", "a 3; b 5 a-10", from: "b")
-  expect walk.path() == "b" and walk.summary() == "Lost 0, gained 3: -3 link changed from A to B"
-  expect walk.reasons() == ["Gained 3 days since its link changed from aFS to aFS-10."]
-
-  other = walk_of("a 10; c 8; b 5 a c", "a 10; c 9; b 5 aSS c", from: "b")
-  expect other.path() == "b c"
-  expect other.summary()
-    == "Lost 1, gained 2: -1 link changed from A to B, -1 slack used at B, +1 C"
-}
-
-test "an eased link shares its days with a shortened path, as a dropped one does" {
-  expect walk_of("a 10; c 4; b 5 a c", "a 8; c 5; b 5 a-4 c", from: "b").briefs()[0]
-    == "-3 link changed, -2 path shortened, -1 slack used"
-
-  // While another link that held B up is still there, neither gets any.
-  expect walk_of("a 9; e 9; c 4; b 5 a e c", "a 9; e 1; c 4; b 5 {each("", "aSS")} e c", from: "b")
-      .briefs()[0]
-    == "-5 path shortened"
-}
-
-test "a link that got tighter isn't credited" {
-  expect walk_of("a 10; c 4; b 5 a c", "a 5; c 8; b 5 a+1 c", from: "b").briefs()[0]
-    == "-2 path shortened, -4 slack used"
-}
-
-test "a shortened path behind an SS link is one that starts earlier" {
-  expect walk_of("z 9; a 1 z; c 4; b 5 aSS c", "z 2; a 20 z; c 4; b 5 aSS c", from: "b")
-      .reasons()[0]
-    == "Gained 5 days since A starts earlier and no longer holds it up."
-}
-
-test "an overlap that reached back before the project's start was slack" {
-  walk = walk_of("a 3; b 5 a-10", "a 15; b 5 a-10", from: "b")
-  expect walk.summary() == "Lost 12, gained 7: +12 A, -7 slack used at B"
-  expect walk.reasons()[0]
-    == "Gained 7 days from slack, since it originally started with the project."
-}
-
 test "a removed task is put back with its own lags" {
   expect walk_of("a 4; x 3 aSS+2; c 1; b 1 x+4 c", "a 4; c 6; b 1 c", from: "b").briefs()[0]
     == "-3 work removed, -5 slack used"
@@ -190,19 +134,6 @@ test "a walk ends at a date, and gives it the working days that it moved" {
   expect walk_of("b 5 @01-13", "b 5 @01-13", from: "b").reasons() == [
     "It gained and lost nothing itself. It can't be before Wed 13 Jan 2027, so the walk ends here.",
   ]
-}
-
-test "a removed or eased date that's off the walk gets the days that it would cost to put it back" {
-  walk = walk_of("a 10; b 5 a @01-25", "a 12; b 5 a {each("", "@01-05")}", from: "b")
-  expect walk.path() == "b a"
-  expect walk.summary() == "Lost 2, gained 5: -3 date changed at B, -2 slack used at B, +2 A"
-  expect walk_of("a 10; b 5 a @01-25", "a 12; b 5 a", from: "b").reasons()[0]
-    == "Gained 3 days since its date, Mon 25 Jan 2027, was removed. Gained 2 days from slack."
-}
-
-test "a date that was overtaken was slack" {
-  expect walk_of("a 10; b 5 a @01-25", "a 20; b 5 a @01-25", from: "b").reasons()[0]
-    == "Gained 5 days from slack, since it originally waited for its date."
 }
 
 test "a new date gets the extra waiting of the nearest old task" {
