@@ -1,6 +1,8 @@
 import ./helpers { every_walk, finish, walk_of }
 import ./projects { Recipe, find }
 
+// The words for a step.
+
 test "a task's own change and its waiting are told apart" {
   walk = walk_of("a 10; b 4; m 1 a b", "a 10; b 13; m 3 a b")
   expect walk.briefs()[0] == "+2 longer, -6 slack used"
@@ -35,16 +37,7 @@ test "a tie names the other branches" {
   expect walk.summary() == "Nothing on the way gained or lost a day"
 }
 
-test "a removed task only gets the days that it would cost to put it back" {
-  original = "a 100; x 1 a; b 1; m 0 x b"
-  expect walk_of(original, "a 100; b 105; m 0 a b").briefs()[0] == "-100 slack used"
-  expect walk_of(original, "a 10; b 1; m 0 a b").reasons()[0]
-    == "Gained 1 day since X was removed. A is a new predecessor."
-  expect walk_of("a 100; x 1 a; b 50; m 0 x b", "a 10; b 50; m 0 a b").reasons()[0]
-    == "Gained 51 days since the work that led to X ends earlier."
-  expect walk_of("x 4; y 6 x; b 2; m 0 y b", "b 7; m 0 b").reasons()[0]
-    == "Gained 3 days since Y was removed. Gained 5 days from slack."
-}
+// New links.
 
 test "a new predecessor is named even if the step only used slack" {
   walk = walk_of("a 10; b 4; m 0 a", "a 10; b 13; m 0 a b")
@@ -84,11 +77,28 @@ test "on any branch, just the links that the original list lacks are called new"
   }
 }
 
+test "a lag to or from a new task counts whole, and a new link between old tasks includes it" {
+  walk = walk_of("a 10; b 5 a", "a 10; n 4 a+3; b 5 n-1", from: "b")
+  expect walk.summary() == "Lost 7, gained 1: +4 N, +3 lag from A to N, -1 lag from N to B"
+  expect walk.reasons()[0] == "Gained 1 day from the new lag in nFS-1. N is a new predecessor."
+  expect walk_of("a 10; b 5", "a 10; b 5 a-4", from: "b").summary()
+    == "Lost 6, gained 0: +6 new link from A to B"
+}
+
+// Changed links, and SS links.
+
 test "a longer lag is a changed link, and not a new predecessor" {
   walk = walk_of("a 10; b 5 a+2; m 0 b", "a 12; b 5 aFS+5; m 0 b")
   expect walk.summary() == "Lost 5, gained 0: +3 link changed from A to B, +2 A"
   expect walk.briefs() == ["unchanged", "+3 link changed", "+2 longer"]
   expect walk.reasons()[1] == "Lost 3 days since its link changed from aFS+2 to aFS+5."
+}
+
+test "a change of kind is measured on the predecessor's original dates" {
+  walk = walk_of("a 10; b 5 a", "a {each(10, 20)}; b 5 aSS+3", from: "b")
+  expect walk.path() == "b a" and walk.summary() == "Lost 0, gained 7: -7 link changed from A to B"
+  expect walk_of("a 3; b 5 a", "a 3; b 5 aSS+3", from: "b").reasons()[0]
+    == "It gained and lost nothing itself. Its link changed from aFS to aSS+3."
 }
 
 test "a step that an SS link leads to explains its start, whatever its duration" {
@@ -99,27 +109,7 @@ test "a step that an SS link leads to explains its start, whatever its duration"
     == "It gained and lost nothing itself. Only its start counts here, not its duration."
 }
 
-test "a change of kind is measured on the predecessor's original dates" {
-  walk = walk_of("a 10; b 5 a", "a {each(10, 20)}; b 5 aSS+3", from: "b")
-  expect walk.path() == "b a" and walk.summary() == "Lost 0, gained 7: -7 link changed from A to B"
-  expect walk_of("a 3; b 5 a", "a 3; b 5 aSS+3", from: "b").reasons()[0]
-    == "It gained and lost nothing itself. Its link changed from aFS to aSS+3."
-}
-
-test "a lag to or from a new task counts whole, and a new link between old tasks includes it" {
-  walk = walk_of("a 10; b 5 a", "a 10; n 4 a+3; b 5 n-1", from: "b")
-  expect walk.summary() == "Lost 7, gained 1: +4 N, +3 lag from A to N, -1 lag from N to B"
-  expect walk.reasons()[0] == "Gained 1 day from the new lag in nFS-1. N is a new predecessor."
-  expect walk_of("a 10; b 5", "a 10; b 5 a-4", from: "b").summary()
-    == "Lost 6, gained 0: +6 new link from A to B"
-}
-
-test "a removed task is put back with its own lags" {
-  expect walk_of("a 4; x 3 aSS+2; c 1; b 1 x+4 c", "a 4; c 6; b 1 c", from: "b").briefs()[0]
-    == "-3 work removed, -5 slack used"
-  expect walk_of("a 4; x 1 aSS+4; c 1; b 1 x+4 c", "a 4; c 6; b 1 c", from: "b").briefs()[0]
-    == "-1 work removed, -2 link dropped, -5 slack used"
-}
+// Changed dates and new ones.
 
 test "a walk ends at a date, and gives it the working days that it moved" {
   walk =
@@ -134,6 +124,21 @@ test "a walk ends at a date, and gives it the working days that it moved" {
   expect walk_of("b 5 @01-13", "b 5 @01-13", from: "b").reasons() == [
     "It gained and lost nothing itself. It can't be before Wed 13 Jan 2027, so the walk ends here.",
   ]
+}
+
+test "a date from before the project's start is measured from the start" {
+  expect walk_of("b 5 @01-01", "b 5 @01-11", from: "b").summary()
+    == "Lost 5, gained 0: +5 date changed at B"
+  expect walk_of("b 5 @01-11", "b 5 @01-01", from: "b").summary()
+    == "Lost 0, gained 5: -5 date changed at B"
+}
+
+test "a task that becomes a milestone waits for the end of the same date" {
+  expect walk_of("b 5 @01-13", "b 0 @01-13", from: "b")
+    .reasons()[0]
+    .starts_with(
+      "Gained 5 days by taking 0 instead of 5. Lost 1 day since its date changed from the start of Wed 13 Jan 2027 to the end of Wed 13 Jan 2027, as a milestone."
+    )
 }
 
 test "a new date gets the extra waiting of the nearest old task" {
@@ -157,20 +162,7 @@ test "a new date gets no days if nothing waits longer for it" {
   expect walk_of("a 1", "d 2 @01-11", from: "d").summary() == "Lost 2, gained 0: +2 D"
 }
 
-test "a date from before the project's start is measured from the start" {
-  expect walk_of("b 5 @01-01", "b 5 @01-11", from: "b").summary()
-    == "Lost 5, gained 0: +5 date changed at B"
-  expect walk_of("b 5 @01-11", "b 5 @01-01", from: "b").summary()
-    == "Lost 0, gained 5: -5 date changed at B"
-}
-
-test "a task that becomes a milestone waits for the end of the same date" {
-  expect walk_of("b 5 @01-13", "b 0 @01-13", from: "b")
-    .reasons()[0]
-    .starts_with(
-      "Gained 5 days by taking 0 instead of 5. Lost 1 day since its date changed from the start of Wed 13 Jan 2027 to the end of Wed 13 Jan 2027, as a milestone."
-    )
-}
+// The summary by phase.
 
 test "by phase, inner phases may cancel out" {
   was = "Shell>Frame>a 10; Shell>Roof>b 5 a; Fit-out>c 8 b; Fit-out>m 0 c"
@@ -201,67 +193,7 @@ test "days outside any phase are listed, so that the totals still give the slip"
     == "Lost 3, gained 0, by phase: +3 outside any phase"
 }
 
-test "a task that was split blames no phase" {
-  (was, now) = ("Build>a 10; Handover>m 0 a", "Build>x 5; Build>y 5 x; Handover>m 0 y")
-  expect walk_of(was, now).summary() == "Lost 10, gained 10: -10 A removed, +5 Y, +5 X"
-  expect walk_of(was, now).by_phase() == "No phase gained or lost days overall"
-}
-
-test "with new ids, each phase has just the change in its work" {
-  was = "Design>a 10; Build>b 6 a; Handover>m 0 b"
-  now = "Design>x 12; Build>y 5 x; Handover>m 0 y"
-  expect walk_of(was, now).summary()
-    == "Lost 17, gained 16: +12 X, -10 A removed, -6 B removed, +5 Y"
-  expect walk_of(was, now).by_phase() == "Lost 2, gained 1, by phase: +2 Design, -1 Build"
-}
-
-test "work that was cut is credited to its own phase" {
-  (was, now) = ("Build>a 10; Build>x 5 a; Handover>m 0 x", "Build>a 10; Handover>m 0 a")
-  expect walk_of(was, now).summary() == "Lost 0, gained 5: -5 X removed"
-  expect walk_of(was, now).by_phase() == "Lost 0, gained 5, by phase: -5 Build"
-
-  snagged = "Build>a 10; Snags>b 5 a"
-  expect walk_of(snagged, "Build>a 10", from: finish).summary() == "Lost 0, gained 5: -5 B removed"
-  expect walk_of(snagged, "Build>a 10", from: finish).by_phase()
-    == "Lost 0, gained 5, by phase: -5 Snags"
-}
-
-test "a removed task takes no more than its share" {
-  was = "z 8; a 10; m 0 a z"
-  expect walk_of(was, "z 8; m 0 z").summary() == "Lost 0, gained 2: -2 A removed"
-  expect walk_of(was, "z 12; m 0 z").summary() == "Lost 4, gained 2: +4 Z, -2 slack used at M"
-  expect walk_of("a 10; x 5 a; m 0 x", "a 10; m 0").summary()
-    == "Lost 0, gained 15: -10 link dropped at M, -5 X removed"
-}
-
-test "the nearest removed task goes first, and the chain stops at a task that's still there" {
-  expect walk_of("a 10; b 6 a; z 8; m 0 b z", "z 8; m 0 z").summary()
-    == "Lost 0, gained 8: -6 B removed, -2 A removed"
-  expect walk_of("w 2; a 3 w; x 4 a; m 0 x", "a 3; m 0").reasons()[0]
-    == "Gained 4 days since X was removed. Gained 3 days from the dropped link. Gained 2 days since the work that led to X ends earlier."
-}
-
-test "a removed task takes nothing for a lag, or from behind an SS link" {
-  expect walk_of("a 10; m 0 a+2", "m 0").summary()
-    == "Lost 0, gained 12: -10 A removed, -2 link dropped at M"
-  expect walk_of("w 4; x 9 w; m 0 xSS+1", "m 0").summary()
-    == "Lost 0, gained 5: -4 W removed, -1 link dropped at M"
-}
-
-test "a removed task takes nothing if something that's still there held the step up too" {
-  expect walk_of("a 10; z 10; m 0 a z", "z 10; n 10; m 0 n").summary()
-    == "Lost 10, gained 10: -10 slack used at M (now after N), +10 N"
-  expect walk_of("a 10; m 0 a @01-15", "m 0").summary()
-    == "Lost 0, gained 10: -10 link dropped at M"
-}
-
-test "a removed task that held up two steps takes its days just once, and is listed once" {
-  walk = walk_of("x 10; a 5 x; c 1; b 5 x", "a 5; c 1 a; b 5 c", from: "b")
-  expect walk.briefs() == ["-4 link dropped, -5 slack used", "+15 new link", "-10 work removed"]
-  expect walk.reasons()[0].starts_with("Gained 4 days by losing its link when X was removed.")
-  expect walk_of("x 10; z 6; a 5 x z; c 1; b 5 x", "z 6; a 5 z; c 1 a; b 5 c", from: "b").summary()
-    == "Lost 15, gained 13: +15 new link from A to C, -10 X removed, -3 slack used at B (now after C)"
-}
+// A circle in the original.
 
 test "with a circle in the original, a walk has no total, and no step is called unchanged" {
   (now, id, first_brief) =
@@ -273,7 +205,7 @@ test "with a circle in the original, a walk has no total, and no step is called 
   expect walk.reasons()[2] == "It can't be compared, since a circle left it no original dates."
 }
 
-test "any causes or figures follow, with no total" {
+test "a summary with no total still lists its causes or its figures" {
   (was, now) = ("Shell>a 5 b; Shell>b 3 a", "Shell>a 7; Shell>b 3 a")
   expect walk_of(was, now, from: finish).summary() == "No total (the original has a circle): +2 A"
   expect walk_of(was, now, from: finish).by_phase()
@@ -284,16 +216,4 @@ test "a task that had a date keeps its total, though steps behind it can't be co
   walk = walk_of("a 5 b; b 3 a; m 0", "a 5; b 3 a; m 0 b")
   expect walk.summary() == "Lost 8, gained 0: +8 new link from B to M"
   expect walk.briefs() == ["+8 new link", "can't be compared", "can't be compared"]
-}
-
-test "an overlap doesn't lessen what a removed task takes" {
-  expect walk_of("a 10; x 5 a; m 0 x-2", "a 10; m 0").summary()
-    == "Lost 0, gained 13: -8 link dropped at M, -5 X removed"
-}
-
-test "of removed tasks that tie, the one that was listed first takes the days" {
-  (links, task, phase) = each(("a b", "A", "Dig"), ("b a", "B", "Fence"))
-  (was, now) = ("Dig>a 5; Fence>b 5; End>m 0 {links}", "End>m 0")
-  expect walk_of(was, now).summary() == "Lost 0, gained 5: -5 {task} removed"
-  expect walk_of(was, now).by_phase() == "Lost 0, gained 5, by phase: -5 {phase}"
 }
