@@ -1,23 +1,28 @@
 // A Session runs the view with no terminal.
 import extra/tui { Frame }
+import ./comparison { Comparison }
 import ./projects { Recipe }
 import ./task_list { Task }
 import ./helpers { Sketch, compare, compare_tasks, monday_off, sound_plan, tangled_plan }
 
-const original =
-  "Plan>draw 3; Plan>agreed 0 draw; Build>walls 5 agreed; Build>fence 2; Build>shed 1"
-
-const current =
-  "Plan>draw 6; Plan>agreed 0 draw; Build>walls 4 agreed; Build>fence 2; Build>gate 1 fence"
+// Two small plans in which one task got longer, one shorter, one is new and one was removed.
+fn garden() -> Comparison {
+  compare(
+    "Plan>draw 3; Plan>agreed 0 draw; Build>walls 5 agreed; Build>fence 2; Build>shed 1",
+    "Plan>draw 6; Plan>agreed 0 draw; Build>walls 4 agreed; Build>fence 2; Build>gate 1 fence",
+    monday_off,
+  )
+}
 
 fn render(edit session: ui.Session, edit state: Screen) -> Frame {
   session.render((edit provider) => with ui.View = edit provider { show(edit state) })
 }
 
-fn screen(was: Str, now: Str, keys: Str, size: (Int, Int) = (80, 30)) -> Text {
-  var state = Screen { app: App.new(compare(was, now, monday_off)) }
-  var session = ui.Session.new(size)
-  session.send_keys(keys)
+// The keys are sent one by one, since Escape and the next key together would read as Alt and that
+// key.
+fn screen(both: Comparison, keys: Str, size: (Int, Int) = (80, 30)) -> Text {
+  var state = Screen { app: App.new(both) }, session = ui.Session.new(size)
+  for key in keys.chars { session.send_keys("{key}") }
   render(edit session, edit state).text()
 }
 
@@ -30,14 +35,14 @@ fn row_in(text: Str, name: Str) -> List<Text> {
 }
 
 test "the original is a shadow beneath the current bar, and both thin on days off" {
-  expect row_in(screen(original, current, ""), "WALLS") == [
+  expect row_in(screen(garden(), ""), "WALLS") == [
     "    WALLS                    +2 │··     ··· ▄▄▄▁▁▄    ··     ··     ··     ··",
     "    4 days, critical            │··   ▀▀▔▔▔▀▀▀ ··     ··     ··     ··     ··",
   ]
 }
 
 test "a milestone has both of its dates, under the right days of the axis" {
-  text = screen(original, current, "+")
+  text = screen(garden(), "+")
   expect row_in(text, "Row 1")[0].ends_with("│4  5  6  7  8  9  10 11 12 13 14 15 16 17 18 19")
   expect row_in(text, "AGREED") == [
     "    AGREED                   +3 │               ·········  ◆ 12 Jan  ······",
@@ -46,7 +51,7 @@ test "a milestone has both of its dates, under the right days of the axis" {
 }
 
 test "a new task has no shadow, and a removed one has only that" {
-  text = screen(original, current, "")
+  text = screen(garden(), "")
   expect row_in(text, "GATE") == [
     "    GATE                    new │··  ▄  ···    ··     ··     ··     ··     ··",
     "    1 day, slack 7              │··     ···    ··     ··     ··     ··     ··",
@@ -58,49 +63,51 @@ test "a new task has no shadow, and a removed one has only that" {
 }
 
 test "zoomed out to years, phases are folded and keep their milestones" {
-  text = screen(original, current, "---")
+  text = screen(garden(), "---")
   expect text.contains("2027         2028") and not text.contains("WALLS")
   expect row_in(text, "▸ Plan")[0].contains("◆") and row_in(text, "▸ Plan")[1].contains("◇")
 }
 
 test "a circle in one plan doesn't take a folded phase's milestones off the other" {
   (sound, tangled) = ("X>a 2; X>m 0 a; X>b 2 m", "X>a 2; X>m 0 a; X>b 2 b")
-  lines = row_in(screen(sound, tangled, "c"), "▸ X")
+  lines = row_in(screen(compare(sound, tangled), "c"), "▸ X")
   expect lines[0].contains("│ no dates: circular predecessors") and lines[1].contains("◇")
-  swapped = row_in(screen(tangled, sound, "c"), "▸ X")
+  swapped = row_in(screen(compare(tangled, sound), "c"), "▸ X")
   expect swapped[0].contains("◆") and swapped[1].contains("│ had no dates")
 }
 
 test "an arrow points to a bar that's out of sight" {
-  expect row_in(screen(original, current, "+llll", (50, 30)), "FENCE")[0].contains("│◂")
-  expect row_in(screen(original, current, "+hhhh", (40, 30)), "WALLS")[0].ends_with("▸")
+  expect row_in(screen(garden(), "+llll", (50, 30)), "FENCE")[0].contains("│◂")
+  expect row_in(screen(garden(), "+hhhh", (40, 30)), "WALLS")[0].ends_with("▸")
 }
 
 test "a task on a circle has a shadow, but no bar" {
-  lines = row_in(screen("loop 2", "loop 2 loop", ""), "LOOP")
+  lines = row_in(screen(compare("loop 2", "loop 2 loop"), ""), "LOOP")
   expect lines[0].contains("? │ no dates: circular predecessors") and lines[1].contains("▀▀▀")
 }
 
 test "the finish is above the chart, and the selected row's dates are below it" {
-  text = screen(original, current, "jj")
+  text = screen(garden(), "jj")
   lines = text.lines()
   expect lines[0] == "Project finish: Mon 18 Jan 2027, 2 working days late (was Thu 14 Jan 2027)"
   expect lines[26] == "DRAW [draw] · 3 working days late · critical"
 }
 
 test "at 80 by 24, a task's date and its lags are both in sight" {
-  text = screen("a 10; b 12 a+2 @01-13", "a 10; b 12 aSS+3 @01-27", "jj", (80, 24))
+  both = compare("a 10; b 12 a+2 @01-13", "a 10; b 12 aSS+3 @01-27", monday_off)
+  text = screen(both, "jj", (80, 24))
   shown = text.words().list().join(" ")
   expect shown.contains("12 days, not before Wed 27 Jan 2027, after aSS+3 Was")
   expect shown.contains("12 days, not before Wed 13 Jan 2027, after aFS+2")
 }
 
 test "a circle is named on the first screen" {
-  expect screen("a 1", "a 1 a", "").contains("Circle, in the current plan: a waits for itself")
+  expect screen(compare("a 1", "a 1 a"), "")
+    .contains("Circle, in the current plan: a waits for itself")
 }
 
 test "w walks back from a milestone, showing what each task gained or lost" {
-  text = screen(original, current, "www")
+  text = screen(garden(), "www")
   lines = text.lines()
   expect lines[1] == "Lost 3, gained 1: +3 DRAW, -1 WALLS"
   expect lines[3..12].map(line => Text(line.cut_text("│").0.trim())) == [
@@ -114,22 +121,22 @@ test "w walks back from a milestone, showing what each task gained or lost" {
     "DRAW                       +3",
     "+3 longer",
   ]
-  expect screen(original, current, "wnn").contains("Lost 3 days by taking 6 instead of 3.")
-  expect screen(original, current, "mw").starts_with("AGREED: Tue 12 Jan 2027, 3 working days late")
+  expect screen(garden(), "wnn").contains("Lost 3 days by taking 6 instead of 3.")
+  expect screen(garden(), "mw").starts_with("AGREED: Tue 12 Jan 2027, 3 working days late")
 }
 
 test "Escape leaves the walk where it began, and Enter at the selected task" {
-  expect screen(original, current, "ww\x1b") == screen(original, current, "")
-  expect screen(original, current, "ww\r") == screen(original, current, "jjjjj")
+  expect screen(garden(), "ww\x1b") == screen(garden(), "")
+  expect screen(garden(), "ww\r") == screen(garden(), "jjjjj")
 }
 
 test "w says when there is no date to explain, until the next key" {
-  expect screen("a 1", "a 1 a", "w").contains("there is none to explain")
-  expect not screen("a 1", "a 1 a", "wj").contains("there is none to explain")
+  expect screen(compare("a 1", "a 1 a"), "w").contains("there is none to explain")
+  expect not screen(compare("a 1", "a 1 a"), "wj").contains("there is none to explain")
 }
 
 test "o names every circle of both plans in full" {
-  expect screen("x 1 x", "a 1 b; b 1 a; c 1 c", "o").starts_with("""
+  expect screen(compare("x 1 x", "a 1 b; b 1 a; c 1 c"), "o").starts_with("""
     Current plan: 2 circles of predecessors
     • a waits for b, which waits for a
     • c waits for itself
@@ -140,8 +147,8 @@ test "o names every circle of both plans in full" {
 }
 
 test "? shows the keys, and then returns to the chart as it was" {
-  expect screen(original, current, "?").contains("follow the next branch of a tie")
-  expect screen(original, current, "jj?j?") == screen(original, current, "jj")
+  expect screen(garden(), "?").contains("follow the next branch of a tie")
+  expect screen(garden(), "jj?j?") == screen(garden(), "jj")
 }
 
 // Spreads the tasks over nested phases, and makes some of them long.
@@ -176,16 +183,16 @@ test "whatever the plans, the keys and the size, the selected row stays on scree
 }
 
 test "a long summary of the causes goes on to a second line" {
-  text = screen(original, current, "w", (30, 30))
+  text = screen(garden(), "w", (30, 30))
   expect text.contains("\nLost 3, gained 1: +3 DRAW, -1\nWALLS\n")
 }
 
 test "a phase's count of tasks leaves out the removed ones" {
-  expect row_in(screen(original, current, ""), "Build")[1].starts_with("  3 tasks, 1 critical")
+  expect row_in(screen(garden(), ""), "Build")[1].starts_with("  3 tasks, 1 critical")
 }
 
 test "only a critical task's bar is red" {
-  var state = Screen { app: App.new(compare(original, current, monday_off)) }
+  var state = Screen { app: App.new(garden()) }
   var session = ui.Session.new((80, 30))
   frame = render(edit session, edit state)
   text = frame.text()
@@ -198,13 +205,14 @@ test "only a critical task's bar is red" {
 }
 
 test "Escape returns to the phase that a walk began on" {
-  expect screen(original, current, "jw\x1b") == screen(original, current, "j")
+  expect screen(garden(), "jw\x1b") == screen(garden(), "j")
 }
 
 test "long names don't push a step's days or a milestone's slip off the screen" {
   (steel, done) = ("structural_steel_fabrication_and_delivery", "practical_completion_east_wing")
   was = "{steel} 10; b 4; {done} 1 {steel} b"
-  text = screen(was, "{steel} 8; b 5; {done} 3 b", "jjjw", (80, 24)).words().list().join(" ")
+  both = compare(was, "{steel} 8; b 5; {done} 3 b", monday_off)
+  text = screen(both, "jjjw", (80, 24)).words().list().join(" ")
   expect text.contains("Gained 1 day from slack.")
   expect text.contains("3 working days early (was Tue 19 Jan 2027)")
 }
@@ -271,13 +279,14 @@ test "a changed date leaves room for four more reasons, even with a long name" {
 }
 
 test "the figure beside a step counts its waiting as well as its own days" {
-  text = screen("a 10; b 4; roof 1 a b", "a 10; b 13; roof 3 a b", "w")
+  text = screen(compare("a 10; b 4; roof 1 a b", "a 10; b 13; roof 3 a b", monday_off), "w")
   expect row_in(text, "ROOF").map(line => line.cut_text("│").0.words().list().join(" "))
     == ["ROOF -4", "+2 longer, -6 slack used"]
 }
 
 test "a step keeps its days lost, and names each removed task that takes them" {
-  text = screen("a 10; b 6 a; roof 0 b", "x 12; y 5 x; roof 0 y", "mw", (80, 24))
+  both = compare("a 10; b 6 a; roof 0 b", "x 12; y 5 x; roof 0 y", monday_off)
+  text = screen(both, "mw", (80, 24))
   expect row_in(text, "ROOF").map(line => line.cut_text("│").0.words().list().join(" "))
     == ["ROOF -16", "-16 work removed"]
   expect text.words()
@@ -289,15 +298,11 @@ test "a step keeps its days lost, and names each removed task that takes them" {
 }
 
 test "a new link is named by both of its ends, at its own step" {
-  (was, now) = ("a 10; b 14", "a 2; b 14 a")
-  at_finish = screen(was, now, "w", (80, 24))
+  both = compare("a 10; b 14", "a 2; b 14 a", monday_off)
+  at_finish = screen(both, "w", (80, 24))
   expect at_finish.contains("\nLost 10, gained 8: +10 new link from A to B, -8 A\n")
   expect not at_finish.contains("new predecessor")
-  expect screen(was, now, "ww", (80, 24))
-    .words()
-    .list()
-    .join(" ")
-    .contains("A is a new predecessor.")
+  expect screen(both, "ww", (80, 24)).words().list().join(" ").contains("A is a new predecessor.")
 }
 
 // Whether the screen has both lines of the axis, and both of the selected row.
@@ -369,47 +374,42 @@ test "from 40 by 14 up, a walk's words give way to the selected step, with an el
   }
 }
 
-// The lines of the screen, with no holidays. The keys are sent one by one, since Escape and the
-// next key together would read as Alt and that key.
-fn lines_after(was: Str, now: Str, keys: Str, size: (Int, Int) = (80, 24)) -> List<Text> {
-  var state = Screen { app: App.new(compare(was, now)) }
-  var session = ui.Session.new(size)
-  for key in keys.chars { session.send_keys("{key}") }
-  render(edit session, edit state).text().lines().map(line => Text(line))
-}
-
 test "p switches a walk's summary to phases and back, and does nothing outside a walk" {
   was = "Shell>a 10; Shell>b 5 a; Fit-out>c 8 b; Fit-out>m 0 c"
   now = "Shell>a 14; Shell>b 6 a; Fit-out>c 6 b; Fit-out>m 0 c"
-  expect lines_after(was, now, "mp") == lines_after(was, now, "m")
-  expect lines_after(was, now, "mpw")[1] == "Lost 5, gained 2: +4 A, -2 C, +1 B"
+  both = compare(was, now)
+  expect screen(both, "mp", (80, 24)) == screen(both, "m", (80, 24))
+  expect screen(both, "mpw", (80, 24)).lines()[1] == "Lost 5, gained 2: +4 A, -2 C, +1 B"
 
-  (by_cause, by_phase) = (lines_after(was, now, "mpww"), lines_after(was, now, "mpwwp"))
+  (by_cause, by_phase) =
+    (screen(both, "mpww", (80, 24)).lines(), screen(both, "mpwwp", (80, 24)).lines())
   expect by_phase[1] == "Lost 5, gained 2, by phase: +5 Shell, -2 Fit-out"
   expect by_phase.any(line => line.starts_with("C [c]")) and by_phase[2..] == by_cause[2..]
-  expect lines_after(was, now, "mpwwpp") == by_cause
+  expect screen(both, "mpwwpp", (80, 24)).lines() == by_cause
 }
 
 test "the summary by phase follows t, and lasts through later steps and walks" {
   was = "Shell>a 5; Fit-out>b 4; Fit-out>m 0 a b"
   now = "Shell>a 8; Fit-out>b 8; Fit-out>m 0 a b"
-  expect lines_after(was, now, each("mwp", "mwpw"))[1] == "Lost 3, gained 0, by phase: +3 Shell"
-  expect lines_after(was, now, "mwpt")[1] == "Lost 3, gained 0, by phase: +3 Fit-out"
+  both = compare(was, now)
+  expect screen(both, each("mwp", "mwpw"), (80, 24)).lines()[1]
+    == "Lost 3, gained 0, by phase: +3 Shell"
+  expect screen(both, "mwpt", (80, 24)).lines()[1] == "Lost 3, gained 0, by phase: +3 Fit-out"
 
   // A p between the walks doesn't switch it back.
-  from_b = lines_after(was, now, each("mwpt\x1bkw", "mwpt\x1bkpw"))
+  from_b = screen(both, each("mwpt\x1bkw", "mwpt\x1bkpw"), (80, 24)).lines()
   expect from_b[0].starts_with("B: ") and from_b[1] == "Lost 4, gained 0, by phase: +4 Fit-out"
 }
 
 test "the help page lists p, and still fits in 80 by 24" {
-  text = screen(original, current, "?", (80, 24))
+  text = screen(garden(), "?", (80, 24))
   expect text.contains("p            sum up the walk by phase") and text.contains("lost and gained")
 }
 
 test "a shorter summary by phase leaves the chart where it was" {
-  (was, now) = ("X>a 1; X>b 1 a; X>c 1 b; X>d 1 c", "X>a 2; X>b 2 a; X>c 2 b; X>d 2 c")
-  by_cause = lines_after(was, now, "w", (36, 20))
-  by_phase = lines_after(was, now, "wp", (36, 20))
+  both = compare("X>a 1; X>b 1 a; X>c 1 b; X>d 1 c", "X>a 2; X>b 2 a; X>c 2 b; X>d 2 c")
+  by_cause = screen(both, "w", (36, 20)).lines()
+  by_phase = screen(both, "wp", (36, 20)).lines()
   expect by_phase[3..5] == ["Lost 4, gained 0, by phase: +4 X", ""]
   expect by_phase[..3] == by_cause[..3] and by_phase[5..] == by_cause[5..]
 }
@@ -417,12 +417,13 @@ test "a shorter summary by phase leaves the chart where it was" {
 test "a long summary by phase gets a second line, and then an ellipsis" {
   was = "Groundwork>a 1; Superstructure>b 1 a; Commissioning>c 1 b; Landscaping>m 0 c"
   now = "Groundwork>a 4; Superstructure>b 3 a; Commissioning>c 2 b; Landscaping>m 1 c"
-  expect lines_after(was, now, "wp")[1..3] == [
+  both = compare(was, now)
+  expect screen(both, "wp", (80, 24)).lines()[1..3] == [
     "Lost 7, gained 0, by phase: +3 Groundwork, +2 Superstructure, +1 Commissioning,",
     "+1 Landscaping",
   ]
 
-  narrow = lines_after(was, now, "wp", (44, 24))
+  narrow = screen(both, "wp", (44, 24)).lines()
   expect narrow[2].starts_with("Lost 7") and narrow[3].ends_with("…") and narrow[4].contains("Zoom")
 }
 
@@ -461,13 +462,14 @@ test "from 40 by 14 up, p changes only the summary" (recipe: Recipe, columns: u8
 }
 
 test "f fits the whole project on a walk, and keeps the step and the summary" {
-  (was, now) = ("a 300; m 0 a", "a 400; m 0 a")
-  expect lines_after(was, now, "ww+++").any(line => line.starts_with(" Zoom: weeks"))
+  both = compare("a 300; m 0 a", "a 400; m 0 a")
+  expect screen(both, "ww+++", (80, 24)).contains("\n Zoom: weeks")
 
-  fitted = lines_after(was, now, "ww+++f")
+  fitted = screen(both, "ww+++f", (80, 24)).lines()
   expect fitted.any(line => line.starts_with(" Zoom: years"))
   expect fitted.any(line => line.starts_with(" Step 2 of 3"))
-  expect fitted[1] == "Lost 100, gained 0: +100 A" and fitted == lines_after(was, now, "ww")
+  expect fitted[1] == "Lost 100, gained 0: +100 A"
+    and fitted == screen(both, "ww", (80, 24)).lines()
 }
 
 test "each key that zooms or pans does on a walk what it does on the chart, and nothing else" (
@@ -493,34 +495,36 @@ test "each key that zooms or pans does on a walk what it does on the chart, and 
 }
 
 test "a walk from a phase explains the task that ends last, and not the phase's own slip" {
-  (was, now) = ("P>a 14; P>b 10", "P>a 14; P>b 14")
-  expect lines_after(was, now, "j").has("P · ends as planned")
+  both = compare("P>a 14; P>b 10", "P>a 14; P>b 14")
+  expect screen(both, "j", (80, 24)).lines().has("P · ends as planned")
 
-  walked = lines_after(was, now, "jw")
+  walked = screen(both, "jw", (80, 24)).lines()
   expect walked[0].starts_with("B: ") and walked[1] == "Lost 4, gained 0: +4 B"
-  expect lines_after(was, now, "jwt") == walked
+  expect screen(both, "jwt", (80, 24)).lines() == walked
 }
 
 test "a walk from a phase that had no dates has a total, if the task that ends last had some" {
-  (was, now) = ("P>a 5 a; P>b 9", "P>a 5; P>b 11")
-  expect lines_after(was, now, "j").has("Was  no dates, because of circular predecessors")
-  expect lines_after(was, now, "jw")[1] == "Lost 2, gained 0: +2 B"
+  both = compare("P>a 5 a; P>b 9", "P>a 5; P>b 11")
+  expect screen(both, "j", (80, 24)).lines().has("Was  no dates, because of circular predecessors")
+  expect screen(both, "jw", (80, 24)).lines()[1] == "Lost 2, gained 0: +2 B"
 }
 
 test "moving a milestone's date from the first day to the second costs two days" {
-  expect lines_after("m 0 @01-04", "m 0 @01-05", "mw")[..2] == [
+  both = compare("m 0 @01-04", "m 0 @01-05")
+  expect screen(both, "mw", (80, 24)).lines()[..2] == [
     "M: Tue 5 Jan 2027, 2 working days late (was Mon 4 Jan 2027)",
     "Lost 2, gained 0: +2 date changed at M",
   ]
 }
 
 test "a new date hides a gain from before it" {
-  expect lines_after("a 10; b 5 a; m 0 b", "a 2; b 5 a @01-18; m 0 b", "mw")[..2]
+  both = compare("a 10; b 5 a; m 0 b", "a 2; b 5 a @01-18; m 0 b")
+  expect screen(both, "mw", (80, 24)).lines()[..2]
     == ["M: Fri 22 Jan 2027, as planned", "Nothing on the way gained or lost a day"]
 }
 
 test "f on a walk undoes her folds" {
-  (was, now) = ("P>a 5; Q>b 5 a", "P>a 6; Q>b 5 a")
-  expect lines_after(was, now, "cw\x1b").any(line => line.starts_with(" Row 1 of 3 "))
-  expect lines_after(was, now, "cw\x1bwf\x1b").any(line => line.starts_with(" Row 1 of 5 "))
+  both = compare("P>a 5; Q>b 5 a", "P>a 6; Q>b 5 a")
+  expect screen(both, "cw\x1b", (80, 24)).contains("\n Row 1 of 3 ")
+  expect screen(both, "cw\x1bwf\x1b", (80, 24)).contains("\n Row 1 of 5 ")
 }
