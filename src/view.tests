@@ -34,6 +34,8 @@ fn row_in(text: Str, name: Str) -> List<Text> {
   [lines[at], lines[at + 1]]
 }
 
+// Bars, shadows and names.
+
 test "the original is a shadow beneath the current bar, and both thin on days off" {
   expect row_in(screen(garden(), ""), "WALLS") == [
     "    WALLS                    +2 │··     ··· ▄▄▄▁▁▄    ··     ··     ··     ··",
@@ -62,18 +64,27 @@ test "a new task has no shadow, and a removed one has only that" {
   ]
 }
 
+test "only a critical task's bar is red" {
+  var state = Screen { app: App.new(garden()) }
+  var session = ui.Session.new((80, 30))
+  frame = render(edit session, edit state)
+  text = frame.text()
+  var red = List<Str>()
+  for at, runs in frame.runs() {
+    if runs.any(run => run.style.color is :red) { red.extend(text.lines()[at].words().list()[..1]) }
+  }
+
+  expect red == ["Project", "DRAW", "AGREED", "WALLS"]
+}
+
+test "a phase's count of tasks leaves out the removed ones" {
+  expect row_in(screen(garden(), ""), "Build")[1].starts_with("  3 tasks, 1 critical")
+}
+
 test "zoomed out to years, phases are folded and keep their milestones" {
   text = screen(garden(), "---")
   expect text.contains("2027         2028") and not text.contains("WALLS")
   expect row_in(text, "▸ Plan")[0].contains("◆") and row_in(text, "▸ Plan")[1].contains("◇")
-}
-
-test "a circle in one plan doesn't take a folded phase's milestones off the other" {
-  (sound, tangled) = ("X>a 2; X>m 0 a; X>b 2 m", "X>a 2; X>m 0 a; X>b 2 b")
-  lines = row_in(screen(compare(sound, tangled), "c"), "▸ X")
-  expect lines[0].contains("│ no dates: circular predecessors") and lines[1].contains("◇")
-  swapped = row_in(screen(compare(tangled, sound), "c"), "▸ X")
-  expect swapped[0].contains("◆") and swapped[1].contains("│ had no dates")
 }
 
 test "an arrow points to a bar that's out of sight" {
@@ -81,10 +92,7 @@ test "an arrow points to a bar that's out of sight" {
   expect row_in(screen(garden(), "+hhhh", (40, 30)), "WALLS")[0].ends_with("▸")
 }
 
-test "a task on a circle has a shadow, but no bar" {
-  lines = row_in(screen(compare("loop 2", "loop 2 loop"), ""), "LOOP")
-  expect lines[0].contains("? │ no dates: circular predecessors") and lines[1].contains("▀▀▀")
-}
+// The words around the chart.
 
 test "the finish is above the chart, and the selected row's dates are below it" {
   text = screen(garden(), "jj")
@@ -101,10 +109,50 @@ test "at 80 by 24, a task's date and its lags are both in sight" {
   expect shown.contains("12 days, not before Wed 13 Jan 2027, after aFS+2")
 }
 
+// Circles.
+
 test "a circle is named on the first screen" {
   expect screen(compare("a 1", "a 1 a"), "")
     .contains("Circle, in the current plan: a waits for itself")
 }
+
+test "a task on a circle has a shadow, but no bar" {
+  lines = row_in(screen(compare("loop 2", "loop 2 loop"), ""), "LOOP")
+  expect lines[0].contains("? │ no dates: circular predecessors") and lines[1].contains("▀▀▀")
+}
+
+test "a circle in one plan doesn't take a folded phase's milestones off the other" {
+  (sound, tangled) = ("X>a 2; X>m 0 a; X>b 2 m", "X>a 2; X>m 0 a; X>b 2 b")
+  lines = row_in(screen(compare(sound, tangled), "c"), "▸ X")
+  expect lines[0].contains("│ no dates: circular predecessors") and lines[1].contains("◇")
+  swapped = row_in(screen(compare(tangled, sound), "c"), "▸ X")
+  expect swapped[0].contains("◆") and swapped[1].contains("│ had no dates")
+}
+
+test "o names every circle of both plans in full" {
+  expect screen(compare("x 1 x", "a 1 b; b 1 a; c 1 c"), "o").starts_with("""
+    Current plan: 2 circles of predecessors
+    • a waits for b, which waits for a
+    • c waits for itself
+
+    Original plan: 1 circle of predecessors
+    • x waits for itself
+    """)
+}
+
+// Help.
+
+test "? shows the keys, and then returns to the chart as it was" {
+  expect screen(garden(), "?").contains("follow the next branch of a tie")
+  expect screen(garden(), "jj?j?") == screen(garden(), "jj")
+}
+
+test "the help page lists p, and still fits in 80 by 24" {
+  text = screen(garden(), "?", (80, 24))
+  expect text.contains("p            sum up the walk by phase") and text.contains("lost and gained")
+}
+
+// Starting a walk, and leaving it.
 
 test "w walks back from a milestone, showing what each task gained or lost" {
   text = screen(garden(), "www")
@@ -125,158 +173,36 @@ test "w walks back from a milestone, showing what each task gained or lost" {
   expect screen(garden(), "mw").starts_with("AGREED: Tue 12 Jan 2027, 3 working days late")
 }
 
-test "Escape leaves the walk where it began, and Enter at the selected task" {
-  expect screen(garden(), "ww\x1b") == screen(garden(), "")
-  expect screen(garden(), "ww\r") == screen(garden(), "jjjjj")
-}
-
 test "w says when there is no date to explain, until the next key" {
   expect screen(compare("a 1", "a 1 a"), "w").contains("there is none to explain")
   expect not screen(compare("a 1", "a 1 a"), "wj").contains("there is none to explain")
 }
 
-test "o names every circle of both plans in full" {
-  expect screen(compare("x 1 x", "a 1 b; b 1 a; c 1 c"), "o").starts_with("""
-    Current plan: 2 circles of predecessors
-    • a waits for b, which waits for a
-    • c waits for itself
+test "a walk from a phase explains the task that ends last, and not the phase's own slip" {
+  both = compare("P>a 14; P>b 10", "P>a 14; P>b 14")
+  expect screen(both, "j", (80, 24)).lines().has("P · ends as planned")
 
-    Original plan: 1 circle of predecessors
-    • x waits for itself
-    """)
+  walked = screen(both, "jw", (80, 24)).lines()
+  expect walked[0].starts_with("B: ") and walked[1] == "Lost 4, gained 0: +4 B"
+  expect screen(both, "jwt", (80, 24)).lines() == walked
 }
 
-test "? shows the keys, and then returns to the chart as it was" {
-  expect screen(garden(), "?").contains("follow the next branch of a tie")
-  expect screen(garden(), "jj?j?") == screen(garden(), "jj")
+test "a walk from a phase that had no dates has a total, if the task that ends last had some" {
+  both = compare("P>a 5 a; P>b 9", "P>a 5; P>b 11")
+  expect screen(both, "j", (80, 24)).lines().has("Was  no dates, because of circular predecessors")
+  expect screen(both, "jw", (80, 24)).lines()[1] == "Lost 2, gained 0: +2 B"
 }
 
-// Spreads the tasks over nested phases, and makes some of them long.
-fn spread_out(take tasks: List<Task>) -> List<Task> {
-  for at, edit task in tasks {
-    task.phases = List.filled_by(at % 3, depth => "Phase {(at + depth) % 2}")
-    task.days = task.days.pow(5)
-  }
-
-  tasks
-}
-
-data Visit { was: List<Sketch>, now: List<Sketch>, is_tangled: Bool, choices: List<u8> }
-
-test "whatever the plans, the keys and the size, the selected row stays on screen" (
-  visit: Visit,
-  columns: u8,
-  lines: u8,
-) {
-  (was, now) = (visit.was.first_items(8), visit.now.first_items(8))
-  tasks = if visit.is_tangled { tangled_plan(now) } else { sound_plan(now) }
-  both = compare_tasks(spread_out(sound_plan(was)), spread_out(tasks), monday_off)
-  var state = Screen { app: App.new(both) }, session = ui.Session.new((80, 24))
-  _ = render(edit session, edit state)
-  for count, choice in visit.choices.first_items(30) {
-    if count == 5 { session.resize((Int(columns) / 2, Int(lines) / 8)) }
-    events = session.active_events().filter(event => event is not :key(:char('q'), _))
-    session.send_event(events[choice % events.size])
-    _ = render(edit session, edit state)
-    expect state.app.on_screen().has(state.app.selected())
-  }
-}
-
-test "a long summary of the causes goes on to a second line" {
-  text = screen(garden(), "w", (30, 30))
-  expect text.contains("\nLost 3, gained 1: +3 DRAW, -1\nWALLS\n")
-}
-
-test "a phase's count of tasks leaves out the removed ones" {
-  expect row_in(screen(garden(), ""), "Build")[1].starts_with("  3 tasks, 1 critical")
-}
-
-test "only a critical task's bar is red" {
-  var state = Screen { app: App.new(garden()) }
-  var session = ui.Session.new((80, 30))
-  frame = render(edit session, edit state)
-  text = frame.text()
-  var red = List<Str>()
-  for at, runs in frame.runs() {
-    if runs.any(run => run.style.color is :red) { red.extend(text.lines()[at].words().list()[..1]) }
-  }
-
-  expect red == ["Project", "DRAW", "AGREED", "WALLS"]
+test "Escape leaves the walk where it began, and Enter at the selected task" {
+  expect screen(garden(), "ww\x1b") == screen(garden(), "")
+  expect screen(garden(), "ww\r") == screen(garden(), "jjjjj")
 }
 
 test "Escape returns to the phase that a walk began on" {
   expect screen(garden(), "jw\x1b") == screen(garden(), "j")
 }
 
-test "long names don't push a step's days or a milestone's slip off the screen" {
-  (steel, done) = ("structural_steel_fabrication_and_delivery", "practical_completion_east_wing")
-  was = "{steel} 10; b 4; {done} 1 {steel} b"
-  both = compare(was, "{steel} 8; b 5; {done} 3 b", monday_off)
-  text = screen(both, "jjjw", (80, 24)).words().list().join(" ")
-  expect text.contains("Gained 1 day from slack.")
-  expect text.contains("3 working days early (was Tue 19 Jan 2027)")
-}
-
-fn without_spaces(text: Str) -> Text { text.words().list().join("") }
-
-// A step's reasons, without its list of removed tasks, which can be of any length.
-fn bounded_reasons(app: App, place: Size) -> Text {
-  walk = app.walk else panic("she's on a walk")
-  reasons = explanations.in_full(app.both, walk.survey, walk.steps, place)
-  Text(reasons.cut_text("The removed tasks are").0)
-}
-
-test "with names of up to 80 characters, a walk's headline and reasons are shown whole" (
-  was: List<Sketch>,
-  now: List<Sketch>,
-) {
-  padding = " of the wing".repeat(each(0, 3, 6))
-  plans = [was, now].map(sketches => sound_plan(sketches.first_items(8))
-    .map(task => Task { ..task, name: task.name + padding }))
-  var state = Screen { app: App.new(compare_tasks(plans[0], plans[1], monday_off)) }
-  var session = ui.Session.new((80, 24))
-  state.app.move_by(plans[1].size)
-  state.app.start_walk()
-  walk = copy state.app.walk else panic("she has just started one")
-  for place, _ in walk.steps {
-    shown = without_spaces(render(edit session, edit state).text())
-    expect shown.starts_with(without_spaces(details.headline(state.app.rows[walk.rows[0]])))
-
-    // A tie can have any number of branches, so their names may be cut short.
-    (reasons, tie) = bounded_reasons(state.app, place).cut_text("Press t")
-    expect shown.contains(without_spaces(reasons + if tie is none { "" } else { "Press t" }))
-    session.send_keys("w")
-  }
-}
-
-test "so are the reasons of a step with lags and dates" (recipe: Recipe) {
-  project = recipe.project(has_terms: true)
-  var state = Screen { app: App.new(project.compared(" of the wing".repeat(each(0, 3, 6)))) }
-  var session = ui.Session.new((80, 24))
-  state.app.start_walk() catch _ { return }
-  walk = copy state.app.walk else panic("she has just started one")
-  for place, _ in walk.steps {
-    text = render(edit session, edit state).text()
-    (reasons, _) = bounded_reasons(state.app, place).cut_text("Press t")
-    expect without_spaces(text).contains(without_spaces(reasons))
-    expect shows_selection(text, state.app)
-
-    session.resize((40, 14))
-    expect shows_selection(render(edit session, edit state).text(), state.app)
-    session.resize((80, 24))
-    session.send_keys("w")
-  }
-}
-
-test "a changed date leaves room for four more reasons, even with a long name" {
-  (was, now) = ("a 14; x 1 a; b 2 x+2 @01-06", "a 3; b 0 @01-07")
-  plans = [was, now].map(text => helpers.plan(text)
-    .map(task => Task { ..task, name: task.name + " of the wing".repeat(6) }))
-  var state = Screen { app: App.new(compare_tasks(plans[0], plans[1], monday_off)) }
-  var session = ui.Session.new((80, 24))
-  session.send_keys("ww")
-  expect without_spaces(render(edit session, edit state).text()).contains("slack.Thewalkendshere.")
-}
+// What a walk says.
 
 test "the figure beside a step counts its waiting as well as its own days" {
   text = screen(compare("a 10; b 4; roof 1 a b", "a 10; b 13; roof 3 a b", monday_off), "w")
@@ -305,6 +231,31 @@ test "a new link is named by both of its ends, at its own step" {
   expect screen(both, "ww", (80, 24)).words().list().join(" ").contains("A is a new predecessor.")
 }
 
+test "moving a milestone's date from the first day to the second costs two days" {
+  both = compare("m 0 @01-04", "m 0 @01-05")
+  expect screen(both, "mw", (80, 24)).lines()[..2] == [
+    "M: Tue 5 Jan 2027, 2 working days late (was Mon 4 Jan 2027)",
+    "Lost 2, gained 0: +2 date changed at M",
+  ]
+}
+
+test "a new date hides a gain from before it" {
+  both = compare("a 10; b 5 a; m 0 b", "a 2; b 5 a @01-18; m 0 b")
+  expect screen(both, "mw", (80, 24)).lines()[..2]
+    == ["M: Fri 22 Jan 2027, as planned", "Nothing on the way gained or lost a day"]
+}
+
+// Room for a walk's words.
+
+fn without_spaces(text: Str) -> Text { text.words().list().join("") }
+
+// A step's reasons, without its list of removed tasks, which can be of any length.
+fn bounded_reasons(app: App, place: Size) -> Text {
+  walk = app.walk else panic("she's on a walk")
+  reasons = explanations.in_full(app.both, walk.survey, walk.steps, place)
+  Text(reasons.cut_text("The removed tasks are").0)
+}
+
 // Whether the screen has both lines of the axis, and both of the selected row.
 fn shows_selection(text: Str, app: App) -> Bool {
   charted = text.lines().filter(line => line.contains("│"))
@@ -313,6 +264,80 @@ fn shows_selection(text: Str, app: App) -> Bool {
     and charted[0].starts_with(" Zoom")
     and charted[1].contains("Days lost")
     and charted[2 + 2 * place].contains(app.rows[app.selected()].name.first_bytes(6))
+}
+
+// Returns what follows these words, which have to come first, whole or cut short by an ellipsis.
+fn after_words(shown: Str, words: Str) -> Text? {
+  whole = without_spaces(words)
+  if shown.strip_prefix(whole) is some(rest) { return Text(rest) }
+  (kept, rest) = shown.cut_text("…")
+  if not kept.is_empty() and whole.starts_with(kept) { Text(try rest) } else { none }
+}
+
+test "a long summary of the causes goes on to a second line" {
+  text = screen(garden(), "w", (30, 30))
+  expect text.contains("\nLost 3, gained 1: +3 DRAW, -1\nWALLS\n")
+}
+
+test "long names don't push a step's days or a milestone's slip off the screen" {
+  (steel, done) = ("structural_steel_fabrication_and_delivery", "practical_completion_east_wing")
+  was = "{steel} 10; b 4; {done} 1 {steel} b"
+  both = compare(was, "{steel} 8; b 5; {done} 3 b", monday_off)
+  text = screen(both, "jjjw", (80, 24)).words().list().join(" ")
+  expect text.contains("Gained 1 day from slack.")
+  expect text.contains("3 working days early (was Tue 19 Jan 2027)")
+}
+
+test "a changed date leaves room for four more reasons, even with a long name" {
+  (was, now) = ("a 14; x 1 a; b 2 x+2 @01-06", "a 3; b 0 @01-07")
+  plans = [was, now].map(text => helpers.plan(text)
+    .map(task => Task { ..task, name: task.name + " of the wing".repeat(6) }))
+  var state = Screen { app: App.new(compare_tasks(plans[0], plans[1], monday_off)) }
+  var session = ui.Session.new((80, 24))
+  session.send_keys("ww")
+  expect without_spaces(render(edit session, edit state).text()).contains("slack.Thewalkendshere.")
+}
+
+test "with names of up to 80 characters, a walk's headline and reasons are shown whole" (
+  was: List<Sketch>,
+  now: List<Sketch>,
+) {
+  padding = " of the wing".repeat(each(0, 3, 6))
+  plans = [was, now].map(sketches => sound_plan(sketches.first_items(8))
+    .map(task => Task { ..task, name: task.name + padding }))
+  var state = Screen { app: App.new(compare_tasks(plans[0], plans[1], monday_off)) }
+  var session = ui.Session.new((80, 24))
+  state.app.move_by(plans[1].size)
+  state.app.start_walk()
+  walk = copy state.app.walk else panic("she has just started one")
+  for place, _ in walk.steps {
+    shown = without_spaces(render(edit session, edit state).text())
+    expect shown.starts_with(without_spaces(details.headline(state.app.rows[walk.rows[0]])))
+
+    // A tie can have any number of branches, so their names may be cut short.
+    (reasons, tie) = bounded_reasons(state.app, place).cut_text("Press t")
+    expect shown.contains(without_spaces(reasons + if tie is none { "" } else { "Press t" }))
+    session.send_keys("w")
+  }
+}
+
+test "at 80 by 24, the reasons of a step with lags and dates are shown whole" (recipe: Recipe) {
+  project = recipe.project(has_terms: true)
+  var state = Screen { app: App.new(project.compared(" of the wing".repeat(each(0, 3, 6)))) }
+  var session = ui.Session.new((80, 24))
+  state.app.start_walk() catch _ { return }
+  walk = copy state.app.walk else panic("she has just started one")
+  for place, _ in walk.steps {
+    text = render(edit session, edit state).text()
+    (reasons, _) = bounded_reasons(state.app, place).cut_text("Press t")
+    expect without_spaces(text).contains(without_spaces(reasons))
+    expect shows_selection(text, state.app)
+
+    session.resize((40, 14))
+    expect shows_selection(render(edit session, edit state).text(), state.app)
+    session.resize((80, 24))
+    session.send_keys("w")
+  }
 }
 
 test "at 40 by 14, each step of a walk keeps its bars" {
@@ -326,14 +351,6 @@ test "at 40 by 14, each step of a walk keeps its bars" {
     text = render(edit session, edit state).text()
     expect shows_selection(text, state.app)
   }
-}
-
-// Returns what follows these words, which have to come first, whole or cut short by an ellipsis.
-fn after_words(shown: Str, words: Str) -> Text? {
-  whole = without_spaces(words)
-  if shown.strip_prefix(whole) is some(rest) { return Text(rest) }
-  (kept, rest) = shown.cut_text("…")
-  if not kept.is_empty() and whole.starts_with(kept) { Text(try rest) } else { none }
 }
 
 test "from 40 by 14 up, a walk's words give way to the selected step, with an ellipsis" (
@@ -374,6 +391,8 @@ test "from 40 by 14 up, a walk's words give way to the selected step, with an el
   }
 }
 
+// The summary by phase.
+
 test "p switches a walk's summary to phases and back, and does nothing outside a walk" {
   was = "Shell>a 10; Shell>b 5 a; Fit-out>c 8 b; Fit-out>m 0 c"
   now = "Shell>a 14; Shell>b 6 a; Fit-out>c 6 b; Fit-out>m 0 c"
@@ -399,11 +418,6 @@ test "the summary by phase follows t, and lasts through later steps and walks" {
   // A p between the walks doesn't switch it back.
   from_b = screen(both, each("mwpt\x1bkw", "mwpt\x1bkpw"), (80, 24)).lines()
   expect from_b[0].starts_with("B: ") and from_b[1] == "Lost 4, gained 0, by phase: +4 Fit-out"
-}
-
-test "the help page lists p, and still fits in 80 by 24" {
-  text = screen(garden(), "?", (80, 24))
-  expect text.contains("p            sum up the walk by phase") and text.contains("lost and gained")
 }
 
 test "a shorter summary by phase leaves the chart where it was" {
@@ -461,6 +475,8 @@ test "from 40 by 14 up, p changes only the summary" (recipe: Recipe, columns: u8
   }
 }
 
+// Zooming and panning on a walk.
+
 test "f fits the whole project on a walk, and keeps the step and the summary" {
   both = compare("a 300; m 0 a", "a 400; m 0 a")
   expect screen(both, "ww+++", (80, 24)).contains("\n Zoom: weeks")
@@ -470,6 +486,12 @@ test "f fits the whole project on a walk, and keeps the step and the summary" {
   expect fitted.any(line => line.starts_with(" Step 2 of 3"))
   expect fitted[1] == "Lost 100, gained 0: +100 A"
     and fitted == screen(both, "ww", (80, 24)).lines()
+}
+
+test "f on a walk undoes her folds" {
+  both = compare("P>a 5; Q>b 5 a", "P>a 6; Q>b 5 a")
+  expect screen(both, "cw\x1b", (80, 24)).contains("\n Row 1 of 3 ")
+  expect screen(both, "cw\x1bwf\x1b", (80, 24)).contains("\n Row 1 of 5 ")
 }
 
 test "each key that zooms or pans does on a walk what it does on the chart, and nothing else" (
@@ -494,37 +516,35 @@ test "each key that zooms or pans does on a walk what it does on the chart, and 
   }
 }
 
-test "a walk from a phase explains the task that ends last, and not the phase's own slip" {
-  both = compare("P>a 14; P>b 10", "P>a 14; P>b 14")
-  expect screen(both, "j", (80, 24)).lines().has("P · ends as planned")
+// Any keys at all.
 
-  walked = screen(both, "jw", (80, 24)).lines()
-  expect walked[0].starts_with("B: ") and walked[1] == "Lost 4, gained 0: +4 B"
-  expect screen(both, "jwt", (80, 24)).lines() == walked
+// Spreads the tasks over nested phases, and makes some of them long.
+fn spread_out(take tasks: List<Task>) -> List<Task> {
+  for at, edit task in tasks {
+    task.phases = List.filled_by(at % 3, depth => "Phase {(at + depth) % 2}")
+    task.days = task.days.pow(5)
+  }
+
+  tasks
 }
 
-test "a walk from a phase that had no dates has a total, if the task that ends last had some" {
-  both = compare("P>a 5 a; P>b 9", "P>a 5; P>b 11")
-  expect screen(both, "j", (80, 24)).lines().has("Was  no dates, because of circular predecessors")
-  expect screen(both, "jw", (80, 24)).lines()[1] == "Lost 2, gained 0: +2 B"
-}
+data Visit { was: List<Sketch>, now: List<Sketch>, is_tangled: Bool, choices: List<u8> }
 
-test "moving a milestone's date from the first day to the second costs two days" {
-  both = compare("m 0 @01-04", "m 0 @01-05")
-  expect screen(both, "mw", (80, 24)).lines()[..2] == [
-    "M: Tue 5 Jan 2027, 2 working days late (was Mon 4 Jan 2027)",
-    "Lost 2, gained 0: +2 date changed at M",
-  ]
-}
-
-test "a new date hides a gain from before it" {
-  both = compare("a 10; b 5 a; m 0 b", "a 2; b 5 a @01-18; m 0 b")
-  expect screen(both, "mw", (80, 24)).lines()[..2]
-    == ["M: Fri 22 Jan 2027, as planned", "Nothing on the way gained or lost a day"]
-}
-
-test "f on a walk undoes her folds" {
-  both = compare("P>a 5; Q>b 5 a", "P>a 6; Q>b 5 a")
-  expect screen(both, "cw\x1b", (80, 24)).contains("\n Row 1 of 3 ")
-  expect screen(both, "cw\x1bwf\x1b", (80, 24)).contains("\n Row 1 of 5 ")
+test "whatever the plans, the keys and the size, the selected row stays on screen" (
+  visit: Visit,
+  columns: u8,
+  lines: u8,
+) {
+  (was, now) = (visit.was.first_items(8), visit.now.first_items(8))
+  tasks = if visit.is_tangled { tangled_plan(now) } else { sound_plan(now) }
+  both = compare_tasks(spread_out(sound_plan(was)), spread_out(tasks), monday_off)
+  var state = Screen { app: App.new(both) }, session = ui.Session.new((80, 24))
+  _ = render(edit session, edit state)
+  for count, choice in visit.choices.first_items(30) {
+    if count == 5 { session.resize((Int(columns) / 2, Int(lines) / 8)) }
+    events = session.active_events().filter(event => event is not :key(:char('q'), _))
+    session.send_event(events[choice % events.size])
+    _ = render(edit session, edit state)
+    expect state.app.on_screen().has(state.app.selected())
+  }
 }
