@@ -1,12 +1,13 @@
 // How the screen is laid out, and what each key does.
 import extra/term_ui as ui
-import extra/tui { Run, Style }
+import extra/tui { Style }
 import ./app { App }
 import ./chart
 import ./details
-import ./explanations
 import ./names
 import ./pages
+import ./paragraph { Paragraph }
+import ./walk_words { WalkWords }
 
 pub type Page = help | circles
 
@@ -52,10 +53,10 @@ fn chart_with_words(edit app: App, columns: Size, lines: Size) {
   // The axis, the selected row, the separator and that row's dates never give way to a walk's
   // words.
   room = lines - (chart.axis_lines + chart.row_lines + 1 + selection.size)
-  words = walk_words(app, columns, room)
-  if words is some([headline, summary, _]) {
-    headline.show()
-    summary.show()
+  words = WalkWords.of(app, columns, room)
+  if words is some(shown) {
+    shown.headline.show()
+    shown.summary.show()
   } else {
     ui.label(details.headline(app.rows[0]), style: chart.strong)
     if details.circle_warning(app.both) is some(text) { ui.label(text, style: chart.warning) }
@@ -63,74 +64,20 @@ fn chart_with_words(edit app: App, columns: Size, lines: Size) {
 
   chart_area(edit app)
   ui.separator()
-  show_selection(app, selection, columns, room)
-  if words is some([_, _, reasons]) { reasons.show() }
+  show_selection(app, selection, columns, spare: room - walk_words.max_lines)
+  if words is some(shown) { shown.reasons.show() }
 }
-
-// The most lines that a walk's words can have.
-const headline_lines = 3
-const summary_lines = 2
-const reasons_lines = 6
 
 // A date and a lag don't both fit in 80 columns. So "Now" and "Was" may each take a second line for
-// them, if a walk's words could never need it.
-fn show_selection(app: App, selection: [Text], columns: Size, room: Int) {
+// them, out of the `spare` ones that a walk's words could never need.
+fn show_selection(app: App, selection: [Text], columns: Size, spare: Int) {
+  (title, versions) = (selection[0], selection[1..])
   is_plain = app.rows[app.selected()].entry.map(at => app.both.entries[at].is_plain()) else true
-  wraps = not is_plain and room >= headline_lines + summary_lines + reasons_lines + 2
-  ui.label(selection[0])
-  for line in selection[1..] {
+  wraps = not is_plain and spare >= versions.size
+  ui.label(title)
+  for line in versions {
     if wraps { Paragraph(line, Style {}, columns, max_lines: 2).show() } else { ui.label(line) }
   }
-}
-
-// If the text needs more than its `lines`, it ends in an ellipsis.
-type Paragraph { text: Text, style: Style, lines: Size }
-
-fn Paragraph.new(take text: Text, style: Style, columns: Size, max_lines: Size) -> Paragraph {
-  lines = tui.wrap([Run { text }], columns).size.clamp(1, max_lines)
-  Paragraph { text, style, lines }
-}
-
-fn Paragraph.show(self) {
-  ui.column(height: :fixed(@lines), () => ui.text(@text, style: @style))
-}
-
-// On a walk, returns the headline, the summary and the selected step's reasons. The longest gives
-// way until they fit in `room` lines, or each is down to one.
-fn walk_words(app: App, columns: Size, room: Int) -> [Paragraph; 3]? {
-  walk = try app.walk
-  (number, _) = app.position()
-  summary = explanations.summary(app.both, walk.survey, walk.steps)
-  reasons = explanations.in_full(app.both, walk.survey, walk.steps, number - 1)
-  var words = [
-    Paragraph(
-      details.headline(app.rows[walk.rows[0]]),
-      chart.strong,
-      columns,
-      max_lines: headline_lines,
-    ),
-    Paragraph(summary, Style {}, columns, max_lines: summary_lines),
-    Paragraph(reasons, chart.strong, columns, max_lines: reasons_lines),
-  ]
-
-  while words.sum(paragraph => paragraph.lines) > max(room, words.size) {
-    edit longest = words.max_by(paragraph => paragraph.lines) else panic("there are three")
-    longest.lines -= 1
-  }
-
-  // The summary by phase takes over the other's lines, and only grows into spare room. So switching
-  // between them never changes how much is shown of the headline or the reasons.
-  if app.sums_by_phase {
-    text = explanations.summary_by_phase(app.both, walk.steps)
-    var by_phase = Paragraph(text, Style {}, columns, max_lines: summary_lines)
-    spare = max(room - words.sum(paragraph => paragraph.lines), 0)
-    by_phase.lines = by_phase.lines.clamp(words[1].lines, words[1].lines + spare)
-    words[1] = by_phase
-  }
-
-  // Most steps fit in two lines, so the chart seldom jumps from one step to the next.
-  if words.sum(paragraph => paragraph.lines) < room { words[2].lines = max(words[2].lines, 2) }
-  words
 }
 
 fn chart_area(edit app: App) {

@@ -4,6 +4,7 @@ import ./comparison { Comparison }
 import ./projects { Recipe }
 import ./task_list { Task }
 import ./helpers { Sketch, compare, compare_tasks, monday_off, sound_plan, tangled_plan }
+import ./explanations
 
 // Two small plans in which one task got longer, one shorter, one is new and one was removed.
 fn garden() -> Comparison {
