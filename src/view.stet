@@ -41,7 +41,8 @@ fn chart_screen(edit screen: Screen) {
   if screen.notice is some(text) { ui.label(text, style: chart.warning) } else { ui.key_help() }
 
   if screen.app.walk is none { chart_keys(edit screen) } else { walk_keys(edit screen.app) }
-  moving_keys(edit screen.app)
+  selection_keys(edit screen.app)
+  timeline_keys(edit screen.app)
   has_circles = details.circle_warning(screen.app.both) is not none
   if is_typed('o', if has_circles { "circles" } else { "" }) { screen.page = :circles }
   if is_typed('?', "help") { screen.page = :help }
@@ -119,13 +120,16 @@ fn walk_keys(edit app: App) {
   if ui.is_pressed(:escape, help: "chart") { app.end_walk(stays_on_task: false) }
 }
 
-fn moving_keys(edit app: App) {
+fn selection_keys(edit app: App) {
   if ui.is_pressed(:down) or is_typed('j') { app.move_by(1) }
   if ui.is_pressed(:up) or is_typed('k') { app.move_by(-1) }
   if ui.is_pressed(:page_down) { app.move_by_pages(1) }
   if ui.is_pressed(:page_up) { app.move_by_pages(-1) }
   if ui.is_pressed(:home) { app.move_to_top() }
   if ui.is_pressed(:end) { app.move_to_bottom() }
+}
+
+fn timeline_keys(edit app: App) {
   if ui.is_pressed(:right) or is_typed('l') { app.pan(1) }
   if ui.is_pressed(:left) or is_typed('h') { app.pan(-1) }
   if is_typed('+', "in") or is_typed('=') { app.zoom_out_by(-1) }
