@@ -185,7 +185,7 @@ test "skipping passes a new predecessor that gained and lost nothing" {
   expect app.selected_name() == "N"
 }
 
-test "a walk from the finish also leaves a needless link for the other branch" {
+test "a walk from the finish leaves a needless link for the other branch" {
   var app = walking(
     "a 10; c 11; k 0; p 2 k c; q 2 a; m 0 p q",
     "a 13; c 11; k 0 a; p 2 k c; q 2 a; m 0 p q",

@@ -33,7 +33,7 @@ test "a circle and what waits for it have no times, and the rest do" {
   expect times("a 1; b 1 a c; c 1 b; d 1 c a; e 2 a; f 1 f") == "0-1 ? ? ? 1-3 ?"
 }
 
-test "a circle of milestones has no times either" { expect times("a 0 b; b 0 a") == "? ?" }
+test "a circle of milestones has no times" { expect times("a 0 b; b 0 a") == "? ?" }
 
 test "the schedule agrees with living through it" (sketches: List<Sketch>, has_circles: Bool) {
   few = sketches.first_items(12)
