@@ -111,9 +111,8 @@ pub fn Ties.branches_at(self, entries: [Entry], at: Size) -> List<Driver> {
   prove if least is some(link) { branches.has(:link(link)) }
   if starts_on_its_date(entries[at].current) { branches.push(:date) }
   branches.sort_by(driver => @blame(entries, at, driver))
-  prove if least is some(link) {
-    @blame(entries, at, branches[0]) <= @blame(entries, at, :link(link))
-  }
+  prove if least is some(link) { branches.has(:link(link)) }
+  prove every driver in branches { @blame(entries, at, branches[0]) <= @blame(entries, at, driver) }
 
   branches
 }
