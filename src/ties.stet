@@ -57,18 +57,20 @@ fn Ties.first_trail(self, entries: [Entry], at: Size) -> Trail {
 
 // The walk back from `at` that goes on through this driver.
 fn Ties.trail_by(self, entries: [Entry], at: Size, driver: Driver) -> Trail {
-  var rest = Trail {}, change: Offsets? = none
-  if driver is :link(link) {
-    rest = @trails[link.task]
-    change = @changes.get((at, link.task))
-  }
-
-  offsets = change else Offsets.of(entries, at, driver, former: none)
-  was_ready = rest.was_start + offsets.was
-  was_start = entries[at].original?.span?.start else was_ready
+  var rest = Trail {}, offsets = Offsets.of(entries, at, driver, former: none)
 
   // The lag to or from a new task isn't a change, so it doesn't count.
-  changed = if driver is :date or change is not none { offsets.days_lost() } else { 0 }
+  var changed = if driver is :date { offsets.days_lost() } else { 0 }
+  if driver is :link(link) {
+    rest = @trails[link.task]
+    if @changes.get((at, link.task)) is some(change) {
+      offsets = change
+      changed = change.days_lost()
+    }
+  }
+
+  was_ready = rest.was_start + offsets.was
+  was_start = entries[at].original?.span?.start else was_ready
   Trail { blamed: rest.blamed + max(was_ready - was_start, 0) + changed, was_start }
 }
 
@@ -112,7 +114,9 @@ pub fn Ties.branches_at(self, entries: [Entry], at: Size) -> List<Driver> {
   if starts_on_its_date(entries[at].current) { branches.push(:date) }
   branches.sort_by(driver => @blame(entries, at, driver))
   prove if least is some(link) { branches.has(:link(link)) }
-  prove every driver in branches { @blame(entries, at, branches[0]) <= @blame(entries, at, driver) }
+  prove every driver in branches {
+    @blame(entries, at, branches[0]) <= @blame(entries, at, driver)
+  }
 
   branches
 }
