@@ -27,6 +27,8 @@
 ### Files
 - An id is one word, and its case matters. Predecessors are separated by spaces, commas or
   semicolons, and one that isn't in its list is a mistake. An empty name shows as the id.
+- A predecessor that is an id means that task. Otherwise, it's read as the longest id that leaves a
+  valid ending. So with a task `a-2`, `a-2+1` is a day after that one, and `aFS-2` overlaps `a`.
 - In a cell, a line break or any run of white space reads as one space.
 - Two headings that the program doesn't read may be alike, as "Cost code" and "cost_code" are. But
   two that differ only in case or in the spaces around them, as "Owner" and "owner" do, are refused.
@@ -40,12 +42,14 @@
   day earlier than the end of that same day. A milestone that's dated on the first working day is at
   the start of it too, so moving its date on to the second day costs two days.
 - Slack is measured against the finish of the current plan. If that plan has a circle anywhere, the
-  finish and all slack are unknown, and no task is called critical.
+  finish and all slack are unknown, and no task is called critical. A task that another starts
+  alongside can be critical, though taking longer would cost nothing.
 - Circles that share a task are named together, as one ring and a list of the other tasks.
 
 ### The chart
-- A phase's bar and shadow span the rows that are under it now. It has no dates in a plan where one
-  of those has none. A removed task is listed after the others of its original phase.
+- A phase's bar, shadow, "Was" and slip are those of the rows that are under it now, even if a task
+  has moved between phases. It has no dates in a plan where one of those has none. A removed task is
+  listed after the others of its original phase.
 - "Now" and "Was" give a date as it was entered, and then the links, as in `a bFS+2 cSS`. If a task
   has a date, a lag or an `SS` link, each may take a second line, where the terminal has room.
 - Both the zoom and her hand fold phases, and her hand wins. The zoom of quarters folds inner
@@ -53,12 +57,14 @@
   to show a row she went to, stays that way until she presses `f`, on the chart or on a walk.
 - Beyond years are the zooms of two years and of decades, which label only the even years and every
   tenth year. The opening view and `f` use them only if a closer zoom can't show the whole project.
+  At 80 columns, they show all of both plans for up to 36 years.
 
 ### A walk
 - **A step's days** are the change in its task's duration, in the link or date that sets its start,
   and in its waiting. A step that's reached by an `SS` link explains its task's start, so the
   duration counts for nothing there. `n` stops at any step that has a cause in the summary. A new
-  predecessor alone isn't one, nor is a change worth no days.
+  predecessor alone isn't one, nor is a change worth no days. A step's reasons give a changed link
+  or date as it is in each plan.
 - **A link** is measured by when its predecessor originally ran, whether it's new or changed, so
   that a shortened task keeps its credit. If B now waits for A, and A is cut from 10 days to 2, the
   summary has "+10 new link from A to B, -8 A". A new link between old tasks includes its lag, but
@@ -73,6 +79,7 @@
      would cost most to put back gets that cost, or all the days if its predecessor has no dates. A
      link is eased if, on the current dates, it allows an earlier start than it would have. A
      removed predecessor counts as running when it would if all the removed tasks were put back.
+     The days are called "link dropped", "link changed" or "date changed".
   2. A shortened path gets the days by which both that predecessor and the task are earlier.
   3. The rest is slack used. At a step with a new predecessor, the summary marks it, as in "-6 slack
      used at M (now after B)".

@@ -179,6 +179,14 @@ fn main() {
     ("p", "Lost 20, gained 0, by phase: +12 Approvals, +8 Build"),
   ])
 
+  // The README's example.
+  play([
+    ("", "Row 1 of 7"),
+    ("w", "+9 Remove asbestos, +6 Piling, -4 Put up the frame, -3 slack used at Put up the…"),
+    ("nnnnn", "Lost 22 days by taking 62 instead of 40."),
+    ("p", "Lost 20, gained 0, by phase: +12 Approvals, +8 Build"),
+  ])
+
   io.save("original.csv", long_plan(",t0,Kickoff,1,"))
   io.save("current.csv", long_plan(",t0,Kickoff,8,"))
   play([("", "7 working days late"), ("wn", "Step 50001 of 50001"), ("\re", "Row 2 of 51051")])
